@@ -1,0 +1,58 @@
+import ./stroke { Mark, Stroke, Time }
+
+// The replay stops here, on the board as it is at that moment, until the pupil goes on.
+pub data Question { key at: Time, text: Text }
+
+pub type Lesson {
+  pub title: Text = "",
+  pub readonly length: Time = 0,
+  pub readonly strokes: List<Stroke> = [],
+  pub readonly questions: List<Question> = [],
+}
+  // An id names one stroke.
+  claim every i, a in @strokes {
+    every j, b in @strokes {
+      if i < j { a.id < b.id }
+    }
+  }
+  // Questions are in order, and each has a moment to itself.
+  claim every i, a in @questions {
+    every j, b in @questions {
+      if i < j { a.at < b.at }
+    }
+  }
+  // Nothing happens after the end.
+  claim every stroke in @strokes { stroke.is_settled_by(@length) }
+  claim every question in @questions { question.at <= @length }
+
+pub fn Lesson.new(title: Str = "") -> Lesson { Lesson { title } }
+
+// Returns none if the parts don't make a lesson, as those of a damaged file may not.
+pub fn Lesson.of(title: Str, length: Time, strokes: [Stroke], questions: [Question]) -> Lesson? {
+  if not is_rising(strokes.map(stroke => stroke.id)) { return none }
+  if not is_rising(questions.map(question => question.at)) { return none }
+  if not strokes.all(stroke => stroke.is_settled_by(length)) { return none }
+  if not questions.all(question => question.at <= length) { return none }
+  Lesson { title, length, strokes, questions }
+}
+
+fn is_rising(numbers: [Int]) -> Bool {
+  claim result == every i, a in numbers {
+    every j, b in numbers {
+      if i < j { a < b }
+    }
+  }
+
+  for i in 1..numbers.size {
+    if numbers[i - 1] >= numbers[i] { return false }
+  }
+
+  true
+}
+
+// What's on the board at a moment. The editor draws this, and the rules are stated in its terms.
+pub fn Lesson.board_at(self, time: Int) -> List<Mark> {
+  @strokes.filter(stroke => stroke.shows_at(time)).map(stroke => stroke.mark_at(time))
+}
+
+pub fn Lesson.is_empty(self) -> Bool { @strokes.is_empty() and @questions.is_empty() }
