@@ -1,7 +1,8 @@
 // Small strokes and lessons for the tests of the rules.
 import ./geometry { Offset, Spot }
 import ./lesson { Lesson, Question }
-import ./stroke { Point, Shift, Stroke, Time }
+import ./stroke { Point, Shift, Stroke }
+import ./timing { Time }
 
 // A short line that takes 10 ticks to write. Each id has a row of its own.
 pub fn dash(id: Int, at: Time, erased_at: Time? = none, moves: [(Time, Int)] = []) -> Stroke {

@@ -1,4 +1,7 @@
-import ./stroke { Mark, Stroke, Time }
+import ./stroke { Mark, Stroke, looks_the_same, stays_settled }
+import ./timing { Passage, Squeeze, Time, is_rising, keeps_order }
+
+part cutting
 
 // The replay stops here, on the board as it is at that moment, until the pupil goes on.
 pub data Question { key at: Time, text: Text }
@@ -36,23 +39,11 @@ pub fn Lesson.of(title: Str, length: Time, strokes: [Stroke], questions: [Questi
   Lesson { title, length, strokes, questions }
 }
 
-fn is_rising(numbers: [Int]) -> Bool {
-  claim result == every i, a in numbers {
-    every j, b in numbers {
-      if i < j { a < b }
-    }
-  }
-
-  for i in 1..numbers.size {
-    if numbers[i - 1] >= numbers[i] { return false }
-  }
-
-  true
-}
-
 // What's on the board at a moment. The editor draws this, and the rules are stated in its terms.
-pub fn Lesson.board_at(self, time: Int) -> List<Mark> {
-  @strokes.filter(stroke => stroke.shows_at(time)).map(stroke => stroke.mark_at(time))
+pub fn Lesson.board_at(self, time: Int) -> List<Mark> { marks_at(@strokes, time) }
+
+fn marks_at(strokes: [Stroke], time: Int) -> List<Mark> {
+  strokes.filter(stroke => stroke.shows_at(time)).map(stroke => stroke.mark_at(time))
 }
 
 pub fn Lesson.is_empty(self) -> Bool { @strokes.is_empty() and @questions.is_empty() }

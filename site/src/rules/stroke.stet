@@ -1,10 +1,7 @@
 // A stroke carries its whole history: when each point was written, where it was moved, and when it
 // was erased. No action is stored apart from its stroke, so none can outlive it.
 import ./geometry { Offset, Spot }
-
-// Time is counted in hundredths of a second from the start of the lesson.
-pub type Time = Int where 0 <= it
-pub const second = 100
+import ./timing { Squeeze, Time, keeps_order }
 
 pub table Ink | color: Literal | width: Int {
   blue        | "#1f47b8"      | 5
@@ -28,14 +25,13 @@ pub type Stroke {
 }
   claim @points.size > 0
   // Writing is never out of sight, wherever it's moved.
-  claim fits_board(@points, Offset {})
   claim every shift in @shifts { fits_board(@points, shift.offset) }
 
 // A stroke as it looks at one moment.
 pub data Mark { key id: Int, ink: Ink, line: List<Spot> }
 
 pub fn fits_board(points: [Point], offset: Offset) -> Bool {
-  points.all(point => point.spot.plus(offset).is_on_board())
+  points.all(point => point.spot.can_shift(offset))
 }
 
 // Returns none if there are no points, or if the stroke would ever leave the board.
@@ -46,7 +42,7 @@ pub fn Stroke.of(
   shifts: [Shift] = [],
   erased_at: Time? = none,
 ) -> Stroke? {
-  if points.is_empty() or not fits_board(points, Offset {}) { return none }
+  if points.is_empty() { return none }
   if not shifts.all(shift => fits_board(points, shift.offset)) { return none }
   Stroke { id, ink, points, shifts, erased_at }
 }
@@ -64,11 +60,13 @@ pub fn Stroke.offset_at(self, time: Int) -> Offset {
 pub fn Stroke.mark_at(self, time: Int) -> Mark {
   claim result.id == @id and result.ink == @ink
   claim result.line.size == @points.count(point => point.at <= time)
-  claim every spot in result.line { spot.is_on_board() }
 
   offset = @offset_at(time)
-  written = @points.filter(point => point.at <= time)
-  Mark { id: @id, ink: @ink, line: written.map(point => point.spot.plus(offset)) }
+  Mark { id: @id, ink: @ink, line: spots_by(@points, time).map(spot => spot.plus(offset)) }
+}
+
+fn spots_by(points: [Point], time: Int) -> List<Spot> {
+  points.filter(point => point.at <= time).map(point => point.spot)
 }
 
 // Whether nothing happens to the stroke after this time.
@@ -76,4 +74,52 @@ pub fn Stroke.is_settled_by(self, time: Int) -> Bool {
   @points.all(point => point.at <= time)
     and @shifts.all(shift => shift.at <= time)
     and (@erased_at is none or @is_erased_by(time))
+}
+
+pub fn Stroke.retimed(self, squeeze: Squeeze) -> Stroke {
+  Stroke {
+    ..self,
+    points: @points.map(point => Point { ..point, at: squeeze.new_time(point.at) }),
+    shifts: @shifts.map(shift => Shift { ..shift, at: squeeze.new_time(shift.at) }),
+    erased_at: @erased_at.map(at => squeeze.new_time(at)),
+  }
+}
+
+pub proof fn stays_settled(stroke: Stroke, squeeze: Squeeze, time: Time) {
+  require stroke.is_settled_by(time)
+  claim stroke.retimed(squeeze).is_settled_by(squeeze.new_time(time))
+
+  prove every other: Time {
+    if other <= time { squeeze.new_time(other) <= squeeze.new_time(time) }
+  } by {
+    keeps_order(squeeze, time, other)
+  }
+}
+
+// At a moment that a cut keeps, a stroke looks just as it did.
+pub proof fn looks_the_same(stroke: Stroke, squeeze: Squeeze, time: Time) {
+  require squeeze.keeps(time)
+  claim stroke.retimed(squeeze).shows_at(squeeze.new_time(time)) == stroke.shows_at(time)
+  claim identical(stroke.retimed(squeeze).mark_at(squeeze.new_time(time)), stroke.mark_at(time))
+
+  prove every other: Time {
+    (other <= time) == (squeeze.new_time(other) <= squeeze.new_time(time))
+  } by {
+    keeps_order(squeeze, time, other)
+  }
+
+  after = stroke.retimed(squeeze)
+  prove after.offset_at(squeeze.new_time(time)) == stroke.offset_at(time)
+  same_spots(stroke.points, after.points, time, squeeze.new_time(time))
+}
+
+proof fn same_spots(a: [Point], b: [Point], a_time: Int, b_time: Int) {
+  require a.size == b.size
+  require every i in 0..a.size {
+    a[i].spot == b[i].spot and (a[i].at <= a_time) == (b[i].at <= b_time)
+  }
+
+  claim identical(spots_by(a, a_time), spots_by(b, b_time))
+
+  if a.size > 0 { same_spots(a[1..], b[1..], a_time, b_time) }
 }

@@ -1,0 +1,91 @@
+// Cutting time deletes no action. It only changes when the actions happen.
+part of lesson
+
+// Takes a passage out, so that whatever it did to the board is done at once. A question inside it
+// is kept, at the cost of one tick.
+pub fn Lesson.cut(self, passage: Passage) -> Lesson {
+  require passage.to <= @length
+  spec saved = passage.length() - @questions.count(question => passage.has(question.at))
+  claim result.length == @length - saved and result.title == @title
+
+  // The board is the same at every moment after the cut, and at every moment before it.
+  claim every time: Time {
+    if time >= passage.to { result.board_at(time - saved) == @board_at(time) }
+  }
+
+  claim every time: Time {
+    if time < passage.from { result.board_at(time) == @board_at(time) }
+  }
+
+  // No question is lost, and none loses the writing that it asks about.
+  claim result.questions.size == @questions.size
+  claim every i, question in @questions {
+    result.questions[i].text == question.text
+      and result.board_at(result.questions[i].at) == @board_at(question.at)
+  }
+
+  squeeze = Squeeze(passage, @questions.map(question => question.at))
+  prove every stroke in @strokes {
+    stroke.retimed(squeeze).is_settled_by(squeeze.new_time(@length))
+  } by {
+    stays_settled(stroke, squeeze, @length)
+  }
+
+  prove every time: Time {
+    if squeeze.keeps(time) {
+      marks_at(squeezed(@strokes, squeeze), squeeze.new_time(time)) == @board_at(time)
+    }
+  } by {
+    same_board(@strokes, squeeze, time)
+  }
+
+  Lesson {
+    title: @title,
+    length: squeeze.new_time(@length),
+    strokes: squeezed(@strokes, squeeze),
+    questions: @questions.map(question => Question {
+      ..question,
+      at: squeeze.new_time(question.at),
+    }),
+  }
+}
+
+// Nobody would ever see a stroke that was both written and erased inside the passage, so it goes.
+fn squeezed(strokes: [Stroke], squeeze: Squeeze) -> List<Stroke> {
+  strokes
+    .map(stroke => stroke.retimed(squeeze))
+    .filter(stroke => stroke.shows_at(stroke.begun_at()))
+}
+
+proof fn same_board(strokes: [Stroke], squeeze: Squeeze, time: Time) {
+  require squeeze.keeps(time)
+  claim identical(
+    marks_at(squeezed(strokes, squeeze), squeeze.new_time(time)),
+    marks_at(strokes, time),
+  )
+
+  if strokes.size > 0 {
+    looks_the_same(strokes[0], squeeze, time)
+    same_board(strokes[1..], squeeze, time)
+    prove identical(strokes, [strokes[0]] + strokes[1..])
+    prove identical(
+      squeezed(strokes, squeeze),
+      squeezed([strokes[0]], squeeze) + squeezed(strokes[1..], squeeze),
+    )
+    boards_join([strokes[0]], strokes[1..], time)
+    boards_join(
+      squeezed([strokes[0]], squeeze),
+      squeezed(strokes[1..], squeeze),
+      squeeze.new_time(time),
+    )
+    prove identical(
+      marks_at(squeezed([strokes[0]], squeeze), squeeze.new_time(time)),
+      marks_at([strokes[0]], time),
+    )
+  }
+}
+
+proof fn boards_join(a: [Stroke], b: [Stroke], time: Int) {
+  require a.size + b.size <= Size.max_items()
+  claim identical(marks_at(a + b, time), marks_at(a, time) + marks_at(b, time))
+}
