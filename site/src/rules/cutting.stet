@@ -84,8 +84,3 @@ proof fn same_board(strokes: [Stroke], squeeze: Squeeze, time: Time) {
     )
   }
 }
-
-proof fn boards_join(a: [Stroke], b: [Stroke], time: Int) {
-  require a.size + b.size <= Size.max_items()
-  claim identical(marks_at(a + b, time), marks_at(a, time) + marks_at(b, time))
-}

@@ -1,7 +1,7 @@
 import ./stroke { Mark, Stroke, looks_the_same, stays_settled }
 import ./timing { Passage, Squeeze, Time, is_rising, keeps_order }
 
-part cutting
+part cutting, questions, removal
 
 // The replay stops here, on the board as it is at that moment, until the pupil goes on.
 pub data Question { key at: Time, text: Text }
@@ -47,3 +47,9 @@ fn marks_at(strokes: [Stroke], time: Int) -> List<Mark> {
 }
 
 pub fn Lesson.is_empty(self) -> Bool { @strokes.is_empty() and @questions.is_empty() }
+
+// This lets a proof about a board go one stroke at a time.
+proof fn boards_join(a: [Stroke], b: [Stroke], time: Int) {
+  require a.size + b.size <= Size.max_items()
+  claim identical(marks_at(a + b, time), marks_at(a, time) + marks_at(b, time))
+}

@@ -49,6 +49,8 @@ pub fn Stroke.of(
 
 pub fn Stroke.begun_at(self) -> Time { @points[0].at }
 
+pub fn Stroke.finished_at(self) -> Time { @points[@points.size - 1].at }
+
 pub fn Stroke.is_erased_by(self, time: Int) -> Bool { @erased_at is some(at) and at <= time }
 
 pub fn Stroke.shows_at(self, time: Int) -> Bool { @begun_at() <= time and not @is_erased_by(time) }

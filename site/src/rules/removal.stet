@@ -1,0 +1,47 @@
+part of lesson
+
+// Takes strokes out of the whole lesson, as if they had never been written. Their moves and their
+// erasure go with them, and an action that they shared with other strokes still happens to those.
+pub fn Lesson.without(self, ids: [Int]) -> Lesson {
+  // Nothing is left of the strokes, and every other one keeps all of its history.
+  claim every stroke in result.strokes { not ids.has(stroke.id) and @strokes.has(stroke) }
+  claim every stroke in @strokes { ids.has(stroke.id) or result.strokes.has(stroke) }
+
+  // At every moment, the board lacks those strokes and is otherwise the same.
+  claim every time: Time {
+    result.board_at(time) == @board_at(time).filter(mark => not ids.has(mark.id))
+  }
+
+  claim result.questions == @questions and result.length == @length and result.title == @title
+
+  prove every time: Time {
+    marks_at(others(@strokes, ids), time) == @board_at(time).filter(mark => not ids.has(mark.id))
+  } by {
+    board_of_others(@strokes, ids, time)
+  }
+
+  Lesson { ..self, strokes: others(@strokes, ids) }
+}
+
+fn others(strokes: [Stroke], ids: [Int]) -> List<Stroke> {
+  strokes.filter(stroke => not ids.has(stroke.id))
+}
+
+proof fn board_of_others(strokes: [Stroke], ids: [Int], time: Time) {
+  claim identical(
+    marks_at(others(strokes, ids), time),
+    marks_at(strokes, time).filter(mark => not ids.has(mark.id)),
+  )
+
+  if strokes.size > 0 {
+    board_of_others(strokes[1..], ids, time)
+    prove identical(strokes, [strokes[0]] + strokes[1..])
+    prove identical(others(strokes, ids), others([strokes[0]], ids) + others(strokes[1..], ids))
+    boards_join([strokes[0]], strokes[1..], time)
+    boards_join(others([strokes[0]], ids), others(strokes[1..], ids), time)
+    prove identical(
+      marks_at(others([strokes[0]], ids), time),
+      marks_at([strokes[0]], time).filter(mark => not ids.has(mark.id)),
+    )
+  }
+}
