@@ -1,0 +1,49 @@
+import ./examples { dash, lesson_of }
+import ./timing { Passage }
+
+// The strokes with these ids, each written at 20 ticks times its id.
+fn dashes(from: Int, to: Int, erased_at: Time? = none) -> List<Stroke> {
+  List.filled_by(to - from + 1, i => dash(from + i, (from + i) * 20, erased_at: erased_at))
+}
+
+fn summary(lesson: Lesson) -> List<Text> {
+  stills_of(lesson).map(still => "{still.reason.name} at {still.at}: {still.marks.size}")
+}
+
+test "a blank lesson has no pages" {
+  expect summary(Lesson()) == []
+  expect summary(lesson_of([dash(1, 20, erased_at: 100)])) == []
+}
+
+test "a wiped board gets a page, and so does the last one" {
+  lesson = lesson_of(dashes(1, 3, erased_at: 100) + dashes(6, 7))
+  expect summary(lesson) == ["big_erasure at 99: 3", "ending at 1000: 2"]
+}
+
+test "an erasure is big from half of the board, or from twelve strokes" {
+  expect summary(lesson_of(dashes(1, 3, erased_at: 900) + dashes(4, 6))).size == 2
+  expect summary(lesson_of(dashes(1, 3, erased_at: 900) + dashes(4, 7))).size == 1
+  expect summary(lesson_of(dashes(1, 12, erased_at: 900) + dashes(13, 40))).size == 2
+  expect summary(lesson_of(dashes(1, 11, erased_at: 900) + dashes(12, 40))).size == 1
+}
+
+test "rubbing out one stroke after another is one erasure, until a long rest or more writing" {
+  rubbed = [dash(1, 20, erased_at: 200), dash(2, 40, erased_at: 150), dash(3, 60, erased_at: 700)]
+  expect summary(lesson_of(rubbed)) == ["big_erasure at 149: 3"]
+  expect summary(lesson_of(rubbed + [dash(4, 300)])) == ["ending at 1000: 1"]
+  expect summary(lesson_of(rubbed[..2] + [dash(3, 60, erased_at: 701)])) == []
+}
+
+test "a question gets a page only when a small erasure would lose its writing" {
+  strokes = [dash(1, 20), dash(2, 40, erased_at: 500), dash(3, 150)]
+  lesson = lesson_of(strokes, [100, 200, 600])
+  expect summary(lesson) == ["question at 200: 3", "ending at 1000: 2"]
+  under =
+    [0, 1].map(index => questions_under(lesson, stills_of(lesson), index).map(asked => asked.at))
+  expect under == [[100, 200], [600]]
+}
+
+test "a question's writing keeps its page when a cut passes over it" {
+  lesson = lesson_of([dash(1, 150, erased_at: 300)], [200])
+  expect summary(lesson.cut(Passage { from: 100, to: 500 })) == ["question at 100: 1"]
+}
