@@ -1,7 +1,8 @@
-import ./stroke { Mark, Stroke, looks_the_same, stays_settled }
+import ./geometry { Offset }
+import ./stroke { Ink, Mark, Point, Stroke, looks_the_same, stays_settled }
 import ./timing { Passage, Squeeze, Time, is_rising, keeps_order }
 
-part cutting, questions, removal
+part cutting, questions, recording, removal
 
 // The replay stops here, on the board as it is at that moment, until the pupil goes on.
 pub data Question { key at: Time, text: Text }

@@ -78,6 +78,22 @@ pub fn Stroke.is_settled_by(self, time: Int) -> Bool {
     and (@erased_at is none or @is_erased_by(time))
 }
 
+// A stroke that has been erased, or that would leave the board, stays where it is.
+pub fn Stroke.moved(self, by: Offset, at: Time) -> Stroke {
+  claim every time in 0..at {
+    result.shows_at(time) == @shows_at(time) and identical(result.mark_at(time), @mark_at(time))
+  }
+
+  current = @offset_at(at)
+  offset = Offset { dx: current.dx + by.dx, dy: current.dy + by.dy }
+  if not @shows_at(at) or not fits_board(@points, offset) { return self }
+  Stroke { ..self, shifts: @shifts + [Shift { offset, at }] }
+}
+
+pub fn Stroke.erased(self, at: Time) -> Stroke {
+  if @is_erased_by(at) { self } else { Stroke { ..self, erased_at: at } }
+}
+
 pub fn Stroke.retimed(self, squeeze: Squeeze) -> Stroke {
   Stroke {
     ..self,
