@@ -1,8 +1,8 @@
 // Small strokes and lessons for the tests of the rules.
 import ./geometry { Offset, Spot }
 import ./lesson { Lesson, Question }
-import ./stroke { Point, Shift, Stroke }
-import ./timing { Time }
+import ./stroke { Ink, Point, Shift, Stroke }
+import ./timing { Passage, Time }
 
 // A short line that takes 10 ticks to write. Each id has a row of its own.
 pub fn dash(id: Int, at: Time, erased_at: Time? = none, moves: [(Time, Int)] = []) -> Stroke {
@@ -20,3 +20,42 @@ pub fn lesson_of(strokes: [Stroke], questions: [Time] = [], length: Time = 1000)
 }
 
 pub fn ids_at(lesson: Lesson, time: Int) -> List<Int> { lesson.board_at(time).map(mark => mark.id) }
+
+// Generated tests build a lesson from these, as a teacher would. There are few strokes to choose
+// from, so that actions often meet.
+pub type Pick = Int where 1 <= it <= 8
+
+pub type Act =
+  | write(ink: Ink, steps: List<(u8, u8)>)
+  | move(ids: List<Pick>, dx: i8, dy: i8)
+  | erase(ids: List<Pick>)
+  | wipe
+  | ask
+  | rest(ticks: u8)
+  | cut(from: u8, length: u8)
+
+pub fn acted_out(acts: [Act]) -> Lesson {
+  var lesson = Lesson("Generated")
+  for act in acts { lesson = after(lesson, act) }
+  lesson
+}
+
+fn after(lesson: Lesson, act: Act) -> Lesson {
+  now = lesson.length + 1
+  match act {
+    :write(ink, steps) => {
+      var points = [Point { spot: Spot { x: 200, y: 200 }, at: now }].list()
+      for i, (x, y) in steps { points.push(Point { spot: Spot { x, y }, at: now + i + 1 }) }
+      lesson.with_stroke(ink, points)
+    }
+    :move(ids, dx, dy) => lesson.with_move(ids.map(id => Int(id)), Offset { dx, dy }, now)
+    :erase(ids) => lesson.with_erasure(ids.map(id => Int(id)), now)
+    :wipe => lesson.with_erasure(ids_at(lesson, now), now)
+    :ask => lesson.with_question(Question { at: lesson.length, text: "Why?" })
+    :rest(ticks) => lesson.lasting_until(now + 3 * Int(ticks))
+    :cut(from, length) => {
+      start = lesson.length * Int(from) / 255
+      lesson.cut(Passage { from: start, to: min(start + length, lesson.length) })
+    }
+  }
+}
