@@ -72,3 +72,11 @@ proof fn one_to_a_tick(moments: [Int], from: Int, to: Int) {
     one_to_a_tick(moments[1..], if from <= moments[0] < to { moments[0] + 1 } else { from }, to)
   }
 }
+
+// Writes a time as a player does, as in 1:05.
+pub fn clock_text(time: Int) -> Text {
+  seconds = time / second
+  "{seconds / 60}:{(seconds % 60).zero_pad(2)}"
+}
+
+expect [0, 99, 6500, 360_000].map(clock_text) == ["0:00", "0:00", "1:05", "60:00"]

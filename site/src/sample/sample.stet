@@ -30,11 +30,11 @@ fn recorded() -> Lesson {
 fn state_theorem(edit hand: Hand) {
   hand.write("Теорема Піфагора", 110.0, 150.0, ink: :black, scale: 4.6)
   hand.sketch("105,200 520,193 960,197", ink: :red)
-  hand.sketch("170,330 167,520 170,720 | 170,720 430,723 690,720 | 690,720 432,521 170,330")
-  hand.sketch("170,675 215,675 | 215,675 215,720")
-  hand.write("a", 95.0, 545.0, ink: :red)
+  hand.sketch("250,350 247,520 250,720 | 250,720 500,723 740,720 | 740,720 497,532 250,350")
+  hand.sketch("250,675 295,675 | 295,675 295,720")
+  hand.write("a", 70.0, 560.0, ink: :red)
   hand.write("b", 400.0, 815.0, ink: :red)
-  hand.write("c", 460.0, 490.0, ink: :red)
+  hand.write("c", 520.0, 500.0, ink: :red)
   hand.rest(14 * second)
   formula = hand.write("a² + b² = c²", 860.0, 520.0, scale: 4.8)
   hand.slide(formula, Offset { dx: -1, dy: -8 }, 20)
@@ -42,19 +42,22 @@ fn state_theorem(edit hand: Hand) {
 }
 
 fn work_example(edit hand: Hand) {
-  hand.write("= 3", 60.0, 615.0, ink: :red, scale: 3.0)
-  hand.write("= 4", 460.0, 815.0, ink: :red, scale: 3.0)
+  hand.write("= 3", 128.0, 560.0, ink: :red, scale: 3.4)
+  hand.write("= 4", 460.0, 815.0, ink: :red, scale: 3.4)
   hand.write("c² = 3² + 4²", 850.0, 510.0)
   hand.write("c² =", 850.0, 635.0)
   hand.erase(hand.write("6 +", 1020.0, 635.0))
   hand.write("9 + 16 = 25", 1020.0, 635.0)
   hand.rest(9 * second)
-  hand.write("c =", 850.0, 770.0, ink: :green)
-  unknown = hand.write("?", 995.0, 770.0, ink: :green)
+  hand.write("c =", 870.0, 785.0, ink: :green)
+  unknown = hand.write("?", 1005.0, 785.0, ink: :green)
   hand.ask()
   hand.erase(unknown)
-  hand.write("5", 995.0, 770.0, ink: :green)
-  hand.sketch("1060,690 930,675 825,705 815,780 920,812 1060,795 1095,735 1020,680", ink: :green)
+  hand.write("5", 1005.0, 785.0, ink: :green)
+  hand.sketch(
+    "1030,692 930,690 845,720 840,790 940,826 1075,805 1110,745 1070,695 990,675",
+    ink: :green,
+  )
   hand.rest(2 * second)
 }
 

@@ -1,0 +1,17 @@
+// Everything that the page says.
+import messages
+
+pub table Say            | text: Literal? {
+  app_name               | `Lesson Tidier`
+  sample_title           | `Pythagoras’ theorem`
+  sample_first_question  | `c² is 25. So how long is side c?`
+  sample_second_question | `How high up the wall does the ladder reach?`
+  board(strokes: Int)    | `{strokes, plural, =0 {An empty board} one {A board with # stroke} other {A board with # strokes}}`
+  play                   | `Play`
+  pause                  | `Pause`
+  go_on                  | `Go on`
+  speed                  | `Speed`
+  playhead               | `Position in the lesson`
+}
+
+pub Say is translated
