@@ -2,10 +2,12 @@ import widgets/tooltips
 import ./state/document
 import ./state/playback
 import ./views/paper { Paper }
+import ./views/top_bar { TopBar }
 import ./views/transport { Transport }
 
 view Page() {
   <div class="app">
+    <TopBar/>
     <main class="desk">
       <div class="easel">
         <div class="frame">

@@ -1,9 +1,59 @@
 import test_tabs { css, open_tab, role, wait }
+import ./driving { clock, drawn, open_with, open_with_text, saved_lesson, short_lesson }
 
 with test_tabs
 
 test "a first visit shows the sample's fullest board" {
   tab = open_tab("/")
-  expect tab.count(css("#board .writing path")) == 75
-  expect tab.texts(role(:timer)) == ["1:10 / 1:55"]
+  expect drawn(tab).size == 75 and clock(tab) == "1:10 / 1:55"
+}
+
+test "a lesson plays from the start, and waits at its question" {
+  tab = open_with(short_lesson())
+  tab.click("Play")
+  wait(2500ms)
+  expect drawn(tab) == ["M100 100L150 100", "M100 200L150 200"] and clock(tab) == "0:02 / 0:20"
+  wait(3s)
+  expect drawn(tab) == ["M140 100L190 100", "M140 200L190 200", "M100 300L150 300"]
+  tab.click("Speed")
+  wait(4s)
+  expect clock(tab) == "0:13 / 0:20" and not tab.is_visible("Why 1800?")
+  wait(20s)
+  expect clock(tab) == "0:18 / 0:20" and tab.is_visible("Why 1800?")
+  tab.click("Go on")
+  wait(2s)
+  expect clock(tab) == "0:20 / 0:20" and tab.is_visible("Play")
+}
+
+test "a new title is saved, and can be undone and redone" {
+  tab = open_with(short_lesson())
+  expect tab.is_disabled("Undo")
+  tab.type("Lesson title", " Дроби ")
+  tab.press("enter")
+  tab.click("Undo")
+  expect tab.value("Lesson title") == "Dashes" and saved_lesson(tab).title == "Dashes"
+  tab.click("Redo")
+  tab.reload()
+  expect tab.value("Lesson title") == "Дроби"
+}
+
+test "two tabs show one lesson, and neither can undo the other's work" {
+  first = open_with(short_lesson())
+  other = open_tab("/")
+  first.type("Lesson title", "One")
+  first.press("enter")
+  other.type("Lesson title", "Two")
+  other.press("enter")
+  expect first.value("Lesson title") == "Two" and first.is_disabled("Undo")
+  other.click("Undo")
+  expect first.value("Lesson title") == "One"
+}
+
+test "a damaged save is reported, and kept" {
+  damaged = `{"title":"Mine","strokes":"g","questions":[]}`
+  tab = open_with_text(damaged)
+  expect tab.has_text(role(:alert), "couldn’t be read")
+  tab.type("Lesson title", "Again")
+  tab.press("enter")
+  expect tab.stored(:unsent, "lesson.unread") == damaged
 }

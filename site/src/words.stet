@@ -12,6 +12,11 @@ pub table Say            | text: Literal? {
   go_on                  | `Go on`
   speed                  | `Speed`
   playhead               | `Position in the lesson`
+  lesson_title           | `Lesson title`
+  untitled               | `Untitled lesson`
+  undo                   | `Undo`
+  redo                   | `Redo`
+  unreadable             | `The lesson that was saved in this browser couldn’t be read, so this is the sample.`
 }
 
 pub Say is translated

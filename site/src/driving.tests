@@ -1,0 +1,44 @@
+// What the page tests share: opening a known lesson, and reading back what's drawn.
+import json
+import test_tabs { BrowserTab, css, open_tab, role }
+import ./rules/examples { dash, lesson_of }
+import ./rules/lesson { Lesson }
+import ./saving/packing { Packed, pack, unpack }
+
+// Twenty seconds, with a dash in each of the rows at 100, 200, 300 and 400.
+// - The dashes at 100 and 200 are written at 1 s and 2 s, and moved 40 to the right at 4 s.
+// - The one at 300 is a slip, written at 5 s and erased at 6 s.
+// - The one at 400 is written at 16 s, and there's a question at 18 s.
+pub fn short_lesson() -> Lesson {
+  strokes = [
+    dash(10, 100, moves: [(400, 40)]),
+    dash(20, 200, moves: [(400, 40)]),
+    dash(30, 500, erased_at: 600),
+    dash(40, 1600),
+  ]
+  lesson_of(strokes, questions: [1800], length: 2000)
+}
+
+pub fn open_with(lesson: Lesson) -> BrowserTab { open_with_text(json.encode(pack(lesson))) }
+
+pub fn open_with_text(saved: Str) -> BrowserTab {
+  tab = open_tab("/")
+  tab.store(:unsent, "lesson", saved)
+  tab.reload()
+  tab
+}
+
+pub fn saved_lesson(tab: BrowserTab) -> Lesson {
+  unpack(json.decode<Packed>(tab.stored(:unsent, "lesson") else panic("nothing is saved")))
+}
+
+// The path data of each stroke that's drawn in an element.
+pub fn drawn(tab: BrowserTab, within: Str = "#board") -> List<Text> {
+  paths = "{within} .writing path"
+  List.filled_by(
+    tab.count(css(paths)),
+    i => tab.attribute(css("{paths}:nth-of-type({i + 1})"), "d") else "",
+  )
+}
+
+pub fn clock(tab: BrowserTab) -> Text { tab.texts(role(:timer)).join("") }
