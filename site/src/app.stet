@@ -2,6 +2,7 @@ import widgets/tooltips
 import ./state/document
 import ./state/playback
 import ./views/paper { Paper }
+import ./views/timeline { Timeline }
 import ./views/top_bar { TopBar }
 import ./views/transport { Transport }
 
@@ -14,7 +15,7 @@ view Page() {
           <Paper id="board" marks={document.lesson.board_at(playback.playhead)}/>
         </div>
       </div>
-      <div class="deck"><Transport/></div>
+      <div class="deck"><Transport/><Timeline/></div>
     </main>
     <tooltips.Tooltips/>
   </div>

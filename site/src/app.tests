@@ -57,3 +57,22 @@ test "a damaged save is reported, and kept" {
   tab.press("enter")
   expect tab.stored(:unsent, "lesson.unread") == damaged
 }
+
+test "the timeline's slider, strip and flags all move the playhead" {
+  tab = open_with(short_lesson())
+  tab.type("Position in the lesson", "105")
+  expect drawn(tab) == ["M100 100L100 100"]
+  tab.press_in("Position in the lesson", "right")
+  expect clock(tab) == "0:02 / 0:20"
+  tab.click(css(".strip"))
+  expect clock(tab) == "0:10 / 0:20"
+  tab.click("Go to the question at 0:18")
+  expect tab.texts(css(".asking p")) == ["Why 1800?"] and drawn(tab).size == 3
+}
+
+test "the timeline shows when the teacher wrote, moved and erased" {
+  tab = open_with(short_lesson())
+  expect tab.count(css(".wrote")) == 8
+  expect (tab.attribute(css(".moved"), "x"), tab.attribute(css(".erased"), "x")) == ("196", "296")
+  expect tab.texts(css(".ruler span")) == ["0:00", "0:05", "0:10", "0:15"]
+}
