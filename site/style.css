@@ -53,6 +53,30 @@ body { background: var(--desk); }
   background: var(--card);
 }
 
+.side {
+  grid-area: side;
+  display: flex;
+  flex-direction: column;
+  border-inline-start: 1px solid var(--border);
+  background: var(--card);
+}
+
+.panel {
+  display: grid;
+  grid-template-columns: minmax(0, 1fr);
+  align-content: start;
+  gap: 1.1rem;
+  margin: 0;
+  padding: 1rem;
+  overflow-y: auto;
+
+  h2 { margin: 0; font-size: 1rem; }
+  p { margin: 0; }
+}
+
+/* Toasts go above the board, where they cover no control. */
+.toasts { --toasts-inset: 4.2rem 23rem auto auto; }
+
 @media screen and (width < 58rem) {
   .app {
     grid-template: "bar" auto "desk" auto "side" 1fr / minmax(0, 1fr);
@@ -64,4 +88,6 @@ body { background: var(--desk); }
   .easel { container-type: normal; }
   .frame { width: min(100%, 90dvh * 16 / 9); }
   .deck { padding-inline: 0.7rem; }
+  .side { border-inline-start: 0; border-top: 1px solid var(--border); }
+  .toasts { --toasts-inset: auto 0.6rem 0.6rem auto; }
 }

@@ -1,7 +1,7 @@
+import widgets/toasts
 import widgets/tooltips
-import ./state/document
-import ./state/playback
-import ./views/paper { Paper }
+import ./views/board { TidyBoard }
+import ./views/tidy_panel { TidyPanel }
 import ./views/timeline { Timeline }
 import ./views/top_bar { TopBar }
 import ./views/transport { Transport }
@@ -10,13 +10,13 @@ view Page() {
   <div class="app">
     <TopBar/>
     <main class="desk">
-      <div class="easel">
-        <div class="frame">
-          <Paper id="board" marks={document.lesson.board_at(playback.playhead)}/>
-        </div>
-      </div>
+      <div class="easel"><div class="frame"><TidyBoard/></div></div>
       <div class="deck"><Transport/><Timeline/></div>
     </main>
+    <aside class="side">
+      <div class="panel"><TidyPanel/></div>
+    </aside>
+    <toasts.ToastList/>
     <tooltips.Tooltips/>
   </div>
 }

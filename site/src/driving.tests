@@ -42,3 +42,17 @@ pub fn drawn(tab: BrowserTab, within: Str = "#board") -> List<Text> {
 }
 
 pub fn clock(tab: BrowserTab) -> Text { tab.texts(role(:timer)).join("") }
+
+// Moves the pointer to a time on the timeline of a lesson that's 20 seconds long.
+pub fn point_at_time(tab: BrowserTab, seconds: F64) {
+  tab.point_at(css(".strip"), tab.bounding_box(css(".strip")).width * seconds / 20.0, 20.0)
+}
+
+pub fn drag_time(tab: BrowserTab, from: F64, to: F64) {
+  point_at_time(tab, from)
+  tab.pointer_down()
+  point_at_time(tab, to)
+  tab.pointer_up()
+}
+
+pub fn seek(tab: BrowserTab, ticks: Int) { tab.type("Position in the lesson", "{ticks}") }

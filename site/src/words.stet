@@ -1,5 +1,7 @@
 // Everything that the page says.
+import locale
 import messages
+import ./rules/timing { second }
 
 pub table Say                | text: Literal? {
   app_name                   | `Lesson Tidier`
@@ -18,6 +20,25 @@ pub table Say                | text: Literal? {
   redo                       | `Redo`
   unreadable                 | `The lesson that was saved in this browser couldn’t be read, so this is the sample.`
   go_to_question(time: Text) | `Go to the question at {time}`
+  seconds(number: Text)      | `{number} s`
+  cancel                     | `Cancel`
+  cut_hint                   | `Drag along the timeline to cut a slow passage.`
+  choose_passage             | `Choose one here`
+  chosen_passage             | `Chosen passage`
+  strokes_appear(count: Int) | `{count, plural, =0 {No new writing will appear.} one {# stroke will appear at once.} other {# strokes will appear at once.}}`
+  strokes_vanish(count: Int) | `{count, plural, one {# stroke is} other {# strokes are}} written and erased inside it, and will never be seen.`
+  questions_stay(count: Int) | `{count, plural, one {# question stays, with its writing.} other {# questions stay, with their writing.}}`
+  start_here                 | `Start at playhead`
+  end_here                   | `End at playhead`
+  cut_time(time: Text)       | `Cut {time}`
+  time_was_cut(time: Text)   | `{time} cut. The board after it is unchanged.`
 }
 
 pub Say is translated
+
+// Writes a length of time, as in "2.5 s".
+pub fn seconds_text(ticks: Int) -> Text {
+  say(
+    :seconds(locale.number(F64(ticks) / F64(second), max_decimals: if ticks < 10 { 2 } else { 1 }))
+  )
+}

@@ -2,11 +2,15 @@
 import storage
 import ./document
 import ./playback
+import ./tidying
 
 live other_tabs = storage.watch(document.storage_key, on.outside_change: follow_other_tab())
 
 // Ends whatever was under way, before the lesson changes beneath it.
-fn settle() { playback.pause() }
+fn settle() {
+  playback.pause()
+  tidying.clear()
+}
 
 pub fn undo() {
   settle()

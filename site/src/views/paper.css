@@ -12,3 +12,6 @@
 }
 
 .highlight { mix-blend-mode: multiply; }
+
+.halos { stroke: #bfe3ff; }
+.halos.is-doomed { stroke: #ffc4c0; }

@@ -27,3 +27,12 @@ view Line(mark: Mark) {
     stroke-width={mark.ink.width}
   />
 }
+
+// A glow under some of the marks, to show that they're chosen.
+pub view Halos(marks: [Mark], ids: [Int], is_doomed: Bool = false) {
+  <g class="halos" class.is-doomed={is_doomed}>
+    for mark in marks if ids.has(mark.id) {
+      <path d={outline(mark.line)} stroke-width={mark.ink.width + 20}/>
+    }
+  </g>
+}

@@ -42,6 +42,16 @@
   svg { display: block; width: 100%; height: 100%; }
 }
 
+.chosen {
+  position: absolute;
+  inset-block: 0;
+  border: solid #d0312d;
+  border-width: 1px 3px;
+  border-radius: 0.3rem;
+  background: #d0312d26;
+  cursor: ew-resize;
+}
+
 .moved { fill: #7a5cc7; }
 .erased { fill: #e88aa6; }
 

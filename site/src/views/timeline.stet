@@ -1,8 +1,9 @@
 // The whole lesson from left to right: its questions, what the pen was doing, and the playhead.
 import ../rules/activity { ruler_times, stretches_of }
-import ../rules/timing { clock_text, second }
+import ../rules/timing { Passage, Time, clock_text, second }
 import ../state/document
 import ../state/playback
+import ../state/tidying
 import ../words { say }
 
 // The strip is drawn in these units, and stretched to fit.
@@ -10,12 +11,18 @@ const stretch_count = 200
 const stretch_width = 5
 const strip_height = 48
 
+// In pixels: how far a press can wander and still be a click, and how near it has to be to an end
+// of the passage to take hold of it.
+const click_slack = 4.0
+const grip_reach = 8.0
+
+// `anchor` is the end of the passage that stays put.
+data Drag { pointer: Int, from_x: F64, anchor: Time, has_moved: Bool = false }
+
 pub view Timeline() {
   <div class="timeline">
     <Flags/>
-    <div class="strip" on.pointerdown={playback.seek(time_under(event))}>
-      <Activity/>
-    </div>
+    <Strip/>
     <Ruler/>
     <div class="needle" style.left="{percent(playback.playhead)}%"></div>
   </div>
@@ -26,6 +33,54 @@ fn percent(time: Int) -> F64 { 100.0 * F64(time) / F64(max(document.lesson.lengt
 fn time_under(event: PointerEvent) -> Int {
   length = document.lesson.length
   (event.x / event.width * F64(length)).round().to_int_clamped(0, length)
+}
+
+// A click moves the playhead, and a drag chooses a passage or moves one of its ends.
+view Strip() {
+  var drag: Drag? = none
+
+  fn press(event: PointerEvent) {
+    if event.button != 0 { return }
+    @drag = Drag { pointer: event.id, from_x: event.x, anchor: anchor_for(event) }
+    playback.seek(time_under(event))
+  }
+
+  fn follow(event: PointerEvent) {
+    held = @drag else return
+    if held.pointer != event.id { return }
+    if not held.has_moved and (event.x - held.from_x).abs() < click_slack { return }
+    @drag = Drag { ..held, has_moved: true }
+    tidying.choose_passage(held.anchor, time_under(event))
+    playback.seek(time_under(event))
+  }
+
+  <div
+    class="strip"
+    on.pointerdown={press(event)}
+    on.pointermove={follow(event)}
+    on.pointerup={@drag = none}
+    on.pointercancel={@drag = none}
+  >
+    <Activity/>
+    if tidying.passage is some(passage) { <Span class="chosen" passage={passage}/> }
+  </div>
+}
+
+fn anchor_for(event: PointerEvent) -> Time {
+  if tidying.passage is some(passage) {
+    if is_near(event, passage.to) { return passage.from }
+    if is_near(event, passage.from) { return passage.to }
+  }
+
+  time_under(event)
+}
+
+fn is_near(event: PointerEvent, time: Time) -> Bool {
+  (percent(time) * event.width / 100.0 - event.x).abs() <= grip_reach
+}
+
+view Span(passage: Passage, ...div) {
+  <div style.left="{percent(passage.from)}%" style.width="{percent(passage.length())}%" ...></div>
 }
 
 view Flags() {

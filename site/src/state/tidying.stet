@@ -1,0 +1,54 @@
+// What the teacher has chosen to tidy, and the edits that she makes to it.
+import widgets/toasts
+import ../rules/forecast { forecast_of }
+import ../rules/timing { Passage, Time, second }
+import ../words { say, seconds_text }
+import ./document
+import ./playback
+
+const usual_passage = 5 * second
+
+type Choice = nothing | passage(Passage)
+
+var choice = Choice.nothing
+
+pub live passage: Passage? = if @choice is :passage(chosen) { chosen } else { none }
+pub live forecast = @passage.map(chosen => forecast_of(document.lesson, chosen))
+
+pub fn clear() { @choice = :nothing }
+
+// The ends can come in either order.
+pub fn choose_passage(a: Time, b: Time) {
+  to = min(max(a, b), document.lesson.length)
+  from = min(min(a, b), to)
+  @choice = if from < to { :passage(Passage { from, to }) } else { :nothing }
+}
+
+// Chooses a few seconds that lead up to the playhead, or that follow it if it's at the start.
+pub fn choose_passage_here() {
+  if playback.playhead == 0 { start_passage_here() } else { end_passage_here() }
+}
+
+pub fn start_passage_here() {
+  from = playback.playhead
+  to = @passage?.to else from
+  choose_passage(from, if to > from { to } else { from + usual_passage })
+}
+
+pub fn end_passage_here() {
+  to = playback.playhead
+  from = @passage?.from else to
+  choose_passage(if from < to { from } else { max(to - usual_passage, 0) }, to)
+}
+
+pub fn cut_chosen() {
+  if @passage is some(chosen) { cut(chosen) }
+}
+
+pub fn cut(stretch: Passage) {
+  kept_ticks = forecast_of(document.lesson, stretch).questions
+  clear()
+  document.change(document.lesson.cut(stretch))
+  playback.seek(stretch.from + kept_ticks)
+  toasts.show(say(:time_was_cut(seconds_text(stretch.length()))), kind: :success)
+}

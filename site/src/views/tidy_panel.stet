@@ -1,0 +1,56 @@
+// The side panel while a lesson is being tidied.
+import icons { Icon }
+import ../rules/forecast { Forecast }
+import ../rules/timing { Passage, clock_text }
+import ../state/document
+import ../state/tidying
+import ../words { say, seconds_text }
+
+pub view TidyPanel() {
+  if tidying.passage is some(passage) and tidying.forecast is some(forecast) {
+    <CutCard passage={passage} forecast={forecast}/>
+  } else {
+    <Hints/>
+  }
+}
+
+view Hints() {
+  <ul class="hints">
+    <li>
+      <Icon name={icons.scissors}/>
+      <span>
+        {say(:cut_hint)} " "
+        <button
+          class="link"
+          disabled={document.lesson.length == 0}
+          on.click={tidying.choose_passage_here()}
+        >
+          {say(:choose_passage)}
+        </button>
+      </span>
+    </li>
+  </ul>
+}
+
+view CutCard(passage: Passage, forecast: Forecast) {
+  <section class="choice" aria-label={say(:chosen_passage)}>
+    <h2>"{clock_text(passage.from)} – {clock_text(passage.to)}"</h2>
+    <ul>
+      <li>{say(:strokes_appear(forecast.appearing.size))}</li>
+      if forecast.vanishing > 0 {
+        <li class="danger">{say(:strokes_vanish(forecast.vanishing))}</li>
+      }
+      if forecast.questions > 0 { <li>{say(:questions_stay(forecast.questions))}</li> }
+    </ul>
+    <div class="row">
+      <button class="small" on.click={tidying.start_passage_here()}>{say(:start_here)}</button>
+      <button class="small" on.click={tidying.end_passage_here()}>{say(:end_here)}</button>
+    </div>
+    <div class="row">
+      <button class="danger" on.click={tidying.cut_chosen()}>
+        <Icon name={icons.scissors}/> {say(:cut_time(seconds_text(passage.length())))}
+      </button>
+      <button class="ghost" on.click={tidying.clear()}>{say(:cancel)}</button>
+    </div>
+  </section>
+}

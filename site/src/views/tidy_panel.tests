@@ -1,0 +1,58 @@
+import test_tabs { css, open_tab, role, wait }
+import ../driving {
+  clock, drag_time, drawn, open_with, point_at_time, saved_lesson, seek, short_lesson,
+}
+
+with test_tabs
+
+test "a passage that's dragged out and cut leaves its writing on the board at once" {
+  tab = open_with(short_lesson())
+  drag_time(tab, 7.5, 1.5)
+  expect tab.texts(css(".choice h2")) == ["0:01 – 0:07"]
+  expect tab.texts(css(".choice li")) == [
+    "1 stroke will appear at once.",
+    "1 stroke is written and erased inside it, and will never be seen.",
+  ]
+  tab.click("Cut 6 s")
+  expect drawn(tab) == ["M140 100L190 100", "M140 200L190 200"]
+    and saved_lesson(tab).strokes.size == 3
+  seek(tab, 140)
+  expect drawn(tab) == ["M100 100L150 100"]
+  tab.click("Undo")
+  expect clock(tab) == "0:01 / 0:20" and saved_lesson(tab).strokes.size == 4
+}
+
+test "an end of the passage can be dragged, even past the end of the timeline" {
+  tab = open_with(short_lesson())
+  drag_time(tab, 10.5, 12.5)
+  drag_time(tab, 12.5, 21.0)
+  expect tab.texts(css(".choice h2")) == ["0:10 – 0:20"]
+  expect tab.texts(css(".choice li"))
+    == ["1 stroke will appear at once.", "1 question stays, with its writing."]
+  expect tab.count(css(".halos path")) == 1
+  tab.click("Cut 9.5 s")
+  expect tab.count("Go to the question at 0:10") == 1
+}
+
+test "a passage can be chosen without dragging" {
+  tab = open_with(short_lesson())
+  seek(tab, 1500)
+  tab.click("Choose one here")
+  expect tab.is_visible("Cut 5 s")
+  seek(tab, 700)
+  tab.click("Start at playhead")
+  tab.click("Cut 8 s")
+  expect clock(tab) == "0:07 / 0:12"
+}
+
+test "Undo drops a chosen passage, since its times are no longer the same" {
+  tab = open_with(short_lesson())
+  seek(tab, 1500)
+  tab.click("Choose one here")
+  tab.click("Cut 5 s")
+  wait(1s)
+  tab.click("Choose one here")
+  expect tab.count(css(".choice")) == 1
+  tab.click("Undo")
+  expect tab.count(css(".choice")) == 0
+}
