@@ -1,6 +1,6 @@
 import widgets/toasts
 import widgets/tooltips
-import ./views/board { TidyBoard }
+import ./views/tidy_board { TidyBoard }
 import ./views/tidy_panel { TidyPanel }
 import ./views/timeline { Timeline }
 import ./views/top_bar { TopBar }

@@ -1,6 +1,6 @@
 // What the page tests share: opening a known lesson, and reading back what's drawn.
 import json
-import test_tabs { BrowserTab, css, open_tab, role }
+import test_tabs { BrowserTab, css, open_tab, role, wait }
 import ./rules/examples { dash, lesson_of }
 import ./rules/lesson { Lesson }
 import ./saving/packing { Packed, pack, unpack }
@@ -56,3 +56,17 @@ pub fn drag_time(tab: BrowserTab, from: F64, to: F64) {
 }
 
 pub fn seek(tab: BrowserTab, ticks: Int) { tab.type("Position in the lesson", "{ticks}") }
+
+// Presses the pointer at the first of these spots on the board, and drags it through the rest.
+pub fn hold_through(tab: BrowserTab, spots: [(F64, F64)]) {
+  for i, (x, y) in spots {
+    tab.point_at(css("#board"), x, y)
+    if i == 0 { tab.pointer_down() }
+    wait(100ms)
+  }
+}
+
+pub fn drag_through(tab: BrowserTab, spots: [(F64, F64)]) {
+  hold_through(tab, spots)
+  tab.pointer_up()
+}

@@ -3,35 +3,43 @@ import locale
 import messages
 import ./rules/timing { second }
 
-pub table Say                | text: Literal? {
-  app_name                   | `Lesson Tidier`
-  sample_title               | `Pythagoras’ theorem`
-  sample_first_question      | `c² is 25. So how long is side c?`
-  sample_second_question     | `How high up the wall does the ladder reach?`
-  board(strokes: Int)        | `{strokes, plural, =0 {An empty board} one {A board with # stroke} other {A board with # strokes}}`
-  play                       | `Play`
-  pause                      | `Pause`
-  go_on                      | `Go on`
-  speed                      | `Speed`
-  playhead                   | `Position in the lesson`
-  lesson_title               | `Lesson title`
-  untitled                   | `Untitled lesson`
-  undo                       | `Undo`
-  redo                       | `Redo`
-  unreadable                 | `The lesson that was saved in this browser couldn’t be read, so this is the sample.`
-  go_to_question(time: Text) | `Go to the question at {time}`
-  seconds(number: Text)      | `{number} s`
-  cancel                     | `Cancel`
-  cut_hint                   | `Drag along the timeline to cut a slow passage.`
-  choose_passage             | `Choose one here`
-  chosen_passage             | `Chosen passage`
-  strokes_appear(count: Int) | `{count, plural, =0 {No new writing will appear.} one {# stroke will appear at once.} other {# strokes will appear at once.}}`
-  strokes_vanish(count: Int) | `{count, plural, one {# stroke is} other {# strokes are}} written and erased inside it, and will never be seen.`
-  questions_stay(count: Int) | `{count, plural, one {# question stays, with its writing.} other {# questions stay, with their writing.}}`
-  start_here                 | `Start at playhead`
-  end_here                   | `End at playhead`
-  cut_time(time: Text)       | `Cut {time}`
-  time_was_cut(time: Text)   | `{time} cut. The board after it is unchanged.`
+pub table Say                      | text: Literal? {
+  app_name                         | `Lesson Tidier`
+  sample_title                     | `Pythagoras’ theorem`
+  sample_first_question            | `c² is 25. So how long is side c?`
+  sample_second_question           | `How high up the wall does the ladder reach?`
+  board(strokes: Int)              | `{strokes, plural, =0 {An empty board} one {A board with # stroke} other {A board with # strokes}}`
+  play                             | `Play`
+  pause                            | `Pause`
+  go_on                            | `Go on`
+  speed                            | `Speed`
+  playhead                         | `Position in the lesson`
+  lesson_title                     | `Lesson title`
+  untitled                         | `Untitled lesson`
+  undo                             | `Undo`
+  redo                             | `Redo`
+  unreadable                       | `The lesson that was saved in this browser couldn’t be read, so this is the sample.`
+  go_to_question(time: Text)       | `Go to the question at {time}`
+  seconds(number: Text)            | `{number} s`
+  cancel                           | `Cancel`
+  cut_hint                         | `Drag along the timeline to cut a slow passage.`
+  choose_passage                   | `Choose one here`
+  chosen_passage                   | `Chosen passage`
+  strokes_appear(count: Int)       | `{count, plural, =0 {No new writing will appear.} one {# stroke will appear at once.} other {# strokes will appear at once.}}`
+  strokes_vanish(count: Int)       | `{count, plural, one {# stroke is} other {# strokes are}} written and erased inside it, and will never be seen.`
+  questions_stay(count: Int)       | `{count, plural, one {# question stays, with its writing.} other {# questions stay, with their writing.}}`
+  start_here                       | `Start at playhead`
+  end_here                         | `End at playhead`
+  cut_time(time: Text)             | `Cut {time}`
+  time_was_cut(time: Text)         | `{time} cut. The board after it is unchanged.`
+  remove_hint                      | `Click a stroke on the board, or drag a box round several, to remove a mistake.`
+  chosen_strokes(count: Int)       | `{count, plural, one {# stroke} other {# strokes}}`
+  written_at(time: Text)           | `Written at {time}.`
+  moved_later                      | `Moved later. Anything else that was moved still is.`
+  erased_later                     | `Erased later. Anything else that was erased still is.`
+  seen_at_questions(count: Int)    | `On the board at {count, plural, one {# question, which} other {# questions, which}} may need it.`
+  remove                           | `Remove from the lesson`
+  strokes_were_removed(count: Int) | `{count, plural, one {# stroke} other {# strokes}} removed from the whole lesson.`
 }
 
 pub Say is translated

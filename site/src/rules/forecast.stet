@@ -1,5 +1,6 @@
-// What a cut will do, so that the teacher can see it before she makes it.
+// What a cut or a removal will do, so that the teacher can see it before she makes it.
 import ./lesson { Lesson }
+import ./stroke { Mark }
 import ./timing { Passage }
 
 // `appearing` has the strokes that will appear at once. `vanishing` counts those that come and go
@@ -19,4 +20,29 @@ pub fn forecast_of(lesson: Lesson, passage: Passage) -> Forecast {
   }
 
   forecast
+}
+
+// The history that goes when some strokes are removed. `life` runs from the first one's writing to
+// the last one's erasure, and `questions` counts those at which any of them is on the board.
+pub data Biography {
+  life: Passage,
+  is_moved: Bool,
+  is_erased: Bool,
+  questions: Int,
+  marks: List<Mark>,
+}
+
+pub fn biography_of(lesson: Lesson, ids: [Int]) -> Biography? {
+  strokes = lesson.strokes.filter(stroke => ids.has(stroke.id))
+  from = try strokes.map(stroke => stroke.begun_at()).min()
+  to = try strokes.map(stroke => stroke.erased_at else lesson.length).max()
+  Biography {
+    life: Passage { from, to: max(from, to) },
+    is_moved: strokes.any(stroke => not stroke.shifts.is_empty()),
+    is_erased: strokes.any(stroke => stroke.erased_at is not none),
+    questions: lesson.questions.count(
+      question => strokes.any(stroke => stroke.shows_at(question.at))
+    ),
+    marks: strokes.map(stroke => stroke.mark_at(lesson.length)),
+  }
 }

@@ -1,6 +1,6 @@
 // An imaginary teacher's hand, which records a lesson by the same rules as a real one.
 import random
-import ../rules/geometry { Offset, Spot, board_height, board_width }
+import ../rules/geometry { Offset, Spot }
 import ../rules/lesson { Lesson, Question }
 import ../rules/stroke { Ink, Point }
 import ../rules/timing { second }
@@ -73,12 +73,7 @@ fn Hand.trace(edit self, ink: Ink, curves: [List<Place>]) {
   start = @lesson.length + 12
   var points = List<Point>()
   for i, place in curves.flat_map(curve => along(curve)) {
-    spot = Spot {
-      x: place.x.round().to_int_clamped(0, board_width),
-      y: place.y.round().to_int_clamped(0, board_height),
-    }
-
-    points.push(Point { spot, at: start + i * ticks_a_step })
+    points.push(Point { spot: Spot.near(place.x, place.y), at: start + i * ticks_a_step })
   }
 
   @lesson = @lesson.with_stroke(ink, points)

@@ -1,6 +1,6 @@
 // What the teacher has chosen to tidy, and the edits that she makes to it.
 import widgets/toasts
-import ../rules/forecast { forecast_of }
+import ../rules/forecast { biography_of, forecast_of }
 import ../rules/timing { Passage, Time, second }
 import ../words { say, seconds_text }
 import ./document
@@ -8,12 +8,15 @@ import ./playback
 
 const usual_passage = 5 * second
 
-type Choice = nothing | passage(Passage)
+type Choice = nothing | passage(Passage) | strokes(ids: List<Int>)
 
 var choice = Choice.nothing
 
 pub live passage: Passage? = if @choice is :passage(chosen) { chosen } else { none }
 pub live forecast = @passage.map(chosen => forecast_of(document.lesson, chosen))
+
+pub live strokes: List<Int> = if @choice is :strokes(ids) { ids } else { [] }
+pub live biography = biography_of(document.lesson, @strokes)
 
 pub fn clear() { @choice = :nothing }
 
@@ -51,4 +54,27 @@ pub fn cut(stretch: Passage) {
   document.change(document.lesson.cut(stretch))
   playback.seek(stretch.from + kept_ticks)
   toasts.show(say(:time_was_cut(seconds_text(stretch.length()))), kind: :success)
+}
+
+// Adds strokes to those that are chosen, or takes them away if they already were. Picking none, as
+// a click on bare paper does, starts afresh.
+pub fn toggle_strokes(ids: [Int]) {
+  others = @strokes.filter(id => not ids.has(id))
+  if ids.is_empty() {
+    clear()
+  } else if ids.all(id => @strokes.has(id)) {
+    @choice = :strokes(others)
+  } else {
+    @choice = :strokes(others + ids)
+  }
+}
+
+pub fn remove_chosen() {
+  if not @strokes.is_empty() { remove(copy @strokes) }
+}
+
+pub fn remove(ids: [Int]) {
+  clear()
+  document.change(document.lesson.without(ids))
+  toasts.show(say(:strokes_were_removed(ids.size)), kind: :success)
 }

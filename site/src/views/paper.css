@@ -6,6 +6,9 @@
     linear-gradient(90deg, var(--rule) 1px, transparent 0) 0 0 / calc(100% / 32) 100%,
     linear-gradient(var(--rule) 1px, transparent 0) 0 0 / 100% calc(100% / 18),
     #fffefb;
+}
+
+.paper, .snippet {
   fill: none;
   stroke-linecap: round;
   stroke-linejoin: round;
@@ -15,3 +18,14 @@
 
 .halos { stroke: #bfe3ff; }
 .halos.is-doomed { stroke: #ffc4c0; }
+
+.marquee { fill: #1f4fc40f; stroke: #1f4fc4; stroke-width: 2; stroke-dasharray: 8 8; }
+
+.snippet {
+  flex: none;
+  width: 2.75rem;
+  height: 2.25rem;
+  border: 1px solid var(--border);
+  border-radius: 0.35rem;
+  background: #fffefb;
+}

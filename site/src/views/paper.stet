@@ -1,6 +1,7 @@
 // A board's writing, on the squared paper of a school exercise book.
-import ../rules/geometry { board_height, board_width }
+import ../rules/geometry { Area, Spot, board_height, board_width }
 import ../rules/outline { outline }
+import ../rules/picking { area_of }
 import ../rules/stroke { Mark }
 import ../words { say }
 
@@ -35,4 +36,33 @@ pub view Halos(marks: [Mark], ids: [Int], is_doomed: Bool = false) {
       <path d={outline(mark.line)} stroke-width={mark.ink.width + 20}/>
     }
   </g>
+}
+
+pub view Marquee(area: Area) {
+  <rect
+    class="marquee"
+    x={area.left}
+    y={area.top}
+    width={area.width()}
+    height={area.height()}
+    rx="8"
+  />
+}
+
+// A close-up of a few marks.
+pub view Snippet(marks: [Mark]) {
+  area = area_of(marks, marks.map(mark => mark.id))?.grown(20) else return
+
+  <svg
+    class="snippet"
+    viewBox="{area.left} {area.top} {area.width()} {area.height()}"
+    aria-hidden="true"
+  >
+    for mark in marks { <Line mark={mark}/> }
+  </svg>
+}
+
+// Where a pointer is on the Paper that heard it.
+pub fn spot_under(event: PointerEvent) -> Spot {
+  Spot.near(event.x * F64(board_width) / event.width, event.y * F64(board_height) / event.height)
 }

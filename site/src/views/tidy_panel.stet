@@ -1,14 +1,17 @@
 // The side panel while a lesson is being tidied.
 import icons { Icon }
-import ../rules/forecast { Forecast }
+import ../rules/forecast { Biography, Forecast }
 import ../rules/timing { Passage, clock_text }
 import ../state/document
 import ../state/tidying
 import ../words { say, seconds_text }
+import ./paper { Snippet }
 
 pub view TidyPanel() {
   if tidying.passage is some(passage) and tidying.forecast is some(forecast) {
     <CutCard passage={passage} forecast={forecast}/>
+  } else if tidying.biography is some(biography) {
+    <RemovalCard biography={biography}/>
   } else {
     <Hints/>
   }
@@ -29,6 +32,7 @@ view Hints() {
         </button>
       </span>
     </li>
+    <li><Icon name={icons.mouse_pointer_click}/><span>{say(:remove_hint)}</span></li>
   </ul>
 }
 
@@ -49,6 +53,28 @@ view CutCard(passage: Passage, forecast: Forecast) {
     <div class="row">
       <button class="danger" on.click={tidying.cut_chosen()}>
         <Icon name={icons.scissors}/> {say(:cut_time(seconds_text(passage.length())))}
+      </button>
+      <button class="ghost" on.click={tidying.clear()}>{say(:cancel)}</button>
+    </div>
+  </section>
+}
+
+view RemovalCard(biography: Biography) {
+  <section class="choice" aria-label={say(:chosen_strokes(biography.marks.size))}>
+    <div class="row">
+      <Snippet marks={biography.marks}/><h2>{say(:chosen_strokes(biography.marks.size))}</h2>
+    </div>
+    <ul>
+      <li>{say(:written_at(clock_text(biography.life.from)))}</li>
+      if biography.is_moved { <li>{say(:moved_later)}</li> }
+      if biography.is_erased { <li>{say(:erased_later)}</li> }
+      if biography.questions > 0 {
+        <li class="danger">{say(:seen_at_questions(biography.questions))}</li>
+      }
+    </ul>
+    <div class="row">
+      <button class="danger" on.click={tidying.remove_chosen()}>
+        <Icon name={icons.trash_2}/>{say(:remove)}
       </button>
       <button class="ghost" on.click={tidying.clear()}>{say(:cancel)}</button>
     </div>

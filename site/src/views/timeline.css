@@ -52,6 +52,8 @@
   cursor: ew-resize;
 }
 
+.life { position: absolute; bottom: 0; height: 4px; min-width: 4px; background: #d0312d; }
+
 .moved { fill: #7a5cc7; }
 .erased { fill: #e88aa6; }
 

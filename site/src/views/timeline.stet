@@ -63,6 +63,7 @@ view Strip() {
   >
     <Activity/>
     if tidying.passage is some(passage) { <Span class="chosen" passage={passage}/> }
+    if tidying.biography is some(biography) { <Span class="life" passage={biography.life}/> }
   </div>
 }
 

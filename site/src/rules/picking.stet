@@ -1,0 +1,36 @@
+// Which strokes a pointer means.
+import ./geometry { Area, Spot }
+import ./stroke { Mark }
+
+// A press this near to a stroke's ink is on it, and a drag that's no larger is still a click.
+const reach = 14
+
+// A click picks the nearest stroke, and a drag picks those that are mostly inside its box.
+pub fn picked_by(marks: [Mark], from: Spot, to: Spot) -> List<Int> {
+  box = Area.between(from, to)
+  if box.width() <= reach and box.height() <= reach {
+    return nearest(marks, from).map(id => [id].list()) else []
+  }
+
+  marks
+    .filter(mark => 2 * mark.line.count(spot => box.has(spot)) > mark.line.size)
+    .map(mark => mark.id)
+}
+
+pub fn nearest(marks: [Mark], spot: Spot) -> Int? {
+  near = marks.filter(mark => distance(mark, spot) <= F64(reach + mark.ink.width / 2))
+  near.min_by(mark => distance(mark, spot).to_int() else 0)?.id
+}
+
+pub fn area_of(marks: [Mark], ids: [Int]) -> Area? {
+  Area.around(marks.filter(mark => ids.has(mark.id)).flat_map(mark => mark.line))
+}
+
+fn distance(mark: Mark, spot: Spot) -> F64 {
+  var least = F64.infinity()
+  for i, end in mark.line {
+    least = min(least, spot.distance_to(mark.line[max(i - 1, 0)], end))
+  }
+
+  least
+}

@@ -1,0 +1,1 @@
+.picking { cursor: crosshair; touch-action: pinch-zoom; }

@@ -1,0 +1,39 @@
+import test_tabs { css }
+import ../driving { clock, drag_through, drawn, open_with, seek, short_lesson }
+
+with test_tabs
+
+test "a stroke that's removed is gone from the start, and its neighbor still moves" {
+  tab = open_with(short_lesson())
+  drag_through(tab, [(165.0, 103.0)])
+  expect tab.texts(css(".choice li")) == [
+    "Written at 0:01.",
+    "Moved later. Anything else that was moved still is.",
+    "On the board at 1 question, which may need it.",
+  ]
+  tab.click("Remove from the lesson")
+  expect drawn(tab) == ["M140 200L190 200", "M100 400L150 400"] and clock(tab) == "0:20 / 0:20"
+  seek(tab, 300)
+  expect drawn(tab) == ["M100 200L150 200"]
+  tab.click("Undo")
+  expect drawn(tab) == ["M100 100L150 100", "M100 200L150 200"]
+}
+
+test "a box chooses several strokes, a click drops one, and bare paper drops them all" {
+  tab = open_with(short_lesson())
+  drag_through(tab, [(50.0, 50.0), (300.0, 450.0)])
+  expect tab.texts(css(".choice h2")) == ["3 strokes"]
+  drag_through(tab, [(165.0, 200.0)])
+  expect tab.texts(css(".choice h2")) == ["2 strokes"] and tab.count(css(".halos path")) == 2
+  drag_through(tab, [(800.0, 600.0)])
+  expect tab.count(css(".choice")) == 0
+}
+
+test "a box that's interrupted chooses nothing" {
+  tab = open_with(short_lesson())
+  tab.finger_down(css("#board"), 50.0, 50.0)
+  tab.finger_move(css("#board"), 300.0, 450.0)
+  expect tab.count(css(".marquee")) == 1
+  tab.cancel_touch()
+  expect tab.count(css(".marquee")) == 0 and tab.count(css(".choice")) == 0
+}
