@@ -74,6 +74,53 @@ body { background: var(--desk); }
   p { margin: 0; }
 }
 
+/* A titled list in the side panel. Each row is a subject to look at, and then its buttons. */
+.group {
+  display: grid;
+  gap: 0.35rem;
+  outline: none;
+
+  > header { display: flex; align-items: center; justify-content: space-between; gap: 0.5rem; min-height: 1.9rem; }
+}
+
+.rows {
+  margin: 0;
+  padding: 0;
+  list-style: none;
+
+  li { display: flex; align-items: center; gap: 0.25rem; margin: 0; }
+  li > :not(.subject) { flex: none; }
+  small { display: block; color: var(--muted-foreground); }
+}
+
+.subject {
+  display: flex;
+  flex: 1;
+  align-items: center;
+  justify-content: start;
+  gap: 0.65rem;
+  min-width: 0;
+  margin-inline-start: -0.35rem;
+  padding: 0.25rem 0.35rem;
+  border-radius: var(--radius);
+  line-height: 1.25;
+  text-align: start;
+  overflow-wrap: anywhere;
+
+  &:hover { background: var(--muted); }
+}
+
+.tile {
+  display: grid;
+  flex: none;
+  place-items: center;
+  width: 2.75rem;
+  height: 2.25rem;
+  border-radius: 0.35rem;
+  background: var(--muted);
+  color: var(--muted-foreground);
+}
+
 /* Toasts go above the board, where they cover no control. */
 .toasts { --toasts-inset: 4.2rem 23rem auto auto; }
 

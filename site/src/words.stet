@@ -40,6 +40,16 @@ pub table Say                      | text: Literal? {
   seen_at_questions(count: Int)    | `On the board at {count, plural, one {# question, which} other {# questions, which}} may need it.`
   remove                           | `Remove from the lesson`
   strokes_were_removed(count: Int) | `{count, plural, one {# stroke} other {# strokes}} removed from the whole lesson.`
+  suggestions                      | `Worth a look`
+  nothing_recorded                 | `Nothing has been recorded yet.`
+  nothing_to_tidy                  | `No long waits or quick erasures are left.`
+  slip                             | `Quickly erased`
+  remove_briefly                   | `Remove`
+  remove_slip(time: Text)          | `Remove the writing that’s erased at {time}`
+  silence(length: Text)            | `{length} of waiting`
+  cut                              | `Cut`
+  cut_silence(time: Text)          | `Cut the waiting at {time}`
+  cut_silences(count: Int)         | `{count, plural, other {Cut all # waits}}`
 }
 
 pub Say is translated

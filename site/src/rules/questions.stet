@@ -24,6 +24,10 @@ pub fn Lesson.question_at(self, time: Int) -> Question? {
   @questions.first_where(question => question.at == time)
 }
 
+pub fn Lesson.is_asked_about(self, stroke: Stroke) -> Bool {
+  @questions.any(question => stroke.shows_at(question.at))
+}
+
 // The first question that a replay meets as it goes on from one moment to another.
 pub fn Lesson.question_between(self, after: Int, until: Int) -> Question? {
   // A pause is never skipped, however far the replay jumps in one frame.

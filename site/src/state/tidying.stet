@@ -1,6 +1,7 @@
 // What the teacher has chosen to tidy, and the edits that she makes to it.
 import widgets/toasts
 import ../rules/forecast { biography_of, forecast_of }
+import ../rules/suggestions { Slip, silences_of, slips_of, without_silences }
 import ../rules/timing { Passage, Time, second }
 import ../words { say, seconds_text }
 import ./document
@@ -17,6 +18,9 @@ pub live forecast = @passage.map(chosen => forecast_of(document.lesson, chosen))
 
 pub live strokes: List<Int> = if @choice is :strokes(ids) { ids } else { [] }
 pub live biography = biography_of(document.lesson, @strokes)
+
+pub live silences = silences_of(document.lesson)
+pub live slips = slips_of(document.lesson)
 
 pub fn clear() { @choice = :nothing }
 
@@ -77,4 +81,25 @@ pub fn remove(ids: [Int]) {
   clear()
   document.change(document.lesson.without(ids))
   toasts.show(say(:strokes_were_removed(ids.size)), kind: :success)
+}
+
+pub fn show_passage(stretch: Passage) {
+  @choice = :passage(stretch)
+  playback.seek(stretch.from)
+}
+
+pub fn show_slip(slip: Slip) {
+  @choice = :strokes(slip.ids())
+  playback.seek(slip.seen_at)
+}
+
+// The playhead stays on the same board, which is now earlier in the lesson.
+pub fn cut_silences() {
+  now = playback.playhead
+  cut_before_now = @silences.sum(silence => min(silence.to, now) - min(silence.from, now))
+  cut_in_all = @silences.sum(silence => silence.length())
+  clear()
+  document.change(without_silences(document.lesson))
+  playback.seek(now - cut_before_now)
+  toasts.show(say(:time_was_cut(seconds_text(cut_in_all))), kind: :success)
 }

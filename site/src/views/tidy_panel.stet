@@ -6,6 +6,7 @@ import ../state/document
 import ../state/tidying
 import ../words { say, seconds_text }
 import ./paper { Snippet }
+import ./suggestion_list { SuggestionList }
 
 pub view TidyPanel() {
   if tidying.passage is some(passage) and tidying.forecast is some(forecast) {
@@ -15,6 +16,7 @@ pub view TidyPanel() {
   } else {
     <Hints/>
   }
+  <SuggestionList/>
 }
 
 view Hints() {

@@ -52,6 +52,12 @@
   cursor: ew-resize;
 }
 
+.silence {
+  position: absolute;
+  inset-block: 0;
+  background: repeating-linear-gradient(-45deg, #0000 0 5px, #3a2c001f 5px 7px);
+}
+
 .life { position: absolute; bottom: 0; height: 4px; min-width: 4px; background: #d0312d; }
 
 .moved { fill: #7a5cc7; }

@@ -61,6 +61,7 @@ view Strip() {
     on.pointerup={@drag = none}
     on.pointercancel={@drag = none}
   >
+    for silence in tidying.silences key silence.from { <Span class="silence" passage={silence}/> }
     <Activity/>
     if tidying.passage is some(passage) { <Span class="chosen" passage={passage}/> }
     if tidying.biography is some(biography) { <Span class="life" passage={biography.life}/> }
