@@ -1,5 +1,7 @@
 import widgets/toasts
 import widgets/tooltips
+import ./state/asking
+import ./views/question_list { QuestionDialog }
 import ./views/tidy_board { TidyBoard }
 import ./views/tidy_panel { TidyPanel }
 import ./views/timeline { Timeline }
@@ -16,6 +18,7 @@ view Page() {
     <aside class="side">
       <div class="panel"><TidyPanel/></div>
     </aside>
+    if asking.draft is some(draft) { <QuestionDialog key={draft.at} draft={draft}/> }
     <toasts.ToastList/>
     <tooltips.Tooltips/>
   </div>

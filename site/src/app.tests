@@ -17,9 +17,9 @@ test "a lesson plays from the start, and waits at its question" {
   expect drawn(tab) == ["M140 100L190 100", "M140 200L190 200", "M100 300L150 300"]
   tab.click("Speed")
   wait(4s)
-  expect clock(tab) == "0:13 / 0:20" and not tab.is_visible("Why 1800?")
+  expect clock(tab) == "0:13 / 0:20" and tab.texts(css(".asking p")) == []
   wait(20s)
-  expect clock(tab) == "0:18 / 0:20" and tab.is_visible("Why 1800?")
+  expect clock(tab) == "0:18 / 0:20" and tab.texts(css(".asking p")) == ["Why 1800?"]
   tab.click("Go on")
   wait(2s)
   expect clock(tab) == "0:20 / 0:20" and tab.is_visible("Play")

@@ -6,7 +6,7 @@ import ./rules/timing { second }
 pub table Say                      | text: Literal? {
   app_name                         | `Lesson Tidier`
   sample_title                     | `Pythagoras’ theorem`
-  sample_first_question            | `c² is 25. So how long is side c?`
+  sample_first_question            | `If c² is 25, how long is c?`
   sample_second_question           | `How high up the wall does the ladder reach?`
   board(strokes: Int)              | `{strokes, plural, =0 {An empty board} one {A board with # stroke} other {A board with # strokes}}`
   play                             | `Play`
@@ -50,6 +50,16 @@ pub table Say                      | text: Literal? {
   cut                              | `Cut`
   cut_silence(time: Text)          | `Cut the waiting at {time}`
   cut_silences(count: Int)         | `{count, plural, other {Cut all # waits}}`
+  questions                        | `Question pauses`
+  no_questions                     | `None yet. Move the playhead to where pupils should stop and think.`
+  add_question                     | `Add here`
+  reword_question(time: Text)      | `Reword the question at {time}`
+  delete_question(time: Text)      | `Delete the question at {time}`
+  question_at(time: Text)          | `Question at {time}`
+  question_text                    | `What should pupils think about?`
+  question_hint                    | `The replay waits here, and all that’s on the board will be on a still page.`
+  usual_question                   | `Any questions so far?`
+  keep_question                    | `Keep question`
 }
 
 pub Say is translated

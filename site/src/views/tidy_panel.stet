@@ -6,6 +6,7 @@ import ../state/document
 import ../state/tidying
 import ../words { say, seconds_text }
 import ./paper { Snippet }
+import ./question_list { QuestionList }
 import ./suggestion_list { SuggestionList }
 
 pub view TidyPanel() {
@@ -17,6 +18,7 @@ pub view TidyPanel() {
     <Hints/>
   }
   <SuggestionList/>
+  <QuestionList/>
 }
 
 view Hints() {

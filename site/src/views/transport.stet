@@ -32,7 +32,9 @@ pub view Transport() {
     if playback.question is some(question) {
       <div class="asking" role="status">
         <p>{question.text}</p>
-        <button class="small" on.click={playback.play()}>{say(:go_on)}</button>
+        if question.at < document.lesson.length {
+          <button class="small" on.click={playback.play()}>{say(:go_on)}</button>
+        }
       </div>
     }
   </div>

@@ -1,0 +1,30 @@
+// Adding, rewording and deleting question pauses.
+import ../rules/lesson { Question }
+import ../rules/timing { Time }
+import ../words { say }
+import ./document
+import ./playback
+
+// The question whose dialog is open.
+pub var draft: Question? = none
+
+// If there's a question at that moment already, this rewords it.
+pub fn begin(time: Time) {
+  lesson = document.lesson
+  at = if lesson.question_at(time) is none { lesson.pen_lift_from(time) } else { time }
+  playback.seek(at)
+  @draft = lesson.question_at(at) else Question { at, text: "" }
+}
+
+pub fn cancel() { @draft = none }
+
+pub fn finish(text: Str) {
+  question = @draft.take() else return
+
+  // Another tab may have shortened the lesson while the dialog was open.
+  at = min(question.at, document.lesson.length)
+  wording = if text.is_blank() { say(:usual_question) } else { text.trim() }
+  document.change(document.lesson.with_question(Question { at, text: wording }))
+}
+
+pub fn delete(at: Time) { document.change(document.lesson.without_question(at)) }
