@@ -36,26 +36,26 @@ pub type Act =
 
 pub fn acted_out(acts: [Act]) -> Lesson {
   var lesson = Lesson("Generated")
-  for act in acts { lesson = after(lesson, act) }
+  for act in acts { perform(edit lesson, act) }
   lesson
 }
 
-fn after(lesson: Lesson, act: Act) -> Lesson {
+fn perform(edit lesson: Lesson, act: Act) {
   now = lesson.length + 1
   match act {
     :write(ink, steps) => {
       var points = [Point { spot: Spot { x: 200, y: 200 }, at: now }].list()
       for i, (x, y) in steps { points.push(Point { spot: Spot { x, y }, at: now + i + 1 }) }
-      lesson.with_stroke(ink, points)
+      lesson.write(ink, points)
     }
-    :move(ids, dx, dy) => lesson.with_move(ids.map(id => Int(id)), Offset { dx, dy }, now)
-    :erase(ids) => lesson.with_erasure(ids.map(id => Int(id)), now)
-    :wipe => lesson.with_erasure(ids_at(lesson, now), now)
-    :ask => lesson.with_question(Question { at: lesson.length, text: "Why?" })
-    :rest(ticks) => lesson.lasting_until(now + 3 * Int(ticks))
+    :move(ids, dx, dy) => lesson.move(ids.map(id => Int(id)), Offset { dx, dy }, now)
+    :erase(ids) => lesson.erase(ids.map(id => Int(id)), now)
+    :wipe => lesson.erase(ids_at(lesson, now), now)
+    :ask => lesson = lesson.with_question(Question { at: lesson.length, text: "Why?" })
+    :rest(ticks) => lesson.wait_until(now + 3 * Int(ticks))
     :cut(from, length) => {
       start = lesson.length * Int(from) / 255
-      lesson.cut(Passage { from: start, to: min(start + length, lesson.length) })
+      lesson = lesson.cut(Passage { from: start, to: min(start + length, lesson.length) })
     }
   }
 }

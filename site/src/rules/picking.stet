@@ -17,13 +17,26 @@ pub fn picked_by(marks: [Mark], from: Spot, to: Spot) -> List<Int> {
     .map(mark => mark.id)
 }
 
-pub fn nearest(marks: [Mark], spot: Spot) -> Int? {
-  near = marks.filter(mark => distance(mark, spot) <= F64(reach + mark.ink.width / 2))
+fn nearest(marks: [Mark], spot: Spot) -> Int? {
+  near = marks.filter(mark => is_touched(mark, spot))
   near.min_by(mark => distance(mark, spot).to_int() else 0)?.id
+}
+
+// The strokes that an eraser touches on its way from one spot to the next.
+pub fn swept_by(marks: [Mark], from: Spot, to: Spot) -> List<Int> {
+  (dx, dy) = (to.x - from.x, to.y - from.y)
+  steps = max(dx.abs(), dy.abs()) / reach + 1
+  path =
+    List.filled_by(steps + 1, i => Spot { x: from.x + dx * i / steps, y: from.y + dy * i / steps })
+  marks.filter(mark => path.any(spot => is_touched(mark, spot))).map(mark => mark.id)
 }
 
 pub fn area_of(marks: [Mark], ids: [Int]) -> Area? {
   Area.around(marks.filter(mark => ids.has(mark.id)).flat_map(mark => mark.line))
+}
+
+fn is_touched(mark: Mark, spot: Spot) -> Bool {
+  distance(mark, spot) <= F64(reach + mark.ink.width / 2)
 }
 
 fn distance(mark: Mark, spot: Spot) -> F64 {

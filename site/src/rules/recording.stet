@@ -1,47 +1,48 @@
 // Recording adds to the end of a lesson, and never changes what has already been recorded.
 part of lesson
 
-pub fn Lesson.lasting_until(self, time: Time) -> Lesson {
-  claim identical(result.strokes, @strokes) and result.questions == @questions
+pub fn Lesson.wait_until(edit self, time: Time) {
+  claim identical(@strokes, old @strokes) and @questions == old @questions
 
-  Lesson { ..self, length: max(@length, time) }
+  @length = max(@length, time)
 }
 
-pub fn Lesson.with_stroke(self, ink: Ink, points: [Point]) -> Lesson {
+pub fn Lesson.write(edit self, ink: Ink, points: [Point]) {
   require points.size > 0 and points.all(point => point.at > @length)
-  claim keeps_the_past(self, result)
-  claim result.strokes.size == @strokes.size + 1
-  claim result.strokes[@strokes.size].points == points
+  claim keeps_the_past(old self, self)
+  claim @strokes.size == (old @strokes).size + 1 and @strokes[@strokes.size - 1].points == points
 
   id = (@strokes.last()?.id else 0) + 1
   stroke = Stroke.of(id, ink, points) else panic("a stroke that hasn't moved is on the board")
-  length = points.map(point => point.at).max() else @length
-  Lesson { ..self, length, strokes: @strokes + [stroke] }
+  @length = points.map(point => point.at).max() else @length
+  @strokes.push(stroke)
 }
 
-pub fn Lesson.with_move(self, ids: [Int], by: Offset, at: Time) -> Lesson {
+pub fn Lesson.move(edit self, ids: [Int], by: Offset, at: Time) {
   require at > @length
-  claim keeps_the_past(self, result)
+  claim keeps_the_past(old self, self)
 
   strokes = @strokes.map(stroke => if ids.has(stroke.id) { stroke.moved(by, at) } else { stroke })
   prove every time in 0..=@length { marks_at(strokes, time) == @board_at(time) } by {
     same_marks(strokes, @strokes, time)
   }
 
-  Lesson { ..self, length: at, strokes }
+  @strokes = strokes
+  @length = at
 }
 
-pub fn Lesson.with_erasure(self, ids: [Int], at: Time) -> Lesson {
+pub fn Lesson.erase(edit self, ids: [Int], at: Time) {
   require at > @length
-  claim keeps_the_past(self, result)
-  claim every mark in result.board_at(at) { not ids.has(mark.id) }
+  claim keeps_the_past(old self, self)
+  claim every mark in @board_at(at) { not ids.has(mark.id) }
 
   strokes = @strokes.map(stroke => if ids.has(stroke.id) { stroke.erased(at) } else { stroke })
   prove every time in 0..=@length { marks_at(strokes, time) == @board_at(time) } by {
     same_marks(strokes, @strokes, time)
   }
 
-  Lesson { ..self, length: at, strokes }
+  @strokes = strokes
+  @length = at
 }
 
 spec fn keeps_the_past(before: Lesson, after: Lesson) -> Bool {

@@ -14,7 +14,7 @@ pub type Hand { pub readonly lesson: Lesson, tremor: random.Rng }
 
 pub fn Hand.new() -> Hand { Hand { lesson: Lesson(), tremor: random.new(7) } }
 
-pub fn Hand.rest(edit self, ticks: Int) { @lesson = @lesson.lasting_until(@lesson.length + ticks) }
+pub fn Hand.rest(edit self, ticks: Int) { @lesson.wait_until(@lesson.length + ticks) }
 
 // `y` is the baseline, and a small letter is ten times `scale` high. Returns the strokes' ids.
 pub fn Hand.write(
@@ -53,12 +53,12 @@ pub fn Hand.sketch(edit self, shape: Str, ink: Ink = :black) {
 }
 
 pub fn Hand.slide(edit self, ids: [Int], step: Offset, steps: Int) {
-  for _ in 0..steps { @lesson = @lesson.with_move(ids, step, @lesson.length + 4) }
+  for _ in 0..steps { @lesson.move(ids, step, @lesson.length + 4) }
   @rest(second)
 }
 
 pub fn Hand.erase(edit self, ids: [Int]) {
-  @lesson = @lesson.with_erasure(ids, @lesson.length + second)
+  @lesson.erase(ids, @lesson.length + second)
   @rest(second / 2)
 }
 
@@ -76,7 +76,7 @@ fn Hand.trace(edit self, ink: Ink, curves: [List<Place>]) {
     points.push(Point { spot: Spot.near(place.x, place.y), at: start + i * ticks_a_step })
   }
 
-  @lesson = @lesson.with_stroke(ink, points)
+  @lesson.write(ink, points)
 }
 
 // Places about a pen's step apart, on a Catmull-Rom spline through the given ones.
