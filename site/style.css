@@ -74,6 +74,20 @@ body { background: var(--desk); }
   p { margin: 0; }
 }
 
+.hints {
+  display: grid;
+  gap: 0.6rem;
+  margin: 0;
+  padding: 0.8rem;
+  border-radius: var(--radius);
+  background: var(--muted);
+  font-size: 0.92rem;
+  list-style: none;
+
+  li { display: grid; grid-template-columns: auto 1fr; gap: 0.6rem; margin: 0; }
+  svg { margin-top: 0.15rem; color: var(--primary-text); }
+}
+
 /* A titled list in the side panel. Each row is a subject to look at, and then its buttons. */
 .group {
   display: grid;

@@ -1,7 +1,9 @@
 // Everything that the page says.
 import locale
 import messages
+import ./rules/stroke { Ink }
 import ./rules/timing { second }
+import ./state/stage { Stage }
 
 pub table Say                      | text: Literal? {
   app_name                         | `Lesson Tidier`
@@ -60,6 +62,21 @@ pub table Say                      | text: Literal? {
   question_hint                    | `The replay waits here, and all that’s on the board will be on a still page.`
   usual_question                   | `Any questions so far?`
   keep_question                    | `Keep question`
+  stages                           | `Stages`
+  stage(stage: Stage)              | `{stage, select, record {Record} other {Tidy}}`
+  start_recording                  | `Start`
+  start_writing                    | `Start writing, and the recording starts with you.`
+  tools                            | `Tools`
+  ink(ink: Ink)                    | `{ink, select, blue {Blue pen} black {Black pen} red {Red pen} green {Green pen} other {Highlighter}}`
+  mover                            | `Move`
+  eraser                           | `Eraser`
+  wipe                             | `Wipe the board`
+  ask                              | `Ask a question`
+  pen_hint                         | `Write with a stylus, a finger or the mouse.`
+  mover_hint                       | `To move writing, drag a stroke, or box several and drag the box.`
+  eraser_hint                      | `Pupils see what you erase. To make a mistake never have happened, remove it under Tidy.`
+  hurry_hint                       | `Take your time. You can cut the slow parts afterward.`
+  adds_to_end                      | `What you record goes at the end of this lesson.`
 }
 
 pub Say is translated

@@ -1,15 +1,34 @@
 // The commands that reach across the rest of the page's state.
 import storage
+import ./asking
 import ./document
 import ./playback
+import ./recorder
+import ./stage { Stage }
 import ./tidying
+
+pub var stage = if document.lesson.is_empty() { Stage.record } else { Stage.tidy }
 
 live other_tabs = storage.watch(document.storage_key, on.outside_change: follow_other_tab())
 
 // Ends whatever was under way, before the lesson changes beneath it.
 fn settle() {
+  recorder.abandon()
   playback.pause()
   tidying.clear()
+}
+
+pub fn go_to(next: Stage) {
+  if next == @stage { return }
+  recorder.stop()
+  settle()
+  if @stage == :record { playback.seek(document.lesson.length) }
+  @stage = next
+}
+
+pub fn ask() {
+  recorder.stop()
+  asking.begin(if @stage == :record { document.lesson.length } else { playback.playhead })
 }
 
 pub fn undo() {

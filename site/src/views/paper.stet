@@ -20,7 +20,7 @@ pub view Paper(marks: [Mark], children: view(), ...svg) {
   </svg>
 }
 
-view Line(mark: Mark) {
+pub view Line(mark: Mark) {
   <path
     class.highlight={mark.ink == :highlighter}
     d={outline(mark.line)}

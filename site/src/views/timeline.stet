@@ -19,12 +19,15 @@ const grip_reach = 8.0
 // `anchor` is the end of the passage that stays put.
 data Drag { pointer: Int, from_x: F64, anchor: Time, has_moved: Bool = false }
 
-pub view Timeline() {
-  <div class="timeline">
+// While recording, it only shows how the lesson is growing.
+pub view Timeline(is_recording: Bool) {
+  <div class="timeline" inert={is_recording}>
     <Flags/>
     <Strip/>
     <Ruler/>
-    <div class="needle" style.left="{percent(playback.playhead)}%"></div>
+    if not is_recording {
+      <div class="needle" style.left="{percent(playback.playhead)}%"></div>
+    }
   </div>
 }
 

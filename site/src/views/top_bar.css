@@ -40,6 +40,24 @@ h1 {
 
 .commands { display: flex; align-items: center; gap: 0.25rem; margin-inline-start: auto; }
 
+/* The tabs stand over the side panel that they change. */
+.stages {
+  align-self: stretch;
+  width: 21.5rem;
+  margin: -0.55rem -1.25rem -0.55rem 0;
+  padding: 0 1rem;
+  gap: 0;
+  border: 0;
+  border-inline-start: 1px solid var(--border);
+  box-shadow: none;
+
+  :global([role="tab"]) { flex: 1; height: auto; font-weight: 600; }
+}
+
+@media (width < 58rem) {
+  .stages { flex-basis: 100%; height: 2.6rem; margin: 0 0 -0.55rem; padding: 0; border: 0; }
+}
+
 .alert { flex-basis: 100%; margin: 0; }
 
 @media (width < 40rem) {

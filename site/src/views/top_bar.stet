@@ -1,6 +1,8 @@
 import icons { Icon }
+import widgets/tabs
 import ../state/document
 import ../state/editor
+import ../state/stage { Stage }
 import ../words { say }
 
 pub view TopBar() {
@@ -37,6 +39,16 @@ pub view TopBar() {
         <Icon name={icons.redo_2}/>
       </button>
     </div>
+    <tabs.Tabs
+      id="stages"
+      class="stages"
+      aria-label={say(:stages)}
+      items={Stage.all}
+      selected={editor.stage}
+      on.select={editor.go_to(value)}
+    >
+      view label(stage) { {say(:stage(stage))} }
+    </tabs.Tabs>
     if document.is_unreadable {
       <p class="alert warning" role="alert">{say(:unreadable)}</p>
     }

@@ -1,0 +1,93 @@
+// Recording, which adds to the end of the lesson. The clock starts by itself at the first touch.
+import ../rules/geometry { Spot }
+import ../rules/gesture { Gesture, Tool }
+import ../rules/timing { Time, second }
+import ./document
+
+// Recording begins this long after what's already there, so that the two don't run together.
+const lead_in = second / 2
+
+// The lesson's time was `from` when the device's clock read `since`.
+data Run { from: Time, since: MonotonicTime }
+
+pub var tool = Tool.pen(:blue)
+pub var gesture: Gesture? = none
+var held: List<Int> = []
+var run: Run? = none
+var shown_time: Time = 0
+
+pub live is_running = @run is not none
+pub live time = if @is_running { @shown_time } else { document.lesson.length }
+pub live board = @gesture?.board() else document.lesson.board_at(document.lesson.length)
+pub live chosen: List<Int> = @gesture?.chosen else @held
+
+task show_time {
+  run while @is_running
+
+  loop {
+    await sleep(200ms)
+    @shown_time = now()
+  }
+}
+
+// Starts the clock if it isn't running.
+fn now() -> Time {
+  current = @run else Run { from: document.lesson.length + lead_in, since: Clock.monotonic() }
+  if @run is none { @shown_time = current.from }
+  @run = current
+  current.from + (Clock.monotonic() - current.since).ms() * second / 1000
+}
+
+pub fn toggle() {
+  if @is_running { stop() } else { _ = now() }
+}
+
+// Any wait since the last action isn't kept.
+pub fn stop() {
+  release()
+  abandon()
+}
+
+// Stops without saving the gesture that's under way.
+pub fn abandon() {
+  @gesture = none
+  @run = none
+  @held = []
+}
+
+pub fn choose_tool(choice: Tool) {
+  release()
+  @tool = choice
+  @held = []
+}
+
+pub fn press(spot: Spot) {
+  release()
+  at = now()
+  @gesture = Gesture(document.lesson, @tool, @held, spot, at)
+}
+
+pub fn drag(spot: Spot) {
+  if @gesture is none { return }
+  at = now()
+  if edit @gesture is some(current) { current.follow(spot, at) }
+}
+
+pub fn release() {
+  finished = @gesture.take() else return
+  @held = finished.chosen
+  var lesson = finished.finish(now())
+
+  // A press on the board takes the focus from the title, which may have changed it since.
+  lesson.title = document.lesson.title
+  document.change(lesson)
+}
+
+pub fn wipe() {
+  release()
+  if @board.is_empty() { return }
+  var lesson = document.lesson
+  lesson.erase(@board.map(mark => mark.id), max(now(), lesson.length + 1))
+  @held = []
+  document.change(lesson)
+}

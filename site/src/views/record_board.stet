@@ -1,0 +1,53 @@
+// The large board while a lesson is being recorded.
+import ../rules/gesture { handle_margin }
+import ../rules/picking { area_of }
+import ../state/recorder
+import ../words { say }
+import ./paper { Halos, Line, Marquee, Paper, spot_under }
+
+pub view RecordBoard() {
+  var pointer = 0
+  var has_stylus = false
+  live marks = recorder.board
+
+  // One pointer writes at a time. Once a stylus has been used, a touch is taken to be the hand that
+  // holds it.
+  fn press(event: PointerEvent) {
+    if event.button != 0 or (event.touch and @has_stylus) { return }
+    if event.pen and not @has_stylus {
+      @has_stylus = true
+      if recorder.gesture is not none { recorder.abandon() }
+    }
+
+    if recorder.gesture is not none and event.id != @pointer { return }
+    @pointer = event.id
+    recorder.press(spot_under(event))
+  }
+
+  fn release(event: PointerEvent) {
+    if event.id == @pointer { recorder.release() }
+  }
+
+  <Paper
+    id="board"
+    class="recording"
+    class.moving={recorder.tool == :mover}
+    class.erasing={recorder.tool == :eraser}
+    marks={@marks}
+    on.pointerdown={press(event)}
+    on.pointermove={if event.id == @pointer { recorder.drag(spot_under(event)) }}
+    on.pointerup={release(event)}
+    on.pointercancel={release(event)}
+  >
+    <Halos marks={@marks} ids={recorder.chosen}/>
+    if recorder.gesture?.box() is some(box) {
+      <Marquee area={box}/>
+    } else if area_of(@marks, recorder.chosen) is some(area) {
+      <Marquee area={area.grown(handle_margin)}/>
+    }
+    if recorder.gesture?.wet_ink() is some(mark) { <Line mark={mark}/> }
+  </Paper>
+  if @marks.is_empty() and not recorder.is_running {
+    <p class="invitation">{say(:start_writing)}</p>
+  }
+}

@@ -1,0 +1,85 @@
+import test_tabs { css, role, wait }
+import ../driving {
+  clock, drag_through, drawn, hold_through, open_with, saved_lesson, seek, short_lesson,
+}
+import ../rules/lesson { Lesson }
+
+with test_tabs
+
+test "writing starts the clock, and plays back at the pace that it was written" {
+  tab = open_with(Lesson())
+  drag_through(tab, [(200.0, 200.0), (400.0, 200.0)])
+  wait(3s)
+  tab.click("Red pen")
+  drag_through(tab, [(200.0, 400.0), (400.0, 400.0)])
+  wait(5s)
+  expect clock(tab) == "0:08"
+  tab.click("Pause")
+  wait(1m)
+  expect clock(tab) == "0:03"
+  expect saved_lesson(tab).strokes.map(stroke => (stroke.ink.name[..], stroke.begun_at() / 10))
+    == [("blue", 5), ("red", 37)]
+  tab.click(role(:tab, "Tidy"))
+  expect drawn(tab) == ["M200 200L400 200", "M200 400L400 400"]
+  seek(tab, 300)
+  expect drawn(tab) == ["M200 200L400 200"]
+}
+
+test "boxed strokes move together, the eraser takes one, and each is one step to undo" {
+  tab = open_with(short_lesson())
+  tab.click(role(:tab, "Record"))
+  tab.click("Move")
+  drag_through(tab, [(50.0, 50.0), (300.0, 250.0)])
+  drag_through(tab, [(160.0, 150.0), (260.0, 150.0), (360.0, 250.0)])
+  moved: List<Text> = ["M340 200L390 200", "M340 300L390 300", "M100 400L150 400"]
+  expect drawn(tab) == moved
+  tab.click("Eraser")
+  drag_through(tab, [(360.0, 250.0), (360.0, 350.0)])
+  expect drawn(tab) == [moved[0], moved[2]]
+  tab.click("Wipe the board")
+  expect drawn(tab) == [] and tab.is_disabled("Wipe the board")
+  tab.click("Undo")
+  tab.click("Undo")
+  expect drawn(tab) == moved
+  tab.click("Undo")
+  expect tab.is_disabled("Undo") and saved_lesson(tab).length == 2000
+}
+
+test "a second finger doesn't disturb a stroke, and an interrupted stroke is kept" {
+  tab = open_with(Lesson())
+  tab.finger_down(css("#board"), 200.0, 200.0)
+  tab.finger_down(css("#board"), 900.0, 700.0, finger: 2)
+  tab.finger_move(css("#board"), 1000.0, 700.0, finger: 2)
+  tab.finger_up(finger: 2)
+  tab.finger_move(css("#board"), 400.0, 200.0)
+  tab.cancel_touch()
+  expect drawn(tab) == ["M200 200L400 200"]
+}
+
+test "a title that's half typed when she starts to write is kept" {
+  tab = open_with(Lesson())
+  tab.type("Lesson title", "Fractions")
+  drag_through(tab, [(200.0, 200.0), (400.0, 200.0)])
+  expect saved_lesson(tab).title == "Fractions" and saved_lesson(tab).strokes.size == 1
+}
+
+test "a question stops the clock, and keeps the board that it was asked about" {
+  tab = open_with(Lesson())
+  drag_through(tab, [(200.0, 200.0), (400.0, 200.0)])
+  tab.click("Ask a question")
+  wait(30s)
+  tab.click("Keep question")
+  tab.click("Wipe the board")
+  tab.click(role(:tab, "Tidy"))
+  expect clock(tab) == "0:01 / 0:01"
+  tab.click("Go to the question at 0:00")
+  expect drawn(tab) == ["M200 200L400 200"]
+}
+
+test "another tab's save isn't written over by a stroke that was under way" {
+  tab = open_with(Lesson())
+  hold_through(tab, [(200.0, 200.0), (400.0, 200.0)])
+  tab.store(:unsent, "lesson", `{"title":"Theirs","strokes":"A","questions":[]}`)
+  tab.pointer_up()
+  expect saved_lesson(tab) == Lesson("Theirs") and drawn(tab) == []
+}

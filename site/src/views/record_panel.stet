@@ -1,0 +1,14 @@
+// The side panel while a lesson is being recorded.
+import icons { Icon }
+import ../state/document
+import ../words { say }
+
+pub view RecordPanel() {
+  <ul class="hints">
+    <li><Icon name={icons.pen_line}/>{say(:pen_hint)}</li>
+    <li><Icon name={icons.move}/>{say(:mover_hint)}</li>
+    <li><Icon name={icons.eraser}/>{say(:eraser_hint)}</li>
+    <li><Icon name={icons.hourglass}/>{say(:hurry_hint)}</li>
+  </ul>
+  if not document.lesson.is_empty() { <p class="muted">{say(:adds_to_end)}</p> }
+}
