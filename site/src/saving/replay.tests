@@ -1,0 +1,33 @@
+import ../rules/examples { dash, lesson_of }
+import ../rules/lesson { Question }
+import ../sample/sample { sample_lesson }
+
+fn labelled(title: Str) -> Labels {
+  Labels {
+    language: "en",
+    title,
+    play: "",
+    pause: "",
+    go_on: "",
+    speed: "",
+    position: "",
+    pages: "",
+    needs_browser: "",
+  }
+}
+
+test "a replay opens again as the same lesson, whatever its words are" (words: Text) {
+  text = words + `<script id="lesson"></script><!--`
+  var lesson = lesson_of([dash(1, 100, erased_at: 300)]).with_question(Question { at: 200, text })
+  lesson.title = text
+  replay = replay_of(lesson, labelled(text))
+  expect lesson_in(replay) == lesson
+  expect replay.split_text("<script").list().size == 4
+}
+
+test "the sample's two minutes fit in 16 KB" {
+  expect replay_of(sample_lesson("", ["", ""]), labelled("")).size < 16_000
+}
+
+expect lesson_in("<p>Some other page</p>") fails Damaged {}
+expect lesson_in(`<script id="lesson">{"title":"Cut sh`) fails Damaged {}

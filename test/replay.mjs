@@ -1,0 +1,58 @@
+#!/usr/bin/env node
+// The pupil's player is JavaScript, which no proof reaches. This opens real replays in Chromium, and
+// compares what they draw with the editor's own boards.
+import assert from "node:assert/strict"
+import { execFileSync } from "node:child_process"
+import { mkdtempSync, rmSync, writeFileSync } from "node:fs"
+import { tmpdir } from "node:os"
+import { join } from "node:path"
+
+const run = (program, words) =>
+  execFileSync(program, words, { encoding: "utf8", maxBuffer: 1 << 28, timeout: 300_000, stdio: "pipe" })
+
+// This runs inside the replay, and uses its controls as a pupil would.
+function watch(moments) {
+  const $ = selector => document.querySelector(selector)
+  const pathsIn = svg => [...svg.children].map(path =>
+    ["stroke", "stroke-width", "d"].map(name => path.getAttribute(name)).join(" "))
+  const seek = at => { $("#position").value = at; $("#position").dispatchEvent(new Event("input")) }
+
+  const pages = [...document.querySelectorAll("figure svg")].map(svg => ({ at: +svg.dataset.at, paths: pathsIn(svg) }))
+  const boards = moments.map(at => (seek(at), { at, paths: pathsIn($("#board")) }))
+
+  // Frames come when the test says so, ten to the second.
+  let waiting, clock = 1000
+  window.requestAnimationFrame = callback => waiting = callback
+  window.cancelAnimationFrame = () => waiting = null
+  const playUntilItStops = () => {
+    $("#play").click()
+    while (waiting) waiting(clock += 100)
+    return [+$("#position").value, $("#asking").textContent, $("#play").innerText]
+  }
+
+  seek(0)
+  const stops = [playUntilItStops(), playUntilItStops(), playUntilItStops()]
+  const seen = { pages, boards, stops, seconds: (clock - 1000) / 1000, length: +$("#position").max }
+  document.body.textContent = `SEEN ${JSON.stringify(seen)} END`
+}
+
+function seenIn(replay, moments, folder) {
+  const file = join(folder, "replay.html")
+  writeFileSync(file, `${replay}<script>(${watch})(${JSON.stringify(moments)})</script>`)
+  const chromium = process.env.CHROME_PATH ?? process.env.CHROME ?? "chromium"
+  const page = run(chromium, ["--headless", "--no-sandbox", `--user-data-dir=${folder}/profile`, "--dump-dom", `file://${file}`])
+  return JSON.parse(page.match(/SEEN (\{".*) END/s)[1])
+}
+
+const folder = mkdtempSync(join(tmpdir(), "replay-"))
+try {
+  for (const { replay, boards, pages, questions } of JSON.parse(run("stet", ["run", "test/replay/cases.stet"]))) {
+    const seen = seenIn(replay, boards.map(board => board.at), folder)
+    assert.deepEqual(seen.boards, boards)
+    assert.deepEqual(seen.pages, pages)
+    assert.deepEqual(seen.stops, [[questions[0], "First?", "Go on"], [questions[1], "Second?", "Go on"], [seen.length, "", "Play"]])
+    assert.ok(Math.abs(seen.seconds - seen.length / 100) < 1, "it plays at the speed that it was recorded")
+  }
+} finally {
+  rmSync(folder, { recursive: true, force: true, maxRetries: 5 })
+}
