@@ -152,3 +152,14 @@ body { background: var(--desk); }
   .side { border-inline-start: 0; border-top: 1px solid var(--border); }
   .toasts { --toasts-inset: auto 0.6rem 0.6rem auto; }
 }
+
+/* Under Share, a printout is just the still pages. */
+@media print {
+  body { background: none; }
+  .app { display: block; height: auto; }
+  .app:has(.stills) > :not(.side) { display: none; }
+  .side { border: 0; }
+  .panel { overflow: visible; }
+  .easel { container-type: normal; }
+  .frame { width: 100%; }
+}

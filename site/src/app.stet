@@ -3,9 +3,12 @@ import widgets/toasts
 import widgets/tooltips
 import ./state/asking
 import ./state/editor
+import ./state/playback
+import ./views/paper { Paper }
 import ./views/question_list { QuestionDialog }
 import ./views/record_board { RecordBoard }
 import ./views/record_panel { RecordPanel }
+import ./views/share_panel { SharePanel }
 import ./views/tidy_board { TidyBoard }
 import ./views/tidy_panel { TidyPanel }
 import ./views/timeline { Timeline }
@@ -22,6 +25,7 @@ view Page() {
         match editor.stage {
           :record => <RecordPanel/>
           :tidy => <TidyPanel/>
+          :share => <SharePanel/>
         }
       </tabs.Panel>
     </aside>
@@ -32,17 +36,19 @@ view Page() {
 }
 
 view Desk() {
-  is_recording = editor.stage == :record
-
   <main class="desk">
     <div class="easel">
       <div class="frame">
-        if is_recording { <RecordBoard/> } else { <TidyBoard/> }
+        match editor.stage {
+          :record => <RecordBoard/>
+          :tidy => <TidyBoard/>
+          :share => <Paper id="board" marks={playback.board}/>
+        }
       </div>
     </div>
     <div class="deck">
-      if is_recording { <Toolbox/> } else { <Transport/> }
-      <Timeline is_recording={is_recording}/>
+      if editor.stage == :record { <Toolbox/> } else { <Transport/> }
+      <Timeline stage={editor.stage}/>
     </div>
   </main>
 }

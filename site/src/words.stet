@@ -1,6 +1,7 @@
 // Everything that the page says.
 import locale
 import messages
+import ./rules/stills { Reason }
 import ./rules/stroke { Ink }
 import ./rules/timing { second }
 import ./state/stage { Stage }
@@ -63,7 +64,7 @@ pub table Say                      | text: Literal? {
   usual_question                   | `Any questions so far?`
   keep_question                    | `Keep question`
   stages                           | `Stages`
-  stage(stage: Stage)              | `{stage, select, record {Record} other {Tidy}}`
+  stage(stage: Stage)              | `{stage, select, record {Record} tidy {Tidy} other {Share}}`
   start_recording                  | `Start`
   start_writing                    | `Start writing, and the recording starts with you.`
   tools                            | `Tools`
@@ -77,6 +78,16 @@ pub table Say                      | text: Literal? {
   eraser_hint                      | `Pupils see what you erase. To make a mistake never have happened, remove it under Tidy.`
   hurry_hint                       | `Take your time. You can cut the slow parts afterward.`
   adds_to_end                      | `What you record goes at the end of this lesson.`
+  still_pages                      | `Still pages`
+  no_pages                         | `There are none, since the board ends blank and was never wiped.`
+  page_reason(reason: Reason)      | `{reason, select, big_erasure {Before a big erasure} question {Kept for a question} other {The last board}}`
+  show_page(number: Int)           | `Show page {number}`
+  print                            | `Print`
+  download_time(seconds: Int)      | `about {seconds} s to fetch on 2G`
+  save_replay                      | `Save the replay`
+  replay_hint                      | `It’s one file, with the player and the still pages inside. It plays in a browser with no connection.`
+  replay_was_saved                 | `The replay is in your downloads. Send it to your pupils like any file.`
+  needs_browser                    | `To see the lesson, open this file in a web browser.`
 }
 
 pub Say is translated

@@ -13,6 +13,7 @@ pub var speed = 1
 
 // An edit can shorten the lesson under the playhead.
 pub live playhead: Time = min(@position, document.lesson.length)
+pub live board = document.lesson.board_at(@playhead)
 pub live question = document.lesson.question_at(@playhead)
 
 // The page opens on the lesson's fullest board, since its first is blank.

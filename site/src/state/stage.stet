@@ -1,2 +1,2 @@
 // The stages of making a lesson, each of which is a tab.
-pub type Stage = record | tidy
+pub type Stage = record | tidy | share

@@ -1,7 +1,6 @@
 // The large board while a lesson is being tidied, where a click or a box chooses strokes.
 import ../rules/geometry { Area, Spot }
 import ../rules/picking { picked_by }
-import ../state/document
 import ../state/playback
 import ../state/tidying
 import ./paper { Halos, Marquee, Paper, spot_under }
@@ -10,7 +9,6 @@ data Drag { pointer: Int, from: Spot, to: Spot }
 
 pub view TidyBoard() {
   var drag: Drag? = none
-  live marks = document.lesson.board_at(playback.playhead)
 
   fn press(event: PointerEvent) {
     if event.button != 0 { return }
@@ -26,20 +24,22 @@ pub view TidyBoard() {
     held = @drag else return
     if held.pointer != event.id { return }
     @drag = none
-    tidying.toggle_strokes(picked_by(@marks, held.from, held.to))
+    tidying.toggle_strokes(picked_by(playback.board, held.from, held.to))
   }
 
   <Paper
     id="board"
     class="picking"
-    marks={@marks}
+    marks={playback.board}
     on.pointerdown={press(event)}
     on.pointermove={follow(event)}
     on.pointerup={release(event)}
     on.pointercancel={@drag = none}
   >
-    if tidying.forecast is some(forecast) { <Halos marks={@marks} ids={forecast.appearing}/> }
-    <Halos marks={@marks} ids={tidying.strokes} is_doomed={true}/>
+    if tidying.forecast is some(forecast) {
+      <Halos marks={playback.board} ids={forecast.appearing}/>
+    }
+    <Halos marks={playback.board} ids={tidying.strokes} is_doomed={true}/>
     if @drag is some(drag) { <Marquee area={Area.between(drag.from, drag.to)}/> }
   </Paper>
 }

@@ -3,6 +3,7 @@ import ../rules/activity { ruler_times, stretches_of }
 import ../rules/timing { Passage, Time, clock_text, second }
 import ../state/document
 import ../state/playback
+import ../state/stage { Stage }
 import ../state/tidying
 import ../words { say }
 
@@ -20,12 +21,12 @@ const grip_reach = 8.0
 data Drag { pointer: Int, from_x: F64, anchor: Time, has_moved: Bool = false }
 
 // While recording, it only shows how the lesson is growing.
-pub view Timeline(is_recording: Bool) {
-  <div class="timeline" inert={is_recording}>
+pub view Timeline(stage: Stage) {
+  <div class="timeline" inert={stage == :record}>
     <Flags/>
-    <Strip/>
+    <Strip can_choose={stage == :tidy}/>
     <Ruler/>
-    if not is_recording {
+    if stage != :record {
       <div class="needle" style.left="{percent(playback.playhead)}%"></div>
     }
   </div>
@@ -39,7 +40,7 @@ fn time_under(event: PointerEvent) -> Int {
 }
 
 // A click moves the playhead, and a drag chooses a passage or moves one of its ends.
-view Strip() {
+view Strip(can_choose: Bool) {
   var drag: Drag? = none
 
   fn press(event: PointerEvent) {
@@ -53,7 +54,7 @@ view Strip() {
     if held.pointer != event.id { return }
     if not held.has_moved and (event.x - held.from_x).abs() < click_slack { return }
     @drag = Drag { ..held, has_moved: true }
-    tidying.choose_passage(held.anchor, time_under(event))
+    if can_choose { tidying.choose_passage(held.anchor, time_under(event)) }
     playback.seek(time_under(event))
   }
 
