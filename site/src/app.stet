@@ -1,3 +1,4 @@
+import widgets/dialog
 import widgets/tabs
 import widgets/toasts
 import widgets/tooltips
@@ -30,6 +31,7 @@ view Page() {
       </tabs.Panel>
     </aside>
     if asking.draft is some(draft) { <QuestionDialog key={draft.at} draft={draft}/> }
+    <dialog.ConfirmDialog/>
     <toasts.ToastList/>
     <tooltips.Tooltips/>
   </div>

@@ -88,6 +88,14 @@ pub table Say                      | text: Literal? {
   replay_hint                      | `It’s one file, with the player and the still pages inside. It plays in a browser with no connection.`
   replay_was_saved                 | `The replay is in your downloads. Send it to your pupils like any file.`
   needs_browser                    | `To see the lesson, open this file in a web browser.`
+  new_lesson                       | `New lesson`
+  open_replay                      | `Open a replay`
+  open_sample                      | `Open the sample lesson`
+  more                             | `More`
+  not_a_replay(name: Text)         | `“{name}” isn’t a replay that this page can open.`
+  replace_question                 | `Replace this lesson?`
+  replace_detail                   | `This browser keeps one lesson at a time. To come back to this one, save its replay first, under Share.`
+  replace                          | `Replace it`
 }
 
 pub Say is translated

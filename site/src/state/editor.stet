@@ -1,5 +1,6 @@
 // The commands that reach across the rest of the page's state.
 import storage
+import ../rules/lesson { Lesson }
 import ./asking
 import ./document
 import ./playback
@@ -7,9 +8,13 @@ import ./recorder
 import ./stage { Stage }
 import ./tidying
 
-pub var stage = if document.lesson.is_empty() { Stage.record } else { Stage.tidy }
+pub var stage = first_stage()
 
 live other_tabs = storage.watch(document.storage_key, on.outside_change: follow_other_tab())
+
+fn first_stage() -> Stage {
+  if document.lesson.is_empty() { :record } else { :tidy }
+}
 
 // Ends whatever was under way, before the lesson changes beneath it.
 fn settle() {
@@ -24,6 +29,13 @@ pub fn go_to(next: Stage) {
   settle()
   if @stage == :record { playback.seek(document.lesson.length) }
   @stage = next
+}
+
+pub fn open(lesson: Lesson) {
+  settle()
+  document.change(lesson)
+  playback.seek(playback.fullest_moment())
+  @stage = first_stage()
 }
 
 pub fn ask() {

@@ -16,8 +16,8 @@ pub live playhead: Time = min(@position, document.lesson.length)
 pub live board = document.lesson.board_at(@playhead)
 pub live question = document.lesson.question_at(@playhead)
 
-// The page opens on the lesson's fullest board, since its first is blank.
-fn fullest_moment() -> Time {
+// A lesson opens on its fullest board, since its first is blank.
+pub fn fullest_moment() -> Time {
   stills_of(document.lesson).max_by(still => still.marks.size)?.at else 0
 }
 

@@ -54,6 +54,10 @@ h1 {
   :global([role="tab"]) { flex: 1; height: auto; font-weight: 600; }
 }
 
+@media (width < 74rem) {
+  .name { position: absolute; width: 1px; overflow: hidden; clip-path: inset(50%); }
+}
+
 @media (width < 58rem) {
   .stages { flex-basis: 100%; height: 2.6rem; margin: 0 0 -0.55rem; padding: 0; border: 0; }
 }
@@ -62,5 +66,6 @@ h1 {
 
 @media (width < 40rem) {
   .bar { column-gap: 0.3rem; padding-inline: 0.6rem; }
-  .name { position: absolute; clip-path: inset(50%); }
+  .commands { gap: 0; }
+  .commands :global(button) { padding-inline: 0.5rem; }
 }

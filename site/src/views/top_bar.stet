@@ -1,7 +1,10 @@
 import icons { Icon }
+import uploads
+import widgets/menus
 import widgets/tabs
 import ../state/document
 import ../state/editor
+import ../state/opening
 import ../state/stage { Stage }
 import ../words { say }
 
@@ -19,26 +22,7 @@ pub view TopBar() {
       value={document.lesson.title}
       on.change={document.rename(value)}
     />
-    <div class="commands">
-      <button
-        class="ghost icon"
-        aria-label={say(:undo)}
-        data-tip={say(:undo)}
-        disabled={not document.can_undo}
-        on.click={editor.undo()}
-      >
-        <Icon name={icons.undo_2}/>
-      </button>
-      <button
-        class="ghost icon"
-        aria-label={say(:redo)}
-        data-tip={say(:redo)}
-        disabled={not document.can_redo}
-        on.click={editor.redo()}
-      >
-        <Icon name={icons.redo_2}/>
-      </button>
-    </div>
+    <Commands/>
     <tabs.Tabs
       id="stages"
       class="stages"
@@ -53,4 +37,34 @@ pub view TopBar() {
       <p class="alert warning" role="alert">{say(:unreadable)}</p>
     }
   </header>
+}
+
+view Commands() {
+  <div class="commands">
+    <button class="ghost" on.click={opening.start_blank()}>
+      <Icon name={icons.file_plus}/><span class="name">{say(:new_lesson)}</span>
+    </button>
+    <uploads.FileButton
+      class="ghost"
+      accept=".html,text/html"
+      multiple={false}
+      on.files={for file in value { opening.open_replay(file) }}
+    >
+      <Icon name={icons.folder_open}/><span class="name">{say(:open_replay)}</span>
+    </uploads.FileButton>
+    <IconButton label={say(:undo)} disabled={not document.can_undo} on.click={editor.undo()}>
+      <Icon name={icons.undo_2}/>
+    </IconButton>
+    <IconButton label={say(:redo)} disabled={not document.can_redo} on.click={editor.redo()}>
+      <Icon name={icons.redo_2}/>
+    </IconButton>
+    <menus.Menu class="ghost icon" aria-label={say(:more)}>
+      view label() { <Icon name={icons.ellipsis}/> }
+      <menus.MenuItem on.click={opening.open_sample()}>{say(:open_sample)}</menus.MenuItem>
+    </menus.Menu>
+  </div>
+}
+
+view IconButton(label: Str, children: view(), ...button) {
+  <button class="ghost icon" aria-label={label} data-tip={label} ...>children()</button>
 }
