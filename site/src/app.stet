@@ -4,7 +4,9 @@ import widgets/toasts
 import widgets/tooltips
 import ./state/asking
 import ./state/editor
+import ./state/keys
 import ./state/playback
+import ./views/help { HelpDialog }
 import ./views/paper { Paper }
 import ./views/question_list { QuestionDialog }
 import ./views/record_board { RecordBoard }
@@ -18,7 +20,7 @@ import ./views/top_bar { TopBar }
 import ./views/transport { Transport }
 
 view Page() {
-  <div class="app">
+  <div class="app" on.keydown={keys.press(event)}>
     <TopBar/>
     <Desk/>
     <aside class="side">
@@ -31,6 +33,7 @@ view Page() {
       </tabs.Panel>
     </aside>
     if asking.draft is some(draft) { <QuestionDialog key={draft.at} draft={draft}/> }
+    if keys.shows_help { <HelpDialog/> }
     <dialog.ConfirmDialog/>
     <toasts.ToastList/>
     <tooltips.Tooltips/>

@@ -96,6 +96,13 @@ pub table Say                      | text: Literal? {
   replace_question                 | `Replace this lesson?`
   replace_detail                   | `This browser keeps one lesson at a time. To come back to this one, save its replay first, under Share.`
   replace                          | `Replace it`
+  shortcuts                        | `Keyboard shortcuts`
+  close                            | `Close`
+  start_or_pause                   | `Start or pause`
+  step_back                        | `Back a second`
+  step_forward                     | `Forward a second`
+  take_out                         | `Cut or remove what’s chosen`
+  deselect                         | `Choose nothing`
 }
 
 pub Say is translated

@@ -43,9 +43,11 @@ pub fn ask() {
   asking.begin(if @stage == :record { document.lesson.length } else { playback.playhead })
 }
 
+// A gesture that's under way is the latest step, so it's all that's undone.
 pub fn undo() {
+  was_in_gesture = recorder.gesture is not none
   settle()
-  document.step_back()
+  if not was_in_gesture { document.step_back() }
 }
 
 pub fn redo() {

@@ -48,8 +48,12 @@ pub fn end_passage_here() {
   choose_passage(if from < to { from } else { max(to - usual_passage, 0) }, to)
 }
 
-pub fn cut_chosen() {
-  if @passage is some(chosen) { cut(chosen) }
+pub fn take_out_chosen() {
+  match copy @choice {
+    :passage(chosen) => cut(chosen)
+    :strokes(ids) => if not ids.is_empty() { remove(ids) }
+    :nothing => {}
+  }
 }
 
 pub fn cut(stretch: Passage) {
@@ -71,10 +75,6 @@ pub fn toggle_strokes(ids: [Int]) {
   } else {
     @choice = :strokes(others + ids)
   }
-}
-
-pub fn remove_chosen() {
-  if not @strokes.is_empty() { remove(copy @strokes) }
 }
 
 pub fn remove(ids: [Int]) {

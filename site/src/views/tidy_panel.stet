@@ -55,7 +55,7 @@ view CutCard(passage: Passage, forecast: Forecast) {
       <button class="small" on.click={tidying.end_passage_here()}>{say(:end_here)}</button>
     </div>
     <div class="row">
-      <button class="danger" on.click={tidying.cut_chosen()}>
+      <button class="danger" on.click={tidying.take_out_chosen()}>
         <Icon name={icons.scissors}/> {say(:cut_time(seconds_text(passage.length())))}
       </button>
       <button class="ghost" on.click={tidying.clear()}>{say(:cancel)}</button>
@@ -77,7 +77,7 @@ view RemovalCard(biography: Biography) {
       }
     </ul>
     <div class="row">
-      <button class="danger" on.click={tidying.remove_chosen()}>
+      <button class="danger" on.click={tidying.take_out_chosen()}>
         <Icon name={icons.trash_2}/>{say(:remove)}
       </button>
       <button class="ghost" on.click={tidying.clear()}>{say(:cancel)}</button>

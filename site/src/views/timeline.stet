@@ -160,6 +160,7 @@ view Ruler() {
       max={document.lesson.length}
       value={playback.playhead}
       on.input={playback.seek(value)}
+      on.keydown.space.prevent={playback.toggle()}
       on.keydown.left.prevent={playback.seek(playback.playhead - second)}
       on.keydown.right.prevent={playback.seek(playback.playhead + second)}
     />

@@ -4,6 +4,7 @@ import widgets/menus
 import widgets/tabs
 import ../state/document
 import ../state/editor
+import ../state/keys
 import ../state/opening
 import ../state/stage { Stage }
 import ../words { say }
@@ -61,6 +62,7 @@ view Commands() {
     <menus.Menu class="ghost icon" aria-label={say(:more)}>
       view label() { <Icon name={icons.ellipsis}/> }
       <menus.MenuItem on.click={opening.open_sample()}>{say(:open_sample)}</menus.MenuItem>
+      <menus.MenuItem on.click={keys.show_help(true)}>{say(:shortcuts)}</menus.MenuItem>
     </menus.Menu>
   </div>
 }

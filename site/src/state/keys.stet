@@ -1,0 +1,100 @@
+// The keyboard's shortcuts, which depend on the stage.
+import widgets/shortcuts { Command }
+import ../rules/gesture { Tool }
+import ../rules/stroke { Ink }
+import ../rules/timing { second }
+import ../words { say }
+import ./editor
+import ./playback
+import ./recorder
+import ./tidying
+
+pub type Order =
+  | undo
+  | redo
+  | ask
+  | help
+  | start_or_pause
+  | tool(Tool)
+  | step(ticks: Int)
+  | start_here
+  | end_here
+  | take_out
+  | deselect
+
+var listener = shortcuts.Listener()
+pub var shows_help = false
+
+pub live commands = match editor.stage {
+  :record => recording_commands() + common_commands()
+  :tidy => playing_commands() + tidying_commands() + common_commands()
+  :share => playing_commands() + common_commands()
+}
+
+fn common_commands() -> List<Command<Order>> {
+  [
+    Command { id: :ask, label: say(:ask), keys: "q" },
+    Command { id: :undo, label: say(:undo), keys: "mod+z" },
+    Command { id: :redo, label: say(:redo), keys: "mod+shift+z" },
+    Command { id: :help, label: say(:shortcuts), keys: "?" },
+  ]
+}
+
+fn recording_commands() -> List<Command<Order>> {
+  pens = Ink.all.map(ink => Command {
+    id: Order.tool(:pen(ink)),
+    label: say(:ink(ink)),
+    keys: "{Int(ink) + 1}",
+  })
+
+  pens + [
+    Command { id: :tool(:mover), label: say(:mover), keys: "m" },
+    Command { id: :tool(:eraser), label: say(:eraser), keys: "e" },
+    Command { id: :start_or_pause, label: say(:start_or_pause), keys: "space" },
+  ]
+}
+
+fn playing_commands() -> List<Command<Order>> {
+  [
+    Command { id: :start_or_pause, label: say(:start_or_pause), keys: "space" },
+    Command { id: :step(-second), label: say(:step_back), keys: "left" },
+    Command { id: :step(second), label: say(:step_forward), keys: "right" },
+  ]
+}
+
+fn tidying_commands() -> List<Command<Order>> {
+  [
+    Command { id: :start_here, label: say(:start_here), keys: "i" },
+    Command { id: :end_here, label: say(:end_here), keys: "o" },
+    Command { id: :take_out, label: say(:take_out), keys: "x" },
+    Command { id: :deselect, label: say(:deselect), keys: "escape" },
+  ]
+}
+
+pub fn show_help(is_shown: Bool) { @shows_help = is_shown }
+
+pub fn press(event: KeyEvent) {
+  // A control that has the focus keeps the keys that work it.
+  if event.key is " " | "ArrowLeft" | "ArrowRight" and not event.target_is_self { return }
+  if editor.stage == :tidy and event.key is "Delete" | "Backspace" and not event.in_text_field {
+    obey(:take_out)
+  }
+
+  if @listener.press(event, @commands) is some(order) { obey(order) }
+}
+
+fn obey(order: Order) {
+  match order {
+    :undo => editor.undo()
+    :redo => editor.redo()
+    :ask => editor.ask()
+    :help => @shows_help = true
+    :start_or_pause => if editor.stage == :record { recorder.toggle() } else { playback.toggle() }
+    :tool(tool) => recorder.choose_tool(tool)
+    :step(ticks) => playback.seek(playback.playhead + ticks)
+    :start_here => tidying.start_passage_here()
+    :end_here => tidying.end_passage_here()
+    :take_out => tidying.take_out_chosen()
+    :deselect => tidying.clear()
+  }
+}
