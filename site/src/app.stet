@@ -1,3 +1,4 @@
+import site
 import widgets/dialog
 import widgets/tabs
 import widgets/toasts
@@ -18,6 +19,8 @@ import ./views/timeline { Timeline }
 import ./views/toolbox { Toolbox }
 import ./views/top_bar { TopBar }
 import ./views/transport { Transport }
+
+const config = site.Config { base: "./" }
 
 view Page() {
   <div class="app" on.keydown={keys.press(event)}>

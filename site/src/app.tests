@@ -76,3 +76,14 @@ test "the timeline shows when the teacher wrote, moved and erased" {
   expect (tab.attribute(css(".moved"), "x"), tab.attribute(css(".erased"), "x")) == ("196", "296")
   expect tab.texts(css(".ruler span")) == ["0:00", "0:05", "0:10", "0:15"]
 }
+
+test "in Ukrainian, the lesson is the same and its replay is in Ukrainian too" {
+  tab = open_with(short_lesson())
+  tab.click("More")
+  tab.click("Українська")
+  expect tab.value("Назва уроку") == "Dashes" and tab.is_visible("Вирізати затримку на 0:06")
+  tab.click(role(:tab, "Учням"))
+  tab.click("Зберегти запис")
+  replay = tab.downloads()[0].text()
+  expect replay.contains(`<html lang="uk">`) and replay.contains("<h2>Конспект</h2>")
+}

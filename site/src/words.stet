@@ -26,7 +26,7 @@ pub table Say                      | text: Literal? {
   seconds(number: Text)            | `{number} s`
   cancel                           | `Cancel`
   cut_hint                         | `Drag along the timeline to cut a slow passage.`
-  choose_passage                   | `Choose one here`
+  choose_passage                   | `Or start from the playhead.`
   chosen_passage                   | `Chosen passage`
   strokes_appear(count: Int)       | `{count, plural, =0 {No new writing will appear.} one {# stroke will appear at once.} other {# strokes will appear at once.}}`
   strokes_vanish(count: Int)       | `{count, plural, one {# stroke is} other {# strokes are}} written and erased inside it, and will never be seen.`
@@ -38,8 +38,8 @@ pub table Say                      | text: Literal? {
   remove_hint                      | `Click a stroke on the board, or drag a box round several, to remove a mistake.`
   chosen_strokes(count: Int)       | `{count, plural, one {# stroke} other {# strokes}}`
   written_at(time: Text)           | `Written at {time}.`
-  moved_later                      | `Moved later. Anything else that was moved still is.`
-  erased_later                     | `Erased later. Anything else that was erased still is.`
+  moved_later                      | `Later moves go too. Other strokes still move.`
+  erased_later                     | `The later erasure goes too. Other strokes are still erased.`
   seen_at_questions(count: Int)    | `On the board at {count, plural, one {# question, which} other {# questions, which}} may need it.`
   remove                           | `Remove from the lesson`
   strokes_were_removed(count: Int) | `{count, plural, one {# stroke} other {# strokes}} removed from the whole lesson.`
@@ -75,7 +75,7 @@ pub table Say                      | text: Literal? {
   ask                              | `Ask a question`
   pen_hint                         | `Write with a stylus, a finger or the mouse.`
   mover_hint                       | `To move writing, drag a stroke, or box several and drag the box.`
-  eraser_hint                      | `Pupils see what you erase. To make a mistake never have happened, remove it under Tidy.`
+  eraser_hint                      | `Pupils see what you erase. To hide a mistake altogether, remove it under Tidy.`
   hurry_hint                       | `Take your time. You can cut the slow parts afterward.`
   adds_to_end                      | `What you record goes at the end of this lesson.`
   still_pages                      | `Still pages`
@@ -103,6 +103,7 @@ pub table Say                      | text: Literal? {
   step_forward                     | `Forward a second`
   take_out                         | `Cut or remove what’s chosen`
   deselect                         | `Choose nothing`
+  other_language                   | `Українська`
 }
 
 pub Say is translated

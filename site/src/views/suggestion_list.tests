@@ -8,7 +8,7 @@ test "a slip is found, shown on the board, and removed" {
   expect tab.texts(css(".suggestions .subject")) == ["Quickly erased 0:05", "9 s of waiting 0:06"]
   tab.click("Quickly erased 0:05")
   expect tab.texts(css(".choice li"))
-    == ["Written at 0:05.", "Erased later. Anything else that was erased still is."]
+    == ["Written at 0:05.", "The later erasure goes too. Other strokes are still erased."]
   expect drawn(tab).has("M100 300L150 300")
   tab.click("Remove the writing that’s erased at 0:05")
   expect not drawn(tab).has("M100 300L150 300") and tab.count(css(".choice")) == 0

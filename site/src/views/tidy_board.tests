@@ -8,7 +8,7 @@ test "a stroke that's removed is gone from the start, and its neighbor still mov
   drag_through(tab, [(165.0, 103.0)])
   expect tab.texts(css(".choice li")) == [
     "Written at 0:01.",
-    "Moved later. Anything else that was moved still is.",
+    "Later moves go too. Other strokes still move.",
     "On the board at 1 question, which may need it.",
   ]
   tab.click("Remove from the lesson")

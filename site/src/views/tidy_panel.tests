@@ -37,7 +37,7 @@ test "an end of the passage can be dragged, even past the end of the timeline" {
 test "a passage can be chosen without dragging" {
   tab = open_with(short_lesson())
   seek(tab, 1500)
-  tab.click("Choose one here")
+  tab.click("Or start from the playhead.")
   expect tab.is_visible("Cut 5 s")
   seek(tab, 700)
   tab.click("Start at playhead")
@@ -48,10 +48,10 @@ test "a passage can be chosen without dragging" {
 test "Undo drops a chosen passage, since its times are no longer the same" {
   tab = open_with(short_lesson())
   seek(tab, 1500)
-  tab.click("Choose one here")
+  tab.click("Or start from the playhead.")
   tab.click("Cut 5 s")
   wait(1s)
-  tab.click("Choose one here")
+  tab.click("Or start from the playhead.")
   expect tab.count(css(".choice")) == 1
   tab.click("Undo")
   expect tab.count(css(".choice")) == 0

@@ -1,4 +1,5 @@
 import icons { Icon }
+import locale
 import uploads
 import widgets/menus
 import widgets/tabs
@@ -63,8 +64,22 @@ view Commands() {
       view label() { <Icon name={icons.ellipsis}/> }
       <menus.MenuItem on.click={opening.open_sample()}>{say(:open_sample)}</menus.MenuItem>
       <menus.MenuItem on.click={keys.show_help(true)}>{say(:shortcuts)}</menus.MenuItem>
+      <LanguageLink/>
     </menus.Menu>
   </div>
+}
+
+// Each language is a document of its own. A plain host goes by the file's name, and a server that
+// chooses the language goes by `lang`.
+view LanguageLink() {
+  <menus.MenuLink
+    rel="external"
+    href={
+      if locale.language() == "uk" { "./index.html?lang=en" } else { "./index.uk.html?lang=uk" }
+    }
+  >
+    {say(:other_language)}
+  </menus.MenuLink>
 }
 
 view IconButton(label: Str, children: view(), ...button) {
