@@ -33,7 +33,7 @@
   "site/src/words.Say.moved_later: Later moves go too. Other strokes still move.": "Подальші переміщення теж зникнуть. Інші штрихи рухатимуться, як раніше.",
   "site/src/words.Say.erased_later: The later erasure goes too. Other strokes are still erased.": "Подальше стирання теж зникне. Інші штрихи буде стерто, як раніше.",
   "site/src/words.Say.seen_at_questions: On the board at {count, plural, one {# question, which} other {# questions, which}} may need it.": "Є на дошці під час {count, plural, one {# запитання} few {# запитань} many {# запитань} other {# запитань}} і може там знадобитися.",
-  "site/src/words.Say.remove: Remove from the lesson": "Вилучити з уроку",
+  "site/src/words.Say.remove: Remove everywhere": "Вилучити з уроку",
   "site/src/words.Say.strokes_were_removed: {count, plural, one {# stroke} other {# strokes}} removed from the whole lesson.": "{count, plural, one {# штрих} few {# штрихи} many {# штрихів} other {# штрихи}} вилучено з усього уроку.",
   "site/src/words.Say.suggestions: Worth a look": "Варто глянути",
   "site/src/words.Say.nothing_recorded: Nothing has been recorded yet.": "Ще нічого не записано.",
@@ -71,7 +71,7 @@
   "site/src/words.Say.hurry_hint: Take your time. You can cut the slow parts afterward.": "Не поспішайте. Повільні місця можна буде вирізати.",
   "site/src/words.Say.adds_to_end: What you record goes at the end of this lesson.": "Новий запис додається в кінець цього уроку.",
   "site/src/words.Say.still_pages: Still pages": "Конспект",
-  "site/src/words.Say.no_pages: There are none, since the board ends blank and was never wiped.": "Сторінок немає: дошка наприкінці порожня, а великих стирань не було.",
+  "site/src/words.Say.no_pages: There are none, since the board ends blank and had no big erasure.": "Сторінок немає: дошка наприкінці порожня, а великих стирань не було.",
   "site/src/words.Say.page_reason: {reason, select, big_erasure {Before a big erasure} question {Kept for a question} other {The last board}}": "{reason, select, big_erasure {Перед великим стиранням} question {Для запитання} other {Остання дошка}}",
   "site/src/words.Say.show_page: Show page {number}": "Показати сторінку {number}",
   "site/src/words.Say.print: Print": "Друк",
@@ -96,6 +96,11 @@
   "site/src/words.Say.take_out: Cut or remove what’s chosen": "Вирізати або вилучити вибране",
   "site/src/words.Say.deselect: Choose nothing": "Зняти вибір",
   "site/src/words.Say.other_language: Українська": "English",
+  "site/src/words.Say.key_moved: moved": "переміщення",
+  "site/src/words.Say.key_erased: erased": "стирання",
+  "site/src/words.Say.key_waiting: waiting": "затримка",
+  "site/src/words.Say.start_afresh: Or start a new lesson.": "Або почніть новий урок.",
+  "site/src/words.Say.go_tidy: Done. Tidy it up": "Готово. До правок",
   "document: Whiteboard Lesson Tidier": "Чистовик уроку на дошці",
   "text: This page changed before you could answer “{text}”": "Сторінка змінилася, перш ніж ви відповіли на «{text}»",
   "text: Your changes couldn't be saved on this device.": "Не вдалося зберегти зміни на цьому пристрої.",

@@ -1,5 +1,6 @@
 import test_tabs { css, open_tab, role, wait }
 import ./driving { clock, drawn, open_with, open_with_text, saved_lesson, short_lesson }
+import ./saving/replay { lesson_in }
 
 with test_tabs
 
@@ -73,7 +74,8 @@ test "the timeline's slider, strip and flags all move the playhead" {
 test "the timeline shows when the teacher wrote, moved and erased" {
   tab = open_with(short_lesson())
   expect tab.count(css(".wrote")) == 8
-  expect (tab.attribute(css(".moved"), "x"), tab.attribute(css(".erased"), "x")) == ("196", "296")
+  expect (tab.attribute(css(".strip .moved"), "x"), tab.attribute(css(".strip .erased"), "x"))
+    == ("196", "296")
   expect tab.texts(css(".ruler span")) == ["0:00", "0:05", "0:10", "0:15"]
 }
 
@@ -86,4 +88,28 @@ test "in Ukrainian, the lesson is the same and its replay is in Ukrainian too" {
   tab.click("Зберегти запис")
   replay = tab.downloads()[0].text()
   expect replay.contains(`<html lang="uk">`) and replay.contains("<h2>Конспект</h2>")
+}
+
+test "each stage fits a phone" {
+  tab = open_tab("/")
+  tab.resize(360, 740)
+  for stage in ["Record", "Tidy", "Share"] {
+    tab.click(role(:tab, stage))
+    expect not tab.overflows_horizontally(css("html"))
+  }
+}
+
+test "when the browser has no room, the page says so and the replay can still be saved" {
+  tab = open_with(short_lesson())
+  tab.set_storage_full(true)
+  tab.click("Cut the waiting at 0:06")
+  expect tab.has_text(css("body"), "couldn't be saved")
+  tab.click(role(:tab, "Share"))
+  tab.click("Save the replay")
+  expect lesson_in(tab.downloads()[0].text()).length == 1100
+}
+
+test "no run of clicks and keys breaks the page" {
+  set_time_limit(120s)
+  open_with(short_lesson()).run_random_steps(80)
 }

@@ -3,7 +3,7 @@ import locale
 import messages
 import ./rules/stills { Reason }
 import ./rules/stroke { Ink }
-import ./rules/timing { second }
+import ./rules/timing { clock_text, second }
 import ./state/stage { Stage }
 
 pub table Say                      | text: Literal? {
@@ -41,7 +41,7 @@ pub table Say                      | text: Literal? {
   moved_later                      | `Later moves go too. Other strokes still move.`
   erased_later                     | `The later erasure goes too. Other strokes are still erased.`
   seen_at_questions(count: Int)    | `On the board at {count, plural, one {# question, which} other {# questions, which}} may need it.`
-  remove                           | `Remove from the lesson`
+  remove                           | `Remove everywhere`
   strokes_were_removed(count: Int) | `{count, plural, one {# stroke} other {# strokes}} removed from the whole lesson.`
   suggestions                      | `Worth a look`
   nothing_recorded                 | `Nothing has been recorded yet.`
@@ -79,7 +79,7 @@ pub table Say                      | text: Literal? {
   hurry_hint                       | `Take your time. You can cut the slow parts afterward.`
   adds_to_end                      | `What you record goes at the end of this lesson.`
   still_pages                      | `Still pages`
-  no_pages                         | `There are none, since the board ends blank and was never wiped.`
+  no_pages                         | `There are none, since the board ends blank and had no big erasure.`
   page_reason(reason: Reason)      | `{reason, select, big_erasure {Before a big erasure} question {Kept for a question} other {The last board}}`
   show_page(number: Int)           | `Show page {number}`
   print                            | `Print`
@@ -104,12 +104,18 @@ pub table Say                      | text: Literal? {
   take_out                         | `Cut or remove what’s chosen`
   deselect                         | `Choose nothing`
   other_language                   | `Українська`
+  key_moved                        | `moved`
+  key_erased                       | `erased`
+  key_waiting                      | `waiting`
+  start_afresh                     | `Or start a new lesson.`
+  go_tidy                          | `Done. Tidy it up`
 }
 
 pub Say is translated
 
-// Writes a length of time, as in "2.5 s".
+// Writes a length of time, as in "2.5 s" or "1:30".
 pub fn seconds_text(ticks: Int) -> Text {
+  if ticks >= 60 * second { return clock_text(ticks) }
   say(
     :seconds(locale.number(F64(ticks) / F64(second), max_decimals: if ticks < 10 { 2 } else { 1 }))
   )

@@ -14,5 +14,6 @@ button { padding: .6rem .8rem; border: 0; border-radius: .5rem; background: #000
 #play.paused :first-child, #play.playing :nth-child(2), #play.asking :last-child { display: inline }
 figure { margin: 0 0 1.6rem; break-inside: avoid }
 figcaption { margin-top: .3rem; color: #5c5a52 }
+@media (max-width: 34rem) { div { flex-wrap: wrap } input { order: -1; flex-basis: 100% } #speed { margin-left: auto } }
 @media print { body { max-width: none; background: none } main, h2 { display: none } }
 </style>

@@ -70,7 +70,7 @@ test "a question stops the clock, and keeps the board that it was asked about" {
   wait(30s)
   tab.click("Keep question")
   tab.click("Wipe the board")
-  tab.click(role(:tab, "Tidy"))
+  tab.click("Done. Tidy it up")
   expect clock(tab) == "0:01 / 0:01"
   tab.click("Go to the question at 0:00")
   expect drawn(tab) == ["M200 200L400 200"]

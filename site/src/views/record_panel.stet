@@ -1,6 +1,8 @@
 // The side panel while a lesson is being recorded.
 import icons { Icon }
 import ../state/document
+import ../state/editor
+import ../state/opening
 import ../words { say }
 
 pub view RecordPanel() {
@@ -10,5 +12,11 @@ pub view RecordPanel() {
     <li><Icon name={icons.eraser}/>{say(:eraser_hint)}</li>
     <li><Icon name={icons.hourglass}/>{say(:hurry_hint)}</li>
   </ul>
-  if not document.lesson.is_empty() { <p class="muted">{say(:adds_to_end)}</p> }
+  if not document.lesson.is_empty() {
+    <button class="primary" on.click={editor.go_to(:tidy)}>{say(:go_tidy)}</button>
+    <p class="muted">
+      {say(:adds_to_end)} " "
+      <button class="link" on.click={opening.start_blank()}>{say(:start_afresh)}</button>
+    </p>
+  }
 }

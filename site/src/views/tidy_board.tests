@@ -11,7 +11,7 @@ test "a stroke that's removed is gone from the start, and its neighbor still mov
     "Later moves go too. Other strokes still move.",
     "On the board at 1 question, which may need it.",
   ]
-  tab.click("Remove from the lesson")
+  tab.click("Remove everywhere")
   expect drawn(tab) == ["M140 200L190 200", "M100 400L150 400"] and clock(tab) == "0:20 / 0:20"
   seek(tab, 300)
   expect drawn(tab) == ["M100 200L150 200"]

@@ -60,8 +60,23 @@
 
 .life { position: absolute; bottom: 0; height: 4px; min-width: 4px; background: #d0312d; }
 
-.moved { fill: #7a5cc7; }
-.erased { fill: #e88aa6; }
+.moved { fill: #7a5cc7; background: #7a5cc7; }
+.erased { fill: #e88aa6; background: #e88aa6; }
+
+.legend {
+  display: flex;
+  gap: 1rem;
+  margin-inline: auto 0.5rem;
+  color: var(--muted-foreground);
+  font-size: 0.8rem;
+
+  span { display: flex; align-items: center; gap: 0.35rem; }
+  .moved { width: 5px; height: 5px; }
+  .erased { width: 3px; height: 0.9rem; }
+  .silence { position: static; width: 1.1rem; height: 0.9rem; background-color: #f6f4ee; }
+
+  @media (width < 40rem) { display: none; }
+}
 
 .ruler {
   position: relative;

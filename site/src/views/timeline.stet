@@ -166,3 +166,11 @@ view Ruler() {
     />
   </div>
 }
+
+pub view Legend() {
+  <div class="legend" aria-hidden="true">
+    <span><i class="moved"></i>{say(:key_moved)}</span>
+    <span><i class="erased"></i>{say(:key_erased)}</span>
+    <span><i class="silence"></i>{say(:key_waiting)}</span>
+  </div>
+}

@@ -4,6 +4,7 @@ import ../rules/timing { clock_text }
 import ../state/document
 import ../state/playback
 import ../words { say }
+import ./timeline { Legend }
 
 pub view Transport() {
   <div class="transport">
@@ -36,6 +37,8 @@ pub view Transport() {
           <button class="small" on.click={playback.play()}>{say(:go_on)}</button>
         }
       </div>
+    } else {
+      <Legend/>
     }
   </div>
 }
