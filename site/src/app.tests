@@ -1,5 +1,7 @@
 import test_tabs { css, open_tab, role, wait }
-import ./driving { clock, drawn, open_with, open_with_text, saved_lesson, short_lesson }
+import ./driving {
+  clock, drawn, long_lesson, open_with, open_with_text, saved_lesson, short_lesson,
+}
 import ./saving/replay { lesson_in }
 
 with test_tabs
@@ -112,4 +114,15 @@ test "when the browser has no room, the page says so and the replay can still be
 test "no run of clicks and keys breaks the page" {
   set_time_limit(120s)
   open_with(short_lesson()).run_random_steps(80)
+}
+
+test "a lesson of 45 minutes can be tidied, and is saved in under 200 KB" {
+  set_time_limit(120s)
+  tab = open_with(long_lesson())
+  expect tab.has_text(role(:timer), "/ 45:00")
+  tab.click("Cut all 150 waits")
+  tab.click(role(:tab, "Share"))
+  expect tab.count(css(".stills li")) == 12 and tab.count(css(".stills .writing path")) == 3000
+  tab.click("Save the replay")
+  expect tab.downloads()[0].body.size < 200_000
 }

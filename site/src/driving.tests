@@ -2,7 +2,9 @@
 import json
 import test_tabs { BrowserTab, css, open_tab, role, wait }
 import ./rules/examples { dash, lesson_of }
+import ./rules/geometry { Spot }
 import ./rules/lesson { Lesson }
+import ./rules/stroke { Point, Stroke }
 import ./saving/packing { Packed, pack, unpack }
 
 // Twenty seconds, with a dash in each of the rows at 100, 200, 300 and 400.
@@ -70,3 +72,19 @@ pub fn drag_through(tab: BrowserTab, spots: [(F64, F64)]) {
   hold_through(tab, spots)
   tab.pointer_up()
 }
+
+// Three quarters of an hour: 3,000 strokes of 15 points, on 12 boards, with a wait of six seconds
+// after every twentieth stroke and a question on each board.
+pub fn long_lesson() -> Lesson {
+  strokes = List.filled_by(3000, n => {
+    points = List.filled_by(15, i => Point {
+      spot: Spot { x: 50 + n % 25 * 60 + 3 * i, y: 50 + n % 250 / 25 * 80 + i * n % 11 },
+      at: long_start(n) + 3 * i,
+    })
+    wiped_at = long_start((n / 250 + 1) * 250) - 1
+    Stroke.of(n + 1, :blue, points, erased_at: wiped_at) else panic("it's on the board")
+  })
+  lesson_of(strokes, questions: List.filled_by(12, board => long_start(board * 250 + 9) + 50), length: long_start(3000))
+}
+
+fn long_start(n: Int) -> Int { n * 60 + n / 20 * 600 }
