@@ -81,10 +81,16 @@ pub fn long_lesson() -> Lesson {
       spot: Spot { x: 50 + n % 25 * 60 + 3 * i, y: 50 + n % 250 / 25 * 80 + i * n % 11 },
       at: long_start(n) + 3 * i,
     })
+
     wiped_at = long_start((n / 250 + 1) * 250) - 1
     Stroke.of(n + 1, :blue, points, erased_at: wiped_at) else panic("it's on the board")
   })
-  lesson_of(strokes, questions: List.filled_by(12, board => long_start(board * 250 + 9) + 50), length: long_start(3000))
+
+  lesson_of(
+    strokes,
+    questions: List.filled_by(12, board => long_start(board * 250 + 9) + 50),
+    length: long_start(3000),
+  )
 }
 
 fn long_start(n: Int) -> Int { n * 60 + n / 20 * 600 }

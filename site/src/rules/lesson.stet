@@ -1,6 +1,6 @@
 import ./geometry { Offset }
 import ./stroke { Ink, Mark, Point, Stroke, looks_the_same, stays_settled }
-import ./timing { Passage, Squeeze, Time, is_rising, keeps_order }
+import ./timing { Passage, Squeeze, Time, is_rising }
 
 part cutting, questions, recording, removal
 

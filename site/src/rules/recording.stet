@@ -61,6 +61,8 @@ proof fn same_marks(a: [Stroke], b: [Stroke], time: Int) {
   if a.size > 0 {
     same_marks(a[1..], b[1..], time)
     prove identical(a, [a[0]] + a[1..]) and identical(b, [b[0]] + b[1..])
+
+    // Each board is its first stroke's mark, if that shows, and then the board of the rest.
     boards_join([a[0]], a[1..], time)
     boards_join([b[0]], b[1..], time)
   }

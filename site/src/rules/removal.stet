@@ -35,8 +35,6 @@ proof fn board_of_others(strokes: [Stroke], ids: [Int], time: Time) {
 
   if strokes.size > 0 {
     board_of_others(strokes[1..], ids, time)
-    prove identical(strokes, [strokes[0]] + strokes[1..])
-    prove identical(others(strokes, ids), others([strokes[0]], ids) + others(strokes[1..], ids))
     boards_join([strokes[0]], strokes[1..], time)
     boards_join(others([strokes[0]], ids), others(strokes[1..], ids), time)
     prove identical(

@@ -96,10 +96,6 @@ proof fn shows_all_of(lesson: Lesson, page_at: Time, asked_at: Time) {
   claim is_within(lesson.board_at(asked_at), lesson.board_at(page_at))
 
   prove every stroke in lesson.strokes {
-    stroke.mark_at(page_at).line.size >= stroke.mark_at(asked_at).line.size
-  }
-
-  prove every stroke in lesson.strokes {
     if stroke.shows_at(page_at) { lesson.board_at(page_at).has(stroke.mark_at(page_at)) }
   }
 

@@ -106,12 +106,6 @@ pub fn Stroke.retimed(self, squeeze: Squeeze) -> Stroke {
 pub proof fn stays_settled(stroke: Stroke, squeeze: Squeeze, time: Time) {
   require stroke.is_settled_by(time)
   claim stroke.retimed(squeeze).is_settled_by(squeeze.new_time(time))
-
-  prove every other: Time {
-    if other <= time { squeeze.new_time(other) <= squeeze.new_time(time) }
-  } by {
-    keeps_order(squeeze, time, other)
-  }
 }
 
 // At a moment that a cut keeps, a stroke looks just as it did.
@@ -120,6 +114,7 @@ pub proof fn looks_the_same(stroke: Stroke, squeeze: Squeeze, time: Time) {
   claim stroke.retimed(squeeze).shows_at(squeeze.new_time(time)) == stroke.shows_at(time)
   claim identical(stroke.retimed(squeeze).mark_at(squeeze.new_time(time)), stroke.mark_at(time))
 
+  // The same actions have happened by then, since none of them crosses that moment.
   prove every other: Time {
     (other <= time) == (squeeze.new_time(other) <= squeeze.new_time(time))
   } by {
@@ -127,7 +122,6 @@ pub proof fn looks_the_same(stroke: Stroke, squeeze: Squeeze, time: Time) {
   }
 
   after = stroke.retimed(squeeze)
-  prove after.offset_at(squeeze.new_time(time)) == stroke.offset_at(time)
   same_spots(stroke.points, after.points, time, squeeze.new_time(time))
 }
 
