@@ -47,3 +47,12 @@ test "a replay stops for a question at its very start" {
   wait(1500ms)
   expect clock(tab) == "0:01 / 0:20"
 }
+
+test "a question that's half typed survives another tab's shortening of the lesson" {
+  tab = open_with(short_lesson())
+  tab.click("Add here")
+  tab.type("What should pupils think about?", "Well?")
+  tab.store(:unsent, "lesson", `{"title":"","strokes":"K","questions":[]}`)
+  tab.click("Keep question")
+  expect listed(tab) == ["0:00 Well?"]
+}

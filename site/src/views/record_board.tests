@@ -83,3 +83,13 @@ test "another tab's save isn't written over by a stroke that was under way" {
   tab.pointer_up()
   expect saved_lesson(tab) == Lesson("Theirs") and drawn(tab) == []
 }
+
+test "a stroke that's under way when she leaves the tab is kept, in its own ink" {
+  tab = open_with(Lesson())
+  tab.click("Green pen")
+  hold_through(tab, [(200.0, 200.0), (400.0, 200.0)])
+  tab.press_in(role(:tab, "Record"), "right")
+  tab.pointer_up()
+  expect tab.is_visible("Play") and drawn(tab) == ["M200 200L400 200"]
+  expect tab.attribute(css("#board .writing path"), "stroke") == "#16804a"
+}

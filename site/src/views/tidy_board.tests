@@ -37,3 +37,11 @@ test "a box that's interrupted chooses nothing" {
   tab.cancel_touch()
   expect tab.count(css(".marquee")) == 0 and tab.count(css(".choice")) == 0
 }
+
+test "the timeline underlines the time for which a chosen stroke is on the board" {
+  tab = open_with(short_lesson())
+  drag_through(tab, [(125.0, 400.0)])
+  (strip, life) = (tab.bounding_box(css(".strip")), tab.bounding_box(css(".life")))
+  expect [life.x - strip.x, life.width].map(pixels => (20.0 * pixels / strip.width).round())
+    == [16.0, 4.0]
+}

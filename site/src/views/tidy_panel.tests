@@ -56,3 +56,12 @@ test "Undo drops a chosen passage, since its times are no longer the same" {
   tab.click("Undo")
   expect tab.count(css(".choice")) == 0
 }
+
+test "the start of a passage can be dragged, and its cut shows the board after its question" {
+  tab = open_with(short_lesson())
+  drag_time(tab, 12.5, 19.5)
+  drag_time(tab, 12.5, 15.5)
+  expect tab.texts(css(".choice h2")) == ["0:15 – 0:19"]
+  tab.click("Cut 4 s")
+  expect drawn(tab).size == 3 and tab.texts(css(".asking p")) == []
+}
