@@ -48,8 +48,9 @@ strokes and points that the editor draws for a moment. They hold for calls that 
 - The pupil's player. It's about 100 lines of JavaScript, so that a replay needn't carry the editor.
   [test/replay.mjs](test/replay.mjs) runs it in Chromium, and compares its boards, pages and pauses
   with the editor's.
+- Ignoring a palm. [test/palm.mjs](test/palm.mjs) gives the built page pen and touch input in
+  Chromium. No real tablet has been tried.
 
-Ignoring a palm once a stylus has been used was tried once, with simulated input, and has no test.
 No native speaker has checked the Ukrainian.
 
 ## Where the brief was silent
@@ -62,6 +63,8 @@ No native speaker has checked the Ukrainian.
   question shows it. The preview says so before the cut is made.
 - A removal leaves the stroke's time as a wait, which can then be cut. It warns if a question shows
   that stroke.
+- Once a stylus has touched the board in Record, a touch there is taken to be a palm, and is
+  ignored. That lasts until the page is reloaded, which is the way back to writing with a finger.
 - A question that's added in the middle of a stroke moves to the stroke's end.
 
 ## The code

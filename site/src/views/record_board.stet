@@ -7,18 +7,13 @@ import ./paper { Halos, Line, Marquee, Paper, spot_under }
 
 pub view RecordBoard() {
   var pointer = 0
-  var has_stylus = false
   live marks = recorder.board
 
   // One pointer writes at a time. Once a stylus has been used, a touch is taken to be the hand that
   // holds it.
   fn press(event: PointerEvent) {
-    if event.button != 0 or (event.touch and @has_stylus) { return }
-    if event.pen and not @has_stylus {
-      @has_stylus = true
-      if recorder.gesture is not none { recorder.abandon() }
-    }
-
+    if event.button != 0 or (event.touch and recorder.has_stylus) { return }
+    if event.pen { recorder.notice_stylus() }
     if recorder.gesture is not none and event.id != @pointer { return }
     @pointer = event.id
     recorder.press(spot_under(event))
