@@ -27,6 +27,9 @@ until the page is reloaded. Press `?` for the keys.
 These are proved for every lesson, as statements about `Lesson.board_at`, which is the list of
 strokes and points that the editor draws for a moment. They hold for calls that don't panic.
 
+- **A board has just the strokes that have been begun and not erased,** once each, in the order of
+  writing. Each has its own ink and the points written so far, where its latest move put them.
+  ([lesson.stet](site/src/rules/lesson.stet), [stroke.stet](site/src/rules/stroke.stet))
 - **Cutting time never changes what's on the board after the cut,** or before it. A question inside
   the cut is kept, with the board that it had. ([cutting.stet](site/src/rules/cutting.stet))
 - **Removing a stroke removes the later actions on that stroke alone.** At every moment the board
@@ -42,7 +45,7 @@ strokes and points that the editor draws for a moment. They hold for calls that 
 
 ## What's only tested
 
-- That `board_at` itself gives the right board, and that the page draws it.
+- That the page draws the board that `board_at` gives.
 - The gestures, the suggestions, the preview of a cut, playing, Undo and two tabs at once.
 - That a saved lesson reads back the same, and that a damaged one is refused.
 - The pupil's player. It's about 100 lines of JavaScript, so that a replay needn't carry the editor.

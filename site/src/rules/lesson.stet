@@ -41,7 +41,14 @@ pub fn Lesson.of(title: Str, length: Time, strokes: [Stroke], questions: [Questi
 }
 
 // What's on the board at a moment. The editor draws this, and the rules are stated in its terms.
-pub fn Lesson.board_at(self, time: Int) -> List<Mark> { marks_at(@strokes, time) }
+pub fn Lesson.board_at(self, time: Int) -> List<Mark> {
+  // It has one mark for each stroke that's been begun and not erased, in the order of writing.
+  spec present = @strokes.filter(stroke => stroke.is_on_board(time))
+  claim result.size == present.size
+  claim every i, stroke in present { stroke.looks_like(result[i], time) }
+
+  marks_at(@strokes, time)
+}
 
 fn marks_at(strokes: [Stroke], time: Int) -> List<Mark> {
   strokes.filter(stroke => stroke.shows_at(time)).map(stroke => stroke.mark_at(time))

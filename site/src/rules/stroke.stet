@@ -56,12 +56,15 @@ pub fn Stroke.is_erased_by(self, time: Int) -> Bool { @erased_at is some(at) and
 pub fn Stroke.shows_at(self, time: Int) -> Bool { @begun_at() <= time and not @is_erased_by(time) }
 
 pub fn Stroke.offset_at(self, time: Int) -> Offset {
+  claim result == latest_offset(@shifts, time)
+
   @shifts.last_where(shift => shift.at <= time)?.offset else Offset {}
 }
 
 pub fn Stroke.mark_at(self, time: Int) -> Mark {
   claim result.id == @id and result.ink == @ink
   claim result.line.size == @points.count(point => point.at <= time)
+  claim @looks_like(result, time)
 
   offset = @offset_at(time)
   Mark { id: @id, ink: @ink, line: spots_by(@points, time).map(spot => spot.plus(offset)) }
@@ -69,6 +72,29 @@ pub fn Stroke.mark_at(self, time: Int) -> Mark {
 
 fn spots_by(points: [Point], time: Int) -> List<Spot> {
   points.filter(point => point.at <= time).map(point => point.spot)
+}
+
+// The next three say what a board should have. They read a stroke's own record, and call none of
+// the code that draws it, so that one slip can't change both.
+pub spec fn Stroke.is_on_board(self, time: Int) -> Bool {
+  @points[0].at <= time and if @erased_at is some(at) { time < at }
+}
+
+// The mark has the points that were written by then, in order, where the latest move put them.
+pub spec fn Stroke.looks_like(self, mark: Mark, time: Int) -> Bool {
+  written = @points.filter(point => point.at <= time)
+  offset = latest_offset(@shifts, time)
+  mark.id == @id
+    and mark.ink == @ink
+    and mark.line.size == written.size
+    and every i, point in written {
+      mark.line[i].x == point.spot.x + offset.dx and mark.line[i].y == point.spot.y + offset.dy
+    }
+}
+
+pub spec fn latest_offset(shifts: [Shift], time: Int) -> Offset {
+  last = shifts.last() else return Offset { dx: 0, dy: 0 }
+  if last.at <= time { last.offset } else { latest_offset(shifts[..shifts.size - 1], time) }
 }
 
 // Whether nothing happens to the stroke after this time.
