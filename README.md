@@ -39,8 +39,10 @@ strokes and points that the editor draws for a moment. They hold for calls that 
   least as much of it written. Each page is the true board of its moment, and each big erasure that
   was found has a page. Finding erasures, and judging which are big, is only tested.
   ([stills.stet](site/src/rules/stills.stet))
-- Recording a stroke, a move or an erasure never changes an earlier moment, and no stroke can be
-  moved off the board. ([recording.stet](site/src/rules/recording.stet),
+- **Recording does just what she did,** and never changes an earlier moment. A new stroke goes on
+  top, whole. An erasure takes the named strokes. A move shifts each named stroke as a whole, unless
+  some of it would leave the board. Every other stroke is left alone. Which strokes a gesture names
+  is only tested. ([recording.stet](site/src/rules/recording.stet),
   [stroke.stet](site/src/rules/stroke.stet))
 
 ## What's only tested

@@ -3,6 +3,7 @@ part of lesson
 
 pub fn Lesson.wait_until(edit self, time: Time) {
   claim identical(@strokes, old @strokes) and @questions == old @questions
+  claim @length == max(old @length, time) and @title == old @title
 
   @length = max(@length, time)
 }
@@ -11,59 +12,111 @@ pub fn Lesson.write(edit self, ink: Ink, points: [Point]) {
   require points.size > 0 and points.all(point => point.at > @length)
   claim keeps_the_past(old self, self)
   claim @strokes.size == (old @strokes).size + 1 and @strokes[@strokes.size - 1].points == points
+  claim @strokes[..@strokes.size - 1] == old @strokes
+
+  // The board ends up with the whole of the new stroke, on top of what it had.
+  spec line = points.map(point => point.spot)
+  claim @board_at(@length)
+    == (old self).board_at(old @length) + [Mark { id: @strokes[@strokes.size - 1].id, ink, line }]
 
   id = (@strokes.last()?.id else 0) + 1
   stroke = Stroke.of(id, ink, points) else panic("a stroke that hasn't moved is on the board")
-  @length = points.map(point => point.at).max() else @length
+  length = points.map(point => point.at).max() else @length
+  proof board_stands_still(self, @length, length)
+  proof filter_all(points, point => point.at <= length)
+  prove stroke.mark_at(length) == Mark { id, ink, line }
+  prove marks_at([stroke], length) == [Mark { id, ink, line }]
+  @length = length
   @strokes.push(stroke)
+  proof boards_join(old @strokes, [@strokes[@strokes.size - 1]], length)
 }
 
 pub fn Lesson.move(edit self, ids: [Int], by: Offset, at: Time) {
   require at > @length
-  claim keeps_the_past(old self, self)
+  claim keeps_the_past(old self, self) and @length == at
+  claim leaves_the_others(old self, self, ids)
+
+  // A named stroke moves as a whole, unless that would take some of it off the board.
+  spec before = (old self).board_at(old @length)
+  claim @board_at(at).size == before.size
+  claim every i, mark in before { follows_move(mark, @board_at(at)[i], ids, by) }
 
   strokes = @strokes.map(stroke => if ids.has(stroke.id) { stroke.moved(by, at) } else { stroke })
   prove every time in 0..=@length { marks_at(strokes, time) == @board_at(time) } by {
-    same_marks(strokes, @strokes, time)
+    same_marks(strokes, @strokes, time, time)
   }
 
+  proof board_stands_still(self, @length, at)
+  proof board_after_move(@strokes, strokes, ids, by, at)
   @strokes = strokes
   @length = at
 }
 
 pub fn Lesson.erase(edit self, ids: [Int], at: Time) {
   require at > @length
-  claim keeps_the_past(old self, self)
+  claim keeps_the_past(old self, self) and @length == at
+  claim leaves_the_others(old self, self, ids)
   claim every mark in @board_at(at) { not ids.has(mark.id) }
+  claim @board_at(at) == (old self).board_at(old @length).filter(mark => not ids.has(mark.id))
 
   strokes = @strokes.map(stroke => if ids.has(stroke.id) { stroke.erased(at) } else { stroke })
   prove every time in 0..=@length { marks_at(strokes, time) == @board_at(time) } by {
-    same_marks(strokes, @strokes, time)
+    same_marks(strokes, @strokes, time, time)
   }
 
+  proof board_stands_still(self, @length, at)
+  proof board_after_erasure(@strokes, strokes, ids, at)
   @strokes = strokes
   @length = at
 }
 
 spec fn keeps_the_past(before: Lesson, after: Lesson) -> Bool {
   after.questions == before.questions
+    and after.title == before.title
     and every time in 0..=before.length { after.board_at(time) == before.board_at(time) }
 }
 
-proof fn same_marks(a: [Stroke], b: [Stroke], time: Int) {
+// A stroke that wasn't named keeps its place among the strokes, and all of its history.
+spec fn leaves_the_others(before: Lesson, after: Lesson, ids: [Int]) -> Bool {
+  after.strokes.size == before.strokes.size
+    and every i, stroke in before.strokes { ids.has(stroke.id) or after.strokes[i] == stroke }
+}
+
+spec fn follows_move(before: Mark, after: Mark, ids: [Int], by: Offset) -> Bool {
+  if ids.has(before.id) { is_moved(before, by, after) } else { after == before }
+}
+
+proof fn board_after_move(a: [Stroke], b: [Stroke], ids: [Int], by: Offset, at: Time) {
   require a.size == b.size
-  require every i in 0..a.size {
-    a[i].shows_at(time) == b[i].shows_at(time) and identical(a[i].mark_at(time), b[i].mark_at(time))
+  require every i, stroke in a {
+    b[i].shows_at(at) == stroke.shows_at(at)
+      and if stroke.shows_at(at) { follows_move(stroke.mark_at(at), b[i].mark_at(at), ids, by) }
   }
 
-  claim identical(marks_at(a, time), marks_at(b, time))
+  claim marks_at(b, at).size == marks_at(a, at).size
+  claim every i, mark in marks_at(a, at) { follows_move(mark, marks_at(b, at)[i], ids, by) }
 
   if a.size > 0 {
-    same_marks(a[1..], b[1..], time)
+    board_after_move(a[1..], b[1..], ids, by, at)
     prove identical(a, [a[0]] + a[1..]) and identical(b, [b[0]] + b[1..])
+    boards_join([a[0]], a[1..], at)
+    boards_join([b[0]], b[1..], at)
+  }
+}
 
-    // Each board is its first stroke's mark, if that shows, and then the board of the rest.
-    boards_join([a[0]], a[1..], time)
-    boards_join([b[0]], b[1..], time)
+proof fn board_after_erasure(a: [Stroke], b: [Stroke], ids: [Int], at: Time) {
+  require a.size == b.size
+  require every i, stroke in a {
+    identical(b[i], if ids.has(stroke.id) { stroke.erased(at) } else { stroke })
+  }
+
+  claim identical(marks_at(b, at), marks_at(a, at).filter(mark => not ids.has(mark.id)))
+
+  if a.size > 0 {
+    board_after_erasure(a[1..], b[1..], ids, at)
+    prove identical(a, [a[0]] + a[1..]) and identical(b, [b[0]] + b[1..])
+    boards_join([a[0]], a[1..], at)
+    boards_join([b[0]], b[1..], at)
+    prove identical(marks_at([b[0]], at), marks_at([a[0]], at).filter(mark => not ids.has(mark.id)))
   }
 }

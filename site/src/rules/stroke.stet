@@ -1,6 +1,6 @@
 // A stroke carries its whole history: when each point was written, where it was moved, and when it
 // was erased. No action is stored apart from its stroke, so none can outlive it.
-import ./geometry { Offset, Spot }
+import ./geometry { Offset, Spot, board_height, board_width }
 import ./timing { Squeeze, Time, keeps_order }
 
 pub table Ink | color: Literal | width: Int {
@@ -110,10 +110,29 @@ pub fn Stroke.moved(self, by: Offset, at: Time) -> Stroke {
     result.shows_at(time) == @shows_at(time) and identical(result.mark_at(time), @mark_at(time))
   }
 
+  claim result.shows_at(at) == @shows_at(at)
+  claim if @shows_at(at) and @is_settled_by(at) { is_moved(@mark_at(at), by, result.mark_at(at)) }
+
+  prove if @is_settled_by(at) { identical(@points.filter(point => point.at <= at), @points) }
   current = @offset_at(at)
   offset = Offset { dx: current.dx + by.dx, dy: current.dy + by.dy }
   if not @shows_at(at) or not fits_board(@points, offset) { return self }
   Stroke { ..self, shifts: @shifts + [Shift { offset, at }] }
+}
+
+// Every point has gone the same way, or else none has, since one would have left the board.
+pub spec fn is_moved(before: Mark, by: Offset, after: Mark) -> Bool {
+  has_room = every spot in before.line {
+    0 <= spot.x + by.dx <= board_width and 0 <= spot.y + by.dy <= board_height
+  }
+
+  if not has_room { return after == before }
+  after.id == before.id
+    and after.ink == before.ink
+    and after.line.size == before.line.size
+    and every i, spot in before.line {
+      after.line[i].x == spot.x + by.dx and after.line[i].y == spot.y + by.dy
+    }
 }
 
 pub fn Stroke.erased(self, at: Time) -> Stroke {
@@ -149,6 +168,21 @@ pub proof fn looks_the_same(stroke: Stroke, squeeze: Squeeze, time: Time) {
 
   after = stroke.retimed(squeeze)
   same_spots(stroke.points, after.points, time, squeeze.new_time(time))
+}
+
+// Whether any of the stroke is written, moved or erased after one moment and by another.
+pub spec fn Stroke.changes_between(self, after: Int, until: Int) -> Bool {
+  (any point in @points { after < point.at <= until })
+    or (any shift in @shifts { after < shift.at <= until })
+    or (@erased_at is some(at) and after < at <= until)
+}
+
+pub proof fn stands_still(stroke: Stroke, after: Int, until: Int) {
+  require after <= until and not stroke.changes_between(after, until)
+  claim stroke.shows_at(until) == stroke.shows_at(after)
+  claim identical(stroke.mark_at(until), stroke.mark_at(after))
+
+  same_spots(stroke.points, stroke.points, after, until)
 }
 
 proof fn same_spots(a: [Point], b: [Point], a_time: Int, b_time: Int) {
