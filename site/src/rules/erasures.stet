@@ -4,6 +4,8 @@ import ./lesson { Lesson }
 import ./stroke { Stroke }
 import ./timing { Time, second }
 
+part proofs/erasures
+
 // The eraser can rest this long, and still be on the same erasure.
 const longest_rest = 5 * second
 
@@ -17,16 +19,65 @@ pub fn Erasure.is_big(self) -> Bool {
 
 // Writing anything ends an erasure, so all that one takes was on the board just before it.
 pub fn erasures_of(lesson: Lesson) -> List<Erasure> {
+  // Every stroke that's seen and then erased is in an erasure, and no two erasures overlap.
+  claim every stroke in lesson.strokes {
+    if is_rubbed_out(stroke) {
+      any erasure in result { goes_during(stroke, erasure) }
+    }
+  }
+
+  claim are_in_order(result)
+  claim every erasure in result { is_true_of(erasure, lesson) }
+
+  // Only a long rest or more writing parts one erasure from the next.
+  claim every i in 1..result.size {
+    result[i].before + 1 - result[i - 1].ended_at > longest_rest or any stroke in lesson.strokes {
+      result[i - 1].before < stroke.begun_at() <= result[i].before
+    }
+  }
+
   beginnings = lesson.strokes.map(stroke => stroke.begun_at()).sorted()
+  erasings = lesson.strokes.filter_map(erasing_of).sorted()
+  erasures = grouped(erasings, beginnings, lesson.strokes)
+  prove every stroke in lesson.strokes { beginnings.has(stroke.begun_at()) }
+  prove every stroke in lesson.strokes {
+    if erasing_of(stroke) is some(erasing) { erasings.has(erasing) }
+  }
+
+  prove every erasure in erasures { is_true_of(erasure, lesson) } by {
+    true_of_lesson(erasure, lesson, erasings, beginnings)
+  }
+
+  erasures
+}
+
+fn grouped(erasings: [(Time, Int)], beginnings: [Time], strokes: [Stroke]) -> List<Erasure> {
+  proved require every i, a in erasings {
+    every j, b in erasings {
+      if i < j { a.0 <= b.0 }
+    }
+  }
+
+  proved require every erasing in erasings { erasing.0 > 0 }
+  proved require is_sorted(beginnings)
+  claim is_grouping(result, erasings, beginnings, strokes)
+
   var erasures = List<Erasure>()
-  for (at, id) in lesson.strokes.filter_map(erasing_of).sorted() {
+  for i, (at, id) in erasings {
+    invariant is_grouping(erasures, erasings[..i], beginnings, strokes)
+
+    spec so_far = erasures
     if edit erasures.last() is some(latest) and goes_on(latest, at, beginnings) {
       latest.ended_at = at
       latest.ids.push(id)
+      proof grows_the_last(so_far, erasures, erasings[..i], at, id, beginnings, strokes)
     } else {
-      board_size = lesson.strokes.count(stroke => stroke.shows_at(at - 1))
+      board_size = strokes.count(stroke => stroke.shows_at(at - 1))
       erasures.push(Erasure { before: at - 1, ended_at: at, ids: [id], board_size })
+      proof begins_another(so_far, erasures, erasings[..i], at, id, beginnings, strokes)
     }
+
+    prove identical(erasings[..i + 1], erasings[..i] + [(at, id)])
   }
 
   erasures
@@ -39,6 +90,39 @@ fn erasing_of(stroke: Stroke) -> (Time, Int)? {
 }
 
 fn goes_on(erasure: Erasure, at: Time, beginnings: [Time]) -> Bool {
+  proved require is_sorted(beginnings)
+  claim result == can_go_on(erasure, at, beginnings)
+
   next_writing = beginnings.get(beginnings.partition_point(begun => begun <= erasure.before))
   at - erasure.ended_at <= longest_rest and (next_writing else at) >= at
+}
+
+pub spec fn is_rubbed_out(stroke: Stroke) -> Bool {
+  stroke.erased_at is some(at) and stroke.points[0].at < at
+}
+
+pub spec fn goes_during(stroke: Stroke, erasure: Erasure) -> Bool {
+  is_rubbed_out(stroke) and stroke.erased_at is some(at) and erasure.before < at <= erasure.ended_at
+}
+
+pub spec fn are_in_order(erasures: [Erasure]) -> Bool {
+  every i, a in erasures {
+    every j, b in erasures {
+      if i < j { a.ended_at <= b.before }
+    }
+  }
+}
+
+// It names just the strokes that go during it, one of which goes at once, and nothing is begun in
+// it.
+pub spec fn is_true_of(erasure: Erasure, lesson: Lesson) -> Bool {
+  erasure.ids.size == lesson.strokes.count(stroke => goes_during(stroke, erasure))
+    and erasure.board_size == lesson.strokes.count(stroke => stroke.is_on_board(erasure.before))
+    and (any stroke in lesson.strokes {
+      goes_during(stroke, erasure) and stroke.erased_at == erasure.before + 1
+    })
+    and every stroke in lesson.strokes {
+      erasure.ids.has(stroke.id) == goes_during(stroke, erasure)
+        and not (erasure.before < stroke.begun_at() < erasure.ended_at)
+    }
 }
