@@ -36,9 +36,14 @@ strokes and points that the editor draws for a moment. They hold for calls that 
   lacks that stroke and is otherwise the same, and every other stroke keeps all of its moves and its
   erasure, even those that the two shared. ([removal.stet](site/src/rules/removal.stet))
 - **Every stroke that stays through a question pause appears on at least one still page,** with at
-  least as much of it written. Each page is the true board of its moment, and each big erasure that
-  was found has a page. Finding erasures, and judging which are big, is only tested.
-  ([stills.stet](site/src/rules/stills.stet))
+  least as much of it written, and the question is listed under such a page. Each page is the true
+  board of its moment, and they're in order. ([stills.stet](site/src/rules/stills.stet))
+- **Each big erasure has a page from just before it,** with every stroke that it takes, and the last
+  board has the last page unless it's blank. Every stroke that's seen and then erased is in just one
+  erasure, and only writing or a long rest parts one erasure from the next. Whenever twelve strokes
+  vanish at one moment, or three or more that were half of the board, each of them is on a page.
+  That a long rest does end an erasure, and the size at which a gradual one is big, are only tested.
+  ([erasures.stet](site/src/rules/erasures.stet))
 - **Recording does just what she did,** and never changes an earlier moment. A new stroke goes on
   top, whole. An erasure takes the named strokes. A move shifts each named stroke as a whole, unless
   some of it would leave the board. Every other stroke is left alone. Which strokes a gesture names

@@ -1,8 +1,10 @@
 // Still pages are the lesson's notes, for a pupil who can't play the replay or wants to look back.
-import ./erasures { erasures_of }
+import ./erasures { Erasure, erasures_of, goes_during, is_true_of }
 import ./lesson { Lesson, Question }
 import ./stroke { Mark, Stroke }
-import ./timing { Time }
+import ./timing { Time, is_rising }
+
+part proofs/stills
 
 pub type Reason = big_erasure | question | ending
 
@@ -16,16 +18,39 @@ pub fn stills_of(lesson: Lesson) -> List<Still> {
     any still in result { is_within(lesson.board_at(question.at), still.marks) }
   }
 
+  // Each question has a page to be printed under, and that page has its writing.
+  claim every question in lesson.questions { has_next_page(lesson, result, question) }
+
+  // A big erasure has a page from just before it, with every stroke that it takes.
   claim every erasure in erasures_of(lesson) {
     if erasure.is_big() {
-      any still in result { still.at == erasure.before }
+      any still in result {
+        still.at == erasure.before and has_all_taken(still, erasure, lesson)
+      }
     }
   }
 
-  // A page shows the board as it really was.
-  claim every still in result { still.marks == lesson.board_at(still.at) }
+  // However erasures are grouped and judged, a lot of writing never vanishes without a page.
+  claim every time: Time {
+    if loses_a_lot(lesson.strokes, time) {
+      every stroke in lesson.strokes {
+        if vanishes_at(stroke, time) {
+          any still in result { is_shown(stroke, still) }
+        }
+      }
+    }
+  }
 
-  big = erasures_of(lesson).filter(erasure => erasure.is_big()).map(erasure => erasure.before)
+  // The last board has the last page, unless it's blank.
+  claim if not lesson.board_at(lesson.length).is_empty() {
+    result.last() is some(still) and still.at == lesson.length and still.reason == :ending
+  }
+
+  // A page shows the board as it really was. The pages are in order, and no moment has two.
+  claim every still in result { still.marks == lesson.board_at(still.at) }
+  claim are_in_order(result)
+
+  big = before_big_erasures(lesson)
   ending: List<Time> = if lesson.board_at(lesson.length).is_empty() { [] } else { [lesson.length] }
   moments = with_questions(lesson, big + ending).sorted()
   stills =
@@ -50,7 +75,47 @@ pub fn stills_of(lesson: Lesson) -> List<Still> {
     shows_all_of(lesson, still.at, question.at)
   }
 
+  prove every erasure in erasures_of(lesson) {
+    every still in stills {
+      if still.at == erasure.before { has_all_taken(still, erasure, lesson) }
+    }
+  } by {
+    shows_what_goes(lesson, erasure, still)
+  }
+
+  prove every time: Time {
+    if loses_a_lot(lesson.strokes, time) {
+      every stroke in lesson.strokes {
+        if vanishes_at(stroke, time) {
+          any still in stills { is_shown(stroke, still) }
+        }
+      }
+    }
+  } by {
+    keeps_a_great_loss(lesson, erasures_of(lesson), stills, time)
+  }
+
+  prove every at in moments { at <= lesson.length }
+  prove is_rising(moments)
+  prove if ending.size > 0 {
+    moments.has(lesson.length) and moments.last() == lesson.length
+  }
+
+  prove every question in lesson.questions { has_next_page(lesson, stills, question) } by {
+    next_page_will_do(lesson, stills, question)
+  }
+
   stills
+}
+
+fn before_big_erasures(lesson: Lesson) -> List<Time> {
+  claim every erasure in erasures_of(lesson) {
+    if erasure.is_big() { result.has(erasure.before) }
+  }
+
+  claim are_distinct(result) and every at in result { at < lesson.length }
+
+  erasures_of(lesson).filter(erasure => erasure.is_big()).map(erasure => erasure.before)
 }
 
 fn reason_for(at: Time, big: [Time], ending: [Time]) -> Reason {
@@ -60,6 +125,8 @@ fn reason_for(at: Time, big: [Time], ending: [Time]) -> Reason {
 // The last question goes first, since its page may do for earlier ones too.
 fn with_questions(lesson: Lesson, take moments: List<Time>) -> List<Time> {
   claim every at in old moments { result.has(at) }
+  claim if are_distinct(old moments) { are_distinct(result) }
+  claim every at in result { (old moments).has(at) or at <= lesson.length }
   claim every question in lesson.questions {
     any at in result { has_all_of(lesson.strokes, at, question.at) }
   }
@@ -80,8 +147,27 @@ fn has_all_of(strokes: [Stroke], page_at: Time, asked_at: Time) -> Bool {
 
 // Each question is printed under the first page that has its writing.
 pub fn questions_under(lesson: Lesson, stills: [Still], index: Size) -> List<Question> {
+  claim every question in result { lesson.questions.has(question) }
+  claim if are_in_order(stills) {
+    every question in lesson.questions {
+      result.has(question) == is_next_page(stills, index, question)
+    }
+  }
+
   previous = if index == 0 { -1 } else { stills[index - 1].at }
   lesson.questions.filter(question => previous < question.at <= stills[index].at)
+}
+
+spec fn has_next_page(lesson: Lesson, stills: [Still], question: Question) -> Bool {
+  any index, still in stills {
+    is_next_page(stills, index, question) and is_within(lesson.board_at(question.at), still.marks)
+  }
+}
+
+spec fn is_next_page(stills: [Still], index: Int, question: Question) -> Bool {
+  0 <= index < stills.size
+    and question.at <= stills[index].at
+    and every i in 0..index { stills[i].at < question.at }
 }
 
 // Whether each of these marks is on the page, with at least as much of it written.
@@ -91,17 +177,30 @@ spec fn is_within(marks: [Mark], page: [Mark]) -> Bool {
   }
 }
 
-proof fn shows_all_of(lesson: Lesson, page_at: Time, asked_at: Time) {
-  require has_all_of(lesson.strokes, page_at, asked_at)
-  claim is_within(lesson.board_at(asked_at), lesson.board_at(page_at))
+spec fn is_shown(stroke: Stroke, still: Still) -> Bool {
+  any mark in still.marks { mark.id == stroke.id }
+}
 
-  prove every stroke in lesson.strokes {
-    if stroke.shows_at(page_at) { lesson.board_at(page_at).has(stroke.mark_at(page_at)) }
+spec fn has_all_taken(still: Still, erasure: Erasure, lesson: Lesson) -> Bool {
+  every stroke in lesson.strokes {
+    if goes_during(stroke, erasure) { is_shown(stroke, still) }
   }
+}
 
-  prove every mark in lesson.board_at(asked_at) {
-    any stroke in lesson.strokes {
-      stroke.shows_at(asked_at) and mark == stroke.mark_at(asked_at)
+spec fn vanishes_at(stroke: Stroke, time: Int) -> Bool {
+  stroke.is_on_board(time - 1) and not stroke.is_on_board(time)
+}
+
+// Twelve strokes vanish at this moment, or three or more that were half of the board.
+spec fn loses_a_lot(strokes: [Stroke], time: Int) -> Bool {
+  lost = strokes.count(stroke => vanishes_at(stroke, time))
+  lost >= 12 or (lost >= 3 and 2 * lost >= strokes.count(stroke => stroke.is_on_board(time - 1)))
+}
+
+spec fn are_in_order(stills: [Still]) -> Bool {
+  every i, a in stills {
+    every j, b in stills {
+      if i < j { a.at < b.at }
     }
   }
 }
