@@ -32,6 +32,10 @@ strokes and points that the editor draws for a moment. They hold for calls that 
   ([lesson.stet](site/src/rules/lesson.stet), [stroke.stet](site/src/rules/stroke.stet))
 - **Cutting time never changes what's on the board after the cut,** or before it. A question inside
   the cut is kept, with the board that it had. ([cutting.stet](site/src/rules/cutting.stet))
+- **Cut all waits loses no board and no question.** It cuts only passages in which nothing is
+  written, moved, erased or asked. Every moment's board is still shown, earlier by just the time that
+  was cut before it, and every question keeps its words and its board. That it finds every long wait
+  is only tested. ([suggestions.stet](site/src/rules/suggestions.stet))
 - **Removing a stroke removes the later actions on that stroke alone.** At every moment the board
   lacks that stroke and is otherwise the same, and every other stroke keeps all of its moves and its
   erasure, even those that the two shared. ([removal.stet](site/src/rules/removal.stet))

@@ -24,6 +24,12 @@ pub fn Lesson.cut(self, passage: Passage) -> Lesson {
       and result.board_at(result.questions[i].at) == @board_at(question.at)
   }
 
+  // A question outside the passage keeps its place among the writing.
+  claim every i, question in @questions {
+    (if question.at < passage.from { result.questions[i].at == question.at })
+      and if question.at >= passage.to { result.questions[i].at == question.at - saved }
+  }
+
   squeeze = Squeeze(passage, @questions.map(question => question.at))
   prove every stroke in @strokes {
     stroke.retimed(squeeze).is_settled_by(squeeze.new_time(@length))

@@ -1,8 +1,10 @@
 // Finds what's probably worth tidying. The teacher decides.
 import ./erasures { erasures_of }
-import ./lesson { Lesson }
+import ./lesson { Lesson, board_stands_still }
 import ./stroke { Mark, Stroke }
 import ./timing { Passage, Time, second }
+
+part proofs/suggestions
 
 const shortest_silence = 4 * second
 
@@ -19,30 +21,88 @@ pub fn Slip.ids(self) -> List<Int> { @marks.map(mark => mark.id) }
 
 // The passages in which nothing happens, in order.
 pub fn silences_of(lesson: Lesson) -> List<Passage> {
-  var times: List<Time> = [0, lesson.length]
-  for question in lesson.questions { times.push(question.at) }
-  for stroke in lesson.strokes {
-    for point in stroke.points { times.push(point.at) }
-    for shift in stroke.shifts { times.push(shift.at) }
-    if stroke.erased_at is some(at) { times.push(at) }
-  }
+  claim are_apart(result)
+  claim every silence in result { is_silent(lesson, silence) }
 
-  times.sort()
+  times = busy_times(lesson).sorted()
+  prove every at in times { at <= lesson.length }
   var silences = List<Passage>()
   for i in 1..times.size {
+    invariant are_apart(silences)
+    invariant every silence in silences { silence.to < times[i - 1] and misses(silence, times) }
+
     if times[i] - times[i - 1] >= shortest_silence {
       silences.push(Passage { from: times[i - 1] + breath, to: times[i] - breath })
     }
   }
 
+  prove every silence in silences { is_silent(lesson, silence) } by {
+    is_silent_between(lesson, silence, times)
+  }
+
   silences
+}
+
+// The moments at which something happens, and the lesson's two ends, in no order.
+fn busy_times(lesson: Lesson) -> List<Time> {
+  claim every at in result { at <= lesson.length }
+  claim every question in lesson.questions { result.has(question.at) }
+  claim every stroke in lesson.strokes { has_times_of(result, stroke) }
+
+  var times: List<Time> = [0, lesson.length]
+  for question in lesson.questions { times.push(question.at) }
+  for i, stroke in lesson.strokes {
+    invariant every at in times { at <= lesson.length }
+    invariant every question in lesson.questions { times.has(question.at) }
+    invariant every done in lesson.strokes[..i] { has_times_of(times, done) }
+
+    add_times(edit times, stroke)
+  }
+
+  times
+}
+
+fn add_times(edit times: List<Time>, stroke: Stroke) {
+  claim has_times_of(times, stroke) and every at in old times { times.has(at) }
+  claim every last: Time {
+    if stroke.is_settled_by(last) and (every at in old times { at <= last }) {
+      every at in times { at <= last }
+    }
+  }
+
+  for point in stroke.points { times.push(point.at) }
+  for shift in stroke.shifts { times.push(shift.at) }
+  if stroke.erased_at is some(at) { times.push(at) }
 }
 
 // The last silence goes first, so that the others stay where they were found.
 pub fn without_silences(lesson: Lesson) -> Lesson {
+  // The lesson is shorter by just those silences. Every board that it had is still shown, earlier
+  // by the time that was cut before it, and every question is still asked about its own.
+  claim is_shortened(lesson, silences_of(lesson), result)
+  claim every i, question in lesson.questions {
+    result.board_at(result.questions[i].at) == lesson.board_at(question.at)
+  }
+
+  silences = silences_of(lesson)
   var shorter = lesson
-  for silence in reverse silences_of(lesson) { shorter = shorter.cut(silence) }
+  for i, silence in reverse silences {
+    invariant is_shortened(lesson, silences[i..], shorter)
+
+    spec longer = shorter
+    shorter = shorter.cut(silence)
+    prove identical(silences[i..], [silence] + silences[i + 1..])
+    proof cuts_one_more(lesson, silence, silences[i + 1..], longer, shorter)
+  }
+
   shorter
+}
+
+// Where a moment comes once some passages have been cut. One inside a passage comes at its cut.
+pub fn time_without(passages: [Passage], time: Time) -> Int {
+  claim result == time - cut_before(passages, time)
+
+  time - passages.sum(passage => min(passage.to, time) - min(passage.from, time))
 }
 
 // Writing that a question asks about is never a slip, and nor is any that a big erasure takes.
@@ -61,3 +121,37 @@ pub fn slips_of(lesson: Lesson) -> List<Slip> {
 }
 
 fn is_brief(stroke: Stroke) -> Bool { stroke.is_erased_by(stroke.begun_at() + longest_slip) }
+
+spec fn are_apart(passages: [Passage]) -> Bool {
+  every i, a in passages {
+    every j, b in passages {
+      if i < j { a.to < b.from }
+    }
+  }
+}
+
+// Nothing is written, moved, erased or asked in it, even at its ends.
+spec fn is_silent(lesson: Lesson, passage: Passage) -> Bool {
+  passage.to <= lesson.length
+    and (every stroke in lesson.strokes {
+      not stroke.changes_between(passage.from - 1, passage.to)
+    })
+    and every question in lesson.questions { not (passage.from <= question.at <= passage.to) }
+}
+
+spec fn is_shortened(lesson: Lesson, cuts: [Passage], shorter: Lesson) -> Bool {
+  shorter.title == lesson.title
+    and shorter.length == lesson.length - cuts.sum(cut => cut.to - cut.from)
+    and (every time: Time {
+      shorter.board_at(time - cut_before(cuts, time)) == lesson.board_at(time)
+    })
+    and shorter.questions.size == lesson.questions.size
+    and every i, question in lesson.questions {
+      shorter.questions[i].text == question.text
+        and shorter.questions[i].at == question.at - cut_before(cuts, question.at)
+    }
+}
+
+spec fn cut_before(cuts: [Passage], time: Int) -> Int {
+  cuts.sum(cut => min(cut.to, time) - min(cut.from, time))
+}

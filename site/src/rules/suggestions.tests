@@ -1,4 +1,5 @@
 import ./examples { Act, acted_out, dash, lesson_of }
+import ./stills { stills_of }
 
 test "a silence is four seconds with no writing, move, erasure or question" {
   lesson =
@@ -13,6 +14,49 @@ test "cutting the silences loses no writing, and leaves no silence" (acts: List<
   shorter = without_silences(lesson)
   expect shorter.strokes.size == lesson.strokes.size and silences_of(shorter).is_empty()
   expect shorter.board_at(shorter.length) == lesson.board_at(lesson.length)
+}
+
+// Generated lessons are mostly busy, so these have a rest before each act. One of 133 is the
+// shortest that makes a silence.
+type Rest = u8 where 131 <= it <= 134 or it >= 250
+type Slowly = List<(Rest, Act)> where it.size <= 12
+
+fn slowly(acts: Slowly) -> Lesson {
+  acted_out(acts.flat_map(((ticks, act)) => [Act.rest(ticks), act].list()))
+}
+
+// What a pupil sees, tick by tick: each board and each question, and for how many ticks it's the
+// latest thing.
+fn watched(lesson: Lesson) -> List<(List<Mark>, Text?, Int)> {
+  var scenes = List<(List<Mark>, Text?, Int)>()
+  for time in 0..=lesson.length {
+    (board, asked) = (lesson.board_at(time), lesson.question_at(time)?.text)
+    if edit scenes.last() is some(scene) and scene.0 == board and asked is none {
+      scene.2 += 1
+    } else {
+      scenes.push((board, asked, 1))
+    }
+  }
+
+  scenes
+}
+
+test "with the silences cut, a pupil sees the same boards and questions in turn" (acts: Slowly) {
+  lesson = slowly(acts)
+  (before, after) = (watched(lesson), watched(without_silences(lesson)))
+  expect after.size == before.size
+  for i, (board, asked, ticks) in before {
+    expect (after[i].0, after[i].1) == (board, asked)
+
+    // A short wait keeps its pace, and a long one still lasts a second.
+    expect if ticks < 400 { after[i].2 == ticks } else { 100 <= after[i].2 <= ticks }
+  }
+}
+
+test "cutting the silences may join erasures, but takes no stroke off the pages" (acts: Slowly) {
+  lesson = slowly(acts)
+  printed = stills_of(without_silences(lesson)).flat_map(still => still.marks.map(mark => mark.id))
+  expect stills_of(lesson).all(still => still.marks.all(mark => printed.has(mark.id)))
 }
 
 test "a slip is soon erased, and isn't asked about or wiped with the board" {

@@ -1,7 +1,7 @@
 // What the teacher has chosen to tidy, and the edits that she makes to it.
 import widgets/toasts
 import ../rules/forecast { biography_of, forecast_of }
-import ../rules/suggestions { Slip, silences_of, slips_of, without_silences }
+import ../rules/suggestions { Slip, silences_of, slips_of, time_without, without_silences }
 import ../rules/timing { Passage, Time, second }
 import ../words { say, seconds_text }
 import ./document
@@ -95,11 +95,10 @@ pub fn show_slip(slip: Slip) {
 
 // The playhead stays on the same board, which is now earlier in the lesson.
 pub fn cut_silences() {
-  now = playback.playhead
-  cut_before_now = @silences.sum(silence => min(silence.to, now) - min(silence.from, now))
+  now = time_without(@silences, playback.playhead)
   cut_in_all = @silences.sum(silence => silence.length())
   clear()
   document.change(without_silences(document.lesson))
-  playback.seek(now - cut_before_now)
+  playback.seek(now)
   toasts.show(say(:time_was_cut(seconds_text(cut_in_all))), kind: :success)
 }
