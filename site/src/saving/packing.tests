@@ -12,6 +12,35 @@ test "a lesson reads back as it was saved" (acts: List<Act>) {
     == (lesson.title, lesson.length, lesson.questions)
 }
 
+// Teachers have lessons and replays in this form, so a change to both the writer and the reader
+// mustn't pass unnoticed.
+test "the saved form, worked by hand" {
+  moves: List<(Time, Int)> = [(300, 40), (400, -20)]
+  var lesson = lesson_of(
+    [dash(1, 100, erased_at: 500, moves: moves), dash(2, 200, moves: moves)],
+    [250],
+    length: 900,
+  )
+  lesson.write(:red, [Point { spot: Spot { x: 5, y: 6 }, at: 1001 }])
+  numbers = [
+    "y-B",                       // 1001
+    "AofEoGUoGkDAUEwCA4S3DAoG",  // 0 500, 2: 100 10 100, 50 0 10, 2: 40 0 300, -60 0 100
+    "ApfEjDU0FkDAUB",            // 0 -501, 2: -50 10 90, 50 0 10, -1
+    "EAChJbuxBA",                // 2 0, 1: -145 -14 791, 0
+  ].join("")
+  saved =
+    `{"title":"Dashes","strokes":"` + numbers + `","questions":[{"at":250,"text":"Why 250?"}]}`
+  expect json.encode(pack(lesson)) == saved
+  expect unpack(json.decode<Packed>(saved)) == lesson
+}
+
+test "each ink keeps its number" {
+  inks = ["A", "C", "E", "G", "I"].map(
+    digit => unpack(Packed { title: "", strokes: "A{digit}BCAAAA", questions: [] }).strokes[0].ink
+  )
+  expect inks == [:blue, :black, :red, :green, :highlighter]
+}
+
 test "strokes that were moved together share one record of the move" {
   moves: List<(Time, Int)> = List.filled_by(50, i => (500 + i, i))
   one = pack(lesson_of([dash(1, 100, moves: moves)]))
