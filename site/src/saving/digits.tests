@@ -19,3 +19,10 @@ test "numbers read back as they were written" (numbers: List<i32>) {
   wide = numbers.map(number => Int(number))
   expect read_all(written(wide)) == wide
 }
+
+test "the largest numbers that fit read back, and the next are refused" {
+  (least, most) = (-(2.pow(39)), 2.pow(39) - 1)
+  expect read_all(written([least, most])) == [least, most]
+  expect read_all(written([most + 1])) fails Damaged {}
+  expect read_all(written([least - 1])) fails Damaged {}
+}
