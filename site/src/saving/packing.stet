@@ -11,7 +11,9 @@ import ../rules/geometry { Offset, Spot, board_height, board_width }
 import ../rules/lesson { Lesson, Question }
 import ../rules/stroke { Ink, Point, Shift, Stroke }
 import ../rules/timing { Time }
-import ./digits { Damaged, Reader }
+import ./digits { Damaged, Reader, spelling }
+
+part format
 
 pub data PackedQuestion { at: Time, text: Text }
 pub data Packed { title: Text, strokes: Text, questions: List<PackedQuestion> }
@@ -25,21 +27,16 @@ const same_shifts = -1
 data Trail { x: Int = 0, y: Int = 0, at: Int = 0 }
 
 pub fn pack(lesson: Lesson) -> Packed {
-  var text = "", pen = Trail {}, last_erased = 0
+  claim is_packing_of(result, lesson)
+
+  var text = "", pen = Trail {}, erased = 0
   digits.write(edit text, lesson.length)
   for i, stroke in lesson.strokes {
-    erased = stroke.erased_at else never_erased
-    for number in [Int(stroke.ink), erased - last_erased, stroke.points.size] {
-      digits.write(edit text, number)
-    }
+    invariant pen == pen_before(lesson.strokes, i) and erased == erased_before(lesson.strokes, i)
+    invariant text.bytes + text_from(lesson.strokes, i) == lesson_text(lesson)
 
-    last_erased = erased
-    for point in stroke.points { pen.write(edit text, point.spot.x, point.spot.y, point.at) }
-    if i > 0 and stroke.shifts == lesson.strokes[i - 1].shifts {
-      digits.write(edit text, same_shifts)
-    } else {
-      write_shifts(edit text, stroke.shifts)
-    }
+    is_repeat = i > 0 and stroke.shifts == lesson.strokes[i - 1].shifts
+    write_stroke(edit text, edit pen, edit erased, stroke, is_repeat)
   }
 
   questions =
@@ -47,16 +44,63 @@ pub fn pack(lesson: Lesson) -> Packed {
   Packed { title: lesson.title, strokes: text, questions }
 }
 
+// `is_repeat` says that the stroke's shifts are the previous stroke's.
+fn write_stroke(
+  edit text: Text,
+  edit pen: Trail,
+  edit last_erased: Int,
+  stroke: Stroke,
+  is_repeat: Bool,
+) {
+  claim text.bytes == (old text).bytes + stroke_text(old pen, old last_erased, stroke, is_repeat)
+  claim pen == pen_after(stroke) and last_erased == erased_number(stroke)
+
+  erased = stroke.erased_at else never_erased
+  digits.write(edit text, Int(stroke.ink))
+  digits.write(edit text, erased - last_erased)
+  last_erased = erased
+  write_points(edit text, edit pen, stroke.points)
+  if is_repeat {
+    digits.write(edit text, same_shifts)
+  } else {
+    write_shifts(edit text, stroke.shifts)
+  }
+}
+
+fn write_points(edit text: Text, edit pen: Trail, points: [Point]) {
+  claim text.bytes == (old text).bytes + run_text(old pen, points.map(point_trail))
+  claim if points.last() is some(last) { pen == point_trail(last) }
+
+  digits.write(edit text, points.size)
+  for i, point in points {
+    invariant pen == trail_before(old pen, points.map(point_trail), i)
+    invariant text.bytes + steps_from(old pen, points.map(point_trail), i)
+      == (old text).bytes + run_text(old pen, points.map(point_trail))
+
+    pen.write(edit text, point.spot.x, point.spot.y, point.at)
+  }
+}
+
 fn write_shifts(edit text: Text, shifts: [Shift]) {
+  claim text.bytes == (old text).bytes + run_text(Trail {}, shifts.map(shift_trail))
+
   var trail = Trail {}
   digits.write(edit text, shifts.size)
-  for shift in shifts {
+  for i, shift in shifts {
+    invariant trail == trail_before(Trail {}, shifts.map(shift_trail), i)
+    invariant text.bytes + steps_from(Trail {}, shifts.map(shift_trail), i)
+      == (old text).bytes + run_text(Trail {}, shifts.map(shift_trail))
+
     trail.write(edit text, shift.offset.dx, shift.offset.dy, shift.at)
   }
 }
 
 fn Trail.write(edit self, edit text: Text, x: Int, y: Int, at: Int) {
-  for step in [x - @x, y - @y, at - @at] { digits.write(edit text, step) }
+  claim self == Trail { x, y, at } and text.bytes == (old text).bytes + step_text(old self, self)
+
+  digits.write(edit text, x - @x)
+  digits.write(edit text, y - @y)
+  digits.write(edit text, at - @at)
   self = Trail { x, y, at }
 }
 
