@@ -53,12 +53,17 @@ strokes and points that the editor draws for a moment. They hold for calls that 
   some of it would leave the board. Every other stroke is left alone. Which strokes a gesture names
   is only tested. ([recording.stet](site/src/rules/recording.stet),
   [stroke.stet](site/src/rules/stroke.stet))
+- **A saved lesson reads back with the same board at every moment,** and with its title, length and
+  questions, if it lasts under a century. Only the strokes' ids change. That covers the JSON that's
+  kept in the browser and in a replay, and the editor's reader of it. The browser's own JSON parser
+  is assumed to be right. ([packing.stet](site/src/saving/packing.stet))
 
 ## What's only tested
 
 - That the page draws the board that `board_at` gives.
 - The gestures, the suggestions, the preview of a cut, playing, Undo and two tabs at once.
-- That a saved lesson reads back the same, and that a damaged one is refused.
+- Putting that JSON in the browser's storage or in a replay's HTML, and finding it there again. That
+  a damaged lesson is refused, and that the saved form is still the one that older files have.
 - The pupil's player. It's about 100 lines of JavaScript, so that a replay needn't carry the editor.
   [test/replay.mjs](test/replay.mjs) runs it in Chromium, and compares its boards, pages and pauses
   with the editor's.

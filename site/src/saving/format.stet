@@ -19,8 +19,7 @@ spec fn text_from(strokes: [Stroke], i: Int) -> [u8] {
   decreases strokes.size - i
 
   if not (0 <= i < strokes.size) { return [] }
-  is_repeat = i > 0 and strokes[i].shifts == strokes[i - 1].shifts
-  stroke_text(pen_before(strokes, i), erased_before(strokes, i), strokes[i], is_repeat)
+  stroke_text(pen_before(strokes, i), erased_before(strokes, i), strokes[i], repeats(strokes, i))
     + text_from(strokes, i + 1)
 }
 
@@ -29,6 +28,10 @@ spec fn stroke_text(pen: Trail, last_erased: Int, stroke: Stroke, is_repeat: Boo
     + spelling(erased_number(stroke) - last_erased)
     + run_text(pen, stroke.points.map(point_trail))
     + if is_repeat { spelling(-1) } else { run_text(Trail {}, stroke.shifts.map(shift_trail)) }
+}
+
+spec fn repeats(strokes: [Stroke], i: Int) -> Bool {
+  0 < i < strokes.size and strokes[i].shifts == strokes[i - 1].shifts
 }
 
 spec fn erased_number(stroke: Stroke) -> Int { stroke.erased_at else -1 }
