@@ -39,6 +39,8 @@ strokes and points that the editor draws for a moment. They hold for calls that 
 - **Removing a stroke removes the later actions on that stroke alone.** At every moment the board
   lacks that stroke and is otherwise the same, and every other stroke keeps all of its moves and its
   erasure, even those that the two shared. ([removal.stet](site/src/rules/removal.stet))
+- **A suggested slip never has writing that a question or the last board shows.** The rest of what
+  makes a slip is only tested. ([suggestions.stet](site/src/rules/suggestions.stet))
 - **Every stroke that stays through a question pause appears on at least one still page,** with at
   least as much of it written, and the question is listed under such a page. Each page is the true
   board of its moment, and they're in order. ([stills.stet](site/src/rules/stills.stet))

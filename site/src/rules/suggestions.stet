@@ -107,13 +107,24 @@ pub fn time_without(passages: [Passage], time: Time) -> Int {
 
 // Writing that a question asks about is never a slip, and nor is any that a big erasure takes.
 pub fn slips_of(lesson: Lesson) -> List<Slip> {
+  // One press removes a slip, so it never has writing that a question or the last board shows.
+  claim every slip in result { are_spare(lesson, slip.marks) }
+
   brief = lesson.strokes.filter(stroke => is_brief(stroke) and not lesson.is_asked_about(stroke))
+  prove every stroke in brief { lesson.strokes.has(stroke) and is_spare(lesson, stroke) }
   var slips = List<Slip>()
   for erasure in erasures_of(lesson) {
+    invariant every slip in slips { are_spare(lesson, slip.marks) }
+
     if erasure.is_big() { continue }
     marks = brief
       .filter(stroke => erasure.ids.has(stroke.id))
       .map(stroke => stroke.mark_at(erasure.before))
+    prove every mark in marks {
+      any stroke in brief { stroke.id == mark.id }
+    }
+
+    prove are_spare(lesson, marks)
     if not marks.is_empty() { slips.push(Slip { seen_at: erasure.before, marks }) }
   }
 
@@ -121,6 +132,17 @@ pub fn slips_of(lesson: Lesson) -> List<Slip> {
 }
 
 fn is_brief(stroke: Stroke) -> Bool { stroke.is_erased_by(stroke.begun_at() + longest_slip) }
+
+spec fn are_spare(lesson: Lesson, marks: [Mark]) -> Bool {
+  every mark in marks {
+    any stroke in lesson.strokes { stroke.id == mark.id and is_spare(lesson, stroke) }
+  }
+}
+
+spec fn is_spare(lesson: Lesson, stroke: Stroke) -> Bool {
+  not stroke.is_on_board(lesson.length)
+    and every question in lesson.questions { not stroke.is_on_board(question.at) }
+}
 
 spec fn are_apart(passages: [Passage]) -> Bool {
   every i, a in passages {
