@@ -68,7 +68,7 @@ strokes and points that the editor draws for a moment. They hold for calls that 
   a damaged lesson is refused, and that the saved form is still the one that older files have.
 - The pupil's player. It's about 100 lines of JavaScript, so that a replay needn't carry the editor.
   [test/replay.mjs](test/replay.mjs) runs it in Chromium, and compares its boards, pages and pauses
-  with the editor's.
+  with the editor's, at normal and at top speed.
 - Ignoring a palm. [test/palm.mjs](test/palm.mjs) gives the built page pen and touch input in
   Chromium. No real tablet has been tried.
 

@@ -18,22 +18,39 @@ function watch(moments) {
   const seek = at => { $("#position").value = at; $("#position").dispatchEvent(new Event("input")) }
 
   const pages = [...document.querySelectorAll("figure svg")].map(svg => ({ at: +svg.dataset.at, paths: pathsIn(svg) }))
+  const captions = [...document.querySelectorAll("figcaption")].map(caption =>
+    [...caption.querySelectorAll("p")].map(line => line.textContent))
   const boards = moments.map(at => (seek(at), { at, paths: pathsIn($("#board")) }))
 
   // Frames come when the test says so, ten to the second.
   let waiting, clock = 1000
   window.requestAnimationFrame = callback => waiting = callback
   window.cancelAnimationFrame = () => waiting = null
-  const playUntilItStops = () => {
-    $("#play").click()
-    while (waiting) waiting(clock += 100)
-    return [+$("#position").value, $("#asking").textContent, $("#play").innerText]
+  const length = +$("#position").max
+  const stop = () => ({
+    at: +$("#position").value, text: $("#asking").textContent, button: $("#play").innerText, paths: pathsIn($("#board")),
+  })
+
+  // Presses Play at each stop until the end. A question at the very start shows before any press.
+  function playThrough() {
+    const started = clock
+    seek(0)
+    const stops = stop().text ? [stop()] : []
+    while (stop().at < length && stops.length < 20) {
+      $("#play").click()
+      while (waiting) waiting(clock += 100)
+      stops.push(stop())
+    }
+    return { stops, seconds: (clock - started) / 1000 }
   }
 
-  seek(0)
-  const stops = [playUntilItStops(), playUntilItStops(), playUntilItStops()]
-  const seen = { pages, boards, stops, seconds: (clock - 1000) / 1000, length: +$("#position").max }
-  document.body.textContent = `SEEN ${JSON.stringify(seen)} END`
+  const plain = playThrough()
+  $("#speed").click()
+  $("#speed").click()
+  const seen = { pages, captions, boards, length, plain, fast: playThrough() }
+
+  // Chromium prints the page as HTML, which would escape a question's < and &.
+  document.body.textContent = `SEEN ${encodeURIComponent(JSON.stringify(seen))} END`
 }
 
 function seenIn(replay, moments, folder) {
@@ -41,17 +58,20 @@ function seenIn(replay, moments, folder) {
   writeFileSync(file, `${replay}<script>(${watch})(${JSON.stringify(moments)})</script>`)
   const chromium = process.env.CHROME_PATH ?? process.env.CHROME ?? "chromium"
   const page = run(chromium, ["--headless", "--no-sandbox", `--user-data-dir=${folder}/profile`, "--dump-dom", `file://${file}`])
-  return JSON.parse(page.match(/SEEN (\{".*) END/s)[1])
+  return JSON.parse(decodeURIComponent(page.match(/SEEN (%7B.*) END/s)[1]))
 }
 
 const folder = mkdtempSync(join(tmpdir(), "replay-"))
 try {
-  for (const { replay, boards, pages, questions } of JSON.parse(run("stet", ["run", "test/replay/cases.stet"]))) {
+  for (const { replay, boards, pages, captions, stops } of JSON.parse(run("stet", ["run", "test/replay/cases.stet"]))) {
     const seen = seenIn(replay, boards.map(board => board.at), folder)
     assert.deepEqual(seen.boards, boards)
     assert.deepEqual(seen.pages, pages)
-    assert.deepEqual(seen.stops, [[questions[0], "First?", "Go on"], [questions[1], "Second?", "Go on"], [seen.length, "", "Play"]])
-    assert.ok(Math.abs(seen.seconds - seen.length / 100) < 1, "it plays at the speed that it was recorded")
+    assert.deepEqual(seen.captions, captions)
+    assert.deepEqual(seen.plain.stops, stops)
+    assert.deepEqual(seen.fast.stops, stops, "no question is skipped at four times the speed")
+    assert.ok(Math.abs(seen.plain.seconds - seen.length / 100) < 1, "it plays at the speed that it was recorded")
+    assert.ok(Math.abs(seen.fast.seconds - seen.length / 400) < 1, "it plays at four times that speed")
   }
 } finally {
   rmSync(folder, { recursive: true, force: true, maxRetries: 5 })

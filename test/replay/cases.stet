@@ -2,21 +2,47 @@
 import json { Json }
 import /site/src/rules/geometry { Spot }
 import /site/src/rules/stroke { Point }
-import /site/src/rules/lesson { Lesson }
+import /site/src/rules/lesson { Lesson, Question }
 import /site/src/rules/outline { outline }
-import /site/src/rules/stills { stills_of }
+import /site/src/rules/stills { questions_under, stills_of }
+import /site/src/rules/suggestions { without_silences }
 import /site/src/rules/timing { Passage }
 import /site/src/sample/sample { sample_lesson }
 import /site/src/saving/replay { Labels, replay_of }
 
 data Board { at: Int, paths: List<Text> }
-data Case { replay: Text, boards: List<Board>, pages: List<Board>, questions: List<Int> }
+data Stop { at: Int, text: Text, button: Text, paths: List<Text> }
+
+data Case {
+  replay: Text,
+  boards: List<Board>,
+  pages: List<Board>,
+  captions: List<List<Text>>,
+  stops: List<Stop>,
+}
+
 Board is Json
+Stop is Json
 Case is Json
 
 fn board_at(lesson: Lesson, at: Int) -> Board {
   paths = lesson.board_at(at).map(mark => "{mark.ink.color} {mark.ink.width} {outline(mark.line)}")
   Board { at, paths }
+}
+
+// The player stops at each question, and at the end.
+fn stops_of(lesson: Lesson) -> List<Stop> {
+  var pauses = copy lesson.questions
+  if lesson.question_at(lesson.length) is none {
+    pauses.push(Question { at: lesson.length, text: "" })
+  }
+
+  pauses.map(pause => Stop {
+    at: pause.at,
+    text: pause.text,
+    button: if pause.at < lesson.length { "Go on" } else { "Play" },
+    paths: board_at(lesson, pause.at).paths,
+  })
 }
 
 fn case_of(lesson: Lesson) -> Case {
@@ -35,11 +61,16 @@ fn case_of(lesson: Lesson) -> Case {
   // The moments jump back and forth, as a pupil may, and fall on both sides of each erasure.
   var moments = List.filled_by(120, i => i * 7919 % (lesson.length + 1))
   for at in lesson.strokes.filter_map(stroke => stroke.erased_at) { moments.extend([at - 1, at]) }
+  stills = stills_of(lesson)
   Case {
     replay: replay_of(lesson, labels),
     boards: Set.of(moments).keys().map(at => board_at(lesson, at)),
-    pages: stills_of(lesson).map(still => board_at(lesson, still.at)),
-    questions: lesson.questions.map(question => question.at),
+    pages: stills.map(still => board_at(lesson, still.at)),
+    captions: List.filled_by(
+      stills.size,
+      i => questions_under(lesson, stills, i).map(question => copy question.text),
+    ),
+    stops: stops_of(lesson),
   }
 }
 
@@ -57,5 +88,9 @@ fn main() {
   start = tidied.length + 1
   tidied.write(:red, corners.map(spot => Point { spot, at: start + spot.y }))
   tidied.wait_until(start + 200)
-  Console.print(json.encode([case_of(lesson), case_of(tidied)]))
+
+  // Cutting everything leaves the questions a tick apart, with one at each end of the lesson.
+  squeezed = lesson.with_question(Question { at: lesson.length, text: "Is a < b & <b>c</b>?" })
+    .cut(Passage { from: 0, to: lesson.length })
+  Console.print(json.encode([lesson, tidied, without_silences(lesson), squeezed].map(case_of)))
 }
