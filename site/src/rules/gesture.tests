@@ -51,3 +51,49 @@ test "no gesture changes the past" (tool: Tool, spots: List<(u8, u8)>, time: u16
   after = made(three_rows(), tool, [(125, 100)] + spots.map(((x, y)) => (Int(x), Int(y))))
   expect after.board_at(time % 1001) == three_rows().board_at(time % 1001)
 }
+
+// A path that starts on the middle dash, and goes anywhere on the board.
+fn from_the_middle(spots: [Spot]) -> List<(Int, Int)> {
+  [(125, 200)] + spots.map(spot => (spot.x, spot.y))
+}
+
+test "wherever the mover goes, its strokes end up under it together, and no other moves" (
+  spots: List<Spot>,
+) {
+  path = from_the_middle(spots)
+  after = made(three_rows(), :mover, path, chosen: [10, 20])
+
+  // The two dashes reach from 100 to 150 across, and from 100 to 200 down.
+  (x, y) = path[path.size - 1]
+  (dx, dy) = ((x - 125).clamp(-100, 1450), (y - 200).clamp(-100, 700))
+  expect starts(after) == [(100 + dx, 100 + dy), (100 + dx, 200 + dy), (100, 300)]
+  expect after.strokes[0].shifts == after.strokes[1].shifts
+  expect after.strokes[2] == three_rows().strokes[2]
+}
+
+test "an eraser that runs down the board takes the rows that it reaches, and no others" (
+  from: u8,
+  length: u8,
+) {
+  (top, bottom) = (Int(from), Int(from) + length)
+  after = made(three_rows(), :eraser, [(125, top), (125, bottom)])
+
+  // It reaches 14 past the ink, which is 2 to each side of the line.
+  missed = [10, 20, 30].filter(id => id * 10 < top - 16 or bottom + 16 < id * 10)
+  expect ids_at(after, after.length) == missed
+}
+
+test "wherever the pen goes, it adds one stroke through those spots" (ink: Ink, spots: List<Spot>) {
+  path = from_the_middle(spots)
+  after = made(three_rows(), :pen(ink), path)
+  [.., mark] = last_board(after) else panic("the board isn't blank")
+  expect after.strokes[..after.strokes.size - 1] == three_rows().strokes and mark.ink == ink
+
+  // The spots come too slowly to be thinned, so only a repeated one is dropped.
+  var visited = List<(Int, Int)>()
+  for spot in path {
+    if visited.last() != spot { visited.push(spot) }
+  }
+
+  expect mark.line.map(spot => (spot.x, spot.y)) == visited
+}
