@@ -40,9 +40,6 @@ pub fn erasures_of(lesson: Lesson) -> List<Erasure> {
   erasings = lesson.strokes.filter_map(erasing_of).sorted()
   erasures = grouped(erasings, beginnings, lesson.strokes)
   prove every stroke in lesson.strokes { beginnings.has(stroke.begun_at()) }
-  prove every stroke in lesson.strokes {
-    if erasing_of(stroke) is some(erasing) { erasings.has(erasing) }
-  }
 
   prove every erasure in erasures { is_true_of(erasure, lesson) } by {
     true_of_lesson(erasure, lesson, erasings, beginnings)
@@ -64,6 +61,7 @@ fn grouped(erasings: [(Time, Int)], beginnings: [Time], strokes: [Stroke]) -> Li
 
   var erasures = List<Erasure>()
   for i, (at, id) in erasings {
+    // The erasings so far are grouped. The next either grows the last erasure or begins another.
     invariant is_grouping(erasures, erasings[..i], beginnings, strokes)
 
     spec so_far = erasures
@@ -76,8 +74,6 @@ fn grouped(erasings: [(Time, Int)], beginnings: [Time], strokes: [Stroke]) -> Li
       erasures.push(Erasure { before: at - 1, ended_at: at, ids: [id], board_size })
       proof begins_another(so_far, erasures, erasings[..i], at, id, beginnings, strokes)
     }
-
-    prove identical(erasings[..i + 1], erasings[..i] + [(at, id)])
   }
 
   erasures

@@ -70,11 +70,7 @@ pub proof fn board_stands_still(lesson: Lesson, after: Int, until: Int) {
   prove every stroke in lesson.strokes {
     stroke.shows_at(until) == stroke.shows_at(after)
       and identical(stroke.mark_at(until), stroke.mark_at(after))
-  } by {
-    stands_still(stroke, after, until)
   }
-
-  same_marks(lesson.strokes, lesson.strokes, until, after)
 }
 
 proof fn same_marks(a: [Stroke], b: [Stroke], a_time: Int, b_time: Int) {
@@ -88,10 +84,8 @@ proof fn same_marks(a: [Stroke], b: [Stroke], a_time: Int, b_time: Int) {
 
   if a.size > 0 {
     same_marks(a[1..], b[1..], a_time, b_time)
-    prove identical(a, [a[0]] + a[1..]) and identical(b, [b[0]] + b[1..])
 
     // Each board is its first stroke's mark, if that shows, and then the board of the rest.
     boards_join([a[0]], a[1..], a_time)
-    boards_join([b[0]], b[1..], b_time)
   }
 }

@@ -23,7 +23,6 @@ pub fn Lesson.write(edit self, ink: Ink, points: [Point]) {
   stroke = Stroke.of(id, ink, points) else panic("a stroke that hasn't moved is on the board")
   length = points.map(point => point.at).max() else @length
   proof board_stands_still(self, @length, length)
-  proof filter_all(points, point => point.at <= length)
   prove stroke.mark_at(length) == Mark { id, ink, line }
   prove marks_at([stroke], length) == [Mark { id, ink, line }]
   @length = length
@@ -114,7 +113,6 @@ proof fn board_after_erasure(a: [Stroke], b: [Stroke], ids: [Int], at: Time) {
 
   if a.size > 0 {
     board_after_erasure(a[1..], b[1..], ids, at)
-    prove identical(a, [a[0]] + a[1..]) and identical(b, [b[0]] + b[1..])
     boards_join([a[0]], a[1..], at)
     boards_join([b[0]], b[1..], at)
     prove identical(marks_at([b[0]], at), marks_at([a[0]], at).filter(mark => not ids.has(mark.id)))

@@ -37,9 +37,5 @@ proof fn board_of_others(strokes: [Stroke], ids: [Int], time: Time) {
     board_of_others(strokes[1..], ids, time)
     boards_join([strokes[0]], strokes[1..], time)
     boards_join(others([strokes[0]], ids), others(strokes[1..], ids), time)
-    prove identical(
-      marks_at(others([strokes[0]], ids), time),
-      marks_at([strokes[0]], time).filter(mark => not ids.has(mark.id)),
-    )
   }
 }

@@ -61,9 +61,6 @@ pub fn stills_of(lesson: Lesson) -> List<Still> {
   }
 
   prove every at in big { moments.has(at) }
-  prove every question in lesson.questions {
-    any still in stills { has_all_of(lesson.strokes, still.at, question.at) }
-  }
 
   prove every question in lesson.questions {
     every still in stills {
@@ -97,9 +94,6 @@ pub fn stills_of(lesson: Lesson) -> List<Still> {
 
   prove every at in moments { at <= lesson.length }
   prove is_rising(moments)
-  prove if ending.size > 0 {
-    moments.has(lesson.length) and moments.last() == lesson.length
-  }
 
   prove every question in lesson.questions { has_next_page(lesson, stills, question) } by {
     next_page_will_do(lesson, stills, question)

@@ -113,7 +113,6 @@ pub fn Stroke.moved(self, by: Offset, at: Time) -> Stroke {
   claim result.shows_at(at) == @shows_at(at)
   claim if @shows_at(at) and @is_settled_by(at) { is_moved(@mark_at(at), by, result.mark_at(at)) }
 
-  prove if @is_settled_by(at) { identical(@points.filter(point => point.at <= at), @points) }
   current = @offset_at(at)
   offset = Offset { dx: current.dx + by.dx, dy: current.dy + by.dy }
   if not @shows_at(at) or not fits_board(@points, offset) { return self }
@@ -181,8 +180,6 @@ pub proof fn stands_still(stroke: Stroke, after: Int, until: Int) {
   require after <= until and not stroke.changes_between(after, until)
   claim stroke.shows_at(until) == stroke.shows_at(after)
   claim identical(stroke.mark_at(until), stroke.mark_at(after))
-
-  same_spots(stroke.points, stroke.points, after, until)
 }
 
 proof fn same_spots(a: [Point], b: [Point], a_time: Int, b_time: Int) {

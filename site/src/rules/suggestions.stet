@@ -28,7 +28,6 @@ pub fn silences_of(lesson: Lesson) -> List<Passage> {
   prove every at in times { at <= lesson.length }
   var silences = List<Passage>()
   for i in 1..times.size {
-    invariant are_apart(silences)
     invariant every silence in silences { silence.to < times[i - 1] and misses(silence, times) }
 
     if times[i] - times[i - 1] >= shortest_silence {
@@ -51,13 +50,7 @@ fn busy_times(lesson: Lesson) -> List<Time> {
 
   var times: List<Time> = [0, lesson.length]
   for question in lesson.questions { times.push(question.at) }
-  for i, stroke in lesson.strokes {
-    invariant every at in times { at <= lesson.length }
-    invariant every question in lesson.questions { times.has(question.at) }
-    invariant every done in lesson.strokes[..i] { has_times_of(times, done) }
-
-    add_times(edit times, stroke)
-  }
+  for stroke in lesson.strokes { add_times(edit times, stroke) }
 
   times
 }
@@ -87,11 +80,11 @@ pub fn without_silences(lesson: Lesson) -> Lesson {
   silences = silences_of(lesson)
   var shorter = lesson
   for i, silence in reverse silences {
+    // The later silences have been cut, which has moved nothing up to the end of this one.
     invariant is_shortened(lesson, silences[i..], shorter)
 
     spec longer = shorter
     shorter = shorter.cut(silence)
-    prove identical(silences[i..], [silence] + silences[i + 1..])
     proof cuts_one_more(lesson, silence, silences[i + 1..], longer, shorter)
   }
 
@@ -114,8 +107,6 @@ pub fn slips_of(lesson: Lesson) -> List<Slip> {
   prove every stroke in brief { lesson.strokes.has(stroke) and is_spare(lesson, stroke) }
   var slips = List<Slip>()
   for erasure in erasures_of(lesson) {
-    invariant every slip in slips { are_spare(lesson, slip.marks) }
-
     if erasure.is_big() { continue }
     marks = brief
       .filter(stroke => erasure.ids.has(stroke.id))

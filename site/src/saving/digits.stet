@@ -16,8 +16,6 @@ pub fn write(edit text: Text, number: Int) {
 
   var rest = if number < 0 { -2 * number - 1 } else { 2 * number }
   while rest >= base {
-    invariant rest >= 0 and text.bytes + digits_of(rest) == (old text).bytes + spelling(number)
-
     text.push(alphabet[base + rest % base])
     rest /= base
   }

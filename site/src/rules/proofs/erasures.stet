@@ -48,11 +48,6 @@ spec fn is_grouping(
     }
 }
 
-proof fn one_more(erasings: [(Time, Int)], at: Time, id: Int, after: Int, until: Int) {
-  claim ids_between(erasings + [(at, id)], after, until)
-    == ids_between(erasings, after, until) + if after < at <= until { [id] } else { [] }
-}
-
 proof fn stays_a_group(
   erasure: Erasure,
   erasings: [(Time, Int)],
@@ -63,8 +58,6 @@ proof fn stays_a_group(
 ) {
   require is_group(erasure, erasings, beginnings, strokes) and at > erasure.ended_at
   claim is_group(erasure, erasings + [(at, id)], beginnings, strokes)
-
-  one_more(erasings, at, id, erasure.before, erasure.ended_at)
 }
 
 proof fn grows_the_last(
@@ -88,26 +81,15 @@ proof fn grows_the_last(
 
   claim is_grouping(b, erasings + [(at, id)], beginnings, strokes)
 
-  prove is_group(a[last], erasings, beginnings, strokes)
   prove every i in 0..last { is_group(b[i], erasings + [(at, id)], beginnings, strokes) } by {
     stays_a_group(a[i], erasings, at, id, beginnings, strokes)
   }
 
-  one_more(erasings, at, id, a[last].before, at)
   filter_same(
     erasings,
     erasing => a[last].before < erasing.0 <= a[last].ended_at,
     erasing => a[last].before < erasing.0 <= at,
   )
-  prove is_group(b[last], erasings + [(at, id)], beginnings, strokes)
-  prove are_in_order(b)
-  prove every i in 0..a.size {
-    b[i].before == a[i].before and a[i].ended_at <= b[i].ended_at
-  }
-
-  prove every erasing in erasings + [(at, id)] {
-    any erasure in b { erasure.before < erasing.0 <= erasure.ended_at }
-  }
 }
 
 proof fn begins_another(
@@ -134,20 +116,9 @@ proof fn begins_another(
     is_group(a[a.size - 1], erasings, beginnings, strokes) and a[a.size - 1].ended_at < at
   }
 
-  prove every erasure in a { erasure.ended_at < at }
-  prove every erasing in erasings { erasing.0 < at }
-  prove every i in 0..a.size { is_group(b[i], erasings + [(at, id)], beginnings, strokes) } by {
-    stays_a_group(a[i], erasings, at, id, beginnings, strokes)
-  }
+  prove every i in 0..a.size { is_group(b[i], erasings + [(at, id)], beginnings, strokes) }
 
-  one_more(erasings, at, id, at - 1, at)
   prove ids_between(erasings, at - 1, at).size == 0
-  prove (erasings + [(at, id)])[erasings.size].0 == next.before + 1
-  prove is_group(next, erasings + [(at, id)], beginnings, strokes)
-  prove are_in_order(b)
-  prove every erasing in erasings + [(at, id)] {
-    any erasure in b { erasure.before < erasing.0 <= erasure.ended_at }
-  }
 }
 
 proof fn true_of_lesson(
@@ -164,7 +135,6 @@ proof fn true_of_lesson(
   counts_agree(lesson.strokes, erasure)
   prove erasure.ids.size
     == erasings.count(erasing => erasure.before < erasing.0 <= erasure.ended_at)
-  prove erasure.ids.size == lesson.strokes.count(stroke => goes_during(stroke, erasure))
   prove every erasing in erasings {
     any stroke in lesson.strokes { erasing_of(stroke) == erasing }
   }

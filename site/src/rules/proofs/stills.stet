@@ -28,10 +28,6 @@ proof fn shows_what_goes(lesson: Lesson, erasure: Erasure, still: Still) {
   require is_true_of(erasure, lesson)
   require still.at == erasure.before and still.marks == lesson.board_at(still.at)
   claim has_all_taken(still, erasure, lesson)
-
-  prove every stroke in lesson.strokes {
-    if goes_during(stroke, erasure) { lesson.board_at(still.at).has(stroke.mark_at(still.at)) }
-  }
 }
 
 proof fn keeps_a_great_loss(lesson: Lesson, erasures: [Erasure], stills: [Still], time: Time) {
@@ -85,8 +81,6 @@ proof fn next_page_will_do(lesson: Lesson, stills: [Still], question: Question) 
   claim has_next_page(lesson, stills, question)
 
   if stills.find_where(still => question.at <= still.at) is some(index) {
-    prove is_next_page(stills, index, question)
-    prove has_all_of(lesson.strokes, stills[index].at, question.at)
     shows_all_of(lesson, stills[index].at, question.at)
   }
 }

@@ -68,23 +68,6 @@ proof fn next_stroke_comes(found: [Stroke], lesson: Lesson, pen: Trail, erased: 
       erased,
       rest,
     )
-
-  prove every stroke in lesson.strokes { -1 <= erased_number(stroke) <= lesson.length }
-  prove is_in_range(pen)
-  prove found.size < lesson.strokes.size
-
-  stays_in_range(lesson.strokes[found.size], lesson.length)
-}
-
-proof fn stays_in_range(stroke: Stroke, length: Time) {
-  require stroke.is_settled_by(length)
-    and fits(length)
-    and fits(stroke.points.size)
-    and fits(stroke.shifts.size)
-  claim is_run_in_range(stroke.points.map(point_trail))
-  claim is_run_in_range(stroke.shifts.map(shift_trail))
-
-  prove every shift in stroke.shifts { stroke.points[0].spot.can_shift(shift.offset) }
 }
 
 spec fn marks_of(strokes: [Stroke], time: Int) -> [Mark] {
@@ -99,6 +82,5 @@ proof fn copies_look_alike(a: [Stroke], b: [Stroke], time: Time) {
     spec last = a.size - 1
     copies_look_alike(a[..last], b[..last], time)
     prove a[last].shows_at(time) == b[last].shows_at(time)
-    prove a[last].mark_at(time).line == b[last].mark_at(time).line
   }
 }
