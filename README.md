@@ -24,23 +24,25 @@ until the page is reloaded. Press `?` for the keys.
 
 ## The rules, and what's proved
 
-These are proved for every lesson, as statements about `Lesson.board_at`, which is the list of
-strokes and points that the editor draws for a moment. They hold for calls that don't panic.
+These are proved for every lesson. Most are statements about `Lesson.board_at`, which is the list of
+strokes and points that the editor draws for a moment. They hold for calls that end and don't panic.
 
 - **A board has just the strokes that have been begun and not erased,** once each, in the order of
   writing. Each has its own ink and the points written so far, where its latest move put them.
   ([lesson.stet](site/src/rules/lesson.stet), [stroke.stet](site/src/rules/stroke.stet))
-- **Cutting time never changes what's on the board after the cut,** or before it. A question inside
-  the cut is kept, with the board that it had. ([cutting.stet](site/src/rules/cutting.stet))
+- **Cutting time never changes what's on the board after the cut,** or before it. Every question is
+  kept, even inside the cut, with its words and the board that it had.
+  ([cutting.stet](site/src/rules/cutting.stet))
 - **Cut all waits loses no board and no question.** It cuts only passages in which nothing is
-  written, moved, erased or asked. Every moment's board is still shown, earlier by just the time that
-  was cut before it, and every question keeps its words and its board. That it finds every long wait
-  is only tested. ([suggestions.stet](site/src/rules/suggestions.stet))
+  written, moved, erased or asked. Every moment's board is still shown, earlier by just the time
+  that was cut before it, and every question keeps its words and its board. That it finds every long
+  wait, and leaves a second of each, is only tested.
+  ([suggestions.stet](site/src/rules/suggestions.stet))
 - **Removing a stroke removes the later actions on that stroke alone.** At every moment the board
   lacks that stroke and is otherwise the same, and every other stroke keeps all of its moves and its
   erasure, even those that the two shared. ([removal.stet](site/src/rules/removal.stet))
-- **A suggested slip never has writing that a question or the last board shows.** The rest of what
-  makes a slip is only tested. ([suggestions.stet](site/src/rules/suggestions.stet))
+- **A suggested slip never has writing that a question or the last board shows.** Finding slips is
+  only tested. ([suggestions.stet](site/src/rules/suggestions.stet))
 - **Every stroke that stays through a question pause appears on at least one still page,** with at
   least as much of it written, and the question is listed under such a page. Each page is the true
   board of its moment, and they're in order. ([stills.stet](site/src/rules/stills.stet))
@@ -48,31 +50,35 @@ strokes and points that the editor draws for a moment. They hold for calls that 
   board has the last page unless it's blank. Every stroke that's seen and then erased is in just one
   erasure, and only writing or a long rest parts one erasure from the next. Whenever twelve strokes
   vanish at one moment, or three or more that were half of the board, each of them is on a page.
-  That a long rest does end an erasure, and the size at which a gradual one is big, are only tested.
-  ([erasures.stet](site/src/rules/erasures.stet))
-- **Recording does just what she did,** and never changes an earlier moment. A new stroke goes on
-  top, whole. An erasure takes the named strokes. A move shifts each named stroke as a whole, unless
-  some of it would leave the board. Every other stroke is left alone. Which strokes a gesture names
-  is only tested. ([recording.stet](site/src/rules/recording.stet),
-  [stroke.stet](site/src/rules/stroke.stet))
+  That a long rest is five seconds, and that a small erasure gets no page, are only tested.
+  ([erasures.stet](site/src/rules/erasures.stet), [stills.stet](site/src/rules/stills.stet))
+- **Recording changes only the strokes that it names,** and never an earlier moment. A new stroke
+  goes on top, whole. An erasure takes all of the named strokes. A move shifts each of them as a
+  whole, unless some of it would leave the board, which no stroke ever does. Which strokes a gesture
+  names, and how far it moves them, is only tested.
+  ([recording.stet](site/src/rules/recording.stet), [stroke.stet](site/src/rules/stroke.stet))
 - **A saved lesson reads back with the same board at every moment,** and with its title, length and
-  questions, if it lasts under a century. Only the strokes' ids change. That covers the JSON that's
-  kept in the browser and in a replay, and the editor's reader of it. The browser's own JSON parser
-  is assumed to be right. ([packing.stet](site/src/saving/packing.stet))
+  questions. Only the strokes' ids change. That's for a lesson that lasts under a century, and has
+  fewer than 2^39 points and moves in each stroke. The proof goes as far as the JSON that's kept in
+  the browser and in a replay, and back through the editor's reader. It assumes that the browser's
+  JSON parser is right. ([packing.stet](site/src/saving/packing.stet))
+
+That a cut or a question lies inside the lesson, and that a new action comes after its end, are
+checked on every call.
 
 ## What's only tested
 
-- That the page draws the board that `board_at` gives.
-- The gestures, the suggestions, the preview of a cut, playing, Undo and two tabs at once.
-- Putting that JSON in the browser's storage or in a replay's HTML, and finding it there again. That
+- That the page draws the boards and pages that the rules give, and passes them what she chose.
+- The gestures, the preview of a cut, playing, Undo and two tabs at once.
+- Putting the JSON in the browser's storage or in a replay's HTML, and finding it there again. That
   a damaged lesson is refused, and that the saved form is still the one that older files have.
-- The pupil's player. It's about 100 lines of JavaScript, so that a replay needn't carry the editor.
-  [test/replay.mjs](test/replay.mjs) runs it in Chromium, and compares its boards, pages and pauses
-  with the editor's, at normal and at top speed.
+- The pupil's player, which has its own reader of the saved form. It's about 100 lines of
+  JavaScript, so that a replay needn't carry the editor. [test/replay.mjs](test/replay.mjs) runs it
+  in Chromium, and compares its boards, pages and pauses with the editor's.
 - Ignoring a palm. [test/palm.mjs](test/palm.mjs) gives the built page pen and touch input in
-  Chromium. No real tablet has been tried.
+  Chromium.
 
-No native speaker has checked the Ukrainian.
+No real tablet has been tried, and no native speaker has checked the Ukrainian.
 
 ## Where the brief was silent
 
@@ -92,7 +98,8 @@ No native speaker has checked the Ukrainian.
 
 In site/src, rules/ has the lesson and all that can be done to it, with no vars or views. saving/
 has the file format and the replay, state/ and views/ are the page, and sample/ writes the sample at
-build time. The page's words are in words.stet, and in site/catalogs/uk.json.
+build time. The page's words are in words.stet, and in site/catalogs/uk.json. The longer proofs'
+steps are in rules/proofs/ and saving/proofs/, and the claims are beside the code.
 
 It uses Stet's look, icons, tabs, menus, dialogs, toasts, tooltips, shortcuts, file button and undo
 history. It leaves these parts:

@@ -109,8 +109,7 @@ pub spec fn are_in_order(erasures: [Erasure]) -> Bool {
   }
 }
 
-// It names just the strokes that go during it, one of which goes at once, and nothing is begun in
-// it.
+// It names just the strokes that go during it, the first of them at once, and has no writing in it.
 pub spec fn is_true_of(erasure: Erasure, lesson: Lesson) -> Bool {
   erasure.ids.size == lesson.strokes.count(stroke => goes_during(stroke, erasure))
     and erasure.board_size == lesson.strokes.count(stroke => stroke.is_on_board(erasure.before))

@@ -1,4 +1,5 @@
-// The text that each part of a lesson is saved as. The writer is proved to write this.
+// The text that each part of a lesson is saved as. The writer is proved to write this, and the
+// reader to undo it.
 part of packing
 
 pub spec fn is_packing_of(packed: Packed, lesson: Lesson) -> Bool {
