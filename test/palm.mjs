@@ -36,7 +36,7 @@ let unread = "", lastId = 0, sessionId
 chromium.stdio[4].setEncoding("utf8").on("data", chunk => {
   const messages = (unread + chunk).split("\0")
   unread = messages.pop()
-  for (const message of messages.map(text => JSON.parse(text))) waiting.get(message.id)?.(message)
+  for (const message of messages.map(text => JSON.parse(text))) waiting.get(message.id ?? message.method)?.(message)
 })
 
 async function send(method, params = {}) {
@@ -45,6 +45,13 @@ async function send(method, params = {}) {
   const reply = await Promise.race([new Promise(resolve => waiting.set(id, resolve)), closed])
   assert.ok(reply.result, `${method} failed: ${JSON.stringify(reply)}`)
   return reply.result
+}
+
+// Code that's sent while a page is being replaced would be lost with it.
+async function load(method, params) {
+  const loaded = new Promise(resolve => waiting.set("Page.loadEventFired", resolve))
+  await send(method, params)
+  await Promise.race([loaded, closed])
 }
 
 // Waits until some code in the page has a value, once the page has been drawn.
@@ -88,7 +95,8 @@ async function draw(tool, row) {
 try {
   const { targetId } = await send("Target.createTarget", { url: "about:blank" })
   sessionId = (await send("Target.attachToTarget", { targetId, flatten: true })).sessionId
-  await send("Page.navigate", { url: `http://127.0.0.1:${server.address().port}/index.html` })
+  await send("Page.enable")
+  await load("Page.navigate", { url: `http://127.0.0.1:${server.address().port}/index.html` })
   await click("New lesson")
 
   await draw(hand, 1)
@@ -117,9 +125,7 @@ try {
   await draw(stylus, 5)
   assert.deepEqual(await rows(), ["1", "2", "3", "4", "5"], "the mouse and the stylus still write")
 
-  await read(`window.isOld = true`)
-  await send("Page.reload")
-  await read(`window.isOld ? null : true`)
+  await load("Page.reload")
   await click("Record")
   await draw(hand, 6)
   assert.deepEqual(await rows(), ["1", "2", "3", "4", "5", "6"], "a reload lets a finger write again")
