@@ -26,9 +26,12 @@ const folder = mkdtempSync(join(tmpdir(), "palm-"))
 const chromium = spawn(
   process.env.CHROME_PATH ?? process.env.CHROME ?? "chromium",
   ["--headless", "--no-sandbox", "--remote-debugging-pipe", "--window-size=1400,900", `--user-data-dir=${folder}`],
-  { stdio: ["ignore", "ignore", "ignore", "pipe", "pipe"], timeout: 300_000 },
+  { stdio: ["ignore", "ignore", "pipe", "pipe", "pipe"], timeout: 300_000 },
 )
-const closed = once(chromium, "exit")
+
+// Chromium's helpers share its stderr, so this waits until they've stopped writing the profile too.
+chromium.stderr.resume()
+const closed = once(chromium, "close")
 
 // Each message is JSON, and ends with a zero byte.
 const waiting = new Map()
@@ -130,7 +133,7 @@ try {
   await draw(hand, 6)
   assert.deepEqual(await rows(), ["1", "2", "3", "4", "5", "6"], "a reload lets a finger write again")
 } finally {
-  chromium.kill()
+  chromium.stdio[3].end(`${JSON.stringify({ id: ++lastId, method: "Browser.close" })}\0`)
   await closed
   server.close()
   rmSync(folder, { recursive: true, force: true, maxRetries: 5 })
