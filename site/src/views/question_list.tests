@@ -56,3 +56,12 @@ test "a question that's half typed survives another tab's shortening of the less
   tab.click("Keep question")
   expect listed(tab) == ["0:00 Well?"]
 }
+
+test "a question that's half typed doesn't replace one that another tab has put there" {
+  tab = open_with(short_lesson())
+  tab.click("Add here")
+  tab.type("What should pupils think about?", "Mine")
+  tab.store(:unsent, "lesson", `{"title":"","strokes":"K","questions":[{"at":5,"text":"Theirs"}]}`)
+  tab.click("Keep question")
+  expect listed(tab) == ["0:00 Theirs", "0:00 Mine"]
+}

@@ -93,3 +93,22 @@ test "a stroke that's under way when she leaves the tab is kept, in its own ink"
   expect tab.is_visible("Play") and drawn(tab) == ["M200 200L400 200"]
   expect tab.attribute(css("#board .writing path"), "stroke") == "#16804a"
 }
+
+test "two questions in a row are both kept, and are asked in turn about the same board" {
+  tab = open_with(Lesson())
+  drag_through(tab, [(200.0, 200.0), (400.0, 200.0)])
+  for text in ["What is c²?", "So what is c?"] {
+    tab.click("Ask a question")
+    tab.type("What should pupils think about?", text)
+    tab.click("Keep question")
+    wait(1s)
+  }
+
+  tab.click("Done. Tidy it up")
+  tab.click("Play")
+  wait(2s)
+  expect tab.texts(css(".asking p")) == ["What is c²?"]
+  tab.click("Go on")
+  wait(1s)
+  expect tab.texts(css(".asking p")) == ["So what is c?"] and drawn(tab) == ["M200 200L400 200"]
+}
