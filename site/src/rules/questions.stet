@@ -4,7 +4,7 @@ part of lesson
 pub fn Lesson.with_question(self, question: Question) -> Lesson {
   require question.at <= @length
   claim result.questions.has(question)
-  claim every other in @questions { other.at == question.at or result.questions.has(other) }
+  claim every other in @questions { result.questions.has(other) }
   claim every other in result.questions { other == question or @questions.has(other) }
   claim identical(result.strokes, @strokes) and result.length == @length
 
