@@ -1,23 +1,36 @@
 part of lesson
 
-// Adds a question pause, or rewords the one that's already at that moment.
+// Adds a question pause. If its moment already has one, it takes the next tick that's free.
 pub fn Lesson.with_question(self, question: Question) -> Lesson {
   require question.at <= @length
-  claim result.questions.has(question)
   claim every other in @questions { result.questions.has(other) }
-  claim every other in result.questions { other == question or @questions.has(other) }
-  claim identical(result.strokes, @strokes) and result.length == @length
+  claim result.questions.size == @questions.size + 1
+  claim any asked in result.questions { asked.text == question.text and not @questions.has(asked) }
+  claim if @question_at(question.at) is none {
+    result.questions.has(question) and result.length == @length
+  }
 
-  earlier = @questions.filter(other => other.at < question.at)
-  later = @questions.filter(other => other.at > question.at)
-  Lesson { ..self, questions: earlier + [question] + later }
+  claim identical(result.strokes, @strokes) and result.title == @title
+  claim @length <= result.length <= @length + 1
+
+  var at = question.at
+  for other in @questions {
+    if other.at == at { at += 1 }
+  }
+
+  earlier = @questions.filter(other => other.at < at)
+  later = @questions.filter(other => other.at > at)
+  questions = earlier + [Question { ..question, at }] + later
+  prove questions.has(Question { ..question, at })
+    and not @questions.has(Question { ..question, at })
+  Lesson { ..self, length: max(@length, at), questions }
 }
 
 pub fn Lesson.without_question(self, at: Time) -> Lesson {
   claim result.questions == @questions.filter(question => question.at != at)
-  claim identical(result.strokes, @strokes) and result.length == @length
+  claim identical(result.strokes, @strokes) and result.length == @length and result.title == @title
 
-  Lesson { ..self, questions: @questions.filter(question => question.at != at) }
+  Lesson { ..copy self, questions: @questions.filter(question => question.at != at) }
 }
 
 pub fn Lesson.question_at(self, time: Int) -> Question? {

@@ -12,7 +12,8 @@ pub fn sample_lesson(title: Str, questions: [Text]) -> Lesson {
   var lesson = unpack(recording) catch _ { panic("the sample is damaged") }
   lesson.title = title
   for i, question in recording.questions {
-    lesson = lesson.with_question(Question { at: question.at, text: questions[i] })
+    lesson = lesson.without_question(question.at)
+      .with_question(Question { at: question.at, text: questions[i] })
   }
 
   lesson

@@ -16,15 +16,21 @@ pub fn begin(time: Time) {
   @draft = lesson.question_at(at) else Question { at, text: "" }
 }
 
+// While she's recording, each question is a new one, even straight after another.
+pub fn begin_at_end() { @draft = Question { at: document.lesson.length, text: "" } }
+
 pub fn cancel() { @draft = none }
 
 pub fn finish(text: Str) {
   question = @draft.take() else return
 
-  // Another tab may have shortened the lesson while the dialog was open.
-  at = min(question.at, document.lesson.length)
+  // Only the question that the dialog showed is replaced. Another tab may have changed the
+  // questions since then, or shortened the lesson.
+  var lesson = document.lesson
+  if lesson.questions.has(question) { lesson = lesson.without_question(question.at) }
+  at = min(question.at, lesson.length)
   wording = if text.is_blank() { say(:usual_question) } else { text.trim() }
-  document.change(document.lesson.with_question(Question { at, text: wording }))
+  document.change(lesson.with_question(Question { at, text: wording }))
 }
 
 pub fn delete(at: Time) { document.change(document.lesson.without_question(at)) }

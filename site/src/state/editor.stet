@@ -40,7 +40,7 @@ pub fn open(lesson: Lesson) {
 
 pub fn ask() {
   recorder.stop()
-  asking.begin(if @stage == :record { document.lesson.length } else { playback.playhead })
+  if @stage == :record { asking.begin_at_end() } else { asking.begin(playback.playhead) }
 }
 
 // A gesture that's under way is the latest step, so it's all that's undone.
