@@ -53,6 +53,18 @@ test "with the silences cut, a pupil sees the same boards and questions in turn"
   }
 }
 
+fn pages_of(lesson: Lesson) -> List<List<Mark>> { stills_of(lesson).map(still => still.marks) }
+
+test "a mistake that was rubbed out long before a wipe stays off the wipe's page" {
+  good = [1, 2, 3].map(id => dash(id, id * 20, erased_at: 4000))
+  shorter = without_silences(lesson_of(good + [dash(4, 80, erased_at: 200)], length: 4000))
+  expect pages_of(shorter).map(page => page.map(mark => mark.id)) == [[1, 2, 3]]
+  expect slips_of(shorter).map(slip => slip.ids()) == [[4]]
+
+  // The 38 seconds between the two erasures are cut to just over five.
+  expect shorter.length == 701
+}
+
 test "cutting the silences may join erasures, but takes no stroke off the pages" (acts: Slowly) {
   lesson = slowly(acts)
   printed = stills_of(without_silences(lesson)).flat_map(still => still.marks.map(mark => mark.id))
