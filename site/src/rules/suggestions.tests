@@ -21,8 +21,8 @@ test "cutting the silences loses no writing, and leaves no silence" (acts: List<
 type Rest = u8 where 131 <= it <= 134 or it >= 250
 type Slowly = List<(Rest, Act)> where it.size <= 12
 
-fn slowly(acts: Slowly) -> Lesson {
-  acted_out(acts.flat_map(((ticks, act)) => [Act.rest(ticks), act].list()))
+fn slowly(acts: Slowly, first: [Act] = []) -> Lesson {
+  acted_out(first + acts.flat_map(((ticks, act)) => [Act.rest(ticks), act].list()))
 }
 
 // What a pupil sees, tick by tick: each board and each question, and for how many ticks it's the
@@ -65,10 +65,11 @@ test "a mistake that was rubbed out long before a wipe stays off the wipe's page
   expect shorter.length == 701
 }
 
-test "cutting the silences may join erasures, but takes no stroke off the pages" (acts: Slowly) {
-  lesson = slowly(acts)
-  printed = stills_of(without_silences(lesson)).flat_map(still => still.marks.map(mark => mark.id))
-  expect stills_of(lesson).all(still => still.marks.all(mark => printed.has(mark.id)))
+// Each of these lessons starts with a board that's worth a page.
+test "cutting the silences, or any one of them, leaves the pages as they were" (acts: Slowly) {
+  lesson = slowly(acts, first: List.filled(6, Act.write(:blue, [])))
+  expect pages_of(without_silences(lesson)) == pages_of(lesson)
+  for silence in silences_of(lesson) { expect pages_of(lesson.cut(silence)) == pages_of(lesson) }
 }
 
 test "a slip is soon erased, and isn't asked about or wiped with the board" {
