@@ -36,7 +36,7 @@ strokes and points that the editor draws for a moment. They hold for calls that 
 - **Cut all waits loses no board and no question.** It cuts only passages in which nothing is
   written, moved, erased or asked. Every moment's board is still shown, earlier by just the time
   that was cut before it, and every question keeps its words and its board. That it finds every long
-  wait, and leaves a second of each, is only tested.
+  wait, leaves a second of each, and leaves the still pages as they were, is only tested.
   ([suggestions.stet](site/src/rules/suggestions.stet))
 - **Removing a stroke removes the later actions on that stroke alone.** At every moment the board
   lacks that stroke and is otherwise the same, and every other stroke keeps all of its moves and its
@@ -84,6 +84,8 @@ No real tablet has been tried, and no native speaker has checked the Ukrainian.
 
 - An erasure is a run of erasing with no writing in it, and no rest of over five seconds. It's big
   if it takes twelve strokes, or at least three that make up half of the board.
+- A suggested cut leaves five seconds of a wait that's all that parts two erasures, so that they
+  stay two.
 - The last board gets a page too, unless it's blank. A question gets a page of its own only when no
   later page has all of its writing.
 - Writing that's both made and erased inside a cut is gone from the replay and the pages, unless a

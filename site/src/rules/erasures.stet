@@ -2,12 +2,12 @@
 // erasure.
 import ./lesson { Lesson }
 import ./stroke { Stroke }
-import ./timing { Time, second }
+import ./timing { Passage, Time, second }
 
 part proofs/erasures
 
 // The eraser can rest this long, and still be on the same erasure.
-const longest_rest = 5 * second
+pub const longest_rest = 5 * second
 
 // `board_size` is how many strokes were on the board at `before`, the last moment before it began.
 pub data Erasure { key before: Time, ended_at: Time, ids: List<Int>, board_size: Int }
@@ -46,6 +46,20 @@ pub fn erasures_of(lesson: Lesson) -> List<Erasure> {
   }
 
   erasures
+}
+
+// The rests that are all that parts one erasure from the next, since nothing is written in them.
+pub fn parting_rests(lesson: Lesson) -> List<Passage> {
+  erasures = erasures_of(lesson)
+  var rests = List<Passage>()
+  for i in 1..erasures.size {
+    (earlier, later) = (erasures[i - 1], erasures[i])
+    if not lesson.strokes.any(stroke => earlier.before < stroke.begun_at() <= later.before) {
+      rests.push(Passage { from: earlier.ended_at, to: later.before + 1 })
+    }
+  }
+
+  rests
 }
 
 fn grouped(erasings: [(Time, Int)], beginnings: [Time], strokes: [Stroke]) -> List<Erasure> {

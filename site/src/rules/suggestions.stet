@@ -1,12 +1,13 @@
 // Finds what's probably worth tidying. The teacher decides.
-import ./erasures { erasures_of }
+import ./erasures { erasures_of, longest_rest, parting_rests }
 import ./lesson { Lesson, board_stands_still }
 import ./stroke { Mark, Stroke }
 import ./timing { Passage, Time, second }
 
 part proofs/suggestions
 
-const shortest_silence = 4 * second
+// A wait is only worth a look if this much of it can go.
+const shortest_cut = 3 * second
 
 // This much is left at each end of a silence, so that the lesson still breathes.
 const breath = second / 2
@@ -26,13 +27,17 @@ pub fn silences_of(lesson: Lesson) -> List<Passage> {
 
   times = busy_times(lesson).sorted()
   prove every at in times { at <= lesson.length }
+  rests = parting_rests(lesson)
   var silences = List<Passage>()
   for i in 1..times.size {
     invariant every silence in silences { silence.to < times[i - 1] and misses(silence, times) }
 
-    if times[i] - times[i - 1] >= shortest_silence {
-      silences.push(Passage { from: times[i - 1] + breath, to: times[i] - breath })
-    }
+    if times[i] - times[i - 1] < shortest_cut { continue }
+
+    // Two erasures that came any closer would become one, and share the first one's page.
+    kept = if rests.any(rest => rest.has(times[i - 1])) { longest_rest + 1 } else { 2 * breath }
+    (from, to) = (times[i - 1] + kept - breath, times[i] - breath)
+    if to - from >= shortest_cut { silences.push(Passage { from, to }) }
   }
 
   prove every silence in silences { is_silent(lesson, silence) } by {
