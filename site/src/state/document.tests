@@ -1,5 +1,6 @@
 import json
 import test_tabs { BrowserTab, css, open_tab, wait }
+import ../rules/lesson { Lesson }
 import ../driving { drawn, open_with, saved_lesson, short_lesson }
 
 with test_tabs
@@ -40,4 +41,38 @@ test "the open lesson stays when the browser's copy is cleared or damaged" {
   expect tab.value("Lesson title") == "Dashes" and drawn(tab).size == 3
   tab.store(:unsent, "lesson", "damaged")
   expect tab.value("Lesson title") == "Dashes" and tab.count(css(".bar .alert")) == 0
+}
+
+type Event = edits | edits_with_no_room | other_tab_saves | cleared | damaged
+type Events = List<Event> where it.size <= 6
+
+// A lesson's title stands for all that's in it.
+test "whatever befalls the storage, the only copy of a lesson never goes unasked" (events: Events) {
+  tab = open_with(Lesson("First"))
+  var open = "First", is_only_copy = false, offers = 0
+  for i, event in events {
+    match event {
+      :edits | :edits_with_no_room => {
+        (open, is_only_copy) = ("Mine {i}", event == :edits_with_no_room)
+        tab.set_storage_full(is_only_copy)
+        retitle(tab, open)
+        tab.set_storage_full(false)
+      }
+      :other_tab_saves => {
+        if is_only_copy { offers += 1 }
+        (open, is_only_copy) = ("Theirs {i}", false)
+        tab.store(:unsent, "lesson", json.encode(pack(Lesson(open))))
+      }
+      :cleared | :damaged => {
+        is_only_copy = true
+        tab.store(:unsent, "lesson", if event == :cleared { none } else { "damaged {i}" })
+      }
+    }
+
+    expect tab.value("Lesson title") == open and tab.count("Bring it back") == offers
+    expect is_only_copy or saved_lesson(tab).title == open
+  }
+
+  tab.reload()
+  expect tab.browser_messages().has("Leave site?") == (is_only_copy or offers > 0)
 }
