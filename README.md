@@ -20,7 +20,8 @@ A first visit opens a sample that has slips and long waits in it. **New lesson**
   is under 200 kB. The pages can be printed too.
 
 The browser keeps one lesson, and **Open a replay** brings back a saved one. Edits can be undone
-until the page is reloaded. Press `?` for the keys.
+until the page is reloaded. If the browser can't save, the page asks before it's left, and if
+another tab's lesson then replaces the unsaved one, it offers that back. Press `?` for the keys.
 
 ## The rules, and what's proved
 

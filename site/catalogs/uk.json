@@ -14,6 +14,9 @@
   "site/src/words.Say.undo: Undo": "Скасувати дію",
   "site/src/words.Say.redo: Redo": "Повторити дію",
   "site/src/words.Say.unreadable: The lesson that was saved in this browser couldn’t be read, so this is the sample.": "Не вдалося прочитати урок, збережений у цьому браузері, тому відкрито зразок.",
+  "site/src/words.Say.leave_unsaved: This browser hasn’t saved your latest work. To keep it, save the replay, under Share. Leave anyway?": "Браузер не зберіг ваші останні зміни. Щоб не втратити їх, збережіть запис на вкладці «Учням». Усе одно вийти?",
+  "site/src/words.Say.unsaved_was_replaced: Another tab’s lesson has replaced one that this browser hadn’t saved.": "Урок з іншої вкладки замінив той, який браузер не зберіг.",
+  "site/src/words.Say.bring_back: Bring it back": "Повернути його",
   "site/src/words.Say.go_to_question: Go to the question at {time}": "Перейти до запитання на {time}",
   "site/src/words.Say.seconds: {number} s": "{number} с",
   "site/src/words.Say.cancel: Cancel": "Скасувати",

@@ -22,6 +22,9 @@ pub table Say                      | text: Literal? {
   undo                             | `Undo`
   redo                             | `Redo`
   unreadable                       | `The lesson that was saved in this browser couldn’t be read, so this is the sample.`
+  leave_unsaved                    | `This browser hasn’t saved your latest work. To keep it, save the replay, under Share. Leave anyway?`
+  unsaved_was_replaced             | `Another tab’s lesson has replaced one that this browser hadn’t saved.`
+  bring_back                       | `Bring it back`
   go_to_question(time: Text)       | `Go to the question at {time}`
   seconds(number: Text)            | `{number} s`
   cancel                           | `Cancel`

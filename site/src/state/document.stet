@@ -15,9 +15,12 @@ live saved = storage.slot(storage_key, pack(Lesson()), from_text: readable, area
 pub var lesson = stored_lesson()
 var history = undo.History<Lesson>.new(max_steps: most_undo_steps)
 
+// Whether the browser lacks the open lesson, since a save failed or what was saved has gone.
+pub var is_only_copy = false
+
 pub live can_undo = @history.can_undo()
 pub live can_redo = @history.can_redo()
-pub live is_unreadable = @saved.is_unreadable
+pub live is_unreadable = @saved.is_unreadable and not @is_only_copy
 
 // Refusing a damaged lesson here makes the slot keep a copy of it, and not just save over it.
 fn readable(text: Str) -> Packed? {
@@ -26,9 +29,12 @@ fn readable(text: Str) -> Packed? {
   packed
 }
 
-fn stored_lesson() -> Lesson {
-  packed = @saved.found else return sample()
-  unpack(packed) catch _ { panic("the slot only takes a lesson that can be read") }
+fn stored_lesson() -> Lesson { lesson_from(@saved.found else return sample()) }
+
+fn lesson_from(packed: Packed) -> Lesson {
+  unpack(packed) catch _ {
+    panic("only a lesson that can be read is taken from storage")
+  }
 }
 
 pub fn sample() -> Lesson {
@@ -57,11 +63,22 @@ pub fn step_forward() {
   if @history.redo(edit @lesson) { save() }
 }
 
-// Takes what another tab has saved. The history goes, or Undo would erase that tab's work.
-pub fn reload() {
-  @saved.read_again()
-  @lesson = stored_lesson()
+// Takes what another tab has saved. The history goes, or Undo would erase that tab's work. If the
+// lesson that this replaces was the only copy, it's returned.
+pub fn reload() -> Lesson? {
+  // After a failed save the slot holds on to what it couldn't save, so this reads past it.
+  packed = readable(Storage.get(:unsent, storage_key) else "") else {
+    @is_only_copy = true
+    return none
+  }
+
+  replaced = replace(edit @lesson, lesson_from(packed))
   @history.clear()
+  if @saved.has_failed { @saved.set(packed) }
+  if replace(edit @is_only_copy, false) { replaced } else { none }
 }
 
-fn save() { @saved.set(pack(@lesson)) }
+fn save() {
+  @saved.set(pack(@lesson))
+  @is_only_copy = @saved.has_failed
+}

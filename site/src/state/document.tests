@@ -49,30 +49,30 @@ type Events = List<Event> where it.size <= 6
 // A lesson's title stands for all that's in it.
 test "whatever befalls the storage, the only copy of a lesson never goes unasked" (events: Events) {
   tab = open_with(Lesson("First"))
-  var open = "First", is_only_copy = false, offers = 0
+  var open = "First", is_unsaved = false, offers = 0
   for i, event in events {
     match event {
       :edits | :edits_with_no_room => {
-        (open, is_only_copy) = ("Mine {i}", event == :edits_with_no_room)
-        tab.set_storage_full(is_only_copy)
+        (open, is_unsaved) = ("Mine {i}", event == :edits_with_no_room)
+        tab.set_storage_full(is_unsaved)
         retitle(tab, open)
         tab.set_storage_full(false)
       }
       :other_tab_saves => {
-        if is_only_copy { offers += 1 }
-        (open, is_only_copy) = ("Theirs {i}", false)
+        if is_unsaved { offers += 1 }
+        (open, is_unsaved) = ("Theirs {i}", false)
         tab.store(:unsent, "lesson", json.encode(pack(Lesson(open))))
       }
       :cleared | :damaged => {
-        is_only_copy = true
+        is_unsaved = true
         tab.store(:unsent, "lesson", if event == :cleared { none } else { "damaged {i}" })
       }
     }
 
     expect tab.value("Lesson title") == open and tab.count("Bring it back") == offers
-    expect is_only_copy or saved_lesson(tab).title == open
+    expect is_unsaved or saved_lesson(tab).title == open
   }
 
   tab.reload()
-  expect tab.browser_messages().has("Leave site?") == (is_only_copy or offers > 0)
+  expect tab.browser_messages().has("Leave site?") == (is_unsaved or offers > 0)
 }

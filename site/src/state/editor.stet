@@ -1,6 +1,9 @@
 // The commands that reach across the rest of the page's state.
+import router
 import storage
+import widgets/toasts
 import ../rules/lesson { Lesson }
+import ../words { say }
 import ./asking
 import ./document
 import ./playback
@@ -57,5 +60,23 @@ pub fn redo() {
 
 fn follow_other_tab() {
   settle()
-  document.reload()
+  if document.reload() is some(unsaved) { offer_back(unsaved) }
+}
+
+action offer_back(lesson: Lesson) {
+  overlap if running
+
+  is_wanted = await toasts.show_with_button(
+    say(:unsaved_was_replaced),
+    say(:bring_back),
+    kind: :warning,
+    duration: 0s,
+  )
+  if is_wanted { open(lesson) }
+}
+
+task guard_unsaved_work {
+  run while document.is_only_copy or offer_back.running
+
+  await router.ask_before_leaving(say(:leave_unsaved))
 }
