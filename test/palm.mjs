@@ -72,12 +72,15 @@ const click = label =>
 
 // Each line is drawn across the board, in a row of its own from 1 to 8.
 async function place(across, row) {
-  const box = await read(`document.querySelector("#board.recording").getBoundingClientRect().toJSON()`)
+  const box = await read(`document.querySelector("#board").getBoundingClientRect().toJSON()`)
   return { x: box.x + box.width * across, y: box.y + box.height * row / 9 }
 }
 
 const rows = () => read(`[...document.querySelectorAll("#board.recording .writing path")].map(path =>
   [...new Set(path.getAttribute("d").split(/[MLQ]/).slice(1).map(spot => Math.round(spot.split(" ")[1] / 100)))].join())`)
+
+const chosenRows = () => read(`[...document.querySelectorAll("#board .halos path")].map(path =>
+  Math.round(path.getAttribute("d").split(/[ L]/)[1] / 100))`)
 
 const pointer = pointerType => {
   const act = (type, across, buttons) => async row =>
@@ -132,6 +135,23 @@ try {
   await click("Record")
   await draw(hand, 6)
   assert.deepEqual(await rows(), ["1", "2", "3", "4", "5", "6"], "a reload lets a finger write again")
+
+  await click("Tidy")
+  await hand.down(6)
+  await stylus.down(2)
+  await stylus.up(2)
+  await hand.up()
+  assert.deepEqual(await chosenRows(), [2], "in Tidy, a palm that lands just before the stylus chooses nothing")
+
+  await hand.down(5)
+  await hand.up()
+  assert.deepEqual(await chosenRows(), [2], "a palm adds no stroke to those that will be removed")
+
+  await stylus.down(3)
+  await hand.down(5)
+  await stylus.up(3)
+  await hand.up()
+  assert.deepEqual(await chosenRows(), [2, 3], "a palm doesn't take the place of the stylus's choice")
 } finally {
   chromium.stdio[3].end(`${JSON.stringify({ id: ++lastId, method: "Browser.close" })}\0`)
   await closed
