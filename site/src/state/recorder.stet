@@ -16,9 +16,6 @@ var held: List<Int> = []
 var run: Run? = none
 var shown_time: Time = 0
 
-// This outlasts the board's view, which starts afresh at each visit to Record.
-pub var has_stylus = false
-
 pub live is_running = @run is not none
 pub live time = if @is_running { @shown_time } else { document.lesson.length }
 pub live board = @gesture?.board() else document.lesson.board_at(document.lesson.length)
@@ -62,13 +59,6 @@ pub fn choose_tool(choice: Tool) {
   release()
   @tool = choice
   @held = []
-}
-
-// A gesture that's under way when the stylus first lands was made by the hand that holds it.
-pub fn notice_stylus() {
-  if @has_stylus { return }
-  @has_stylus = true
-  if @gesture is not none { abandon() }
 }
 
 pub fn press(spot: Spot) {

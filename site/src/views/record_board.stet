@@ -1,6 +1,7 @@
 // The large board while a lesson is being recorded.
 import ../rules/gesture { handle_margin }
 import ../rules/picking { area_of }
+import ../state/pointers
 import ../state/recorder
 import ../words { say }
 import ./paper { Halos, Line, Marquee, Paper, spot_under }
@@ -9,12 +10,12 @@ pub view RecordBoard() {
   var pointer = 0
   live marks = recorder.board
 
-  // One pointer writes at a time. Once a stylus has been used, a touch is taken to be the hand that
-  // holds it.
   fn press(event: PointerEvent) {
-    if event.button != 0 or (event.touch and recorder.has_stylus) { return }
-    if event.pen { recorder.notice_stylus() }
-    if recorder.gesture is not none and event.id != @pointer { return }
+    holder: Int? = if recorder.gesture is none { none } else { @pointer }
+    if not pointers.admit(event, holder) { return }
+
+    // A stylus only takes over from a palm, whose mark isn't wanted.
+    if holder is some(id) and id != event.id { recorder.abandon() }
     @pointer = event.id
     recorder.press(spot_under(event))
   }

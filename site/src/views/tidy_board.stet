@@ -2,6 +2,7 @@
 import ../rules/geometry { Area, Spot }
 import ../rules/picking { picked_by }
 import ../state/playback
+import ../state/pointers
 import ../state/tidying
 import ./paper { Halos, Marquee, Paper, spot_under }
 
@@ -11,7 +12,7 @@ pub view TidyBoard() {
   var drag: Drag? = none
 
   fn press(event: PointerEvent) {
-    if event.button != 0 { return }
+    if not pointers.admit(event, @drag?.pointer) { return }
     playback.pause()
     @drag = Drag { pointer: event.id, from: spot_under(event), to: spot_under(event) }
   }
@@ -34,7 +35,7 @@ pub view TidyBoard() {
     on.pointerdown={press(event)}
     on.pointermove={follow(event)}
     on.pointerup={release(event)}
-    on.pointercancel={@drag = none}
+    on.pointercancel={if @drag?.pointer == event.id { @drag = none }}
   >
     if tidying.forecast is some(forecast) {
       <Halos marks={playback.board} ids={forecast.appearing}/>

@@ -3,6 +3,7 @@ import ../rules/activity { ruler_times, stretches_of }
 import ../rules/timing { Passage, Time, clock_text, second }
 import ../state/document
 import ../state/playback
+import ../state/pointers
 import ../state/stage { Stage }
 import ../state/tidying
 import ../words { say }
@@ -44,7 +45,7 @@ view Strip(can_choose: Bool) {
   var drag: Drag? = none
 
   fn press(event: PointerEvent) {
-    if event.button != 0 { return }
+    if not pointers.admit(event, @drag?.pointer) { return }
     @drag = Drag { pointer: event.id, from_x: event.x, anchor: anchor_for(event) }
     playback.seek(time_under(event))
   }
@@ -58,12 +59,16 @@ view Strip(can_choose: Bool) {
     playback.seek(time_under(event))
   }
 
+  fn release(event: PointerEvent) {
+    if @drag?.pointer == event.id { @drag = none }
+  }
+
   <div
     class="strip"
     on.pointerdown={press(event)}
     on.pointermove={follow(event)}
-    on.pointerup={@drag = none}
-    on.pointercancel={@drag = none}
+    on.pointerup={release(event)}
+    on.pointercancel={release(event)}
   >
     for silence in tidying.silences key silence.from { <Span class="silence" passage={silence}/> }
     <Activity/>
