@@ -44,6 +44,14 @@ test "Undo in the middle of a stroke drops just that stroke" {
   expect drawn(tab) == ["M200 200L400 200"] and saved_lesson(tab).strokes[0].ink == :red
 }
 
+test "Redo in the middle of a stroke doesn't drop it" {
+  tab = open_with(Lesson())
+  hold_through(tab, [(200.0, 200.0), (400.0, 200.0)])
+  tab.press("ctrl+shift+z")
+  tab.pointer_up()
+  expect drawn(tab) == ["M200 200L400 200"]
+}
+
 test "the help lists this stage's keys" {
   tab = open_with(Lesson())
   tab.press("?")
