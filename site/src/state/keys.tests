@@ -52,6 +52,20 @@ test "Redo in the middle of a stroke doesn't drop it" {
   expect drawn(tab) == ["M200 200L400 200"]
 }
 
+test "no key but Undo loses a stroke that's under way" {
+  set_time_limit(120s)
+  tab = open_with(Lesson())
+  keys = ["2", "m", "e", "space", "q", "?", "ctrl+shift+z", "delete", "escape"]
+  for i, key in keys {
+    tab.press("1")
+    hold_through(tab, [(200.0, 200.0), (400.0, 200.0)])
+    tab.press(key)
+    tab.pointer_up()
+    if key is "q" | "?" { tab.press("escape") }
+    expect (key, saved_lesson(tab).strokes.size) == (key, i + 1)
+  }
+}
+
 test "the help lists this stage's keys" {
   tab = open_with(Lesson())
   tab.press("?")
