@@ -53,7 +53,9 @@ pub fn undo() {
   if not was_in_gesture { document.step_back() }
 }
 
+// A gesture that's under way is a new step, so there's nothing after it to redo.
 pub fn redo() {
+  if recorder.gesture is not none { return }
   settle()
   document.step_forward()
 }
