@@ -40,6 +40,13 @@ test "a new title is saved, and can be undone and redone" {
   expect tab.value("Lesson title") == "Дроби"
 }
 
+test "a title is kept if the page is left while it's still being typed" {
+  tab = open_with(short_lesson())
+  tab.type("Lesson title", "Додавання дробів")
+  tab.reload()
+  expect tab.value("Lesson title") == "Додавання дробів" and drawn(tab).size == 3
+}
+
 test "two tabs show one lesson, and neither can undo the other's work" {
   first = open_with(short_lesson())
   other = open_tab("/")
