@@ -14,10 +14,12 @@ live saved = storage.slot(storage_key, pack(Lesson()), from_text: readable, area
 
 pub var lesson = stored_lesson()
 var history = undo.History<Lesson>.new(max_steps: most_undo_steps)
+var typed_title: Text? = none
 
 // Whether the browser lacks the open lesson, since a save failed or what was saved has gone.
 pub var is_only_copy = false
 
+pub live shown_title = @typed_title else @lesson.title
 pub live can_undo = @history.can_undo()
 pub live can_redo = @history.can_redo()
 pub live is_unreadable = @saved.is_unreadable and not @is_only_copy
@@ -46,21 +48,31 @@ pub fn change(take changed: Lesson) {
   if changed == @lesson { return }
   @history.record(@lesson)
   @lesson = changed
-  save()
+  save(@lesson)
 }
 
-pub fn rename(title: Str) {
+// A title is saved as it's typed, though it only becomes a step for Undo when it's finished.
+pub fn type_title(title: Str) {
+  @typed_title = title
+  save(titled(title))
+}
+
+pub fn finish_title() {
+  if @typed_title.take() is some(title) { change(titled(title)) }
+}
+
+fn titled(title: Str) -> Lesson {
   var renamed = @lesson
   renamed.title = title.trim()
-  change(renamed)
+  renamed
 }
 
 pub fn step_back() {
-  if @history.undo(edit @lesson) { save() }
+  if @history.undo(edit @lesson) { save(@lesson) }
 }
 
 pub fn step_forward() {
-  if @history.redo(edit @lesson) { save() }
+  if @history.redo(edit @lesson) { save(@lesson) }
 }
 
 // Takes what another tab has saved. The history goes, or Undo would erase that tab's work. If the
@@ -78,7 +90,7 @@ pub fn reload() -> Lesson? {
   if replace(edit @is_only_copy, false) { replaced } else { none }
 }
 
-fn save() {
-  @saved.set(pack(@lesson))
+fn save(latest: Lesson) {
+  @saved.set(pack(latest))
   @is_only_copy = @saved.has_failed
 }

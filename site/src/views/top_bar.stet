@@ -21,8 +21,10 @@ pub view TopBar() {
       aria-label={say(:lesson_title)}
       placeholder={say(:untitled)}
       maxlength="120"
-      value={document.lesson.title}
-      on.change={document.rename(value)}
+      value={document.shown_title}
+      on.input={document.type_title(value)}
+      on.change={document.finish_title()}
+      on.blur={document.finish_title()}
     />
     <Commands/>
     <tabs.Tabs
