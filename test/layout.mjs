@@ -10,8 +10,41 @@ async function press(key, code, modifiers = 0) {
 
 const tool = () => read(`document.querySelector(".tool[aria-pressed=true]").ariaLabel`)
 
+const english = "qwertyuiopasdfghjklzxcvbnm", ukrainian = "йцукенгшщзфівапролдячсмить"
+
+// The shortcuts that the help lists as a letter by itself.
+async function listedLetters() {
+  await press("?", "Digit7", 8)
+  const listed = await read(`[...document.querySelector("dialog[open]").querySelectorAll("dd")].map(keys => keys.innerText.trim())`)
+  await click("Close")
+  return listed.filter(keys => /^[a-z]$/i.test(keys)).map(letter => letter.toLowerCase())
+}
+
+// The page keeps from the browser just the keys that it takes as shortcuts.
+async function isShortcut(key, code) {
+  await read(`(addEventListener("keydown", event => window.pressed = event, { capture: true, once: true }), true)`)
+  await press(key, code)
+  const isTaken = await read("window.pressed.defaultPrevented")
+  if (await read(`!!document.querySelector("dialog[open]")`)) await click("Cancel")
+  return isTaken
+}
+
 await withPage(async () => {
-  await click("Record")
+  for (const stage of ["Tidy", "Share", "Record"]) {
+    await click(stage)
+    const letters = await listedLetters()
+    const working = []
+    for (const [i, letter] of [...english].entries()) {
+      if (await isShortcut(ukrainian[i], `Key${letter.toUpperCase()}`)) working.push(letter)
+    }
+    assert.ok(letters.includes("q"), "the help lists the keys")
+    assert.deepEqual(working.sort(), letters.sort(), `a Ukrainian keyboard has the letter shortcuts of ${stage}`)
+  }
+
+  await press("1", "Digit1")
   await press("у", "KeyE")
   assert.equal(await tool(), "Eraser", "E chooses the eraser on a Ukrainian keyboard")
+
+  await press("m", "Semicolon")
+  assert.equal(await tool(), "Move", "a French keyboard's M is the key that types it")
 })
