@@ -80,7 +80,13 @@ pub fn press(event: KeyEvent) {
     obey(:take_out)
   }
 
-  if @listener.press(event, @commands) is some(order) { obey(order) }
+  if @listener.press(in_latin(event), @commands) is some(order) { obey(order) }
+}
+
+// On a Ukrainian keyboard, a key stands for the Latin letter that's printed on it too.
+fn in_latin(event: KeyEvent) -> KeyEvent {
+  letter = event.code.strip_prefix("Key") else return event
+  if event.key.is_ascii() { event } else { KeyEvent { ..event, key: letter.lower_ascii() } }
 }
 
 fn obey(order: Order) {
