@@ -2,6 +2,7 @@ import test_tabs { css, open_tab, role, wait }
 import ../driving {
   clock, drag_time, drawn, open_with, point_at_time, saved_lesson, seek, short_lesson,
 }
+import ../rules/examples { dash, lesson_of }
 
 with test_tabs
 
@@ -64,4 +65,22 @@ test "the start of a passage can be dragged, and its cut shows the board after i
   expect tab.texts(css(".choice h2")) == ["0:15 – 0:19"]
   tab.click("Cut 4 s")
   expect drawn(tab).size == 3 and tab.texts(css(".asking p")) == []
+}
+
+fn choose_passage(tab: test_tabs.BrowserTab, from: Int, to: Int) {
+  seek(tab, to)
+  tab.press("o")
+  seek(tab, from)
+  tab.press("i")
+}
+
+test "the preview tells of the rest of a stroke that a cut begins in" {
+  tab = open_with(lesson_of([dash(1, 100, erased_at: 300)]))
+  choose_passage(tab, 105, 200)
+  expect tab.texts(css(".choice li")) == ["1 stroke will appear at once."]
+  choose_passage(tab, 105, 400)
+  expect tab.texts(css(".choice li")) == [
+    "No new writing will appear.",
+    "1 stroke is finished and erased inside it, so its end will never be seen.",
+  ]
 }
