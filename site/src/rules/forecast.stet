@@ -8,6 +8,14 @@ import ./timing { Passage }
 pub data Forecast { appearing: List<Int>, vanishing: Int, questions: Int }
 
 pub fn forecast_of(lesson: Lesson, passage: Passage) -> Forecast {
+  // Any writing that's made in the passage, and outlasts it, is said to appear.
+  claim every stroke in lesson.strokes {
+    if stroke.is_on_board(passage.to)
+        and (any point in stroke.points { passage.from <= point.at < passage.to }) {
+      result.appearing.has(stroke.id)
+    }
+  }
+
   questions = lesson.questions.filter(question => passage.has(question.at))
   var forecast = Forecast { appearing: [], vanishing: 0, questions: questions.size }
   for stroke in lesson.strokes {
