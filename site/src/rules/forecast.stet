@@ -3,9 +3,15 @@ import ./lesson { Lesson }
 import ./stroke { Mark }
 import ./timing { Passage }
 
-// `appearing` has the strokes that will appear at once. `vanishing` counts those that come and go
-// inside the passage, and so will never be seen. `questions` counts those that are kept inside it.
-pub data Forecast { appearing: List<Int>, vanishing: Int, questions: Int }
+// `appearing` has the strokes that will appear at once, or whose rest will. `vanishing` counts
+// those that come and go inside the passage, and so will never be seen, and `cut_short` those of
+// which only the start will be. `questions` counts those that are kept inside it.
+pub data Forecast {
+  appearing: List<Int> = [],
+  vanishing: Int = 0,
+  cut_short: Int = 0,
+  questions: Int,
+}
 
 pub fn forecast_of(lesson: Lesson, passage: Passage) -> Forecast {
   // Any writing that's made in the passage, and outlasts it, is said to appear.
@@ -17,13 +23,22 @@ pub fn forecast_of(lesson: Lesson, passage: Passage) -> Forecast {
   }
 
   questions = lesson.questions.filter(question => passage.has(question.at))
-  var forecast = Forecast { appearing: [], vanishing: 0, questions: questions.size }
+  var forecast = Forecast { questions: questions.size }
   for stroke in lesson.strokes {
-    if not passage.has(stroke.begun_at()) { continue }
+    if not stroke.points.any(point => passage.has(point.at)) { continue }
     if stroke.shows_at(passage.to) {
       forecast.appearing.push(stroke.id)
-    } else if not questions.any(question => stroke.shows_at(question.at)) {
+      continue
+    }
+
+    // It's erased inside the passage, so it's last seen at a question there, or else before the
+    // cut.
+    last_seen =
+      questions.last_where(question => stroke.shows_at(question.at))?.at else (passage.from - 1)
+    if last_seen < stroke.begun_at() {
       forecast.vanishing += 1
+    } else if stroke.points.any(point => last_seen < point.at and stroke.shows_at(point.at)) {
+      forecast.cut_short += 1
     }
   }
 

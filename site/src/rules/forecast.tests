@@ -1,4 +1,4 @@
-import ./examples { Act, acted_out, ids_at }
+import ./examples { Act, acted_out, dash, lesson_of }
 
 test "a cut does what was forecast" (acts: List<Act>, from: u8, length: u8) {
   lesson = acted_out(acts)
@@ -8,8 +8,13 @@ test "a cut does what was forecast" (acts: List<Act>, from: u8, length: u8) {
   short = lesson.cut(passage)
   expect short.strokes.size == lesson.strokes.size - forecast.vanishing
   expect short.length == lesson.length - passage.length() + forecast.questions
-  (before, after) = (ids_at(short, start - 1), ids_at(short, start + forecast.questions))
-  expect forecast.appearing.all(id => after.has(id) and not before.has(id))
+  expect forecast.appearing.all(
+    id => points_at(short, start - 1, id) < points_at(short, start + forecast.questions, id)
+  )
+}
+
+fn points_at(lesson: Lesson, time: Int, id: Int) -> Int {
+  lesson.board_at(time).first_where(mark => mark.id == id)?.line.size else 0
 }
 
 // The most points of each stroke that a pupil ever sees.
@@ -31,5 +36,10 @@ test "a forecast counts each stroke that loses any writing" (
   forecast = forecast_of(lesson, passage)
   after = most_seen(lesson.cut(passage))
   expect most_seen(lesson).count((id, points) => (after.get(id) else 0) < points)
-    == forecast.vanishing
+    == forecast.vanishing + forecast.cut_short
+}
+
+test "the end of a stroke that an earlier cut took isn't forecast again" {
+  short = lesson_of([dash(1, 100, erased_at: 300)]).cut(Passage { from: 105, to: 400 })
+  expect forecast_of(short, Passage { from: 103, to: 200 }) == Forecast { questions: 0 }
 }

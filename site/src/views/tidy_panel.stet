@@ -48,6 +48,9 @@ view CutCard(passage: Passage, forecast: Forecast) {
       if forecast.vanishing > 0 {
         <li class="danger">{say(:strokes_vanish(forecast.vanishing))}</li>
       }
+      if forecast.cut_short > 0 {
+        <li class="danger">{say(:strokes_cut_short(forecast.cut_short))}</li>
+      }
       if forecast.questions > 0 { <li>{say(:questions_stay(forecast.questions))}</li> }
     </ul>
     <div class="row">
