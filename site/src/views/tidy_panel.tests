@@ -1,6 +1,6 @@
 import test_tabs { css, open_tab, role, wait }
 import ../driving {
-  clock, drag_time, drawn, open_with, point_at_time, saved_lesson, seek, short_lesson,
+  clock, drag_through, drag_time, drawn, open_with, point_at_time, saved_lesson, seek, short_lesson,
 }
 import ../rules/examples { dash, lesson_of }
 
@@ -83,4 +83,21 @@ test "the preview tells of the rest of a stroke that a cut begins in" {
     "No new writing will appear.",
     "1 stroke is finished and erased inside it, so its end will never be seen.",
   ]
+}
+
+test "the preview warns when a cut or a removal would take other writing off the pages" {
+  // Twenty of thirty dashes are rubbed out one by one from 9 s, and one more is written at 7 s.
+  rubbed =
+    List.filled_by(30, i => dash(i + 1, i * 20, erased_at: if i < 20 { 900 + i } else { none }))
+  tab = open_with(lesson_of(rubbed + [dash(31, 700)]))
+  choose_passage(tab, 690, 800)
+  expect tab.texts(css(".choice .danger:not(button)")) == []
+  choose_passage(tab, 690, 909)
+  expect tab.texts(css(".choice .danger:not(button)"))
+    == ["20 strokes will no longer be on any still page."]
+
+  wiped = open_with(lesson_of([10, 20, 30].map(id => dash(id, id, erased_at: 500))))
+  drag_through(wiped, [(125.0, 100.0)])
+  expect wiped.texts(css(".choice .danger:not(button)"))
+    == ["2 strokes will no longer be on any still page."]
 }
