@@ -1,5 +1,6 @@
 // What a cut or a removal will do, so that the teacher can see it before she makes it.
 import ./lesson { Lesson }
+import ./stills { stills_of }
 import ./stroke { Mark }
 import ./timing { Passage }
 
@@ -67,5 +68,28 @@ pub fn biography_of(lesson: Lesson, ids: [Int]) -> Biography? {
       question => strokes.any(stroke => stroke.shows_at(question.at))
     ),
     marks: strokes.map(stroke => stroke.mark_at(lesson.length)),
+  }
+}
+
+// The strokes that an edit leaves in the lesson, but takes off the still pages. That happens when it
+// splits a big erasure, or leaves too little of one.
+pub fn taken_off_pages(before: Lesson, after: Lesson) -> List<Int> {
+  claim every stroke in after.strokes {
+    result.has(stroke.id) == (is_on_a_page(before, stroke.id) and not is_on_a_page(after, stroke.id))
+  }
+
+  (had_page, has_page) = (ids_on_pages(before), ids_on_pages(after))
+  after.strokes.map(stroke => stroke.id).filter(id => had_page.has(id) and not has_page.has(id))
+}
+
+fn ids_on_pages(lesson: Lesson) -> Set<Int> {
+  claim every id: Int { result.has(id) == is_on_a_page(lesson, id) }
+
+  Set.of(stills_of(lesson).flat_map(still => still.marks.map(mark => mark.id)))
+}
+
+spec fn is_on_a_page(lesson: Lesson, id: Int) -> Bool {
+  any still in stills_of(lesson) {
+    any mark in still.marks { mark.id == id }
   }
 }

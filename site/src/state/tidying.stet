@@ -1,6 +1,6 @@
 // What the teacher has chosen to tidy, and the edits that she makes to it.
 import widgets/toasts
-import ../rules/forecast { biography_of, forecast_of }
+import ../rules/forecast { biography_of, forecast_of, taken_off_pages }
 import ../rules/suggestions { Slip, silences_of, slips_of, time_without, without_silences }
 import ../rules/timing { Passage, Time, second }
 import ../words { say, seconds_text }
@@ -18,6 +18,13 @@ pub live forecast = @passage.map(chosen => forecast_of(document.lesson, chosen))
 
 pub live strokes: List<Int> = if @choice is :strokes(ids) { ids } else { [] }
 pub live biography = biography_of(document.lesson, @strokes)
+
+// How many strokes would lose their still page if what's chosen were taken out.
+pub live off_pages = match @choice {
+  :passage(chosen) => taken_off_pages(document.lesson, document.lesson.cut(chosen)).size
+  :strokes(ids) => taken_off_pages(document.lesson, document.lesson.without(ids)).size
+  :nothing => 0
+}
 
 pub live silences = silences_of(document.lesson)
 pub live slips = slips_of(document.lesson)

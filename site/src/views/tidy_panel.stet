@@ -51,6 +51,7 @@ view CutCard(passage: Passage, forecast: Forecast) {
       if forecast.cut_short > 0 {
         <li class="danger">{say(:strokes_cut_short(forecast.cut_short))}</li>
       }
+      <PageWarning/>
       if forecast.questions > 0 { <li>{say(:questions_stay(forecast.questions))}</li> }
     </ul>
     <div class="row">
@@ -75,6 +76,7 @@ view RemovalCard(biography: Biography) {
       <li>{say(:written_at(clock_text(biography.life.from)))}</li>
       if biography.is_moved { <li>{say(:moved_later)}</li> }
       if biography.is_erased { <li>{say(:erased_later)}</li> }
+      <PageWarning/>
       if biography.questions > 0 {
         <li class="danger">{say(:seen_at_questions(biography.questions))}</li>
       }
@@ -86,4 +88,10 @@ view RemovalCard(biography: Biography) {
       <button class="ghost" on.click={tidying.clear()}>{say(:cancel)}</button>
     </div>
   </section>
+}
+
+view PageWarning() {
+  if tidying.off_pages > 0 {
+    <li class="danger">{say(:strokes_leave_pages(tidying.off_pages))}</li>
+  }
 }
