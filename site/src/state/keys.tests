@@ -17,6 +17,12 @@ test "a cut can be made and undone with the keyboard alone" {
   expect clock(tab) == "0:16 / 0:20"
 }
 
+test "any stroke can be removed with the keyboard alone" {
+  tab = open_with(short_lesson())
+  for key in ["p", "p", "p", "n", "x"] { tab.press(key) }
+  expect drawn(tab) == ["M140 100L190 100", "M100 400L150 400"]
+}
+
 test "keys that are typed in the title or on a button aren't shortcuts" {
   tab = open_with(short_lesson())
   tab.press("o")
