@@ -98,6 +98,8 @@
   "site/src/words.Say.start_or_pause: Start or pause": "Почати або призупинити",
   "site/src/words.Say.step_back: Back a second": "На секунду назад",
   "site/src/words.Say.step_forward: Forward a second": "На секунду вперед",
+  "site/src/words.Say.previous_stroke: Choose the previous stroke": "Вибрати попередній штрих",
+  "site/src/words.Say.next_stroke: Choose the next stroke": "Вибрати наступний штрих",
   "site/src/words.Say.take_out: Cut or remove what’s chosen": "Вирізати або вилучити вибране",
   "site/src/words.Say.deselect: Choose nothing": "Зняти вибір",
   "site/src/words.Say.other_language: Українська": "English",

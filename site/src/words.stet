@@ -33,8 +33,8 @@ pub table Say                      | text: Literal? {
   chosen_passage                   | `Chosen passage`
   strokes_appear(count: Int)       | `{count, plural, =0 {No new writing will appear.} one {# stroke will appear at once.} other {# strokes will appear at once.}}`
   strokes_vanish(count: Int)       | `{count, plural, one {# stroke is} other {# strokes are}} written and erased inside it, and will never be seen.`
-  strokes_cut_short(count: Int) | `{count, plural, one {# stroke is finished and erased inside it, so its end} other {# strokes are finished and erased inside it, so their ends}} will never be seen.`
-  strokes_leave_pages(count: Int) | `{count, plural, one {# stroke} other {# strokes}} will no longer be on any still page.`
+  strokes_cut_short(count: Int)    | `{count, plural, one {# stroke is finished and erased inside it, so its end} other {# strokes are finished and erased inside it, so their ends}} will never be seen.`
+  strokes_leave_pages(count: Int)  | `{count, plural, one {# stroke} other {# strokes}} will no longer be on any still page.`
   questions_stay(count: Int)       | `{count, plural, one {# question stays, with its writing.} other {# questions stay, with their writing.}}`
   start_here                       | `Start at playhead`
   end_here                         | `End at playhead`
@@ -106,6 +106,8 @@ pub table Say                      | text: Literal? {
   start_or_pause                   | `Start or pause`
   step_back                        | `Back a second`
   step_forward                     | `Forward a second`
+  previous_stroke                  | `Choose the previous stroke`
+  next_stroke                      | `Choose the next stroke`
   take_out                         | `Cut or remove what’s chosen`
   deselect                         | `Choose nothing`
   other_language                   | `Українська`

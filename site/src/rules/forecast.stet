@@ -71,11 +71,12 @@ pub fn biography_of(lesson: Lesson, ids: [Int]) -> Biography? {
   }
 }
 
-// The strokes that an edit leaves in the lesson, but takes off the still pages. That happens when it
-// splits a big erasure, or leaves too little of one.
+// The strokes that an edit leaves in the lesson, but takes off the still pages. That happens when
+// it splits a big erasure, or leaves too little of one.
 pub fn taken_off_pages(before: Lesson, after: Lesson) -> List<Int> {
   claim every stroke in after.strokes {
-    result.has(stroke.id) == (is_on_a_page(before, stroke.id) and not is_on_a_page(after, stroke.id))
+    result.has(stroke.id)
+      == (is_on_a_page(before, stroke.id) and not is_on_a_page(after, stroke.id))
   }
 
   (had_page, has_page) = (ids_on_pages(before), ids_on_pages(after))

@@ -17,6 +17,14 @@ pub fn picked_by(marks: [Mark], from: Spot, to: Spot) -> List<Int> {
     .map(mark => mark.id)
 }
 
+// The stroke that was written next after a chosen one, or before it, going round at the board's
+// ends. With none chosen, that's the first or the latest.
+pub fn next_to(marks: [Mark], chosen: [Int], is_forward: Bool) -> Int? {
+  if marks.is_empty() { return none }
+  here = marks.find_where(mark => chosen.has(mark.id)) else (if is_forward { -1 } else { 0 })
+  marks[(here + if is_forward { 1 } else { -1 }).floor_mod(marks.size)].id
+}
+
 fn nearest(marks: [Mark], spot: Spot) -> Int? {
   near = marks.filter(mark => is_touched(mark, spot))
   near.min_by(mark => distance(mark, spot).to_int() else 0)?.id

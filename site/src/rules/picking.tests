@@ -18,3 +18,19 @@ test "a box picks the strokes that are mostly inside it, from any corner" {
   expect picked((90, 110), (160, 90)) == [10]
   expect picked((90, 90), (140, 130)) == []
 }
+
+test "stepping either way reaches every stroke in turn" {
+  (count, is_forward) = (each(0..5), each(true, false))
+  ids = List.filled_by(count, i => 3 * i + 1)
+  marks = lesson_of(ids.map(id => dash(id, id))).board_at(100)
+
+  // The stroke that was chosen isn't on this board.
+  var chosen = 2, visited = List<Int>()
+  for _ in 0..10 {
+    chosen = next_to(marks, [chosen], is_forward) else break
+    visited.push(chosen)
+  }
+
+  round = if is_forward { ids } else { ids.reversed() }
+  expect visited == List.filled_by(if count == 0 { 0 } else { 10 }, i => round[i % count])
+}

@@ -19,6 +19,7 @@ pub type Order =
   | step(ticks: Int)
   | start_here
   | end_here
+  | next_stroke(is_forward: Bool)
   | take_out
   | deselect
 
@@ -66,6 +67,8 @@ fn tidying_commands() -> List<Command<Order>> {
   [
     Command { id: :start_here, label: say(:start_here), keys: "i" },
     Command { id: :end_here, label: say(:end_here), keys: "o" },
+    Command { id: :next_stroke(false), label: say(:previous_stroke), keys: "p" },
+    Command { id: :next_stroke(true), label: say(:next_stroke), keys: "n" },
     Command { id: :take_out, label: say(:take_out), keys: "x" },
     Command { id: :deselect, label: say(:deselect), keys: "escape" },
   ]
@@ -100,6 +103,7 @@ fn obey(order: Order) {
     :step(ticks) => playback.seek(playback.playhead + ticks)
     :start_here => tidying.start_passage_here()
     :end_here => tidying.end_passage_here()
+    :next_stroke(is_forward) => tidying.choose_next_stroke(is_forward)
     :take_out => tidying.take_out_chosen()
     :deselect => tidying.clear()
   }

@@ -1,6 +1,7 @@
 // What the teacher has chosen to tidy, and the edits that she makes to it.
 import widgets/toasts
 import ../rules/forecast { biography_of, forecast_of, taken_off_pages }
+import ../rules/picking { next_to }
 import ../rules/suggestions { Slip, silences_of, slips_of, time_without, without_silences }
 import ../rules/timing { Passage, Time, second }
 import ../words { say, seconds_text }
@@ -82,6 +83,11 @@ pub fn toggle_strokes(ids: [Int]) {
   } else {
     @choice = :strokes(others + ids)
   }
+}
+
+pub fn choose_next_stroke(is_forward: Bool) {
+  playback.pause()
+  if next_to(playback.board, @strokes, is_forward) is some(id) { @choice = :strokes([id]) }
 }
 
 pub fn remove(ids: [Int]) {
