@@ -7,6 +7,29 @@ It's written in Stet, whose pages are experimental, and has been tried only in C
     stet run --watch    # serves it at http://127.0.0.1:8080
     stet release        # writes the site to site/dist, for any folder of any static host
 
+## Open questions for the owner
+
+1. **Should a page be fixed when it's recorded?** The pages are worked out from the tidied lesson.
+   So a cut by hand or a removal can split or shrink a big erasure, which then has no page. The
+   preview warns of that. A cut by hand can also join two erasures, and their page then shows what
+   was rubbed out first, with no warning. The alternative is to save the pages with the lesson, or
+   to let her add one.
+2. **Should a wipe always get a page?** A board of one or two strokes, such as a graph drawn in one
+   line, gets none. Nor does a board that's cleared a few strokes at a time, with writing in
+   between.
+3. **May a question be printed under its answer?** It goes under the next page that has all of its
+   writing, which may by then have been moved, or have the answer beside it. A page for each
+   question would avoid that, with more pages to print.
+4. **Should the still pages show where scripts don't run?** The player draws them, so a messenger's
+   preview may show them blank. Ready-drawn pages would make the replay several times larger.
+5. **Should a cut count toward "quickly erased"?** A hint that stood for a minute is listed as a
+   slip once that wait is cut. Nothing goes unless she presses Remove. The alternative is to save
+   how long each stroke stood.
+6. **Should Record work without a pointer?** Writing, moving and erasing single strokes need one.
+   All of Tidy and Share can be done with the keyboard.
+7. **Should the buttons ignore a palm too?** Wipe the board is just under the board, and takes any
+   touch, though Undo takes it back. The cost is that a finger could no longer press it.
+
 ## Using it
 
 A first visit opens a sample that has slips and long waits in it. **New lesson** starts your own.
@@ -58,6 +81,11 @@ strokes and points that the editor draws for a moment. They hold for calls that 
   whole, unless some of it would leave the board, which no stroke ever does. Which strokes a gesture
   names, and how far it moves them, is only tested.
   ([recording.stet](site/src/rules/recording.stet), [stroke.stet](site/src/rules/stroke.stet))
+- **Adding a question loses no other,** and changes no stroke. That the page only takes out the one
+  that she rewords or deletes is only tested. ([questions.stet](site/src/rules/questions.stet))
+- **A preview counts just the strokes that would stay in the lesson and lose their still page,** and
+  every stroke that a cut would make appear at once is among those that it names. Its counts of
+  writing that will never be seen are only tested. ([forecast.stet](site/src/rules/forecast.stet))
 - **A saved lesson reads back with the same board at every moment,** and with its title, length and
   questions. Only the strokes' ids change. That's for a lesson that lasts under a century, and has
   fewer than 2^39 points and moves in each stroke. The proof goes as far as the JSON that's kept in
@@ -70,7 +98,7 @@ checked on every call.
 ## What's only tested
 
 - That the page draws the boards and pages that the rules give, and passes them what she chose.
-- The gestures, the preview of a cut, playing, Undo and two tabs at once.
+- The gestures, playing, Undo, two tabs at once, and a browser that can't save.
 - Putting the JSON in the browser's storage or in a replay's HTML, and finding it there again. That
   a damaged lesson is refused, and that the saved form is still the one that older files have.
 - The pupil's player, which has its own reader of the saved form. It's about 100 lines of
@@ -78,6 +106,7 @@ checked on every call.
   in Chromium, and compares its boards, pages and pauses with the editor's.
 - Ignoring a palm. [test/palm.mjs](test/palm.mjs) gives the built page pen and touch input in
   Chromium.
+- The shortcuts on a Ukrainian keyboard, in [test/layout.mjs](test/layout.mjs).
 
 No real tablet has been tried, and no native speaker has checked the Ukrainian.
 
@@ -97,6 +126,8 @@ No real tablet has been tried, and no native speaker has checked the Ukrainian.
   and is ignored. That lasts until the page is reloaded, which is the way back to writing with a
   finger. The buttons and the slider always take a finger.
 - A question that's added in the middle of a stroke moves to the stroke's end.
+- In Record, a question that's asked straight after another comes a tick later. Elsewhere, adding
+  one where there's one already opens it for rewording.
 
 ## The code
 

@@ -1,4 +1,4 @@
-// Still pages are the lesson's notes, for a pupil who can't play the replay or wants to look back.
+// Still pages are the lesson's notes, for a pupil to print or to look back at.
 import ./erasures { Erasure, erasures_of, goes_during, is_true_of }
 import ./lesson { Lesson, Question }
 import ./stroke { Mark, Stroke }
