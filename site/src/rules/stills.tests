@@ -47,3 +47,34 @@ test "a question's writing keeps its page when a cut passes over it" {
   lesson = lesson_of([dash(1, 150, erased_at: 300)], [200])
   expect summary(lesson.cut(Passage { from: 100, to: 500 })) == ["question at 100: 1"]
 }
+
+// Each page's moment, where each of its dashes starts, and the moments of the questions under it.
+fn printout(lesson: Lesson) -> List<(Time, List<Int>, List<Time>)> {
+  stills = stills_of(lesson)
+  List.filled_by(
+    stills.size,
+    i => (
+      stills[i].at,
+      stills[i].marks.map(mark => mark.line[0].x),
+      questions_under(lesson, stills, i).map(question => question.at),
+    ),
+  )
+}
+
+test "questions share the next page if it's exactly their board" {
+  wiped = [1, 2, 3].map(id => dash(id, id * 100, erased_at: 2000))
+  expect printout(lesson_of(wiped, [1000, 1200], length: 2000))
+    == [(1999, [100, 100, 100], [1000, 1200])]
+}
+
+test "a question has a page of its own if a stroke is moved after it" {
+  wiped = [1, 2].map(id => dash(id, id * 100, erased_at: 2000))
+  moved = dash(3, 300, erased_at: 2000, moves: [(1100, 40)])
+  expect printout(lesson_of(wiped + [moved], [1000, 1200], length: 2000))
+    == [(1000, [100, 100, 100], [1000]), (1999, [100, 100, 140], [1200])]
+}
+
+test "a question about a blank board has a blank page" {
+  expect printout(lesson_of([dash(1, 300)], [100], length: 310))
+    == [(100, [], [100]), (310, [100], [])]
+}

@@ -61,3 +61,17 @@ test "a printout has the still pages and no controls" {
   expect tab.is_visible("Why 1000?") and tab.is_visible(css(".printed-title"))
   expect not tab.is_visible("Save the replay") and not tab.is_visible("Play")
 }
+
+test "the sample's ladder question is under a page that doesn't have its answer" {
+  tab = open_tab("/")
+  tab.click(role(:tab, "Share"))
+  expect tab.texts(css(".caption")) == [
+    "1 · 1:02 Kept for a question If c² is 25, how long is c?",
+    "2 · 1:10 Before a big erasure",
+    "3 · 1:25 Kept for a question How high up the wall does the ladder reach?",
+    "4 · 1:55 The last board",
+  ]
+  tab.click("Go to the question at 1:25")
+  expect drawn(tab, within: ".stills li:nth-of-type(3)") == drawn(tab)
+  expect drawn(tab).size < drawn(tab, within: ".stills li:nth-of-type(4)").size
+}
