@@ -18,7 +18,7 @@ pub fn stills_of(lesson: Lesson) -> List<Still> {
     any still in result { is_within(lesson.board_at(question.at), still.marks) }
   }
 
-  // Each question has a page to be printed under, and that page has its writing.
+  // Each question has a page to be printed under, and that page is exactly the board of its pause.
   claim every question in lesson.questions { has_next_page(lesson, result, question) }
 
   // A big erasure has a page from just before it, with every stroke that it takes.
@@ -142,6 +142,7 @@ fn has_all_of(strokes: [Stroke], page_at: Time, asked_at: Time) -> Bool {
 // Each question is printed under the first page that has its writing.
 pub fn questions_under(lesson: Lesson, stills: [Still], index: Size) -> List<Question> {
   claim every question in result { lesson.questions.has(question) }
+  claim every i in 1..result.size { result[i - 1].at < result[i].at }
   claim if are_in_order(stills) {
     every question in lesson.questions {
       result.has(question) == is_next_page(stills, index, question)
@@ -154,7 +155,7 @@ pub fn questions_under(lesson: Lesson, stills: [Still], index: Size) -> List<Que
 
 spec fn has_next_page(lesson: Lesson, stills: [Still], question: Question) -> Bool {
   any index, still in stills {
-    is_next_page(stills, index, question) and is_within(lesson.board_at(question.at), still.marks)
+    is_next_page(stills, index, question) and still.marks == lesson.board_at(question.at)
   }
 }
 

@@ -1,4 +1,4 @@
-import ./examples { dash, lesson_of }
+import ./examples { Act, acted_out, dash, lesson_of }
 import ./timing { Passage }
 
 // The strokes with these ids, each written at 20 ticks times its id.
@@ -77,4 +77,15 @@ test "a question has a page of its own if a stroke is moved after it" {
 test "a question about a blank board has a blank page" {
   expect printout(lesson_of([dash(1, 300)], [100], length: 310))
     == [(100, [], [100]), (310, [100], [])]
+}
+
+test "each question is printed once, in turn, under the board of its pause" (acts: List<Act>) {
+  lesson = acted_out(acts)
+  stills = stills_of(lesson)
+  var printed = List<(Question, List<Mark>)>()
+  for i, still in stills {
+    for question in questions_under(lesson, stills, i) { printed.push((question, still.marks)) }
+  }
+
+  expect printed == lesson.questions.map(question => (question, lesson.board_at(question.at)))
 }
