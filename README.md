@@ -68,8 +68,11 @@ strokes and points that the editor draws for a moment. They hold for calls that 
 - **A suggested slip never has writing that a question or the last board shows.** Finding slips is
   only tested. ([suggestions.stet](site/src/rules/suggestions.stet))
 - **Every stroke that stays through a question pause appears on at least one still page,** with at
-  least as much of it written, and the question is listed under such a page. Each page is the true
-  board of its moment, and they're in order. ([stills.stet](site/src/rules/stills.stet))
+  least as much of it written. Each page is the true board of its moment, and they're in order.
+  ([stills.stet](site/src/rules/stills.stet))
+- **Each question is listed once, under a page that's exactly the board of its pause.** That's the
+  first page at or after its moment. It gets a page of its own, even a blank one, only if the next
+  page is a different board or there's none. ([stills.stet](site/src/rules/stills.stet))
 - **Each big erasure has a page from just before it,** with every stroke that it takes, and the last
   board has the last page unless it's blank. Every stroke that's seen and then erased is in just one
   erasure, and only writing or a long rest parts one erasure from the next. Whenever twelve strokes
@@ -116,8 +119,7 @@ No real tablet has been tried, and no native speaker has checked the Ukrainian.
   if it takes twelve strokes, or at least three that make up half of the board.
 - A suggested cut leaves five seconds of a wait that's all that parts two erasures, so that they
   stay two.
-- The last board gets a page too, unless it's blank. A question gets a page of its own only when no
-  later page has all of its writing.
+- The last board gets a page too, unless it's blank.
 - Writing that's both made and erased inside a cut is gone from the replay and the pages, unless a
   question shows it. The preview says so before the cut is made.
 - A removal leaves the stroke's time as a wait, which can then be cut. It warns if a question shows

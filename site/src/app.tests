@@ -2,6 +2,7 @@ import test_tabs { css, open_tab, role, wait }
 import ./driving {
   clock, drawn, long_lesson, open_with, open_with_text, saved_lesson, short_lesson,
 }
+import ./rules/examples { dash, lesson_of }
 import ./saving/replay { lesson_in }
 
 with test_tabs
@@ -9,6 +10,11 @@ with test_tabs
 test "a first visit shows the sample's fullest board" {
   tab = open_tab("/")
   expect drawn(tab).size == 75 and clock(tab) == "1:10 / 1:55"
+}
+
+test "a lesson doesn't open on a question if the same strokes have a later page" {
+  tab = open_with(lesson_of([dash(1, 100, moves: [(500, 40)])], questions: [300]))
+  expect clock(tab) == "0:10 / 0:10"
 }
 
 test "a lesson plays from the start, and waits at its question" {
@@ -129,7 +135,9 @@ test "a lesson of 45 minutes can be tidied, and is saved in under 200 KB" {
   expect tab.has_text(role(:timer), "/ 45:00")
   tab.click("Cut all 150 waits")
   tab.click(role(:tab, "Share"))
-  expect tab.count(css(".stills li")) == 12 and tab.count(css(".stills .writing path")) == 3000
+
+  // Each board has a page of all its 250 strokes, and one of the first ten for its question.
+  expect tab.count(css(".stills li")) == 24 and tab.count(css(".stills .writing path")) == 3120
   tab.click("Save the replay")
   expect tab.downloads()[0].body.size < 200_000
 }

@@ -11,7 +11,7 @@ pub type Reason = big_erasure | question | ending
 pub data Still { key at: Time, reason: Reason, marks: List<Mark> }
 
 // There's a page from just before each big erasure, and one of the last board. A question gets a
-// page of its own only if some of its writing is gone by the next of those.
+// page of its own unless the next page is exactly its board.
 pub fn stills_of(lesson: Lesson) -> List<Still> {
   // Every stroke that stays through a question pause is on a page, with all that was written of it.
   claim every question in lesson.questions {
@@ -20,6 +20,14 @@ pub fn stills_of(lesson: Lesson) -> List<Still> {
 
   // Each question has a page to be printed under, and that page is exactly the board of its pause.
   claim every question in lesson.questions { has_next_page(lesson, result, question) }
+
+  // There's no page but those of big erasures, of the last board, and of questions that need one.
+  claim every i, still in result {
+    (any erasure in erasures_of(lesson) { erasure.is_big() and erasure.before == still.at })
+      or (still.at == lesson.length and still.marks.size > 0)
+      or (is_asked_at(lesson, still.at)
+        and if i + 1 < result.size { result[i + 1].marks != still.marks })
+  }
 
   // A big erasure has a page from just before it, with every stroke that it takes.
   claim every erasure in erasures_of(lesson) {
@@ -62,22 +70,18 @@ pub fn stills_of(lesson: Lesson) -> List<Still> {
 
   prove every at in big { moments.has(at) }
 
-  prove every question in lesson.questions {
-    every still in stills {
-      if has_all_of(lesson.strokes, still.at, question.at) {
-        is_within(lesson.board_at(question.at), still.marks)
-      }
-    }
-  } by {
-    shows_all_of(lesson, still.at, question.at)
-  }
-
   prove every erasure in erasures_of(lesson) {
     every still in stills {
       if still.at == erasure.before { has_all_taken(still, erasure, lesson) }
     }
   } by {
     shows_what_goes(lesson, erasure, still)
+  }
+
+  prove every erasure in erasures_of(lesson) {
+    if erasure.is_big() {
+      any still in stills { still.at == erasure.before and has_all_taken(still, erasure, lesson) }
+    }
   }
 
   prove every time: Time {
@@ -96,7 +100,7 @@ pub fn stills_of(lesson: Lesson) -> List<Still> {
   prove is_rising(moments)
 
   prove every question in lesson.questions { has_next_page(lesson, stills, question) } by {
-    next_page_will_do(lesson, stills, question)
+    next_page_will_do(lesson, moments, stills, question)
   }
 
   stills
@@ -105,6 +109,10 @@ pub fn stills_of(lesson: Lesson) -> List<Still> {
 fn before_big_erasures(lesson: Lesson) -> List<Time> {
   claim every erasure in erasures_of(lesson) {
     if erasure.is_big() { result.has(erasure.before) }
+  }
+
+  claim every at in result {
+    any erasure in erasures_of(lesson) { erasure.is_big() and erasure.before == at }
   }
 
   claim are_distinct(result) and every at in result { at < lesson.length }
@@ -121,25 +129,28 @@ fn with_questions(lesson: Lesson, take moments: List<Time>) -> List<Time> {
   claim every at in old moments { result.has(at) }
   claim if are_distinct(old moments) { are_distinct(result) }
   claim every at in result { (old moments).has(at) or at <= lesson.length }
-  claim every question in lesson.questions {
-    any at in result { has_all_of(lesson.strokes, at, question.at) }
-  }
+  claim every question in lesson.questions { is_board_of_next(lesson, result, question.at) }
+  claim every at in result { (old moments).has(at) or is_needed(lesson, result, at) }
 
-  for question in reverse lesson.questions {
-    if not moments.any(at => has_all_of(lesson.strokes, at, question.at)) {
-      moments.push(question.at)
+  for i, question in reverse lesson.questions {
+    invariant every j in i..lesson.questions.size {
+      is_board_of_next(lesson, moments, lesson.questions[j].at)
     }
+
+    invariant every at in moments {
+      (old moments).has(at)
+        or (is_needed(lesson, moments, at) and every j in 0..i { lesson.questions[j].at < at })
+    }
+
+    next = moments.filter(at => at >= question.at).min()
+    can_share = next is some(at) and lesson.board_at(at) == lesson.board_at(question.at)
+    if not can_share { moments.push(question.at) }
   }
 
   moments
 }
 
-fn has_all_of(strokes: [Stroke], page_at: Time, asked_at: Time) -> Bool {
-  page_at >= asked_at
-    and strokes.all(stroke => stroke.shows_at(page_at) or not stroke.shows_at(asked_at))
-}
-
-// Each question is printed under the first page that has its writing.
+// Each question is printed under the first page at or after its moment.
 pub fn questions_under(lesson: Lesson, stills: [Still], index: Size) -> List<Question> {
   claim every question in result { lesson.questions.has(question) }
   claim every i in 1..result.size { result[i - 1].at < result[i].at }
@@ -157,6 +168,10 @@ spec fn has_next_page(lesson: Lesson, stills: [Still], question: Question) -> Bo
   any index, still in stills {
     is_next_page(stills, index, question) and still.marks == lesson.board_at(question.at)
   }
+}
+
+spec fn is_asked_at(lesson: Lesson, time: Int) -> Bool {
+  any question in lesson.questions { question.at == time }
 }
 
 spec fn is_next_page(stills: [Still], index: Int, question: Question) -> Bool {

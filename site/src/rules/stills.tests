@@ -34,13 +34,17 @@ test "rubbing out one stroke after another is one erasure, until a long rest or 
   expect summary(lesson_of(rubbed[..2] + [dash(3, 60, erased_at: 701)])) == []
 }
 
-test "a question gets a page only when a small erasure would lose its writing" {
+test "a question gets a page when anything is written or erased before the next one" {
   strokes = [dash(1, 20), dash(2, 40, erased_at: 500), dash(3, 150)]
-  lesson = lesson_of(strokes, [100, 200, 600])
-  expect summary(lesson) == ["question at 200: 3", "ending at 1000: 2"]
-  under =
-    [0, 1].map(index => questions_under(lesson, stills_of(lesson), index).map(asked => asked.at))
-  expect under == [[100, 200], [600]]
+  lesson = lesson_of(strokes, [100, 155, 200, 300, 600])
+  expect summary(lesson)
+    == ["question at 100: 2", "question at 155: 3", "question at 300: 3", "ending at 1000: 2"]
+  expect printout(lesson).map(page => page.2) == [[100], [155], [200, 300], [600]]
+}
+
+test "a question doesn't pass over a page to share a later one" {
+  lesson = lesson_of([dash(1, 20, moves: [(150, 40), (250, 0)])], [100, 200])
+  expect printout(lesson) == [(100, [100], [100]), (200, [140], [200]), (1000, [100], [])]
 }
 
 test "a question's writing keeps its page when a cut passes over it" {
@@ -77,6 +81,7 @@ test "a question has a page of its own if a stroke is moved after it" {
 test "a question about a blank board has a blank page" {
   expect printout(lesson_of([dash(1, 300)], [100], length: 310))
     == [(100, [], [100]), (310, [100], [])]
+  expect printout(lesson_of([], [0, 1000])) == [(1000, [], [0, 1000])]
 }
 
 test "each question is printed once, in turn, under the board of its pause" (acts: List<Act>) {

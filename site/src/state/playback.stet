@@ -16,9 +16,12 @@ pub live playhead: Time = min(@position, document.lesson.length)
 pub live board = document.lesson.board_at(@playhead)
 pub live question = document.lesson.question_at(@playhead)
 
-// A lesson opens on its fullest board, since its first is blank.
+// A lesson opens on its fullest board, since its first is blank. If several pages have the same
+// strokes, the last has them as she left them.
 pub fn fullest_moment() -> Time {
-  stills_of(document.lesson).max_by(still => still.marks.size)?.at else 0
+  pages = stills_of(document.lesson).map(still => (still.at, still.marks.map(mark => mark.id)))
+  (_, fullest) = pages.max_by(((_, ids)) => ids.size) else return 0
+  pages.last_where(((_, ids)) => ids == fullest)?.0 else 0
 }
 
 pub fn seek(time: Int) {

@@ -9,18 +9,20 @@ spec fn are_distinct(times: [Time]) -> Bool {
   }
 }
 
-proof fn shows_all_of(lesson: Lesson, page_at: Time, asked_at: Time) {
-  require has_all_of(lesson.strokes, page_at, asked_at)
-  claim is_within(lesson.board_at(asked_at), lesson.board_at(page_at))
+spec fn is_first_from(moments: [Time], time: Int, at: Int) -> Bool {
+  time <= at and every other in moments { not (time <= other < at) }
+}
 
-  prove every stroke in lesson.strokes {
-    if stroke.shows_at(page_at) { lesson.board_at(page_at).has(stroke.mark_at(page_at)) }
+spec fn is_board_of_next(lesson: Lesson, moments: [Time], time: Time) -> Bool {
+  any at in moments {
+    is_first_from(moments, time, at) and lesson.board_at(at) == lesson.board_at(time)
   }
+}
 
-  prove every mark in lesson.board_at(asked_at) {
-    any stroke in lesson.strokes {
-      stroke.shows_at(asked_at) and mark == stroke.mark_at(asked_at)
-    }
+// A question is asked at this time, and the page after it wouldn't do.
+spec fn is_needed(lesson: Lesson, moments: [Time], time: Time) -> Bool {
+  is_asked_at(lesson, time) and every at in moments {
+    if is_first_from(moments, time + 1, at) { lesson.board_at(at) != lesson.board_at(time) }
   }
 }
 
@@ -73,14 +75,12 @@ proof fn takes_as_much(strokes: [Stroke], erasure: Erasure, time: Time) {
   if strokes.size > 0 { takes_as_much(strokes[..strokes.size - 1], erasure, time) }
 }
 
-// What's on the board at two moments is on it between them.
-proof fn next_page_will_do(lesson: Lesson, stills: [Still], question: Question) {
-  require are_in_order(stills)
-  require every still in stills { still.marks == lesson.board_at(still.at) }
-  require any still in stills { has_all_of(lesson.strokes, still.at, question.at) }
-  claim has_next_page(lesson, stills, question)
-
-  if stills.find_where(still => question.at <= still.at) is some(index) {
-    shows_all_of(lesson, stills[index].at, question.at)
+proof fn next_page_will_do(lesson: Lesson, moments: [Time], stills: [Still], question: Question) {
+  require are_in_order(stills) and stills.size == moments.size
+  require every i, still in stills {
+    still.at == moments[i] and still.marks == lesson.board_at(still.at)
   }
+
+  require is_board_of_next(lesson, moments, question.at)
+  claim has_next_page(lesson, stills, question)
 }
