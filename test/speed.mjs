@@ -1,0 +1,66 @@
+#!/usr/bin/env node
+// Times the built page on a lesson of 45 minutes. Each time is the processor's, and is only compared
+// with another from the same run, so that a slow or busy machine gives the same verdict.
+import assert from "node:assert/strict"
+import { execFileSync } from "node:child_process"
+import { click, load, read, send, withPage } from "./browser/session.mjs"
+
+const lesson = execFileSync("stet", ["run", "test/speed/lesson.stet"], { encoding: "utf8", timeout: 300_000, stdio: "pipe" })
+
+const drawn = () => read("true")
+const busyMs = async () =>
+  1000 * (await send("Performance.getMetrics")).metrics.find(metric => metric.name == "TaskDuration").value
+
+// The best of three tries, since any one may pay for compiling or for collecting garbage.
+async function timeOf(step, { before, after } = {}) {
+  let best = Infinity
+  for (let tries = 0; tries < 3; tries++) {
+    await before?.()
+    await drawn()
+    const start = await busyMs()
+    await step()
+    await drawn()
+    best = Math.min(best, await busyMs() - start)
+    await after?.()
+  }
+  return best
+}
+
+const press = label =>
+  read(`([...document.querySelectorAll("button")].find(it => (it.ariaLabel ?? it.textContent).trim().startsWith("${label}")).click(), true)`)
+
+// Drags across an element in 20 moves. `from` and `to` are shares of its width.
+async function drag(selector, from, to) {
+  const box = await read(`document.querySelector("${selector}").getBoundingClientRect().toJSON()`)
+  const act = (type, share, buttons) => send("Input.dispatchMouseEvent",
+    { type, x: box.x + box.width * share, y: box.y + box.height * share, button: "left", buttons, clickCount: 1 })
+  await act("mousePressed", from, 1)
+  for (let move = 1; move <= 20; move++) await act("mouseMoved", from + (to - from) * move / 20, 1)
+  await act("mouseReleased", to, 0)
+}
+
+const slow = []
+function limit(name, ms, mostMs) {
+  if (ms > mostMs) slow.push(`${name} took ${Math.round(ms)} ms, and may take ${Math.round(mostMs)}`)
+}
+
+await withPage(async () => {
+  // An edit to the sample shows where a lesson is kept.
+  await press("Cut all")
+  const key = await read(`Object.keys(localStorage).find(key => key.endsWith("lesson"))`)
+  await read(`(localStorage.setItem(${JSON.stringify(key)}, ${JSON.stringify(lesson.trim())}), true)`)
+  await load("Page.reload")
+  await send("Performance.enable", { timeDomain: "threadTicks" })
+
+  const undo = () => press("Undo")
+  const oneCut = await timeOf(() => press("Cut the waiting"), { after: undo })
+  limit("cutting all the waits", await timeOf(() => press("Cut all 125 waits"), { after: undo }), 5 * oneCut)
+
+  // A drag in Share only moves the playhead.
+  await click("Share")
+  const seeking = await timeOf(() => drag(".strip", 0.1, 0.2))
+  await click("Tidy")
+  limit("dragging out a passage", await timeOf(() => drag(".strip", 0.1, 0.2), { after: () => click("Cancel") }), 2.5 * seeking)
+})
+
+assert.deepEqual(slow, [])
