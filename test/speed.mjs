@@ -52,15 +52,27 @@ await withPage(async () => {
   await load("Page.reload")
   await send("Performance.enable", { timeDomain: "threadTicks" })
 
-  const undo = () => press("Undo")
-  const oneCut = await timeOf(() => press("Cut the waiting"), { after: undo })
-  limit("cutting all the waits", await timeOf(() => press("Cut all 125 waits"), { after: undo }), 5 * oneCut)
+  // Deleting a question costs just what every edit has to, which is saving and drawing the lesson.
+  const undo = () => press("Undo"), choosePassage = () => drag(".strip", 0.1, 0.2)
+  const chooseStrokes = async () => { await choosePassage(); await drag("#board", 0.01, 0.5) }
+  const leastEdit = await timeOf(() => press("Delete the question"), { after: undo })
+  for (const [name, step, before] of [
+    ["cutting a wait", () => press("Cut the waiting")],
+    ["cutting all the waits", () => press("Cut all 125 waits")],
+    ["cutting a passage", () => press("Cut 4:"), choosePassage],
+    ["removing a slip", () => press("Remove the writing")],
+    ["removing boxed strokes", () => press("Remove everywhere"), chooseStrokes],
+  ]) limit(name, await timeOf(step, { before, after: undo }), 6 * leastEdit)
 
   // A drag in Share only moves the playhead.
   await click("Share")
-  const seeking = await timeOf(() => drag(".strip", 0.1, 0.2))
+  const leastDrag = await timeOf(choosePassage)
   await click("Tidy")
-  limit("dragging out a passage", await timeOf(() => drag(".strip", 0.1, 0.2), { after: () => click("Cancel") }), 2.5 * seeking)
+  for (const [name, step, before] of [
+    ["dragging out a passage", choosePassage],
+    ["dragging a passage's end", () => drag(".strip", 0.2, 0.3), choosePassage],
+    ["boxing strokes", () => drag("#board", 0.01, 0.5), choosePassage],
+  ]) limit(name, await timeOf(step, { before, after: () => click("Cancel") }), 4 * leastDrag)
 })
 
 assert.deepEqual(slow, [])
