@@ -109,6 +109,8 @@ checked on every call.
   in Chromium, and compares its boards, pages and pauses with the editor's.
 - Ignoring a palm. [test/palm.mjs](test/palm.mjs) gives the built page pen and touch input in
   Chromium.
+- That each cut, removal and drag stays quick on a lesson of 45 minutes.
+  [test/speed.mjs](test/speed.mjs) times them in the built page.
 - The shortcuts on a Ukrainian keyboard, in [test/layout.mjs](test/layout.mjs).
 
 No real tablet has been tried, and no native speaker has checked the Ukrainian.

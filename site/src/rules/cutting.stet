@@ -30,7 +30,26 @@ pub fn Lesson.cut(self, passage: Passage) -> Lesson {
       and if question.at >= passage.to { result.questions[i].at == question.at - saved }
   }
 
-  squeeze = Squeeze(passage, @questions.map(question => question.at))
+  @cut_all([passage])
+}
+
+// However many passages there are, this goes through the lesson once.
+pub fn Lesson.cut_all(self, passages: [Passage]) -> Lesson {
+  proved require are_apart(passages)
+  spec clock = @squeeze_of(passages)
+  claim result.length == clock.new_time(@length) and result.title == @title
+  claim every time: Time {
+    if clock.keeps(time) { result.board_at(clock.new_time(time)) == @board_at(time) }
+  }
+
+  claim result.questions.size == @questions.size
+  claim every i, question in @questions {
+    result.questions[i].text == question.text
+      and result.questions[i].at == clock.new_time(question.at)
+      and clock.keeps(question.at)
+  }
+
+  squeeze = @squeeze_of(passages)
   prove every stroke in @strokes {
     stroke.retimed(squeeze).is_settled_by(squeeze.new_time(@length))
   } by {
@@ -45,6 +64,20 @@ pub fn Lesson.cut(self, passage: Passage) -> Lesson {
     same_board(@strokes, squeeze, time)
   }
 
+  prove every a in @questions {
+    every b in @questions {
+      if a.at < b.at { squeeze.new_time(a.at) < squeeze.new_time(b.at) }
+    }
+  } by {
+    keeps_order(squeeze, a.at, b.at)
+  }
+
+  prove every question in @questions {
+    squeeze.new_time(question.at) <= squeeze.new_time(@length)
+  } by {
+    keeps_order(squeeze, @length, question.at)
+  }
+
   Lesson {
     title: @title,
     length: squeeze.new_time(@length),
@@ -54,6 +87,12 @@ pub fn Lesson.cut(self, passage: Passage) -> Lesson {
       at: squeeze.new_time(question.at),
     }),
   }
+}
+
+pub fn Lesson.squeeze_of(self, passages: [Passage]) -> Squeeze {
+  proved require are_apart(passages)
+
+  Squeeze(passages, @questions.map(question => question.at))
 }
 
 // Nobody would ever see a stroke that was both written and erased inside the passage, so it goes.

@@ -1,6 +1,6 @@
 import ./geometry { Offset }
 import ./stroke { Ink, Mark, Point, Stroke, is_moved, looks_the_same, stands_still, stays_settled }
-import ./timing { Passage, Squeeze, Time, is_rising }
+import ./timing { Passage, Squeeze, Time, are_apart, is_rising, keeps_order }
 
 part cutting, questions, recording, removal
 

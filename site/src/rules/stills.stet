@@ -80,7 +80,9 @@ pub fn stills_of(lesson: Lesson) -> List<Still> {
 
   prove every erasure in erasures_of(lesson) {
     if erasure.is_big() {
-      any still in stills { still.at == erasure.before and has_all_taken(still, erasure, lesson) }
+      any still in stills {
+        still.at == erasure.before and has_all_taken(still, erasure, lesson)
+      }
     }
   }
 

@@ -150,6 +150,12 @@ pub fn Stroke.retimed(self, squeeze: Squeeze) -> Stroke {
 pub proof fn stays_settled(stroke: Stroke, squeeze: Squeeze, time: Time) {
   require stroke.is_settled_by(time)
   claim stroke.retimed(squeeze).is_settled_by(squeeze.new_time(time))
+
+  prove every other: Time {
+    if other <= time { squeeze.new_time(other) <= squeeze.new_time(time) }
+  } by {
+    keeps_order(squeeze, time, other)
+  }
 }
 
 // At a moment that a cut keeps, a stroke looks just as it did.

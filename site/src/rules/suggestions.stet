@@ -2,7 +2,7 @@
 import ./erasures { erasures_of, longest_rest, parting_rests }
 import ./lesson { Lesson, board_stands_still }
 import ./stroke { Mark, Stroke }
-import ./timing { Passage, Time, second }
+import ./timing { Passage, Time, are_apart, cut_before, second }
 
 part proofs/suggestions
 
@@ -73,7 +73,6 @@ fn add_times(edit times: List<Time>, stroke: Stroke) {
   if stroke.erased_at is some(at) { times.push(at) }
 }
 
-// The last silence goes first, so that the others stay where they were found.
 pub fn without_silences(lesson: Lesson) -> Lesson {
   // The lesson is shorter by just those silences. Every board that it had is still shown, earlier
   // by the time that was cut before it, and every question is still asked about its own.
@@ -83,24 +82,9 @@ pub fn without_silences(lesson: Lesson) -> Lesson {
   }
 
   silences = silences_of(lesson)
-  var shorter = lesson
-  for i, silence in reverse silences {
-    // The later silences have been cut, which has moved nothing up to the end of this one.
-    invariant is_shortened(lesson, silences[i..], shorter)
-
-    spec longer = shorter
-    shorter = shorter.cut(silence)
-    proof cuts_one_more(lesson, silence, silences[i + 1..], longer, shorter)
-  }
-
+  shorter = lesson.cut_all(silences)
+  proof cuts_only_time(lesson, silences, shorter)
   shorter
-}
-
-// Where a moment comes once some passages have been cut. One inside a passage comes at its cut.
-pub fn time_without(passages: [Passage], time: Time) -> Int {
-  claim result == time - cut_before(passages, time)
-
-  time - passages.sum(passage => min(passage.to, time) - min(passage.from, time))
 }
 
 // Writing that a question asks about is never a slip, and nor is any that a big erasure takes.
@@ -140,14 +124,6 @@ spec fn is_spare(lesson: Lesson, stroke: Stroke) -> Bool {
     and every question in lesson.questions { not stroke.is_on_board(question.at) }
 }
 
-spec fn are_apart(passages: [Passage]) -> Bool {
-  every i, a in passages {
-    every j, b in passages {
-      if i < j { a.to < b.from }
-    }
-  }
-}
-
 // Nothing is written, moved, erased or asked in it, even at its ends.
 spec fn is_silent(lesson: Lesson, passage: Passage) -> Bool {
   passage.to <= lesson.length
@@ -168,8 +144,4 @@ spec fn is_shortened(lesson: Lesson, cuts: [Passage], shorter: Lesson) -> Bool {
       shorter.questions[i].text == question.text
         and shorter.questions[i].at == question.at - cut_before(cuts, question.at)
     }
-}
-
-spec fn cut_before(cuts: [Passage], time: Int) -> Int {
-  cuts.sum(cut => min(cut.to, time) - min(cut.from, time))
 }

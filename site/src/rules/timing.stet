@@ -1,3 +1,5 @@
+part proofs/timing
+
 // Time is counted in ticks, which are hundredths of a second, from the start of the lesson.
 pub type Time = Int where 0 <= it
 pub const second = 100
@@ -24,30 +26,66 @@ pub fn is_rising(numbers: [Int]) -> Bool {
   true
 }
 
-// What a cut does to the clock. The passage shrinks to nothing, apart from one tick for each of the
-// `spared` moments in it, which keeps what came before such a moment apart from what came after.
-pub type Squeeze { pub readonly passage: Passage, pub readonly spared: List<Int> }
+pub spec fn are_apart(passages: [Passage]) -> Bool {
+  every i, a in passages {
+    every j, b in passages {
+      if i < j { a.to < b.from }
+    }
+  }
+}
+
+pub spec fn cut_before(cuts: [Passage], time: Int) -> Int {
+  cuts.sum(cut => min(cut.to, time) - min(cut.from, time))
+}
+
+// Where a moment comes once some passages have been cut. One inside a passage comes at its cut.
+pub fn time_without(passages: [Passage], time: Time) -> Time {
+  proved require are_apart(passages)
+  claim result == time - cut_before(passages, time)
+  claim never panics
+
+  var cut = 0
+  for i, passage in passages {
+    invariant cut == cut_before(passages[..i], time)
+    invariant 0 <= cut <= if i == 0 { 0 } else { min(passages[i - 1].to, time) }
+
+    cut += min(passage.to, time) - min(passage.from, time)
+  }
+
+  time - cut
+}
+
+// What cutting does to the clock. Each passage shrinks to nothing, apart from one tick for each of
+// the `spared` moments in it, which keeps what came before such a moment apart from what came
+// after.
+pub type Squeeze { pub readonly passages: List<Passage>, pub readonly spared: List<Int> }
+  claim are_apart(@passages)
   claim every i, a in @spared {
     every j, b in @spared {
       if i < j { a < b }
     }
   }
+  claim every moment in @spared { is_inside(@passages, moment) }
 
-pub fn Squeeze.new(passage: Passage, spared: [Int]) -> Squeeze {
-  proved require is_rising(spared)
+pub fn Squeeze.new(passages: [Passage], spared: [Int]) -> Squeeze {
+  proved require are_apart(passages) and is_rising(spared)
 
-  Squeeze { passage, spared }
+  Squeeze { passages, spared: spared.filter(moment => is_inside(passages, moment)) }
 }
 
-pub fn Squeeze.keeps(self, time: Int) -> Bool { not @passage.has(time) or @spared.has(time) }
+fn is_inside(passages: [Passage], time: Int) -> Bool { passages.any(passage => passage.has(time)) }
 
-// When something that happened at this time happens after the cut.
+pub fn Squeeze.keeps(self, time: Int) -> Bool {
+  not is_inside(@passages, time) or @spared.has(time)
+}
+
+// When something that happened at this time happens after the cuts.
 pub fn Squeeze.new_time(self, time: Time) -> Time {
-  claim result <= time
+  claim result <= time and result == ticks_before(self, time)
+  claim never panics
 
-  (from, to) = (min(time, @passage.from), min(time, @passage.to))
-  proof one_to_a_tick(@spared, from, to)
-  time - (to - from) + @spared.count(moment => from <= moment < to)
+  proof counts_ticks(self, 0, time)
+  time_without(@passages, time) + @spared.count(moment => moment < time)
 }
 
 // Nothing changes places, and nothing that came after a kept moment is pulled back into it.
@@ -56,21 +94,8 @@ pub proof fn keeps_order(squeeze: Squeeze, moment: Time, time: Time) {
   claim if time > moment and squeeze.keeps(moment) {
     squeeze.new_time(time) > squeeze.new_time(moment)
   }
-}
 
-proof fn one_to_a_tick(moments: [Int], from: Int, to: Int) {
-  require from <= to
-  require every i, a in moments {
-    every j, b in moments {
-      if i < j { a < b }
-    }
-  }
-
-  claim moments.count(moment => from <= moment < to) <= to - from
-
-  if moments.size > 0 {
-    one_to_a_tick(moments[1..], if from <= moments[0] < to { moments[0] + 1 } else { from }, to)
-  }
+  counts_ticks(squeeze, min(moment, time), max(moment, time))
 }
 
 // Writes a time as a player does, as in 1:05.

@@ -2,29 +2,35 @@
 import widgets/toasts
 import ../rules/forecast { biography_of, forecast_of, taken_off_pages }
 import ../rules/picking { next_to }
-import ../rules/suggestions { Slip, silences_of, slips_of, time_without, without_silences }
-import ../rules/timing { Passage, Time, second }
+import ../rules/suggestions { Slip, silences_of, slips_of, without_silences }
+import ../rules/timing { Passage, Time, second, time_without }
 import ../words { say, seconds_text }
 import ./document
 import ./playback
 
 const usual_passage = 5 * second
 
-type Choice = nothing | passage(Passage) | strokes(ids: List<Int>)
+type Choice = nothing | dragging(Passage) | passage(Passage) | strokes(ids: List<Int>)
 
 var choice = Choice.nothing
 
-pub live passage: Passage? = if @choice is :passage(chosen) { chosen } else { none }
+pub live passage: Passage? = if @choice is :dragging(chosen) | :passage(chosen) {
+  chosen
+} else {
+  none
+}
+
 pub live forecast = @passage.map(chosen => forecast_of(document.lesson, chosen))
 
 pub live strokes: List<Int> = if @choice is :strokes(ids) { ids } else { [] }
 pub live biography = biography_of(document.lesson, @strokes)
 
-// How many strokes would lose their still page if what's chosen were taken out.
+// How many strokes would lose their still page if what's chosen were taken out. That takes a
+// trial of the whole edit, so it waits until a drag ends.
 pub live off_pages = match @choice {
   :passage(chosen) => taken_off_pages(document.lesson, document.lesson.cut(chosen)).size
   :strokes(ids) => taken_off_pages(document.lesson, document.lesson.without(ids)).size
-  :nothing => 0
+  :nothing | :dragging(_) => 0
 }
 
 pub live silences = silences_of(document.lesson)
@@ -33,10 +39,19 @@ pub live slips = slips_of(document.lesson)
 pub fn clear() { @choice = :nothing }
 
 // The ends can come in either order.
-pub fn choose_passage(a: Time, b: Time) {
+fn choose_passage(a: Time, b: Time) {
   to = min(max(a, b), document.lesson.length)
   from = min(min(a, b), to)
   @choice = if from < to { :passage(Passage { from, to }) } else { :nothing }
+}
+
+pub fn drag_passage(anchor: Time, end: Time) {
+  choose_passage(anchor, end)
+  if @choice is :passage(chosen) { @choice = :dragging(chosen) }
+}
+
+pub fn end_drag() {
+  if @choice is :dragging(chosen) { @choice = :passage(chosen) }
 }
 
 // Chooses a few seconds that lead up to the playhead, or that follow it if it's at the start.
@@ -58,7 +73,7 @@ pub fn end_passage_here() {
 
 pub fn take_out_chosen() {
   match copy @choice {
-    :passage(chosen) => cut(chosen)
+    :dragging(chosen) | :passage(chosen) => cut(chosen)
     :strokes(ids) => if not ids.is_empty() { remove(ids) }
     :nothing => {}
   }
@@ -108,7 +123,7 @@ pub fn show_slip(slip: Slip) {
 
 // The playhead stays on the same board, which is now earlier in the lesson.
 pub fn cut_silences() {
-  now = time_without(@silences, playback.playhead)
+  now = time_without(silences_of(document.lesson), playback.playhead)
   cut_in_all = @silences.sum(silence => silence.length())
   clear()
   document.change(without_silences(document.lesson))

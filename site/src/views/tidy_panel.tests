@@ -101,3 +101,31 @@ test "the preview warns when a cut or a removal would take other writing off the
   expect wiped.texts(css(".choice .danger:not(button)"))
     == ["2 strokes will no longer be on any still page."]
 }
+
+fn warnings(tab: test_tabs.BrowserTab) -> List<Text> { tab.texts(css(".choice li.danger")) }
+
+type DragEnd = lifted | canceled | under_a_dialog
+
+test "the warnings about pages come when a drag ends, however it does" {
+  rubbed = List.filled_by(
+    30,
+    i => dash(i + 1, i * 20, erased_at: if i < 20 { 900 + 10 * i } else { none }),
+  )
+  tab = open_with(lesson_of(rubbed + [dash(31, 700)], length: 2000))
+  pixels_a_second = tab.bounding_box(css(".strip")).width / 20.0
+  ending = each(DragEnd.lifted, DragEnd.canceled, DragEnd.under_a_dialog)
+  tab.finger_down(css(".strip"), 6.5 * pixels_a_second, 20.0)
+  tab.finger_move(css(".strip"), 9.95 * pixels_a_second, 20.0)
+  expect tab.texts(css(".choice li")) == ["1 stroke will appear at once."]
+  match ending {
+    :lifted => tab.finger_up()
+    :canceled => tab.cancel_touch()
+    :under_a_dialog => {
+      tab.press("?")
+      tab.finger_up()
+      tab.click("Close")
+    }
+  }
+
+  expect warnings(tab) == ["20 strokes will no longer be on any still page."]
+}

@@ -55,12 +55,14 @@ view Strip(can_choose: Bool) {
     if held.pointer != event.id { return }
     if not held.has_moved and (event.x - held.from_x).abs() < click_slack { return }
     @drag = Drag { ..held, has_moved: true }
-    if can_choose { tidying.choose_passage(held.anchor, time_under(event)) }
+    if can_choose { tidying.drag_passage(held.anchor, time_under(event)) }
     playback.seek(time_under(event))
   }
 
   fn release(event: PointerEvent) {
-    if @drag?.pointer == event.id { @drag = none }
+    if @drag?.pointer != event.id { return }
+    @drag = none
+    tidying.end_drag()
   }
 
   <div

@@ -18,43 +18,39 @@ proof fn is_silent_between(lesson: Lesson, passage: Passage, times: [Time]) {
   claim is_silent(lesson, passage)
 }
 
-// Cuts that come after a moment don't move it, and never pull a later moment back past it.
-proof fn stays_after(cuts: [Passage], moment: Int, time: Int) {
-  require are_apart(cuts) and every cut in cuts { moment <= cut.from }
-  claim 0 <= cut_before(cuts, time) <= max(time - moment, 0)
+proof fn cuts_only_time(lesson: Lesson, silences: [Passage], shorter: Lesson) {
+  require are_apart(silences) and every silence in silences { is_silent(lesson, silence) }
+  require shorter == lesson.cut_all(silences)
+  claim is_shortened(lesson, silences, shorter)
 
-  if cuts.size > 0 { stays_after(cuts[1..], cuts[0].to, time) }
+  squeeze = lesson.squeeze_of(silences)
+  prove squeeze.spared.size == 0
+  prove every time: Time {
+    shorter.board_at(time - cut_before(silences, time)) == lesson.board_at(time)
+  } by {
+    // A moment inside a silence has the board of its end, and comes at the same new time.
+    if silences.first_where(silence => silence.has(time)) is some(silence) {
+      board_stands_still(lesson, time, silence.to)
+      prove squeeze.keeps(silence.to)
+      prove cut_before(silences, silence.to) == cut_before(silences, time) + silence.to - time by {
+        cuts_the_rest(silences, silence, time)
+      }
+
+      prove squeeze.new_time(silence.to) == time - cut_before(silences, time)
+    } else {
+      prove squeeze.keeps(time) and squeeze.new_time(time) == time - cut_before(silences, time)
+    }
+  }
 }
 
-proof fn cuts_one_more(
-  lesson: Lesson,
-  silence: Passage,
-  later: [Passage],
-  longer: Lesson,
-  shorter: Lesson,
-) {
-  require is_silent(lesson, silence) and are_apart(later)
-  require every cut in later { silence.to <= cut.from }
-  require is_shortened(lesson, later, longer)
-  require silence.to <= longer.length and shorter == longer.cut(silence)
-  claim is_shortened(lesson, [silence] + later, shorter)
+proof fn cuts_the_rest(cuts: [Passage], cut: Passage, time: Time) {
+  require are_apart(cuts) and cuts.has(cut) and cut.from <= time <= cut.to
+  require cuts.size <= Size.max_items()
+  decreases cut.to - time
+  claim cut_before(cuts, cut.to) == cut_before(cuts, time) + cut.to - time
 
-  prove every i, question in lesson.questions {
-    if question.at < silence.from {
-      longer.questions[i].at == question.at
-    } else {
-      longer.questions[i].at >= silence.to
-    }
-  } by {
-    stays_after(later, silence.to, question.at)
-  }
-
-  prove longer.questions.count(question => silence.has(question.at)) == 0
-  prove every time: Time {
-    shorter.board_at(time - cut_before([silence] + later, time)) == lesson.board_at(time)
-  } by {
-    stays_after(later, silence.to, time)
-    stays_after(later, silence.to, silence.to)
-    if silence.has(time) { board_stands_still(lesson, time, silence.to) }
+  if time < cut.to {
+    timing.cuts_a_tick(cuts, time)
+    cuts_the_rest(cuts, cut, time + 1)
   }
 }
