@@ -3,6 +3,7 @@ import ../driving {
   clock, drag_through, drag_time, drawn, open_with, point_at_time, saved_lesson, seek, short_lesson,
 }
 import ../rules/examples { dash, lesson_of }
+import ../rules/stroke { Stroke }
 
 with test_tabs
 
@@ -128,4 +129,44 @@ test "the warnings about pages come when a drag ends, however it does" {
   }
 
   expect warnings(tab) == ["20 strokes will no longer be on any still page."]
+}
+
+// Fourteen dashes are written by 0:15 and later wiped. A slip stands from 0:25 to 0:30.
+fn with_a_slip(wiped_at: Int) -> List<Stroke> {
+  List.filled_by(14, i => dash(i + 1, (i + 1) * 100, erased_at: wiped_at))
+    + [dash(15, 2500, erased_at: 3000)]
+}
+
+// The rows of the dashes on the lesson's one page, which are their ids.
+fn rows_on_the_page(tab: test_tabs.BrowserTab) -> List<Int> {
+  tab.click(role(:tab, "Share"))
+  expect tab.count(css(".stills li")) == 1
+  rows = drawn(tab, within: ".stills").filter_map(path => path.cut_last(' ').1?.to_int())
+  tab.click(role(:tab, "Tidy"))
+  rows.map(y => y / 10)
+}
+
+const fourteen = List.filled_by(14, i => i + 1)
+
+test "the preview warns when a cut would put a rubbed-out slip on a page" {
+  tab = open_with(lesson_of(with_a_slip(5000), length: 5000))
+  expect rows_on_the_page(tab) == fourteen
+  choose_passage(tab, 3100, 4900)
+  expect warnings(tab) == ["1 stroke that’s on no still page now will be put on one."]
+  tab.click("Cut 18 s")
+  expect rows_on_the_page(tab) == fourteen + [15]
+  tab.click("Undo")
+  choose_passage(tab, 3500, 4500)
+  expect warnings(tab) == []
+  tab.click("Cut 10 s")
+  expect rows_on_the_page(tab) == fourteen
+}
+
+test "the preview warns when a removal would put a rubbed-out slip on a page" {
+  tab = open_with(lesson_of(with_a_slip(3400) + [dash(40, 3200, erased_at: 3400)], length: 3400))
+  expect rows_on_the_page(tab) == fourteen + [40]
+  drag_through(tab, [(125.0, 400.0)])
+  expect warnings(tab) == ["1 stroke that’s on no still page now will be put on one."]
+  tab.click("Remove everywhere")
+  expect rows_on_the_page(tab) == fourteen + [15]
 }
