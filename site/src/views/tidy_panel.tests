@@ -3,6 +3,7 @@ import ../driving {
   clock, drag_through, drag_time, drawn, open_with, point_at_time, saved_lesson, seek, short_lesson,
 }
 import ../rules/examples { dash, lesson_of }
+import ../rules/lesson { Lesson }
 import ../rules/stroke { Stroke }
 
 with test_tabs
@@ -137,36 +138,84 @@ fn with_a_slip(wiped_at: Int) -> List<Stroke> {
     + [dash(15, 2500, erased_at: 3000)]
 }
 
-// The rows of the dashes on the lesson's one page, which are their ids.
-fn rows_on_the_page(tab: test_tabs.BrowserTab) -> List<Int> {
+// The dashes on each of Share's pages in turn. A dash's row gives its id.
+fn dashes_on_pages(tab: test_tabs.BrowserTab) -> List<Int> {
   tab.click(role(:tab, "Share"))
-  expect tab.count(css(".stills li")) == 1
-  rows = drawn(tab, within: ".stills").filter_map(path => path.cut_last(' ').1?.to_int())
+  var ids = List<Int>()
+  for page in 1..=tab.count(css(".stills li")) {
+    for path in drawn(tab, within: ".stills li:nth-of-type({page})") {
+      ids.push((path.cut_last(' ').1?.to_int() else panic("a path ends with a number")) / 10)
+    }
+  }
+
   tab.click(role(:tab, "Tidy"))
-  rows.map(y => y / 10)
+  ids
 }
 
 const fourteen = List.filled_by(14, i => i + 1)
 
 test "the preview warns when a cut would put a rubbed-out slip on a page" {
   tab = open_with(lesson_of(with_a_slip(5000), length: 5000))
-  expect rows_on_the_page(tab) == fourteen
+  expect dashes_on_pages(tab) == fourteen
   choose_passage(tab, 3100, 4900)
   expect warnings(tab) == ["1 stroke that’s on no still page now will be put on one."]
   tab.click("Cut 18 s")
-  expect rows_on_the_page(tab) == fourteen + [15]
+  expect dashes_on_pages(tab) == fourteen + [15]
   tab.click("Undo")
   choose_passage(tab, 3500, 4500)
   expect warnings(tab) == []
   tab.click("Cut 10 s")
-  expect rows_on_the_page(tab) == fourteen
+  expect dashes_on_pages(tab) == fourteen
 }
 
 test "the preview warns when a removal would put a rubbed-out slip on a page" {
   tab = open_with(lesson_of(with_a_slip(3400) + [dash(40, 3200, erased_at: 3400)], length: 3400))
-  expect rows_on_the_page(tab) == fourteen + [40]
+  expect dashes_on_pages(tab) == fourteen + [40]
   drag_through(tab, [(125.0, 400.0)])
   expect warnings(tab) == ["1 stroke that’s on no still page now will be put on one."]
   tab.click("Remove everywhere")
-  expect rows_on_the_page(tab) == fourteen + [15]
+  expect dashes_on_pages(tab) == fourteen + [15]
+}
+
+// Two slips, a dash that stays, and a wipe in two sweeps, which edits can join, split or shrink.
+fn fragile() -> Lesson {
+  lesson_of(
+    [1, 2, 3, 4].map(id => dash(id, id * 20, erased_at: if id <= 2 { 2000 } else { 2100 }))
+      + [dash(5, 100, erased_at: 900), dash(6, 200, erased_at: 1700), dash(7, 1800)],
+    length: 2200,
+  )
+}
+
+// Takes out what's chosen, and compares the preview with what then happens to Share's pages.
+fn expect_true_warnings(tab: test_tabs.BrowserTab, before: [Int]) {
+  warned = ["will be put on", "no longer be on"].map(
+    words => warnings(tab).first_where(line => line.contains(words))?.cut(' ').0.to_int() else 0
+  )
+  tab.press("x")
+  after = Set.of(dashes_on_pages(tab))
+  left = saved_lesson(tab).strokes.map(stroke => stroke.points[0].spot.y / 10)
+  expect warned == [
+    after.keys().count(id => not before.has(id)),
+    left.count(id => before.has(id) and not after.has(id)),
+  ]
+  tab.click("Undo")
+}
+
+test "whatever is cut or removed, the preview counts the strokes that join or leave the pages" {
+  set_time_limit(120s)
+  tab = open_with(fragile())
+  before = dashes_on_pages(tab)
+  moments = [0, 50, 150, 950, 1750, 1950, 2050, 2200]
+  for i, from in moments {
+    for to in moments[i + 1..] {
+      choose_passage(tab, from, to)
+      expect_true_warnings(tab, before)
+    }
+  }
+
+  for stroke in fragile().strokes {
+    seek(tab, stroke.finished_at())
+    tab.press("p")
+    expect_true_warnings(tab, before)
+  }
 }
