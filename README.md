@@ -86,9 +86,10 @@ strokes and points that the editor draws for a moment. They hold for calls that 
   ([recording.stet](site/src/rules/recording.stet), [stroke.stet](site/src/rules/stroke.stet))
 - **Adding a question loses no other,** and changes no stroke. That the page only takes out the one
   that she rewords or deletes is only tested. ([questions.stet](site/src/rules/questions.stet))
-- **A preview counts just the strokes that would stay in the lesson and lose their still page,** and
-  every stroke that a cut would make appear at once is among those that it names. Its counts of
-  writing that will never be seen are only tested. ([forecast.stet](site/src/rules/forecast.stet))
+- **A preview counts just the strokes that are on no still page and would be put on one,** and just
+  those that would stay in the lesson and lose their page. Every stroke that a cut would make appear
+  at once is among those that it names. Its counts of writing that will never be seen are only
+  tested. ([forecast.stet](site/src/rules/forecast.stet))
 - **A saved lesson reads back with the same board at every moment,** and with its title, length and
   questions. Only the strokes' ids change. That's for a lesson that lasts under a century, and has
   fewer than 2^39 points and moves in each stroke. The proof goes as far as the JSON that's kept in
@@ -124,6 +125,8 @@ No real tablet has been tried, and no native speaker has checked the Ukrainian.
 - The last board gets a page too, unless it's blank.
 - Writing that's both made and erased inside a cut is gone from the replay and the pages, unless a
   question shows it. The preview says so before the cut is made.
+- A preview's warnings about the pages wait until a drag ends. A suggestion's own Remove or Cut
+  button acts at once, so to see its preview, click the suggestion first.
 - A removal leaves the stroke's time as a wait, which can then be cut. It warns if a question shows
   that stroke.
 - Once a stylus has touched a board or the timeline's strip, a touch on them is taken to be a palm,

@@ -26,6 +26,7 @@
   "site/src/words.Say.strokes_appear: {count, plural, =0 {No new writing will appear.} one {# stroke will appear at once.} other {# strokes will appear at once.}}": "{count, plural, =0 {Нових записів не з’явиться.} one {# штрих з’явиться одразу.} few {# штрихи з’являться одразу.} many {# штрихів з’являться одразу.} other {# штрихи з’являться одразу.}}",
   "site/src/words.Say.strokes_vanish: {count, plural, one {# stroke is} other {# strokes are}} written and erased inside it, and will never be seen.": "{count, plural, one {# штрих} few {# штрихи} many {# штрихів} other {# штрихи}} написано й стерто в цьому уривку, тож учні цього не побачать.",
   "site/src/words.Say.strokes_cut_short: {count, plural, one {# stroke is finished and erased inside it, so its end} other {# strokes are finished and erased inside it, so their ends}} will never be seen.": "{count, plural, one {# штрих} few {# штрихи} many {# штрихів} other {# штрихи}} дописано й стерто в цьому уривку, тож учні побачать лише початок.",
+  "site/src/words.Say.strokes_join_pages: {count, plural, one {# stroke that’s} other {# strokes that are}} on no still page now will be put on one.": "{count, plural, one {# штрих, якого зараз немає в конспекті, потрапить} few {# штрихи, яких зараз немає в конспекті, потраплять} many {# штрихів, яких зараз немає в конспекті, потраплять} other {# штрихи, яких зараз немає в конспекті, потраплять}} до нього.",
   "site/src/words.Say.strokes_leave_pages: {count, plural, one {# stroke} other {# strokes}} will no longer be on any still page.": "{count, plural, one {# штрих більше не потрапить} few {# штрихи більше не потраплять} many {# штрихів більше не потраплять} other {# штрихи більше не потраплять}} до конспекту.",
   "site/src/words.Say.questions_stay: {count, plural, one {# question stays, with its writing.} other {# questions stay, with their writing.}}": "{count, plural, one {# запитання залишиться} few {# запитання залишаться} many {# запитань залишаться} other {# запитання залишаться}} разом із записами.",
   "site/src/words.Say.start_here: Start at playhead": "Початок тут",

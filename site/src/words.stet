@@ -34,6 +34,7 @@ pub table Say                      | text: Literal? {
   strokes_appear(count: Int)       | `{count, plural, =0 {No new writing will appear.} one {# stroke will appear at once.} other {# strokes will appear at once.}}`
   strokes_vanish(count: Int)       | `{count, plural, one {# stroke is} other {# strokes are}} written and erased inside it, and will never be seen.`
   strokes_cut_short(count: Int)    | `{count, plural, one {# stroke is finished and erased inside it, so its end} other {# strokes are finished and erased inside it, so their ends}} will never be seen.`
+  strokes_join_pages(count: Int)   | `{count, plural, one {# stroke that’s} other {# strokes that are}} on no still page now will be put on one.`
   strokes_leave_pages(count: Int)  | `{count, plural, one {# stroke} other {# strokes}} will no longer be on any still page.`
   questions_stay(count: Int)       | `{count, plural, one {# question stays, with its writing.} other {# questions stay, with their writing.}}`
   start_here                       | `Start at playhead`

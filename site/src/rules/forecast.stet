@@ -1,8 +1,8 @@
 // What a cut or a removal will do, so that the teacher can see it before she makes it.
 import ./lesson { Lesson }
-import ./stills { stills_of }
+import ./stills { Still, stills_of }
 import ./stroke { Mark }
-import ./timing { Passage }
+import ./timing { Passage, is_rising }
 
 // `appearing` has the strokes that will appear at once, or whose rest will. `vanishing` counts
 // those that come and go inside the passage, and so will never be seen, and `cut_short` those of
@@ -71,26 +71,54 @@ pub fn biography_of(lesson: Lesson, ids: [Int]) -> Biography? {
   }
 }
 
-// The strokes that an edit leaves in the lesson, but takes off the still pages. That happens when
-// it splits a big erasure, or leaves too little of one.
-pub fn taken_off_pages(before: Lesson, after: Lesson) -> List<Int> {
-  claim every stroke in after.strokes {
-    result.has(stroke.id)
-      == (is_on_a_page(before, stroke.id) and not is_on_a_page(after, stroke.id))
+// What an edit does to the still pages. Joining two erasures puts on a page what the first one
+// rubbed out. Splitting a big one, or leaving too little of it, takes off strokes that stay in the
+// lesson.
+pub data PageChanges { put_on: List<Int> = [], taken_off: List<Int> = [] }
+
+pub fn page_changes(before: Lesson, after: Lesson) -> PageChanges {
+  spec old_pages = stills_of(before)
+  spec new_pages = stills_of(after)
+  claim every id: Int {
+    result.put_on.has(id) == (not is_on(old_pages, id) and is_on(new_pages, id))
   }
 
-  (had_page, has_page) = (ids_on_pages(before), ids_on_pages(after))
-  after.strokes.map(stroke => stroke.id).filter(id => had_page.has(id) and not has_page.has(id))
+  claim every id: Int {
+    result.taken_off.has(id)
+      == (is_in(after, id) and is_on(old_pages, id) and not is_on(new_pages, id))
+  }
+
+  // No stroke is counted twice.
+  claim is_rising(result.put_on) and is_rising(result.taken_off)
+
+  (had_page, has_page) = (ids_on(stills_of(before)), ids_on(stills_of(after)))
+  proof shows_its_own_strokes(after, new_pages)
+  ids = after.strokes.map(stroke => stroke.id)
+  PageChanges {
+    put_on: ids.filter(id => not had_page.has(id) and has_page.has(id)),
+    taken_off: ids.filter(id => had_page.has(id) and not has_page.has(id)),
+  }
 }
 
-fn ids_on_pages(lesson: Lesson) -> Set<Int> {
-  claim every id: Int { result.has(id) == is_on_a_page(lesson, id) }
+fn ids_on(pages: [Still]) -> Set<Int> {
+  claim every id: Int { result.has(id) == is_on(pages, id) }
 
-  Set.of(stills_of(lesson).flat_map(still => still.marks.map(mark => mark.id)))
+  Set.of(pages.flat_map(still => still.marks.map(mark => mark.id)))
 }
 
-spec fn is_on_a_page(lesson: Lesson, id: Int) -> Bool {
-  any still in stills_of(lesson) {
+spec fn is_on(pages: [Still], id: Int) -> Bool {
+  any still in pages {
     any mark in still.marks { mark.id == id }
+  }
+}
+
+spec fn is_in(lesson: Lesson, id: Int) -> Bool {
+  any stroke in lesson.strokes { stroke.id == id }
+}
+
+proof fn shows_its_own_strokes(lesson: Lesson, pages: [Still]) {
+  require every still in pages { still.marks == lesson.board_at(still.at) }
+  claim every still in pages {
+    every mark in still.marks { is_in(lesson, mark.id) }
   }
 }

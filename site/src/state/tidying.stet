@@ -1,6 +1,6 @@
 // What the teacher has chosen to tidy, and the edits that she makes to it.
 import widgets/toasts
-import ../rules/forecast { biography_of, forecast_of, taken_off_pages }
+import ../rules/forecast { PageChanges, biography_of, forecast_of, page_changes }
 import ../rules/picking { next_to }
 import ../rules/suggestions { Slip, silences_of, slips_of, without_silences }
 import ../rules/timing { Passage, Time, second, time_without }
@@ -25,12 +25,12 @@ pub live forecast = @passage.map(chosen => forecast_of(document.lesson, chosen))
 pub live strokes: List<Int> = if @choice is :strokes(ids) { ids } else { [] }
 pub live biography = biography_of(document.lesson, @strokes)
 
-// How many strokes would lose their still page if what's chosen were taken out. That takes a
-// trial of the whole edit, so it waits until a drag ends.
-pub live off_pages = match @choice {
-  :passage(chosen) => taken_off_pages(document.lesson, document.lesson.cut(chosen)).size
-  :strokes(ids) => taken_off_pages(document.lesson, document.lesson.without(ids)).size
-  :nothing | :dragging(_) => 0
+// What would happen to the still pages if what's chosen were taken out. That takes a trial of the
+// whole edit, so it waits until a drag ends.
+pub live changes_to_pages = match @choice {
+  :passage(chosen) => page_changes(document.lesson, document.lesson.cut(chosen))
+  :strokes(ids) => page_changes(document.lesson, document.lesson.without(ids))
+  :nothing | :dragging(_) => PageChanges {}
 }
 
 pub live silences = silences_of(document.lesson)

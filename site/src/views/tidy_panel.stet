@@ -51,7 +51,7 @@ view CutCard(passage: Passage, forecast: Forecast) {
       if forecast.cut_short > 0 {
         <li class="danger">{say(:strokes_cut_short(forecast.cut_short))}</li>
       }
-      <PageWarning/>
+      <PageWarnings/>
       if forecast.questions > 0 { <li>{say(:questions_stay(forecast.questions))}</li> }
     </ul>
     <div class="row">
@@ -76,7 +76,7 @@ view RemovalCard(biography: Biography) {
       <li>{say(:written_at(clock_text(biography.life.from)))}</li>
       if biography.is_moved { <li>{say(:moved_later)}</li> }
       if biography.is_erased { <li>{say(:erased_later)}</li> }
-      <PageWarning/>
+      <PageWarnings/>
       if biography.questions > 0 {
         <li class="danger">{say(:seen_at_questions(biography.questions))}</li>
       }
@@ -90,8 +90,13 @@ view RemovalCard(biography: Biography) {
   </section>
 }
 
-view PageWarning() {
-  if tidying.off_pages > 0 {
-    <li class="danger">{say(:strokes_leave_pages(tidying.off_pages))}</li>
+view PageWarnings() {
+  changes = tidying.changes_to_pages
+
+  if not changes.put_on.is_empty() {
+    <li class="danger">{say(:strokes_join_pages(changes.put_on.size))}</li>
+  }
+  if not changes.taken_off.is_empty() {
+    <li class="danger">{say(:strokes_leave_pages(changes.taken_off.size))}</li>
   }
 }
