@@ -32,6 +32,30 @@ async function draw(tool, row) {
   for (const step of [tool.down, tool.slide, tool.up]) await step(row)
 }
 
+const button = label =>
+  `[...document.querySelectorAll("button")].find(it => (it.ariaLabel ?? it.innerText.trim()) == "${label}")`
+
+async function tap(pointerType, label) {
+  const box = await read(`${button(label)}.getBoundingClientRect().toJSON()`)
+  const middle = { x: box.x + box.width / 2, y: box.y + box.height / 2 }
+  if (pointerType == "touch") {
+    // The browser makes a click of a touch a little after it ends.
+    await read(`(window.clicked = null, addEventListener("click", () => window.clicked = true, { capture: true, once: true }), true)`)
+    await send("Input.dispatchTouchEvent", { type: "touchStart", touchPoints: [middle] })
+    await send("Input.dispatchTouchEvent", { type: "touchEnd", touchPoints: [] })
+    await read("window.clicked")
+  } else {
+    for (const type of ["mousePressed", "mouseReleased"]) {
+      await send("Input.dispatchMouseEvent", { type, ...middle, button: "left", clickCount: 1, pointerType })
+    }
+  }
+}
+
+async function pressSpace() {
+  await send("Input.dispatchKeyEvent", { type: "keyDown", key: " ", code: "Space", windowsVirtualKeyCode: 32, text: " " })
+  await send("Input.dispatchKeyEvent", { type: "keyUp", key: " ", code: "Space", windowsVirtualKeyCode: 32 })
+}
+
 await withPage(async () => {
   await click("New lesson")
 
@@ -82,4 +106,32 @@ await withPage(async () => {
   await stylus.up(3)
   await hand.up()
   assert.deepEqual(await chosenRows(), [2, 3], "a palm doesn't take the place of the stylus's choice")
+
+  const wipe = "Wipe the board", four = ["1", "2", "3", "4"]
+  await click("Record")
+  await tap("mouse", wipe)
+  assert.deepEqual(await rows(), [], "the mouse still wipes the board")
+
+  for (const row of four) await draw(stylus, row)
+  await tap("touch", wipe)
+  assert.deepEqual(await rows(), four, "a palm doesn't wipe the board")
+
+  await tap("touch", "Red pen")
+  assert.equal(await read(`${button("Red pen")}.ariaPressed`), "true", "a finger still chooses a pen")
+
+  await tap("pen", wipe)
+  assert.deepEqual(await rows(), [], "the stylus wipes the board")
+
+  await draw(stylus, 1)
+  await read(`(${button(wipe)}.focus(), true)`)
+  await tap("touch", wipe)
+  await pressSpace()
+  assert.deepEqual(await rows(), [], "the keyboard wipes the board, even just after a palm")
+
+  await load("Page.reload")
+  await click("Record")
+  await draw(hand, 1)
+  assert.deepEqual(await rows(), ["1"])
+  await tap("touch", wipe)
+  assert.deepEqual(await rows(), [], "a reload lets a finger wipe the board again")
 })
