@@ -112,7 +112,15 @@ await withPage(async () => {
   await tap("mouse", wipe)
   assert.deepEqual(await rows(), [], "the mouse still wipes the board")
 
+  // A button that a palm gave the focus to would take the Space with which she pauses.
   for (const row of four) await draw(stylus, row)
+  for (const label of await read(`[...document.querySelectorAll(".toolbox button")].map(it => it.ariaLabel ?? it.innerText.trim())`)) {
+    await tap("touch", label)
+    await pressSpace()
+    assert.deepEqual(await rows(), four, `a palm on ${label} loses no writing`)
+    if (await read(`!!document.querySelector("dialog[open]")`)) await click("Cancel")
+  }
+
   await tap("touch", wipe)
   assert.deepEqual(await rows(), four, "a palm doesn't wipe the board")
 
