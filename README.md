@@ -129,9 +129,9 @@ No real tablet has been tried, and no native speaker has checked the Ukrainian.
   button acts at once, so to see its preview, click the suggestion first.
 - A removal leaves the stroke's time as a wait, which can then be cut. It warns if a question shows
   that stroke.
-- Once a stylus has touched a board or the timeline's strip, a touch on them is taken to be a palm,
-  and is ignored. That lasts until the page is reloaded, which is the way back to writing with a
-  finger. The buttons and the slider always take a finger.
+- Once a stylus has touched a board or the timeline's strip, a touch on them or on Wipe the board is
+  taken to be a palm, and is ignored. That lasts until the page is reloaded, which is the way back
+  to writing with a finger. The other buttons and the slider always take a finger.
 - A question that's added in the middle of a stroke moves to the stroke's end.
 - In Record, a question that's asked straight after another comes a tick later. Elsewhere, adding
   one where there's one already opens it for rewording.

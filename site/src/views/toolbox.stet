@@ -4,6 +4,7 @@ import ../rules/gesture { Tool }
 import ../rules/stroke { Ink }
 import ../rules/timing { clock_text }
 import ../state/editor
+import ../state/pointers
 import ../state/recorder
 import ../words { say }
 
@@ -26,9 +27,20 @@ pub view Toolbox() {
       <ToolButton tool={:mover} label={say(:mover)}><Icon name={icons.move}/></ToolButton>
       <ToolButton tool={:eraser} label={say(:eraser)}><Icon name={icons.eraser}/></ToolButton>
     </div>
-    <button disabled={recorder.board.is_empty()} on.click={recorder.wipe()}>{say(:wipe)}</button>
+    <WipeButton/>
     <button on.click={editor.ask()}>{say(:ask)}</button>
   </div>
+}
+
+// A palm mustn't give this the focus either, or the Space that's meant to pause would press it.
+view WipeButton() {
+  <button
+    disabled={recorder.board.is_empty()}
+    on.pointerdown={if pointers.is_palm(event) { event.prevent_default() }}
+    on.click={if not pointers.is_palm(event) { recorder.wipe() }}
+  >
+    {say(:wipe)}
+  </button>
 }
 
 view ToolButton(tool: Tool, label: Str, children: view()) {
