@@ -47,24 +47,35 @@ function watch(moments) {
   const plain = playThrough()
   $("#speed").click()
   $("#speed").click()
-  const seen = { pages, captions, boards, length, plain, fast: playThrough() }
-
-  // Chromium prints the page as HTML, which would escape a question's < and &.
-  document.body.textContent = `SEEN ${encodeURIComponent(JSON.stringify(seen))} END`
+  return { pages, captions, boards, length, plain, fast: playThrough() }
 }
 
-function seenIn(replay, moments, folder) {
+// This runs in a blank page, and lists what shows of a replay in a frame that allows no scripts.
+async function preview(replay) {
+  const frame = Object.assign(document.createElement("iframe"), { sandbox: "allow-same-origin", srcdoc: replay })
+  await new Promise(loaded => { frame.onload = loaded; document.body.append(frame) })
+  return [...frame.contentDocument.body.querySelectorAll("*")].filter(it => it.checkVisibility()).map(it => it.innerText ?? it.tagName)
+}
+
+// Opens some HTML, and calls a function in it.
+function seenIn(html, look, argument) {
+  // Chromium prints the page as HTML, which would escape a question's < and &.
+  const report = seen => document.body.textContent = `SEEN ${encodeURIComponent(JSON.stringify(seen))} END`
+  const call = `(${look})(${JSON.stringify(argument).replaceAll("<", "\\u003c")})`
   const file = join(folder, "replay.html")
-  writeFileSync(file, `${replay}<script>(${watch})(${JSON.stringify(moments)})</script>`)
+  writeFileSync(file, `${html}<script>Promise.resolve(${call}).then(${report})</script>`)
   const chromium = process.env.CHROME_PATH ?? process.env.CHROME ?? "chromium"
   const page = run(chromium, ["--headless", "--no-sandbox", `--user-data-dir=${folder}/profile`, "--dump-dom", `file://${file}`])
-  return JSON.parse(decodeURIComponent(page.match(/SEEN (%7B.*) END/s)[1]))
+  return JSON.parse(decodeURIComponent(page.match(/SEEN (%.*) END/s)[1]))
 }
 
+const blank = `<meta charset="utf-8"><body>`, notice = "To see the lesson, open this file in a web browser."
 const folder = mkdtempSync(join(tmpdir(), "replay-"))
 try {
-  for (const { replay, boards, pages, captions, stops } of JSON.parse(run("stet", ["run", "test/replay/cases.stet"]))) {
-    const seen = seenIn(replay, boards.map(board => board.at), folder)
+  for (const { title, replay, boards, pages, captions, stops } of JSON.parse(run("stet", ["run", "test/replay/cases.stet"]))) {
+    assert.deepEqual(seenIn(blank, preview, replay), [title, notice], "without scripts, just the title and the notice show")
+
+    const seen = seenIn(replay, watch, boards.map(board => board.at))
     assert.deepEqual(seen.boards, boards)
     assert.deepEqual(seen.pages, pages)
     assert.deepEqual(seen.captions, captions)

@@ -14,6 +14,7 @@ data Board { at: Int, paths: List<Text> }
 data Stop { at: Int, text: Text, button: Text, paths: List<Text> }
 
 data Case {
+  title: Text,
   replay: Text,
   boards: List<Board>,
   pages: List<Board>,
@@ -55,7 +56,7 @@ fn case_of(lesson: Lesson) -> Case {
     speed: "Speed",
     position: "Position",
     pages: "Still pages",
-    needs_browser: "Open this in a browser.",
+    needs_browser: "To see the lesson, open this file in a web browser.",
   }
 
   // The moments jump back and forth, as a pupil may, and fall on both sides of each erasure.
@@ -63,6 +64,7 @@ fn case_of(lesson: Lesson) -> Case {
   for at in lesson.strokes.filter_map(stroke => stroke.erased_at) { moments.extend([at - 1, at]) }
   stills = stills_of(lesson)
   Case {
+    title: lesson.title,
     replay: replay_of(lesson, labels),
     boards: Set.of(moments).keys().map(at => board_at(lesson, at)),
     pages: stills.map(still => board_at(lesson, still.at)),
