@@ -50,9 +50,10 @@ function watch(moments) {
   return { pages, captions, boards, length, plain, fast: playThrough() }
 }
 
-// This runs in a blank page, and lists what shows of a replay in a frame that allows no scripts.
-async function preview(replay) {
-  const frame = Object.assign(document.createElement("iframe"), { sandbox: "allow-same-origin", srcdoc: replay })
+// This runs in a blank page, and lists what shows of a replay in a frame.
+async function preview({ html, allowsScripts }) {
+  const sandbox = `allow-same-origin ${allowsScripts ? "allow-scripts" : ""}`
+  const frame = Object.assign(document.createElement("iframe"), { sandbox, srcdoc: html })
   await new Promise(loaded => { frame.onload = loaded; document.body.append(frame) })
   return [...frame.contentDocument.body.querySelectorAll("*")].filter(it => it.checkVisibility()).map(it => it.innerText ?? it.tagName)
 }
@@ -72,9 +73,19 @@ function seenIn(html, look, argument) {
 const blank = `<meta charset="utf-8"><body>`, notice = "To see the lesson, open this file in a web browser."
 const folder = mkdtempSync(join(tmpdir(), "replay-"))
 try {
-  for (const { title, replay, boards, pages, captions, stops } of JSON.parse(run("stet", ["run", "test/replay/cases.stet"]))) {
-    assert.deepEqual(seenIn(blank, preview, replay), [title, notice], "without scripts, just the title and the notice show")
+  const cases = JSON.parse(run("stet", ["run", "test/replay/cases.stet"])), [sample] = cases
+  const shown = (html, allowsScripts) => seenIn(blank, preview, { html, allowsScripts })
+  for (const [why, html, allowsScripts] of [
+    ["scripts are off", sample.replay, false],
+    ["scripts and styles are taken out", sample.replay.replace(/<(script|style).*?<\/\1>/gs, ""), true],
+    ["the download is cut short", sample.replay.slice(0, -1000), true],
+  ]) assert.deepEqual(shown(html, allowsScripts), [sample.title, notice], `just the title and the notice show if ${why}`)
 
+  const playing = shown(sample.replay, true)
+  assert.ok(!playing.includes(notice), "the notice goes once the player runs")
+  assert.equal(playing.filter(it => it == "svg").length, 1 + 4, "the board and the four pages show")
+
+  for (const { replay, boards, pages, captions, stops } of cases) {
     const seen = seenIn(replay, watch, boards.map(board => board.at))
     assert.deepEqual(seen.boards, boards)
     assert.deepEqual(seen.pages, pages)
