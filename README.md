@@ -107,7 +107,8 @@ checked on every call.
   a damaged lesson is refused, and that the saved form is still the one that older files have.
 - The pupil's player, which has its own reader of the saved form. It's about 100 lines of
   JavaScript, so that a replay needn't carry the editor. [test/replay.mjs](test/replay.mjs) runs it
-  in Chromium, and compares its boards, pages and pauses with the editor's.
+  in Chromium, and compares its boards, pages and pauses with the editor's. It also checks that
+  just the title and a notice show where the player doesn't run.
 - Ignoring a palm. [test/palm.mjs](test/palm.mjs) gives the built page pen and touch input in
   Chromium.
 - That each cut, removal and drag stays quick on a lesson of 45 minutes.

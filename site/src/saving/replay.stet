@@ -13,8 +13,8 @@ import ./packing { Packed, pack, unpack }
 const style: Html = embed "replay_style.html"
 const player: Html = embed "replay_player.html"
 
-// What the replay says, in the teacher's language. `needs_browser` shows until the player starts,
-// which it never does in some messengers' previews.
+// What the replay says, in the teacher's language. Only the title and `needs_browser` show until
+// the player starts, which it never does in some messengers' previews.
 pub data Labels {
   language: Text,
   title: Text,
@@ -40,12 +40,13 @@ pub fn replay_of(lesson: Lesson, labels: Labels) -> Text {
     <meta name="viewport" content="width=device-width,initial-scale=1">
     <title>{labels.title}</title>{style}
     <h1>{labels.title}</h1>
-    <main><svg id="board" viewBox="0 0 {board_width} {board_height}"></svg>
-    <p id="asking" role="status">{labels.needs_browser}</p>
+    <p id="notice">{labels.needs_browser}</p>
+    <article id="replay" hidden><main><svg id="board" viewBox="0 0 {board_width} {board_height}"></svg>
+    <p id="asking" role="status"></p>
     <div><button id="play"><span>{labels.play}</span><span>{labels.pause}</span><span>{labels.go_on}</span></button>
     <input id="position" type="range" aria-label="{labels.position}"><span id="clock"></span>
     <button id="speed" aria-label="{labels.speed}">1×</button></div></main>
-    {notes}
+    {notes}</article>
     {markup.json_script("lesson", json.encode(pack(lesson)))}
     {markup.json_script("pens", json.encode(pens))}
     {player}</html>

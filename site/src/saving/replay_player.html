@@ -90,4 +90,6 @@ byId("position").max = duration
 byId("position").oninput = () => show(+byId("position").value, false)
 show(0, false)
 for (const page of document.querySelectorAll("[data-at]")) draw(page, +page.dataset.at)
+byId("notice").remove()
+byId("replay").hidden = false
 </script>

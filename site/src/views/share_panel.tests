@@ -37,8 +37,8 @@ test "the saved replay has the lesson and its pages, and is the size that was pr
   expect file.text().split_text(`data-at="`).list()[1..].map(rest => rest.cut('"').0)
     == ["499", "1000", "2000"]
   expect file.text().contains("2/3 · 0:10<p>Why 1000?</p>")
-  expect tab.texts(css(".parcel p"))
-    == ["{(F64(file.body.size) / 1000.0).to_fixed(1)} kB about 2 s to fetch on 2G"]
+  kilobytes = (F64(file.body.size) / 1000.0).to_fixed(1).replace(".0", "")
+  expect tab.texts(css(".parcel p")) == ["{kilobytes} kB about 2 s to fetch on 2G"]
 }
 
 test "a blank lesson has nothing to share" {
