@@ -25,6 +25,14 @@ test "a replay opens again as the same lesson, whatever its words are" (words: T
   expect replay.split_text("<script").list().size == 4
 }
 
+// Teachers keep their lessons as replays, so this file is never to be made again by newer code.
+const first_replay: Str = embed "golden/first_replay.html"
+
+test "a replay that the first version saved still opens" {
+  strokes = [dash(1, 100, moves: [(300, 40)]), dash(2, 400, erased_at: 500)]
+  expect lesson_in(first_replay) == lesson_of(strokes, questions: [250])
+}
+
 test "the sample's two minutes fit in 16 KB" {
   expect replay_of(sample_lesson("", ["", ""]), labelled("")).size < 16_000
 }
