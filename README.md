@@ -84,8 +84,9 @@ strokes and points that the editor draws for a moment. They hold for calls that 
   whole, unless some of it would leave the board, which no stroke ever does. Which strokes a gesture
   names, and how far it moves them, is only tested.
   ([recording.stet](site/src/rules/recording.stet), [stroke.stet](site/src/rules/stroke.stet))
-- **Adding a question loses no other,** and changes no stroke. That the page only takes out the one
-  that she rewords or deletes is only tested. ([questions.stet](site/src/rules/questions.stet))
+- **Adding a question loses no other,** and changes no stroke. It lands at its own moment, or at the
+  next free tick if that's taken. That the page only takes out the one that she rewords or deletes
+  is only tested. ([questions.stet](site/src/rules/questions.stet))
 - **A preview counts just the strokes that are on no still page and would be put on one,** and just
   those that would stay in the lesson and lose their page. Every stroke that a cut would make appear
   at once is among those that it names. Its counts of writing that will never be seen are only

@@ -5,7 +5,12 @@ pub fn Lesson.with_question(self, question: Question) -> Lesson {
   require question.at <= @length
   claim every other in @questions { result.questions.has(other) }
   claim result.questions.size == @questions.size + 1
-  claim any asked in result.questions { asked.text == question.text and not @questions.has(asked) }
+  claim any asked in result.questions {
+    asked.text == question.text
+      and is_next_free_tick(@questions, question.at, asked.at)
+      and result.length == max(@length, asked.at)
+  }
+
   claim if @question_at(question.at) is none {
     result.questions.has(question) and result.length == @length
   }
@@ -14,7 +19,10 @@ pub fn Lesson.with_question(self, question: Question) -> Lesson {
   claim @length <= result.length <= @length + 1
 
   var at = question.at
-  for other in @questions {
+  for i, other in @questions {
+    invariant question.at <= at and every tick in question.at..at { is_taken(@questions, tick) }
+    invariant every j in 0..i { @questions[j].at != at }
+
     if other.at == at { at += 1 }
   }
 
@@ -24,6 +32,17 @@ pub fn Lesson.with_question(self, question: Question) -> Lesson {
   prove questions.has(Question { ..question, at })
     and not @questions.has(Question { ..question, at })
   Lesson { ..self, length: max(@length, at), questions }
+}
+
+// It's the first tick at or after `from` that has no question.
+spec fn is_next_free_tick(questions: [Question], from: Int, tick: Int) -> Bool {
+  from <= tick
+    and not is_taken(questions, tick)
+    and every earlier in from..tick { is_taken(questions, earlier) }
+}
+
+spec fn is_taken(questions: [Question], tick: Int) -> Bool {
+  any question in questions { question.at == tick }
 }
 
 pub fn Lesson.without_question(self, at: Time) -> Lesson {
