@@ -7,28 +7,22 @@ It's written in Stet, whose pages are experimental, and has been tried only in C
     stet run --watch    # serves it at http://127.0.0.1:8080
     stet release        # writes the site to site/dist, for any folder of any static host
 
-## Open questions for the owner
+## Limits
 
-1. **Should a page be fixed when it's recorded?** The pages are worked out from the tidied lesson.
-   So a cut by hand or a removal can split or shrink a big erasure, which then has no page. The
-   preview warns of that. A cut by hand can also join two erasures, and their page then shows what
-   was rubbed out first, with no warning. The alternative is to save the pages with the lesson, or
-   to let her add one.
-2. **Should a wipe always get a page?** A board of one or two strokes, such as a graph drawn in one
-   line, gets none. Nor does a board that's cleared a few strokes at a time, with writing in
-   between.
-3. **May a question be printed under its answer?** It goes under the next page that has all of its
-   writing, which may by then have been moved, or have the answer beside it. A page for each
-   question would avoid that, with more pages to print.
-4. **Should the still pages show where scripts don't run?** The player draws them, so a messenger's
-   preview may show them blank. Ready-drawn pages would make the replay several times larger.
-5. **Should a cut count toward "quickly erased"?** A hint that stood for a minute is listed as a
-   slip once that wait is cut. Nothing goes unless she presses Remove. The alternative is to save
-   how long each stroke stood.
-6. **Should Record work without a pointer?** Writing, moving and erasing single strokes need one.
-   All of Tidy and Share can be done with the keyboard.
-7. **Should the buttons ignore a palm too?** Wipe the board is just under the board, and takes any
-   touch, though Undo takes it back. The cost is that a finger could no longer press it.
+- **The pages are worked out from the tidied lesson.** So a cut or a removal can split or shrink a
+  big erasure, which then has no page. It can also join two erasures, whose page then shows what was
+  rubbed out first. The preview warns of both, and the edit is still allowed.
+- **A wipe of one or two strokes gets no page.** Nor does a board that's cleared a few strokes at a
+  time, with writing in between. Add a question there to get one.
+- **Cut time counts toward "quickly erased".** A hint that stood for a minute is listed as a slip
+  once that wait is cut. Nothing goes unless you press Remove.
+- **Record needs a pointer** to write, move and erase single strokes. All of Tidy and Share can be
+  done with the keyboard.
+- **Touch is ignored from a stylus's first use until a reload,** on both boards, the timeline's strip
+  and Wipe the board, since it's taken to be a palm. A stylus counts as used once it has touched a
+  board or the strip. The other buttons and the slider always take a finger.
+- **A replay needs scripts.** Where they don't run, as in some messengers' previews, it shows just
+  its title and a notice to open it in a browser. Ready-drawn pages would make it much larger.
 
 ## Using it
 
@@ -131,9 +125,6 @@ No real tablet has been tried, and no native speaker has checked the Ukrainian.
   button acts at once, so to see its preview, click the suggestion first.
 - A removal leaves the stroke's time as a wait, which can then be cut. It warns if a question shows
   that stroke.
-- Once a stylus has touched a board or the timeline's strip, a touch on them or on Wipe the board is
-  taken to be a palm, and is ignored. That lasts until the page is reloaded, which is the way back
-  to writing with a finger. The other buttons and the slider always take a finger.
 - A question that's added in the middle of a stroke moves to the stroke's end.
 - In Record, a question that's asked straight after another comes a tick later. Elsewhere, adding
   one where there's one already opens it for rewording.
