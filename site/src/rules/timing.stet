@@ -46,6 +46,7 @@ pub fn time_without(passages: [Passage], time: Time) -> Time {
 
   var cut = 0
   for i, passage in passages {
+    // The passages don't overlap, so no more is cut than the time that has passed.
     invariant cut == cut_before(passages[..i], time)
     invariant 0 <= cut <= if i == 0 { 0 } else { min(passages[i - 1].to, time) }
 

@@ -49,8 +49,5 @@ proof fn cuts_the_rest(cuts: [Passage], cut: Passage, time: Time) {
   decreases cut.to - time
   claim cut_before(cuts, cut.to) == cut_before(cuts, time) + cut.to - time
 
-  if time < cut.to {
-    timing.cuts_a_tick(cuts, time)
-    cuts_the_rest(cuts, cut, time + 1)
-  }
+  if time < cut.to { cuts_the_rest(cuts, cut, time + 1) }
 }

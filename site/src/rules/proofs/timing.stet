@@ -21,7 +21,7 @@ proof fn counts_ticks(squeeze: Squeeze, from: Time, to: Time) {
   }
 }
 
-pub proof fn cuts_a_tick(cuts: [Passage], time: Int) {
+proof fn cuts_a_tick(cuts: [Passage], time: Int) {
   require are_apart(cuts)
   claim cut_before(cuts, time + 1) - cut_before(cuts, time)
     == if is_inside(cuts, time) { 1 } else { 0 }
