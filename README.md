@@ -14,6 +14,10 @@ It's written in Stet, whose pages are experimental, and has been tried only in C
   rubbed out first. The preview warns of both, and the edit is still allowed.
 - **A wipe of one or two strokes gets no page.** Nor does a board that's cleared a few strokes at a
   time, with writing in between. Add a question there to get one.
+- **What Record here adds never moves, and is only erased by the next wipe.** That's the first
+  erasure, ending after the take's moment, that took at least three strokes and at least half of the
+  board, in the lesson as it was. The new writing goes with its last stroke. If there's no such
+  erasure, it stays to the end, even over the next topic.
 - **Cut time counts toward "quickly erased".** A hint that stood for a minute is listed as a slip
   once that wait is cut. Nothing goes unless you press Remove.
 - **Record needs a pointer** to write, move and erase single strokes. All of Tidy and Share can be
@@ -31,7 +35,8 @@ A first visit opens a sample that has slips and long waits in it. **New lesson**
 - **Record.** Write, move and erase. The clock starts at the first touch, and each action goes at
   the end of the lesson. A wait after the last action isn't kept.
 - **Tidy.** Drag along the timeline to cut a passage. Click or box strokes to remove them from the
-  whole lesson. Add question pauses. The page also lists long waits and quickly erased writing.
+  whole lesson. Add question pauses, or record a take into the middle. The page also lists long
+  waits and quickly erased writing.
 - **Share.** Save the replay, which is one HTML file with a player and the still pages, and needs
   no network. The two-minute sample is 14 kB, and a made-up lesson of 45 minutes and 3,000 strokes
   is under 200 kB. The pages can be printed too.
@@ -39,6 +44,23 @@ A first visit opens a sample that has slips and long waits in it. **New lesson**
 The browser keeps one lesson, and **Open a replay** brings back a saved one. Edits can be undone
 until the page is reloaded. If the browser can't save, the page asks before it's left, and if
 another tab's lesson then replaces the unsaved one, it offers that back. Press `?` for the keys.
+
+### Takes
+
+- **Starting.** Record here (`R`) starts a take just after the playhead, or after the stroke that's
+  being written then. Rewrite (`W`) starts one just before the earliest of the chosen strokes, and
+  keeping it removes them.
+- **Recording** is as in Record, on that moment's board. Move, Eraser, Wipe and Undo touch only the
+  take's own work. Old strokes that will be begun before the new writing is erased show faintly, and
+  those being rewritten are dotted in red. The panel says where the take goes and when its writing
+  will be erased, and warns of old strokes that would lose or gain a page. No toast covers the
+  board, here or in Record.
+- **Keep** puts it in as one step for Undo, and so does going to any tab. A reload keeps it too. All
+  that came after its moment comes later by the time from there to its last action. Discard, or a
+  take with no action, changes nothing.
+- **Afterward,** what Rewrite leaves on the board is moved and erased with the chosen stroke that
+  was erased last or never, or the first written of those that tie. At the board's edge it all goes
+  only as far as fits. For Record here, see Limits.
 
 ## The rules, and what's proved
 
