@@ -2,7 +2,7 @@
 import ./lesson { Lesson }
 import ./stills { Still, stills_of }
 import ./stroke { Mark }
-import ./timing { Passage, is_rising }
+import ./timing { Passage }
 
 // `appearing` has the strokes that will appear at once, or whose rest will. `vanishing` counts
 // those that come and go inside the passage, and so will never be seen, and `cut_short` those of
@@ -89,7 +89,7 @@ pub fn page_changes(before: Lesson, after: Lesson) -> PageChanges {
   }
 
   // No stroke is counted twice.
-  claim is_rising(result.put_on) and is_rising(result.taken_off)
+  claim has_no_repeats(result.put_on) and has_no_repeats(result.taken_off)
 
   (had_page, has_page) = (ids_on(stills_of(before)), ids_on(stills_of(after)))
   proof shows_its_own_strokes(after, new_pages)
@@ -114,6 +114,14 @@ spec fn is_on(pages: [Still], id: Int) -> Bool {
 
 spec fn is_in(lesson: Lesson, id: Int) -> Bool {
   any stroke in lesson.strokes { stroke.id == id }
+}
+
+spec fn has_no_repeats(ids: [Int]) -> Bool {
+  every i, a in ids {
+    every j, b in ids {
+      if i < j { a != b }
+    }
+  }
 }
 
 proof fn shows_its_own_strokes(lesson: Lesson, pages: [Still]) {

@@ -1,8 +1,8 @@
 import ./geometry { Offset }
 import ./stroke { Ink, Mark, Point, Stroke, is_moved, looks_the_same, stands_still, stays_settled }
-import ./timing { Passage, Squeeze, Time, are_apart, is_rising, keeps_order }
+import ./timing { Gap, Passage, Squeeze, Time, are_apart, is_rising, keeps_order }
 
-part cutting, questions, recording, removal
+part cutting, insertion, questions, recording, removal
 
 // The replay stops here, on the board as it is at that moment, until the pupil goes on.
 pub data Question { key at: Time, text: Text }
@@ -13,12 +13,8 @@ pub type Lesson {
   pub readonly strokes: List<Stroke> = [],
   pub readonly questions: List<Question> = [],
 }
-  // An id names one stroke.
-  claim every i, a in @strokes {
-    every j, b in @strokes {
-      if i < j { a.id < b.id }
-    }
-  }
+  // An id names one stroke. It says nothing of its place, since writing can be put in the middle.
+  claim have_own_ids(@strokes)
   // Questions are in order, and each has a moment to itself.
   claim every i, a in @questions {
     every j, b in @questions {
@@ -29,9 +25,18 @@ pub type Lesson {
   claim every stroke in @strokes { stroke.is_settled_by(@length) }
   claim every question in @questions { question.at <= @length }
 
+pub spec fn have_own_ids(strokes: [Stroke]) -> Bool {
+  every i, a in strokes {
+    every j, b in strokes {
+      if i < j { a.id != b.id }
+    }
+  }
+}
+
 pub fn Lesson.new(title: Str = "") -> Lesson { Lesson { title } }
 
-// Returns none if the parts don't make a lesson, as those of a damaged file may not.
+// Returns none if the parts don't make a lesson, as those of a damaged file may not. The strokes
+// have to be numbered in order, as a file's are.
 pub fn Lesson.of(title: Str, length: Time, strokes: [Stroke], questions: [Question]) -> Lesson? {
   if not is_rising(strokes.map(stroke => stroke.id)) { return none }
   if not is_rising(questions.map(question => question.at)) { return none }
@@ -55,6 +60,9 @@ fn marks_at(strokes: [Stroke], time: Int) -> List<Mark> {
 }
 
 pub fn Lesson.is_empty(self) -> Bool { @strokes.is_empty() and @questions.is_empty() }
+
+// No stroke has a greater id than this.
+pub fn Lesson.top_id(self) -> Int { @strokes.map(stroke => stroke.id).max() else 0 }
 
 // This lets a proof about a board go one stroke at a time.
 proof fn boards_join(a: [Stroke], b: [Stroke], time: Int) {

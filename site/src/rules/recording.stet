@@ -19,7 +19,7 @@ pub fn Lesson.write(edit self, ink: Ink, points: [Point]) {
   claim @board_at(@length)
     == (old self).board_at(old @length) + [Mark { id: @strokes[@strokes.size - 1].id, ink, line }]
 
-  id = (@strokes.last()?.id else 0) + 1
+  id = @top_id() + 1
   stroke = Stroke.of(id, ink, points) else panic("a stroke that hasn't moved is on the board")
   length = points.map(point => point.at).max() else @length
   proof board_stands_still(self, @length, length)

@@ -1,7 +1,7 @@
 // A stroke carries its whole history: when each point was written, where it was moved, and when it
 // was erased. No action is stored apart from its stroke, so none can outlive it.
 import ./geometry { Offset, Spot, board_height, board_width }
-import ./timing { Squeeze, Time, keeps_order }
+import ./timing { Gap, Squeeze, Time, keeps_order }
 
 pub table Ink | color: Literal | width: Int {
   blue        | "#1f47b8"      | 5
@@ -144,6 +144,15 @@ pub fn Stroke.retimed(self, squeeze: Squeeze) -> Stroke {
     points: @points.map(point => Point { ..point, at: squeeze.new_time(point.at) }),
     shifts: @shifts.map(shift => Shift { ..shift, at: squeeze.new_time(shift.at) }),
     erased_at: @erased_at.map(at => squeeze.new_time(at)),
+  }
+}
+
+pub fn Stroke.delayed(self, gap: Gap) -> Stroke {
+  Stroke {
+    ..self,
+    points: @points.map(point => Point { ..point, at: gap.new_time(point.at) }),
+    shifts: @shifts.map(shift => Shift { ..shift, at: gap.new_time(shift.at) }),
+    erased_at: @erased_at.map(at => gap.new_time(at)),
   }
 }
 

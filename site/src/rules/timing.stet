@@ -99,6 +99,21 @@ pub proof fn keeps_order(squeeze: Squeeze, moment: Time, time: Time) {
   counts_ticks(squeeze, min(moment, time), max(moment, time))
 }
 
+// Time that's put into a lesson, just after a moment. That's -1 if it comes before everything.
+pub data Gap { after: Int, ticks: Time } where after >= -1
+
+pub fn Gap.has(self, time: Int) -> Bool { @after < time <= @after + @ticks }
+
+// When something that happened at this time happens once the gap is there.
+pub fn Gap.new_time(self, time: Time) -> Time {
+  if time <= @after { time } else { time + @ticks }
+}
+
+// The old moment that's shown at a new one. The old lesson stands still all through the gap.
+pub spec fn Gap.old_time(self, time: Int) -> Int {
+  if time <= @after { time } else { max(time - @ticks, @after) }
+}
+
 // Writes a time as a player does, as in 1:05.
 pub fn clock_text(time: Int) -> Text {
   seconds = time / second
