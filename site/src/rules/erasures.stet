@@ -13,9 +13,10 @@ pub const longest_rest = 5 * second
 pub data Erasure { key before: Time, ended_at: Time, ids: List<Int>, board_size: Int }
 
 // An erasure is big if it takes a line of writing, or half of the board unless that's nearly bare.
-pub fn Erasure.is_big(self) -> Bool {
-  @ids.size >= 12 or (@ids.size >= 3 and @ids.size * 2 >= @board_size)
-}
+pub fn Erasure.is_big(self) -> Bool { @ids.size >= 12 or @is_wipe() }
+
+// A wipe clears the way for the next topic. Not every big erasure is one.
+pub fn Erasure.is_wipe(self) -> Bool { @ids.size >= 3 and @ids.size * 2 >= @board_size }
 
 // Writing anything ends an erasure, so all that one takes was on the board just before it.
 pub fn erasures_of(lesson: Lesson) -> List<Erasure> {

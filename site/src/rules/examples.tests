@@ -59,3 +59,29 @@ fn perform(edit lesson: Lesson, act: Act) {
     }
   }
 }
+
+// A line from x = 100 to 200 in one row, which takes a second to write.
+fn line(id: Int, at: Time, erased_at: Time? = none, shifts: [Shift] = []) -> Stroke {
+  points = [
+    Point { spot: Spot { x: 100, y: id * 100 }, at },
+    Point { spot: Spot { x: 200, y: id * 100 }, at: at + 100 },
+  ]
+  Stroke.of(id, :blue, points, shifts, erased_at) else panic("the line is off the board")
+}
+
+// A, B, C and D are begun at 1, 3, 5 and 7 s, in the rows at 100 to 400. There's a question at 10
+// s, and they're moved 100 to the right at 12 s, and wiped at 20 s. E is written from 22 to 23 s,
+// in the row at 500. If `b_is_a_slip`, B is erased at 9 s instead, and so is never moved.
+pub fn five_lines(b_is_a_slip: Bool = false) -> Lesson {
+  moves = [Shift { offset: Offset { dx: 100 }, at: 1200 }]
+  first = List.filled_by(4, i => line(i + 1, 100 + 200 * i, erased_at: 2000, shifts: moves))
+  b = if b_is_a_slip { line(2, 300, erased_at: 900) } else { first[1] }
+  lesson_of([first[0], b, first[2], first[3], line(5, 2200)], [1000], length: 2300)
+}
+
+// Thirty dashes are written by 28 s. Each of these gives how many more are then erased, and when.
+pub fn thirty_dashes(erasures: [(Size, Time)]) -> Lesson {
+  times = erasures.flat_map(((count, at)) => List.filled(count, at))
+  strokes = List.filled_by(30, i => dash(i + 1, 90 * (i + 1), erased_at: times.get(i)))
+  lesson_of(strokes, length: times.max() else 2800)
+}

@@ -138,6 +138,8 @@ pub fn Stroke.erased(self, at: Time) -> Stroke {
   if @is_erased_by(at) { self } else { Stroke { ..self, erased_at: at } }
 }
 
+pub fn Stroke.renumbered(self, id: Int) -> Stroke { Stroke { ..self, id } }
+
 pub fn Stroke.retimed(self, squeeze: Squeeze) -> Stroke {
   Stroke {
     ..self,
