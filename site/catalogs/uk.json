@@ -41,6 +41,14 @@
   "site/src/words.Say.seen_at_questions: On the board at {count, plural, one {# question, which} other {# questions, which}} may need it.": "Є на дошці під час {count, plural, one {# запитання} few {# запитань} many {# запитань} other {# запитань}} і може там знадобитися.",
   "site/src/words.Say.remove: Remove everywhere": "Вилучити з уроку",
   "site/src/words.Say.strokes_were_removed: {count, plural, one {# stroke} other {# strokes}} removed from the whole lesson.": "{count, plural, one {# штрих} few {# штрихи} many {# штрихів} other {# штрихи}} вилучено з усього уроку.",
+  "site/src/words.Say.record_here: Record here": "Записати тут",
+  "site/src/words.Say.take_at: A take at {time}": "Вставка на {time}",
+  "site/src/words.Say.take_is_erased: What you leave on the board will be erased at {time}.": "Те, що ви залишите на дошці, буде стерто на {time}.",
+  "site/src/words.Say.take_stays: What you leave on the board will stay to the end.": "Те, що ви залишите на дошці, буде там до кінця уроку.",
+  "site/src/words.Say.keep_take: Keep": "Зберегти",
+  "site/src/words.Say.discard_take: Discard": "Відкинути",
+  "site/src/words.Say.take_hint: Start writing, and the take starts with you. The rest of the lesson waits for it.": "Почніть писати, і запис увімкнеться сам. Решта уроку піде після вставки.",
+  "site/src/words.Say.own_strokes_hint: Move, Eraser and Wipe touch only what you write in this take.": "Пересунути, стерти чи витерти можна лише написане в цій вставці.",
   "site/src/words.Say.suggestions: Worth a look": "Варто глянути",
   "site/src/words.Say.nothing_recorded: Nothing has been recorded yet.": "Ще нічого не записано.",
   "site/src/words.Say.nothing_to_tidy: No long waits or quick erasures are left.": "Довгих затримок і швидко стертих записів не залишилося.",

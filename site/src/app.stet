@@ -4,6 +4,7 @@ import widgets/tabs
 import widgets/toasts
 import widgets/tooltips
 import ./state/asking
+import ./state/document
 import ./state/editor
 import ./state/keys
 import ./state/playback
@@ -13,6 +14,7 @@ import ./views/question_list { QuestionDialog }
 import ./views/record_board { RecordBoard }
 import ./views/record_panel { RecordPanel }
 import ./views/share_panel { SharePanel }
+import ./views/take_panel { TakePanel }
 import ./views/tidy_board { TidyBoard }
 import ./views/tidy_panel { TidyPanel }
 import ./views/timeline { Timeline }
@@ -30,7 +32,11 @@ view Page() {
       <tabs.Panel id="stages" class="panel">
         match editor.stage {
           :record => <RecordPanel/>
-          :tidy => <TidyPanel/>
+          :tidy => if document.open_take is some(open) {
+            <TakePanel open={open}/>
+          } else {
+            <TidyPanel/>
+          }
           :share => <SharePanel/>
         }
       </tabs.Panel>
@@ -47,7 +53,7 @@ view Desk() {
   <main class="desk">
     <div class="easel">
       <div class="frame">
-        match editor.stage {
+        match editor.desk {
           :record => <RecordBoard/>
           :tidy => <TidyBoard/>
           :share => <Paper id="board" marks={playback.board}/>
@@ -55,8 +61,8 @@ view Desk() {
       </div>
     </div>
     <div class="deck">
-      if editor.stage == :record { <Toolbox/> } else { <Transport/> }
-      <Timeline stage={editor.stage}/>
+      if editor.desk == :record { <Toolbox/> } else { <Transport/> }
+      <Timeline stage={editor.desk}/>
     </div>
   </main>
 }

@@ -49,6 +49,14 @@ pub table Say                      | text: Literal? {
   seen_at_questions(count: Int)    | `On the board at {count, plural, one {# question, which} other {# questions, which}} may need it.`
   remove                           | `Remove everywhere`
   strokes_were_removed(count: Int) | `{count, plural, one {# stroke} other {# strokes}} removed from the whole lesson.`
+  record_here                      | `Record here`
+  take_at(time: Text)              | `A take at {time}`
+  take_is_erased(time: Text)       | `What you leave on the board will be erased at {time}.`
+  take_stays                       | `What you leave on the board will stay to the end.`
+  keep_take                        | `Keep`
+  discard_take                     | `Discard`
+  take_hint                        | `Start writing, and the take starts with you. The rest of the lesson waits for it.`
+  own_strokes_hint                 | `Move, Eraser and Wipe touch only what you write in this take.`
   suggestions                      | `Worth a look`
   nothing_recorded                 | `Nothing has been recorded yet.`
   nothing_to_tidy                  | `No long waits or quick erasures are left.`

@@ -1,8 +1,8 @@
 // A take is a recording that goes into the middle of a lesson. What she records is a small lesson
 // of its own, on the same clock, so nothing that she does in it can touch the old writing.
 import ./erasures { erasures_of }
-import ./lesson { Lesson }
-import ./stroke { Stroke }
+import ./lesson { Lesson, Question }
+import ./stroke { Mark, Stroke }
 import ./timing { Gap, Time }
 
 // It goes into `lesson` just after `moment`. What it leaves on the board is erased at `erased_at`,
@@ -21,11 +21,21 @@ pub fn Take.here(lesson: Lesson, playhead: Time) -> Take {
   Take { lesson, moment, erased_at: wipes.first_where(at => at > moment) }
 }
 
+// The old writing that she records among.
+pub fn Take.board(self) -> List<Mark> { @lesson.board_at(@moment) }
+
 // What she has recorded before her first action.
 pub fn Take.blank(self) -> Lesson {
   var recording = Lesson()
   recording.wait_until(max(@moment, 0))
   recording
+}
+
+// A question follows the last action, as in Record. If it's the first, it takes a tick, since the
+// take's moment belongs to the old lesson.
+pub fn Take.with_question(self, take recording: Lesson, text: Str) -> Lesson {
+  recording.wait_until(@moment + 1)
+  recording.with_question(Question { at: recording.length, text })
 }
 
 // Whether all of a recording comes after the take's moment.

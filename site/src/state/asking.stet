@@ -17,19 +17,24 @@ pub fn begin(time: Time) {
 }
 
 // While she's recording, each question is a new one, even straight after another.
-pub fn begin_at_end() { @draft = Question { at: document.lesson.length, text: "" } }
+pub fn begin_at_end() {
+  @draft = Question { at: document.recording.length, text: "" }
+}
 
 pub fn cancel() { @draft = none }
 
 pub fn finish(text: Str) {
   question = @draft.take() else return
+  wording = if text.is_blank() { say(:usual_question) } else { text.trim() }
+  if document.open_take is some(open) {
+    return document.change_recording(open.with_question(document.recording, wording))
+  }
 
   // Only the question that the dialog showed is replaced. Another tab may have changed the
   // questions since then, or shortened the lesson.
   var lesson = document.lesson
   if lesson.questions.has(question) { lesson = lesson.without_question(question.at) }
   at = min(question.at, lesson.length)
-  wording = if text.is_blank() { say(:usual_question) } else { text.trim() }
   document.change(lesson.with_question(Question { at, text: wording }))
 }
 

@@ -3,6 +3,7 @@ import json
 import storage
 import extra/undo
 import ../rules/lesson { Lesson }
+import ../rules/takes { Take }
 import ../sample/sample { sample_lesson }
 import ../saving/packing { Packed, pack, unpack }
 import ../words { say }
@@ -12,16 +13,31 @@ const most_undo_steps = 200
 
 live saved = storage.slot(storage_key, pack(Lesson()), from_text: readable, area: :unsent)
 
-pub var lesson = stored_lesson()
+// The lesson apart from any take that's open.
+var settled = stored_lesson()
 var history = undo.History<Lesson>.new(max_steps: most_undo_steps)
 var typed_title: Text? = none
+
+pub var open_take: Take? = none
+var take_recording = Lesson()
+var take_history = undo.History<Lesson>.new(max_steps: most_undo_steps)
 
 // Whether the browser lacks the open lesson, since a save failed or what was saved has gone.
 pub var is_only_copy = false
 
-pub live shown_title = @typed_title else @lesson.title
-pub live can_undo = @history.can_undo()
-pub live can_redo = @history.can_redo()
+// An open take is already in this, and so in what's saved, which is how a reload keeps it.
+pub live lesson = if @open_take is some(open) {
+  titled(open.kept(@take_recording), @settled.title)
+} else {
+  @settled
+}
+
+// What a new action is added to the end of.
+pub live recording = if @open_take is none { @settled } else { @take_recording }
+
+pub live shown_title = @typed_title else @settled.title
+pub live can_undo = if @open_take is none { @history.can_undo() } else { @take_history.can_undo() }
+pub live can_redo = if @open_take is none { @history.can_redo() } else { @take_history.can_redo() }
 pub live is_unreadable = @saved.is_unreadable and not @is_only_copy
 
 // Refusing a damaged lesson here makes the slot keep a copy of it, and not just save over it.
@@ -45,34 +61,74 @@ pub fn sample() -> Lesson {
 
 // Makes one step that Undo can take back.
 pub fn change(take changed: Lesson) {
-  if changed == @lesson { return }
-  @history.record(@lesson)
-  @lesson = changed
+  if changed == @settled { return }
+  @history.record(@settled)
+  @settled = changed
   save(@lesson)
+}
+
+// Makes one step of the take if one is open, or else of the lesson.
+pub fn change_recording(take changed: Lesson) {
+  if @open_take is none { return change(changed) }
+  if changed == @take_recording { return }
+  @take_history.record(@take_recording)
+  @take_recording = changed
+  save(@lesson)
+}
+
+pub fn begin_take(take opened: Take) {
+  @take_recording = opened.blank()
+  @take_history.clear()
+  @open_take = opened
+}
+
+// The whole take becomes one step. It has been saved already.
+pub fn keep_take() {
+  if @open_take is not none and not @take_recording.is_empty() {
+    whole = copy @lesson
+    @history.record(replace(edit @settled, whole))
+  }
+
+  @open_take = none
+}
+
+pub fn discard_take() {
+  if @open_take.take() is not none and not @take_recording.is_empty() { save(@lesson) }
 }
 
 // A title is saved as it's typed, though it only becomes a step for Undo when it's finished.
 pub fn type_title(title: Str) {
   @typed_title = title
-  save(titled(title))
+  save(titled(@lesson, title.trim()))
 }
 
 pub fn finish_title() {
-  if @typed_title.take() is some(title) { change(titled(title)) }
+  if @typed_title.take() is some(title) { change(titled(@settled, title.trim())) }
 }
 
-fn titled(title: Str) -> Lesson {
-  var renamed = @lesson
-  renamed.title = title.trim()
+fn titled(take renamed: Lesson, title: Str) -> Lesson {
+  renamed.title = title
   renamed
 }
 
 pub fn step_back() {
-  if @history.undo(edit @lesson) { save(@lesson) }
+  has_stepped = if @open_take is none {
+    @history.undo(edit @settled)
+  } else {
+    @take_history.undo(edit @take_recording)
+  }
+
+  if has_stepped { save(@lesson) }
 }
 
 pub fn step_forward() {
-  if @history.redo(edit @lesson) { save(@lesson) }
+  has_stepped = if @open_take is none {
+    @history.redo(edit @settled)
+  } else {
+    @take_history.redo(edit @take_recording)
+  }
+
+  if has_stepped { save(@lesson) }
 }
 
 // Takes what another tab has saved. The history goes, or Undo would erase that tab's work. If the
@@ -84,7 +140,8 @@ pub fn reload() -> Lesson? {
     return none
   }
 
-  replaced = replace(edit @lesson, lesson_from(packed))
+  keep_take()
+  replaced = replace(edit @settled, lesson_from(packed))
   @history.clear()
   if @saved.has_failed { @saved.set(packed) }
   if replace(edit @is_only_copy, false) { replaced } else { none }

@@ -3,6 +3,7 @@ import router
 import storage
 import widgets/toasts
 import ../rules/lesson { Lesson }
+import ../rules/takes { Take }
 import ../words { say }
 import ./asking
 import ./document
@@ -12,6 +13,9 @@ import ./stage { Stage }
 import ./tidying
 
 pub var stage = first_stage()
+
+// The stage whose board, controls and keys are in use. A take is made under Tidy, with Record's.
+pub live desk: Stage = if document.open_take is none { @stage } else { :record }
 
 live other_tabs = storage.watch(document.storage_key, on.outside_change: follow_other_tab())
 
@@ -27,15 +31,35 @@ fn settle() {
 }
 
 pub fn go_to(next: Stage) {
-  if next == @stage { return }
+  if next == @stage and document.open_take is none { return }
   recorder.stop()
   settle()
+  keep_take()
   if @stage == :record { playback.seek(document.lesson.length) }
   @stage = next
 }
 
+pub fn record_here() { begin_take(Take.here(document.lesson, playback.playhead)) }
+
+fn begin_take(opened: Take) {
+  settle()
+  document.begin_take(opened)
+}
+
+fn keep_take() {
+  start = document.open_take?.moment else return
+  if not document.recording.is_empty() { playback.seek(start) }
+  document.keep_take()
+}
+
+pub fn discard_take() {
+  settle()
+  document.discard_take()
+}
+
 pub fn open(lesson: Lesson) {
   settle()
+  keep_take()
   document.change(lesson)
   playback.seek(playback.fullest_moment())
   @stage = first_stage()
@@ -43,7 +67,7 @@ pub fn open(lesson: Lesson) {
 
 pub fn ask() {
   recorder.stop()
-  if @stage == :record { asking.begin_at_end() } else { asking.begin(playback.playhead) }
+  if @desk == :record { asking.begin_at_end() } else { asking.begin(playback.playhead) }
 }
 
 // A gesture that's under way is the latest step, so it's all that's undone.

@@ -26,7 +26,7 @@ pub type Order =
 var listener = shortcuts.Listener()
 pub var shows_help = false
 
-pub live commands = match editor.stage {
+pub live commands = match editor.desk {
   :record => recording_commands() + common_commands()
   :tidy => playing_commands() + tidying_commands() + common_commands()
   :share => playing_commands() + common_commands()
@@ -79,7 +79,7 @@ pub fn show_help(is_shown: Bool) { @shows_help = is_shown }
 pub fn press(event: KeyEvent) {
   // A control that has the focus keeps the keys that work it.
   if event.key is " " | "ArrowLeft" | "ArrowRight" and not event.target_is_self { return }
-  if editor.stage == :tidy and event.key is "Delete" | "Backspace" and not event.in_text_field {
+  if editor.desk == :tidy and event.key is "Delete" | "Backspace" and not event.in_text_field {
     obey(:take_out)
   }
 
@@ -98,7 +98,7 @@ fn obey(order: Order) {
     :redo => editor.redo()
     :ask => editor.ask()
     :help => @shows_help = true
-    :start_or_pause => if editor.stage == :record { recorder.toggle() } else { playback.toggle() }
+    :start_or_pause => if editor.desk == :record { recorder.toggle() } else { playback.toggle() }
     :tool(tool) => recorder.choose_tool(tool)
     :step(ticks) => playback.seek(playback.playhead + ticks)
     :start_here => tidying.start_passage_here()

@@ -1,4 +1,5 @@
-// Recording, which adds to the end of the lesson. The clock starts by itself at the first touch.
+// Recording, which adds to the end of the lesson or of a take. The clock starts by itself at the
+// first touch.
 import ../rules/geometry { Spot }
 import ../rules/gesture { Gesture, Tool }
 import ../rules/timing { Time, second }
@@ -17,8 +18,8 @@ var run: Run? = none
 var shown_time: Time = 0
 
 pub live is_running = @run is not none
-pub live time = if @is_running { @shown_time } else { document.lesson.length }
-pub live board = @gesture?.board() else document.lesson.board_at(document.lesson.length)
+pub live time = if @is_running { @shown_time } else { document.recording.length }
+pub live board = @gesture?.board() else document.recording.board_at(document.recording.length)
 pub live chosen: List<Int> = @gesture?.chosen else @held
 
 task show_time {
@@ -32,7 +33,7 @@ task show_time {
 
 // Starts the clock if it isn't running.
 fn now() -> Time {
-  current = @run else Run { from: document.lesson.length + lead_in, since: Clock.monotonic() }
+  current = @run else Run { from: document.recording.length + lead_in, since: Clock.monotonic() }
   if @run is none { @shown_time = current.from }
   @run = current
   current.from + (Clock.monotonic() - current.since).ms() * second / 1000
@@ -64,7 +65,7 @@ pub fn choose_tool(choice: Tool) {
 pub fn press(spot: Spot) {
   release()
   at = now()
-  @gesture = Gesture(document.lesson, @tool, @held, spot, at)
+  @gesture = Gesture(document.recording, @tool, @held, spot, at)
 }
 
 pub fn drag(spot: Spot) {
@@ -79,15 +80,15 @@ pub fn release() {
   var lesson = finished.finish(now())
 
   // A press on the board takes the focus from the title, which may have changed it since.
-  lesson.title = document.lesson.title
-  document.change(lesson)
+  lesson.title = document.recording.title
+  document.change_recording(lesson)
 }
 
 pub fn wipe() {
   release()
   if @board.is_empty() { return }
-  var lesson = document.lesson
+  var lesson = document.recording
   lesson.erase(@board.map(mark => mark.id), max(now(), lesson.length + 1))
   @held = []
-  document.change(lesson)
+  document.change_recording(lesson)
 }

@@ -5,16 +5,18 @@ import ../rules/picking { area_of }
 import ../rules/stroke { Mark }
 import ../words { say }
 
-pub view Paper(marks: [Mark], children: view(), ...svg) {
+// `older` is drawn under `marks`. It's from another lesson, so its ids may be the same as theirs.
+pub view Paper(marks: [Mark], older: [Mark] = [], children: view(), ...svg) {
   <svg
     class="paper"
     viewBox="0 0 {board_width} {board_height}"
     role="img"
-    aria-label={say(:board(marks.size))}
+    aria-label={say(:board(older.size + marks.size))}
     ...
   >
     children()
     <g class="writing">
+      for mark in older { <Line mark={mark}/> }
       for mark in marks { <Line mark={mark}/> }
     </g>
   </svg>

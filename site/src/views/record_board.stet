@@ -1,6 +1,7 @@
-// The large board while a lesson is being recorded.
+// The large board while a lesson or a take is being recorded.
 import ../rules/gesture { handle_margin }
 import ../rules/picking { area_of }
+import ../state/document
 import ../state/pointers
 import ../state/recorder
 import ../words { say }
@@ -9,6 +10,7 @@ import ./paper { Halos, Line, Marquee, Paper, spot_under }
 pub view RecordBoard() {
   var pointer = 0
   live marks = recorder.board
+  live older = document.open_take?.board() else []
 
   fn press(event: PointerEvent) {
     holder: Int? = if recorder.gesture is none { none } else { @pointer }
@@ -30,6 +32,7 @@ pub view RecordBoard() {
     class.moving={recorder.tool == :mover}
     class.erasing={recorder.tool == :eraser}
     marks={@marks}
+    older={@older}
     on.pointerdown={press(event)}
     on.pointermove={if event.id == @pointer { recorder.drag(spot_under(event)) }}
     on.pointerup={release(event)}
@@ -43,7 +46,7 @@ pub view RecordBoard() {
     }
     if recorder.gesture?.wet_ink() is some(mark) { <Line mark={mark}/> }
   </Paper>
-  if @marks.is_empty() and not recorder.is_running {
+  if @marks.is_empty() and not recorder.is_running and document.open_take is none {
     <p class="invitation">{say(:start_writing)}</p>
   }
 }

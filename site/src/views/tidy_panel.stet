@@ -3,6 +3,7 @@ import icons { Icon }
 import ../rules/forecast { Biography, Forecast }
 import ../rules/timing { Passage, clock_text }
 import ../state/document
+import ../state/editor
 import ../state/tidying
 import ../words { say, seconds_text }
 import ./paper { Snippet }
@@ -17,6 +18,7 @@ pub view TidyPanel() {
   } else {
     <Hints/>
   }
+  <button on.click={editor.record_here()}><Icon name={icons.pen_line}/>{say(:record_here)}</button>
   <SuggestionList/>
   <QuestionList/>
 }

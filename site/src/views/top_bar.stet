@@ -27,15 +27,18 @@ pub view TopBar() {
       on.blur={document.finish_title()}
     />
     <Commands/>
+    // No tab is selected during a take, so that Tidy can be chosen too.
     <tabs.Tabs
       id="stages"
       class="stages"
       aria-label={say(:stages)}
-      items={Stage.all}
-      selected={editor.stage}
-      on.select={editor.go_to(value)}
+      items={Stage.all.map(stage => some(stage))}
+      selected={if document.open_take is none { some(editor.stage) } else { none }}
+      on.select={if value is some(stage) { editor.go_to(stage) }}
     >
-      view label(stage) { {say(:stage(stage))} }
+      view label(item) {
+        if item is some(stage) { {say(:stage(stage))} }
+      }
     </tabs.Tabs>
     if document.is_unreadable {
       <p class="alert warning" role="alert">{say(:unreadable)}</p>

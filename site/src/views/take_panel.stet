@@ -1,0 +1,32 @@
+// The side panel while a take is being recorded.
+import icons { Icon }
+import ../rules/takes { Take }
+import ../rules/timing { clock_text }
+import ../state/document
+import ../state/editor
+import ../words { say }
+
+pub view TakePanel(open: Take) {
+  title = say(:take_at(clock_text(max(open.moment, 0))))
+
+  <section class="take" aria-label={title}>
+    <h2>{title}</h2>
+    <div class="row">
+      <button class="primary" on.click={editor.go_to(:tidy)}>
+        <Icon name={icons.check}/>{say(:keep_take)}
+      </button>
+      <button on.click={editor.discard_take()}>{say(:discard_take)}</button>
+    </div>
+    <ul>
+      if open.erasure_time(document.recording) is some(at) {
+        <li>{say(:take_is_erased(clock_text(at)))}</li>
+      } else {
+        <li>{say(:take_stays)}</li>
+      }
+    </ul>
+  </section>
+  <ul class="hints">
+    <li><Icon name={icons.pen_line}/>{say(:take_hint)}</li>
+    <li><Icon name={icons.eraser}/>{say(:own_strokes_hint)}</li>
+  </ul>
+}

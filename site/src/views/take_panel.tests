@@ -1,0 +1,125 @@
+import test_tabs { BrowserTab, css, role, wait }
+import ../driving { clock, drag_through, drawn, hold_through, open_with, saved_lesson, seek }
+import ../rules/examples { five_lines }
+import ../rules/lesson { Lesson }
+
+with test_tabs
+
+// The line that `write` makes.
+const new_line = "M500 800L600 800"
+
+fn record_at(ticks: Int, lesson: Lesson = five_lines()) -> BrowserTab {
+  tab = open_with(lesson)
+  seek(tab, ticks)
+  tab.click("Record here")
+  tab
+}
+
+// Starts the clock, which gives half a second's lead, and ends a line this long after the last
+// action.
+fn write(tab: BrowserTab, after: Duration, right: F64 = 600.0) {
+  tab.click("Start")
+  wait(after - 600ms)
+  drag_through(tab, [(500.0, 800.0), (right, 800.0)])
+  tab.click("Pause")
+}
+
+// The old lines in these rows, where they're written or this far to the right.
+fn lines(rows: [Int], dx: Int = 0) -> List<Text> {
+  rows.map(row => "M{100 + dx} {row}00L{200 + dx} {row}00")
+}
+
+fn drawn_at(tab: BrowserTab, ticks: Int) -> List<Text> {
+  seek(tab, ticks)
+  drawn(tab)
+}
+
+// Each page's number and time, and how many strokes it has.
+fn pages(tab: BrowserTab) -> List<(Text, Int)> {
+  tab.click(role(:tab, "Share"))
+  captions = tab.texts(css(".caption b"))
+  List.filled_by(
+    captions.size,
+    i => (captions[i], drawn(tab, ".stills li:nth-child({i + 1})").size),
+  )
+}
+
+fn ask(tab: BrowserTab, text: Str) {
+  tab.click("Ask a question")
+  tab.type("What should pupils think about?", text)
+  tab.click("Keep question")
+}
+
+test "a take goes in at the playhead, is wiped with the old writing, and is one step to undo" {
+  tab = record_at(900)
+  expect drawn(tab) == lines([1, 2, 3, 4]) and clock(tab) == "0:09"
+  write(tab, 3s)
+  expect tab.texts(css(".take h2, .take li"))
+    == ["A take at 0:09", "What you leave on the board will be erased at 0:23."]
+  tab.click("Keep")
+  expect clock(tab) == "0:09 / 0:26" and saved_lesson(tab).length == 2600
+  tab.click("Go to the question at 0:13")
+  expect drawn(tab) == lines([1, 2, 3, 4]) + [new_line]
+  expect drawn_at(tab, 1500) == lines([1, 2, 3, 4], dx: 100) + [new_line]
+  expect drawn_at(tab, 2300) == []
+  expect pages(tab) == [("1 · 0:13", 5), ("2 · 0:22", 5), ("3 · 0:26", 1)]
+  tab.click("Undo")
+  expect saved_lesson(tab) == five_lines() and tab.is_disabled("Undo")
+}
+
+test "a take has its own questions, and its eraser passes over the old writing" {
+  tab = record_at(550)
+  expect drawn(tab) == lines([1, 2, 3]) and clock(tab) == "0:06"
+  write(tab, 2s)
+  ask(tab, "And now?")
+  tab.click("Eraser")
+  tab.click("Start")
+  wait(400ms)
+  drag_through(tab, [(150.0, 100.0), (550.0, 800.0)])
+  expect drawn(tab) == lines([1, 2, 3])
+  expect pages(tab)[..2] == [("1 · 0:08", 4), ("2 · 0:13", 4)]
+  expect tab.texts(css(".caption p")) == ["And now?", "Why 1000?"]
+  expect drawn(tab, ".stills li:first-child") == lines([1, 2, 3]) + [new_line]
+}
+
+test "Move and Wipe touch only the take's own strokes" {
+  tab = record_at(900)
+  expect tab.is_disabled("Wipe the board")
+  write(tab, 1s)
+  tab.click("Move")
+  drag_through(tab, [(50.0, 50.0), (900.0, 850.0)])
+  drag_through(tab, [(550.0, 800.0), (650.0, 700.0)])
+  drag_through(tab, [(150.0, 100.0), (250.0, 100.0)])
+  expect drawn(tab) == lines([1, 2, 3, 4]) + ["M600 700L700 700"]
+  tab.click("Wipe the board")
+  expect drawn(tab) == lines([1, 2, 3, 4])
+}
+
+test "a question that begins a take comes after one at its moment" {
+  tab = record_at(1000)
+  ask(tab, "Second?")
+  ask(tab, "Third?")
+  tab.click("Keep")
+  expect saved_lesson(tab).questions.map(question => (question.at, question.text))
+    == [(1000, "Why 1000?"), (1001, "Second?"), (1002, "Third?")]
+}
+
+test "with no wipe to come, the panel says that the writing stays" {
+  tab = record_at(2100)
+  expect drawn(tab) == [] and tab.is_visible("What you leave on the board will stay to the end.")
+  write(tab, 2s)
+  expect pages(tab).last() == ("3 · 0:25", 2)
+}
+
+test "going to any tab keeps a take, with the stroke that's under way" {
+  for stage in ["Record", "Tidy", "Share"] {
+    tab = record_at(900)
+    hold_through(tab, [(500.0, 800.0), (600.0, 800.0)])
+    tab.press_in(role(:tab, stage), "enter")
+    tab.pointer_up()
+    expect (stage, tab.count("Keep"), saved_lesson(tab).strokes.size) == (stage, 0, 6)
+    tab.click("Undo")
+    expect saved_lesson(tab) == five_lines()
+    tab.close()
+  }
+}
