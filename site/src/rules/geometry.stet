@@ -5,6 +5,10 @@ pub const board_height = 900
 pub data Spot { x: Int, y: Int } where 0 <= x <= board_width and 0 <= y <= board_height
 pub data Offset { dx: Int = 0, dy: Int = 0 }
 
+pub fn Offset.plus(self, other: Offset) -> Offset {
+  Offset { dx: @dx + other.dx, dy: @dy + other.dy }
+}
+
 // Whether the spot would still be on the board.
 pub fn Spot.can_shift(self, offset: Offset) -> Bool {
   -@x <= offset.dx <= board_width - @x and -@y <= offset.dy <= board_height - @y
@@ -47,6 +51,14 @@ pub fn Area.height(self) -> Int { @bottom - @top }
 
 pub fn Area.has(self, spot: Spot) -> Bool {
   @left <= spot.x <= @right and @top <= spot.y <= @bottom
+}
+
+// As much of an offset as keeps the area on the board, across and down separately.
+pub fn Area.fitted(self, offset: Offset) -> Offset {
+  Offset {
+    dx: offset.dx.clamp(-@left, board_width - @right),
+    dy: offset.dy.clamp(-@top, board_height - @bottom),
+  }
 }
 
 pub fn Area.grown(self, margin: Int) -> Area {

@@ -1,6 +1,6 @@
 // One press of the pointer while recording, from when it goes down until it lifts. A gesture works
 // on its own copy of the lesson, so it can be kept as one step or dropped without a trace.
-import ./geometry { Area, Offset, Spot, board_height, board_width }
+import ./geometry { Area, Offset, Spot }
 import ./lesson { Lesson }
 import ./picking { area_of, picked_by, swept_by }
 import ./stroke { Ink, Mark, Point }
@@ -74,11 +74,7 @@ pub fn Gesture.finish(take self, now: Time) -> Lesson {
 
 // The strokes stop together at the board's edge, so that they keep their shape.
 fn Grip.drag(edit self, edit lesson: Lesson, ids: [Int], spot: Spot, at: Time) {
-  wanted = Offset {
-    dx: (spot.x - @grabbed_at.x).clamp(-@area.left, board_width - @area.right),
-    dy: (spot.y - @grabbed_at.y).clamp(-@area.top, board_height - @area.bottom),
-  }
-
+  wanted = @area.fitted(Offset { dx: spot.x - @grabbed_at.x, dy: spot.y - @grabbed_at.y })
   if wanted == @moved { return }
   step = Offset { dx: wanted.dx - @moved.dx, dy: wanted.dy - @moved.dy }
   @moved = wanted

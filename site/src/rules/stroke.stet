@@ -138,6 +138,15 @@ pub fn Stroke.erased(self, at: Time) -> Stroke {
   if @is_erased_by(at) { self } else { Stroke { ..self, erased_at: at } }
 }
 
+// Gives a stroke the rest of its history. Each move is measured from where it lay at `left_at`.
+pub fn Stroke.continued(self, left_at: Time, moves: [Shift], erased_at: Time?) -> Stroke {
+  proved require every move in moves { fits_board(@points, @offset_at(left_at).plus(move.offset)) }
+
+  left = @offset_at(left_at)
+  shifts = @shifts + moves.map(move => Shift { ..move, offset: left.plus(move.offset) })
+  Stroke { ..self, shifts, erased_at }
+}
+
 pub fn Stroke.renumbered(self, id: Int) -> Stroke { Stroke { ..self, id } }
 
 pub fn Stroke.retimed(self, squeeze: Squeeze) -> Stroke {

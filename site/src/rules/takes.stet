@@ -1,14 +1,22 @@
 // A take is a recording that goes into the middle of a lesson. What she records is a small lesson
 // of its own, on the same clock, so nothing that she does in it can touch the old writing.
 import ./erasures { erasures_of }
+import ./geometry { Area }
 import ./lesson { Lesson, Question }
-import ./stroke { Mark, Stroke }
+import ./stroke { Mark, Shift, Stroke }
 import ./timing { Gap, Time }
 
-// It goes into `lesson` just after `moment`. What it leaves on the board is erased at `erased_at`,
-// by that lesson's clock.
-pub type Take { pub readonly lesson: Lesson, pub readonly moment: Int, erased_at: Time? }
+// It goes into `lesson` just after `moment`, in place of the `rewritten` strokes. What it leaves on
+// the board follows `moves`, and is erased at `erased_at`, both by that lesson's clock.
+pub type Take {
+  pub readonly lesson: Lesson,
+  pub readonly moment: Int,
+  pub readonly rewritten: List<Int> = [],
+  moves: List<Shift> = [],
+  erased_at: Time?,
+}
   claim -1 <= @moment <= @lesson.length
+  claim every move in @moves { move.at <= @lesson.length }
   claim if @erased_at is some(at) { at <= @lesson.length }
 
 // Record here. A cut can join one stroke to the next, so the pen may not lift until after several.
@@ -19,6 +27,21 @@ pub fn Take.here(lesson: Lesson, playhead: Time) -> Take {
   while lesson.pen_lift_from(moment) > moment { moment = lesson.pen_lift_from(moment) }
   wipes = erasures_of(lesson).filter(erasure => erasure.is_wipe()).map(erasure => erasure.ended_at)
   Take { lesson, moment, erased_at: wipes.first_where(at => at > moment) }
+}
+
+// Rewrite. Returns none if the lesson has none of these strokes.
+pub fn Take.rewriting(lesson: Lesson, ids: [Int]) -> Take? {
+  chosen = lesson.strokes.filter(stroke => ids.has(stroke.id))
+  begun_at = try chosen.map(stroke => stroke.begun_at()).min()
+  leader =
+    try chosen.min_by(stroke => (-(stroke.erased_at else lesson.length + 1), stroke.begun_at()))
+  Take {
+    lesson,
+    moment: begun_at - 1,
+    rewritten: ids,
+    moves: leader.shifts,
+    erased_at: leader.erased_at,
+  }
 }
 
 // The old writing that she records among.
@@ -60,11 +83,25 @@ pub fn Take.kept(self, recording: Lesson) -> Lesson {
   require @admits(recording)
 
   if recording.is_empty() { return @lesson }
-  (top_id, erased_at) = (@lesson.top_id(), @erasure_time(recording))
-  strokes = recording.strokes.map(stroke => ended(stroke, erased_at).renumbered(top_id + stroke.id))
-  @lesson.with_inserted(@gap(recording), strokes, recording.questions)
+  (top_id, moves) = (@lesson.top_id(), @fitted_moves(recording))
+  strokes = recording.strokes.map(stroke => {
+    is_left = stroke.shows_at(recording.length)
+    whole = if is_left {
+      stroke.continued(recording.length, moves, @erasure_time(recording))
+    } else {
+      stroke
+    }
+
+    whole.renumbered(top_id + stroke.id)
+  })
+
+  @lesson.without(@rewritten).with_inserted(@gap(recording), strokes, recording.questions)
 }
 
-fn ended(stroke: Stroke, erased_at: Time?) -> Stroke {
-  if erased_at is some(at) { stroke.erased(at) } else { stroke }
+// The moves that the new writing follows, once the take is in. It stops at the board's edge as one.
+fn Take.fitted_moves(self, recording: Lesson) -> List<Shift> {
+  left = recording.board_at(recording.length).flat_map(mark => mark.line)
+  area = Area.around(left) else return []
+  gap = @gap(recording)
+  @moves.map(move => Shift { offset: area.fitted(move.offset), at: move.at + gap.ticks })
 }

@@ -2,7 +2,7 @@ import ./examples { dash, five_lines, ids_at, lesson_of, thirty_dashes }
 import ./geometry { Offset, Spot }
 import ./lesson { Question }
 import ./stills { questions_under, stills_of }
-import ./stroke { Point }
+import ./stroke { Point, Shift, Stroke }
 import ./timing { Passage }
 
 // Writes a line from x = 500 in the row at 800, which ends this many ticks into the take.
@@ -92,4 +92,72 @@ test "clearing one or two strokes isn't a wipe" {
 test "a take with no action changes nothing" {
   place = Take.here(five_lines(), 900)
   expect place.kept(place.blank()) == five_lines()
+}
+
+fn rewriting(lesson: Lesson, ids: [Int]) -> Take {
+  Take.rewriting(lesson, ids) else panic("the lesson has those strokes")
+}
+
+test "a rewritten stroke's place, move and erasure go to the new writing" {
+  kept = with_a_line(rewriting(five_lines(), [2]), 200)
+  expect kept.length == 2500 and kept.strokes.map(stroke => stroke.id) == [1, 6, 3, 4, 5]
+  expect pages_of(kept)[0] == (1200, [1, 6, 3, 4], [1200])
+  expect [1399, 1400, 2199, 2200].map(time => starts_at(kept, time))
+    == [[100, 500, 100, 100], [200, 600, 200, 200], [200, 600, 200, 200], []]
+}
+
+test "the new writing goes only as far as all of it fits" {
+  place = rewriting(five_lines(), [2])
+  var recording = place.blank()
+  write(edit recording, place, 100)
+  write(edit recording, place, 200, right: 1570)
+  expect starts_at(place.kept(recording), 1400) == [200, 530, 530, 200, 200]
+
+  // What she erased in the take holds nothing back.
+  recording.erase([2], recording.length + 1)
+  expect starts_at(place.kept(recording), 1401) == [200, 600, 200, 200]
+}
+
+test "it's fitted across and down separately, from where she left it, and comes back" {
+  shifts = [(300, 1400, 50), (400, -100, 800), (500, 0, 0)].map(((at, dx, dy)) => Shift {
+    offset: Offset { dx, dy },
+    at,
+  })
+
+  old_stroke = Stroke.of(1, :blue, dash(1, 100).points, shifts) else panic("it's on the board")
+  place = rewriting(lesson_of([old_stroke]), [1])
+  var recording = place.blank()
+  write(edit recording, place, 50)
+  recording.move([1], Offset { dx: 10, dy: 20 }, place.moment + 100)
+  expect [399, 400, 500, 600].map(time => place.kept(recording).board_at(time)[0].line[0])
+    == [(510, 820), (1500, 870), (410, 900), (510, 820)].map(((x, y)) => Spot { x, y })
+}
+
+test "the new writing follows the chosen stroke that was erased last" {
+  both = with_a_line(rewriting(five_lines(b_is_a_slip: true), [2, 3]), 200)
+  expect pages_of(both)[0] == (1200, [1, 6, 4], [1200])
+  expect [1400, 2199, 2200].map(time => starts_at(both, time))
+    == [[200, 600, 200], [200, 600, 200], []]
+  alone = with_a_line(rewriting(five_lines(b_is_a_slip: true), [2]), 200)
+  expect [1099, 1100, 1200].map(time => ids_at(alone, time)) == [[1, 6, 3, 4], [1, 3, 4], [1, 3, 4]]
+}
+
+test "a stroke that's never erased is followed before any that is, and a tie goes to the first" {
+  strokes = [
+    dash(1, 100, erased_at: 1000, moves: [(500, 1)]),
+    dash(2, 200, moves: [(500, 2)]),
+    dash(3, 200, moves: [(500, 3)]),
+    dash(4, 300, moves: [(500, 4)]),
+  ]
+  expect starts_at(with_a_line(rewriting(lesson_of(strokes), [4, 3, 2, 1]), 200), 1200) == [502]
+}
+
+test "a stroke that a cut has put at the very start can be rewritten, and its question waits" {
+  kept = with_a_line(rewriting(five_lines().cut(Passage { from: 0, to: 1000 }), [2]), 200)
+  expect kept.length == 1500 and pages_of(kept)[0] == (200, [6, 1, 3, 4], [200])
+}
+
+test "Rewrite with no action removes nothing, and needs a stroke" {
+  place = rewriting(five_lines(), [2])
+  expect place.kept(place.blank()) == five_lines() and Take.rewriting(five_lines(), []) is none
 }
