@@ -26,6 +26,7 @@ async function isShortcut(key, code) {
   await press(key, code)
   const isTaken = await read("window.pressed.defaultPrevented")
   if (await read(`!!document.querySelector("dialog[open]")`)) await click("Cancel")
+  if (await read(`!!document.querySelector(".take")`)) await click("Discard")
   return isTaken
 }
 

@@ -42,6 +42,7 @@
   "site/src/words.Say.remove: Remove everywhere": "Вилучити з уроку",
   "site/src/words.Say.strokes_were_removed: {count, plural, one {# stroke} other {# strokes}} removed from the whole lesson.": "{count, plural, one {# штрих} few {# штрихи} many {# штрихів} other {# штрихи}} вилучено з усього уроку.",
   "site/src/words.Say.record_here: Record here": "Записати тут",
+  "site/src/words.Say.rewrite: Rewrite": "Переписати",
   "site/src/words.Say.take_at: A take at {time}": "Вставка на {time}",
   "site/src/words.Say.take_is_erased: What you leave on the board will be erased at {time}.": "Те, що ви залишите на дошці, буде стерто на {time}.",
   "site/src/words.Say.take_stays: What you leave on the board will stay to the end.": "Те, що ви залишите на дошці, буде там до кінця уроку.",
@@ -49,6 +50,8 @@
   "site/src/words.Say.discard_take: Discard": "Відкинути",
   "site/src/words.Say.take_hint: Start writing, and the take starts with you. The rest of the lesson waits for it.": "Почніть писати, і запис увімкнеться сам. Решта уроку піде після вставки.",
   "site/src/words.Say.own_strokes_hint: Move, Eraser and Wipe touch only what you write in this take.": "Пересунути, стерти чи витерти можна лише написане в цій вставці.",
+  "site/src/words.Say.upcoming_hint: Faint writing is still to come, so leave room for it. Pupils don’t see it early.": "Бліді записи з’являться пізніше, тож залиште для них місце. Учні не побачать їх завчасно.",
+  "site/src/words.Say.rewritten_hint: {count, plural, one {The dotted stroke goes} other {The # dotted strokes go}} from the whole lesson if you keep what you record.": "Якщо зберегти вставку, з усього уроку буде вилучено {count, plural, one {# штрих, позначений} few {# штрихи, позначені} many {# штрихів, позначених} other {# штрихи, позначені}} пунктиром.",
   "site/src/words.Say.suggestions: Worth a look": "Варто глянути",
   "site/src/words.Say.nothing_recorded: Nothing has been recorded yet.": "Ще нічого не записано.",
   "site/src/words.Say.nothing_to_tidy: No long waits or quick erasures are left.": "Довгих затримок і швидко стертих записів не залишилося.",
@@ -110,6 +113,7 @@
   "site/src/words.Say.previous_stroke: Choose the previous stroke": "Вибрати попередній штрих",
   "site/src/words.Say.next_stroke: Choose the next stroke": "Вибрати наступний штрих",
   "site/src/words.Say.take_out: Cut or remove what’s chosen": "Вирізати або вилучити вибране",
+  "site/src/words.Say.rewrite_chosen: Rewrite the chosen strokes": "Переписати вибрані штрихи",
   "site/src/words.Say.deselect: Choose nothing": "Зняти вибір",
   "site/src/words.Say.other_language: Українська": "English",
   "site/src/words.Say.key_moved: moved": "переміщення",

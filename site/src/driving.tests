@@ -35,8 +35,8 @@ pub fn saved_lesson(tab: BrowserTab) -> Lesson {
 }
 
 // The path data of each stroke that's drawn in an element.
-pub fn drawn(tab: BrowserTab, within: Str = "#board") -> List<Text> {
-  paths = "{within} .writing path"
+pub fn drawn(tab: BrowserTab, within: Str = "#board", layer: Str = ".writing") -> List<Text> {
+  paths = "{within} {layer} path"
   List.filled_by(
     tab.count(css(paths)),
     i => tab.attribute(css("{paths}:nth-of-type({i + 1})"), "d") else "",

@@ -70,6 +70,11 @@ pub fn Stroke.mark_at(self, time: Int) -> Mark {
   Mark { id: @id, ink: @ink, line: spots_by(@points, time).map(spot => spot.plus(offset)) }
 }
 
+// The whole of it, before any move.
+pub fn Stroke.as_written(self) -> Mark {
+  Mark { id: @id, ink: @ink, line: @points.map(point => point.spot) }
+}
+
 fn spots_by(points: [Point], time: Int) -> List<Spot> {
   points.filter(point => point.at <= time).map(point => point.spot)
 }

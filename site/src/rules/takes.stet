@@ -47,6 +47,18 @@ pub fn Take.rewriting(lesson: Lesson, ids: [Int]) -> Take? {
 // The old writing that she records among.
 pub fn Take.board(self) -> List<Mark> { @lesson.board_at(@moment) }
 
+// The old writing that's still to come while hers is there, so that she can leave room for it.
+pub fn Take.upcoming(self) -> List<Mark> {
+  @lesson.strokes
+    .filter(stroke => stroke.finished_at() > @moment and not @rewritten.has(stroke.id))
+    .filter(stroke => not (@erased_at is some(at) and at <= stroke.begun_at()))
+    .map(stroke => stroke.as_written())
+}
+
+pub fn Take.replaced(self) -> List<Mark> {
+  @lesson.strokes.filter(stroke => @rewritten.has(stroke.id)).map(stroke => stroke.as_written())
+}
+
 // What she has recorded before her first action.
 pub fn Take.blank(self) -> Lesson {
   var recording = Lesson()

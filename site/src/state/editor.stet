@@ -41,6 +41,10 @@ pub fn go_to(next: Stage) {
 
 pub fn record_here() { begin_take(Take.here(document.lesson, playback.playhead)) }
 
+pub fn rewrite() {
+  if Take.rewriting(document.lesson, tidying.strokes) is some(opened) { begin_take(opened) }
+}
+
 fn begin_take(opened: Take) {
   settle()
   document.begin_take(opened)

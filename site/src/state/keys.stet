@@ -22,6 +22,8 @@ pub type Order =
   | next_stroke(is_forward: Bool)
   | take_out
   | deselect
+  | record_here
+  | rewrite
 
 var listener = shortcuts.Listener()
 pub var shows_help = false
@@ -70,6 +72,8 @@ fn tidying_commands() -> List<Command<Order>> {
     Command { id: :next_stroke(false), label: say(:previous_stroke), keys: "p" },
     Command { id: :next_stroke(true), label: say(:next_stroke), keys: "n" },
     Command { id: :take_out, label: say(:take_out), keys: "x" },
+    Command { id: :record_here, label: say(:record_here), keys: "r" },
+    Command { id: :rewrite, label: say(:rewrite_chosen), keys: "w" },
     Command { id: :deselect, label: say(:deselect), keys: "escape" },
   ]
 }
@@ -106,5 +110,7 @@ fn obey(order: Order) {
     :next_stroke(is_forward) => tidying.choose_next_stroke(is_forward)
     :take_out => tidying.take_out_chosen()
     :deselect => tidying.clear()
+    :record_here => editor.record_here()
+    :rewrite => editor.rewrite()
   }
 }

@@ -19,6 +19,9 @@
 .halos { stroke: #bfe3ff; }
 .halos.is-doomed { stroke: #ffc4c0; }
 
+.upcoming { stroke-opacity: 0.25; }
+.replaced { stroke: #d0312d; stroke-opacity: 0.5; stroke-width: 5; stroke-dasharray: 0 9; }
+
 .marquee { fill: #1f4fc40f; stroke: #1f4fc4; stroke-width: 2; stroke-dasharray: 8 8; }
 
 .snippet {

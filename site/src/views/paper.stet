@@ -40,6 +40,16 @@ pub view Halos(marks: [Mark], ids: [Int], is_doomed: Bool = false) {
   </g>
 }
 
+// Writing that isn't on the board, but that she needs to see during a take.
+pub view Ghosts(upcoming: [Mark], replaced: [Mark]) {
+  <g class="upcoming">
+    for mark in upcoming { <Line mark={mark}/> }
+  </g>
+  <g class="replaced">
+    for mark in replaced { <path d={outline(mark.line)}/> }
+  </g>
+}
+
 pub view Marquee(area: Area) {
   <rect
     class="marquee"

@@ -5,7 +5,7 @@ import ../state/document
 import ../state/pointers
 import ../state/recorder
 import ../words { say }
-import ./paper { Halos, Line, Marquee, Paper, spot_under }
+import ./paper { Ghosts, Halos, Line, Marquee, Paper, spot_under }
 
 pub view RecordBoard() {
   var pointer = 0
@@ -38,6 +38,9 @@ pub view RecordBoard() {
     on.pointerup={release(event)}
     on.pointercancel={release(event)}
   >
+    if document.open_take is some(open) {
+      <Ghosts upcoming={open.upcoming()} replaced={open.replaced()}/>
+    }
     <Halos marks={@marks} ids={recorder.chosen}/>
     if recorder.gesture?.box() is some(box) {
       <Marquee area={box}/>

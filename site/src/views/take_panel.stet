@@ -23,10 +23,12 @@ pub view TakePanel(open: Take) {
       } else {
         <li>{say(:take_stays)}</li>
       }
+      if not open.rewritten.is_empty() { <li>{say(:rewritten_hint(open.rewritten.size))}</li> }
     </ul>
   </section>
   <ul class="hints">
     <li><Icon name={icons.pen_line}/>{say(:take_hint)}</li>
     <li><Icon name={icons.eraser}/>{say(:own_strokes_hint)}</li>
+    <li><Icon name={icons.eye_off}/>{say(:upcoming_hint)}</li>
   </ul>
 }

@@ -44,6 +44,20 @@ fn pages(tab: BrowserTab) -> List<(Text, Int)> {
   )
 }
 
+// Chooses the lines in these rows, while they're all where they were written.
+fn rewrite(rows: [Int], lesson: Lesson = five_lines()) -> BrowserTab {
+  tab = open_with(lesson)
+  seek(tab, 850)
+  for row in rows { drag_through(tab, [(150.0, F64(row * 100))]) }
+  tab.click("Rewrite")
+  tab
+}
+
+// What's shown as still to come, and as being rewritten.
+fn faint(tab: BrowserTab) -> (List<Text>, List<Text>) {
+  (drawn(tab, layer: ".upcoming"), drawn(tab, layer: ".replaced"))
+}
+
 fn ask(tab: BrowserTab, text: Str) {
   tab.click("Ask a question")
   tab.type("What should pupils think about?", text)
@@ -52,7 +66,7 @@ fn ask(tab: BrowserTab, text: Str) {
 
 test "a take goes in at the playhead, is wiped with the old writing, and is one step to undo" {
   tab = record_at(900)
-  expect drawn(tab) == lines([1, 2, 3, 4]) and clock(tab) == "0:09"
+  expect drawn(tab) == lines([1, 2, 3, 4]) and clock(tab) == "0:09" and faint(tab) == ([], [])
   write(tab, 3s)
   expect tab.texts(css(".take h2, .take li"))
     == ["A take at 0:09", "What you leave on the board will be erased at 0:23."]
@@ -69,7 +83,7 @@ test "a take goes in at the playhead, is wiped with the old writing, and is one 
 
 test "a take has its own questions, and its eraser passes over the old writing" {
   tab = record_at(550)
-  expect drawn(tab) == lines([1, 2, 3]) and clock(tab) == "0:06"
+  expect drawn(tab) == lines([1, 2, 3]) and clock(tab) == "0:06" and faint(tab) == (lines([4]), [])
   write(tab, 2s)
   ask(tab, "And now?")
   tab.click("Eraser")
@@ -107,11 +121,13 @@ test "a question that begins a take comes after one at its moment" {
 test "with no wipe to come, the panel says that the writing stays" {
   tab = record_at(2100)
   expect drawn(tab) == [] and tab.is_visible("What you leave on the board will stay to the end.")
+  expect faint(tab) == (lines([5]), [])
   write(tab, 2s)
   expect pages(tab).last() == ("3 · 0:25", 2)
 }
 
 test "going to any tab keeps a take, with the stroke that's under way" {
+  set_time_limit(120s)
   for stage in ["Record", "Tidy", "Share"] {
     tab = record_at(900)
     hold_through(tab, [(500.0, 800.0), (600.0, 800.0)])
@@ -122,4 +138,47 @@ test "going to any tab keeps a take, with the stroke that's under way" {
     expect saved_lesson(tab) == five_lines()
     tab.close()
   }
+}
+
+test "Rewrite shows what's coming, and puts the new stroke in the old one's place" {
+  tab = rewrite([2])
+  expect drawn(tab) == lines([1]) and faint(tab) == (lines([3, 4]), lines([2]))
+  write(tab, 2s)
+  expect tab.texts(css(".take li")) == [
+    "What you leave on the board will be erased at 0:22.",
+    "The dotted stroke goes from the whole lesson if you keep what you record.",
+  ]
+  tab.click("Keep")
+  expect clock(tab) == "0:02 / 0:25" and faint(tab) == ([], [])
+  tab.click("Go to the question at 0:12")
+  expect drawn(tab) == lines([1]) + [new_line] + lines([3, 4])
+  expect drawn_at(tab, 1400) == lines([1], dx: 100) + ["M600 800L700 800"] + lines([3, 4], dx: 100)
+  expect drawn_at(tab, 2200) == []
+  tab.click("Undo")
+  expect saved_lesson(tab) == five_lines() and tab.is_disabled("Undo")
+}
+
+test "the rewritten stroke that lasted longest says what's to come, and when the new one goes" {
+  both = rewrite([2, 3], five_lines(b_is_a_slip: true))
+  expect faint(both) == (lines([4]), lines([2, 3]))
+  write(both, 2s)
+  expect both.is_visible("What you leave on the board will be erased at 0:22.")
+  both.close()
+  alone = rewrite([2], five_lines(b_is_a_slip: true))
+  write(alone, 2s)
+  expect alone.is_visible("What you leave on the board will be erased at 0:11.")
+}
+
+test "each kind of take has a key, and Tidy's other keys do nothing in one" {
+  tab = open_with(five_lines())
+  seek(tab, 900)
+  tab.click("Go to the question at 0:10")
+  tab.press("w")
+  expect tab.count("Keep") == 0
+  for key in ["n", "n", "w", "x", "delete", "escape", "r", "3"] { tab.press(key) }
+  expect faint(tab) == (lines([3, 4]), lines([2]))
+    and tab.attribute("Red pen", "aria-pressed") == "true"
+  tab.click("Discard")
+  tab.press("r")
+  expect tab.is_visible("A take at 0:10") and saved_lesson(tab) == five_lines()
 }

@@ -87,6 +87,7 @@ view RemovalCard(biography: Biography) {
       <button class="danger" on.click={tidying.take_out_chosen()}>
         <Icon name={icons.trash_2}/>{say(:remove)}
       </button>
+      <button on.click={editor.rewrite()}>{say(:rewrite)}</button>
       <button class="ghost" on.click={tidying.clear()}>{say(:cancel)}</button>
     </div>
   </section>
