@@ -50,7 +50,7 @@ pub table Say                      | text: Literal? {
   remove                           | `Remove everywhere`
   strokes_were_removed(count: Int) | `{count, plural, one {# stroke} other {# strokes}} removed from the whole lesson.`
   record_here                      | `Record here`
-  rewrite | `Rewrite`
+  rewrite                          | `Rewrite`
   take_at(time: Text)              | `A take at {time}`
   take_is_erased(time: Text)       | `What you leave on the board will be erased at {time}.`
   take_stays                       | `What you leave on the board will stay to the end.`
@@ -58,8 +58,8 @@ pub table Say                      | text: Literal? {
   discard_take                     | `Discard`
   take_hint                        | `Start writing, and the take starts with you. The rest of the lesson waits for it.`
   own_strokes_hint                 | `Move, Eraser and Wipe touch only what you write in this take.`
-  upcoming_hint | `Faint writing is still to come, so leave room for it. Pupils don’t see it early.`
-  rewritten_hint(count: Int) | `{count, plural, one {The dotted stroke goes} other {The # dotted strokes go}} from the whole lesson if you keep what you record.`
+  upcoming_hint                    | `Faint writing is still to come, so leave room for it. Pupils don’t see it early.`
+  rewritten_hint(count: Int)       | `{count, plural, one {The dotted stroke goes} other {The # dotted strokes go}} from the whole lesson if you keep what you record.`
   suggestions                      | `Worth a look`
   nothing_recorded                 | `Nothing has been recorded yet.`
   nothing_to_tidy                  | `No long waits or quick erasures are left.`
@@ -121,7 +121,7 @@ pub table Say                      | text: Literal? {
   previous_stroke                  | `Choose the previous stroke`
   next_stroke                      | `Choose the next stroke`
   take_out                         | `Cut or remove what’s chosen`
-  rewrite_chosen | `Rewrite the chosen strokes`
+  rewrite_chosen                   | `Rewrite the chosen strokes`
   deselect                         | `Choose nothing`
   other_language                   | `Українська`
   key_moved                        | `moved`

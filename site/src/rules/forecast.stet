@@ -73,30 +73,31 @@ pub fn biography_of(lesson: Lesson, ids: [Int]) -> Biography? {
 
 // What an edit does to the still pages. Joining two erasures puts on a page what the first one
 // rubbed out. Splitting a big one, or leaving too little of it, takes off strokes that stay in the
-// lesson.
+// lesson. A take's own strokes aren't counted.
 pub data PageChanges { put_on: List<Int> = [], taken_off: List<Int> = [] }
 
 pub fn page_changes(before: Lesson, after: Lesson) -> PageChanges {
   spec old_pages = stills_of(before)
   spec new_pages = stills_of(after)
   claim every id: Int {
-    result.put_on.has(id) == (not is_on(old_pages, id) and is_on(new_pages, id))
+    result.put_on.has(id)
+      == (before.has_stroke(id) and not is_on(old_pages, id) and is_on(new_pages, id))
   }
 
   claim every id: Int {
     result.taken_off.has(id)
-      == (is_in(after, id) and is_on(old_pages, id) and not is_on(new_pages, id))
+      == (after.has_stroke(id) and is_on(old_pages, id) and not is_on(new_pages, id))
   }
 
   // No stroke is counted twice.
   claim has_no_repeats(result.put_on) and has_no_repeats(result.taken_off)
 
   (had_page, has_page) = (ids_on(stills_of(before)), ids_on(stills_of(after)))
-  proof shows_its_own_strokes(after, new_pages)
-  ids = after.strokes.map(stroke => stroke.id)
+  (old_ids, new_ids) =
+    (before.strokes.map(stroke => stroke.id), after.strokes.map(stroke => stroke.id))
   PageChanges {
-    put_on: ids.filter(id => not had_page.has(id) and has_page.has(id)),
-    taken_off: ids.filter(id => had_page.has(id) and not has_page.has(id)),
+    put_on: old_ids.filter(id => not had_page.has(id) and has_page.has(id)),
+    taken_off: new_ids.filter(id => had_page.has(id) and not has_page.has(id)),
   }
 }
 
@@ -112,21 +113,10 @@ spec fn is_on(pages: [Still], id: Int) -> Bool {
   }
 }
 
-spec fn is_in(lesson: Lesson, id: Int) -> Bool {
-  any stroke in lesson.strokes { stroke.id == id }
-}
-
 spec fn has_no_repeats(ids: [Int]) -> Bool {
   every i, a in ids {
     every j, b in ids {
       if i < j { a != b }
     }
-  }
-}
-
-proof fn shows_its_own_strokes(lesson: Lesson, pages: [Still]) {
-  require every still in pages { still.marks == lesson.board_at(still.at) }
-  claim every still in pages {
-    every mark in still.marks { is_in(lesson, mark.id) }
   }
 }

@@ -1,10 +1,12 @@
 // The side panel while a take is being recorded.
 import icons { Icon }
+import ../rules/forecast { page_changes }
 import ../rules/takes { Take }
 import ../rules/timing { clock_text }
 import ../state/document
 import ../state/editor
 import ../words { say }
+import ./tidy_panel { PageWarnings }
 
 pub view TakePanel(open: Take) {
   title = say(:take_at(clock_text(max(open.moment, 0))))
@@ -24,6 +26,7 @@ pub view TakePanel(open: Take) {
         <li>{say(:take_stays)}</li>
       }
       if not open.rewritten.is_empty() { <li>{say(:rewritten_hint(open.rewritten.size))}</li> }
+      <PageWarnings changes={page_changes(open.lesson, document.lesson)}/>
     </ul>
   </section>
   <ul class="hints">

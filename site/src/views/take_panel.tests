@@ -1,7 +1,8 @@
 import test_tabs { BrowserTab, css, role, wait }
 import ../driving { clock, drag_through, drawn, hold_through, open_with, saved_lesson, seek }
-import ../rules/examples { five_lines }
+import ../rules/examples { five_lines, thirty_dashes }
 import ../rules/lesson { Lesson }
+import ../rules/timing { Passage }
 
 with test_tabs
 
@@ -181,4 +182,32 @@ test "each kind of take has a key, and Tidy's other keys do nothing in one" {
   tab.click("Discard")
   tab.press("r")
   expect tab.is_visible("A take at 0:10") and saved_lesson(tab) == five_lines()
+}
+
+test "the panel warns of old strokes that a take would cost their page, once it has an action" {
+  tab = record_at(3100, thirty_dashes([(6, 3000), (6, 3200)]))
+  expect tab.texts(css(".take .danger")) == []
+  write(tab, 1s)
+  expect tab.texts(css(".take .danger")) == ["12 strokes will no longer be on any still page."]
+  tab.click("Keep")
+  expect pages(tab) == [("1 · 0:33", 19)]
+  tab.click("Undo")
+  expect pages(tab) == [("1 · 0:29", 30), ("2 · 0:32", 18)]
+}
+
+test "the panel warns of old strokes that a take would put on a page, and not of its own" {
+  tab = record_at(850, five_lines(b_is_a_slip: true))
+  write(tab, 1s)
+  expect tab.texts(css(".take .danger")) == []
+  ask(tab, "Is B right?")
+  expect tab.texts(css(".take .danger"))
+    == ["1 stroke that’s on no still page now will be put on one."]
+}
+
+test "the timeline shows the take, and the lesson growing round it" {
+  tab = record_at(500, five_lines().cut(Passage { from: 500, to: 1000 }))
+  write(tab, 2s)
+  (strip, span) = (tab.bounding_box(css(".strip")), tab.bounding_box(css(".taken")))
+  expect ((span.x - strip.x) / strip.width * 20.0).round() == 5.0
+  expect (span.width / strip.width * 20.0).round() == 2.0
 }

@@ -1,6 +1,6 @@
 // The side panel while a lesson is being tidied.
 import icons { Icon }
-import ../rules/forecast { Biography, Forecast }
+import ../rules/forecast { Biography, Forecast, PageChanges }
 import ../rules/timing { Passage, clock_text }
 import ../state/document
 import ../state/editor
@@ -53,7 +53,7 @@ view CutCard(passage: Passage, forecast: Forecast) {
       if forecast.cut_short > 0 {
         <li class="danger">{say(:strokes_cut_short(forecast.cut_short))}</li>
       }
-      <PageWarnings/>
+      <PageWarnings changes={tidying.changes_to_pages}/>
       if forecast.questions > 0 { <li>{say(:questions_stay(forecast.questions))}</li> }
     </ul>
     <div class="row">
@@ -78,7 +78,7 @@ view RemovalCard(biography: Biography) {
       <li>{say(:written_at(clock_text(biography.life.from)))}</li>
       if biography.is_moved { <li>{say(:moved_later)}</li> }
       if biography.is_erased { <li>{say(:erased_later)}</li> }
-      <PageWarnings/>
+      <PageWarnings changes={tidying.changes_to_pages}/>
       if biography.questions > 0 {
         <li class="danger">{say(:seen_at_questions(biography.questions))}</li>
       }
@@ -93,9 +93,7 @@ view RemovalCard(biography: Biography) {
   </section>
 }
 
-view PageWarnings() {
-  changes = tidying.changes_to_pages
-
+pub view PageWarnings(changes: PageChanges) {
   if not changes.put_on.is_empty() {
     <li class="danger">{say(:strokes_join_pages(changes.put_on.size))}</li>
   }

@@ -76,6 +76,12 @@ view Strip(can_choose: Bool) {
     <Activity/>
     if tidying.passage is some(passage) { <Span class="chosen" passage={passage}/> }
     if tidying.biography is some(biography) { <Span class="life" passage={biography.life}/> }
+    if document.open_take is some(open) {
+      <Span
+        class="taken"
+        passage={Passage { from: max(open.moment, 0), to: document.recording.length }}
+      />
+    }
   </div>
 }
 
