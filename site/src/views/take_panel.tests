@@ -1,4 +1,4 @@
-import test_tabs { BrowserTab, css, role, wait }
+import test_tabs { BrowserTab, css, open_tab, role, wait }
 import ../driving { clock, drag_through, drawn, hold_through, open_with, saved_lesson, seek }
 import ../rules/examples { five_lines, thirty_dashes }
 import ../rules/lesson { Lesson }
@@ -210,4 +210,117 @@ test "the timeline shows the take, and the lesson growing round it" {
   (strip, span) = (tab.bounding_box(css(".strip")), tab.bounding_box(css(".taken")))
   expect ((span.x - strip.x) / strip.width * 20.0).round() == 5.0
   expect (span.width / strip.width * 20.0).round() == 2.0
+}
+
+test "Discard, and Keep with no action, leave the lesson and its history as they were" {
+  tab = open_with(five_lines())
+  tab.click("Delete the question at 0:10")
+  tab.click("Undo")
+  tab.click("Go to the question at 0:10")
+  for (writes, button) in [(true, "Discard"), (false, "Keep")] {
+    for key in ["n", "n", "w"] { tab.press(key) }
+    if writes { write(tab, 1s) }
+    tab.click(button)
+    expect saved_lesson(tab) == five_lines() and drawn(tab) == lines([1, 2, 3, 4])
+    expect tab.is_disabled("Undo") and not tab.is_disabled("Redo")
+  }
+}
+
+test "in a take, Undo and Redo go through its own actions alone" {
+  tab = open_with(five_lines())
+  tab.click("Delete the question at 0:10")
+  edited = saved_lesson(tab)
+  for key in ["left", "left", "left", "left", "n", "n", "w"] { tab.press(key) }
+  expect tab.is_disabled("Undo")
+  write(tab, 1s)
+  write(tab, 1s, right: 700.0)
+  tab.press("ctrl+z")
+  expect drawn(tab) == lines([1]) + [new_line]
+  tab.press("ctrl+z")
+  tab.press("ctrl+z")
+  expect drawn(tab) == lines([1]) and tab.is_visible("Keep") and saved_lesson(tab) == edited
+  tab.click("Redo")
+  tab.click("Keep")
+  expect saved_lesson(tab).length == 2400 and tab.is_disabled("Redo")
+  tab.click("Undo")
+  expect saved_lesson(tab) == edited
+}
+
+test "a reload keeps a take, and a title that's being typed in it" {
+  tab = rewrite([2])
+  write(tab, 2s)
+  tab.type("Lesson title", "Mended")
+  tab.reload()
+  expect tab.count("Keep") == 0 and tab.value("Lesson title") == "Mended"
+  expect drawn_at(tab, 1200) == lines([1]) + [new_line] + lines([3, 4])
+}
+
+test "a title that's changed in a take is no part of it" {
+  for button in ["Keep", "Discard"] {
+    tab = record_at(900)
+    ask(tab, "Mine?")
+    tab.type("Lesson title", "Mended")
+    tab.press("enter")
+    ask(tab, "And this?")
+    tab.click(button)
+    expect saved_lesson(tab).title == "Mended"
+    if button == "Keep" { tab.click("Undo") }
+    expect (saved_lesson(tab).title, saved_lesson(tab).questions.size) == ("Mended", 1)
+    tab.click("Undo")
+    expect saved_lesson(tab) == five_lines()
+    tab.close()
+  }
+}
+
+test "a take in the sample is her own work, which a new lesson doesn't lose" {
+  tab = open_tab("/")
+  tab.click("Record here")
+  ask(tab, "Mine?")
+  tab.click("New lesson")
+  tab.click("Cancel")
+  expect tab.is_visible("Keep")
+  wait(1s)
+  tab.click("New lesson")
+  tab.click("Replace it")
+  expect tab.count("Keep") == 0 and saved_lesson(tab).is_empty()
+  tab.click("Undo")
+  expect saved_lesson(tab).questions.size == 3
+}
+
+test "two tabs that each have a take open lose neither's actions" {
+  first = record_at(900)
+  ask(first, "One?")
+  other = open_tab("/")
+  other.click("Record here")
+  ask(other, "Two?")
+  expect first.count("Keep") == 0 and first.is_disabled("Undo")
+  expect saved_lesson(first).questions.size == 3
+  other.click("Discard")
+  expect first.texts(css(".questions .subject")) == ["0:09 One?", "0:10 Why 1000?"]
+}
+
+test "a take that the browser couldn't save is offered back if another tab replaces it" {
+  tab = record_at(900)
+  tab.set_storage_full(true)
+  ask(tab, "Mine?")
+  tab.set_storage_full(false)
+  tab.store(:unsent, "lesson", none)
+  expect tab.is_visible("Keep")
+  tab.store(:unsent, "lesson", `{"title":"Theirs","strokes":"A","questions":[]}`)
+  expect tab.value("Lesson title") == "Theirs" and tab.count("Keep") == 0
+  tab.click("Bring it back")
+  expect saved_lesson(tab).questions.map(question => question.text) == ["Mine?", "Why 1000?"]
+}
+
+test "a take is in Ukrainian too" {
+  tab = open_with(five_lines())
+  tab.click("More")
+  tab.click("Українська")
+  tab.click("Перейти до запитання на 0:10")
+  tab.press("p")
+  tab.click("Переписати")
+  expect tab.texts(css(".take h2, .take button")) == ["Вставка на 0:06", "Зберегти", "Відкинути"]
+  expect tab.texts(css(".take li, .hints li")).all(text => not text.bytes.any(c => c is 'a'..='z'))
+  tab.click("Відкинути")
+  expect tab.is_visible("Записати тут")
 }
