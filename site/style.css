@@ -138,6 +138,11 @@ body { background: var(--desk); }
 /* Toasts go above the board, where they cover no control. */
 .toasts { --toasts-inset: 4.2rem 23rem auto auto; }
 
+/* While she records, nothing may cover the board. The timeline takes no input then, so it can be. */
+.is-recording .timeline { anchor-name: --timeline; }
+.is-recording .toasts { --toasts-inset: auto 0.75rem 0.75rem auto; width: 20rem; }
+.is-recording ~ #notices { position-anchor: --timeline; top: anchor(top); bottom: auto; margin-block: 0; }
+
 @media screen and (width < 58rem) {
   .app {
     grid-template: "bar" auto "desk" auto "side" 1fr / minmax(0, 1fr);
@@ -151,6 +156,7 @@ body { background: var(--desk); }
   .deck { padding-inline: 0.7rem; }
   .side { border-inline-start: 0; border-top: 1px solid var(--border); }
   .toasts { --toasts-inset: auto 0.6rem 0.6rem auto; }
+  .is-recording .toasts { position-anchor: --timeline; --toasts-inset: anchor(top) 0.6rem auto auto; }
 }
 
 /* Under Share, a printout is just the still pages. */

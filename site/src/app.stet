@@ -25,7 +25,7 @@ import ./views/transport { Transport }
 const config = site.Config { base: "./" }
 
 view Page() {
-  <div class="app" on.keydown={keys.press(event)}>
+  <div class="app" class.is-recording={editor.desk == :record} on.keydown={keys.press(event)}>
     <TopBar/>
     <Desk/>
     <aside class="side">

@@ -1,4 +1,4 @@
-import test_tabs { css, role, wait }
+import test_tabs { BrowserTab, css, role, wait }
 import ../driving {
   clock, drag_through, drawn, hold_through, open_with, saved_lesson, seek, short_lesson,
 }
@@ -111,4 +111,33 @@ test "two questions in a row are both kept, and are asked in turn about the same
   tab.click("Go on")
   wait(1s)
   expect tab.texts(css(".asking p")) == ["So what is c?"] and drawn(tab) == ["M200 200L400 200"]
+}
+
+fn covers_board(tab: BrowserTab, selector: Str) -> Bool {
+  (a, b) = (tab.bounding_box(css("#board")), tab.bounding_box(css(selector)))
+  a.x < b.x + b.width and b.x < a.x + a.width and a.y < b.y + b.height and b.y < a.y + a.height
+}
+
+test "no toast covers the board in Record or in a take, whatever the window's shape" {
+  set_time_limit(120s)
+  tab = open_with(short_lesson())
+  tab.set_storage_full(true)
+  for key in ["n", "x", "n", "x", "n", "x"] { tab.press(key) }
+  for start in [role(:button, "Record here"), role(:tab, "Record")] {
+    tab.click(start)
+    for (width, height) in [(1400, 900), (940, 400), (800, 600), (740, 360), (360, 740)] {
+      tab.resize(width, height)
+      expect tab.count(css(".toast")) == 3
+      expect (width, covers_board(tab, ".toasts"), covers_board(tab, "#notices"))
+        == (width, false, false)
+    }
+  }
+}
+
+test "the pen writes at the top right of the board just after a removal" {
+  tab = open_with(short_lesson())
+  tab.click("Remove the writing that’s erased at 0:05")
+  tab.click(role(:tab, "Record"))
+  drag_through(tab, [(1500.0, 20.0), (1400.0, 20.0)])
+  expect tab.count(css(".toast")) == 1 and drawn(tab).size == 4
 }
