@@ -22,8 +22,8 @@ It's written in Stet, whose pages are experimental, and has been tried only in C
   once that wait is cut. Nothing goes unless you press Remove.
 - **Record needs a pointer** to write, move and erase single strokes. All of Tidy and Share can be
   done with the keyboard.
-- **Touch is ignored from a stylus's first use until a reload,** on both boards, the timeline's strip
-  and Wipe the board, since it's taken to be a palm. A stylus counts as used once it has touched a
+- **Touch is ignored from a stylus's first use until a reload,** on both boards, the timeline's strip,
+  Wipe the board and a take's Discard, since it's taken to be a palm. A stylus counts as used once it has touched a
   board or the strip. The other buttons and the slider always take a finger.
 - **A replay needs scripts.** Where they don't run, as in some messengers' previews, it shows just
   its title and a notice to open it in a browser. Ready-drawn pages would make it much larger.

@@ -142,4 +142,15 @@ await withPage(async () => {
   assert.deepEqual(await rows(), ["1"])
   await tap("touch", wipe)
   assert.deepEqual(await rows(), [], "a reload lets a finger wipe the board again")
+
+  await click("Tidy")
+  await click("Record here")
+  await draw(stylus, 2)
+  await draw(hand, 8)
+  await tap("touch", "Discard")
+  await pressSpace()
+  assert.deepEqual(await rows(), ["2"], "a palm neither writes in a take nor discards it")
+
+  await tap("pen", "Discard")
+  assert.equal(await read(`!!${button("Record here")}`), true, "the stylus discards a take")
 })

@@ -1,4 +1,4 @@
-// Which presses are meant, where a hand is likely to rest: on the boards, the timeline and Wipe.
+// Which presses are meant, where a hand is likely to rest: on the boards, the timeline, Wipe and Discard.
 
 // This outlasts their views, which start afresh at each visit to a stage.
 var has_stylus = false

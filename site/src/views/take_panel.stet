@@ -7,6 +7,7 @@ import ../state/document
 import ../state/editor
 import ../words { say }
 import ./tidy_panel { PageWarnings }
+import ./toolbox { PalmProofButton }
 
 pub view TakePanel(open: Take) {
   title = say(:take_at(clock_text(max(open.moment, 0))))
@@ -17,7 +18,7 @@ pub view TakePanel(open: Take) {
       <button class="primary" on.click={editor.go_to(:tidy)}>
         <Icon name={icons.check}/>{say(:keep_take)}
       </button>
-      <button on.click={editor.discard_take()}>{say(:discard_take)}</button>
+      <PalmProofButton on.press={editor.discard_take()}>{say(:discard_take)}</PalmProofButton>
     </div>
     <ul>
       if open.erasure_time(document.recording) is some(at) {

@@ -27,19 +27,20 @@ pub view Toolbox() {
       <ToolButton tool={:mover} label={say(:mover)}><Icon name={icons.move}/></ToolButton>
       <ToolButton tool={:eraser} label={say(:eraser)}><Icon name={icons.eraser}/></ToolButton>
     </div>
-    <WipeButton/>
+    <PalmProofButton disabled={recorder.board.is_empty()} on.press={recorder.wipe()}>{say(:wipe)}</PalmProofButton>
     <button on.click={editor.ask()}>{say(:ask)}</button>
   </div>
 }
 
-// A palm mustn't give this the focus either, or the Space that's meant to pause would press it.
-view WipeButton() {
+// For a press that loses writing. A palm mustn't give this the focus either, or the Space that's
+// meant to pause would press it.
+pub view PalmProofButton(children: view(), on.press, ...button) {
   <button
-    disabled={recorder.board.is_empty()}
     on.pointerdown={if pointers.is_palm(event) { event.prevent_default() }}
-    on.click={if not pointers.is_palm(event) { recorder.wipe() }}
+    on.click={if not pointers.is_palm(event) { on.press() }}
+    ...
   >
-    {say(:wipe)}
+    children()
   </button>
 }
 
