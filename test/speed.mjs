@@ -5,7 +5,8 @@ import assert from "node:assert/strict"
 import { execFileSync } from "node:child_process"
 import { click, load, read, send, withPage } from "./browser/session.mjs"
 
-const lesson = execFileSync("stet", ["run", "test/speed/lesson.stet"], { encoding: "utf8", timeout: 300_000, stdio: "pipe" })
+const [wiped, neverWiped] =
+  execFileSync("stet", ["run", "test/speed/lesson.stet"], { encoding: "utf8", timeout: 300_000, stdio: "pipe" }).split("\n")
 
 const drawn = () => read("true")
 const busyMs = async () =>
@@ -48,9 +49,12 @@ await withPage(async () => {
   // An edit to the sample shows where a lesson is kept.
   await press("Cut all")
   const key = await read(`Object.keys(localStorage).find(key => key.endsWith("lesson"))`)
-  await read(`(localStorage.setItem(${JSON.stringify(key)}, ${JSON.stringify(lesson.trim())}), true)`)
-  await load("Page.reload")
-  await send("Performance.enable", { timeDomain: "threadTicks" })
+  async function open(lesson) {
+    await read(`(localStorage.setItem(${JSON.stringify(key)}, ${JSON.stringify(lesson)}), true)`)
+    await load("Page.reload")
+    await send("Performance.enable", { timeDomain: "threadTicks" })
+  }
+  await open(wiped)
 
   // Deleting a question costs just what every edit has to, which is saving and drawing the lesson.
   const undo = () => press("Undo"), choosePassage = () => drag(".strip", 0.1, 0.2)
@@ -73,6 +77,21 @@ await withPage(async () => {
     ["dragging a passage's end", () => drag(".strip", 0.2, 0.3), choosePassage],
     ["boxing strokes", () => drag("#board", 0.01, 0.5), choosePassage],
   ]) limit(name, await timeOf(step, { before, after: () => click("Cancel") }), 4 * leastDrag)
+
+  // A stroke is timed from the press until it has been saved. The takes go near the lesson's start.
+  await open(neverWiped)
+  const writeStroke = () => drag("#board", 0.1, 0.5)
+  await click("Record")
+  const inRecord = await timeOf(writeStroke)
+  await click("Tidy")
+  await drag(".strip", 0.05, 0.05)
+  await click("Record here")
+  assert.ok(await read(`document.querySelectorAll(".upcoming path").length`) > 2500)
+  limit("writing in a take", await timeOf(writeStroke), 1.5 * inRecord)
+  await click("Discard")
+  await drag("#board", 0.01, 0.5)
+  await click("Rewrite")
+  limit("rewriting", await timeOf(writeStroke), 1.5 * inRecord)
 })
 
 assert.deepEqual(slow, [])

@@ -1,6 +1,6 @@
 // What a cut or a removal will do, so that the teacher can see it before she makes it.
 import ./lesson { Lesson }
-import ./stills { Still, stills_of }
+import ./stills { Still, before_big_erasures, stills_of }
 import ./stroke { Mark }
 import ./timing { Passage }
 
@@ -92,7 +92,7 @@ pub fn page_changes(before: Lesson, after: Lesson) -> PageChanges {
   // No stroke is counted twice.
   claim has_no_repeats(result.put_on) and has_no_repeats(result.taken_off)
 
-  (had_page, has_page) = (ids_on(stills_of(before)), ids_on(stills_of(after)))
+  (had_page, has_page) = (ids_on_pages(before), ids_on_pages(after))
   (old_ids, new_ids) =
     (before.strokes.map(stroke => stroke.id), after.strokes.map(stroke => stroke.id))
   PageChanges {
@@ -101,10 +101,19 @@ pub fn page_changes(before: Lesson, after: Lesson) -> PageChanges {
   }
 }
 
-fn ids_on(pages: [Still]) -> Set<Int> {
-  claim every id: Int { result.has(id) == is_on(pages, id) }
+// This draws no page, since it runs after each stroke of a take. A question that has no page of its
+// own shares one with the very same board, so it adds nothing to count them all.
+fn ids_on_pages(lesson: Lesson) -> Set<Int> {
+  claim every id: Int { result.has(id) == is_on(stills_of(lesson), id) }
 
-  Set.of(pages.flat_map(still => still.marks.map(mark => mark.id)))
+  moments =
+    before_big_erasures(lesson) + lesson.questions.map(question => question.at) + [lesson.length]
+  var ids = Set<Int>()
+  for stroke in lesson.strokes {
+    if moments.any(at => stroke.shows_at(at)) { ids.add(stroke.id) }
+  }
+
+  ids
 }
 
 spec fn is_on(pages: [Still], id: Int) -> Bool {

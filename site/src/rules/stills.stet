@@ -108,7 +108,7 @@ pub fn stills_of(lesson: Lesson) -> List<Still> {
   stills
 }
 
-fn before_big_erasures(lesson: Lesson) -> List<Time> {
+pub fn before_big_erasures(lesson: Lesson) -> List<Time> {
   claim every erasure in erasures_of(lesson) {
     if erasure.is_big() { result.has(erasure.before) }
   }

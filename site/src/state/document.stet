@@ -13,11 +13,12 @@ const most_undo_steps = 200
 
 live saved = storage.slot(storage_key, pack(Lesson()), from_text: readable, area: :unsent)
 
-// The lesson apart from any take that's open.
-var settled = stored_lesson()
+pub var lesson = stored_lesson()
 var history = undo.History<Lesson>.new(max_steps: most_undo_steps)
 var typed_title: Text? = none
 
+// A take stays apart from `lesson` until it's kept, so that writing in it redraws little. It's in
+// what's saved all along, which is how a reload keeps it.
 pub var open_take: Take? = none
 var take_recording = Lesson()
 var take_history = undo.History<Lesson>.new(max_steps: most_undo_steps)
@@ -25,17 +26,11 @@ var take_history = undo.History<Lesson>.new(max_steps: most_undo_steps)
 // Whether the browser lacks the open lesson, since a save failed or what was saved has gone.
 pub var is_only_copy = false
 
-// An open take is already in this, and so in what's saved, which is how a reload keeps it.
-pub live lesson = if @open_take is some(open) {
-  titled(open.kept(@take_recording), @settled.title)
-} else {
-  @settled
-}
-
 // What a new action is added to the end of.
-pub live recording = if @open_take is none { @settled } else { @take_recording }
+pub live recording = if @open_take is none { @lesson } else { @take_recording }
 
-pub live shown_title = @typed_title else @settled.title
+pub live has_take_actions = @open_take is not none and not @take_recording.is_empty()
+pub live shown_title = @typed_title else @lesson.title
 pub live can_undo = if @open_take is none { @history.can_undo() } else { @take_history.can_undo() }
 pub live can_redo = if @open_take is none { @history.can_redo() } else { @take_history.can_redo() }
 pub live is_unreadable = @saved.is_unreadable and not @is_only_copy
@@ -61,9 +56,9 @@ pub fn sample() -> Lesson {
 
 // Makes one step that Undo can take back.
 pub fn change(take changed: Lesson) {
-  if changed == @settled { return }
-  @history.record(@settled)
-  @settled = changed
+  if changed == @lesson { return }
+  @history.record(@lesson)
+  @lesson = changed
   save(@lesson)
 }
 
@@ -84,36 +79,40 @@ pub fn begin_take(take opened: Take) {
 
 // The whole take becomes one step. It has been saved already.
 pub fn keep_take() {
-  if @open_take is not none and not @take_recording.is_empty() {
-    whole = copy @lesson
-    @history.record(replace(edit @settled, whole))
+  if @has_take_actions and @open_take is some(open) {
+    var whole = open.kept(@take_recording)
+    whole.title = @lesson.title
+    @history.record(replace(edit @lesson, whole))
   }
 
   @open_take = none
 }
 
 pub fn discard_take() {
-  if @open_take.take() is not none and not @take_recording.is_empty() { save(@lesson) }
+  was_saved = @has_take_actions
+  @open_take = none
+  if was_saved { save(@lesson) }
 }
 
 // A title is saved as it's typed, though it only becomes a step for Undo when it's finished.
 pub fn type_title(title: Str) {
   @typed_title = title
-  save(titled(@lesson, title.trim()))
+  save(titled(title))
 }
 
 pub fn finish_title() {
-  if @typed_title.take() is some(title) { change(titled(@settled, title.trim())) }
+  if @typed_title.take() is some(title) { change(titled(title)) }
 }
 
-fn titled(take renamed: Lesson, title: Str) -> Lesson {
-  renamed.title = title
+fn titled(title: Str) -> Lesson {
+  var renamed = @lesson
+  renamed.title = title.trim()
   renamed
 }
 
 pub fn step_back() {
   has_stepped = if @open_take is none {
-    @history.undo(edit @settled)
+    @history.undo(edit @lesson)
   } else {
     @take_history.undo(edit @take_recording)
   }
@@ -123,7 +122,7 @@ pub fn step_back() {
 
 pub fn step_forward() {
   has_stepped = if @open_take is none {
-    @history.redo(edit @settled)
+    @history.redo(edit @lesson)
   } else {
     @take_history.redo(edit @take_recording)
   }
@@ -141,13 +140,15 @@ pub fn reload() -> Lesson? {
   }
 
   keep_take()
-  replaced = replace(edit @settled, lesson_from(packed))
+  replaced = replace(edit @lesson, lesson_from(packed))
   @history.clear()
   if @saved.has_failed { @saved.set(packed) }
   if replace(edit @is_only_copy, false) { replaced } else { none }
 }
 
 fn save(latest: Lesson) {
-  @saved.set(pack(latest))
+  // The title is all that can change beside an open take.
+  packed = if @open_take is some(open) { pack(open.kept(@take_recording)) } else { pack(latest) }
+  @saved.set(Packed { ..packed, title: latest.title })
   @is_only_copy = @saved.has_failed
 }

@@ -51,8 +51,7 @@ fn begin_take(opened: Take) {
 }
 
 fn keep_take() {
-  start = document.open_take?.moment else return
-  if not document.recording.is_empty() { playback.seek(start) }
+  if document.has_take_actions and document.open_take is some(open) { playback.seek(open.moment) }
   document.keep_take()
 }
 

@@ -29,7 +29,8 @@ action replace_with(lesson: Lesson) {
   skip if running
 
   recorder.stop()
-  has_work = not document.lesson.is_empty() and document.lesson != document.sample()
+  has_work = document.has_take_actions
+    or (not document.lesson.is_empty() and document.lesson != document.sample())
   if has_work and not await is_sure() { return }
   editor.open(lesson)
 }

@@ -1,4 +1,5 @@
-// Which presses are meant, where a hand is likely to rest: on the boards, the timeline, Wipe and Discard.
+// Which presses are meant, where a hand is likely to rest: on the boards, the timeline, Wipe and
+// Discard.
 
 // This outlasts their views, which start afresh at each visit to a stage.
 var has_stylus = false

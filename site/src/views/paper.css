@@ -8,7 +8,7 @@
     #fffefb;
 }
 
-.paper, .snippet {
+.paper, .ghosts, .snippet {
   fill: none;
   stroke-linecap: round;
   stroke-linejoin: round;
@@ -19,6 +19,8 @@
 .halos { stroke: #bfe3ff; }
 .halos.is-doomed { stroke: #ffc4c0; }
 
+/* There can be thousands of these, so they have a layer that isn't painted again as the pen moves. */
+.ghosts { position: absolute; inset: 0; width: 100%; pointer-events: none; will-change: transform; }
 .upcoming { stroke-opacity: 0.25; }
 .replaced { stroke: #d0312d; stroke-opacity: 0.5; stroke-width: 5; stroke-dasharray: 0 9; }
 

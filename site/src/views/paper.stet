@@ -40,14 +40,16 @@ pub view Halos(marks: [Mark], ids: [Int], is_doomed: Bool = false) {
   </g>
 }
 
-// Writing that isn't on the board, but that she needs to see during a take.
+// Writing that isn't on the board, but that she needs to see during a take. It lies over a Paper.
 pub view Ghosts(upcoming: [Mark], replaced: [Mark]) {
-  <g class="upcoming">
-    for mark in upcoming { <Line mark={mark}/> }
-  </g>
-  <g class="replaced">
-    for mark in replaced { <path d={outline(mark.line)}/> }
-  </g>
+  <svg class="ghosts" viewBox="0 0 {board_width} {board_height}" aria-hidden="true">
+    <g class="upcoming">
+      for mark in upcoming { <Line mark={mark}/> }
+    </g>
+    <g class="replaced">
+      for mark in replaced { <path d={outline(mark.line)}/> }
+    </g>
+  </svg>
 }
 
 pub view Marquee(area: Area) {

@@ -11,6 +11,8 @@ pub view RecordBoard() {
   var pointer = 0
   live marks = recorder.board
   live older = document.open_take?.board() else []
+  live upcoming = document.open_take?.upcoming() else []
+  live replaced = document.open_take?.replaced() else []
 
   fn press(event: PointerEvent) {
     holder: Int? = if recorder.gesture is none { none } else { @pointer }
@@ -38,9 +40,6 @@ pub view RecordBoard() {
     on.pointerup={release(event)}
     on.pointercancel={release(event)}
   >
-    if document.open_take is some(open) {
-      <Ghosts upcoming={open.upcoming()} replaced={open.replaced()}/>
-    }
     <Halos marks={@marks} ids={recorder.chosen}/>
     if recorder.gesture?.box() is some(box) {
       <Marquee area={box}/>
@@ -49,6 +48,7 @@ pub view RecordBoard() {
     }
     if recorder.gesture?.wet_ink() is some(mark) { <Line mark={mark}/> }
   </Paper>
+  if document.open_take is not none { <Ghosts upcoming={@upcoming} replaced={@replaced}/> }
   if @marks.is_empty() and not recorder.is_running and document.open_take is none {
     <p class="invitation">{say(:start_writing)}</p>
   }

@@ -27,7 +27,10 @@ pub view TakePanel(open: Take) {
         <li>{say(:take_stays)}</li>
       }
       if not open.rewritten.is_empty() { <li>{say(:rewritten_hint(open.rewritten.size))}</li> }
-      <PageWarnings changes={page_changes(open.lesson, document.lesson)}/>
+      for question in document.recording.questions {
+        <li>"{say(:question_at(clock_text(question.at)))}: {question.text}"</li>
+      }
+      <PageWarnings changes={page_changes(open.lesson, open.kept(document.recording))}/>
     </ul>
   </section>
   <ul class="hints">

@@ -2,7 +2,6 @@ import test_tabs { BrowserTab, css, open_tab, role, wait }
 import ../driving { clock, drag_through, drawn, hold_through, open_with, saved_lesson, seek }
 import ../rules/examples { five_lines, thirty_dashes }
 import ../rules/lesson { Lesson }
-import ../rules/timing { Passage }
 
 with test_tabs
 
@@ -56,7 +55,7 @@ fn rewrite(rows: [Int], lesson: Lesson = five_lines()) -> BrowserTab {
 
 // What's shown as still to come, and as being rewritten.
 fn faint(tab: BrowserTab) -> (List<Text>, List<Text>) {
-  (drawn(tab, layer: ".upcoming"), drawn(tab, layer: ".replaced"))
+  (drawn(tab, ".ghosts", ".upcoming"), drawn(tab, ".ghosts", ".replaced"))
 }
 
 fn ask(tab: BrowserTab, text: Str) {
@@ -87,6 +86,7 @@ test "a take has its own questions, and its eraser passes over the old writing" 
   expect drawn(tab) == lines([1, 2, 3]) and clock(tab) == "0:06" and faint(tab) == (lines([4]), [])
   write(tab, 2s)
   ask(tab, "And now?")
+  expect tab.texts(css(".take li")).last() == "Question at 0:08: And now?"
   tab.click("Eraser")
   tab.click("Start")
   wait(400ms)
@@ -204,12 +204,10 @@ test "the panel warns of old strokes that a take would put on a page, and not of
     == ["1 stroke that’s on no still page now will be put on one."]
 }
 
-test "the timeline shows the take, and the lesson growing round it" {
-  tab = record_at(500, five_lines().cut(Passage { from: 500, to: 1000 }))
-  write(tab, 2s)
-  (strip, span) = (tab.bounding_box(css(".strip")), tab.bounding_box(css(".taken")))
-  expect ((span.x - strip.x) / strip.width * 20.0).round() == 5.0
-  expect (span.width / strip.width * 20.0).round() == 2.0
+test "the timeline shows where the take goes" {
+  tab = rewrite([2])
+  (strip, needle) = (tab.bounding_box(css(".strip")), tab.bounding_box(css(".needle")))
+  expect ((needle.x - strip.x) / strip.width * 23.0).round() == 3.0
 }
 
 test "Discard, and Keep with no action, leave the lesson and its history as they were" {

@@ -52,8 +52,6 @@
   cursor: ew-resize;
 }
 
-.taken { position: absolute; inset-block: 0; border-inline: 1px solid #1f4fc4; background: #1f4fc426; }
-
 .silence {
   position: absolute;
   inset-block: 0;

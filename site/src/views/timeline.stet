@@ -21,13 +21,15 @@ const grip_reach = 8.0
 // `anchor` is the end of the passage that stays put.
 data Drag { pointer: Int, from_x: F64, anchor: Time, has_moved: Bool = false }
 
-// While recording, it only shows how the lesson is growing.
+// While recording, it only shows how the lesson is growing, or where a take goes.
 pub view Timeline(stage: Stage) {
   <div class="timeline" inert={stage == :record}>
     <Flags/>
     <Strip can_choose={stage == :tidy}/>
     <Ruler/>
-    if stage != :record {
+    if document.open_take is some(open) {
+      <div class="needle" style.left="{percent(open.moment)}%"></div>
+    } else if stage != :record {
       <div class="needle" style.left="{percent(playback.playhead)}%"></div>
     }
   </div>
@@ -76,12 +78,6 @@ view Strip(can_choose: Bool) {
     <Activity/>
     if tidying.passage is some(passage) { <Span class="chosen" passage={passage}/> }
     if tidying.biography is some(biography) { <Span class="life" passage={biography.life}/> }
-    if document.open_take is some(open) {
-      <Span
-        class="taken"
-        passage={Passage { from: max(open.moment, 0), to: document.recording.length }}
-      />
-    }
   </div>
 }
 

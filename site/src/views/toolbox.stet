@@ -27,7 +27,9 @@ pub view Toolbox() {
       <ToolButton tool={:mover} label={say(:mover)}><Icon name={icons.move}/></ToolButton>
       <ToolButton tool={:eraser} label={say(:eraser)}><Icon name={icons.eraser}/></ToolButton>
     </div>
-    <PalmProofButton disabled={recorder.board.is_empty()} on.press={recorder.wipe()}>{say(:wipe)}</PalmProofButton>
+    <PalmProofButton disabled={recorder.board.is_empty()} on.press={recorder.wipe()}>
+      {say(:wipe)}
+    </PalmProofButton>
     <button on.click={editor.ask()}>{say(:ask)}</button>
   </div>
 }
