@@ -6,6 +6,7 @@ import /site/src/rules/lesson { Lesson, Question }
 import /site/src/rules/outline { outline }
 import /site/src/rules/stills { questions_under, stills_of }
 import /site/src/rules/suggestions { without_silences }
+import /site/src/rules/takes { Take }
 import /site/src/rules/timing { Passage }
 import /site/src/sample/sample { sample_lesson }
 import /site/src/saving/replay { Labels, replay_of }
@@ -76,6 +77,15 @@ fn case_of(lesson: Lesson) -> Case {
   }
 }
 
+// Records a line that reaches nearly to the board's top, and a question.
+fn with_take(place: Take) -> Lesson {
+  var recording = place.blank()
+  spots = [Spot { x: 900, y: 20 }, Spot { x: 950, y: 300 }]
+  start = recording.length
+  recording.write(:green, spots.map(spot => Point { spot, at: start + spot.y }))
+  place.kept(place.with_question(recording, "And this?"))
+}
+
 fn main() {
   lesson = sample_lesson("Теорема Піфагора", ["First?", "Second?"])
   var tidied = lesson.without([3, 40]).cut(Passage { from: 3200, to: 9000 })
@@ -94,5 +104,10 @@ fn main() {
   // Cutting everything leaves the questions a tick apart, with one at each end of the lesson.
   squeezed = lesson.with_question(Question { at: lesson.length, text: "Is a < b & <b>c</b>?" })
     .cut(Passage { from: 0, to: lesson.length })
-  Console.print(json.encode([lesson, tidied, without_silences(lesson), squeezed].map(case_of)))
+
+  // One take replaces strokes that are moved, and another goes in before it.
+  moved = lesson.strokes.filter(stroke => not stroke.shifts.is_empty()).map(stroke => stroke.id)
+  rewritten = with_take(Take.rewriting(lesson, moved[..2]) else panic("the sample has a move"))
+  retaken = with_take(Take.here(rewritten, 1000))
+  Console.print(json.encode([lesson, tidied, without_silences(lesson), squeezed, retaken].map(case_of)))
 }

@@ -5,7 +5,7 @@ test "each erased stroke is in one erasure, and was on the board just before it"
   lesson = acted_out(acts)
   erasures = erasures_of(lesson)
   erased = lesson.strokes.filter(stroke => stroke.erased_at is not none).map(stroke => stroke.id)
-  expect erasures.flat_map(erasure => erasure.ids).sorted() == erased
+  expect erasures.flat_map(erasure => erasure.ids).sorted() == erased.sorted()
   expect is_rising(erasures.map(erasure => erasure.before))
   for erasure in erasures {
     board = ids_at(lesson, erasure.before)

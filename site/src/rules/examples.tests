@@ -2,6 +2,7 @@
 import ./geometry { Offset, Spot }
 import ./lesson { Lesson, Question }
 import ./stroke { Ink, Point, Shift, Stroke }
+import ./takes { Take }
 import ./timing { Passage, Time }
 
 // A short line that takes 10 ticks to write. Each id has a row of its own.
@@ -33,6 +34,8 @@ pub type Act =
   | ask
   | rest(ticks: u8)
   | cut(from: u8, length: u8)
+  | record_here(at: u8, ticks: u8)
+  | rewrite(ids: List<Pick>, ticks: u8)
 
 pub fn acted_out(acts: [Act]) -> Lesson {
   var lesson = Lesson("Generated")
@@ -40,7 +43,7 @@ pub fn acted_out(acts: [Act]) -> Lesson {
   lesson
 }
 
-fn perform(edit lesson: Lesson, act: Act) {
+pub fn perform(edit lesson: Lesson, act: Act) {
   now = lesson.length + 1
   match act {
     :write(ink, steps) => {
@@ -57,7 +60,18 @@ fn perform(edit lesson: Lesson, act: Act) {
       start = lesson.length * Int(from) / 255
       lesson = lesson.cut(Passage { from: start, to: min(start + length, lesson.length) })
     }
+    :record_here(at, ticks) =>
+      lesson = with_a_dot(Take.here(lesson, lesson.length * Int(at) / 255), ticks)
+    :rewrite(ids, ticks) => if Take.rewriting(lesson, ids.map(id => Int(id))) is some(place) {
+      lesson = with_a_dot(place, ticks)
+    }
   }
+}
+
+fn with_a_dot(place: Take, ticks: u8) -> Lesson {
+  var recording = place.blank()
+  recording.write(:red, [Point { spot: Spot { x: 30, y: 40 }, at: recording.length + 1 + ticks }])
+  place.kept(recording)
 }
 
 // A line from x = 100 to 200 in one row, which takes a second to write.

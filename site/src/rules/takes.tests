@@ -1,8 +1,10 @@
-import ./examples { dash, five_lines, ids_at, lesson_of, thirty_dashes }
+import ./examples {
+  Act, Pick, acted_out, dash, five_lines, ids_at, lesson_of, perform, thirty_dashes,
+}
 import ./geometry { Offset, Spot }
 import ./lesson { Question }
 import ./stills { questions_under, stills_of }
-import ./stroke { Point, Shift, Stroke }
+import ./stroke { Ink, Point }
 import ./timing { Passage }
 
 // Writes a line from x = 500 in the row at 800, which ends this many ticks into the take.
@@ -160,4 +162,108 @@ test "a stroke that a cut has put at the very start can be rewritten, and its qu
 test "Rewrite with no action removes nothing, and needs a stroke" {
   place = rewriting(five_lines(), [2])
   expect place.kept(place.blank()) == five_lines() and Take.rewriting(five_lines(), []) is none
+}
+
+// The rest compares a take with the ticket's words, tick by tick, in generated lessons.
+type Start = here(at: u8) | instead_of(ids: List<Pick>)
+type Acts = List<Act> where it.size <= 10
+
+// A mark without its id.
+type Look = (Ink, List<Spot>)
+
+fn looks(marks: [Mark]) -> List<Look> { marks.map(mark => (mark.ink, mark.line)) }
+
+fn recorded(place: Take, acts: [Act]) -> Lesson {
+  var recording = place.blank()
+  for act in acts {
+    match act {
+      :write(..) | :move(..) | :erase(..) | :wipe | :rest(..) => perform(edit recording, act)
+      :ask => recording = place.with_question(recording, "Mine?")
+      :cut(..) | :record_here(..) | :rewrite(..) => {}
+    }
+  }
+
+  recording
+}
+
+fn leader_of(lesson: Lesson, ids: [Int]) -> Stroke? {
+  var leader: Stroke? = none
+  for stroke in lesson.strokes {
+    if not ids.has(stroke.id) { continue }
+    if leader is some(best)
+        and (best.erased_at else 1_000_000) >= (stroke.erased_at else 1_000_000) {
+      continue
+    }
+
+    leader = stroke
+  }
+
+  leader
+}
+
+fn next_wipe(lesson: Lesson, moment: Int) -> Time? {
+  for erasure in erasures_of(lesson) {
+    count = erasure.ids.size
+    is_half = 2 * count >= lesson.board_at(erasure.before).size
+    if erasure.ended_at > moment and count >= 3 and is_half { return erasure.ended_at }
+  }
+
+  none
+}
+
+// Backs off a unit at a time until it all fits.
+fn shifted(marks: [Mark], by: Offset) -> List<Look> {
+  spots = marks.flat_map(mark => mark.line)
+  var dx = by.dx, dy = by.dy
+  while spots.any(spot => not (0 <= spot.x + dx <= 1600)) {
+    dx += if dx < 0 { 1 } else { -1 }
+  }
+
+  while spots.any(spot => not (0 <= spot.y + dy <= 900)) {
+    dy += if dy < 0 { 1 } else { -1 }
+  }
+
+  marks.map(mark => (mark.ink, mark.line.map(spot => Spot { x: spot.x + dx, y: spot.y + dy })))
+}
+
+test "a kept take shows what the ticket says, at every tick" (
+  earlier: Acts,
+  later: Acts,
+  start: Start,
+  acts: Acts,
+) {
+  // Most generated lessons have too few strokes for a wipe or a move to meet any.
+  dots = List.filled(3, Act.write(:blue, [(10, 250)]))
+  lesson = acted_out(earlier + dots + [Act.move([1, 2, 3], -9, 7)] + later)
+  ids: List<Int> = if start is :instead_of(picks) { picks.map(id => Int(id)) } else { [] }
+  place = match start {
+    :here(at) => Take.here(lesson, lesson.length * Int(at) / 255)
+    :instead_of(_) => Take.rewriting(lesson, ids) else return
+  }
+
+  recording = recorded(place, [Act.write(:red, [(3, 4)])] + acts)
+  (kept, moment, end) = (place.kept(recording), place.moment, recording.length)
+  leader = leader_of(lesson, ids)
+  erased_at = if leader is some(stroke) { stroke.erased_at } else { next_wipe(lesson, moment) }
+  earlier_ids =
+    lesson.strokes.filter(stroke => stroke.begun_at() <= moment).map(stroke => stroke.id)
+  expect kept.length == lesson.length + end - moment
+  for time in 0..=kept.length {
+    old_time = if time <= end { min(time, moment) } else { time - (end - moment) }
+    old_marks = lesson.board_at(old_time).filter(mark => not ids.has(mark.id))
+    own = if time <= end {
+      looks(recording.board_at(time))
+    } else if erased_at is some(at) and at <= old_time {
+      []
+    } else {
+      shifted(recording.board_at(end), leader?.offset_at(old_time) else Offset {})
+    }
+
+    under = looks(old_marks.filter(mark => earlier_ids.has(mark.id)))
+    over = looks(old_marks.filter(mark => not earlier_ids.has(mark.id)))
+    expect looks(kept.board_at(time)) == under + own + over
+    is_own = moment < time <= end
+    asked = if is_own { recording.question_at(time) } else { lesson.question_at(old_time) }
+    expect kept.question_at(time)?.text == asked?.text
+  }
 }
