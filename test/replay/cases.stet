@@ -109,5 +109,7 @@ fn main() {
   moved = lesson.strokes.filter(stroke => not stroke.shifts.is_empty()).map(stroke => stroke.id)
   rewritten = with_take(Take.rewriting(lesson, moved[..2]) else panic("the sample has a move"))
   retaken = with_take(Take.here(rewritten, 1000))
-  Console.print(json.encode([lesson, tidied, without_silences(lesson), squeezed, retaken].map(case_of)))
+  Console.print(
+    json.encode([lesson, tidied, without_silences(lesson), squeezed, retaken].map(case_of))
+  )
 }

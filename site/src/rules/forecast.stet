@@ -1,8 +1,8 @@
 // What a cut or a removal will do, so that the teacher can see it before she makes it.
 import ./lesson { Lesson }
 import ./stills { Still, before_big_erasures, stills_of }
-import ./stroke { Mark }
-import ./timing { Passage }
+import ./stroke { Mark, Stroke }
+import ./timing { Passage, Time }
 
 // `appearing` has the strokes that will appear at once, or whose rest will. `vanishing` counts
 // those that come and go inside the passage, and so will never be seen, and `cut_short` those of
@@ -109,8 +109,25 @@ fn ids_on_pages(lesson: Lesson) -> Set<Int> {
   moments =
     before_big_erasures(lesson) + lesson.questions.map(question => question.at) + [lesson.length]
   var ids = Set<Int>()
-  for stroke in lesson.strokes {
+  for i, stroke in lesson.strokes {
+    invariant every id: Int {
+      ids.has(id) == is_shown_at_any(lesson.strokes[..i], moments, id)
+    }
+
     if moments.any(at => stroke.shows_at(at)) { ids.add(stroke.id) }
+  }
+
+  prove if stills_of(lesson) returns pages {
+    (every page in pages { moments.has(page.at) })
+      and every at in moments { is_paged(lesson, pages, at) }
+  }
+
+  prove every id: Int {
+    if stills_of(lesson) returns pages {
+      is_shown_at_any(lesson.strokes, moments, id) == is_on(pages, id)
+    }
+  } by {
+    pages_show_moments(lesson, stills_of(lesson), moments, id)
   }
 
   ids
@@ -128,4 +145,23 @@ spec fn has_no_repeats(ids: [Int]) -> Bool {
       if i < j { a != b }
     }
   }
+}
+
+spec fn is_shown_at_any(strokes: [Stroke], moments: [Time], id: Int) -> Bool {
+  any stroke in strokes {
+    stroke.id == id and any at in moments { stroke.shows_at(at) }
+  }
+}
+
+spec fn is_paged(lesson: Lesson, pages: [Still], at: Time) -> Bool {
+  lesson.board_at(at).is_empty() or any page in pages { page.marks == lesson.board_at(at) }
+}
+
+proof fn pages_show_moments(lesson: Lesson, pages: [Still], moments: [Time], id: Int) {
+  require every page in pages {
+    moments.has(page.at) and page.marks == lesson.board_at(page.at)
+  }
+
+  require every at in moments { is_paged(lesson, pages, at) }
+  claim is_shown_at_any(lesson.strokes, moments, id) == is_on(pages, id)
 }

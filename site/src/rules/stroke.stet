@@ -164,6 +164,8 @@ pub fn Stroke.retimed(self, squeeze: Squeeze) -> Stroke {
 }
 
 pub fn Stroke.delayed(self, gap: Gap) -> Stroke {
+  claim is_delayed(self, gap, result)
+
   Stroke {
     ..self,
     points: @points.map(point => Point { ..point, at: gap.new_time(point.at) }),
@@ -198,6 +200,34 @@ pub proof fn looks_the_same(stroke: Stroke, squeeze: Squeeze, time: Time) {
 
   after = stroke.retimed(squeeze)
   same_spots(stroke.points, after.points, time, squeeze.new_time(time))
+}
+
+// A stroke stands still through a gap, and then goes on as it did.
+pub proof fn waits_out(stroke: Stroke, gap: Gap, delayed: Stroke, time: Time) {
+  require is_delayed(stroke, gap, delayed)
+  claim delayed.shows_at(time) == stroke.shows_at(gap.old_time(time))
+  claim identical(delayed.mark_at(time), stroke.mark_at(gap.old_time(time)))
+
+  same_spots(stroke.points, delayed.points, gap.old_time(time), time)
+}
+
+// It has the same history, and whatever came after the gap's moment comes later by just the gap.
+pub spec fn is_delayed(before: Stroke, gap: Gap, after: Stroke) -> Bool {
+  after.id == before.id
+    and after.ink == before.ink
+    and after.points.size == before.points.size
+    and after.shifts.size == before.shifts.size
+    and (every i, point in before.points {
+      after.points[i].spot == point.spot and gap.delays(point.at, after.points[i].at)
+    })
+    and (every i, shift in before.shifts {
+      after.shifts[i].offset == shift.offset and gap.delays(shift.at, after.shifts[i].at)
+    })
+    and if before.erased_at is some(at) {
+      after.erased_at is some(later) and gap.delays(at, later)
+    } else {
+      after.erased_at is none
+    }
 }
 
 // Whether any of the stroke is written, moved or erased after one moment and by another.

@@ -109,6 +109,10 @@ pub fn Gap.new_time(self, time: Time) -> Time {
   if time <= @after { time } else { time + @ticks }
 }
 
+pub spec fn Gap.delays(self, from: Int, to: Int) -> Bool {
+  to - from == if from > @after { @ticks } else { 0 }
+}
+
 // The old moment that's shown at a new one. The old lesson stands still all through the gap.
 pub spec fn Gap.old_time(self, time: Int) -> Int {
   if time <= @after { time } else { max(time - @ticks, @after) }
