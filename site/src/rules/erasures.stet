@@ -29,6 +29,9 @@ pub fn erasures_of(lesson: Lesson) -> List<Erasure> {
 
   claim are_in_order(result)
   claim every erasure in result { is_true_of(erasure, lesson) }
+  claim every erasure in result {
+    any stroke in lesson.strokes { stroke.erased_at == erasure.ended_at }
+  }
 
   // Only a long rest or more writing parts one erasure from the next.
   claim every i in 1..result.size {
@@ -73,11 +76,17 @@ fn grouped(erasings: [(Time, Int)], beginnings: [Time], strokes: [Stroke]) -> Li
   proved require every erasing in erasings { erasing.0 > 0 }
   proved require is_sorted(beginnings)
   claim is_grouping(result, erasings, beginnings, strokes)
+  claim every erasure in result {
+    any erasing in erasings { erasing.0 == erasure.ended_at }
+  }
 
   var erasures = List<Erasure>()
   for i, (at, id) in erasings {
     // The erasings so far are grouped. The next either grows the last erasure or begins another.
     invariant is_grouping(erasures, erasings[..i], beginnings, strokes)
+    invariant every erasure in erasures {
+      any erasing in erasings { erasing.0 == erasure.ended_at }
+    }
 
     spec so_far = erasures
     if edit erasures.last() is some(latest) and goes_on(latest, at, beginnings) {

@@ -17,7 +17,11 @@ pub fn Lesson.with_inserted(self, gap: Gap, strokes: [Stroke], questions: [Quest
     result.board_at(time).filter(mark => @has_stroke(mark.id)) == @board_at(gap.old_time(time))
   }
 
-  claim every stroke in strokes { result.strokes.has(stroke) }
+  claim every stroke in strokes {
+    any made in result.strokes { identical(made, stroke) }
+  }
+
+  claim every stroke in result.strokes { strokes.has(stroke) or @has_stroke(stroke.id) }
   claim result.strokes.size == @strokes.size + strokes.size
   claim are_layered(self, gap.after, result)
 
@@ -59,21 +63,23 @@ pub spec fn Lesson.has_stroke(self, id: Int) -> Bool {
 // No new stroke lies over one that was begun after the moment. Nor does it lie under an earlier
 // one, if the old strokes lie in the order of writing, as those of any recorded lesson do.
 pub spec fn are_layered(before: Lesson, moment: Int, after: Lesson) -> Bool {
-  is_in_order = every i, a in before.strokes {
-    every j, b in before.strokes {
-      if i < j { a.begun_at() <= b.begun_at() }
-    }
-  }
-
   every i, lower in after.strokes {
     every j, upper in after.strokes {
       if i < j and before.has_stroke(lower.id) != before.has_stroke(upper.id) {
         if before.has_stroke(lower.id) {
           lower.begun_at() <= moment
         } else {
-          if is_in_order { upper.begun_at() > moment }
+          if is_in_order(before.strokes) { upper.begun_at() > moment }
         }
       }
+    }
+  }
+}
+
+pub spec fn is_in_order(strokes: [Stroke]) -> Bool {
+  every i, a in strokes {
+    every j, b in strokes {
+      if i < j { a.begun_at() <= b.begun_at() }
     }
   }
 }

@@ -8,13 +8,13 @@ pub fn Lesson.without(self, ids: [Int]) -> Lesson {
   claim every stroke in @strokes { ids.has(stroke.id) or result.strokes.has(stroke) }
 
   // At every moment, the board lacks those strokes and is otherwise the same.
-  claim every time: Time {
+  claim every time: Int {
     result.board_at(time) == @board_at(time).filter(mark => not ids.has(mark.id))
   }
 
   claim result.questions == @questions and result.length == @length and result.title == @title
 
-  prove every time: Time {
+  prove every time: Int {
     marks_at(others(@strokes, ids), time) == @board_at(time).filter(mark => not ids.has(mark.id))
   } by {
     board_of_others(@strokes, ids, time)
@@ -27,7 +27,7 @@ fn others(strokes: [Stroke], ids: [Int]) -> List<Stroke> {
   strokes.filter(stroke => not ids.has(stroke.id))
 }
 
-proof fn board_of_others(strokes: [Stroke], ids: [Int], time: Time) {
+proof fn board_of_others(strokes: [Stroke], ids: [Int], time: Int) {
   claim identical(
     marks_at(others(strokes, ids), time),
     marks_at(strokes, time).filter(mark => not ids.has(mark.id)),

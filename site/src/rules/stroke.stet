@@ -145,11 +145,60 @@ pub fn Stroke.erased(self, at: Time) -> Stroke {
 
 // Gives a stroke the rest of its history. Each move is measured from where it lay at `left_at`.
 pub fn Stroke.continued(self, left_at: Time, moves: [Shift], erased_at: Time?) -> Stroke {
-  proved require every move in moves { fits_board(@points, @offset_at(left_at).plus(move.offset)) }
+  proved require @is_settled_by(left_at)
+  proved require every move in moves {
+    every spot in @mark_at(left_at).line { spot.can_shift(move.offset) }
+  }
+
+  claim result.id == @id and result.ink == @ink and result.points == @points
+  claim result.erased_at == erased_at
+  claim every shift in result.shifts {
+    shift.at <= left_at or any move in moves { move.at == shift.at }
+  }
+
+  claim every time: Time {
+    if time >= left_at {
+      is_sum(
+        latest_offset(result.shifts, time),
+        latest_offset(@shifts, left_at),
+        latest_offset(moves, time),
+      )
+    }
+  }
 
   left = @offset_at(left_at)
-  shifts = @shifts + moves.map(move => Shift { ..move, offset: left.plus(move.offset) })
-  Stroke { ..self, shifts, erased_at }
+  later = moves.map(move => Shift { ..move, offset: left.plus(move.offset) })
+  prove every shift in later { fits_board(@points, shift.offset) }
+  prove every time: Time {
+    if time >= left_at {
+      is_sum(latest_offset(@shifts + later, time), left, latest_offset(moves, time))
+    }
+  } by {
+    adds_up(@shifts, left_at, moves, later, time)
+  }
+
+  Stroke { ..self, shifts: @shifts + later, erased_at }
+}
+
+spec fn is_sum(sum: Offset, a: Offset, b: Offset) -> Bool {
+  sum.dx == a.dx + b.dx and sum.dy == a.dy + b.dy
+}
+
+proof fn adds_up(own: [Shift], left_at: Time, moves: [Shift], later: [Shift], time: Time) {
+  require left_at <= time and every shift in own { shift.at <= left_at }
+  require later.size == moves.size and every i, move in moves {
+    later[i].at == move.at and is_sum(later[i].offset, latest_offset(own, left_at), move.offset)
+  }
+
+  claim is_sum(
+    latest_offset(own + later, time),
+    latest_offset(own, left_at),
+    latest_offset(moves, time),
+  )
+
+  if moves.size > 0 {
+    adds_up(own, left_at, moves[..moves.size - 1], later[..later.size - 1], time)
+  }
 }
 
 pub fn Stroke.renumbered(self, id: Int) -> Stroke { Stroke { ..self, id } }

@@ -1,10 +1,12 @@
 // A take is a recording that goes into the middle of a lesson. What she records is a small lesson
 // of its own, on the same clock, so nothing that she does in it can touch the old writing.
-import ./erasures { erasures_of }
-import ./geometry { Area }
-import ./lesson { Lesson, Question }
-import ./stroke { Mark, Shift, Stroke }
+import ./erasures { Erasure, erasures_of }
+import ./geometry { Area, Offset, Spot, board_height, board_width }
+import ./lesson { Lesson, Question, are_layered, is_in_order }
+import ./stroke { Mark, Shift, Stroke, fits_board, latest_offset }
 import ./timing { Gap, Time }
+
+part proofs/takes
 
 // It goes into `lesson` just after `moment`, in place of the `rewritten` strokes. What it leaves on
 // the board follows `moves`, and is erased at `erased_at`, both by that lesson's clock.
@@ -18,19 +20,64 @@ pub type Take {
   claim -1 <= @moment <= @lesson.length
   claim every move in @moves { move.at <= @lesson.length }
   claim if @erased_at is some(at) { at <= @lesson.length }
+  // The new writing is there for as long as any stroke that it replaces was.
+  claim every stroke in @lesson.strokes {
+    if @rewritten.has(stroke.id) {
+      stroke.begun_at() > @moment and not is_later(stroke.erased_at, @erased_at)
+    }
+  }
 
 // Record here. A cut can join one stroke to the next, so the pen may not lift until after several.
 pub fn Take.here(lesson: Lesson, playhead: Time) -> Take {
   require playhead <= lesson.length
+  claim result.lesson == lesson and result.rewritten.is_empty() and result.moves.is_empty()
+
+  // It starts at the first moment, from the playhead on, at which the pen is up.
+  claim result.moment >= playhead and not is_writing_at(lesson, result.moment)
+  claim every time in playhead..result.moment { is_writing_at(lesson, time) }
+
+  // Its writing goes at the end of the next wipe, if there is one.
+  claim every erasure in erasures_of(lesson) {
+    if is_wipe_after(erasure, result.moment) {
+      result.erased_at is some(at) and at <= erasure.ended_at
+    }
+  }
+
+  claim if result.erased_at is some(at) {
+    any erasure in erasures_of(lesson) {
+      is_wipe_after(erasure, result.moment) and erasure.ended_at == at
+    }
+  }
 
   var moment = playhead
-  while lesson.pen_lift_from(moment) > moment { moment = lesson.pen_lift_from(moment) }
-  wipes = erasures_of(lesson).filter(erasure => erasure.is_wipe()).map(erasure => erasure.ended_at)
-  Take { lesson, moment, erased_at: wipes.first_where(at => at > moment) }
+  while lesson.pen_lift_from(moment) > moment {
+    invariant playhead <= moment <= lesson.length
+    invariant every time in playhead..moment { is_writing_at(lesson, time) }
+
+    moment = lesson.pen_lift_from(moment)
+  }
+
+  wipes = erasures_of(lesson).filter(erasure => erasure.is_wipe() and erasure.ended_at > moment)
+  Take { lesson, moment, erased_at: wipes.map(wipe => wipe.ended_at).min() }
 }
 
 // Rewrite. Returns none if the lesson has none of these strokes.
 pub fn Take.rewriting(lesson: Lesson, ids: [Int]) -> Take? {
+  spec named = lesson.strokes.filter(stroke => ids.has(stroke.id))
+  claim (result is none) == named.is_empty()
+  claim if result is some(made) {
+    made.lesson == lesson
+      and made.rewritten == ids
+      and (any first in named { first.begun_at() == made.moment + 1 })
+      and any leader in named {
+        made.moves == leader.shifts
+          and made.erased_at == leader.erased_at
+          and every other in named {
+            if other.erased_at == leader.erased_at { leader.begun_at() <= other.begun_at() }
+          }
+      }
+  }
+
   chosen = lesson.strokes.filter(stroke => ids.has(stroke.id))
   begun_at = try chosen.map(stroke => stroke.begun_at()).min()
   leader =
@@ -92,28 +139,174 @@ pub fn Take.erasure_time(self, recording: Lesson) -> Time? {
 
 // The lesson with the recording in it.
 pub fn Take.kept(self, recording: Lesson) -> Lesson {
-  require @admits(recording)
+  require @admits(recording) and @lesson.length <= Int.max_value() - (recording.length - @moment)
+  claim if recording.is_empty() { result == @lesson }
+
+  spec gap = @gap(recording)
+  claim gap.after == @moment and (recording.is_empty() or gap.ticks == recording.length - @moment)
+  claim result.length == @lesson.length + gap.ticks and result.title == @lesson.title
+
+  // Every old moment's board is still shown, in order, but for the new and the rewritten strokes.
+  claim recording.is_empty() or keeps_old_boards(self, gap, result)
+
+  // Every question keeps its words and its place among the old writing, and the take's are added.
+  claim result.questions.size == @lesson.questions.size + recording.questions.size
+  claim every question in recording.questions { result.questions.has(question) }
+  claim every question in @lesson.questions {
+    any asked in result.questions {
+      asked.text == question.text and gap.delays(question.at, asked.at)
+    }
+  }
+
+  // Her strokes are there, over the earlier writing and under the later.
+  claim has_her_strokes(self, recording, result)
+  claim are_layered(@lesson, @moment, result)
+
+  // No question is left without the writing that replaced what it asked about.
+  claim every question in @lesson.questions {
+    if shows_rewritten(self, question.at) {
+      shows_all_left(self, recording, result, question.at + gap.ticks)
+    }
+  }
 
   if recording.is_empty() { return @lesson }
   (top_id, moves) = (@lesson.top_id(), @fitted_moves(recording))
-  strokes = recording.strokes.map(stroke => {
-    is_left = stroke.shows_at(recording.length)
-    whole = if is_left {
-      stroke.continued(recording.length, moves, @erasure_time(recording))
-    } else {
-      stroke
-    }
+  strokes = recording.strokes.map(stroke => @placed(recording, stroke, moves, top_id + stroke.id))
+  remaining = @lesson.without(@rewritten)
+  whole = remaining.with_inserted(@gap(recording), strokes, recording.questions)
+  prove every stroke in strokes { not @lesson.has_stroke(stroke.id) }
+  prove every i, stroke in recording.strokes { is_made_of(self, recording, stroke, strokes[i]) }
+  proof same_old_strokes(@lesson, @rewritten, remaining, strokes, whole)
+  proof same_old_boards(self, gap, remaining, whole)
+  proof same_layers(@lesson, @moment, remaining, whole)
+  proof has_what_she_made(self, recording, strokes, whole)
+  proof questions_show_it(self, recording, whole)
 
-    whole.renumbered(top_id + stroke.id)
-  })
-
-  @lesson.without(@rewritten).with_inserted(@gap(recording), strokes, recording.questions)
+  whole
 }
 
 // The moves that the new writing follows, once the take is in. It stops at the board's edge as one.
 fn Take.fitted_moves(self, recording: Lesson) -> List<Shift> {
-  left = recording.board_at(recording.length).flat_map(mark => mark.line)
-  area = Area.around(left) else return []
-  gap = @gap(recording)
-  @moves.map(move => Shift { offset: area.fitted(move.offset), at: move.at + gap.ticks })
+  proved require @moment <= recording.length and not recording.is_empty()
+  claim are_fitted(self, recording, result)
+
+  spots = recording.board_at(recording.length).flat_map(mark => mark.line)
+  area = Area.around(spots) else return []
+  ticks = @gap(recording).ticks
+  fitted = @moves.map(move => Shift { offset: area.fitted(move.offset), at: move.at + ticks })
+  prove every i, move in @moves {
+    is_as_far_as_fits(spots, move.offset, fitted[i].offset.dx, fitted[i].offset.dy)
+  }
+
+  prove every time in @moment..=@lesson.length {
+    follows_at(spots, @moves, fitted, ticks, time)
+  } by {
+    fitted_follow(spots, @moves, fitted, ticks, time)
+  }
+
+  fitted
+}
+
+fn Take.placed(self, recording: Lesson, stroke: Stroke, moves: [Shift], id: Int) -> Stroke {
+  proved require @admits(recording)
+    and recording.strokes.has(stroke)
+    and are_fitted(self, recording, moves)
+  proved require @lesson.length <= Int.max_value() - (recording.length - @moment)
+  claim result.id == id and is_made_of(self, recording, stroke, result)
+  claim result.is_settled_by(@lesson.length + recording.length - @moment)
+
+  if not stroke.shows_at(recording.length) { return stroke.renumbered(id) }
+  prove recording.board_at(recording.length).has(stroke.mark_at(recording.length))
+  prove every spot in stroke.mark_at(recording.length).line { spots_left(recording).has(spot) }
+  prove not spots_left(recording).is_empty()
+  stroke.continued(recording.length, moves, @erasure_time(recording)).renumbered(id)
+}
+
+// Never is later than any time.
+spec fn is_later(a: Time?, b: Time?) -> Bool {
+  b is some(other) and if a is some(at) { at > other }
+}
+
+spec fn is_writing_at(lesson: Lesson, time: Int) -> Bool {
+  any stroke in lesson.strokes { stroke.begun_at() <= time < stroke.finished_at() }
+}
+
+spec fn is_wipe_after(erasure: Erasure, moment: Int) -> Bool {
+  erasure.ended_at > moment and erasure.ids.size >= 3 and 2 * erasure.ids.size >= erasure.board_size
+}
+
+spec fn keeps_old_boards(place: Take, gap: Gap, kept: Lesson) -> Bool {
+  every time: Time {
+    kept.board_at(time).filter(mark => place.lesson.has_stroke(mark.id))
+      == place.lesson.board_at(gap.old_time(time)).filter(mark => not place.rewritten.has(mark.id))
+  }
+}
+
+spec fn has_her_strokes(place: Take, recording: Lesson, kept: Lesson) -> Bool {
+  every stroke in recording.strokes {
+    any made in kept.strokes {
+      not place.lesson.has_stroke(made.id) and is_made_of(place, recording, stroke, made)
+    }
+  }
+}
+
+// It's written just as she wrote it. If she left it on the board, it then follows the take's moves
+// from where she left it, and is erased when the take says.
+spec fn is_made_of(place: Take, recording: Lesson, stroke: Stroke, made: Stroke) -> Bool {
+  if made.ink != stroke.ink or made.points != stroke.points { return false }
+  if not stroke.is_on_board(recording.length) {
+    return made.shifts == stroke.shifts and made.erased_at == stroke.erased_at
+  }
+
+  ticks = recording.length - place.moment
+  left = latest_offset(stroke.shifts, recording.length)
+  (if place.erased_at is some(at) {
+    made.erased_at is some(later) and later == at + ticks
+  } else {
+    made.erased_at is none
+  })
+    and every time in place.moment..=place.lesson.length {
+      now = latest_offset(made.shifts, time + ticks)
+      is_as_far_as_fits(
+        spots_left(recording),
+        latest_offset(place.moves, time),
+        now.dx - left.dx,
+        now.dy - left.dy,
+      )
+    }
+}
+
+spec fn spots_left(recording: Lesson) -> [Spot] {
+  recording.board_at(recording.length).flat_map(mark => mark.line)
+}
+
+spec fn is_as_far_as_fits(spots: [Spot], wanted: Offset, dx: Int, dy: Int) -> Bool {
+  goes_as_far(spots.map(spot => spot.x), board_width, wanted.dx, dx)
+    and goes_as_far(spots.map(spot => spot.y), board_height, wanted.dy, dy)
+}
+
+// They're all still on the board, and have gone the whole way unless one has met its edge.
+spec fn goes_as_far(places: [Int], edge: Int, wanted: Int, went: Int) -> Bool {
+  (every place in places { 0 <= place + went <= edge })
+    and (went == wanted
+      or (0 <= went < wanted and any place in places { place + went == edge })
+      or (wanted < went <= 0 and any place in places { place + went == 0 }))
+}
+
+spec fn shows_rewritten(place: Take, time: Int) -> Bool {
+  any stroke in place.lesson.strokes { place.rewritten.has(stroke.id) and stroke.is_on_board(time) }
+}
+
+// Each stroke that she left on the board is there, whole.
+spec fn shows_all_left(place: Take, recording: Lesson, kept: Lesson, time: Int) -> Bool {
+  every stroke in recording.strokes {
+    if stroke.is_on_board(recording.length) {
+      any made in kept.strokes {
+        not place.lesson.has_stroke(made.id)
+          and made.points == stroke.points
+          and made.is_on_board(time)
+          and every point in made.points { point.at <= time }
+      }
+    }
+  }
 }

@@ -1,0 +1,115 @@
+// The steps by which takes.stet's claims are proved.
+part of takes
+
+spec fn are_fitted(place: Take, recording: Lesson, fitted: [Shift]) -> Bool {
+  (spots, ticks) = (spots_left(recording), recording.length - place.moment)
+  (every move in fitted {
+    move.at <= place.lesson.length + ticks and every spot in spots { spot.can_shift(move.offset) }
+  })
+    and if not spots.is_empty() {
+      every time in place.moment..=place.lesson.length {
+        follows_at(spots, place.moves, fitted, ticks, time)
+      }
+    }
+}
+
+spec fn follows_at(spots: [Spot], moves: [Shift], fitted: [Shift], ticks: Int, time: Int) -> Bool {
+  now = latest_offset(fitted, time + ticks)
+  is_as_far_as_fits(spots, latest_offset(moves, time), now.dx, now.dy)
+}
+
+proof fn fitted_follow(spots: [Spot], moves: [Shift], fitted: [Shift], ticks: Int, time: Int) {
+  require fitted.size == moves.size and every i, move in moves {
+    fitted[i].at == move.at + ticks
+      and is_as_far_as_fits(spots, move.offset, fitted[i].offset.dx, fitted[i].offset.dy)
+  }
+
+  claim follows_at(spots, moves, fitted, ticks, time)
+
+  if moves.size > 0 {
+    fitted_follow(spots, moves[..moves.size - 1], fitted[..fitted.size - 1], ticks, time)
+  }
+}
+
+// A stroke of the whole is old in both senses or in neither, since no new one has a removed one's
+// id.
+spec fn agree_on_old(lesson: Lesson, remaining: Lesson, whole: Lesson) -> Bool {
+  every stroke in whole.strokes {
+    lesson.has_stroke(stroke.id) == remaining.has_stroke(stroke.id)
+  }
+}
+
+proof fn same_old_strokes(
+  lesson: Lesson,
+  ids: [Int],
+  remaining: Lesson,
+  strokes: [Stroke],
+  whole: Lesson,
+) {
+  require identical(remaining, lesson.without(ids))
+  require every stroke in strokes { not lesson.has_stroke(stroke.id) }
+  require every stroke in whole.strokes { strokes.has(stroke) or remaining.has_stroke(stroke.id) }
+  claim agree_on_old(lesson, remaining, whole)
+  claim if is_in_order(lesson.strokes) { is_in_order(remaining.strokes) }
+}
+
+proof fn same_old_boards(place: Take, gap: Gap, remaining: Lesson, whole: Lesson) {
+  require identical(remaining, place.lesson.without(place.rewritten))
+    and agree_on_old(place.lesson, remaining, whole)
+  require every time: Time {
+    whole.board_at(time).filter(mark => remaining.has_stroke(mark.id))
+      == remaining.board_at(gap.old_time(time))
+  }
+
+  claim keeps_old_boards(place, gap, whole)
+
+  prove every time: Time {
+    whole.board_at(time).filter(mark => place.lesson.has_stroke(mark.id))
+      == whole.board_at(time).filter(mark => remaining.has_stroke(mark.id))
+  } by {
+    same_old_marks(whole.board_at(time), place.lesson, remaining, whole)
+  }
+}
+
+proof fn same_old_marks(marks: [Mark], lesson: Lesson, remaining: Lesson, whole: Lesson) {
+  require agree_on_old(lesson, remaining, whole)
+    and every mark in marks { whole.has_stroke(mark.id) }
+  claim marks.filter(mark => lesson.has_stroke(mark.id))
+    == marks.filter(mark => remaining.has_stroke(mark.id))
+
+  if marks.size > 0 { same_old_marks(marks[1..], lesson, remaining, whole) }
+}
+
+proof fn same_layers(lesson: Lesson, moment: Int, remaining: Lesson, whole: Lesson) {
+  require agree_on_old(lesson, remaining, whole) and are_layered(remaining, moment, whole)
+  require if is_in_order(lesson.strokes) { is_in_order(remaining.strokes) }
+  claim are_layered(lesson, moment, whole)
+}
+
+proof fn has_what_she_made(place: Take, recording: Lesson, strokes: [Stroke], whole: Lesson) {
+  require strokes.size == recording.strokes.size
+  require every i, stroke in recording.strokes { is_made_of(place, recording, stroke, strokes[i]) }
+  require every stroke in strokes { not place.lesson.has_stroke(stroke.id) }
+  require every stroke in strokes {
+    any made in whole.strokes { identical(made, stroke) }
+  }
+
+  claim has_her_strokes(place, recording, whole)
+
+  prove every i, stroke in recording.strokes {
+    any made in whole.strokes {
+      identical(made, strokes[i])
+        and not place.lesson.has_stroke(made.id)
+        and is_made_of(place, recording, stroke, made)
+    }
+  }
+}
+
+proof fn questions_show_it(place: Take, recording: Lesson, whole: Lesson) {
+  require has_her_strokes(place, recording, whole)
+  claim every question in place.lesson.questions {
+    if shows_rewritten(place, question.at) {
+      shows_all_left(place, recording, whole, question.at + (recording.length - place.moment))
+    }
+  }
+}
