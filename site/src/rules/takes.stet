@@ -129,6 +129,9 @@ pub fn Take.admits(self, recording: Lesson) -> Bool {
 
 // A take lasts from its moment to its last action.
 fn Take.gap(self, recording: Lesson) -> Gap {
+  claim result.after == @moment
+    and (recording.is_empty() or result.ticks == recording.length - @moment)
+
   Gap { after: @moment, ticks: if recording.is_empty() { 0 } else { recording.length - @moment } }
 }
 
@@ -143,7 +146,6 @@ pub fn Take.kept(self, recording: Lesson) -> Lesson {
   claim if recording.is_empty() { result == @lesson }
 
   spec gap = @gap(recording)
-  claim gap.after == @moment and (recording.is_empty() or gap.ticks == recording.length - @moment)
   claim result.length == @lesson.length + gap.ticks and result.title == @lesson.title
 
   // Every old moment's board is still shown, in order, but for the new and the rewritten strokes.
