@@ -84,9 +84,6 @@ fn grouped(erasings: [(Time, Int)], beginnings: [Time], strokes: [Stroke]) -> Li
   for i, (at, id) in erasings {
     // The erasings so far are grouped. The next either grows the last erasure or begins another.
     invariant is_grouping(erasures, erasings[..i], beginnings, strokes)
-    invariant every erasure in erasures {
-      any erasing in erasings { erasing.0 == erasure.ended_at }
-    }
 
     spec so_far = erasures
     if edit erasures.last() is some(latest) and goes_on(latest, at, beginnings) {

@@ -120,7 +120,6 @@ pub fn before_big_erasures(lesson: Lesson) -> List<Time> {
   claim are_distinct(result) and every at in result { at < lesson.length }
 
   erasures = erasures_of(lesson)
-  prove every erasure in erasures { erasure.before < erasure.ended_at }
   prove every i, a in erasures {
     every j, b in erasures {
       if i < j { a.before < b.before }

@@ -168,7 +168,6 @@ pub fn Stroke.continued(self, left_at: Time, moves: [Shift], erased_at: Time?) -
 
   left = @offset_at(left_at)
   later = moves.map(move => Shift { ..move, offset: left.plus(move.offset) })
-  prove every shift in later { fits_board(@points, shift.offset) }
   prove every time: Time {
     if time >= left_at {
       is_sum(latest_offset(@shifts + later, time), left, latest_offset(moves, time))

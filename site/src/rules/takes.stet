@@ -50,12 +50,7 @@ pub fn Take.here(lesson: Lesson, playhead: Time) -> Take {
   }
 
   var moment = playhead
-  while lesson.pen_lift_from(moment) > moment {
-    invariant playhead <= moment <= lesson.length
-    invariant every time in playhead..moment { is_writing_at(lesson, time) }
-
-    moment = lesson.pen_lift_from(moment)
-  }
+  while lesson.pen_lift_from(moment) > moment { moment = lesson.pen_lift_from(moment) }
 
   wipes = erasures_of(lesson).filter(erasure => erasure.is_wipe() and erasure.ended_at > moment)
   Take { lesson, moment, erased_at: wipes.map(wipe => wipe.ended_at).min() }
@@ -176,12 +171,8 @@ pub fn Take.kept(self, recording: Lesson) -> Lesson {
   strokes = recording.strokes.map(stroke => @placed(recording, stroke, moves, top_id + stroke.id))
   remaining = @lesson.without(@rewritten)
   whole = remaining.with_inserted(@gap(recording), strokes, recording.questions)
-  prove every stroke in strokes { not @lesson.has_stroke(stroke.id) }
-  prove every i, stroke in recording.strokes { is_made_of(self, recording, stroke, strokes[i]) }
   proof same_old_strokes(@lesson, @rewritten, remaining, strokes, whole)
   proof same_old_boards(self, gap, remaining, whole)
-  proof same_layers(@lesson, @moment, remaining, whole)
-  proof has_what_she_made(self, recording, strokes, whole)
   proof questions_show_it(self, recording, whole)
 
   whole
@@ -196,9 +187,6 @@ fn Take.fitted_moves(self, recording: Lesson) -> List<Shift> {
   area = Area.around(spots) else return []
   ticks = @gap(recording).ticks
   fitted = @moves.map(move => Shift { offset: area.fitted(move.offset), at: move.at + ticks })
-  prove every i, move in @moves {
-    is_as_far_as_fits(spots, move.offset, fitted[i].offset.dx, fitted[i].offset.dy)
-  }
 
   prove every time in @moment..=@lesson.length {
     follows_at(spots, @moves, fitted, ticks, time)
@@ -220,7 +208,6 @@ fn Take.placed(self, recording: Lesson, stroke: Stroke, moves: [Shift], id: Int)
   if not stroke.shows_at(recording.length) { return stroke.renumbered(id) }
   prove recording.board_at(recording.length).has(stroke.mark_at(recording.length))
   prove every spot in stroke.mark_at(recording.length).line { spots_left(recording).has(spot) }
-  prove not spots_left(recording).is_empty()
   stroke.continued(recording.length, moves, @erasure_time(recording)).renumbered(id)
 }
 

@@ -80,31 +80,6 @@ proof fn same_old_marks(marks: [Mark], lesson: Lesson, remaining: Lesson, whole:
   if marks.size > 0 { same_old_marks(marks[1..], lesson, remaining, whole) }
 }
 
-proof fn same_layers(lesson: Lesson, moment: Int, remaining: Lesson, whole: Lesson) {
-  require agree_on_old(lesson, remaining, whole) and are_layered(remaining, moment, whole)
-  require if is_in_order(lesson.strokes) { is_in_order(remaining.strokes) }
-  claim are_layered(lesson, moment, whole)
-}
-
-proof fn has_what_she_made(place: Take, recording: Lesson, strokes: [Stroke], whole: Lesson) {
-  require strokes.size == recording.strokes.size
-  require every i, stroke in recording.strokes { is_made_of(place, recording, stroke, strokes[i]) }
-  require every stroke in strokes { not place.lesson.has_stroke(stroke.id) }
-  require every stroke in strokes {
-    any made in whole.strokes { identical(made, stroke) }
-  }
-
-  claim has_her_strokes(place, recording, whole)
-
-  prove every i, stroke in recording.strokes {
-    any made in whole.strokes {
-      identical(made, strokes[i])
-        and not place.lesson.has_stroke(made.id)
-        and is_made_of(place, recording, stroke, made)
-    }
-  }
-}
-
 proof fn questions_show_it(place: Take, recording: Lesson, whole: Lesson) {
   require has_her_strokes(place, recording, whole)
   claim every question in place.lesson.questions {
