@@ -9,9 +9,10 @@ It's written in Stet, whose pages are experimental, and has been tried only in C
 
 ## Limits
 
-- **The pages are worked out from the tidied lesson.** So a cut or a removal can split or shrink a
-  big erasure, which then has no page. It can also join two erasures, whose page then shows what was
-  rubbed out first. The preview warns of both, and the edit is still allowed.
+- **The pages are worked out from the tidied lesson.** So a cut, a removal or a take can split or
+  shrink a big erasure, which then has no page. It can also join two erasures, whose page then shows
+  what was rubbed out first. The preview or the take's panel warns of both, and the edit is still
+  allowed.
 - **A wipe of one or two strokes gets no page.** Nor does a board that's cleared a few strokes at a
   time, with writing in between. Add a question there to get one.
 - **What Record here adds never moves, and is only erased by the next wipe.** That's the first
@@ -20,11 +21,11 @@ It's written in Stet, whose pages are experimental, and has been tried only in C
   erasure, it stays to the end, even over the next topic.
 - **Cut time counts toward "quickly erased".** A hint that stood for a minute is listed as a slip
   once that wait is cut. Nothing goes unless you press Remove.
-- **Record needs a pointer** to write, move and erase single strokes. All of Tidy and Share can be
-  done with the keyboard.
-- **Touch is ignored from a stylus's first use until a reload,** on both boards, the timeline's strip,
-  Wipe the board and a take's Discard, since it's taken to be a palm. A stylus counts as used once it has touched a
-  board or the strip. The other buttons and the slider always take a finger.
+- **Record and takes need a pointer** to write, move and erase single strokes. All the rest of Tidy
+  and Share can be done with the keyboard.
+- **Touch is ignored from a stylus's first use until a reload,** on both boards, the timeline's
+  strip, Wipe the board and a take's Discard, since it's taken to be a palm. A stylus counts as used
+  once it has touched a board or the strip. The other buttons and the slider always take a finger.
 - **A replay needs scripts.** Where they don't run, as in some messengers' previews, it shows just
   its title and a notice to open it in a browser. Ready-drawn pages would make it much larger.
 
@@ -103,23 +104,38 @@ strokes and points that the editor draws for a moment. They hold for calls that 
 - **Adding a question loses no other,** and changes no stroke. It lands at its own moment, or at the
   next free tick if that's taken. That the page only takes out the one that she rewords or deletes
   is only tested. ([questions.stet](site/src/rules/questions.stet))
-- **A preview counts just the strokes that are on no still page and would be put on one,** and just
-  those that would stay in the lesson and lose their page. Every stroke that a cut would make appear
-  at once is among those that it names. Its counts of writing that will never be seen are only
-  tested. ([forecast.stet](site/src/rules/forecast.stet))
+- **A take changes no old writing but what it rewrites.** Every old moment's board is still shown,
+  in order, apart from the take's strokes and the rewritten ones, and it stands still during the
+  take. Every question keeps its words, and comes later by just the take's length if it came after
+  its moment. A take with no action changes nothing. ([takes.stet](site/src/rules/takes.stet),
+  [insertion.stet](site/src/rules/insertion.stet))
+- **Every question that showed a rewritten stroke shows all the writing that the take left.**
+  ([takes.stet](site/src/rules/takes.stet))
+- **A take starts, and what it leaves is moved and erased, as Takes and Limits say.** Each of its
+  strokes and questions is in the lesson, with the ink, points and words that she gave it. The
+  strokes lie under later writing, and over earlier writing in any lesson whose strokes are in the
+  order in which they were begun. That recorded lessons are, that the take's own moves are replayed
+  at their moments, and which strokes show faintly, are only tested.
+  ([takes.stet](site/src/rules/takes.stet))
+- **A preview, or a take's panel, counts just the old strokes that are on no still page and would be
+  put on one,** and just those that would stay in the lesson and lose their page. Every stroke that
+  a cut would make appear at once is among those that it names. Its counts of writing that will
+  never be seen are only tested. ([forecast.stet](site/src/rules/forecast.stet))
 - **A saved lesson reads back with the same board at every moment,** and with its title, length and
   questions. Only the strokes' ids change. That's for a lesson that lasts under a century, and has
   fewer than 2^39 points and moves in each stroke. The proof goes as far as the JSON that's kept in
   the browser and in a replay, and back through the editor's reader. It assumes that the browser's
   JSON parser is right. ([packing.stet](site/src/saving/packing.stet))
 
-That a cut or a question lies inside the lesson, and that a new action comes after its end, are
-checked on every call.
+That a cut, a question or a take lies inside the lesson, that a new action comes after its end, and
+that all of a take comes after its moment, are checked on every call.
 
 ## What's only tested
 
 - That the page draws the boards and pages that the rules give, and passes them what she chose.
 - The gestures, playing, Undo, two tabs at once, and a browser that can't save.
+- Keeping or discarding a take from the page, and keeping it by a reload. That no toast covers the
+  board, in five shapes of window.
 - Putting the JSON in the browser's storage or in a replay's HTML, and finding it there again. That
   a damaged lesson is refused, and that the saved form is still the one that older files have.
 - The pupil's player, which has its own reader of the saved form. It's about 100 lines of
@@ -128,8 +144,8 @@ checked on every call.
   just the title and a notice show where the player doesn't run.
 - Ignoring a palm. [test/palm.mjs](test/palm.mjs) gives the built page pen and touch input in
   Chromium.
-- That each cut, removal and drag stays quick on a lesson of 45 minutes.
-  [test/speed.mjs](test/speed.mjs) times them in the built page.
+- That each cut, removal and drag stays quick on a lesson of 45 minutes, and that writing in a take
+  is about as quick as in Record. [test/speed.mjs](test/speed.mjs) times them in the built page.
 - The shortcuts on a Ukrainian keyboard, in [test/layout.mjs](test/layout.mjs).
 
 No real tablet has been tried, and no native speaker has checked the Ukrainian.
@@ -150,6 +166,15 @@ No real tablet has been tried, and no native speaker has checked the Ukrainian.
 - A question that's added in the middle of a stroke moves to the stroke's end.
 - In Record, a question that's asked straight after another comes a tick later. Elsewhere, adding
   one where there's one already opens it for rewording.
+- As in Record, a take's question comes at its last action, since a wait before it isn't kept. One
+  that begins a take comes a tick after the take's moment.
+- If a cut has joined one stroke to the next, Record here waits for the end of both. If Rewrite
+  starts inside such a stroke, the rest of it shows faintly.
+- Faint strokes are where the pen wrote them, even if a cut has since hidden that from pupils.
+- No tab is selected during a take. The timeline shows the lesson without it, and marks its moment.
+- A take is saved after each action, so another tab sees it as kept. If that tab then changes the
+  lesson, the take ends as it stands. New lesson and Open a replay keep it first, for Undo.
+- Discard can't be undone. A title that's changed during a take is no part of it, and stays.
 
 ## The code
 
