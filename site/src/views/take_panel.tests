@@ -2,6 +2,7 @@ import test_tabs { BrowserTab, css, open_tab, role, wait }
 import ../driving { clock, drag_through, drawn, hold_through, open_with, saved_lesson, seek }
 import ../rules/examples { five_lines, thirty_dashes }
 import ../rules/lesson { Lesson }
+import ../saving/replay { lesson_in }
 
 with test_tabs
 
@@ -77,6 +78,10 @@ test "a take goes in at the playhead, is wiped with the old writing, and is one 
   expect drawn_at(tab, 1500) == lines([1, 2, 3, 4], dx: 100) + [new_line]
   expect drawn_at(tab, 2300) == []
   expect pages(tab) == [("1 · 0:13", 5), ("2 · 0:22", 5), ("3 · 0:26", 1)]
+  tab.click("Save the replay")
+  replay = tab.downloads()[0].text()
+  expect ["1/3 · 0:13", "2/3 · 0:22", "3/3 · 0:26"].all(caption => replay.contains(caption))
+  expect lesson_in(replay) == saved_lesson(tab)
   tab.click("Undo")
   expect saved_lesson(tab) == five_lines() and tab.is_disabled("Undo")
 }
@@ -283,6 +288,18 @@ test "a take in the sample is her own work, which a new lesson doesn't lose" {
   expect tab.count("Keep") == 0 and saved_lesson(tab).is_empty()
   tab.click("Undo")
   expect saved_lesson(tab).questions.size == 3
+}
+
+test "a take stays open while she looks at another tab" {
+  tab = record_at(900)
+  ask(tab, "Mine?")
+  tab.hide()
+  other = open_tab("/")
+  wait(10m)
+  other.close()
+  tab.show()
+  tab.click("Discard")
+  expect saved_lesson(tab) == five_lines()
 }
 
 test "two tabs that each have a take open lose neither's actions" {
