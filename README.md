@@ -9,6 +9,10 @@ It's written in Stet, whose pages are experimental, and has been tried only in C
 
 ## Limits
 
+- **A page with a question under it can't be left out,** though the ticket for leaving pages out
+  makes no exception. Two older rules need it: a question's strokes are on a still page, and each
+  question is printed under exactly its board. Share says so beside the page. To leave it out,
+  delete the question.
 - **The pages are worked out from the tidied lesson.** So a cut, a removal or a take can split or
   shrink a big erasure, which then has no page. It can also join two erasures, whose page then shows
   what was rubbed out first. The preview or the take's panel warns of both, and the edit is still
@@ -62,6 +66,18 @@ another tab's lesson then replaces the unsaved one, it offers that back. Press `
 - **Afterward,** what Rewrite leaves on the board is moved and erased with the chosen stroke that
   was erased last or never, or the first written of those that tie. At the board's edge it all goes
   only as far as fits. For Record here, see Limits.
+
+### Leaving a page out
+
+- **Leave out,** in Share, keeps a page from the printout and from the replay's still pages. The
+  lesson plays as it did. The page stays in Share's list, dimmed and without a number, with
+  **Put back**. Each is one step for Undo, and the choice is saved with the lesson and its replay.
+- **The pages that are in** are numbered from 1, with no gaps. If there are none, Print is disabled.
+  The warnings in a preview or a take's panel count only these pages.
+- **A page stays out through edits,** however they move it in time, for as long as it shows the same
+  strokes, with as much of each written, in the same places. If an edit changes that, it's a new
+  page and is in, even if a later edit changes it back. A whole take is one edit.
+- **A question that comes under a page that's out brings it in,** for as long as it's there.
 
 ## The rules, and what's proved
 
