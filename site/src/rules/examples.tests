@@ -93,6 +93,17 @@ pub fn five_lines(b_is_a_slip: Bool = false) -> Lesson {
   lesson_of([first[0], b, first[2], first[3], line(5, 2200)], [1000], length: 2300)
 }
 
+// A, B and C are begun at 1, 3 and 5 s, in the rows at 100 to 300, and wiped at 9.5 s. D to G are
+// begun at 11 to 17 s, in the next four rows, and wiped at 19.5 s. H is written from 22 to 23 s. So
+// the pages are at 949, 1949 and 2300.
+pub fn three_boards(left_out: [Time] = [], questions: [Time] = []) -> Lesson {
+  first = List.filled_by(3, i => line(i + 1, 100 + 200 * i, erased_at: 950))
+  second = List.filled_by(4, i => line(i + 4, 1100 + 200 * i, erased_at: 1950))
+  var lesson = lesson_of(first + second + [line(8, 2200)], questions, length: 2300)
+  lesson.left_out = left_out
+  lesson
+}
+
 // Thirty dashes are written by 28 s. Each of these gives how many more are then erased, and when.
 pub fn thirty_dashes(erasures: [(Size, Time)]) -> Lesson {
   times = erasures.flat_map(((count, at)) => List.filled(count, at))

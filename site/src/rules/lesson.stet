@@ -15,6 +15,8 @@ pub type Lesson {
   pub readonly length: Time = 0,
   pub readonly strokes: List<Stroke> = [],
   pub readonly questions: List<Question> = [],
+  // The moments of the still pages that she has left out (pages.stet).
+  pub left_out: List<Time> = [],
 }
   // An id names one stroke. It says nothing of its place, since writing can be put in the middle.
   claim have_own_ids(@strokes)
