@@ -85,6 +85,7 @@ try {
   assert.ok(!playing.includes(notice), "the notice goes once the player runs")
   assert.equal(playing.filter(it => it == "svg").length, 1 + 4, "the board and the four pages show")
 
+  assert.deepEqual(cases.slice(-2).map(it => it.pages.length), [3, 0], "the last two have pages left out")
   for (const { replay, boards, pages, captions, stops } of cases) {
     const seen = seenIn(replay, watch, boards.map(board => board.at))
     assert.deepEqual(seen.boards, boards)

@@ -4,7 +4,7 @@ import /site/src/rules/geometry { Spot }
 import /site/src/rules/stroke { Point }
 import /site/src/rules/lesson { Lesson, Question }
 import /site/src/rules/outline { outline }
-import /site/src/rules/stills { questions_under, stills_of }
+import /site/src/rules/pages { pages_of, with_page }
 import /site/src/rules/suggestions { without_silences }
 import /site/src/rules/takes { Take }
 import /site/src/rules/timing { Passage }
@@ -63,16 +63,13 @@ fn case_of(lesson: Lesson) -> Case {
   // The moments jump back and forth, as a pupil may, and fall on both sides of each erasure.
   var moments = List.filled_by(120, i => i * 7919 % (lesson.length + 1))
   for at in lesson.strokes.filter_map(stroke => stroke.erased_at) { moments.extend([at - 1, at]) }
-  stills = stills_of(lesson)
+  pages = pages_of(lesson).filter(page => page.is_in())
   Case {
     title: lesson.title,
     replay: replay_of(lesson, labels),
     boards: Set.of(moments).keys().map(at => board_at(lesson, at)),
-    pages: stills.map(still => board_at(lesson, still.at)),
-    captions: List.filled_by(
-      stills.size,
-      i => questions_under(lesson, stills, i).map(question => copy question.text),
-    ),
+    pages: pages.map(page => board_at(lesson, page.still.at)),
+    captions: pages.map(page => page.questions.map(question => copy question.text)),
     stops: stops_of(lesson),
   }
 }
@@ -109,7 +106,13 @@ fn main() {
   moved = lesson.strokes.filter(stroke => not stroke.shifts.is_empty()).map(stroke => stroke.id)
   rewritten = with_take(Take.rewriting(lesson, moved[..2]) else panic("the sample has a move"))
   retaken = with_take(Take.here(rewritten, 1000))
-  Console.print(
-    json.encode([lesson, tidied, without_silences(lesson), squeezed, retaken].map(case_of))
-  )
+
+  // One lesson has a page left out, and another has none left in.
+  one_out = with_page(lesson, pages_of(lesson)[1].still.at, false)
+  var all_out = lesson
+  for question in lesson.questions { all_out = all_out.without_question(question.at) }
+  all_out.left_out = pages_of(all_out).map(page => page.still.at)
+
+  lessons = [lesson, tidied, without_silences(lesson), squeezed, retaken, one_out, all_out]
+  Console.print(json.encode(lessons.map(case_of)))
 }

@@ -42,12 +42,18 @@ pub fn Lesson.new(title: Str = "") -> Lesson { Lesson { title } }
 
 // Returns none if the parts don't make a lesson, as those of a damaged file may not. The strokes
 // have to be numbered in order, as a file's are.
-pub fn Lesson.of(title: Str, length: Time, strokes: [Stroke], questions: [Question]) -> Lesson? {
+pub fn Lesson.of(
+  title: Str,
+  length: Time,
+  strokes: [Stroke],
+  questions: [Question],
+  left_out: [Time] = [],
+) -> Lesson? {
   if not is_rising(strokes.map(stroke => stroke.id)) { return none }
   if not is_rising(questions.map(question => question.at)) { return none }
   if not strokes.all(stroke => stroke.is_settled_by(length)) { return none }
   if not questions.all(question => question.at <= length) { return none }
-  Lesson { title, length, strokes, questions }
+  Lesson { title, length, strokes, questions, left_out }
 }
 
 // What's on the board at a moment. The editor draws this, and the rules are stated in its terms.

@@ -4,6 +4,7 @@ part of packing
 
 pub spec fn is_packing_of(packed: Packed, lesson: Lesson) -> Bool {
   packed.title == lesson.title
+    and packed.left_out == lesson.left_out
     and packed.strokes.bytes == lesson_text(lesson)
     and packed.questions.size == lesson.questions.size
     and every i, question in lesson.questions {

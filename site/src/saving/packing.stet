@@ -16,9 +16,16 @@ import ./digits { Damaged, Reader, fits, spelling }
 part format, proofs/packing
 
 pub data PackedQuestion { at: Time, text: Text }
-pub data Packed { title: Text, strokes: Text, questions: List<PackedQuestion> }
+
+pub data Packed {
+  title: Text,
+  strokes: Text,
+  questions: List<PackedQuestion>,
+  left_out: List<Time> = [],
+}
+
 PackedQuestion is Json
-pub Packed is Json
+pub Packed is Json { omits_defaults = true }
 
 const never_erased = -1
 const same_shifts = -1
@@ -41,7 +48,7 @@ pub fn pack(lesson: Lesson) -> Packed {
 
   questions =
     lesson.questions.map(question => PackedQuestion { at: question.at, text: question.text })
-  Packed { title: lesson.title, strokes: text, questions }
+  Packed { title: lesson.title, strokes: text, questions, left_out: lesson.left_out }
 }
 
 // `is_repeat` says that the stroke's shifts are the previous stroke's.
@@ -149,7 +156,7 @@ pub fn unpack(packed: Packed) -> Lesson fails Damaged {
     }
   }
 
-  Lesson.of(packed.title, length, strokes, questions) else fail Damaged {}
+  Lesson.of(packed.title, length, strokes, questions, packed.left_out) else fail Damaged {}
 }
 
 fn read_stroke(
@@ -301,6 +308,7 @@ pub spec fn is_copy(loaded: Lesson, lesson: Lesson) -> Bool {
   loaded.title == lesson.title
     and loaded.length == lesson.length
     and loaded.questions == lesson.questions
+    and loaded.left_out == lesson.left_out
     and are_copies(loaded.strokes, lesson.strokes)
 }
 

@@ -32,6 +32,11 @@ test "the saved form, worked by hand" {
     `{"title":"Dashes","strokes":"` + numbers + `","questions":[{"at":250,"text":"Why 250?"}]}`
   expect json.encode(pack(lesson)) == saved
   expect unpack(json.decode<Packed>(saved)) == lesson
+
+  lesson.left_out = [1001]
+  with_page_out = saved.replace("]}", `],"left_out":[1001]}`)
+  expect json.encode(pack(lesson)) == with_page_out
+  expect unpack(json.decode<Packed>(with_page_out)) == lesson
 }
 
 test "each ink keeps its number" {

@@ -4,7 +4,7 @@ import json { Json }
 import markup
 import ../rules/geometry { board_height, board_width }
 import ../rules/lesson { Lesson }
-import ../rules/stills { Still, questions_under, stills_of }
+import ../rules/pages { Page, pages_of }
 import ../rules/stroke { Ink }
 import ../rules/timing { clock_text }
 import ./digits { Damaged }
@@ -32,8 +32,8 @@ Pen is Json
 
 pub fn replay_of(lesson: Lesson, labels: Labels) -> Text {
   pens = Ink.all.map(ink => Pen { color: ink.color, width: ink.width })
-  stills = stills_of(lesson)
-  pages = List.filled_by(stills.size, index => page_of(lesson, stills, index))
+  pages_in = pages_of(lesson).filter(page => page.is_in())
+  pages = pages_in.map(page => figure_of(page, pages_in.size))
   notes: Html = if pages.is_empty() { "" } else { "<h2>{labels.pages}</h2>{pages}" }
   page: Html = """
     <!doctype html><html lang="{labels.language}"><meta charset="utf-8">
@@ -55,16 +55,15 @@ pub fn replay_of(lesson: Lesson, labels: Labels) -> Text {
 }
 
 // A page only names its moment, and the player draws it, so no stroke is sent twice.
-fn page_of(lesson: Lesson, stills: [Still], index: Size) -> Html {
-  at = stills[index].at
+fn figure_of(page: Page, count: Size) -> Html {
+  at = page.still.at
+  number = page.number else panic("a page that's left out isn't in a replay")
   var questions = List<Html>()
-  for question in questions_under(lesson, stills, index) {
-    questions.push("<p>{question.text}</p>")
-  }
+  for question in page.questions { questions.push("<p>{question.text}</p>") }
 
   """
     <figure><svg data-at="{at}" viewBox="0 0 {board_width} {board_height}"></svg>
-    <figcaption>{index + 1}/{stills.size} · {clock_text(at)}{questions}</figcaption></figure>
+    <figcaption>{number}/{count} · {clock_text(at)}{questions}</figcaption></figure>
     """
 }
 

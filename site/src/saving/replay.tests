@@ -1,4 +1,4 @@
-import ../rules/examples { dash, lesson_of }
+import ../rules/examples { dash, lesson_of, three_boards }
 import ../rules/lesson { Question }
 import ../sample/sample { sample_lesson }
 
@@ -31,6 +31,20 @@ const first_replay: Str = embed "golden/first_replay.html"
 test "a replay that the first version saved still opens" {
   strokes = [dash(1, 100, moves: [(300, 40)]), dash(2, 400, erased_at: 500)]
   expect lesson_in(first_replay) == lesson_of(strokes, questions: [250])
+}
+
+test "a replay has just the pages that are in, and opens again with the others still out" {
+  lesson = three_boards(left_out: [1949])
+  replay = replay_of(lesson, labelled(""))
+  expect replay.split_text("<figcaption>").list()[1..].map(rest => rest.cut('<').0)
+    == ["1/2 · 0:09", "2/2 · 0:23"]
+  expect lesson_in(replay) == lesson
+}
+
+test "a replay with no page in has no heading for them" {
+  expect replay_of(three_boards(left_out: [949, 1949]), labelled("")).contains("<h2>")
+  replay = replay_of(three_boards(left_out: [949, 1949, 2300]), labelled(""))
+  expect not replay.contains("<h2>") and not replay.contains("<figure>")
 }
 
 test "the sample's two minutes fit in 16 KB" {
