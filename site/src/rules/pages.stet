@@ -1,6 +1,6 @@
 // Which of the still pages pupils get. The teacher can leave one out, unless a question needs it.
 import ./lesson { Lesson, Question }
-import ./stills { Still, questions_under, stills_of }
+import ./stills { Still, before_big_erasures, questions_under, stills_of }
 import ./timing { Time }
 
 // A page that's left out has no number.
@@ -28,4 +28,14 @@ pub fn with_page(lesson: Lesson, at: Time, is_in: Bool) -> Lesson {
   var chosen = lesson
   chosen.left_out = if is_in { others } else { (others + [at]).sorted() }
   chosen
+}
+
+// An edited lesson, with the pages that were out before the edit still out. A page is known by what
+// it shows, wherever that has moved in time. Only a question's page can show the same as another,
+// since what's erased never comes back.
+pub fn with_same_pages_out(before: Lesson, take edited: Lesson) -> Lesson {
+  boards = before.left_out.map(at => before.board_at(at))
+  moments = if boards.is_empty() { [] } else { before_big_erasures(edited) + [edited.length] }
+  edited.left_out = moments.filter(at => boards.has(edited.board_at(at)))
+  edited
 }

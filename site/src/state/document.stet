@@ -3,6 +3,7 @@ import json
 import storage
 import extra/undo
 import ../rules/lesson { Lesson }
+import ../rules/pages { with_same_pages_out }
 import ../rules/takes { Take }
 import ../sample/sample { sample_lesson }
 import ../saving/packing { Packed, pack, unpack }
@@ -54,8 +55,11 @@ pub fn sample() -> Lesson {
   sample_lesson(say(:sample_title), [say(:sample_first_question), say(:sample_second_question)])
 }
 
-// Makes one step that Undo can take back.
-pub fn change(take changed: Lesson) {
+// Makes an edit of the open lesson, as one step that Undo can take back.
+pub fn change(take changed: Lesson) { set_lesson(with_same_pages_out(@lesson, changed)) }
+
+// Makes such a step to a lesson that already says which of its pages are out.
+pub fn set_lesson(take changed: Lesson) {
   if changed == @lesson { return }
   @history.record(@lesson)
   @lesson = changed
@@ -77,10 +81,12 @@ pub fn begin_take(take opened: Take) {
   @open_take = opened
 }
 
+fn with_take(open: Take) -> Lesson { with_same_pages_out(open.lesson, open.kept(@take_recording)) }
+
 // The whole take becomes one step. It has been saved already.
 pub fn keep_take() {
   if @has_take_actions and @open_take is some(open) {
-    var whole = open.kept(@take_recording)
+    var whole = with_take(open)
     whole.title = @lesson.title
     @history.record(replace(edit @lesson, whole))
   }
@@ -148,7 +154,7 @@ pub fn reload() -> Lesson? {
 
 fn save(latest: Lesson) {
   // The title is all that can change beside an open take.
-  packed = if @open_take is some(open) { pack(open.kept(@take_recording)) } else { pack(latest) }
+  packed = if @open_take is some(open) { pack(with_take(open)) } else { pack(latest) }
   @saved.set(Packed { ..packed, title: latest.title })
   @is_only_copy = @saved.has_failed
 }

@@ -63,7 +63,7 @@ pub fn discard_take() {
 pub fn open(lesson: Lesson) {
   settle()
   keep_take()
-  document.change(lesson)
+  document.set_lesson(lesson)
   playback.seek(playback.fullest_moment())
   @stage = first_stage()
 }
