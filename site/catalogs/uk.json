@@ -91,6 +91,12 @@
   "site/src/words.Say.no_pages: There are none, since the board ends blank and had no big erasure.": "Сторінок немає: дошка наприкінці порожня, а великих стирань не було.",
   "site/src/words.Say.page_reason: {reason, select, big_erasure {Before a big erasure} question {Kept for a question} other {The last board}}": "{reason, select, big_erasure {Перед великим стиранням} question {Для запитання} other {Остання дошка}}",
   "site/src/words.Say.show_page: Show page {number}": "Показати сторінку {number}",
+  "site/src/words.Say.show_left_out: Show the page at {time}, which is left out": "Показати пропущену сторінку на {time}",
+  "site/src/words.Say.leave_out: Leave out": "Пропустити",
+  "site/src/words.Say.leave_out_page: Leave out the page at {time}": "Пропустити сторінку на {time}",
+  "site/src/words.Say.put_back: Put back": "Повернути",
+  "site/src/words.Say.put_back_page: Put back the page at {time}": "Повернути сторінку на {time}",
+  "site/src/words.Say.question_needs_page: A page with a question can’t be left out.": "Сторінку із запитанням пропустити не можна.",
   "site/src/words.Say.print: Print": "Друк",
   "site/src/words.Say.download_time: about {seconds} s to fetch on 2G": "близько {seconds} с через 2G",
   "site/src/words.Say.save_replay: Save the replay": "Зберегти запис",

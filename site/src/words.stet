@@ -99,6 +99,12 @@ pub table Say                      | text: Literal? {
   no_pages                         | `There are none, since the board ends blank and had no big erasure.`
   page_reason(reason: Reason)      | `{reason, select, big_erasure {Before a big erasure} question {Kept for a question} other {The last board}}`
   show_page(number: Int)           | `Show page {number}`
+  show_left_out(time: Text)        | `Show the page at {time}, which is left out`
+  leave_out                        | `Leave out`
+  leave_out_page(time: Text)       | `Leave out the page at {time}`
+  put_back                         | `Put back`
+  put_back_page(time: Text)        | `Put back the page at {time}`
+  question_needs_page              | `A page with a question can’t be left out.`
   print                            | `Print`
   download_time(seconds: Int)      | `about {seconds} s to fetch on 2G`
   save_replay                      | `Save the replay`

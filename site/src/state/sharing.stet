@@ -1,6 +1,8 @@
-// Saving the lesson as a replay for pupils.
+// Choosing the pages that pupils get, and saving the lesson as a replay for them.
 import locale
 import widgets/toasts
+import ../rules/pages { with_page }
+import ../rules/timing { Time }
 import ../saving/replay { Labels, replay_of }
 import ../words { say }
 import ./document
@@ -9,6 +11,10 @@ pub live title = if document.lesson.title.is_blank() {
   say(:untitled)
 } else {
   document.lesson.title
+}
+
+pub fn set_page(at: Time, is_in: Bool) {
+  document.set_lesson(with_page(document.lesson, at, is_in))
 }
 
 pub fn replay() -> Text {

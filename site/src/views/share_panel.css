@@ -16,10 +16,11 @@
   padding: 0;
   list-style: none;
 
-  li { display: grid; grid-template-columns: 10rem minmax(0, 1fr); align-items: start; gap: 0.7rem; margin: 0; }
+  li { display: grid; grid-template: auto 1fr / 10rem minmax(0, 1fr); align-items: start; gap: 0.35rem 0.7rem; margin: 0; }
 }
 
 .sheet {
+  grid-row: span 2;
   display: block;
   width: 100%;
   padding: 0;
@@ -46,12 +47,17 @@
   p { padding-inline-start: 0.4rem; border-inline-start: 3px solid var(--question); }
 }
 
+.inclusion { justify-self: start; font-size: 0.82rem; line-height: 1.25; }
+.is-out .sheet :global(.paper) { opacity: 0.35; }
+.is-out .caption { color: var(--muted-foreground); }
+
 .printed-title { display: none; }
 
 @media print {
-  .parcel, .group > header, .caption .muted { display: none; }
+  .parcel, .group > header, .caption .muted, .inclusion, .stills li.is-out { display: none; }
   .printed-title { display: block; font: italic 1.6rem Georgia, serif; }
-  .stills li { grid-template-columns: 1fr; gap: 0.3rem; break-inside: avoid; }
+  .stills li { grid-template: none / 1fr; gap: 0.3rem; break-inside: avoid; }
+  .sheet { grid-row: auto; }
   .sheet[aria-current] { box-shadow: none; }
   .caption { font-size: 1rem; }
 }

@@ -1,8 +1,7 @@
-// The side panel for what pupils get. Its still pages are also what the page prints.
+// The side panel for what pupils get. The still pages that are in are also what the page prints.
 import icons { Icon }
 import locale
-import ../rules/lesson { Question }
-import ../rules/stills { Still, questions_under, stills_of }
+import ../rules/pages { Page, pages_of }
 import ../rules/timing { clock_text }
 import ../state/document
 import ../state/playback
@@ -14,7 +13,7 @@ import ./paper { Paper }
 const slow_bytes_a_second = 6000
 
 pub view SharePanel() {
-  live stills = stills_of(document.lesson)
+  live pages = pages_of(document.lesson)
 
   if document.lesson.is_empty() {
     <p class="muted">{say(:nothing_recorded)}</p>
@@ -24,19 +23,17 @@ pub view SharePanel() {
     <section class="group">
       <header>
         <h2>{say(:still_pages)}</h2>
-        <button class="small" disabled={@stills.is_empty()} on.click={Window.print()}>
+        <button
+          class="small"
+          disabled={not @pages.any(page => page.is_in())}
+          on.click={Window.print()}
+        >
           <Icon name={icons.printer}/>{say(:print)}
         </button>
       </header>
-      if @stills.is_empty() { <p class="muted">{say(:no_pages)}</p> }
+      if @pages.is_empty() { <p class="muted">{say(:no_pages)}</p> }
       <ol class="stills">
-        for i, still in @stills {
-          <StillPage
-            number={i + 1}
-            still={still}
-            questions={questions_under(document.lesson, @stills, i)}
-          />
-        }
+        for page in @pages key page.still.at { <StillPage page={page}/> }
       </ol>
     </section>
   }
@@ -57,20 +54,39 @@ view Parcel() {
   </section>
 }
 
-view StillPage(number: Int, still: Still, questions: [Question]) {
-  <li>
+view StillPage(page: Page) {
+  still = page.still
+  time = clock_text(still.at)
+
+  <li class.is-out={not page.is_in()}>
     <button
       class="plain sheet"
-      aria-label={say(:show_page(number))}
+      aria-label={say(
+        if page.number is some(number) { :show_page(number) } else { :show_left_out(time) }
+      )}
       aria-current={playback.playhead == still.at}
       on.click={playback.seek(still.at)}
     >
       <Paper marks={still.marks}/>
     </button>
     <div class="caption">
-      <b>"{number} · {clock_text(still.at)}"</b> " "
+      <b>
+        {if page.number is some(number) { "{number} · {time}" } else { time }}
+      </b> " "
       <span class="muted">{say(:page_reason(still.reason))}</span>
-      for question in questions { <p>{question.text}</p> }
+      for question in page.questions { <p>{question.text}</p> }
     </div>
+    if page.questions.is_empty() {
+      // It's one button either way, so that it keeps the focus.
+      <button
+        class="small inclusion"
+        aria-label={say(if page.is_in() { :leave_out_page(time) } else { :put_back_page(time) })}
+        on.click={sharing.set_page(still.at, not page.is_in())}
+      >
+        {say(if page.is_in() { :leave_out } else { :put_back })}
+      </button>
+    } else {
+      <small class="muted inclusion">{say(:question_needs_page)}</small>
+    }
   </li>
 }
