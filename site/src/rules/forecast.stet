@@ -1,6 +1,7 @@
 // What a cut or a removal will do, so that the teacher can see it before she makes it.
 import ./lesson { Lesson }
-import ./stills { Still, before_big_erasures, stills_of }
+import ./pages { Page, pages_of, with_same_pages_out }
+import ./stills { before_big_erasures }
 import ./stroke { Mark, Stroke }
 import ./timing { Passage, Time }
 
@@ -73,12 +74,12 @@ pub fn biography_of(lesson: Lesson, ids: [Int]) -> Biography? {
 
 // What an edit does to the still pages. Joining two erasures puts on a page what the first one
 // rubbed out. Splitting a big one, or leaving too little of it, takes off strokes that stay in the
-// lesson. A take's own strokes aren't counted.
+// lesson. A take's own strokes aren't counted, and nor are pages that are left out.
 pub data PageChanges { put_on: List<Int> = [], taken_off: List<Int> = [] }
 
 pub fn page_changes(before: Lesson, after: Lesson) -> PageChanges {
-  spec old_pages = stills_of(before)
-  spec new_pages = stills_of(after)
+  spec old_pages = pages_of(before)
+  spec new_pages = pages_of(with_same_pages_out(before, after))
   claim every id: Int {
     result.put_on.has(id)
       == (before.has_stroke(id) and not is_on(old_pages, id) and is_on(new_pages, id))
@@ -92,7 +93,7 @@ pub fn page_changes(before: Lesson, after: Lesson) -> PageChanges {
   // No stroke is counted twice.
   claim has_no_repeats(result.put_on) and has_no_repeats(result.taken_off)
 
-  (had_page, has_page) = (ids_on_pages(before), ids_on_pages(after))
+  (had_page, has_page) = (ids_on_pages(before), ids_on_pages(with_same_pages_out(before, after)))
   (old_ids, new_ids) =
     (before.strokes.map(stroke => stroke.id), after.strokes.map(stroke => stroke.id))
   PageChanges {
@@ -102,12 +103,12 @@ pub fn page_changes(before: Lesson, after: Lesson) -> PageChanges {
 }
 
 // This draws no page, since it runs after each stroke of a take. A question that has no page of its
-// own shares one with the very same board, so it adds nothing to count them all.
+// own shares one with the very same board, which is then in, so it adds nothing to count them all.
 fn ids_on_pages(lesson: Lesson) -> Set<Int> {
-  claim every id: Int { result.has(id) == is_on(stills_of(lesson), id) }
+  claim every id: Int { result.has(id) == is_on(pages_of(lesson), id) }
 
-  moments =
-    before_big_erasures(lesson) + lesson.questions.map(question => question.at) + [lesson.length]
+  chosen = (before_big_erasures(lesson) + [lesson.length]).filter(at => not lesson.left_out.has(at))
+  moments = chosen + lesson.questions.map(question => question.at)
   var ids = Set<Int>()
   for i, stroke in lesson.strokes {
     invariant every id: Int {
@@ -117,25 +118,25 @@ fn ids_on_pages(lesson: Lesson) -> Set<Int> {
     if moments.any(at => stroke.shows_at(at)) { ids.add(stroke.id) }
   }
 
-  prove if stills_of(lesson) returns pages {
-    (every page in pages { moments.has(page.at) })
+  prove if pages_of(lesson) returns pages {
+    (every page in pages { is_counted(lesson, moments, page) })
       and every at in moments { is_paged(lesson, pages, at) }
   }
 
   prove every id: Int {
-    if stills_of(lesson) returns pages {
+    if pages_of(lesson) returns pages {
       is_shown_at_any(lesson.strokes, moments, id) == is_on(pages, id)
     }
   } by {
-    pages_show_moments(lesson, stills_of(lesson), moments, id)
+    pages_show_moments(lesson, pages_of(lesson), moments, id)
   }
 
   ids
 }
 
-spec fn is_on(pages: [Still], id: Int) -> Bool {
-  any still in pages {
-    any mark in still.marks { mark.id == id }
+spec fn is_on(pages: [Page], id: Int) -> Bool {
+  any page in pages {
+    page.is_in() and any mark in page.still.marks { mark.id == id }
   }
 }
 
@@ -153,15 +154,19 @@ spec fn is_shown_at_any(strokes: [Stroke], moments: [Time], id: Int) -> Bool {
   }
 }
 
-spec fn is_paged(lesson: Lesson, pages: [Still], at: Time) -> Bool {
-  lesson.board_at(at).is_empty() or any page in pages { page.marks == lesson.board_at(at) }
+spec fn is_paged(lesson: Lesson, pages: [Page], at: Time) -> Bool {
+  lesson.board_at(at).is_empty()
+    or any page in pages { page.is_in() and page.still.marks == lesson.board_at(at) }
 }
 
-proof fn pages_show_moments(lesson: Lesson, pages: [Still], moments: [Time], id: Int) {
-  require every page in pages {
-    moments.has(page.at) and page.marks == lesson.board_at(page.at)
+spec fn is_counted(lesson: Lesson, moments: [Time], page: Page) -> Bool {
+  if page.is_in() {
+    any at in moments { page.still.marks == lesson.board_at(at) }
   }
+}
 
+proof fn pages_show_moments(lesson: Lesson, pages: [Page], moments: [Time], id: Int) {
+  require every page in pages { is_counted(lesson, moments, page) }
   require every at in moments { is_paged(lesson, pages, at) }
   claim is_shown_at_any(lesson.strokes, moments, id) == is_on(pages, id)
 }

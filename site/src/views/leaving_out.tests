@@ -1,5 +1,5 @@
 import test_tabs { BrowserTab, css, open_tab, role, wait }
-import ../driving { clock, drawn, open_with, saved_lesson, seek }
+import ../driving { clock, drag_through, drawn, open_with, saved_lesson, seek }
 import ../rules/examples { three_boards }
 import ../rules/lesson { Lesson }
 
@@ -132,4 +132,94 @@ test "the buttons are in Ukrainian too" {
   tab.click("Повернути сторінку на 0:09")
   tab.click("Пропустити сторінку на 0:23")
   expect tab.is_visible("Показати пропущену сторінку на 0:23")
+}
+
+fn warnings(tab: BrowserTab) -> List<Text> { tab.texts(css("li.danger")) }
+
+fn tidy_at(tab: BrowserTab, ticks: Int) {
+  tab.click(role(:tab, "Tidy"))
+  seek(tab, ticks)
+}
+
+// Starts the clock, which gives half a second's lead, and ends a line 2 s after the last action.
+fn write(tab: BrowserTab) {
+  tab.click("Start")
+  wait(1400ms)
+  drag_through(tab, [(500.0, 850.0), (600.0, 850.0)])
+  tab.click("Pause")
+}
+
+test "a page stays out through a cut, whose preview has no warning" {
+  tab = leave_out(["0:19"])
+  tidy_at(tab, 600)
+  tab.press("i")
+  seek(tab, 800)
+  tab.press("o")
+  expect warnings(tab) == []
+  tab.click("Cut 2 s")
+  expect listed(tab) == ["1 · 0:07", "0:17", "2 · 0:21"]
+}
+
+test "a page stays out through a take, whether it's kept by Keep or by a reload" {
+  tab = leave_out(["0:19"])
+  tidy_at(tab, 700)
+  tab.click("Record here")
+  write(tab)
+  expect warnings(tab) == []
+  if each(true, false) { tab.click("Keep") } else { tab.reload() }
+  expect listed(tab) == ["1 · 0:11", "0:21", "2 · 0:25"] and on_page(tab, 1).size == 4
+}
+
+test "a take that writes on a page warns that it will be in, and Discard leaves it out" {
+  tab = leave_out(["0:19"])
+  tidy_at(tab, 1850)
+  tab.click("Record here")
+  expect warnings(tab) == []
+  write(tab)
+  expect warnings(tab) == ["4 strokes that are on no still page now will be put on one."]
+  if each(true, false) {
+    expect listed(tab) == ["1 · 0:09", "2 · 0:21", "3 · 0:25"]
+  } else {
+    tab.click("Discard")
+    tab.reload()
+    expect listed(tab) == middle_out
+  }
+}
+
+test "removing one of a page's strokes brings it in, as the preview warns" {
+  tab = leave_out(["0:19"])
+  tidy_at(tab, 1850)
+  drag_through(tab, [(150.0, 700.0)])
+  expect warnings(tab) == ["3 strokes that are on no still page now will be put on one."]
+  tab.click("Remove everywhere")
+  expect listed(tab) == all_in and on_page(tab, 2) == lines([4, 5, 6])
+  tab.click("Undo")
+  expect listed(tab) == middle_out and on_page(tab, 2) == lines([4, 5, 6, 7])
+}
+
+test "there's no warning of losing a page that's out" {
+  is_out = each(true, false)
+  tab = leave_out(if is_out { ["0:09"] } else { [] })
+  tidy_at(tab, 700)
+  drag_through(tab, [(150.0, 300.0)])
+  expect warnings(tab)
+    == if is_out { [] } else { ["2 strokes will no longer be on any still page."] }
+}
+
+test "with every page out there's nothing to print, until more writing makes a new one" {
+  tab = leave_out(["0:09", "0:19", "0:23"])
+  expect tab.is_disabled("Print") and captions_in(saved_replay(tab)) == []
+  tab.click(role(:tab, "Record"))
+  write(tab)
+  expect listed(tab) == ["0:09", "0:19", "1 · 0:25"] and not tab.is_disabled("Print")
+  expect on_page(tab, 3) == lines([8]) + ["M500 850L600 850"]
+}
+
+test "a question that's asked about a page that's out is printed under it" {
+  tab = leave_out(["0:19"])
+  seek(tab, 1850)
+  tab.press("q")
+  tab.click("Keep question")
+  expect listed(tab) == all_in
+  expect saved_replay(tab).contains("2/3 · 0:19<p>Any questions so far?</p>")
 }
