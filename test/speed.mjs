@@ -5,7 +5,7 @@ import assert from "node:assert/strict"
 import { execFileSync } from "node:child_process"
 import { click, load, read, send, withPage } from "./browser/session.mjs"
 
-const [wiped, neverWiped] =
+const [wiped, wipedAllOut, neverWiped, neverWipedAllOut] =
   execFileSync("stet", ["run", "test/speed/lesson.stet"], { encoding: "utf8", timeout: 300_000, stdio: "pipe" }).split("\n")
 
 const drawn = () => read("true")
@@ -92,6 +92,17 @@ await withPage(async () => {
   await drag("#board", 0.01, 0.5)
   await click("Rewrite")
   limit("rewriting", await timeOf(writeStroke), 1.5 * inRecord)
+  await click("Discard")
+
+  // Each edit has to find the pages that are out again. These lessons have 12 and 111 of them.
+  for (const lesson of [wipedAllOut, neverWipedAllOut]) {
+    await open(lesson)
+    await drag(".strip", 0.05, 0.05)
+    await click("Record here")
+    limit("writing in a take with pages out", await timeOf(writeStroke), 2 * inRecord)
+    await click("Record")
+    limit("writing in Record with pages out", await timeOf(writeStroke), 2 * inRecord)
+  }
 })
 
 assert.deepEqual(slow, [])

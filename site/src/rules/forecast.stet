@@ -77,9 +77,9 @@ pub fn biography_of(lesson: Lesson, ids: [Int]) -> Biography? {
 // lesson. A take's own strokes aren't counted, and nor are pages that are left out.
 pub data PageChanges { put_on: List<Int> = [], taken_off: List<Int> = [] }
 
-pub fn page_changes(before: Lesson, after: Lesson) -> PageChanges {
+pub fn page_changes(before: Lesson, take after: Lesson) -> PageChanges {
   spec old_pages = pages_of(before)
-  spec new_pages = pages_of(with_same_pages_out(before, after))
+  spec new_pages = pages_of(with_same_pages_out(before, old after))
   claim every id: Int {
     result.put_on.has(id)
       == (before.has_stroke(id) and not is_on(old_pages, id) and is_on(new_pages, id))
@@ -87,15 +87,16 @@ pub fn page_changes(before: Lesson, after: Lesson) -> PageChanges {
 
   claim every id: Int {
     result.taken_off.has(id)
-      == (after.has_stroke(id) and is_on(old_pages, id) and not is_on(new_pages, id))
+      == ((old after).has_stroke(id) and is_on(old_pages, id) and not is_on(new_pages, id))
   }
 
   // No stroke is counted twice.
   claim has_no_repeats(result.put_on) and has_no_repeats(result.taken_off)
 
-  (had_page, has_page) = (ids_on_pages(before), ids_on_pages(with_same_pages_out(before, after)))
+  edited = with_same_pages_out(before, take after)
+  (had_page, has_page) = (ids_on_pages(before), ids_on_pages(edited))
   (old_ids, new_ids) =
-    (before.strokes.map(stroke => stroke.id), after.strokes.map(stroke => stroke.id))
+    (before.strokes.map(stroke => stroke.id), edited.strokes.map(stroke => stroke.id))
   PageChanges {
     put_on: old_ids.filter(id => not had_page.has(id) and has_page.has(id)),
     taken_off: new_ids.filter(id => had_page.has(id) and not has_page.has(id)),

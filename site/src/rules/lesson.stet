@@ -66,8 +66,9 @@ pub fn Lesson.board_at(self, time: Int) -> List<Mark> {
   marks_at(@strokes, time)
 }
 
+// It's one pass, since a filter would copy each stroke.
 fn marks_at(strokes: [Stroke], time: Int) -> List<Mark> {
-  strokes.filter(stroke => stroke.shows_at(time)).map(stroke => stroke.mark_at(time))
+  strokes.filter_map(stroke => if stroke.shows_at(time) { stroke.mark_at(time) } else { none })
 }
 
 pub fn Lesson.is_empty(self) -> Bool { @strokes.is_empty() and @questions.is_empty() }
