@@ -1,7 +1,6 @@
 // What a cut or a removal will do, so that the teacher can see it before she makes it.
 import ./lesson { Lesson }
-import ./pages { Page, pages_of, with_same_pages_out }
-import ./stills { before_big_erasures }
+import ./pages { Page, own_moments, pages_of, with_same_pages_out }
 import ./stroke { Mark, Stroke }
 import ./timing { Passage, Time }
 
@@ -108,7 +107,7 @@ pub fn page_changes(before: Lesson, take after: Lesson) -> PageChanges {
 fn ids_on_pages(lesson: Lesson) -> Set<Int> {
   claim every id: Int { result.has(id) == is_on(pages_of(lesson), id) }
 
-  chosen = (before_big_erasures(lesson) + [lesson.length]).filter(at => not lesson.left_out.has(at))
+  chosen = own_moments(lesson).filter(at => not lesson.left_out.has(at))
   moments = chosen + lesson.questions.map(question => question.at)
   var ids = Set<Int>()
   for i, stroke in lesson.strokes {

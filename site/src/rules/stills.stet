@@ -173,7 +173,7 @@ pub fn questions_under(lesson: Lesson, stills: [Still], index: Size) -> List<Que
   lesson.questions.filter(question => previous < question.at <= stills[index].at)
 }
 
-spec fn has_next_page(lesson: Lesson, stills: [Still], question: Question) -> Bool {
+pub spec fn has_next_page(lesson: Lesson, stills: [Still], question: Question) -> Bool {
   any index, still in stills {
     is_next_page(stills, index, question) and still.marks == lesson.board_at(question.at)
   }
@@ -183,7 +183,7 @@ spec fn is_asked_at(lesson: Lesson, time: Int) -> Bool {
   any question in lesson.questions { question.at == time }
 }
 
-spec fn is_next_page(stills: [Still], index: Int, question: Question) -> Bool {
+pub spec fn is_next_page(stills: [Still], index: Int, question: Question) -> Bool {
   0 <= index < stills.size
     and question.at <= stills[index].at
     and every i in 0..index { stills[i].at < question.at }
