@@ -117,15 +117,10 @@ proof fn same_board(strokes: [Stroke], squeeze: Squeeze, time: Time) {
       squeezed(strokes, squeeze),
       squeezed([strokes[0]], squeeze) + squeezed(strokes[1..], squeeze),
     )
-    boards_join([strokes[0]], strokes[1..], time)
     boards_join(
       squeezed([strokes[0]], squeeze),
       squeezed(strokes[1..], squeeze),
       squeeze.new_time(time),
-    )
-    prove identical(
-      marks_at(squeezed([strokes[0]], squeeze), squeeze.new_time(time)),
-      marks_at([strokes[0]], time),
     )
   }
 }

@@ -56,7 +56,6 @@ pub fn pages_of(lesson: Lesson) -> List<Page> {
     pages.push(Page { still, questions, number: if is_in { pages_in } else { none } })
   }
 
-  prove are_pages_of(lesson, stills, pages)
   prove every question in lesson.questions { is_printed(lesson, pages, question) } by {
     question_is_printed(lesson, stills, pages, question)
   }
@@ -100,11 +99,6 @@ pub fn with_same_pages_out(before: Lesson, take edited: Lesson) -> Lesson {
   edited.left_out = moments.filter(at => boards.has(edited.board_at(at)))
   prove if own_moments(edited) returns own { boards.is_empty() or own == moments }
   prove every marks: List<Mark> { boards.has(marks) == was_left_out(before, marks) }
-  prove if own_moments(edited) returns own {
-    every at in own {
-      edited.left_out.has(at) == was_left_out(before, edited.board_at(at))
-    }
-  }
 
   edited
 }

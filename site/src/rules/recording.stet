@@ -24,10 +24,8 @@ pub fn Lesson.write(edit self, ink: Ink, points: [Point]) {
   length = points.map(point => point.at).max() else @length
   proof board_stands_still(self, @length, length)
   prove stroke.mark_at(length) == Mark { id, ink, line }
-  prove marks_at([stroke], length) == [Mark { id, ink, line }]
   @length = length
   @strokes.push(stroke)
-  proof boards_join(old @strokes, [@strokes[@strokes.size - 1]], length)
 }
 
 pub fn Lesson.move(edit self, ids: [Int], by: Offset, at: Time) {
@@ -95,12 +93,7 @@ proof fn board_after_move(a: [Stroke], b: [Stroke], ids: [Int], by: Offset, at: 
   claim marks_at(b, at).size == marks_at(a, at).size
   claim every i, mark in marks_at(a, at) { follows_move(mark, marks_at(b, at)[i], ids, by) }
 
-  if a.size > 0 {
-    board_after_move(a[1..], b[1..], ids, by, at)
-    prove identical(a, [a[0]] + a[1..]) and identical(b, [b[0]] + b[1..])
-    boards_join([a[0]], a[1..], at)
-    boards_join([b[0]], b[1..], at)
-  }
+  if a.size > 0 { board_after_move(a[1..], b[1..], ids, by, at) }
 }
 
 proof fn board_after_erasure(a: [Stroke], b: [Stroke], ids: [Int], at: Time) {
@@ -113,8 +106,6 @@ proof fn board_after_erasure(a: [Stroke], b: [Stroke], ids: [Int], at: Time) {
 
   if a.size > 0 {
     board_after_erasure(a[1..], b[1..], ids, at)
-    boards_join([a[0]], a[1..], at)
     boards_join([b[0]], b[1..], at)
-    prove identical(marks_at([b[0]], at), marks_at([a[0]], at).filter(mark => not ids.has(mark.id)))
   }
 }

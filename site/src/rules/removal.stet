@@ -35,7 +35,6 @@ proof fn board_of_others(strokes: [Stroke], ids: [Int], time: Int) {
 
   if strokes.size > 0 {
     board_of_others(strokes[1..], ids, time)
-    boards_join([strokes[0]], strokes[1..], time)
     boards_join(others([strokes[0]], ids), others(strokes[1..], ids), time)
   }
 }

@@ -16,22 +16,10 @@ proof fn question_is_printed(lesson: Lesson, stills: [Still], pages: [Page], que
   require are_pages_of(lesson, stills, pages)
   require lesson.questions.has(question) and has_next_page(lesson, stills, question)
   claim is_printed(lesson, pages, question)
-
-  prove every i, still in stills {
-    if is_next_page(stills, i, question) {
-      pages[i].questions.has(question) and pages[i].is_in() and pages[i].still.marks == still.marks
-    }
-  }
 }
 
 proof fn questions_are_shown(lesson: Lesson, stills: [Still], pages: [Page], index: Size) {
   require are_pages_of(lesson, stills, pages) and index < pages.size
   require every question in lesson.questions { has_next_page(lesson, stills, question) }
   claim shows_its_questions(lesson, pages[index])
-
-  if pages[index].questions.first() is some(question) {
-    prove lesson.questions.has(question) and is_next_page(stills, index, question)
-    prove has_next_page(lesson, stills, question)
-    prove stills[index].marks == lesson.board_at(question.at)
-  }
 }
