@@ -44,7 +44,7 @@ A first visit opens a sample that has slips and long waits in it. **New lesson**
   waits and quickly erased writing.
 - **Share.** Save the replay, which is one HTML file with a player and the still pages, and needs
   no network. The two-minute sample is 14 kB, and a made-up lesson of 45 minutes and 3,000 strokes
-  is under 200 kB. The pages can be printed too.
+  is under 200 kB. The pages can be printed too, or left out.
 
 The browser keeps one lesson, and **Open a replay** brings back a saved one. Edits can be undone
 until the page is reloaded. If the browser can't save, the page asks before it's left, and if
@@ -110,8 +110,19 @@ strokes and points that the editor draws for a moment. They hold for calls that 
   board has the last page unless it's blank. Every stroke that's seen and then erased is in just one
   erasure, and only writing or a long rest parts one erasure from the next. Whenever twelve strokes
   vanish at one moment, or three or more that were half of the board, each of them is on a page.
-  That a long rest is five seconds, and that a small erasure gets no page, are only tested.
+  These are the pages that Share lists, which she can then leave out. That a long rest is five
+  seconds, and that a small erasure gets no page, are only tested.
   ([erasures.stet](site/src/rules/erasures.stet), [stills.stet](site/src/rules/stills.stet))
+- **Whatever is left out, each question is under a page that's in,** and that's exactly the board of
+  its pause. A page is out just if she left it out and it has no question. Every page is listed in
+  its place, and those that are in are numbered from 1, with no gaps.
+  ([pages.stet](site/src/rules/pages.stet))
+- **Leaving a page out, or putting it back, changes nothing in how the lesson plays:** no board, no
+  question and not its length. Nor does it change her choice for any other moment.
+  ([pages.stet](site/src/rules/pages.stet))
+- **After an edit, a page is out just if it shows a board that she had left out,** and has no
+  question. That each edit on the page goes through this rule, and that two pages with no question
+  never show the same board, are only tested. ([pages.stet](site/src/rules/pages.stet))
 - **Recording changes only the strokes that it names,** and never an earlier moment. A new stroke
   goes on top, whole. An erasure takes all of the named strokes. A move shifts each of them as a
   whole, unless some of it would leave the board, which no stroke ever does. Which strokes a gesture
@@ -134,14 +145,16 @@ strokes and points that the editor draws for a moment. They hold for calls that 
   at their moments, and which strokes show faintly, are only tested.
   ([takes.stet](site/src/rules/takes.stet))
 - **A preview, or a take's panel, counts just the old strokes that are on no still page and would be
-  put on one,** and just those that would stay in the lesson and lose their page. Every stroke that
-  a cut would make appear at once is among those that it names. Its counts of writing that will
-  never be seen are only tested. ([forecast.stet](site/src/rules/forecast.stet))
-- **A saved lesson reads back with the same board at every moment,** and with its title, length and
-  questions. Only the strokes' ids change. That's for a lesson that lasts under a century, and has
-  fewer than 2^39 points and moves in each stroke. The proof goes as far as the JSON that's kept in
-  the browser and in a replay, and back through the editor's reader. It assumes that the browser's
-  JSON parser is right. ([packing.stet](site/src/saving/packing.stet))
+  put on one,** and just those that would stay in the lesson and lose their page. Only pages that
+  are in count, before the edit and after it. Every stroke that a cut would make appear at once is
+  among those that it names. Its counts of writing that will never be seen are only tested.
+  ([forecast.stet](site/src/rules/forecast.stet))
+- **A saved lesson reads back with the same board at every moment,** and with its title, length,
+  questions and the moments of the pages that are out. Only the strokes' ids change. That's for a
+  lesson that lasts under a century, and has fewer than 2^39 points and moves in each stroke. The
+  proof goes as far as the JSON that's kept in the browser and in a replay, and back through the
+  editor's reader. It assumes that the browser's JSON parser is right.
+  ([packing.stet](site/src/saving/packing.stet))
 
 That a cut, a question or a take lies inside the lesson, that a new action comes after its end, and
 that all of a take comes after its moment, are checked on every call.
@@ -149,6 +162,8 @@ that all of a take comes after its moment, are checked on every call.
 ## What's only tested
 
 - That the page draws the boards and pages that the rules give, and passes them what she chose.
+- That the printout and the replay have just the pages that are in, and that a lesson has the same
+  pages after one is left out, and after it's saved and opened.
 - The gestures, playing, Undo, two tabs at once, and a browser that can't save.
 - Keeping or discarding a take from the page, and keeping it by a reload. That no toast covers the
   board, in five shapes of window.
@@ -161,7 +176,8 @@ that all of a take comes after its moment, are checked on every call.
 - Ignoring a palm. [test/palm.mjs](test/palm.mjs) gives the built page pen and touch input in
   Chromium.
 - That each cut, removal and drag stays quick on a lesson of 45 minutes, and that writing in a take
-  is about as quick as in Record. [test/speed.mjs](test/speed.mjs) times them in the built page.
+  is about as quick as in Record. With every page out, a stroke may take up to twice as long.
+  [test/speed.mjs](test/speed.mjs) times them in the built page.
 - The shortcuts on a Ukrainian keyboard, in [test/layout.mjs](test/layout.mjs).
 
 No real tablet has been tried, and no native speaker has checked the Ukrainian.
@@ -191,6 +207,8 @@ No real tablet has been tried, and no native speaker has checked the Ukrainian.
 - A take is saved after each action, so another tab sees it as kept. If that tab then changes the
   lesson, the take ends as it stands. New lesson and Open a replay keep it first, for Undo.
 - Discard can't be undone. A title that's changed during a take is no part of it, and stays.
+- A last board that's left out stays out if it's then wiped in one go, since its page shows the
+  same. If an edit takes a page away altogether, the choice goes with it, until that's undone.
 
 ## The code
 
