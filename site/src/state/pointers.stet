@@ -1,5 +1,6 @@
 // Which presses are meant, where a hand is likely to rest: on the boards, the timeline, Wipe and
 // Discard.
+import browser
 
 // This outlasts their views, which start afresh at each visit to a stage.
 var has_stylus = false
@@ -14,4 +15,10 @@ pub fn admit(event: PointerEvent, holder: Int?) -> Bool {
   is_first_stylus = event.pen and not @has_stylus
   if is_first_stylus { @has_stylus = true }
   holder is none or holder == event.id or is_first_stylus
+}
+
+// Takes a lone finger's move from the browser. Otherwise, if the finger lifts while it's moving,
+// Chromium starts a fling, even where nothing can scroll, and spends the next tap on stopping it.
+pub fn prevent_fling(event: BasicEvent) {
+  if browser.event_of(event.handle)?.as<TouchEvent>()?.touches.size == 1 { event.prevent_default() }
 }

@@ -6,6 +6,9 @@
     linear-gradient(90deg, var(--rule) 1px, transparent 0) 0 0 / calc(100% / 32) 100%,
     linear-gradient(var(--rule) 1px, transparent 0) 0 0 / 100% calc(100% / 18),
     #fffefb;
+
+  /* A touch that began on a stroke would no longer be heard once that stroke was erased. */
+  > * { pointer-events: none; }
 }
 
 .paper, .ghosts, .snippet {

@@ -39,6 +39,7 @@ pub view RecordBoard() {
     on.pointermove={if event.id == @pointer { recorder.drag(spot_under(event)) }}
     on.pointerup={release(event)}
     on.pointercancel={release(event)}
+    on.touchmove={pointers.prevent_fling(event)}
   >
     <Halos marks={@marks} ids={recorder.chosen}/>
     if recorder.gesture?.box() is some(box) {

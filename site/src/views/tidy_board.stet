@@ -36,6 +36,7 @@ pub view TidyBoard() {
     on.pointermove={follow(event)}
     on.pointerup={release(event)}
     on.pointercancel={if @drag?.pointer == event.id { @drag = none }}
+    on.touchmove={pointers.prevent_fling(event)}
   >
     if tidying.forecast is some(forecast) {
       <Halos marks={playback.board} ids={forecast.appearing}/>

@@ -40,6 +40,9 @@
   touch-action: pan-y;
 
   svg { display: block; width: 100%; height: 100%; }
+
+  /* As on the paper, a touch mustn't begin on what a drag can remove. A mouse needs the cursors. */
+  @media (hover: none) { > * { pointer-events: none; } }
 }
 
 .chosen {

@@ -18,8 +18,16 @@ const strip_height = 48
 const click_slack = 4.0
 const grip_reach = 8.0
 
-// `anchor` is the end of the passage that stays put.
-data Drag { pointer: Int, from_x: F64, anchor: Time, has_moved: Bool = false }
+// `anchor` is the end of the passage that stays put. A finger that doesn't go sideways is left to
+// scroll the page.
+data Drag {
+  pointer: Int,
+  from_x: F64,
+  from_y: F64,
+  anchor: Time,
+  has_moved: Bool = false,
+  is_sideways: Bool = false,
+}
 
 // While recording, it only shows how the lesson is growing, or where a take goes.
 pub view Timeline(stage: Stage) {
@@ -48,15 +56,17 @@ view Strip(can_choose: Bool) {
 
   fn press(event: PointerEvent) {
     if not pointers.admit(event, @drag?.pointer) { return }
-    @drag = Drag { pointer: event.id, from_x: event.x, anchor: anchor_for(event) }
+    @drag = Drag { pointer: event.id, from_x: event.x, from_y: event.y, anchor: anchor_for(event) }
     playback.seek(time_under(event))
   }
 
   fn follow(event: PointerEvent) {
     held = @drag else return
     if held.pointer != event.id { return }
-    if not held.has_moved and (event.x - held.from_x).abs() < click_slack { return }
-    @drag = Drag { ..held, has_moved: true }
+    across = (event.x - held.from_x).abs()
+    if not held.has_moved and across < click_slack { return }
+    is_sideways = held.is_sideways or across > (event.y - held.from_y).abs()
+    @drag = Drag { ..held, has_moved: true, is_sideways }
     if can_choose { tidying.drag_passage(held.anchor, time_under(event)) }
     playback.seek(time_under(event))
   }
@@ -73,6 +83,7 @@ view Strip(can_choose: Bool) {
     on.pointermove={follow(event)}
     on.pointerup={release(event)}
     on.pointercancel={release(event)}
+    on.touchmove={if @drag is some(held) and held.is_sideways { pointers.prevent_fling(event) }}
   >
     for silence in tidying.silences key silence.from { <Span class="silence" passage={silence}/> }
     <Activity/>
