@@ -15,8 +15,9 @@ It's written in Stet, whose pages are experimental, and has been tried only in C
   delete the question.
 - **The pages are worked out from the tidied lesson.** So a cut, a removal or a take can split or
   shrink a big erasure, which then has no page. It can also join two erasures, whose page then shows
-  what was rubbed out first. The preview or the take's panel warns of both, and the edit is still
-  allowed.
+  what was rubbed out first. The preview or the take's panel warns of the old strokes that would
+  lose or gain a page, and the edit is still allowed. Nothing warns about a take's own strokes, or
+  about what Record does to the pages.
 - **A wipe of one or two strokes gets no page.** Nor does a board that's cleared a few strokes at a
   time, with writing in between. Add a question there to get one.
 - **What Record here adds never moves, and is only erased by the next wipe.** That's the first
@@ -81,79 +82,103 @@ another tab's lesson then replaces the unsaved one, it offers that back. Press `
 
 ## The rules, and what's proved
 
-These are proved for every lesson. Most are statements about `Lesson.board_at`, which is the list of
-strokes and points that the editor draws for a moment. They hold for calls that end and don't panic.
+Each rule in bold is proved for every lesson, whenever the code gives an answer. That it never hangs
+or panics isn't proved. A *board* is the writing that shows at one moment, and a *page* is a still
+page.
 
-- **A board has just the strokes that have been begun and not erased,** once each, in the order of
-  writing. Each has its own ink and the points written so far, where its latest move put them.
+The proofs are about the boards and pages that the editor works out. That each button and gesture
+hands them what she chose is only tested, and so is all that pupils see in the replay, which has its
+own player.
+
+### Boards
+
+An edit that keeps these rules can still change the pages. See Limits.
+
+- **A board has just the strokes that have been begun and not erased,** once each. Each has its own
+  ink and the points written so far, where its latest move put them.
   ([lesson.stet](site/src/rules/lesson.stet), [stroke.stet](site/src/rules/stroke.stet))
+- **Recording changes only the strokes that it acts on, and no earlier board.** A new stroke goes on
+  top, and an erasure takes all of its strokes. A move shifts each stroke as a whole, unless some of
+  it would leave the board, which no stroke ever does.
+  ([recording.stet](site/src/rules/recording.stet), [stroke.stet](site/src/rules/stroke.stet))
 - **Cutting time never changes what's on the board after the cut,** or before it. Every question is
   kept, even inside the cut, with its words and the board that it had.
   ([cutting.stet](site/src/rules/cutting.stet))
 - **Cut all waits loses no board and no question.** It cuts only passages in which nothing is
-  written, moved, erased or asked. Every moment's board is still shown, earlier by just the time
-  that was cut before it, and every question keeps its words and its board. That it finds every long
-  wait, leaves a second of each, and leaves the still pages as they were, is only tested.
+  written, moved, erased or asked. Every board is still shown, earlier by just the time that was cut
+  before it, and every question keeps its words and its board. That it finds the long waits, how
+  much it leaves of each, and that the pages stay as they were, are only tested.
   ([suggestions.stet](site/src/rules/suggestions.stet))
 - **Removing a stroke removes the later actions on that stroke alone.** At every moment the board
-  lacks that stroke and is otherwise the same, and every other stroke keeps all of its moves and its
-  erasure, even those that the two shared. ([removal.stet](site/src/rules/removal.stet))
-- **A suggested slip never has writing that a question or the last board shows.** Finding slips is
-  only tested. ([suggestions.stet](site/src/rules/suggestions.stet))
-- **Every stroke that stays through a question pause appears on at least one still page,** with at
-  least as much of it written. Each page is the true board of its moment, and they're in order.
-  ([stills.stet](site/src/rules/stills.stet))
-- **Each question is listed once, under a page that's exactly the board of its pause.** That's the
-  first page at or after its moment. It gets a page of its own, even a blank one, only if the next
-  page is a different board or there's none. ([stills.stet](site/src/rules/stills.stet))
-- **Each big erasure has a page from just before it,** with every stroke that it takes, and the last
-  board has the last page unless it's blank. Every stroke that's seen and then erased is in just one
-  erasure, and only writing or a long rest parts one erasure from the next. Whenever twelve strokes
-  vanish at one moment, or three or more that were half of the board, each of them is on a page.
-  These are the pages that Share lists, which she can then leave out. That a long rest is five
-  seconds, and that a small erasure gets no page, are only tested.
-  ([erasures.stet](site/src/rules/erasures.stet), [stills.stet](site/src/rules/stills.stet))
-- **Whatever is left out, each question is under a page that's in,** and that's exactly the board of
-  its pause. A page is out just if she left it out and it has no question. Every page is listed in
-  its place, and those that are in are numbered from 1, with no gaps.
-  ([pages.stet](site/src/rules/pages.stet))
-- **Leaving a page out, or putting it back, changes nothing in how the lesson plays:** no board, no
-  question and not its length. Nor does it change her choice for any other moment.
-  ([pages.stet](site/src/rules/pages.stet))
-- **After an edit, a page is out just if it shows a board that she had left out,** and has no
-  question. That each edit on the page goes through this rule, and that two pages with no question
-  never show the same board, are only tested. ([pages.stet](site/src/rules/pages.stet))
-- **Recording changes only the strokes that it names,** and never an earlier moment. A new stroke
-  goes on top, whole. An erasure takes all of the named strokes. A move shifts each of them as a
-  whole, unless some of it would leave the board, which no stroke ever does. Which strokes a gesture
-  names, and how far it moves them, is only tested.
-  ([recording.stet](site/src/rules/recording.stet), [stroke.stet](site/src/rules/stroke.stet))
-- **Adding a question loses no other,** and changes no stroke. It lands at its own moment, or at the
-  next free tick if that's taken. That the page only takes out the one that she rewords or deletes
-  is only tested. ([questions.stet](site/src/rules/questions.stet))
-- **A take changes no old writing but what it rewrites.** Every old moment's board is still shown,
-  in order, apart from the take's strokes and the rewritten ones, and it stands still during the
-  take. Every question keeps its words, and comes later by just the take's length if it came after
-  its moment. A take with no action changes nothing. ([takes.stet](site/src/rules/takes.stet),
-  [insertion.stet](site/src/rules/insertion.stet))
+  lacks that stroke and is otherwise the same. Every other stroke keeps its moves and its erasure,
+  even those that the two shared.
+  ([removal.stet](site/src/rules/removal.stet))
+- **Writing that's listed as quickly erased is never on a question's board or the last board.** It
+  may still be on another page. Finding such writing is only tested.
+  ([suggestions.stet](site/src/rules/suggestions.stet))
+- **Adding a question loses no other,** and changes no stroke. It lands at the moment that it's
+  given, or at the next free hundredth of a second. Choosing that moment, such as the end of the
+  stroke that's being written, is only tested. So is that rewording or deleting one leaves the
+  others.
+  ([questions.stet](site/src/rules/questions.stet))
+
+### Takes
+
+- **A take changes no old writing but what it rewrites.** Apart from the new strokes and the
+  rewritten ones, every old board is still shown, in order, and stands still during the take. Every
+  question keeps its words and its place among the old writing. A take with no action changes
+  nothing.
+  ([takes.stet](site/src/rules/takes.stet), [insertion.stet](site/src/rules/insertion.stet))
 - **Every question that showed a rewritten stroke shows all the writing that the take left.**
   ([takes.stet](site/src/rules/takes.stet))
-- **A take starts, and what it leaves is moved and erased, as Takes and Limits say.** Each of its
-  strokes and questions is in the lesson, with the ink, points and words that she gave it. The
-  strokes lie under later writing, and over earlier writing in any lesson whose strokes are in the
-  order in which they were begun. That recorded lessons are, that the take's own moves are replayed
-  at their moments, and which strokes show faintly, are only tested.
+- **A take starts, and what it leaves is moved and erased, as Using it and Limits say.** Each of its
+  strokes and questions is in the lesson, with the ink, points and words that she gave it, and its
+  strokes lie under later writing. That they always lie over earlier writing, that the moves she
+  makes in the take play at the right moments, and which strokes show faintly, are only tested.
   ([takes.stet](site/src/rules/takes.stet))
-- **A preview, or a take's panel, counts just the old strokes that are on no still page and would be
-  put on one,** and just those that would stay in the lesson and lose their page. Only pages that
-  are in count, before the edit and after it. Every stroke that a cut would make appear at once is
-  among those that it names. Its counts of writing that will never be seen are only tested.
+
+### Pages
+
+- **Each page is the true board of its moment,** and the pages are in order.
+  ([stills.stet](site/src/rules/stills.stet))
+- **Every stroke that stays through a question pause appears on at least one still page,** whatever
+  is left out. Each question is listed once, under a page that's in and is exactly the board of its
+  pause. That's the first page at or after its moment. It gets a page of its own, even a blank one,
+  only if the next page is a different board or there's none.
+  ([stills.stet](site/src/rules/stills.stet), [pages.stet](site/src/rules/pages.stet))
+- **Each big erasure has a page from just before it,** with every stroke that it takes. Only writing
+  or a long rest splits an erasure in two. That a rest of over five seconds always does, which keeps
+  an earlier mistake off a wipe's page, is only tested. So is that a small erasure gets no page.
+  ([erasures.stet](site/src/rules/erasures.stet), [stills.stet](site/src/rules/stills.stet))
+- **Whenever twelve strokes vanish at once, or three or more that were half of the board, each of
+  them is on a page,** though she may leave it out. ([stills.stet](site/src/rules/stills.stet))
+- **The last board has the last page,** unless it's blank.
+  ([stills.stet](site/src/rules/stills.stet))
+- **A page is out just if she left it out and it has no question.** Every page is listed in its
+  place, and those that are in are numbered from 1, with no gaps.
+  ([pages.stet](site/src/rules/pages.stet))
+- **Leaving a page out, or putting it back, changes nothing in how the lesson plays:** no board, no
+  question and not its length. Nor does it change her choice for any other page.
+  ([pages.stet](site/src/rules/pages.stet))
+- **After an edit, a page is out just if it shows exactly a board that she had left out,** and has
+  no question. So one stroke more or less brings it in. That every edit goes through this rule, and
+  that leaving out one page never takes a second with it, are only tested.
+  ([pages.stet](site/src/rules/pages.stet))
+- **The warnings about pages count just the old strokes that would gain or lose a page:** those that
+  are on no page and would be put on one, and those that would stay in the lesson and be on none.
+  Only pages that are in count. A take's own strokes don't count, so a page can gain or lose them
+  with no warning.
   ([forecast.stet](site/src/rules/forecast.stet))
+- **A cut's preview misses no stroke that would appear at once.** That it counts no others, and its
+  counts of writing that will never be seen, are only tested.
+  ([forecast.stet](site/src/rules/forecast.stet))
+
+### Saving
+
 - **A saved lesson reads back with the same board at every moment,** and with its title, length,
-  questions and the moments of the pages that are out. Only the strokes' ids change. That's for a
-  lesson that lasts under a century, and has fewer than 2^39 points and moves in each stroke. The
-  proof goes as far as the JSON that's kept in the browser and in a replay, and back through the
-  editor's reader. It assumes that the browser's JSON parser is right.
+  questions and the moments of the pages that are out. That's for a lesson that lasts under a
+  century, with fewer than 2^39 points and moves in each stroke. The proof covers writing the lesson
+  as JSON and reading it in the editor, and assumes that the browser's JSON parser is right.
   ([packing.stet](site/src/saving/packing.stet))
 
 That a cut, a question or a take lies inside the lesson, that a new action comes after its end, and
