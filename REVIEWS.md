@@ -74,3 +74,65 @@ README.md or a ticket allows each of these. I saw each one, and each could hurt.
    topic, and is on that topic's page.
 7. **Cutting a wait can make a hint look like a slip.** A stroke that stood for a minute is listed
    as "Quickly erased" once that wait is cut, and one press then removes it.
+
+## 2027-01-09, a second review, at 55271a2
+
+The code is as it was, so the four bugs above stand. I drove the released site in Chromium, where
+that review didn't look. Touch and the stylus were emulated.
+
+**Tried, and found right:** full storage and blocked storage; killing the browser while recording;
+closing the tab straight after a stroke; a frozen tab that wakes after another has edited; a replay
+without scripts, and on a phone's screen; printing in dark mode; a site in a folder with a Cyrillic
+name; titles that look like the replay's own markup or like a path; Caps Lock; and Ctrl+Z in the
+title. In windows from 320 to 1,400 pixels wide, in both languages, the board doesn't shift when the
+clock starts. About 7,500 random finger, stylus, mouse, key and button events, which overlapped in
+mid-gesture, gave no panic, and Record's board always had as many strokes as were saved.
+
+**Not tried:** a real tablet, and any other browser.
+
+### Bugs, worst first
+
+1. **Cutting a long lesson's waits one by one freezes the page.**
+   - *Input:* Open a lesson of 46 minutes, with 3,000 strokes of 20 points, a wipe after every 150
+     strokes, and a wait of about five seconds after every 15. On each board, the first 131 strokes
+     are moved together once, in a drag of two seconds (60 steps). In Tidy, press Cut on each listed
+     wait in turn, without reloading.
+   - *Right:* Each cut takes about as long as the first, which is under a second. README.md says
+     that each cut "stays quick on a lesson of 45 minutes".
+   - *Seen:* A few cuts took about five seconds, and the script's memory grew to about 1 GB. At the
+     101st cut the tab stopped answering, and it hadn't come back when I gave up, 280 s later. A
+     new tab had the first 100 cuts, so what's lost is that cut and all of Undo.
+   - *Also:* With two such drags on each board it froze at the 59th cut, and with one drag of a
+     second at the 158th. With no moves, it took 199 cuts well, but a lesson of 6,000 strokes froze
+     at the 177th. Cutting with the keys froze it too.
+
+2. **After writing with a finger, Space can undo a stroke when it should pause.**
+   - *Input:* On a touch screen with a keyboard, in Record, write two strokes with a finger and tap
+     Undo. Write three more, and press Space.
+   - *Right:* The clock stops and the writing stays, as it does with the mouse. The list of keys
+     gives Space as "Start or pause".
+   - *Seen:* The clock stops, so it looks like a pause, but the last stroke is undone too. Once she
+     writes again, Redo is disabled and that stroke is gone for good.
+
+3. **Writing with a finger loses a title that has just been typed.**
+   - *Input:* On a touch screen, press New lesson, tap the title and type "Fractions". Write a
+     stroke on the board with a finger, tap nothing else, and reload.
+   - *Right:* The lesson has its title and the stroke, as it does with the mouse. The title had
+     already been saved before the stroke, and was on the screen until the reload.
+   - *Seen:* It has the stroke, and no title.
+   - *Also:* Until she taps something, the shortcuts go into the title. Pressing E for the eraser
+     made it "Fractionse".
+
+### For the owner to decide
+
+README.md allows each of these, or is silent. I saw each one, and each could hurt.
+
+1. **Record here, pressed where a lesson opens, can erase the new writing as soon as it's
+   finished.** A lesson opens on its fullest page, which is often a hundredth of a second before a
+   wipe. In the ticket's lesson, press Record here at once, write a stroke, wait six seconds and
+   Keep. The replay shows the finished stroke for 0.01 s. The panel does give the erasure's time.
+2. **A stroke stays chosen when it's no longer on the board.** In the ticket's lesson, click A at
+   0:07, go to 0:19, click D and press Delete. A goes too, though only D was marked on the board.
+   The panel does say "2 strokes".
+3. **A palm still works the tools, which lie just under the board.** One that touches Eraser while
+   the stylus is writing changes the tool, and the stylus's next stroke rubs out what it crosses.
