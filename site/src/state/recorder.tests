@@ -1,0 +1,84 @@
+import test_tabs { BrowserTab, css, role, wait }
+import ../driving { drag_through, drawn, open_with, saved_lesson }
+import ../rules/lesson { Lesson }
+
+with test_tabs
+
+fn write(tab: BrowserTab, row: Int) {
+  drag_through(tab, [(100.0, F64(row * 100)), (200.0, F64(row * 100))])
+}
+
+fn rub_out(tab: BrowserTab, rows: [Int]) {
+  tab.click("Eraser")
+  drag_through(tab, rows.map(row => (150.0, F64(row * 100))))
+}
+
+// A new lesson with a line in each of the first rows, some of which she has just rubbed out.
+fn rubbed_out(written: Int, rows: [Int]) -> BrowserTab {
+  tab = open_with(Lesson())
+  for row in 1..=written { write(tab, row) }
+  rub_out(tab, rows)
+  tab
+}
+
+fn ask(tab: BrowserTab) {
+  tab.click("Ask a question")
+  tab.click("Keep question")
+}
+
+// Goes to Share, and gives how many strokes each page has.
+fn pages(tab: BrowserTab) -> List<Int> {
+  tab.click(role(:tab, "Share"))
+  List.filled_by(
+    tab.count(css(".stills li")),
+    i => drawn(tab, ".stills li:nth-child({i + 1})").size,
+  )
+}
+
+test "a mistake that's rubbed out before Pause isn't on the page of the next wipe" {
+  tab = rubbed_out(5, [5])
+  tab.click("Pause")
+  if each(true, false) { tab.click("Wipe the board") } else { rub_out(tab, [1, 2, 3, 4]) }
+  expect pages(tab) == [4]
+  tab.click("Save the replay")
+  (_, some(from_moment)) =
+    tab.downloads()[0].text().cut_text(`<svg data-at="`) else panic("no page")
+  expect from_moment.cut('"').0.to_int().map(at => saved_lesson(tab).board_at(at).size) == 4
+}
+
+test "nor is it once the wait before that wipe is cut" {
+  tab = rubbed_out(5, [5])
+  tab.click("Pause")
+  tab.click("Start")
+  wait(20s)
+  tab.click("Wipe the board")
+  tab.click(role(:tab, "Tidy"))
+  tab.click("Cut the waiting at 0:06")
+  expect pages(tab) == [4] and saved_lesson(tab).length < 700
+}
+
+test "a question between a mistake and a wipe shares the wipe's page" {
+  tab = rubbed_out(5, [5])
+  ask(tab)
+  tab.click("Wipe the board")
+  expect pages(tab) == [4] and tab.texts(css(".caption p")) == ["Any questions so far?"]
+}
+
+test "a last board that's left out stays out when it's wiped, though a mistake was just rubbed out" {
+  tab = rubbed_out(5, [5])
+  tab.click(role(:tab, "Share"))
+  tab.click("Leave out the page at 0:01")
+  if each(true, false) { tab.reload() }
+  tab.click(role(:tab, "Record"))
+  tab.click("Wipe the board")
+  expect pages(tab) == [4] and tab.texts(css(".inclusion")) == ["Put back"]
+}
+
+test "two sweeps that are two seconds apart are one erasure, unless she pauses between them" {
+  tab = rubbed_out(8, [5, 6, 7, 8])
+  pauses = each(true, false)
+  wait(2s)
+  if pauses { tab.click("Pause") }
+  tab.click("Wipe the board")
+  expect pages(tab) == if pauses { [8, 4].list() } else { [8] }
+}
