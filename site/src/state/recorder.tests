@@ -1,6 +1,9 @@
 import test_tabs { BrowserTab, css, role, wait }
 import ../driving { drag_through, drawn, open_with, saved_lesson }
+import ../rules/erasures { erasures_of }
+import ../rules/examples { dash, lesson_of }
 import ../rules/lesson { Lesson }
+import ../rules/suggestions { without_silences }
 
 with test_tabs
 
@@ -81,4 +84,62 @@ test "two sweeps that are two seconds apart are one erasure, unless she pauses b
   if pauses { tab.click("Pause") }
   tab.click("Wipe the board")
   expect pages(tab) == if pauses { [8, 4].list() } else { [8] }
+}
+
+// What she may do between rubbing out one stroke and the next. The last five stop the clock.
+type Meanwhile = waits | waits_long | writes | moves | pauses | asks | undoes | leaves | reloads
+
+// Presses the board at one of a row of places.
+fn dot(tab: BrowserTab, place: Int) { drag_through(tab, [(F64(100 + place * 100), 500.0)]) }
+
+fn go_through(tab: BrowserTab, meanwhile: Meanwhile) {
+  match meanwhile {
+    :waits => wait(2s)
+    :waits_long => wait(6s)
+    :writes => {
+      tab.press("1")
+      dot(tab, 12)
+    }
+    :moves => {
+      tab.press("m")
+      drag_through(tab, [(100.0, 500.0), (100.0, 501.0)])
+    }
+    :pauses => if tab.is_visible("Pause") { tab.click("Pause") }
+    :asks => ask(tab)
+    :undoes => for key in ["ctrl+z", "ctrl+shift+z"] { tab.press(key) }
+    :leaves => for stage in ["Share", "Record"] { tab.click(role(:tab, stage)) }
+    :reloads => {
+      tab.reload()
+      tab.click(role(:tab, "Record"))
+    }
+  }
+}
+
+fn erasure_sizes(lesson: Lesson) -> List<Int> {
+  erasures_of(lesson).map(erasure => erasure.ids.size)
+}
+
+// A page is from just before its erasure, so it has nothing that an earlier one took. This tries
+// every pair of things between two rubs, since drawing them at random takes minutes in a browser.
+test "an erasure goes on until she writes, rests for long or stops the clock" {
+  set_time_limit(5m)
+  is_take = each(false, true)
+  choices = Meanwhile.all.filter(choice => not (is_take and choice is :leaves | :reloads))
+  first = choices[each(0..choices.size)]
+  tab = open_with(lesson_of([dash(1, 100)]))
+  tab.click(if is_take { role(:button, "Record here") } else { role(:tab, "Record") })
+  for i in 0..=choices.size + 1 { dot(tab, i) }
+  tab.press("e")
+  dot(tab, 1)
+  var sizes: List<Int> = [1]
+  for i, next in choices {
+    for meanwhile in [first, next] { go_through(tab, meanwhile) }
+    tab.press("e")
+    dot(tab, i + 2)
+    if [first, next].any(meanwhile => meanwhile is not :waits | :moves) { sizes.push(0) }
+    sizes[sizes.size - 1] += 1
+  }
+
+  lesson = saved_lesson(tab)
+  expect erasure_sizes(lesson) == sizes and erasure_sizes(without_silences(lesson)) == sizes
 }
