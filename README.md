@@ -18,6 +18,9 @@ It's written in Stet, whose pages are experimental, and has been tried only in C
   what was rubbed out first. The preview or the take's panel warns of the old strokes that would
   lose or gain a page, and the edit is still allowed. Nothing warns about a take's own strokes, or
   about what Record does to the pages.
+- **Erasing within five seconds, with the clock running, is one erasure.** So a mistake that's rubbed
+  out just before a wipe is on the wipe's page, unless she stops the clock or writes in between. A
+  take's mistake is on that page too, if it's rubbed out just before the old lesson's wipe.
 - **A wipe of one or two strokes gets no page.** Nor does a board that's cleared a few strokes at a
   time, with writing in between. Add a question there to get one.
 - **What Record here adds never moves, and is only erased by the next wipe.** That's the first
@@ -39,7 +42,9 @@ It's written in Stet, whose pages are experimental, and has been tried only in C
 A first visit opens a sample that has slips and long waits in it. **New lesson** starts your own.
 
 - **Record.** Write, move and erase. The clock starts at the first touch, and each action goes at
-  the end of the lesson. A wait after the last action isn't kept.
+  the end of the lesson. A wait after the last action isn't kept. Stopping the clock ends an
+  erasure, here and in a take. Pause, a question, Undo, Redo, leaving Record and a reload all stop
+  it. If she erases again before she writes, the lesson keeps just over five seconds between the two.
 - **Tidy.** Drag along the timeline to cut a passage. Click or box strokes to remove them from the
   whole lesson. Add question pauses, or record a take into the middle. The page also lists long
   waits and quickly erased writing.
@@ -189,6 +194,7 @@ that all of a take comes after its moment, are checked on every call.
 - That the page draws the boards and pages that the rules give, and passes them what she chose.
 - That the printout and the replay have just the pages that are in, and that a lesson has the same
   pages after one is left out, and after it's saved and opened.
+- That stopping the clock ends an erasure, even after Cut all waits.
 - The gestures, playing, Undo, two tabs at once, and a browser that can't save.
 - Keeping or discarding a take from the page, and keeping it by a reload. That no toast covers the
   board, in five shapes of window.

@@ -66,6 +66,14 @@ pub fn parting_rests(lesson: Lesson) -> List<Passage> {
   rests
 }
 
+// The earliest time for more erasing, if the clock last stopped at `stopped_at`. A lesson has no
+// record of that, so where no writing has ended the erasure before the stop, a long rest has to.
+pub fn earliest_erasing(lesson: Lesson, stopped_at: Time) -> Time {
+  (last, _) = lesson.strokes.filter_map(erasing_of).max() else return 0
+  if last > stopped_at or lesson.strokes.any(stroke => stroke.begun_at() >= last) { return 0 }
+  last + longest_rest + 1
+}
+
 fn grouped(erasings: [(Time, Int)], beginnings: [Time], strokes: [Stroke]) -> List<Erasure> {
   proved require every i, a in erasings {
     every j, b in erasings {

@@ -18,16 +18,27 @@ pub type Tool = pen(Ink) | mover | eraser
 // `area` is where the strokes were when they were grabbed, and `moved` is how far they've gone.
 data Grip { grabbed_at: Spot, area: Area, moved: Offset = Offset {} }
 
-type Motion = writing(ink: Ink, points: List<Point>) | erasing | boxing(from: Spot) | moving(Grip)
+type Motion =
+  | writing(ink: Ink, points: List<Point>)
+  | erasing(earliest: Time)
+  | boxing(from: Spot)
+  | moving(Grip)
 
 pub type Gesture { lesson: Lesson, motion: Motion, spot: Spot, pub readonly chosen: List<Int> }
 
-// `chosen` has the strokes that the mover already holds.
-pub fn Gesture.new(lesson: Lesson, tool: Tool, chosen: [Int], spot: Spot, now: Time) -> Gesture {
+// `chosen` has the strokes that the mover already holds. Nothing is erased before `erases_from`.
+pub fn Gesture.new(
+  lesson: Lesson,
+  tool: Tool,
+  chosen: [Int],
+  spot: Spot,
+  now: Time,
+  erases_from: Time = 0,
+) -> Gesture {
   held = if tool == :mover { grabbed(last_board(lesson), chosen, spot) } else { [] }
   motion: Motion = match tool {
     :pen(ink) => :writing(ink, [])
-    :eraser => :erasing
+    :eraser => :erasing(erases_from)
     :mover => match area_of(last_board(lesson), held) {
       some(area) => :moving(Grip { grabbed_at: spot, area })
       none => :boxing(spot)
@@ -49,9 +60,9 @@ pub fn Gesture.follow(edit self, spot: Spot, now: Time) {
   from = replace(edit @spot, spot)
   match edit @motion {
     :writing(_, points) => if points.last()?.spot != spot { points.push(Point { spot, at }) }
-    :erasing => {
+    :erasing(earliest) => {
       ids = swept_by(last_board(@lesson), from, spot)
-      if not ids.is_empty() { @lesson.erase(ids, at) }
+      if not ids.is_empty() { @lesson.erase(ids, max(at, earliest)) }
     }
     :boxing(corner) => @chosen = picked_by(last_board(@lesson), corner, spot)
     :moving(grip) => if at - @lesson.length >= move_interval {
@@ -66,7 +77,7 @@ pub fn Gesture.finish(take self, now: Time) -> Lesson {
     // allow(slow-guard): It looks once at the points of one stroke.
     :writing(ink, points) => @lesson.write(ink, thinned(points))
     :moving(grip) => grip.drag(edit @lesson, @chosen, @spot, max(now, @lesson.length + 1))
-    :erasing | :boxing(_) => {}
+    :erasing(_) | :boxing(_) => {}
   }
 
   @lesson
@@ -83,6 +94,9 @@ fn Grip.drag(edit self, edit lesson: Lesson, ids: [Int], spot: Spot, at: Time) {
 
 // The board as the gesture has left it so far, without any stroke that's still being written.
 pub fn Gesture.board(self) -> List<Mark> { last_board(@lesson) }
+
+// The time of that board.
+pub fn Gesture.time(self) -> Time { @lesson.length }
 
 pub fn Gesture.wet_ink(self) -> Mark? {
   :writing(ink, points) = @motion else return none

@@ -1,5 +1,6 @@
 // Recording, which adds to the end of the lesson or of a take. The clock starts by itself at the
 // first touch.
+import ../rules/erasures { earliest_erasing }
 import ../rules/geometry { Spot }
 import ../rules/gesture { Gesture, Tool }
 import ../rules/timing { Time, second }
@@ -16,6 +17,9 @@ pub var gesture: Gesture? = none
 var held: List<Int> = []
 var run: Run? = none
 var shown_time: Time = 0
+
+// Where the recording ended when the clock was last started.
+var stopped_at: Time = 0
 
 pub live is_running = @run is not none
 pub live time = if @is_running { @shown_time } else { document.recording.length }
@@ -34,9 +38,18 @@ task show_time {
 // Starts the clock if it isn't running.
 fn now() -> Time {
   current = @run else Run { from: document.recording.length + lead_in, since: Clock.monotonic() }
-  if @run is none { @shown_time = current.from }
+  if @run is none {
+    (@shown_time, @stopped_at) = (current.from, document.recording.length)
+  }
+
   @run = current
   current.from + (Clock.monotonic() - current.since).ms() * second / 1000
+}
+
+// An erasure that follows a stop can be ahead of the clock, which then goes on from there.
+fn catch_up() {
+  recorded = @gesture?.time() else document.recording.length
+  if recorded > now() { @run = Run { from: recorded, since: Clock.monotonic() } }
 }
 
 pub fn toggle() {
@@ -65,13 +78,16 @@ pub fn choose_tool(choice: Tool) {
 pub fn press(spot: Spot) {
   release()
   at = now()
-  @gesture = Gesture(document.recording, @tool, @held, spot, at)
+  erases_from = earliest_erasing(document.recording, @stopped_at)
+  @gesture = Gesture(document.recording, @tool, @held, spot, at, erases_from: erases_from)
+  catch_up()
 }
 
 pub fn drag(spot: Spot) {
   if @gesture is none { return }
   at = now()
   if edit @gesture is some(current) { current.follow(spot, at) }
+  catch_up()
 }
 
 pub fn release() {
@@ -88,7 +104,9 @@ pub fn wipe() {
   release()
   if @board.is_empty() { return }
   var lesson = document.recording
-  lesson.erase(@board.map(mark => mark.id), max(now(), lesson.length + 1))
+  at = max(now(), lesson.length + 1)
+  lesson.erase(@board.map(mark => mark.id), max(at, earliest_erasing(lesson, @stopped_at)))
   @held = []
   document.change_recording(lesson)
+  catch_up()
 }

@@ -86,6 +86,33 @@ test "two sweeps that are two seconds apart are one erasure, unless she pauses b
   expect pages(tab) == if pauses { [8, 4].list() } else { [8] }
 }
 
+test "the wait that a stop leaves comes only before erasing, and the clock goes on from its end" {
+  tab = rubbed_out(5, [5])
+  tab.click("Pause")
+  mistake = saved_lesson(tab).length
+  drag_through(tab, [(900.0, 100.0), (900.0, 200.0), (150.0, 100.0), (150.0, 200.0)])
+  tab.click("Pause")
+  tab.click("Wipe the board")
+  wait(1s)
+  tab.click("Blue pen")
+  write(tab, 6)
+  expect saved_lesson(tab).strokes
+      .map(stroke => (stroke.erased_at else stroke.begun_at()) - mistake)
+    == [501, 511, 1012, 1012, 0, 1112]
+}
+
+test "a stop leaves no wait if she writes next, even after an eraser that touched nothing" {
+  tab = rubbed_out(5, [5])
+  tab.click("Pause")
+  mistake = saved_lesson(tab).length
+  rub_out(tab, [8])
+  tab.click("Blue pen")
+  write(tab, 6)
+  tab.click("Pause")
+  tab.click("Wipe the board")
+  expect saved_lesson(tab).length - mistake == 120 and pages(tab) == [5]
+}
+
 // What she may do between rubbing out one stroke and the next. The last five stop the clock.
 type Meanwhile = waits | waits_long | writes | moves | pauses | asks | undoes | leaves | reloads
 
