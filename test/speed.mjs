@@ -2,42 +2,20 @@
 // Times the built page on a lesson of 45 minutes. Each time is the processor's, and is only compared
 // with another from the same run, so that a slow or busy machine gives the same verdict.
 import assert from "node:assert/strict"
-import { execFileSync } from "node:child_process"
-import { click, load, read, send, withPage } from "./browser/session.mjs"
+import { drag, lessonsFrom, msFor, open, press } from "./browser/long_lesson.mjs"
+import { click, read, withPage } from "./browser/session.mjs"
 
-const [wiped, wipedAllOut, neverWiped, neverWipedAllOut] =
-  execFileSync("stet", ["run", "test/speed/lesson.stet"], { encoding: "utf8", timeout: 300_000, stdio: "pipe" }).split("\n")
-
-const drawn = () => read("true")
-const busyMs = async () =>
-  1000 * (await send("Performance.getMetrics")).metrics.find(metric => metric.name == "TaskDuration").value
+const [wiped, wipedAllOut, neverWiped, neverWipedAllOut] = lessonsFrom("test/speed/lesson.stet")
 
 // The best of three tries, since any one may pay for compiling or for collecting garbage.
 async function timeOf(step, { before, after } = {}) {
   let best = Infinity
   for (let tries = 0; tries < 3; tries++) {
     await before?.()
-    await drawn()
-    const start = await busyMs()
-    await step()
-    await drawn()
-    best = Math.min(best, await busyMs() - start)
+    best = Math.min(best, await msFor(step))
     await after?.()
   }
   return best
-}
-
-const press = label =>
-  read(`([...document.querySelectorAll("button")].find(it => (it.ariaLabel ?? it.textContent).trim().startsWith("${label}")).click(), true)`)
-
-// Drags across an element in 20 moves. `from` and `to` are shares of its width.
-async function drag(selector, from, to) {
-  const box = await read(`document.querySelector("${selector}").getBoundingClientRect().toJSON()`)
-  const act = (type, share, buttons) => send("Input.dispatchMouseEvent",
-    { type, x: box.x + box.width * share, y: box.y + box.height * share, button: "left", buttons, clickCount: 1 })
-  await act("mousePressed", from, 1)
-  for (let move = 1; move <= 20; move++) await act("mouseMoved", from + (to - from) * move / 20, 1)
-  await act("mouseReleased", to, 0)
 }
 
 const slow = []
@@ -46,14 +24,6 @@ function limit(name, ms, mostMs) {
 }
 
 await withPage(async () => {
-  // An edit to the sample shows where a lesson is kept.
-  await press("Cut all")
-  const key = await read(`Object.keys(localStorage).find(key => key.endsWith("lesson"))`)
-  async function open(lesson) {
-    await read(`(localStorage.setItem(${JSON.stringify(key)}, ${JSON.stringify(lesson)}), true)`)
-    await load("Page.reload")
-    await send("Performance.enable", { timeDomain: "threadTicks" })
-  }
   await open(wiped)
 
   // Deleting a question costs just what every edit has to, which is saving and drawing the lesson.
