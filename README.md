@@ -211,6 +211,9 @@ that all of a take comes after its moment, are checked on every call.
 - That each cut, removal and drag stays quick on a lesson of 45 minutes, and that writing in a take
   is about as quick as in Record. With every page out, a stroke may take up to twice as long.
   [test/speed.mjs](test/speed.mjs) times them in the built page.
+- That 199 cuts in a row stay as quick as the first, and can all be undone, in
+  [test/many_cuts.mjs](test/many_cuts.mjs). That a step for Undo takes about as much memory as the
+  saved lesson, whatever the edit, in [test/memory.mjs](test/memory.mjs).
 - The shortcuts on a Ukrainian keyboard, in [test/layout.mjs](test/layout.mjs).
 
 No real tablet has been tried, and no native speaker has checked the Ukrainian.

@@ -14,8 +14,12 @@ const most_undo_steps = 200
 
 live saved = storage.slot(storage_key, pack(Lesson()), from_text: readable, area: :unsent)
 
-pub var lesson = stored_lesson()
-var history = undo.History<Lesson>.new(max_steps: most_undo_steps)
+// A cut or a take retimes every later point and move, so the lessons before and after it share
+// almost nothing. The history has them in their saved form, which is far smaller.
+var packed_lesson = @saved.found else pack(sample())
+var history = undo.History<Packed>.new(max_steps: most_undo_steps)
+
+pub var lesson = lesson_from(@packed_lesson)
 var typed_title: Text? = none
 
 // A take stays apart from `lesson` until it's kept, so that writing in it redraws little. It's in
@@ -43,11 +47,9 @@ fn readable(text: Str) -> Packed? {
   packed
 }
 
-fn stored_lesson() -> Lesson { lesson_from(@saved.found else return sample()) }
-
 fn lesson_from(packed: Packed) -> Lesson {
   unpack(packed) catch _ {
-    panic("only a lesson that can be read is taken from storage")
+    panic("only a lesson that can be read is taken from storage or the history")
   }
 }
 
@@ -61,9 +63,16 @@ pub fn change(take changed: Lesson) { set_lesson(with_same_pages_out(@lesson, ch
 // Makes such a step to a lesson that already says which of its pages are out.
 pub fn set_lesson(take changed: Lesson) {
   if changed == @lesson { return }
-  @history.record(@lesson)
+  step_to(changed)
+  save()
+}
+
+fn step_to(take changed: Lesson) {
+  // A browser keeps text in the tiny pieces that it was built from, so this reads it back in one.
+  packed =
+    json.try_decode<Packed>(json.encode(pack(changed))) else panic("it's proved to read back")
+  @history.record(replace(edit @packed_lesson, packed))
   @lesson = changed
-  save(@lesson)
 }
 
 // Makes one step of the take if one is open, or else of the lesson.
@@ -72,7 +81,7 @@ pub fn change_recording(take changed: Lesson) {
   if changed == @take_recording { return }
   @take_history.record(@take_recording)
   @take_recording = changed
-  save(@lesson)
+  save()
 }
 
 pub fn begin_take(take opened: Take) {
@@ -88,7 +97,7 @@ pub fn keep_take() {
   if @has_take_actions and @open_take is some(open) {
     var whole = with_take(open)
     whole.title = @lesson.title
-    @history.record(replace(edit @lesson, whole))
+    step_to(whole)
   }
 
   @open_take = none
@@ -97,13 +106,13 @@ pub fn keep_take() {
 pub fn discard_take() {
   was_saved = @has_take_actions
   @open_take = none
-  if was_saved { save(@lesson) }
+  if was_saved { save() }
 }
 
 // A title is saved as it's typed, though it only becomes a step for Undo when it's finished.
 pub fn type_title(title: Str) {
   @typed_title = title
-  save(titled(title))
+  save_as(title.trim())
 }
 
 pub fn finish_title() {
@@ -118,22 +127,27 @@ fn titled(title: Str) -> Lesson {
 
 pub fn step_back() {
   has_stepped = if @open_take is none {
-    @history.undo(edit @lesson)
+    @history.undo(edit @packed_lesson)
   } else {
     @take_history.undo(edit @take_recording)
   }
 
-  if has_stepped { save(@lesson) }
+  if has_stepped { finish_step() }
 }
 
 pub fn step_forward() {
   has_stepped = if @open_take is none {
-    @history.redo(edit @lesson)
+    @history.redo(edit @packed_lesson)
   } else {
     @take_history.redo(edit @take_recording)
   }
 
-  if has_stepped { save(@lesson) }
+  if has_stepped { finish_step() }
+}
+
+fn finish_step() {
+  if @open_take is none { @lesson = lesson_from(@packed_lesson) }
+  save()
 }
 
 // Takes what another tab has saved. The history goes, or Undo would erase that tab's work. If the
@@ -147,14 +161,17 @@ pub fn reload() -> Lesson? {
 
   keep_take()
   replaced = replace(edit @lesson, lesson_from(packed))
+  @packed_lesson = packed
   @history.clear()
   if @saved.has_failed { @saved.set(packed) }
   if replace(edit @is_only_copy, false) { replaced } else { none }
 }
 
-fn save(latest: Lesson) {
+fn save() { save_as(@lesson.title) }
+
+fn save_as(title: Str) {
   // The title is all that can change beside an open take.
-  packed = if @open_take is some(open) { pack(with_take(open)) } else { pack(latest) }
-  @saved.set(Packed { ..packed, title: latest.title })
+  packed = if @open_take is some(open) { pack(with_take(open)) } else { @packed_lesson }
+  @saved.set(Packed { ..packed, title })
   @is_only_copy = @saved.has_failed
 }
