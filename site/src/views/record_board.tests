@@ -63,6 +63,42 @@ test "a title that's half typed when she starts to write is kept" {
   expect saved_lesson(tab).title == "Fractions" and saved_lesson(tab).strokes.size == 1
 }
 
+fn write_by_finger(tab: BrowserTab, rows: [Int]) {
+  for row in rows {
+    tab.finger_down(css("#board"), 200.0, F64(row * 100))
+    tab.finger_move(css("#board"), 400.0, F64(row * 100))
+    tab.finger_up()
+  }
+}
+
+test "after writing with a finger, Space pauses, and doesn't press the Undo that she tapped" {
+  tab = open_with(Lesson())
+  write_by_finger(tab, [1, 2])
+  tab.tap("Undo")
+  write_by_finger(tab, [3, 4, 5])
+  tab.press("space")
+  expect drawn(tab).size == 4 and tab.is_visible("Start")
+  tab.press("space")
+  expect drawn(tab).size == 4 and tab.is_visible("Pause")
+
+  // A button that she reaches by keyboard still takes Space.
+  tab.focus("Lesson title")
+  for _ in 0..3 { tab.press("tab") }
+  expect tab.is_focused(role(:button, "Undo"))
+  tab.press("space")
+  expect drawn(tab).size == 3
+}
+
+test "writing with a finger finishes the title, which is kept and takes no more keys" {
+  tab = open_with(Lesson())
+  tab.type("Lesson title", "Fractions")
+  write_by_finger(tab, [1])
+  tab.press("e")
+  expect tab.attribute("Eraser", "aria-pressed") == "true"
+  tab.reload()
+  expect tab.value("Lesson title") == "Fractions" and drawn(tab).size == 1
+}
+
 test "a question stops the clock, and keeps the board that it was asked about" {
   tab = open_with(Lesson())
   drag_through(tab, [(200.0, 200.0), (400.0, 200.0)])
