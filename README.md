@@ -206,6 +206,8 @@ that all of a take comes after its moment, are checked on every call.
   just the title and a notice show where the player doesn't run.
 - Ignoring a palm. [test/palm.mjs](test/palm.mjs) gives the built page pen and touch input in
   Chromium.
+- That a finger or a stylus leaves the focus where the mouse would, after a drag on a board or the
+  timeline, in [test/focus.mjs](test/focus.mjs).
 - That a button takes the first tap after a finger's quick drag on a board or the strip, and that
   fingers can still zoom Tidy's board and scroll from the strip, in [test/flick.mjs](test/flick.mjs).
 - That each cut, removal and drag stays quick on a lesson of 45 minutes, and that writing in a take

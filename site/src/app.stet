@@ -8,6 +8,7 @@ import ./state/document
 import ./state/editor
 import ./state/keys
 import ./state/playback
+import ./state/pointers
 import ./views/help { HelpDialog }
 import ./views/paper { Paper }
 import ./views/question_list { QuestionDialog }
@@ -52,7 +53,7 @@ view Page() {
 view Desk() {
   <main class="desk">
     <div class="easel">
-      <div class="frame">
+      <div class="frame" on.pointerdown={pointers.move_focus(event)}>
         match editor.desk {
           :record => <RecordBoard/>
           :tidy => <TidyBoard/>

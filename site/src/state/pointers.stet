@@ -1,5 +1,5 @@
 // Which presses are meant, where a hand is likely to rest: on the boards, the timeline, Wipe and
-// Discard.
+// Discard. A press that's meant does the same to the page, whichever pointer makes it.
 import browser
 
 // This outlasts their views, which start afresh at each visit to a stage.
@@ -21,4 +21,19 @@ pub fn admit(event: PointerEvent, holder: Int?) -> Bool {
 // Chromium starts a fling, even where nothing can scroll, and spends the next tap on stopping it.
 pub fn prevent_fling(event: BasicEvent) {
   if browser.event_of(event.handle)?.as<TouchEvent>()?.touches.size == 1 { event.prevent_default() }
+}
+
+// A browser moves the focus for a mouse's press or for a tap, but not for a finger's or a stylus's
+// drag. This does, or Space would press whichever button she had tapped before the drag.
+pub fn move_focus(event: PointerEvent) {
+  if not (event.touch or event.pen) { return }
+  pressed = browser.event_of(event.handle)?.target?.as<Element>() else return
+  if pressed.tab_index >= 0 { return pressed.focus(prevent_scroll: true) }
+  if is_palm(event) { return }
+
+  // Nothing is left with the focus, but Tab goes on from here.
+  pressed.tab_index = -1
+  pressed.focus(prevent_scroll: true)
+  pressed.blur()
+  pressed.remove_attribute("tabindex")
 }

@@ -56,6 +56,7 @@ view Strip(can_choose: Bool) {
 
   fn press(event: PointerEvent) {
     if not pointers.admit(event, @drag?.pointer) { return }
+    pointers.move_focus(event)
     @drag = Drag { pointer: event.id, from_x: event.x, from_y: event.y, anchor: anchor_for(event) }
     playback.seek(time_under(event))
   }
@@ -180,6 +181,7 @@ view Ruler() {
       max={document.lesson.length}
       value={playback.playhead}
       on.input={playback.seek(value)}
+      on.pointerdown={pointers.move_focus(event)}
       on.keydown.space.prevent={playback.toggle()}
       on.keydown.left.prevent={playback.seek(playback.playhead - second)}
       on.keydown.right.prevent={playback.seek(playback.playhead + second)}
