@@ -1,5 +1,5 @@
 import ./examples {
-  Act, Pick, acted_out, dash, five_lines, ids_at, lesson_of, perform, thirty_dashes,
+  Act, Pick, acted_out, dash, five_lines, ids_at, lesson_of, perform, thirty_dashes, three_boards,
 }
 import ./geometry { Offset, Spot }
 import ./lesson { Question }
@@ -157,6 +157,27 @@ test "a stroke that's never erased is followed before any that is, and a tie goe
 test "a stroke that a cut has put at the very start can be rewritten, and its question waits" {
   kept = with_a_line(rewriting(five_lines().cut(Passage { from: 0, to: 1000 }), [2]), 200)
   expect kept.length == 1500 and pages_of(kept)[0] == (200, [6, 1, 3, 4], [200])
+}
+
+// In three_boards, A to H are 1 to 8. This cut puts the first wipe, D and E all at 8 s.
+test "a correction comes after a wipe that a cut has joined to the stroke that it replaces" {
+  place = rewriting(three_boards().cut(Passage { from: 800, to: 1450 }), [4])
+  expect place.board() == [] and place.upcoming().map(mark => mark.id) == [5, 6, 7]
+  kept = with_a_line(place, 100)
+  expect pages_of(kept) == [(799, [1, 2, 3], []), (1399, [9, 5, 6, 7], []), (1750, [8], [])]
+  expect [799, 800, 899, 900].map(time => ids_at(kept, time)) == [[1, 2, 3], [], [9], [9, 5]]
+}
+
+test "a question at that very moment shows the correction, and one before the wipe doesn't" {
+  lesson = three_boards(questions: [900, 1450]).cut(Passage { from: 800, to: 1450 })
+  expect pages_of(with_a_line(rewriting(lesson, [4]), 100))[..2]
+    == [(800, [1, 2, 3], [800]), (901, [9, 5], [901])]
+}
+
+test "the end of a wiped stroke, which that cut hid, isn't shown as still to come" {
+  place = rewriting(three_boards().cut(Passage { from: 550, to: 1450 }), [4])
+  expect place.board() == [] and place.upcoming().map(mark => mark.id) == [5, 6, 7]
+  expect with_a_line(place, 100).pen_lift_from(560) == 560
 }
 
 test "Rewrite with no action removes nothing, and needs a stroke" {

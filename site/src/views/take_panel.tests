@@ -1,7 +1,8 @@
 import test_tabs { BrowserTab, css, open_tab, role, wait }
 import ../driving { clock, drag_through, drawn, hold_through, open_with, saved_lesson, seek }
-import ../rules/examples { five_lines, thirty_dashes }
+import ../rules/examples { five_lines, thirty_dashes, three_boards }
 import ../rules/lesson { Lesson }
+import ../rules/timing { Passage }
 import ../saving/replay { lesson_in }
 
 with test_tabs
@@ -173,6 +174,16 @@ test "the rewritten stroke that lasted longest says what's to come, and when the
   alone = rewrite([2], five_lines(b_is_a_slip: true))
   write(alone, 2s)
   expect alone.is_visible("What you leave on the board will be erased at 0:11.")
+}
+
+test "after a cut over a wipe, Rewrite is on the chosen stroke's board, and not on the one before" {
+  tab = rewrite([4], three_boards().cut(Passage { from: 800, to: 1450 }))
+  expect drawn(tab) == [] and faint(tab) == (lines([5, 6, 7]), lines([4]))
+  write(tab, 1s)
+  expect tab.texts(css(".take .danger")) == []
+  expect pages(tab) == [("1 · 0:07", 3), ("2 · 0:13", 4), ("3 · 0:17", 1)]
+  expect [1, 2, 3].map(place => drawn(tab, ".stills li:nth-child({place})"))
+    == [lines([1, 2, 3]), [Text(new_line)].list() + lines([5, 6, 7]), lines([8])]
 }
 
 test "each kind of take has a key, and Tidy's other keys do nothing in one" {
