@@ -26,6 +26,9 @@ pub type Take {
       stroke.begun_at() > @moment and not is_later(stroke.erased_at, @erased_at)
     }
   }
+  // Rewrite starts just before the first of them.
+  claim @rewritten.is_empty()
+    or any first in @lesson.strokes { @rewritten.has(first.id) and first.begun_at() == @moment + 1 }
 
 // Record here. A cut can join one stroke to the next, so the pen may not lift until after several.
 pub fn Take.here(lesson: Lesson, playhead: Time) -> Take {
@@ -87,10 +90,16 @@ pub fn Take.rewriting(lesson: Lesson, ids: [Int]) -> Take? {
 }
 
 // The old writing that she records among.
-pub fn Take.board(self) -> List<Mark> { @lesson.board_at(@moment) }
+pub fn Take.board(self) -> List<Mark> {
+  claim every mark in result { not was_gone_first(self, mark.id) }
+
+  @lesson.board_at(@moment)
+}
 
 // The old writing that's still to come while hers is there, so that she can leave room for it.
 pub fn Take.upcoming(self) -> List<Mark> {
+  claim every mark in result { not was_gone_first(self, mark.id) }
+
   @lesson.strokes
     .filter(stroke => stroke.finished_at() > @moment and not @rewritten.has(stroke.id))
     .filter(stroke => not (@erased_at is some(at) and at <= stroke.begun_at()))
@@ -166,6 +175,9 @@ pub fn Take.kept(self, recording: Lesson) -> Lesson {
     }
   }
 
+  // A correction is never seen with writing that had gone when what it replaces appeared.
+  claim every time: Time { has_one_topic(self, result.board_at(time)) }
+
   if recording.is_empty() { return @lesson }
   (top_id, moves) = (@lesson.top_id(), @fitted_moves(recording))
   strokes = recording.strokes.map(stroke => @placed(recording, stroke, moves, top_id + stroke.id))
@@ -222,6 +234,21 @@ spec fn is_writing_at(lesson: Lesson, time: Int) -> Bool {
 
 spec fn is_wipe_after(erasure: Erasure, moment: Int) -> Bool {
   erasure.ended_at > moment and erasure.ids.size >= 3 and 2 * erasure.ids.size >= erasure.board_size
+}
+
+// This old stroke had been erased by the time that any of the rewritten ones appeared.
+spec fn was_gone_first(place: Take, id: Int) -> Bool {
+  not place.rewritten.is_empty() and any stroke in place.lesson.strokes {
+    stroke.id == id and every chosen in place.lesson.strokes {
+      if place.rewritten.has(chosen.id) { stroke.is_erased_by(chosen.begun_at()) }
+    }
+  }
+}
+
+spec fn has_one_topic(place: Take, board: [Mark]) -> Bool {
+  if any mark in board { not place.lesson.has_stroke(mark.id) } {
+    every mark in board { not was_gone_first(place, mark.id) }
+  }
 }
 
 spec fn keeps_old_boards(place: Take, gap: Gap, kept: Lesson) -> Bool {
