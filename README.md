@@ -60,14 +60,15 @@ another tab's lesson then replaces the unsaved one, it offers that back. Press `
 
 - **Starting.** Record here (`R`) starts a take just after the playhead, or after the stroke that's
   being written then. Rewrite (`W`) starts one just before the earliest of the chosen strokes, and
-  keeping it removes them.
+  keeping it removes them. If a cut has made an erasure happen just as that stroke appears, the
+  erasure comes first, as the take begins.
 - **Recording** is as in Record, on that moment's board. Move, Eraser, Wipe and Undo touch only the
   take's own work. Old strokes that will be begun before the new writing is erased show faintly, and
   those being rewritten are dotted in red. The panel says where the take goes and when its writing
   will be erased, and warns of old strokes that would lose or gain a page. No toast covers the
   board, here or in Record.
 - **Keep** puts it in as one step for Undo, and so does going to any tab. A reload keeps it too. All
-  that came after its moment comes later by the time from there to its last action. Discard, or a
+  else that came after its moment comes later by the time from there to its last action. Discard, or a
   take with no action, changes nothing.
 - **Afterward,** what Rewrite leaves on the board is moved and erased with the chosen stroke that
   was erased last or never, or the first written of those that tie. At the board's edge it all goes
@@ -130,10 +131,13 @@ An edit that keeps these rules can still change the pages. See Limits.
 ### Takes
 
 - **A take changes no old writing but what it rewrites.** Apart from the new strokes and the
-  rewritten ones, every old board is still shown, in order, and stands still during the take. Every
-  question keeps its words and its place among the old writing. A take with no action changes
-  nothing.
+  rewritten ones, every old board is still shown, in order. The old writing stands still during the
+  take, once any erasure that comes first is done. Every question keeps its words and its place
+  among the old writing. A take with no action changes nothing.
   ([takes.stet](site/src/rules/takes.stet), [insertion.stet](site/src/rules/insertion.stet))
+- **A correction is never shown with writing that was gone when the first rewritten stroke
+  appeared,** either while she records it, even faintly, or at any moment once it's kept.
+  ([takes.stet](site/src/rules/takes.stet))
 - **Every question that showed a rewritten stroke shows all the writing that the take left.**
   ([takes.stet](site/src/rules/takes.stet))
 - **A take starts, and what it leaves is moved and erased, as Using it and Limits say.** Each of its

@@ -2,18 +2,21 @@
 // of its own, on the same clock, so nothing that she does in it can touch the old writing.
 import ./erasures { Erasure, erasures_of }
 import ./geometry { Area, Offset, Spot, board_height, board_width }
-import ./lesson { Lesson, Question, are_layered, is_in_order }
+import ./lesson { Lesson, Question, apart_from, are_layered, is_in_order }
 import ./stroke { Mark, Shift, Stroke, fits_board, latest_offset }
 import ./timing { Gap, Time }
 
 part proofs/takes
 
 // It goes into `lesson` just after `moment`, in place of the `rewritten` strokes. What it leaves on
-// the board follows `moves`, and is erased at `erased_at`, both by that lesson's clock.
+// the board follows `moves`, and is erased at `erased_at`, both by that lesson's clock. A cut
+// can make an erasure happen just as the first rewritten stroke appears. What that takes is
+// `cleared`, and goes as the take begins, while the rest of the lesson waits.
 pub type Take {
   pub readonly lesson: Lesson,
   pub readonly moment: Int,
   pub readonly rewritten: List<Int> = [],
+  cleared: List<Int> = [],
   moves: List<Shift> = [],
   erased_at: Time?,
 }
@@ -29,6 +32,10 @@ pub type Take {
   // Rewrite starts just before the first of them.
   claim @rewritten.is_empty()
     or any first in @lesson.strokes { @rewritten.has(first.id) and first.begun_at() == @moment + 1 }
+  claim every stroke in @lesson.strokes {
+    @cleared.has(stroke.id)
+      == (not @rewritten.is_empty() and stroke.erased_at is some(at) and at == @moment + 1)
+  }
 
 // Record here. A cut can join one stroke to the next, so the pen may not lift until after several.
 pub fn Take.here(lesson: Lesson, playhead: Time) -> Take {
@@ -84,6 +91,7 @@ pub fn Take.rewriting(lesson: Lesson, ids: [Int]) -> Take? {
     lesson,
     moment: begun_at - 1,
     rewritten: ids,
+    cleared: lesson.strokes.filter(stroke => stroke.erased_at == begun_at).map(stroke => stroke.id),
     moves: leader.shifts,
     erased_at: leader.erased_at,
   }
@@ -93,7 +101,7 @@ pub fn Take.rewriting(lesson: Lesson, ids: [Int]) -> Take? {
 pub fn Take.board(self) -> List<Mark> {
   claim every mark in result { not was_gone_first(self, mark.id) }
 
-  @lesson.board_at(@moment)
+  @lesson.board_at(@moment).filter(mark => not @cleared.has(mark.id))
 }
 
 // The old writing that's still to come while hers is there, so that she can leave room for it.
@@ -102,6 +110,7 @@ pub fn Take.upcoming(self) -> List<Mark> {
 
   @lesson.strokes
     .filter(stroke => stroke.finished_at() > @moment and not @rewritten.has(stroke.id))
+    .filter(stroke => not stroke.is_erased_by(@moment) and not @cleared.has(stroke.id))
     .filter(stroke => not (@erased_at is some(at) and at <= stroke.begun_at()))
     .map(stroke => stroke.as_written())
 }
@@ -153,6 +162,7 @@ pub fn Take.kept(self, recording: Lesson) -> Lesson {
   claim result.length == @lesson.length + gap.ticks and result.title == @lesson.title
 
   // Every old moment's board is still shown, in order, but for the new and the rewritten strokes.
+  // During the take, the old writing that isn't cleared stands still.
   claim recording.is_empty() or keeps_old_boards(self, gap, result)
 
   // Every question keeps its words and its place among the old writing, and the take's are added.
@@ -182,10 +192,13 @@ pub fn Take.kept(self, recording: Lesson) -> Lesson {
   (top_id, moves) = (@lesson.top_id(), @fitted_moves(recording))
   strokes = recording.strokes.map(stroke => @placed(recording, stroke, moves, top_id + stroke.id))
   remaining = @lesson.without(@rewritten)
-  whole = remaining.with_inserted(@gap(recording), strokes, recording.questions)
+  whole = remaining.with_inserted(@gap(recording), strokes, recording.questions, cleared: @cleared)
   proof same_old_strokes(@lesson, @rewritten, remaining, strokes, whole)
   proof same_old_boards(self, gap, remaining, whole)
   proof questions_show_it(self, recording, whole)
+  prove every time: Time { has_one_topic(self, whole.board_at(time)) } by {
+    keeps_topics_apart(self, gap, whole, time)
+  }
 
   whole
 }
@@ -253,9 +266,19 @@ spec fn has_one_topic(place: Take, board: [Mark]) -> Bool {
 
 spec fn keeps_old_boards(place: Take, gap: Gap, kept: Lesson) -> Bool {
   every time: Time {
-    kept.board_at(time).filter(mark => place.lesson.has_stroke(mark.id))
-      == place.lesson.board_at(gap.old_time(time)).filter(mark => not place.rewritten.has(mark.id))
+    is_old_writing(
+      place,
+      gap,
+      time,
+      kept.board_at(time).filter(mark => place.lesson.has_stroke(mark.id)),
+    )
   }
+}
+
+spec fn is_old_writing(place: Take, gap: Gap, time: Time, marks: [Mark]) -> Bool {
+  before =
+    place.lesson.board_at(gap.old_time(time)).filter(mark => not place.rewritten.has(mark.id))
+  if gap.has(time) { marks == apart_from(before, place.cleared) } else { marks == before }
 }
 
 spec fn has_her_strokes(place: Take, recording: Lesson, kept: Lesson) -> Bool {

@@ -268,10 +268,18 @@ test "a kept take shows what the ticket says, at every tick" (
   erased_at = if leader is some(stroke) { stroke.erased_at } else { next_wipe(lesson, moment) }
   earlier_ids =
     lesson.strokes.filter(stroke => stroke.begun_at() <= moment).map(stroke => stroke.id)
+  appeared_at =
+    lesson.strokes.filter(stroke => ids.has(stroke.id)).map(stroke => stroke.begun_at()).min()
+  gone_first = lesson.strokes
+    .filter(stroke => appeared_at is some(at) and stroke.is_erased_by(at))
+    .map(stroke => stroke.id)
+  expect place.board() == lesson.board_at(moment).filter(mark => not gone_first.has(mark.id))
   expect kept.length == lesson.length + end - moment
   for time in 0..=kept.length {
     old_time = if time <= end { min(time, moment) } else { time - (end - moment) }
-    old_marks = lesson.board_at(old_time).filter(mark => not ids.has(mark.id))
+    is_own = moment < time <= end
+    old_marks = lesson.board_at(old_time)
+      .filter(mark => not ids.has(mark.id) and not (is_own and gone_first.has(mark.id)))
     own = if time <= end {
       looks(recording.board_at(time))
     } else if erased_at is some(at) and at <= old_time {
@@ -283,7 +291,6 @@ test "a kept take shows what the ticket says, at every tick" (
     under = looks(old_marks.filter(mark => earlier_ids.has(mark.id)))
     over = looks(old_marks.filter(mark => not earlier_ids.has(mark.id)))
     expect looks(kept.board_at(time)) == under + own + over
-    is_own = moment < time <= end
     asked = if is_own { recording.question_at(time) } else { lesson.question_at(old_time) }
     expect kept.question_at(time)?.text == asked?.text
   }

@@ -57,18 +57,39 @@ proof fn same_old_boards(place: Take, gap: Gap, remaining: Lesson, whole: Lesson
   require identical(remaining, place.lesson.without(place.rewritten))
     and agree_on_old(place.lesson, remaining, whole)
   require every time: Time {
-    whole.board_at(time).filter(mark => remaining.has_stroke(mark.id))
-      == remaining.board_at(gap.old_time(time))
+    remaining.shows_around(
+      gap,
+      place.cleared,
+      time,
+      whole.board_at(time).filter(mark => remaining.has_stroke(mark.id)),
+    )
   }
 
   claim keeps_old_boards(place, gap, whole)
 
   prove every time: Time {
-    whole.board_at(time).filter(mark => place.lesson.has_stroke(mark.id))
-      == whole.board_at(time).filter(mark => remaining.has_stroke(mark.id))
+    is_old_writing(
+      place,
+      gap,
+      time,
+      whole.board_at(time).filter(mark => place.lesson.has_stroke(mark.id)),
+    )
   } by {
     same_old_marks(whole.board_at(time), place.lesson, remaining, whole)
+    same_uncleared(
+      remaining.board_at(gap.old_time(time)),
+      place.lesson.board_at(gap.old_time(time)).filter(mark => not place.rewritten.has(mark.id)),
+      place.cleared,
+    )
+    cases gap.has(time)
   }
+}
+
+proof fn same_uncleared(a: [Mark], b: [Mark], cleared: [Int]) {
+  require a == b
+  claim apart_from(a, cleared) == apart_from(b, cleared)
+
+  if a.size > 0 { same_uncleared(a[1..], b[1..], cleared) }
 }
 
 proof fn same_old_marks(marks: [Mark], lesson: Lesson, remaining: Lesson, whole: Lesson) {
@@ -78,6 +99,43 @@ proof fn same_old_marks(marks: [Mark], lesson: Lesson, remaining: Lesson, whole:
     == marks.filter(mark => remaining.has_stroke(mark.id))
 
   if marks.size > 0 { same_old_marks(marks[1..], lesson, remaining, whole) }
+}
+
+proof fn keeps_topics_apart(place: Take, gap: Gap, whole: Lesson, time: Time) {
+  require gap.after == place.moment and keeps_old_boards(place, gap, whole)
+  require every stroke in whole.strokes {
+    place.lesson.has_stroke(stroke.id) or stroke.begun_at() > place.moment
+  }
+
+  claim has_one_topic(place, whole.board_at(time))
+
+  if time <= place.moment {
+    prove every mark in whole.board_at(time) { place.lesson.has_stroke(mark.id) }
+  } else {
+    shown = whole.board_at(time).filter(mark => place.lesson.has_stroke(mark.id))
+    none_gone_first(place, gap, time, shown)
+  }
+}
+
+proof fn none_gone_first(place: Take, gap: Gap, time: Time, marks: [Mark]) {
+  require gap.after == place.moment
+    and time > place.moment
+    and is_old_writing(place, gap, time, marks)
+  claim every mark in marks { not was_gone_first(place, mark.id) }
+
+  board = place.lesson.board_at(gap.old_time(time))
+  prove every mark in board {
+    (gap.has(time) and place.cleared.has(mark.id)) or not was_gone_first(place, mark.id)
+  }
+
+  before = board.filter(mark => not place.rewritten.has(mark.id))
+  prove every mark in before {
+    (gap.has(time) and place.cleared.has(mark.id)) or not was_gone_first(place, mark.id)
+  }
+
+  if gap.has(time) {
+    prove every mark in apart_from(before, place.cleared) { not was_gone_first(place, mark.id) }
+  }
 }
 
 proof fn questions_show_it(place: Take, recording: Lesson, whole: Lesson) {
