@@ -91,6 +91,35 @@ test "clearing one or two strokes isn't a wipe" {
   expect ids_at(with_a_line(Take.here(lesson, 300), 200), 1200) == [3]
 }
 
+// In three_boards, A to H are 1 to 8, and the wipes are at 950 and 1950.
+test "what's added just before a wipe stands for two seconds" {
+  kept = with_a_line(Take.here(three_boards(), 1949), 100)
+  expect [2049, 2248, 2249].map(time => ids_at(kept, time))
+    == [[4, 5, 6, 7, 9], [4, 5, 6, 7, 9], []]
+  expect kept.board_at(2049) == kept.board_at(2248) and kept.length == 2599
+  expect pages_of(kept)[1] == (2248, [4, 5, 6, 7, 9], [])
+}
+
+// When a line that takes a second is erased, and how long the lesson then is.
+fn with_a_second_at(moment: Time) -> (Time?, Time) {
+  kept = with_a_line(Take.here(three_boards(), moment), 100)
+  (kept.strokes.first_where(stroke => stroke.id == 9)?.erased_at, kept.length)
+}
+
+test "the board stands for just as long as it takes to make two seconds" {
+  expect [1900, 700, 750, 751].map(with_a_second_at)
+    == [(2200, 2550), (1050, 2400), (1050, 2400), (1051, 2401)]
+}
+
+test "a take that leaves nothing on the board keeps its length" {
+  place = Take.here(three_boards(), 1900)
+  var recording = place.blank()
+  write(edit recording, place, 50)
+  recording.erase([1], 2000)
+  expect place.kept(recording).length == 2400 and place.erasure_time(recording) == 2050
+  expect place.kept(place.with_question(place.blank(), "Mine?")).length == 2301
+}
+
 test "a take with no action changes nothing" {
   place = Take.here(five_lines(), 900)
   expect place.kept(place.blank()) == five_lines()
@@ -159,7 +188,15 @@ test "a stroke that a cut has put at the very start can be rewritten, and its qu
   expect kept.length == 1500 and pages_of(kept)[0] == (200, [6, 1, 3, 4], [200])
 }
 
-// In three_boards, A to H are 1 to 8. This cut puts the first wipe, D and E all at 8 s.
+test "a correction stands for two seconds too, and its moves and questions wait for that" {
+  lesson = lesson_of([dash(1, 100, erased_at: 149, moves: [(120, 40)])], [130])
+  kept = with_a_line(rewriting(lesson, [1]), 100)
+  expect [199, 369, 370, 398, 399].map(time => starts_at(kept, time))
+    == [[500], [500], [540], [540], []]
+  expect kept.length == 1250 and kept.questions[0].at == 380
+}
+
+// This cut puts the first wipe, D and E all at 8 s.
 test "a correction comes after a wipe that a cut has joined to the stroke that it replaces" {
   place = rewriting(three_boards().cut(Passage { from: 800, to: 1450 }), [4])
   expect place.board() == [] and place.upcoming().map(mark => mark.id) == [5, 6, 7]

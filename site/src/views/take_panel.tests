@@ -87,6 +87,29 @@ test "a take goes in at the playhead, is wiped with the old writing, and is one 
   expect saved_lesson(tab) == five_lines() and tab.is_disabled("Undo")
 }
 
+test "what's added where a lesson opens, just before a wipe, can be read for two seconds" {
+  tab = open_with(three_boards())
+  tab.click("Record here")
+  write(tab, 1s)
+  expect tab.texts(css(".take li")) == ["What you leave on the board will be erased at 0:22."]
+  tab.click("Keep")
+  expect [2049, 2248, 2249].map(ticks => drawn_at(tab, ticks))
+    == [lines([4, 5, 6, 7]) + [new_line], lines([4, 5, 6, 7]) + [new_line], []]
+  expect pages(tab)[1] == ("2 · 0:22", 5) and saved_lesson(tab).length == 2599
+  tab.click("Undo")
+  expect saved_lesson(tab) == three_boards()
+}
+
+test "so can what's added where the sample opens, even if a reload keeps it" {
+  tab = open_tab("/")
+  tab.click("Record here")
+  write(tab, 1s)
+  tab.reload()
+  added = saved_lesson(tab).strokes
+    .filter(stroke => stroke.points[0].spot.y == 800 and stroke.points[0].spot.x == 500)
+  expect added.map(stroke => stroke.erased_at.map(at => at - stroke.finished_at())) == [200]
+}
+
 test "a take has its own questions, and its eraser passes over the old writing" {
   tab = record_at(550)
   expect drawn(tab) == lines([1, 2, 3]) and clock(tab) == "0:06" and faint(tab) == (lines([4]), [])
