@@ -4,7 +4,7 @@ import ./erasures { Erasure, erasures_of }
 import ./geometry { Area, Offset, Spot, board_height, board_width }
 import ./lesson { Lesson, Question, apart_from, are_layered, is_in_order }
 import ./stroke { Mark, Shift, Stroke, fits_board, latest_offset }
-import ./timing { Gap, Time }
+import ./timing { Gap, Time, second }
 
 part proofs/takes
 
@@ -177,6 +177,11 @@ pub fn Take.kept(self, recording: Lesson) -> Lesson {
   // Her strokes are there, over the earlier writing and under the later.
   claim has_her_strokes(self, recording, result)
   claim are_layered(@lesson, @moment, result)
+
+  // Pupils get two seconds to read all that she left on the board.
+  claim every time in recording.length..recording.length + 2 * second {
+    shows_all_left(self, recording, result, time)
+  }
 
   // No question is left without the writing that replaced what it asked about.
   claim every question in @lesson.questions {
