@@ -68,8 +68,11 @@ another tab's lesson then replaces the unsaved one, it offers that back. Press `
   will be erased, and warns of old strokes that would lose or gain a page. No toast covers the
   board, here or in Record.
 - **Keep** puts it in as one step for Undo, and so does going to any tab. A reload keeps it too. All
-  else that came after its moment comes later by the time from there to its last action. Discard, or a
-  take with no action, changes nothing.
+  else that came after its moment comes later by the take's length. Discard, or a take with no
+  action, changes nothing.
+- **A take lasts** from its moment to its last action. If what it leaves on the board would be
+  erased less than two seconds after that, the board stands still at its end for just long enough
+  to make two seconds. The panel's time and warnings allow for that.
 - **Afterward,** what Rewrite leaves on the board is moved and erased with the chosen stroke that
   was erased last or never, or the first written of those that tie. At the board's edge it all goes
   only as far as fits. For Record here, see Limits.
@@ -140,10 +143,14 @@ An edit that keeps these rules can still change the pages. See Limits.
   ([takes.stet](site/src/rules/takes.stet))
 - **Every question that showed a rewritten stroke shows all the writing that the take left.**
   ([takes.stet](site/src/rules/takes.stet))
-- **A take starts, and what it leaves is moved and erased, as Using it and Limits say.** Each of its
-  strokes and questions is in the lesson, with the ink, points and words that she gave it, and its
-  strokes lie under later writing. That they always lie over earlier writing, that the moves she
-  makes in the take play at the right moments, and which strokes show faintly, are only tested.
+- **All that a take leaves on the board is there, whole, for two seconds from its last action,**
+  unless the lesson ends first. A later cut can shorten that.
+  ([takes.stet](site/src/rules/takes.stet))
+- **A take starts and lasts, and what it leaves is moved and erased, as Using it and Limits say.**
+  Each of its strokes and questions is in the lesson, with the ink, points and words that she gave
+  it, and its strokes lie under later writing. That they always lie over earlier writing, that the
+  moves she makes in the take play at the right moments, that they don't move while the board stands
+  at its end, and which strokes show faintly, are only tested.
   ([takes.stet](site/src/rules/takes.stet))
 
 ### Pages

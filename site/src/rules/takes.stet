@@ -8,6 +8,9 @@ import ./timing { Gap, Time, second }
 
 part proofs/takes
 
+// What a take leaves on the board stays for at least this long after its last action.
+const reading_time = 2 * second
+
 // It goes into `lesson` just after `moment`, in place of the `rewritten` strokes. What it leaves on
 // the board follows `moves`, and is erased at `erased_at`, both by that lesson's clock. A cut
 // can make an erasure happen just as the first rewritten stroke appears. What that takes is
@@ -140,12 +143,20 @@ pub fn Take.admits(self, recording: Lesson) -> Bool {
     and recording.questions.all(question => question.at > @moment)
 }
 
-// A take lasts from its moment to its last action.
+// A take lasts from its moment to its last action, and then stands still if its writing would be
+// erased before it could be read.
 fn Take.gap(self, recording: Lesson) -> Gap {
-  claim result.after == @moment
-    and (recording.is_empty() or result.ticks == recording.length - @moment)
+  claim result.after == @moment and result.ticks == length_of(self, recording)
 
-  Gap { after: @moment, ticks: if recording.is_empty() { 0 } else { recording.length - @moment } }
+  if recording.is_empty() { return Gap { after: @moment, ticks: 0 } }
+  var ticks = recording.length - @moment
+  if @erased_at is some(at)
+      and at - @moment < reading_time
+      and recording.strokes.any(stroke => stroke.shows_at(recording.length)) {
+    ticks += reading_time - (at - @moment)
+  }
+
+  Gap { after: @moment, ticks }
 }
 
 // When the writing that's left on the board will be erased, once the take is in.
@@ -155,7 +166,7 @@ pub fn Take.erasure_time(self, recording: Lesson) -> Time? {
 
 // The lesson with the recording in it.
 pub fn Take.kept(self, recording: Lesson) -> Lesson {
-  require @admits(recording) and @lesson.length <= Int.max_value() - (recording.length - @moment)
+  require @admits(recording) and @lesson.length <= Int.max_value() - @gap(recording).ticks
   claim if recording.is_empty() { result == @lesson }
 
   spec gap = @gap(recording)
@@ -200,7 +211,7 @@ pub fn Take.kept(self, recording: Lesson) -> Lesson {
   whole = remaining.with_inserted(@gap(recording), strokes, recording.questions, cleared: @cleared)
   proof same_old_strokes(@lesson, @rewritten, remaining, strokes, whole)
   proof same_old_boards(self, gap, remaining, whole)
-  proof questions_show_it(self, recording, whole)
+  proof pupils_see_it(self, recording, whole)
   prove every time: Time { has_one_topic(self, whole.board_at(time)) } by {
     keeps_topics_apart(self, gap, whole, time)
   }
@@ -231,14 +242,24 @@ fn Take.placed(self, recording: Lesson, stroke: Stroke, moves: [Shift], id: Int)
   proved require @admits(recording)
     and recording.strokes.has(stroke)
     and are_fitted(self, recording, moves)
-  proved require @lesson.length <= Int.max_value() - (recording.length - @moment)
+  proved require @lesson.length <= Int.max_value() - length_of(self, recording)
   claim result.id == id and is_made_of(self, recording, stroke, result)
-  claim result.is_settled_by(@lesson.length + recording.length - @moment)
+  claim result.is_settled_by(@lesson.length + length_of(self, recording))
 
   if not stroke.shows_at(recording.length) { return stroke.renumbered(id) }
   prove recording.board_at(recording.length).has(stroke.mark_at(recording.length))
   prove every spot in stroke.mark_at(recording.length).line { spots_left(recording).has(spot) }
   stroke.continued(recording.length, moves, @erasure_time(recording)).renumbered(id)
+}
+
+// It's the least that reaches the last action, and leaves two seconds from there until the writing
+// that's on the board then is erased.
+spec fn length_of(place: Take, recording: Lesson) -> Int {
+  if recording.is_empty() { return 0 }
+  recorded = recording.length - place.moment
+  leaves_writing = any stroke in recording.strokes { stroke.is_on_board(recording.length) }
+  at = place.erased_at else return recorded
+  if leaves_writing { max(recorded, recording.length + 2 * second - at) } else { recorded }
 }
 
 // Never is later than any time.
@@ -302,7 +323,7 @@ spec fn is_made_of(place: Take, recording: Lesson, stroke: Stroke, made: Stroke)
     return made.shifts == stroke.shifts and made.erased_at == stroke.erased_at
   }
 
-  ticks = recording.length - place.moment
+  ticks = length_of(place, recording)
   left = latest_offset(stroke.shifts, recording.length)
   (if place.erased_at is some(at) {
     made.erased_at is some(later) and later == at + ticks

@@ -72,7 +72,7 @@ test "a question at the take's own moment stays before it" {
 test "with no wipe to come, the new writing stays to the end" {
   expect pages_of(with_a_line(Take.here(five_lines(), 2100), 200)).last() == (2500, [6, 5], [])
   expect ids_at(with_a_line(Take.here(five_lines(), 2000), 200), 2500) == [6, 5]
-  expect ids_at(with_a_line(Take.here(five_lines(), 1999), 200), 2500) == [5]
+  expect ids_at(with_a_line(Take.here(five_lines(), 1999), 200), 2699) == [5]
 }
 
 test "the new writing stays through a big erasure that isn't a wipe" {
@@ -83,7 +83,7 @@ test "the new writing stays through a big erasure that isn't a wipe" {
 
 test "a take inside a wipe goes with its last stroke, though what's left of it is small" {
   lesson = thirty_dashes([(14, 3000), (1, 3200)])
-  expect with_a_line(Take.here(lesson, 3100), 200).strokes[30].erased_at == 3400
+  expect with_a_line(Take.here(lesson, 3100), 200).strokes[30].erased_at == 3500
 }
 
 test "clearing one or two strokes isn't a wipe" {
@@ -300,9 +300,18 @@ test "a kept take shows what the ticket says, at every tick" (
   }
 
   recording = recorded(place, [Act.write(:red, [(3, 4)])] + acts)
-  (kept, moment, end) = (place.kept(recording), place.moment, recording.length)
+  (kept, moment) = (place.kept(recording), place.moment)
   leader = leader_of(lesson, ids)
   erased_at = if leader is some(stroke) { stroke.erased_at } else { next_wipe(lesson, moment) }
+
+  // The take goes on, a tick at a time, until what it leaves would be seen for two seconds.
+  var end = recording.length
+  while not recording.board_at(end).is_empty()
+      and erased_at is some(at)
+      and at + (end - moment) < recording.length + 200 {
+    end += 1
+  }
+
   earlier_ids =
     lesson.strokes.filter(stroke => stroke.begun_at() <= moment).map(stroke => stroke.id)
   appeared_at =

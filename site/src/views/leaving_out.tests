@@ -178,7 +178,7 @@ test "a take that writes on a page warns that it will be in, and Discard leaves 
   write(tab)
   expect warnings(tab) == ["4 strokes that are on no still page now will be put on one."]
   if each(true, false) {
-    expect listed(tab) == ["1 · 0:09", "2 · 0:21", "3 · 0:25"]
+    expect listed(tab) == ["1 · 0:09", "2 · 0:22", "3 · 0:26"]
   } else {
     tab.click("Discard")
     tab.reload()

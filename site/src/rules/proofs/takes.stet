@@ -2,7 +2,7 @@
 part of takes
 
 spec fn are_fitted(place: Take, recording: Lesson, fitted: [Shift]) -> Bool {
-  (spots, ticks) = (spots_left(recording), recording.length - place.moment)
+  (spots, ticks) = (spots_left(recording), length_of(place, recording))
   (every move in fitted {
     move.at <= place.lesson.length + ticks and every spot in spots { spot.can_shift(move.offset) }
   })
@@ -138,11 +138,15 @@ proof fn none_gone_first(place: Take, gap: Gap, time: Time, marks: [Mark]) {
   }
 }
 
-proof fn questions_show_it(place: Take, recording: Lesson, whole: Lesson) {
+proof fn pupils_see_it(place: Take, recording: Lesson, whole: Lesson) {
   require has_her_strokes(place, recording, whole)
+  claim every time in recording.length..recording.length + 2 * second {
+    shows_all_left(place, recording, whole, time)
+  }
+
   claim every question in place.lesson.questions {
     if shows_rewritten(place, question.at) {
-      shows_all_left(place, recording, whole, question.at + (recording.length - place.moment))
+      shows_all_left(place, recording, whole, question.at + length_of(place, recording))
     }
   }
 }
