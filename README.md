@@ -9,18 +9,21 @@ It's written in Stet, whose pages are experimental, and has been tried only in C
 
 ## Limits
 
-- **A page with a question under it can't be left out,** though the ticket for leaving pages out
-  makes no exception. Two older rules need it: a question's strokes are on a still page, and each
-  question is printed under exactly its board. Share says so beside the page. To leave it out,
-  delete the question.
+- **A page with a question under it can't be left out,** since a question's strokes are on a still
+  page, and each question is printed under exactly its board. Share says so beside the page. To
+  leave it out, delete the question.
+- **A page that's left out can come back in with no warning.** A last board does if it's rubbed out
+  in several sweeps, and any page does if a suggestion's Remove button takes a slip off it.
 - **The pages are worked out from the tidied lesson.** So a cut, a removal or a take can split or
   shrink a big erasure, which then has no page. It can also join two erasures, whose page then shows
   what was rubbed out first. The preview or the take's panel warns of the old strokes that would
-  lose or gain a page, and the edit is still allowed. Nothing warns about a take's own strokes, or
-  about what Record does to the pages.
-- **Erasing within five seconds, with the clock running, is one erasure.** So a mistake that's rubbed
-  out just before a wipe is on the wipe's page, unless she stops the clock or writes in between. A
-  take's mistake is on that page too, if it's rubbed out just before the old lesson's wipe.
+  lose or gain a page, and the edit is still allowed. Nothing warns about what Record does to the
+  pages, or about a take's own strokes. So if three wiped strokes are rewritten as two, their page
+  goes with no warning.
+- **Erasing within five seconds, with the clock running, is one erasure.** So a mistake that's
+  rubbed out just before a wipe is on the wipe's page, unless she stops the clock or writes in
+  between. So is a take's mistake that's rubbed out within five seconds of the old lesson's wipe,
+  with no writing after it.
 - **A wipe of one or two strokes gets no page.** Nor does a board that's cleared a few strokes at a
   time, with writing in between. Add a question there to get one.
 - **What Record here adds never moves, and is only erased by the next wipe.** That's the first
@@ -29,11 +32,19 @@ It's written in Stet, whose pages are experimental, and has been tried only in C
   erasure, it stays to the end, even over the next topic.
 - **Cut time counts toward "quickly erased".** A hint that stood for a minute is listed as a slip
   once that wait is cut. Nothing goes unless you press Remove.
+- **A question that's added in the middle of a stroke goes to the stroke's end,** even if a cut has
+  joined that to a wipe. It's then asked about the wiped board. Add it before the stroke instead.
+- **A stroke stays chosen when the playhead leaves its board,** and is removed or rewritten with the
+  others. The panel counts it.
+- **Undo goes back 200 steps,** and each stroke is a step. A reload, or an edit in another tab,
+  clears it. So a reload during Rewrite removes the old strokes for good, once the take has an
+  action. Discard can't be undone.
 - **Record and takes need a pointer** to write, move and erase single strokes. All the rest of Tidy
   and Share can be done with the keyboard.
 - **Touch is ignored from a stylus's first use until a reload,** on both boards, the timeline's
   strip, Wipe the board and a take's Discard, since it's taken to be a palm. A stylus counts as used
-  once it has touched a board or the strip. The other buttons and the slider always take a finger.
+  once it has touched a board or the strip. The other buttons and the slider always take a finger,
+  so a palm that touches Eraser changes the tool.
 - **A replay needs scripts.** Where they don't run, as in some messengers' previews, it shows just
   its title and a notice to open it in a browser. Ready-drawn pages would make it much larger.
 
@@ -44,7 +55,8 @@ A first visit opens a sample that has slips and long waits in it. **New lesson**
 - **Record.** Write, move and erase. The clock starts at the first touch, and each action goes at
   the end of the lesson. A wait after the last action isn't kept. Stopping the clock ends an
   erasure, here and in a take. Pause, a question, Undo, Redo, leaving Record and a reload all stop
-  it. If she erases again before she writes, the lesson keeps just over five seconds between the two.
+  it. If she erases again before she writes, the lesson keeps at least 5.01 s between the two. Cut
+  all waits spares that, but cutting it by hand joins them.
 - **Tidy.** Drag along the timeline to cut a passage. Click or box strokes to remove them from the
   whole lesson. Add question pauses, or record a take into the middle. The page also lists long
   waits and quickly erased writing.
@@ -52,9 +64,9 @@ A first visit opens a sample that has slips and long waits in it. **New lesson**
   no network. The two-minute sample is 14 kB, and a made-up lesson of 45 minutes and 3,000 strokes
   is under 200 kB. The pages can be printed too, or left out.
 
-The browser keeps one lesson, and **Open a replay** brings back a saved one. Edits can be undone
-until the page is reloaded. If the browser can't save, the page asks before it's left, and if
-another tab's lesson then replaces the unsaved one, it offers that back. Press `?` for the keys.
+The browser keeps one lesson, and **Open a replay** brings back a saved one. The last 200 edits can
+be undone. If the browser can't save, the page asks before it's left, and if another tab's lesson
+then replaces the unsaved one, it offers that back. Press `?` for the keys.
 
 ### Takes
 
@@ -244,7 +256,6 @@ No real tablet has been tried, and no native speaker has checked the Ukrainian.
   button acts at once, so to see its preview, click the suggestion first.
 - A removal leaves the stroke's time as a wait, which can then be cut. It warns if a question shows
   that stroke.
-- A question that's added in the middle of a stroke moves to the stroke's end.
 - In Record, a question that's asked straight after another comes a tick later. Elsewhere, adding
   one where there's one already opens it for rewording.
 - As in Record, a take's question comes at its last action, since a wait before it isn't kept. One
@@ -255,7 +266,7 @@ No real tablet has been tried, and no native speaker has checked the Ukrainian.
 - No tab is selected during a take. The timeline shows the lesson without it, and marks its moment.
 - A take is saved after each action, so another tab sees it as kept. If that tab then changes the
   lesson, the take ends as it stands. New lesson and Open a replay keep it first, for Undo.
-- Discard can't be undone. A title that's changed during a take is no part of it, and stays.
+- A title that's changed during a take is no part of it, and stays.
 - A last board that's left out stays out if it's then wiped in one go, since its page shows the
   same. If an edit takes a page away altogether, the choice goes with it, until that's undone.
 
