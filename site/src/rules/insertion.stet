@@ -165,7 +165,6 @@ proof fn old_board_stays(
   boards_join(under, over, time)
   boards_join(under, between, time)
   boards_join(under + between, over, time)
-  prove every mark in marks_at(delayed, time) { lesson.has_stroke(mark.id) }
   prove marks_at(under, time).filter(mark => lesson.has_stroke(mark.id)) == marks_at(under, time)
   prove marks_at(over, time).filter(mark => lesson.has_stroke(mark.id)) == marks_at(over, time)
   prove marks_at(between, time).filter(mark => lesson.has_stroke(mark.id)).is_empty()
@@ -184,7 +183,6 @@ proof fn same_marks_but(hidden: [Int], a: [Stroke], b: [Stroke], a_time: Int, b_
 
   if a.size > 0 {
     same_marks_but(hidden, a[1..], b[1..], a_time, b_time)
-    boards_join([a[0]], a[1..], a_time)
     boards_join([b[0]], b[1..], b_time)
   }
 }

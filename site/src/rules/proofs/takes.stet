@@ -76,20 +76,7 @@ proof fn same_old_boards(place: Take, gap: Gap, remaining: Lesson, whole: Lesson
     )
   } by {
     same_old_marks(whole.board_at(time), place.lesson, remaining, whole)
-    same_uncleared(
-      remaining.board_at(gap.old_time(time)),
-      place.lesson.board_at(gap.old_time(time)).filter(mark => not place.rewritten.has(mark.id)),
-      place.cleared,
-    )
-    cases gap.has(time)
   }
-}
-
-proof fn same_uncleared(a: [Mark], b: [Mark], cleared: [Int]) {
-  require a == b
-  claim apart_from(a, cleared) == apart_from(b, cleared)
-
-  if a.size > 0 { same_uncleared(a[1..], b[1..], cleared) }
 }
 
 proof fn same_old_marks(marks: [Mark], lesson: Lesson, remaining: Lesson, whole: Lesson) {
@@ -109,9 +96,8 @@ proof fn keeps_topics_apart(place: Take, gap: Gap, whole: Lesson, time: Time) {
 
   claim has_one_topic(place, whole.board_at(time))
 
-  if time <= place.moment {
-    prove every mark in whole.board_at(time) { place.lesson.has_stroke(mark.id) }
-  } else {
+  // Until the take begins, there's no new writing.
+  if time > place.moment {
     shown = whole.board_at(time).filter(mark => place.lesson.has_stroke(mark.id))
     none_gone_first(place, gap, time, shown)
   }
@@ -124,17 +110,9 @@ proof fn none_gone_first(place: Take, gap: Gap, time: Time, marks: [Mark]) {
   claim every mark in marks { not was_gone_first(place, mark.id) }
 
   board = place.lesson.board_at(gap.old_time(time))
-  prove every mark in board {
-    (gap.has(time) and place.cleared.has(mark.id)) or not was_gone_first(place, mark.id)
-  }
-
   before = board.filter(mark => not place.rewritten.has(mark.id))
   prove every mark in before {
     (gap.has(time) and place.cleared.has(mark.id)) or not was_gone_first(place, mark.id)
-  }
-
-  if gap.has(time) {
-    prove every mark in apart_from(before, place.cleared) { not was_gone_first(place, mark.id) }
   }
 }
 
