@@ -1,4 +1,5 @@
-// What the page tests share: opening a known lesson, and reading back what's drawn.
+// What the page tests share: opening a known lesson, working the page, and reading back what it
+// shows.
 import json
 import test_tabs { BrowserTab, css, open_tab, role, wait }
 import ./rules/examples { dash, lesson_of }
@@ -43,6 +44,28 @@ pub fn drawn(tab: BrowserTab, within: Str = "#board", layer: Str = ".writing") -
   )
 }
 
+// What `drawn` gives for the lines of `five_lines` or `three_boards` in these rows, where they're
+// written or this far to the right. A is in row 1.
+pub fn lines(rows: [Int], dx: Int = 0) -> List<Text> {
+  rows.map(row => "M{100 + dx} {row}00L{200 + dx} {row}00")
+}
+
+// Goes to Share, and gives each page's number, if it has one, and its time.
+pub fn page_captions(tab: BrowserTab) -> List<Text> {
+  tab.click(role(:tab, "Share"))
+  tab.texts(css(".caption b"))
+}
+
+// Goes to Share, and gives what's drawn on each page.
+pub fn page_lines(tab: BrowserTab) -> List<List<Text>> {
+  List.filled_by(page_captions(tab).size, i => drawn(tab, ".stills li:nth-child({i + 1})"))
+}
+
+pub fn page_sizes(tab: BrowserTab) -> List<Int> { page_lines(tab).map(page => page.size) }
+
+// The warnings in a preview or in a take's panel.
+pub fn warnings(tab: BrowserTab) -> List<Text> { tab.texts(css("li.danger")) }
+
 pub fn clock(tab: BrowserTab) -> Text { tab.texts(role(:timer)).join("") }
 
 // Moves the pointer to a time on the timeline of a lesson that's 20 seconds long.
@@ -59,6 +82,13 @@ pub fn drag_time(tab: BrowserTab, from: F64, to: F64) {
 
 pub fn seek(tab: BrowserTab, ticks: Int) { tab.type("Position in the lesson", "{ticks}") }
 
+pub fn choose_passage(tab: BrowserTab, from: Int, to: Int) {
+  seek(tab, to)
+  tab.press("o")
+  seek(tab, from)
+  tab.press("i")
+}
+
 // Presses the pointer at the first of these spots on the board, and drags it through the rest.
 pub fn hold_through(tab: BrowserTab, spots: [(F64, F64)]) {
   for i, (x, y) in spots {
@@ -71,6 +101,34 @@ pub fn hold_through(tab: BrowserTab, spots: [(F64, F64)]) {
 pub fn drag_through(tab: BrowserTab, spots: [(F64, F64)]) {
   hold_through(tab, spots)
   tab.pointer_up()
+}
+
+// Writes the line that `lines` has for this row, and leaves the clock running.
+pub fn write_row(tab: BrowserTab, row: Int) {
+  drag_through(tab, [(100.0, F64(row * 100)), (200.0, F64(row * 100))])
+}
+
+// Drags through the middle of the lines in these rows. In Tidy, that chooses a single row's line.
+pub fn touch_rows(tab: BrowserTab, rows: [Int]) {
+  drag_through(tab, rows.map(row => (150.0, F64(row * 100))))
+}
+
+pub const new_line = "M500 800L600 800"
+
+// Writes `new_line` so that it ends this long after the last action, and stops the clock. Starting
+// the clock gives half a second's lead.
+pub fn write_new_line(tab: BrowserTab, after: Duration, right: F64 = 600.0) {
+  tab.click("Start")
+  wait(after - 600ms)
+  drag_through(tab, [(500.0, 800.0), (right, 800.0)])
+  tab.click("Pause")
+}
+
+// Asks a question in Record or in a take. With no text, it gets the usual words.
+pub fn ask(tab: BrowserTab, text: Str = "") {
+  tab.click("Ask a question")
+  if text != "" { tab.type("What should pupils think about?", text) }
+  tab.click("Keep question")
 }
 
 // Three quarters of an hour: 3,000 strokes of 15 points, on 12 boards, with a wait of six seconds

@@ -53,12 +53,12 @@ test "with the silences cut, a pupil sees the same boards and questions in turn"
   }
 }
 
-fn pages_of(lesson: Lesson) -> List<List<Mark>> { stills_of(lesson).map(still => still.marks) }
+fn page_boards(lesson: Lesson) -> List<List<Mark>> { stills_of(lesson).map(still => still.marks) }
 
 test "a mistake that was rubbed out long before a wipe stays off the wipe's page" {
   good = [1, 2, 3].map(id => dash(id, id * 20, erased_at: 4000))
   shorter = without_silences(lesson_of(good + [dash(4, 80, erased_at: 200)], length: 4000))
-  expect pages_of(shorter).map(page => page.map(mark => mark.id)) == [[1, 2, 3]]
+  expect page_boards(shorter).map(page => page.map(mark => mark.id)) == [[1, 2, 3]]
   expect slips_of(shorter).map(slip => slip.ids()) == [[4]]
 
   // The 38 seconds between the two erasures are cut to just over five.
@@ -68,8 +68,10 @@ test "a mistake that was rubbed out long before a wipe stays off the wipe's page
 // Each of these lessons starts with a board that's worth a page.
 test "cutting the silences, or any one of them, leaves the pages as they were" (acts: Slowly) {
   lesson = slowly(acts, first: List.filled(6, Act.write(:blue, [])))
-  expect pages_of(without_silences(lesson)) == pages_of(lesson)
-  for silence in silences_of(lesson) { expect pages_of(lesson.cut(silence)) == pages_of(lesson) }
+  expect page_boards(without_silences(lesson)) == page_boards(lesson)
+  for silence in silences_of(lesson) {
+    expect page_boards(lesson.cut(silence)) == page_boards(lesson)
+  }
 }
 
 test "a slip is soon erased, and isn't asked about or wiped with the board" {

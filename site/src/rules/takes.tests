@@ -27,7 +27,7 @@ fn starts_at(lesson: Lesson, time: Int) -> List<Int> {
 }
 
 // Each page's moment, its strokes, and the moments of the questions under it.
-fn pages_of(lesson: Lesson) -> List<(Time, List<Int>, List<Time>)> {
+fn page_summaries(lesson: Lesson) -> List<(Time, List<Int>, List<Time>)> {
   stills = stills_of(lesson)
   List.filled_by(
     stills.size,
@@ -45,7 +45,7 @@ test "what Record here adds isn't moved with the old writing, but is wiped with 
   expect kept.length == 2600
   expect [1499, 1500, 2299, 2300].map(time => starts_at(kept, time))
     == [[100, 100, 100, 100, 500], [200, 200, 200, 200, 500], [200, 200, 200, 200, 500], []]
-  expect pages_of(kept)
+  expect page_summaries(kept)
     == [(1300, [1, 2, 3, 4, 6], [1300]), (2299, [1, 2, 3, 4, 6], []), (2600, [5], [])]
 }
 
@@ -56,7 +56,7 @@ test "a take waits for the stroke that's being written, and can ask its own ques
   write(edit recording, place, 200)
   recording = recording.with_question(Question { at: 800, text: "And now?" })
   recording.erase([1], 900)
-  expect pages_of(place.kept(recording))[..2]
+  expect page_summaries(place.kept(recording))[..2]
     == [(800, [1, 2, 3, 6], [800]), (1300, [1, 2, 3, 4], [1300])]
 }
 
@@ -65,12 +65,13 @@ test "a take doesn't split a stroke that a cut has joined to the one being writt
 }
 
 test "a question at the take's own moment stays before it" {
-  expect pages_of(with_a_line(Take.here(five_lines(), 1000), 200))[0]
+  expect page_summaries(with_a_line(Take.here(five_lines(), 1000), 200))[0]
     == (1000, [1, 2, 3, 4], [1000])
 }
 
 test "with no wipe to come, the new writing stays to the end" {
-  expect pages_of(with_a_line(Take.here(five_lines(), 2100), 200)).last() == (2500, [6, 5], [])
+  expect page_summaries(with_a_line(Take.here(five_lines(), 2100), 200)).last()
+    == (2500, [6, 5], [])
   expect ids_at(with_a_line(Take.here(five_lines(), 2000), 200), 2500) == [6, 5]
   expect ids_at(with_a_line(Take.here(five_lines(), 1999), 200), 2699) == [5]
 }
@@ -97,7 +98,7 @@ test "what's added just before a wipe stands for two seconds" {
   expect [2049, 2248, 2249].map(time => ids_at(kept, time))
     == [[4, 5, 6, 7, 9], [4, 5, 6, 7, 9], []]
   expect kept.board_at(2049) == kept.board_at(2248) and kept.length == 2599
-  expect pages_of(kept)[1] == (2248, [4, 5, 6, 7, 9], [])
+  expect page_summaries(kept)[1] == (2248, [4, 5, 6, 7, 9], [])
 }
 
 // When a line that takes a second is erased, and how long the lesson then is.
@@ -132,7 +133,7 @@ fn rewriting(lesson: Lesson, ids: [Int]) -> Take {
 test "a rewritten stroke's place, move and erasure go to the new writing" {
   kept = with_a_line(rewriting(five_lines(), [2]), 200)
   expect kept.length == 2500 and kept.strokes.map(stroke => stroke.id) == [1, 6, 3, 4, 5]
-  expect pages_of(kept)[0] == (1200, [1, 6, 3, 4], [1200])
+  expect page_summaries(kept)[0] == (1200, [1, 6, 3, 4], [1200])
   expect [1399, 1400, 2199, 2200].map(time => starts_at(kept, time))
     == [[100, 500, 100, 100], [200, 600, 200, 200], [200, 600, 200, 200], []]
 }
@@ -166,7 +167,7 @@ test "it's fitted across and down separately, from where she left it, and comes 
 
 test "the new writing follows the chosen stroke that was erased last" {
   both = with_a_line(rewriting(five_lines(b_is_a_slip: true), [2, 3]), 200)
-  expect pages_of(both)[0] == (1200, [1, 6, 4], [1200])
+  expect page_summaries(both)[0] == (1200, [1, 6, 4], [1200])
   expect [1400, 2199, 2200].map(time => starts_at(both, time))
     == [[200, 600, 200], [200, 600, 200], []]
   alone = with_a_line(rewriting(five_lines(b_is_a_slip: true), [2]), 200)
@@ -185,7 +186,7 @@ test "a stroke that's never erased is followed before any that is, and a tie goe
 
 test "a stroke that a cut has put at the very start can be rewritten, and its question waits" {
   kept = with_a_line(rewriting(five_lines().cut(Passage { from: 0, to: 1000 }), [2]), 200)
-  expect kept.length == 1500 and pages_of(kept)[0] == (200, [6, 1, 3, 4], [200])
+  expect kept.length == 1500 and page_summaries(kept)[0] == (200, [6, 1, 3, 4], [200])
 }
 
 test "a correction stands for two seconds too, and its moves and questions wait for that" {
@@ -201,13 +202,13 @@ test "a correction comes after a wipe that a cut has joined to the stroke that i
   place = rewriting(three_boards().cut(Passage { from: 800, to: 1450 }), [4])
   expect place.board() == [] and place.upcoming().map(mark => mark.id) == [5, 6, 7]
   kept = with_a_line(place, 100)
-  expect pages_of(kept) == [(799, [1, 2, 3], []), (1399, [9, 5, 6, 7], []), (1750, [8], [])]
+  expect page_summaries(kept) == [(799, [1, 2, 3], []), (1399, [9, 5, 6, 7], []), (1750, [8], [])]
   expect [799, 800, 899, 900].map(time => ids_at(kept, time)) == [[1, 2, 3], [], [9], [9, 5]]
 }
 
 test "a question at that very moment shows the correction, and one before the wipe doesn't" {
   lesson = three_boards(questions: [900, 1450]).cut(Passage { from: 800, to: 1450 })
-  expect pages_of(with_a_line(rewriting(lesson, [4]), 100))[..2]
+  expect page_summaries(with_a_line(rewriting(lesson, [4]), 100))[..2]
     == [(800, [1, 2, 3], [800]), (901, [9, 5], [901])]
 }
 
@@ -222,7 +223,8 @@ test "Rewrite with no action removes nothing, and needs a stroke" {
   expect place.kept(place.blank()) == five_lines() and Take.rewriting(five_lines(), []) is none
 }
 
-// The rest compares a take with the ticket's words, tick by tick, in generated lessons.
+// The rest is a slow model of README.md's rules for takes, which generated lessons are compared
+// with.
 type Start = here(at: u8) | instead_of(ids: List<Pick>)
 type Acts = List<Act> where it.size <= 10
 
@@ -284,7 +286,7 @@ fn shifted(marks: [Mark], by: Offset) -> List<Look> {
   marks.map(mark => (mark.ink, mark.line.map(spot => Spot { x: spot.x + dx, y: spot.y + dy })))
 }
 
-test "a kept take shows what the ticket says, at every tick" (
+test "a kept take shows what the slow model does, at every tick" (
   earlier: Acts,
   later: Acts,
   start: Start,

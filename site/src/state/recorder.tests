@@ -1,5 +1,5 @@
 import test_tabs { BrowserTab, css, role, wait }
-import ../driving { drag_through, drawn, open_with, saved_lesson }
+import ../driving { ask, drag_through, open_with, page_sizes, saved_lesson, touch_rows, write_row }
 import ../rules/erasures { erasures_of }
 import ../rules/examples { dash, lesson_of }
 import ../rules/lesson { Lesson }
@@ -7,42 +7,24 @@ import ../rules/suggestions { without_silences }
 
 with test_tabs
 
-fn write(tab: BrowserTab, row: Int) {
-  drag_through(tab, [(100.0, F64(row * 100)), (200.0, F64(row * 100))])
-}
-
 fn rub_out(tab: BrowserTab, rows: [Int]) {
   tab.click("Eraser")
-  drag_through(tab, rows.map(row => (150.0, F64(row * 100))))
+  touch_rows(tab, rows)
 }
 
 // A new lesson with a line in each of the first rows, some of which she has just rubbed out.
 fn rubbed_out(written: Int, rows: [Int]) -> BrowserTab {
   tab = open_with(Lesson())
-  for row in 1..=written { write(tab, row) }
+  for row in 1..=written { write_row(tab, row) }
   rub_out(tab, rows)
   tab
-}
-
-fn ask(tab: BrowserTab) {
-  tab.click("Ask a question")
-  tab.click("Keep question")
-}
-
-// Goes to Share, and gives how many strokes each page has.
-fn pages(tab: BrowserTab) -> List<Int> {
-  tab.click(role(:tab, "Share"))
-  List.filled_by(
-    tab.count(css(".stills li")),
-    i => drawn(tab, ".stills li:nth-child({i + 1})").size,
-  )
 }
 
 test "a mistake that's rubbed out before Pause isn't on the page of the next wipe" {
   tab = rubbed_out(5, [5])
   tab.click("Pause")
   if each(true, false) { tab.click("Wipe the board") } else { rub_out(tab, [1, 2, 3, 4]) }
-  expect pages(tab) == [4]
+  expect page_sizes(tab) == [4]
   tab.click("Save the replay")
   (_, some(from_moment)) =
     tab.downloads()[0].text().cut_text(`<svg data-at="`) else panic("no page")
@@ -57,14 +39,14 @@ test "nor is it once the wait before that wipe is cut" {
   tab.click("Wipe the board")
   tab.click(role(:tab, "Tidy"))
   tab.click("Cut the waiting at 0:06")
-  expect pages(tab) == [4] and saved_lesson(tab).length < 700
+  expect page_sizes(tab) == [4] and saved_lesson(tab).length < 700
 }
 
 test "a question between a mistake and a wipe shares the wipe's page" {
   tab = rubbed_out(5, [5])
   ask(tab)
   tab.click("Wipe the board")
-  expect pages(tab) == [4] and tab.texts(css(".caption p")) == ["Any questions so far?"]
+  expect page_sizes(tab) == [4] and tab.texts(css(".caption p")) == ["Any questions so far?"]
 }
 
 test "a last board that's left out stays out when it's wiped, though a mistake was just rubbed out" {
@@ -74,7 +56,7 @@ test "a last board that's left out stays out when it's wiped, though a mistake w
   if each(true, false) { tab.reload() }
   tab.click(role(:tab, "Record"))
   tab.click("Wipe the board")
-  expect pages(tab) == [4] and tab.texts(css(".inclusion")) == ["Put back"]
+  expect page_sizes(tab) == [4] and tab.texts(css(".inclusion")) == ["Put back"]
 }
 
 test "two sweeps that are two seconds apart are one erasure, unless she pauses between them" {
@@ -83,7 +65,7 @@ test "two sweeps that are two seconds apart are one erasure, unless she pauses b
   wait(2s)
   if pauses { tab.click("Pause") }
   tab.click("Wipe the board")
-  expect pages(tab) == if pauses { [8, 4].list() } else { [8] }
+  expect page_sizes(tab) == if pauses { [8, 4].list() } else { [8] }
 }
 
 test "the wait that a stop leaves comes only before erasing, and the clock goes on from its end" {
@@ -95,7 +77,7 @@ test "the wait that a stop leaves comes only before erasing, and the clock goes 
   tab.click("Wipe the board")
   wait(1s)
   tab.click("Blue pen")
-  write(tab, 6)
+  write_row(tab, 6)
   expect saved_lesson(tab).strokes
       .map(stroke => (stroke.erased_at else stroke.begun_at()) - mistake)
     == [501, 511, 1012, 1012, 0, 1112]
@@ -107,10 +89,10 @@ test "a stop leaves no wait if she writes next, even after an eraser that touche
   mistake = saved_lesson(tab).length
   rub_out(tab, [8])
   tab.click("Blue pen")
-  write(tab, 6)
+  write_row(tab, 6)
   tab.click("Pause")
   tab.click("Wipe the board")
-  expect saved_lesson(tab).length - mistake == 120 and pages(tab) == [5]
+  expect saved_lesson(tab).length - mistake == 120 and page_sizes(tab) == [5]
 }
 
 // What she may do between rubbing out one stroke and the next. The last five stop the clock.

@@ -1,5 +1,8 @@
 import test_tabs { BrowserTab, css, open_tab, role, wait }
-import ../driving { clock, drag_through, drawn, open_with, saved_lesson, seek }
+import ../driving {
+  clock, drawn, lines, new_line, open_with, page_captions, page_lines, page_sizes, saved_lesson,
+  seek, touch_rows, warnings, write_new_line,
+}
 import ../rules/examples { three_boards }
 import ../rules/lesson { Lesson }
 
@@ -15,19 +18,6 @@ fn leave_out(times: [Str], lesson: Lesson = three_boards()) -> BrowserTab {
   tab
 }
 
-// Goes to Share, and gives each page's number, if it has one, and its time.
-fn listed(tab: BrowserTab) -> List<Text> {
-  tab.click(role(:tab, "Share"))
-  tab.texts(css(".caption b"))
-}
-
-// Strokes A to H are in the rows 1 to 8.
-fn lines(rows: [Int]) -> List<Text> { rows.map(row => "M100 {row}00L200 {row}00") }
-
-fn on_page(tab: BrowserTab, place: Int) -> List<Text> {
-  drawn(tab, ".stills li:nth-child({place})")
-}
-
 fn saved_replay(tab: BrowserTab) -> Text {
   tab.click("Save the replay")
   tab.downloads().last()?.text() else panic("nothing was saved")
@@ -39,7 +29,7 @@ fn captions_in(replay: Str) -> List<Text> {
 
 test "a page that's left out stays in Share's list, and isn't in the replay's" {
   tab = leave_out(["0:19"])
-  expect listed(tab) == middle_out and tab.texts(css(".is-out b")) == ["0:19"]
+  expect page_captions(tab) == middle_out and tab.texts(css(".is-out b")) == ["0:19"]
   expect tab.texts(css(".inclusion")) == ["Leave out", "Put back", "Leave out"]
   expect captions_in(saved_replay(tab)) == ["1/2 · 0:09", "2/2 · 0:23"]
   seek(tab, 1800)
@@ -62,13 +52,15 @@ test "a printout has just the pages that are in, and none of their buttons" {
 test "leaving out and putting back are each one step for Undo" {
   tab = leave_out(["0:19"])
   tab.click("Put back the page at 0:19")
-  expect listed(tab) == all_in
+  expect page_captions(tab) == all_in
   tab.click("Undo")
-  expect listed(tab) == middle_out and saved_lesson(tab).left_out == [1949]
+  expect page_captions(tab) == middle_out and saved_lesson(tab).left_out == [1949]
   tab.click("Undo")
-  expect listed(tab) == all_in and saved_lesson(tab) == three_boards() and tab.is_disabled("Undo")
+  expect page_captions(tab) == all_in
+    and saved_lesson(tab) == three_boards()
+    and tab.is_disabled("Undo")
   tab.click("Redo")
-  expect listed(tab) == middle_out
+  expect page_captions(tab) == middle_out
 }
 
 test "the button works by keyboard, keeps the focus, and doesn't start the lesson playing" {
@@ -85,16 +77,16 @@ test "the button works by keyboard, keeps the focus, and doesn't start the lesso
 test "a page is still out after a reload, and in a replay that's opened again" {
   tab = leave_out(["0:19"])
   tab.reload()
-  expect listed(tab) == middle_out
+  expect page_captions(tab) == middle_out
   tab.add_file("lesson.html", "text/html", saved_replay(tab).bytes)
   tab.click("New lesson")
   tab.click("Replace it")
   expect saved_lesson(tab) == Lesson()
   wait(1s)
   tab.type(css("input[type=file]"), "lesson.html")
-  expect listed(tab) == middle_out
+  expect page_captions(tab) == middle_out
   tab.click("Put back the page at 0:19")
-  expect listed(tab) == all_in and on_page(tab, 2) == lines([4, 5, 6, 7])
+  expect page_captions(tab) == all_in and page_lines(tab)[1] == lines([4, 5, 6, 7])
 }
 
 test "a replay that's opened has its own pages out, and not those of the lesson that it replaces" {
@@ -103,7 +95,7 @@ test "a replay that's opened has its own pages out, and not those of the lesson 
   tab.click("Leave out the page at 0:19")
   tab.type(css("input[type=file]"), "lesson.html")
   tab.click("Replace it")
-  expect listed(tab) == all_in
+  expect page_captions(tab) == all_in
 }
 
 test "two tabs can each leave a page out" {
@@ -112,7 +104,8 @@ test "two tabs can each leave a page out" {
   other.click(role(:tab, "Share"))
   tab.click("Leave out the page at 0:19")
   other.click("Leave out the page at 0:09")
-  expect listed(tab) == ["0:09", "0:19", "1 · 0:23"] and listed(other) == listed(tab)
+  expect page_captions(tab) == ["0:09", "0:19", "1 · 0:23"]
+    and page_captions(other) == page_captions(tab)
 }
 
 test "a page with a question can't be left out, and Share says so" {
@@ -134,19 +127,9 @@ test "the buttons are in Ukrainian too" {
   expect tab.is_visible("Показати пропущену сторінку на 0:23")
 }
 
-fn warnings(tab: BrowserTab) -> List<Text> { tab.texts(css("li.danger")) }
-
 fn tidy_at(tab: BrowserTab, ticks: Int) {
   tab.click(role(:tab, "Tidy"))
   seek(tab, ticks)
-}
-
-// Starts the clock, which gives half a second's lead, and ends a line 2 s after the last action.
-fn write(tab: BrowserTab) {
-  tab.click("Start")
-  wait(1400ms)
-  drag_through(tab, [(500.0, 850.0), (600.0, 850.0)])
-  tab.click("Pause")
 }
 
 test "a page stays out through a cut, whose preview has no warning" {
@@ -157,17 +140,17 @@ test "a page stays out through a cut, whose preview has no warning" {
   tab.press("o")
   expect warnings(tab) == []
   tab.click("Cut 2 s")
-  expect listed(tab) == ["1 · 0:07", "0:17", "2 · 0:21"]
+  expect page_captions(tab) == ["1 · 0:07", "0:17", "2 · 0:21"]
 }
 
 test "a page stays out through a take, whether it's kept by Keep or by a reload" {
   tab = leave_out(["0:19"])
   tidy_at(tab, 700)
   tab.click("Record here")
-  write(tab)
+  write_new_line(tab, 2s)
   expect warnings(tab) == []
   if each(true, false) { tab.click("Keep") } else { tab.reload() }
-  expect listed(tab) == ["1 · 0:11", "0:21", "2 · 0:25"] and on_page(tab, 1).size == 4
+  expect page_captions(tab) == ["1 · 0:11", "0:21", "2 · 0:25"] and page_sizes(tab)[0] == 4
 }
 
 test "a take that writes on a page warns that it will be in, and Discard leaves it out" {
@@ -175,33 +158,33 @@ test "a take that writes on a page warns that it will be in, and Discard leaves 
   tidy_at(tab, 1850)
   tab.click("Record here")
   expect warnings(tab) == []
-  write(tab)
+  write_new_line(tab, 2s)
   expect warnings(tab) == ["4 strokes that are on no still page now will be put on one."]
   if each(true, false) {
-    expect listed(tab) == ["1 · 0:09", "2 · 0:22", "3 · 0:26"]
+    expect page_captions(tab) == ["1 · 0:09", "2 · 0:22", "3 · 0:26"]
   } else {
     tab.click("Discard")
     tab.reload()
-    expect listed(tab) == middle_out
+    expect page_captions(tab) == middle_out
   }
 }
 
 test "removing one of a page's strokes brings it in, as the preview warns" {
   tab = leave_out(["0:19"])
   tidy_at(tab, 1850)
-  drag_through(tab, [(150.0, 700.0)])
+  touch_rows(tab, [7])
   expect warnings(tab) == ["3 strokes that are on no still page now will be put on one."]
   tab.click("Remove everywhere")
-  expect listed(tab) == all_in and on_page(tab, 2) == lines([4, 5, 6])
+  expect page_captions(tab) == all_in and page_lines(tab)[1] == lines([4, 5, 6])
   tab.click("Undo")
-  expect listed(tab) == middle_out and on_page(tab, 2) == lines([4, 5, 6, 7])
+  expect page_captions(tab) == middle_out and page_lines(tab)[1] == lines([4, 5, 6, 7])
 }
 
 test "there's no warning of losing a page that's out" {
   is_out = each(true, false)
   tab = leave_out(if is_out { ["0:09"] } else { [] })
   tidy_at(tab, 700)
-  drag_through(tab, [(150.0, 300.0)])
+  touch_rows(tab, [3])
   expect warnings(tab)
     == if is_out { [] } else { ["2 strokes will no longer be on any still page."] }
 }
@@ -210,9 +193,9 @@ test "with every page out there's nothing to print, until more writing makes a n
   tab = leave_out(["0:09", "0:19", "0:23"])
   expect tab.is_disabled("Print") and captions_in(saved_replay(tab)) == []
   tab.click(role(:tab, "Record"))
-  write(tab)
-  expect listed(tab) == ["0:09", "0:19", "1 · 0:25"] and not tab.is_disabled("Print")
-  expect on_page(tab, 3) == lines([8]) + ["M500 850L600 850"]
+  write_new_line(tab, 2s)
+  expect page_captions(tab) == ["0:09", "0:19", "1 · 0:25"] and not tab.is_disabled("Print")
+  expect page_lines(tab)[2] == lines([8]) + [new_line]
 }
 
 test "a question that's asked about a page that's out is printed under it" {
@@ -220,6 +203,6 @@ test "a question that's asked about a page that's out is printed under it" {
   seek(tab, 1850)
   tab.press("q")
   tab.click("Keep question")
-  expect listed(tab) == all_in
+  expect page_captions(tab) == all_in
   expect saved_replay(tab).contains("2/3 · 0:19<p>Any questions so far?</p>")
 }

@@ -1,5 +1,5 @@
 import test_tabs { css, open_tab, role }
-import ../driving { clock, drag_time, drawn, open_with, short_lesson }
+import ../driving { clock, drag_time, drawn, open_with, page_lines, short_lesson }
 import ../rules/examples { dash, lesson_of }
 import ../rules/lesson { Lesson }
 import ../saving/replay { lesson_in }
@@ -20,10 +20,11 @@ test "the still pages show the boards that they say they do" {
     "2 · 0:10 Kept for a question Why 1000?",
     "3 · 0:20 The last board",
   ]
-  expect drawn(tab, within: ".stills li:nth-of-type(1)")
-    == ["M100 10L150 10", "M100 20L150 20", "M100 30L150 30"]
-  expect drawn(tab, within: ".stills li:nth-of-type(2)") == ["M100 40L150 40", "M100 50L150 50"]
-  expect drawn(tab, within: ".stills li:nth-of-type(3)") == ["M100 40L150 40"]
+  expect page_lines(tab) == [
+    ["M100 10L150 10", "M100 20L150 20", "M100 30L150 30"],
+    ["M100 40L150 40", "M100 50L150 50"],
+    ["M100 40L150 40"],
+  ]
   tab.click("Show page 2")
   expect clock(tab) == "0:10 / 0:20"
 }
@@ -72,6 +73,6 @@ test "the sample's ladder question is under a page that doesn't have its answer"
     "4 · 1:55 The last board",
   ]
   tab.click("Go to the question at 1:25")
-  expect drawn(tab, within: ".stills li:nth-of-type(3)") == drawn(tab)
-  expect drawn(tab).size < drawn(tab, within: ".stills li:nth-of-type(4)").size
+  (board, pages) = (drawn(tab), page_lines(tab))
+  expect pages[2] == board and board.size < pages[3].size
 }

@@ -1,14 +1,14 @@
 import test_tabs { BrowserTab, css, open_tab, role, wait }
-import ../driving { clock, drag_through, drawn, hold_through, open_with, saved_lesson, seek }
+import ../driving {
+  ask, clock, drag_through, drawn, hold_through, lines, new_line, open_with, page_captions,
+  page_lines, page_sizes, saved_lesson, seek, touch_rows, warnings, write_new_line,
+}
 import ../rules/examples { five_lines, thirty_dashes, three_boards }
 import ../rules/lesson { Lesson }
 import ../rules/timing { Passage }
 import ../saving/replay { lesson_in }
 
 with test_tabs
-
-// The line that `write` makes.
-const new_line = "M500 800L600 800"
 
 fn record_at(ticks: Int, lesson: Lesson = five_lines()) -> BrowserTab {
   tab = open_with(lesson)
@@ -17,40 +17,16 @@ fn record_at(ticks: Int, lesson: Lesson = five_lines()) -> BrowserTab {
   tab
 }
 
-// Starts the clock, which gives half a second's lead, and ends a line this long after the last
-// action.
-fn write(tab: BrowserTab, after: Duration, right: F64 = 600.0) {
-  tab.click("Start")
-  wait(after - 600ms)
-  drag_through(tab, [(500.0, 800.0), (right, 800.0)])
-  tab.click("Pause")
-}
-
-// The old lines in these rows, where they're written or this far to the right.
-fn lines(rows: [Int], dx: Int = 0) -> List<Text> {
-  rows.map(row => "M{100 + dx} {row}00L{200 + dx} {row}00")
-}
-
 fn drawn_at(tab: BrowserTab, ticks: Int) -> List<Text> {
   seek(tab, ticks)
   drawn(tab)
-}
-
-// Each page's number and time, and how many strokes it has.
-fn pages(tab: BrowserTab) -> List<(Text, Int)> {
-  tab.click(role(:tab, "Share"))
-  captions = tab.texts(css(".caption b"))
-  List.filled_by(
-    captions.size,
-    i => (captions[i], drawn(tab, ".stills li:nth-child({i + 1})").size),
-  )
 }
 
 // Chooses the lines in these rows, while they're all where they were written.
 fn rewrite(rows: [Int], lesson: Lesson = five_lines()) -> BrowserTab {
   tab = open_with(lesson)
   seek(tab, 850)
-  for row in rows { drag_through(tab, [(150.0, F64(row * 100))]) }
+  for row in rows { touch_rows(tab, [row]) }
   tab.click("Rewrite")
   tab
 }
@@ -60,16 +36,10 @@ fn faint(tab: BrowserTab) -> (List<Text>, List<Text>) {
   (drawn(tab, ".ghosts", ".upcoming"), drawn(tab, ".ghosts", ".replaced"))
 }
 
-fn ask(tab: BrowserTab, text: Str) {
-  tab.click("Ask a question")
-  tab.type("What should pupils think about?", text)
-  tab.click("Keep question")
-}
-
 test "a take goes in at the playhead, is wiped with the old writing, and is one step to undo" {
   tab = record_at(900)
   expect drawn(tab) == lines([1, 2, 3, 4]) and clock(tab) == "0:09" and faint(tab) == ([], [])
-  write(tab, 3s)
+  write_new_line(tab, 3s)
   expect tab.texts(css(".take h2, .take li"))
     == ["A take at 0:09", "What you leave on the board will be erased at 0:23."]
   tab.click("Keep")
@@ -78,7 +48,7 @@ test "a take goes in at the playhead, is wiped with the old writing, and is one 
   expect drawn(tab) == lines([1, 2, 3, 4]) + [new_line]
   expect drawn_at(tab, 1500) == lines([1, 2, 3, 4], dx: 100) + [new_line]
   expect drawn_at(tab, 2300) == []
-  expect pages(tab) == [("1 · 0:13", 5), ("2 · 0:22", 5), ("3 · 0:26", 1)]
+  expect page_captions(tab) == ["1 · 0:13", "2 · 0:22", "3 · 0:26"] and page_sizes(tab) == [5, 5, 1]
   tab.click("Save the replay")
   replay = tab.downloads()[0].text()
   expect ["1/3 · 0:13", "2/3 · 0:22", "3/3 · 0:26"].all(caption => replay.contains(caption))
@@ -90,12 +60,14 @@ test "a take goes in at the playhead, is wiped with the old writing, and is one 
 test "what's added where a lesson opens, just before a wipe, can be read for two seconds" {
   tab = open_with(three_boards())
   tab.click("Record here")
-  write(tab, 1s)
+  write_new_line(tab, 1s)
   expect tab.texts(css(".take li")) == ["What you leave on the board will be erased at 0:22."]
   tab.click("Keep")
   expect [2049, 2248, 2249].map(ticks => drawn_at(tab, ticks))
     == [lines([4, 5, 6, 7]) + [new_line], lines([4, 5, 6, 7]) + [new_line], []]
-  expect pages(tab)[1] == ("2 · 0:22", 5) and saved_lesson(tab).length == 2599
+  expect page_captions(tab)[1] == "2 · 0:22"
+    and page_sizes(tab)[1] == 5
+    and saved_lesson(tab).length == 2599
   tab.click("Undo")
   expect saved_lesson(tab) == three_boards()
 }
@@ -103,7 +75,7 @@ test "what's added where a lesson opens, just before a wipe, can be read for two
 test "so can what's added where the sample opens, even if a reload keeps it" {
   tab = open_tab("/")
   tab.click("Record here")
-  write(tab, 1s)
+  write_new_line(tab, 1s)
   tab.reload()
   added = saved_lesson(tab).strokes
     .filter(stroke => stroke.points[0].spot.y == 800 and stroke.points[0].spot.x == 500)
@@ -113,7 +85,7 @@ test "so can what's added where the sample opens, even if a reload keeps it" {
 test "a take has its own questions, and its eraser passes over the old writing" {
   tab = record_at(550)
   expect drawn(tab) == lines([1, 2, 3]) and clock(tab) == "0:06" and faint(tab) == (lines([4]), [])
-  write(tab, 2s)
+  write_new_line(tab, 2s)
   ask(tab, "And now?")
   expect tab.texts(css(".take li")).last() == "Question at 0:08: And now?"
   tab.click("Eraser")
@@ -121,15 +93,15 @@ test "a take has its own questions, and its eraser passes over the old writing" 
   wait(400ms)
   drag_through(tab, [(150.0, 100.0), (550.0, 800.0)])
   expect drawn(tab) == lines([1, 2, 3])
-  expect pages(tab)[..2] == [("1 · 0:08", 4), ("2 · 0:13", 4)]
+  expect page_captions(tab)[..2] == ["1 · 0:08", "2 · 0:13"] and page_sizes(tab)[..2] == [4, 4]
   expect tab.texts(css(".caption p")) == ["And now?", "Why 1000?"]
-  expect drawn(tab, ".stills li:first-child") == lines([1, 2, 3]) + [new_line]
+  expect page_lines(tab)[0] == lines([1, 2, 3]) + [new_line]
 }
 
 test "Move and Wipe touch only the take's own strokes" {
   tab = record_at(900)
   expect tab.is_disabled("Wipe the board")
-  write(tab, 1s)
+  write_new_line(tab, 1s)
   tab.click("Move")
   drag_through(tab, [(50.0, 50.0), (900.0, 850.0)])
   drag_through(tab, [(550.0, 800.0), (650.0, 700.0)])
@@ -152,8 +124,8 @@ test "with no wipe to come, the panel says that the writing stays" {
   tab = record_at(2100)
   expect drawn(tab) == [] and tab.is_visible("What you leave on the board will stay to the end.")
   expect faint(tab) == (lines([5]), [])
-  write(tab, 2s)
-  expect pages(tab).last() == ("3 · 0:25", 2)
+  write_new_line(tab, 2s)
+  expect page_captions(tab).last() == "3 · 0:25" and page_sizes(tab).last() == 2
 }
 
 test "going to any tab keeps a take, with the stroke that's under way" {
@@ -173,7 +145,7 @@ test "going to any tab keeps a take, with the stroke that's under way" {
 test "Rewrite shows what's coming, and puts the new stroke in the old one's place" {
   tab = rewrite([2])
   expect drawn(tab) == lines([1]) and faint(tab) == (lines([3, 4]), lines([2]))
-  write(tab, 2s)
+  write_new_line(tab, 2s)
   expect tab.texts(css(".take li")) == [
     "What you leave on the board will be erased at 0:22.",
     "The dotted stroke goes from the whole lesson if you keep what you record.",
@@ -191,21 +163,21 @@ test "Rewrite shows what's coming, and puts the new stroke in the old one's plac
 test "the rewritten stroke that lasted longest says what's to come, and when the new one goes" {
   both = rewrite([2, 3], five_lines(b_is_a_slip: true))
   expect faint(both) == (lines([4]), lines([2, 3]))
-  write(both, 2s)
+  write_new_line(both, 2s)
   expect both.is_visible("What you leave on the board will be erased at 0:22.")
   both.close()
   alone = rewrite([2], five_lines(b_is_a_slip: true))
-  write(alone, 2s)
+  write_new_line(alone, 2s)
   expect alone.is_visible("What you leave on the board will be erased at 0:11.")
 }
 
 test "after a cut over a wipe, Rewrite is on the chosen stroke's board, and not on the one before" {
   tab = rewrite([4], three_boards().cut(Passage { from: 800, to: 1450 }))
   expect drawn(tab) == [] and faint(tab) == (lines([5, 6, 7]), lines([4]))
-  write(tab, 1s)
-  expect tab.texts(css(".take .danger")) == []
-  expect pages(tab) == [("1 · 0:07", 3), ("2 · 0:13", 4), ("3 · 0:17", 1)]
-  expect [1, 2, 3].map(place => drawn(tab, ".stills li:nth-child({place})"))
+  write_new_line(tab, 1s)
+  expect warnings(tab) == []
+  expect page_captions(tab) == ["1 · 0:07", "2 · 0:13", "3 · 0:17"]
+  expect page_lines(tab)
     == [lines([1, 2, 3]), [Text(new_line)].list() + lines([5, 6, 7]), lines([8])]
 }
 
@@ -225,22 +197,21 @@ test "each kind of take has a key, and Tidy's other keys do nothing in one" {
 
 test "the panel warns of old strokes that a take would cost their page, once it has an action" {
   tab = record_at(3100, thirty_dashes([(6, 3000), (6, 3200)]))
-  expect tab.texts(css(".take .danger")) == []
-  write(tab, 1s)
-  expect tab.texts(css(".take .danger")) == ["12 strokes will no longer be on any still page."]
+  expect warnings(tab) == []
+  write_new_line(tab, 1s)
+  expect warnings(tab) == ["12 strokes will no longer be on any still page."]
   tab.click("Keep")
-  expect pages(tab) == [("1 · 0:33", 19)]
+  expect page_captions(tab) == ["1 · 0:33"] and page_sizes(tab) == [19]
   tab.click("Undo")
-  expect pages(tab) == [("1 · 0:29", 30), ("2 · 0:32", 18)]
+  expect page_captions(tab) == ["1 · 0:29", "2 · 0:32"] and page_sizes(tab) == [30, 18]
 }
 
 test "the panel warns of old strokes that a take would put on a page, and not of its own" {
   tab = record_at(850, five_lines(b_is_a_slip: true))
-  write(tab, 1s)
-  expect tab.texts(css(".take .danger")) == []
+  write_new_line(tab, 1s)
+  expect warnings(tab) == []
   ask(tab, "Is B right?")
-  expect tab.texts(css(".take .danger"))
-    == ["1 stroke that’s on no still page now will be put on one."]
+  expect warnings(tab) == ["1 stroke that’s on no still page now will be put on one."]
 }
 
 test "the timeline shows where the take goes" {
@@ -256,7 +227,7 @@ test "Discard, and Keep with no action, leave the lesson and its history as they
   tab.click("Go to the question at 0:10")
   for (writes, button) in [(true, "Discard"), (false, "Keep")] {
     for key in ["n", "n", "w"] { tab.press(key) }
-    if writes { write(tab, 1s) }
+    if writes { write_new_line(tab, 1s) }
     tab.click(button)
     expect saved_lesson(tab) == five_lines() and drawn(tab) == lines([1, 2, 3, 4])
     expect tab.is_disabled("Undo") and not tab.is_disabled("Redo")
@@ -269,8 +240,8 @@ test "in a take, Undo and Redo go through its own actions alone" {
   edited = saved_lesson(tab)
   for key in ["left", "left", "left", "left", "n", "n", "w"] { tab.press(key) }
   expect tab.is_disabled("Undo")
-  write(tab, 1s)
-  write(tab, 1s, right: 700.0)
+  write_new_line(tab, 1s)
+  write_new_line(tab, 1s, right: 700.0)
   tab.press("ctrl+z")
   expect drawn(tab) == lines([1]) + [new_line]
   tab.press("ctrl+z")
@@ -285,7 +256,7 @@ test "in a take, Undo and Redo go through its own actions alone" {
 
 test "a reload keeps a take, and a title that's being typed in it" {
   tab = rewrite([2])
-  write(tab, 2s)
+  write_new_line(tab, 2s)
   tab.type("Lesson title", "Mended")
   tab.reload()
   expect tab.count("Keep") == 0 and tab.value("Lesson title") == "Mended"

@@ -1,6 +1,7 @@
-import test_tabs { css, open_tab, role, wait }
+import test_tabs { BrowserTab, css, role, wait }
 import ../driving {
-  clock, drag_through, drag_time, drawn, open_with, point_at_time, saved_lesson, seek, short_lesson,
+  choose_passage, clock, drag_through, drag_time, drawn, open_with, page_lines, saved_lesson, seek,
+  short_lesson, warnings,
 }
 import ../rules/examples { dash, lesson_of }
 import ../rules/lesson { Lesson }
@@ -69,13 +70,6 @@ test "the start of a passage can be dragged, and its cut shows the board after i
   expect drawn(tab).size == 3 and tab.texts(css(".asking p")) == []
 }
 
-fn choose_passage(tab: test_tabs.BrowserTab, from: Int, to: Int) {
-  seek(tab, to)
-  tab.press("o")
-  seek(tab, from)
-  tab.press("i")
-}
-
 test "the preview tells of the rest of a stroke that a cut begins in" {
   tab = open_with(lesson_of([dash(1, 100, erased_at: 300)]))
   choose_passage(tab, 105, 200)
@@ -93,18 +87,14 @@ test "the preview warns when a cut or a removal would take other writing off the
     List.filled_by(30, i => dash(i + 1, i * 20, erased_at: if i < 20 { 900 + i } else { none }))
   tab = open_with(lesson_of(rubbed + [dash(31, 700)]))
   choose_passage(tab, 690, 800)
-  expect tab.texts(css(".choice .danger:not(button)")) == []
+  expect warnings(tab) == []
   choose_passage(tab, 690, 909)
-  expect tab.texts(css(".choice .danger:not(button)"))
-    == ["20 strokes will no longer be on any still page."]
+  expect warnings(tab) == ["20 strokes will no longer be on any still page."]
 
   wiped = open_with(lesson_of([10, 20, 30].map(id => dash(id, id, erased_at: 500))))
   drag_through(wiped, [(125.0, 100.0)])
-  expect wiped.texts(css(".choice .danger:not(button)"))
-    == ["2 strokes will no longer be on any still page."]
+  expect warnings(wiped) == ["2 strokes will no longer be on any still page."]
 }
-
-fn warnings(tab: test_tabs.BrowserTab) -> List<Text> { tab.texts(css(".choice li.danger")) }
 
 type DragEnd = lifted | canceled | under_a_dialog
 
@@ -138,43 +128,36 @@ fn with_a_slip(wiped_at: Int) -> List<Stroke> {
     + [dash(15, 2500, erased_at: 3000)]
 }
 
-// The dashes on each of Share's pages in turn. A dash's row gives its id.
-fn dashes_on_pages(tab: test_tabs.BrowserTab) -> List<Int> {
-  tab.click(role(:tab, "Share"))
-  var ids = List<Int>()
-  for page in 1..=tab.count(css(".stills li")) {
-    for path in drawn(tab, within: ".stills li:nth-of-type({page})") {
-      ids.push((path.cut_last(' ').1?.to_int() else panic("a path ends with a number")) / 10)
-    }
-  }
-
+// The ids of the dashes on all the pages, which their rows give. It comes back to Tidy.
+fn paged_ids(tab: BrowserTab) -> List<Int> {
+  paths = page_lines(tab).flat_map(page => page)
   tab.click(role(:tab, "Tidy"))
-  ids
+  paths.map(path => (path.cut_last(' ').1?.to_int() else panic("a path ends with a number")) / 10)
 }
 
 const fourteen = List.filled_by(14, i => i + 1)
 
 test "the preview warns when a cut would put a rubbed-out slip on a page" {
   tab = open_with(lesson_of(with_a_slip(5000), length: 5000))
-  expect dashes_on_pages(tab) == fourteen
+  expect paged_ids(tab) == fourteen
   choose_passage(tab, 3100, 4900)
   expect warnings(tab) == ["1 stroke that’s on no still page now will be put on one."]
   tab.click("Cut 18 s")
-  expect dashes_on_pages(tab) == fourteen + [15]
+  expect paged_ids(tab) == fourteen + [15]
   tab.click("Undo")
   choose_passage(tab, 3500, 4500)
   expect warnings(tab) == []
   tab.click("Cut 10 s")
-  expect dashes_on_pages(tab) == fourteen
+  expect paged_ids(tab) == fourteen
 }
 
 test "the preview warns when a removal would put a rubbed-out slip on a page" {
   tab = open_with(lesson_of(with_a_slip(3400) + [dash(40, 3200, erased_at: 3400)], length: 3400))
-  expect dashes_on_pages(tab) == fourteen + [40]
+  expect paged_ids(tab) == fourteen + [40]
   drag_through(tab, [(125.0, 400.0)])
   expect warnings(tab) == ["1 stroke that’s on no still page now will be put on one."]
   tab.click("Remove everywhere")
-  expect dashes_on_pages(tab) == fourteen + [15]
+  expect paged_ids(tab) == fourteen + [15]
 }
 
 // Two slips, a dash that stays, and a wipe in two sweeps, which edits can join, split or shrink.
@@ -187,12 +170,12 @@ fn fragile() -> Lesson {
 }
 
 // Takes out what's chosen, and compares the preview with what then happens to Share's pages.
-fn expect_true_warnings(tab: test_tabs.BrowserTab, before: [Int]) {
+fn expect_true_warnings(tab: BrowserTab, before: [Int]) {
   warned = ["will be put on", "no longer be on"].map(
     words => warnings(tab).first_where(line => line.contains(words))?.cut(' ').0.to_int() else 0
   )
   tab.press("x")
-  after = Set.of(dashes_on_pages(tab))
+  after = Set.of(paged_ids(tab))
   left = saved_lesson(tab).strokes.map(stroke => stroke.points[0].spot.y / 10)
   expect warned == [
     after.keys().count(id => not before.has(id)),
@@ -204,7 +187,7 @@ fn expect_true_warnings(tab: test_tabs.BrowserTab, before: [Int]) {
 test "whatever is cut or removed, the preview counts the strokes that join or leave the pages" {
   set_time_limit(120s)
   tab = open_with(fragile())
-  before = dashes_on_pages(tab)
+  before = paged_ids(tab)
   moments = [0, 50, 150, 950, 1750, 1950, 2050, 2200]
   for i, from in moments {
     for to in moments[i + 1..] {
