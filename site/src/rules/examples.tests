@@ -75,7 +75,7 @@ fn with_a_dot(place: Take, ticks: u8) -> Lesson {
 }
 
 // A line from x = 100 to 200 in one row, which takes a second to write.
-fn line(id: Int, at: Time, erased_at: Time? = none, shifts: [Shift] = []) -> Stroke {
+pub fn line(id: Int, at: Time, erased_at: Time? = none, shifts: [Shift] = []) -> Stroke {
   points = [
     Point { spot: Spot { x: 100, y: id * 100 }, at },
     Point { spot: Spot { x: 200, y: id * 100 }, at: at + 100 },

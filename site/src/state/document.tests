@@ -1,13 +1,22 @@
 import json
 import test_tabs { BrowserTab, css, open_tab, wait }
 import ../rules/lesson { Lesson }
-import ../driving { drawn, open_with, saved_lesson, short_lesson }
+import ../driving { drag_through, drawn, open_with, saved_lesson, short_lesson }
 
 with test_tabs
 
 fn retitle(tab: BrowserTab, title: Str) {
   tab.type("Lesson title", title)
   tab.press("enter")
+}
+
+test "Undo goes back 200 steps, and each stroke is one" {
+  set_time_limit(5m)
+  tab = open_with(Lesson())
+  drag_through(tab, [(100.0, 500.0)])
+  for _ in 0..200 { tab.click(css("#board")) }
+  for _ in 0..200 { tab.press("ctrl+z") }
+  expect tab.is_disabled("Undo") and drawn(tab) == ["M100 500L100 500"]
 }
 
 test "the browser asks before she leaves work that couldn't be saved" {

@@ -1,7 +1,7 @@
 import test_tabs { BrowserTab, css, open_tab, role, wait }
 import ../driving {
-  clock, drawn, lines, new_line, open_with, page_captions, page_lines, page_sizes, saved_lesson,
-  seek, touch_rows, warnings, write_new_line,
+  clock, drag_through, drawn, lines, new_line, open_with, page_captions, page_lines, page_sizes,
+  saved_lesson, seek, touch_rows, warnings, write_new_line, write_row,
 }
 import ../rules/examples { three_boards }
 import ../rules/lesson { Lesson }
@@ -151,6 +151,40 @@ test "a page stays out through a take, whether it's kept by Keep or by a reload"
   expect warnings(tab) == []
   if each(true, false) { tab.click("Keep") } else { tab.reload() }
   expect page_captions(tab) == ["1 · 0:11", "0:21", "2 · 0:25"] and page_sizes(tab)[0] == 4
+}
+
+test "a page stays out while a take is undone, redone and then removed" {
+  tab = leave_out(["0:19"])
+  tidy_at(tab, 700)
+  tab.click("Record here")
+  write_new_line(tab, 2s)
+  for button in ["Keep", "Undo", "Redo"] { tab.click(button) }
+  seek(tab, 1000)
+  drag_through(tab, [(550.0, 800.0)])
+  tab.click("Remove everywhere")
+  expect page_lines(tab) == [lines([1, 2, 3]), lines([4, 5, 6, 7]), lines([8])]
+  expect page_captions(tab) == ["1 · 0:11", "0:21", "2 · 0:25"]
+  expect saved_lesson(tab).strokes.size == 8
+  for _ in 0..3 { tab.click("Undo") }
+  expect saved_lesson(tab) == three_boards() and tab.is_disabled("Undo")
+}
+
+test "a last board that's out stays out if it's wiped, but comes in if it goes in two sweeps" {
+  tab = open_with(Lesson())
+  for row in 1..=4 { write_row(tab, row) }
+  tab.click(role(:tab, "Share"))
+  tab.click("Leave out the page at 0:01")
+  tab.click(role(:tab, "Record"))
+  is_wiped = each(true, false)
+  if is_wiped {
+    tab.click("Wipe the board")
+  } else {
+    tab.click("Eraser")
+    for sweep in [[1, 2], [3, 4]] { touch_rows(tab, sweep) }
+  }
+
+  expect page_lines(tab) == [lines([1, 2, 3, 4])]
+  expect tab.texts(css(".inclusion")) == [if is_wiped { "Put back" } else { "Leave out" }]
 }
 
 test "a take that writes on a page warns that it will be in, and Discard leaves it out" {

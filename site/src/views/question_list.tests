@@ -1,5 +1,8 @@
 import test_tabs { css, open_tab, wait }
-import ../driving { clock, drawn, open_with, saved_lesson, seek, short_lesson }
+import ../driving {
+  choose_passage, clock, drawn, lines, open_with, page_lines, saved_lesson, seek, short_lesson,
+}
+import ../rules/examples { three_boards }
 
 with test_tabs
 
@@ -17,6 +20,21 @@ test "a question is added once the pen has lifted, and the replay stops for it" 
   wait(10s)
   expect tab.texts(css(".asking p")) == ["Are they equal?"]
   expect drawn(tab) == ["M100 100L150 100", "M100 200L150 200"]
+}
+
+test "a question in a stroke that a cut has joined to a wipe is asked about the wiped board" {
+  tab = open_with(three_boards())
+  choose_passage(tab, 1750, 2050)
+  tab.click("Cut 3 s")
+  seek(tab, 1720)
+  tab.click("Add here")
+  tab.click("Keep question")
+  expect saved_lesson(tab).questions.map(question => question.at) == [1750]
+
+  // Only the start of G is written before the cut.
+  expect page_lines(tab)
+    == [lines([1, 2, 3]), lines([4, 5, 6]) + ["M100 700L100 700"], [], lines([8])]
+  expect tab.texts(css(".stills li:nth-child(3) .caption p")) == ["Any questions so far?"]
 }
 
 test "a question can be reworded, left as it was, and deleted" {

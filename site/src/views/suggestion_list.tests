@@ -1,5 +1,6 @@
 import test_tabs { css, open_tab, wait }
-import ../driving { clock, drawn, open_with, short_lesson }
+import ../driving { clock, drawn, open_with, saved_lesson, short_lesson }
+import ../rules/examples { lesson_of, line }
 
 with test_tabs
 
@@ -18,6 +19,14 @@ test "a slip is found, shown on the board, and removed" {
   wait(1s)
   tab.click("Cut the waiting at 0:04")
   expect clock(tab) == "0:04 / 0:09" and tab.is_visible("No long waits or quick erasures are left.")
+}
+
+test "a hint that stood for a minute is listed as a slip once that wait is cut, but isn't removed" {
+  tab = open_with(lesson_of([line(1, 100, erased_at: 6200)], length: 6200))
+  expect tab.texts(css(".suggestions .subject")) == ["59 s of waiting 0:02"]
+  tab.click("Cut the waiting at 0:02")
+  expect saved_lesson(tab) == lesson_of([line(1, 100, erased_at: 300)], length: 300)
+  expect tab.texts(css(".suggestions .subject")) == ["Quickly erased 0:02"]
 }
 
 test "all of the sample's silences go in one step, and the board stays as it was" {

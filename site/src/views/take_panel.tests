@@ -214,6 +214,18 @@ test "the panel warns of old strokes that a take would put on a page, and not of
   expect warnings(tab) == ["1 stroke that’s on no still page now will be put on one."]
 }
 
+test "three wiped strokes that are rewritten as two lose their page, with no warning" {
+  tab = open_with(three_boards())
+  seek(tab, 700)
+  for row in [1, 2, 3] { touch_rows(tab, [row]) }
+  tab.click("Rewrite")
+  write_new_line(tab, 1s)
+  write_new_line(tab, 1s, right: 700.0)
+  expect drawn(tab).size == 2 and warnings(tab) == []
+  tab.click("Keep")
+  expect page_lines(tab) == [lines([4, 5, 6, 7]), lines([8])]
+}
+
 test "the timeline shows where the take goes" {
   tab = rewrite([2])
   (strip, needle) = (tab.bounding_box(css(".strip")), tab.bounding_box(css(".needle")))

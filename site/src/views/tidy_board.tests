@@ -1,5 +1,9 @@
 import test_tabs { css }
-import ../driving { clock, drag_through, drawn, open_with, seek, short_lesson }
+import ../driving {
+  clock, drag_through, drawn, lines, open_with, page_lines, seek, short_lesson, touch_rows,
+  warnings,
+}
+import ../rules/examples { three_boards }
 
 with test_tabs
 
@@ -27,6 +31,19 @@ test "a box chooses several strokes, a click drops one, and bare paper drops the
   expect tab.texts(css(".choice h2")) == ["2 strokes"] and tab.count(css(".halos path")) == 2
   drag_through(tab, [(800.0, 600.0)])
   expect tab.count(css(".choice")) == 0
+}
+
+test "a stroke stays chosen when the playhead leaves its board, and is removed with the others" {
+  tab = open_with(three_boards())
+  for (ticks, row) in [(700, 1), (1900, 4)] {
+    seek(tab, ticks)
+    touch_rows(tab, [row])
+  }
+
+  expect tab.texts(css(".choice h2")) == ["2 strokes"]
+  expect warnings(tab) == ["2 strokes will no longer be on any still page."]
+  tab.click("Remove everywhere")
+  expect page_lines(tab) == [lines([5, 6, 7]), lines([8])]
 }
 
 test "a box that's interrupted chooses nothing" {
