@@ -1,12 +1,8 @@
 #!/usr/bin/env node
 // If a finger is still moving as it lifts, Chromium may start a fling that scrolls nothing, and spend
 // the next tap on stopping it. This flicks each thing that takes a drag, and then taps a button.
-import { click, read, send, withPage } from "./browser/session.mjs"
-
-const boxOf = element => read(`${element}.getBoundingClientRect().toJSON()`)
-const find = selector => `document.querySelector("${selector}")`
-const button = label =>
-  `[...document.querySelectorAll("button")].find(it => (it.ariaLabel ?? it.innerText.trim()) == "${label}")`
+import { boxOf, button, click, find, tap } from "./browser/controls.mjs"
+import { read, send, withPage } from "./browser/session.mjs"
 
 // `fingersAt` gives where the fingers are, as the gesture goes from 0 to 1. Each event carries its
 // own time, so the gesture is as quick on a slow machine.
@@ -24,11 +20,6 @@ async function flick(selector, from, to) {
   await gesture(6, part => [{ x: box.x + box.width * (from + (to - from) * part), y: box.y + box.height / 2 }])
 }
 
-async function tap(label) {
-  const box = await boxOf(button(label))
-  await gesture(0, () => [{ x: box.x + box.width / 2, y: box.y + box.height / 2 }])
-}
-
 const has = code => read(`${code} || null`)
 const hasStrokes = count => has(`document.querySelectorAll("#board .writing path").length == ${count}`)
 
@@ -39,28 +30,28 @@ await withPage(async () => {
   await flick("#board", 0.1, 0.4)
   await flick("#board", 0.6, 0.9)
   await hasStrokes(2)
-  await tap("Eraser")
+  await tap("touch", "Eraser")
   await has(`${button("Eraser")}.ariaPressed == "true"`)
 
   // This one begins on a stroke, which is gone before the finger lifts.
   await flick("#board", 0.2, 0.5)
   await hasStrokes(1)
-  await tap("Tidy")
+  await tap("touch", "Tidy")
   await has(find("#board.picking"))
 
   await flick("#board", 0.5, 0.95)
-  await tap("Share")
+  await tap("touch", "Share")
   await has(`!${find("#board.picking")}`)
 
   await flick(".strip", 0.2, 0.6)
-  await tap("Tidy")
+  await tap("touch", "Tidy")
   await has(find("#board.picking"))
 
   // The second begins on the chosen passage, and takes one of its ends past the other.
   await flick(".strip", 0.4, 0.6)
   await has(find(".strip .chosen"))
   await flick(".strip", 0.4, 0.8)
-  await tap("Share")
+  await tap("touch", "Share")
   await has(`!${find("#board.picking")}`)
 
   // The browser still gets the gestures that aren't drags.

@@ -2,13 +2,12 @@
 // A browser moves the focus for a mouse's press, but not for a finger's or a stylus's drag. This drags
 // each of them on each thing that takes a drag, and compares where the keys would go afterward.
 import assert from "node:assert/strict"
-import { click, read, send, withPage } from "./browser/session.mjs"
-
-const find = selector => `document.querySelector("${selector}")`
+import { boxOf, click, find, pressKey } from "./browser/controls.mjs"
+import { read, send, withPage } from "./browser/session.mjs"
 
 // It goes to the left, since a swipe to the right on Share's board is the browser's Back.
 async function drag(pointer, selector) {
-  const box = await read(`${find(selector)}.getBoundingClientRect().toJSON()`)
+  const box = await boxOf(find(selector))
   for (const [across, touchType, mouseType] of [
     [0.3, "touchStart", "mousePressed"], [0.1, "touchMove", "mouseMoved"], [0.1, "touchEnd", "mouseReleased"],
   ]) {
@@ -31,7 +30,7 @@ async function outcomesOf(pointer) {
         await read(`(${find(start)}.focus(), true)`)
         await drag(pointer, selector)
         const focus = await focused()
-        for (const type of ["keyDown", "keyUp"]) await send("Input.dispatchKeyEvent", { type, key: "Tab", windowsVirtualKeyCode: 9 })
+        await pressKey("Tab", { windowsVirtualKeyCode: 9 })
         outcomes[`${stage}, from ${start} to ${selector}`] = { focus, next: await focused() }
       }
     }

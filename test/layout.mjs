@@ -1,12 +1,8 @@
 #!/usr/bin/env node
 // A page test has only an English keyboard. This presses the keys of others in the built page.
 import assert from "node:assert/strict"
-import { click, read, send, withPage } from "./browser/session.mjs"
-
-// `key` is what the layout types, and `code` is where the key is.
-async function press(key, code, modifiers = 0) {
-  for (const type of ["keyDown", "keyUp"]) await send("Input.dispatchKeyEvent", { type, key, code, modifiers })
-}
+import { click, pressKey } from "./browser/controls.mjs"
+import { read, withPage } from "./browser/session.mjs"
 
 const tool = () => read(`document.querySelector(".tool[aria-pressed=true]").ariaLabel`)
 
@@ -14,7 +10,7 @@ const english = "qwertyuiopasdfghjklzxcvbnm", ukrainian = "йцукенгшщз�
 
 // The shortcuts that the help lists as a letter by itself.
 async function listedLetters() {
-  await press("?", "Digit7", 8)
+  await pressKey("?", { code: "Digit7", modifiers: 8 })
   const listed = await read(`[...document.querySelector("dialog[open]").querySelectorAll("dd")].map(keys => keys.innerText.trim())`)
   await click("Close")
   return listed.filter(keys => /^[a-z]$/i.test(keys)).map(letter => letter.toLowerCase())
@@ -23,7 +19,7 @@ async function listedLetters() {
 // The page keeps from the browser just the keys that it takes as shortcuts.
 async function isShortcut(key, code) {
   await read(`(addEventListener("keydown", event => window.pressed = event, { capture: true, once: true }), true)`)
-  await press(key, code)
+  await pressKey(key, { code })
   const isTaken = await read("window.pressed.defaultPrevented")
   if (await read(`!!document.querySelector("dialog[open]")`)) await click("Cancel")
   if (await read(`!!document.querySelector(".take")`)) await click("Discard")
@@ -42,10 +38,10 @@ await withPage(async () => {
     assert.deepEqual(working.sort(), letters.sort(), `a Ukrainian keyboard has the letter shortcuts of ${stage}`)
   }
 
-  await press("1", "Digit1")
-  await press("у", "KeyE")
+  await pressKey("1", { code: "Digit1" })
+  await pressKey("у", { code: "KeyE" })
   assert.equal(await tool(), "Eraser", "E chooses the eraser on a Ukrainian keyboard")
 
-  await press("m", "Semicolon")
+  await pressKey("m", { code: "Semicolon" })
   assert.equal(await tool(), "Move", "a French keyboard's M is the key that types it")
 })

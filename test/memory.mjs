@@ -2,36 +2,38 @@
 // Undo keeps 200 steps, so whatever the edit, a step has to cost little more memory than the saved
 // lesson does. This repeats each kind of edit on a long lesson, and weighs what the page holds on to.
 import assert from "node:assert/strict"
-import { drag, lessonsFrom, open, press, savedLesson } from "./browser/long_lesson.mjs"
-import { click, send, withPage } from "./browser/session.mjs"
+import { click, pressKey } from "./browser/controls.mjs"
+import { drag, lessonsFrom, open, savedLesson } from "./browser/long_lesson.mjs"
+import { send, withPage } from "./browser/session.mjs"
 
-const [lesson] = lessonsFrom("test/speed/moved_lesson.stet")
+const [lesson] = lessonsFrom("test/browser/moved_lesson.stet")
 
 async function bytesHeld() {
   await send("HeapProfiler.collectGarbage")
   return (await send("Runtime.getHeapUsage")).usedSize
 }
 
-const type = key => send("Input.dispatchKeyEvent", { type: "keyDown", key })
 const write = () => drag("#board", 0.1, 0.5)
+
+// A step is a function, or the label of a button to click.
 const inTurn = (...steps) => async () => {
-  for (const step of steps) await (typeof step == "string" ? press(step) : step())
+  for (const step of steps) await (typeof step == "function" ? step() : click(step))
 }
 
 const heavy = []
 await withPage(async () => {
   await open(lesson)
   for (const [name, edit] of [
-    ["cutting a wait", inTurn("Cut the waiting")],
-    ["cutting a passage", inTurn(() => drag(".strip", 0.01, 0.015), () => type("x"))],
-    ["removing a stroke", inTurn(() => type("n"), "Remove everywhere")],
-    ["adding a question", inTurn(() => type("ArrowRight"), "Add", "Keep question")],
+    ["cutting a wait", inTurn(/^Cut the waiting/)],
+    ["cutting a passage", inTurn(() => drag(".strip", 0.01, 0.015), () => pressKey("x"))],
+    ["removing a stroke", inTurn(() => pressKey("n"), "Remove everywhere")],
+    ["adding a question", inTurn(() => pressKey("ArrowRight"), "Add here", "Keep question")],
     ["Record here", inTurn("Record here", write, "Keep")],
-    ["Rewrite", inTurn(() => type("p"), "Rewrite", write, "Keep")],
+    ["Rewrite", inTurn(() => pressKey("p"), "Rewrite", write, "Keep")],
     ["Undo", inTurn("Undo")],
     ["Redo", inTurn("Redo")],
-    ["writing in a take", inTurn(() => type("r"), write)],
-    ["writing in Record", inTurn(() => click("Record"), write)],
+    ["writing in a take", inTurn(() => pressKey("r"), write)],
+    ["writing in Record", inTurn("Record", write)],
   ]) {
     // The best of three tries, since any one may pay for compiling, or for what's drawn.
     let bytes = Infinity

@@ -2,11 +2,12 @@
 // A page test has fingers and a mouse, but no stylus. This gives the built page real pen and touch
 // input, and reads back what was recorded.
 import assert from "node:assert/strict"
-import { click, load, read, send, withPage } from "./browser/session.mjs"
+import { boxOf, button, click, find, pressKey, tap } from "./browser/controls.mjs"
+import { load, read, send, withPage } from "./browser/session.mjs"
 
 // Each line is drawn across the board, in a row of its own from 1 to 8.
 async function place(across, row) {
-  const box = await read(`document.querySelector("#board").getBoundingClientRect().toJSON()`)
+  const box = await boxOf(find("#board"))
   return { x: box.x + box.width * across, y: box.y + box.height * row / 9 }
 }
 
@@ -32,29 +33,7 @@ async function draw(tool, row) {
   for (const step of [tool.down, tool.slide, tool.up]) await step(row)
 }
 
-const button = label =>
-  `[...document.querySelectorAll("button")].find(it => (it.ariaLabel ?? it.innerText.trim()) == "${label}")`
-
-async function tap(pointerType, label) {
-  const box = await read(`${button(label)}.getBoundingClientRect().toJSON()`)
-  const middle = { x: box.x + box.width / 2, y: box.y + box.height / 2 }
-  if (pointerType == "touch") {
-    // The browser makes a click of a touch a little after it ends.
-    await read(`(window.clicked = null, addEventListener("click", () => window.clicked = true, { capture: true, once: true }), true)`)
-    await send("Input.dispatchTouchEvent", { type: "touchStart", touchPoints: [middle] })
-    await send("Input.dispatchTouchEvent", { type: "touchEnd", touchPoints: [] })
-    await read("window.clicked")
-  } else {
-    for (const type of ["mousePressed", "mouseReleased"]) {
-      await send("Input.dispatchMouseEvent", { type, ...middle, button: "left", clickCount: 1, pointerType })
-    }
-  }
-}
-
-async function pressSpace() {
-  await send("Input.dispatchKeyEvent", { type: "keyDown", key: " ", code: "Space", windowsVirtualKeyCode: 32, text: " " })
-  await send("Input.dispatchKeyEvent", { type: "keyUp", key: " ", code: "Space", windowsVirtualKeyCode: 32 })
-}
+const pressSpace = () => pressKey(" ", { code: "Space", windowsVirtualKeyCode: 32, text: " " })
 
 await withPage(async () => {
   await click("New lesson")
@@ -114,7 +93,7 @@ await withPage(async () => {
 
   // A button that a palm gave the focus to would take the Space with which she pauses.
   for (const row of four) await draw(stylus, row)
-  for (const label of await read(`[...document.querySelectorAll(".toolbox button")].map(it => it.ariaLabel ?? it.innerText.trim())`)) {
+  for (const label of await read(`[...document.querySelectorAll(".toolbox button")].map(it => it.ariaLabel ?? it.textContent.trim())`)) {
     await tap("touch", label)
     await pressSpace()
     assert.deepEqual(await rows(), four, `a palm on ${label} loses no writing`)

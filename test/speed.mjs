@@ -2,8 +2,9 @@
 // Times the built page on a lesson of 45 minutes. Each time is the processor's, and is only compared
 // with another from the same run, so that a slow or busy machine gives the same verdict.
 import assert from "node:assert/strict"
-import { drag, lessonsFrom, msFor, open, press } from "./browser/long_lesson.mjs"
-import { click, read, withPage } from "./browser/session.mjs"
+import { click } from "./browser/controls.mjs"
+import { drag, lessonsFrom, msFor, open } from "./browser/long_lesson.mjs"
+import { read, withPage } from "./browser/session.mjs"
 
 const [wiped, wipedAllOut, neverWiped, neverWipedAllOut] = lessonsFrom("test/speed/lesson.stet")
 
@@ -27,15 +28,15 @@ await withPage(async () => {
   await open(wiped)
 
   // Deleting a question costs just what every edit has to, which is saving and drawing the lesson.
-  const undo = () => press("Undo"), choosePassage = () => drag(".strip", 0.1, 0.2)
+  const undo = () => click("Undo"), choosePassage = () => drag(".strip", 0.1, 0.2)
   const chooseStrokes = async () => { await choosePassage(); await drag("#board", 0.01, 0.5) }
-  const leastEdit = await timeOf(() => press("Delete the question"), { after: undo })
+  const leastEdit = await timeOf(() => click(/^Delete the question/), { after: undo })
   for (const [name, step, before] of [
-    ["cutting a wait", () => press("Cut the waiting")],
-    ["cutting all the waits", () => press("Cut all 125 waits")],
-    ["cutting a passage", () => press("Cut 4:"), choosePassage],
-    ["removing a slip", () => press("Remove the writing")],
-    ["removing boxed strokes", () => press("Remove everywhere"), chooseStrokes],
+    ["cutting a wait", () => click(/^Cut the waiting/)],
+    ["cutting all the waits", () => click("Cut all 125 waits")],
+    ["cutting a passage", () => click(/^Cut 4:/), choosePassage],
+    ["removing a slip", () => click(/^Remove the writing/)],
+    ["removing boxed strokes", () => click("Remove everywhere"), chooseStrokes],
   ]) limit(name, await timeOf(step, { before, after: undo }), 6 * leastEdit)
 
   // A drag in Share only moves the playhead.

@@ -1,17 +1,15 @@
 // What the scripts that work on a long lesson share.
 import { execFileSync } from "node:child_process"
+import { boxOf, click, find } from "./controls.mjs"
 import { load, read, send } from "./session.mjs"
 
 // The saved lessons that a program prints, one on each line.
 export const lessonsFrom = program =>
   execFileSync("stet", ["run", program], { encoding: "utf8", timeout: 300_000, stdio: "pipe" }).split("\n")
 
-export const press = label =>
-  read(`([...document.querySelectorAll("button")].find(it => (it.ariaLabel ?? it.textContent).trim().startsWith("${label}")).click(), true)`)
-
 // Drags across an element in 20 moves. `from` and `to` are shares of its width.
 export async function drag(selector, from, to) {
-  const box = await read(`document.querySelector("${selector}").getBoundingClientRect().toJSON()`)
+  const box = await boxOf(find(selector))
   const act = (type, share, buttons) => send("Input.dispatchMouseEvent",
     { type, x: box.x + box.width * share, y: box.y + box.height * share, button: "left", buttons, clickCount: 1 })
   await act("mousePressed", from, 1)
@@ -25,7 +23,7 @@ export const savedLesson = () => read(`localStorage.getItem(${key})`)
 
 export async function open(lesson) {
   // An edit to the sample shows where a lesson is kept.
-  if (await read(`!${key}`)) await press("Cut all")
+  if (await read(`!${key}`)) await click(/^Cut all/)
   await read(`(localStorage.setItem(${key}, ${JSON.stringify(lesson)}), true)`)
   await load("Page.reload")
   await send("Performance.enable", { timeDomain: "threadTicks" })

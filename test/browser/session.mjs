@@ -20,7 +20,7 @@ const server = createServer((request, response) => {
 })
 await once(server.listen(0, "127.0.0.1"), "listening")
 
-const folder = mkdtempSync(join(tmpdir(), "palm-"))
+const folder = mkdtempSync(join(tmpdir(), "chromium-"))
 const chromium = spawn(
   process.env.CHROME_PATH ?? process.env.CHROME ?? "chromium",
   ["--headless", "--no-sandbox", "--remote-debugging-pipe", "--window-size=1400,900", `--user-data-dir=${folder}`],
@@ -64,9 +64,6 @@ export async function read(code) {
   }
   assert.fail(`the page never had ${code}`)
 }
-
-export const click = label =>
-  read(`([...document.querySelectorAll("button")].find(it => it.innerText.trim() == "${label}").click(), true)`)
 
 // Opens the page, takes the steps, and closes Chromium.
 export async function withPage(steps) {
