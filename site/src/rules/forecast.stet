@@ -1,8 +1,10 @@
-// What a cut or a removal will do, so that the teacher can see it before she makes it.
+// What a cut, a removal or a take will do, so that the teacher can see it before she commits to it.
 import ./lesson { Lesson }
 import ./pages { Page, own_moments, pages_of, with_same_pages_out }
 import ./stroke { Mark, Stroke }
 import ./timing { Passage, Time }
+
+part proofs/forecast
 
 // `appearing` has the strokes that will appear at once, or whose rest will. `vanishing` counts
 // those that come and go inside the passage, and so will never be seen, and `cut_short` those of
@@ -146,27 +148,4 @@ spec fn has_no_repeats(ids: [Int]) -> Bool {
       if i < j { a != b }
     }
   }
-}
-
-spec fn is_shown_at_any(strokes: [Stroke], moments: [Time], id: Int) -> Bool {
-  any stroke in strokes {
-    stroke.id == id and any at in moments { stroke.shows_at(at) }
-  }
-}
-
-spec fn is_paged(lesson: Lesson, pages: [Page], at: Time) -> Bool {
-  lesson.board_at(at).is_empty()
-    or any page in pages { page.is_in() and page.still.marks == lesson.board_at(at) }
-}
-
-spec fn is_counted(lesson: Lesson, moments: [Time], page: Page) -> Bool {
-  if page.is_in() {
-    any at in moments { page.still.marks == lesson.board_at(at) }
-  }
-}
-
-proof fn pages_show_moments(lesson: Lesson, pages: [Page], moments: [Time], id: Int) {
-  require every page in pages { is_counted(lesson, moments, page) }
-  require every at in moments { is_paged(lesson, pages, at) }
-  claim is_shown_at_any(lesson.strokes, moments, id) == is_on(pages, id)
 }

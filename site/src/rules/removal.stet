@@ -26,15 +26,3 @@ pub fn Lesson.without(self, ids: [Int]) -> Lesson {
 fn others(strokes: [Stroke], ids: [Int]) -> List<Stroke> {
   strokes.filter(stroke => not ids.has(stroke.id))
 }
-
-proof fn board_of_others(strokes: [Stroke], ids: [Int], time: Int) {
-  claim identical(
-    marks_at(others(strokes, ids), time),
-    marks_at(strokes, time).filter(mark => not ids.has(mark.id)),
-  )
-
-  if strokes.size > 0 {
-    board_of_others(strokes[1..], ids, time)
-    boards_join(others([strokes[0]], ids), others(strokes[1..], ids), time)
-  }
-}

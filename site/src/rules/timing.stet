@@ -89,16 +89,6 @@ pub fn Squeeze.new_time(self, time: Time) -> Time {
   time_without(@passages, time) + @spared.count(moment => moment < time)
 }
 
-// Nothing changes places, and nothing that came after a kept moment is pulled back into it.
-pub proof fn keeps_order(squeeze: Squeeze, moment: Time, time: Time) {
-  claim if time <= moment { squeeze.new_time(time) <= squeeze.new_time(moment) }
-  claim if time > moment and squeeze.keeps(moment) {
-    squeeze.new_time(time) > squeeze.new_time(moment)
-  }
-
-  counts_ticks(squeeze, min(moment, time), max(moment, time))
-}
-
 // Time that's put into a lesson, just after a moment. That's -1 if it comes before everything.
 pub data Gap { after: Int, ticks: Time } where after >= -1
 

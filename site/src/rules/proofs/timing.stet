@@ -1,6 +1,16 @@
 // The steps by which timing.stet's claims are proved.
 part of timing
 
+// Nothing changes places, and nothing that came after a kept moment is pulled back into it.
+pub proof fn keeps_order(squeeze: Squeeze, moment: Time, time: Time) {
+  claim if time <= moment { squeeze.new_time(time) <= squeeze.new_time(moment) }
+  claim if time > moment and squeeze.keeps(moment) {
+    squeeze.new_time(time) > squeeze.new_time(moment)
+  }
+
+  counts_ticks(squeeze, min(moment, time), max(moment, time))
+}
+
 spec fn ticks_before(squeeze: Squeeze, time: Int) -> Int {
   time - cut_before(squeeze.passages, time) + squeeze.spared.count(moment => moment < time)
 }

@@ -1,0 +1,76 @@
+// The steps by which insertion.stet's claims are proved.
+part of lesson
+
+proof fn old_board_stays(
+  lesson: Lesson,
+  gap: Gap,
+  cleared: [Int],
+  under: [Stroke],
+  between: [Stroke],
+  over: [Stroke],
+  time: Time,
+) {
+  require under.size + over.size == lesson.strokes.size
+  require under.size + between.size + over.size <= Size.max_items()
+  require are_erased_next(lesson, cleared, gap.after)
+  require every i, stroke in lesson.strokes {
+    if cleared.has(stroke.id) {
+      identical((under + over)[i], stroke)
+    } else {
+      is_delayed(stroke, gap, (under + over)[i])
+    }
+  }
+
+  require every stroke in between { not lesson.has_stroke(stroke.id) }
+  claim lesson.shows_around(
+    gap,
+    cleared,
+    time,
+    marks_at(under + between + over, time).filter(mark => lesson.has_stroke(mark.id)),
+  )
+
+  delayed = under + over
+  hidden: [Int] = if gap.has(time) { cleared } else { [] }
+  prove every i, stroke in lesson.strokes {
+    shows_unless(hidden, stroke, delayed[i], gap.old_time(time), time)
+  } by {
+    if not cleared.has(stroke.id) { waits_out(stroke, gap, delayed[i], time) }
+  }
+
+  prove lesson.shows_around(gap, cleared, time, marks_at(delayed, time)) by {
+    if gap.has(time) {
+      same_marks_but(cleared, lesson.strokes, delayed, gap.old_time(time), time)
+      prove identical(
+        marks_at(delayed, time),
+        apart_from(lesson.board_at(gap.old_time(time)), cleared),
+      )
+    } else {
+      same_marks_but([], lesson.strokes, delayed, gap.old_time(time), time)
+    }
+  }
+
+  prove every stroke in delayed { lesson.has_stroke(stroke.id) }
+  boards_join(under, over, time)
+  boards_join(under, between, time)
+  boards_join(under + between, over, time)
+  prove marks_at(under, time).filter(mark => lesson.has_stroke(mark.id)) == marks_at(under, time)
+  prove marks_at(over, time).filter(mark => lesson.has_stroke(mark.id)) == marks_at(over, time)
+  prove marks_at(between, time).filter(mark => lesson.has_stroke(mark.id)).is_empty()
+}
+
+spec fn shows_unless(hidden: [Int], a: Stroke, b: Stroke, a_time: Int, b_time: Int) -> Bool {
+  b.shows_at(b_time) == (a.shows_at(a_time) and not hidden.has(a.id))
+    and if b.shows_at(b_time) { identical(b.mark_at(b_time), a.mark_at(a_time)) }
+}
+
+proof fn same_marks_but(hidden: [Int], a: [Stroke], b: [Stroke], a_time: Int, b_time: Int) {
+  require a.size == b.size
+  require every i, stroke in a { shows_unless(hidden, stroke, b[i], a_time, b_time) }
+  claim identical(marks_at(b, b_time), apart_from(marks_at(a, a_time), hidden))
+  claim if hidden.is_empty() { identical(marks_at(b, b_time), marks_at(a, a_time)) }
+
+  if a.size > 0 {
+    same_marks_but(hidden, a[1..], b[1..], a_time, b_time)
+    boards_join([b[0]], b[1..], b_time)
+  }
+}
