@@ -2,7 +2,7 @@
 import ./lesson { Lesson }
 import ./pages { Page, own_moments, pages_of, with_same_pages_out }
 import ./stroke { Mark, Stroke }
-import ./timing { Passage, Time }
+import ./timing { Passage, Time, are_distinct }
 
 part proofs/forecast
 
@@ -92,7 +92,7 @@ pub fn page_changes(before: Lesson, take after: Lesson) -> PageChanges {
   }
 
   // No stroke is counted twice.
-  claim has_no_repeats(result.put_on) and has_no_repeats(result.taken_off)
+  claim are_distinct(result.put_on) and are_distinct(result.taken_off)
 
   edited = with_same_pages_out(before, take after)
   (had_page, has_page) = (ids_on_pages(before), ids_on_pages(edited))
@@ -139,13 +139,5 @@ fn ids_on_pages(lesson: Lesson) -> Set<Int> {
 spec fn is_on(pages: [Page], id: Int) -> Bool {
   any page in pages {
     page.is_in() and any mark in page.still.marks { mark.id == id }
-  }
-}
-
-spec fn has_no_repeats(ids: [Int]) -> Bool {
-  every i, a in ids {
-    every j, b in ids {
-      if i < j { a != b }
-    }
   }
 }

@@ -1,7 +1,6 @@
 import ./geometry { Offset }
 import ./stroke {
-  Ink, Mark, Point, Stroke, is_delayed, is_moved, looks_the_same, stands_still, stays_settled,
-  waits_out,
+  Ink, Mark, Point, Stroke, is_delayed, is_moved, looks_the_same, stays_settled, waits_out,
 }
 import ./timing { Gap, Passage, Squeeze, Time, are_apart, is_rising, keeps_order }
 

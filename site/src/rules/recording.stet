@@ -40,7 +40,7 @@ pub fn Lesson.move(edit self, ids: [Int], by: Offset, at: Time) {
 
   strokes = @strokes.map(stroke => if ids.has(stroke.id) { stroke.moved(by, at) } else { stroke })
   prove every time in 0..=@length { marks_at(strokes, time) == @board_at(time) } by {
-    same_marks(strokes, @strokes, time, time)
+    same_marks_but([], @strokes, strokes, time, time)
   }
 
   proof board_stands_still(self, @length, at)
@@ -58,7 +58,7 @@ pub fn Lesson.erase(edit self, ids: [Int], at: Time) {
 
   strokes = @strokes.map(stroke => if ids.has(stroke.id) { stroke.erased(at) } else { stroke })
   prove every time in 0..=@length { marks_at(strokes, time) == @board_at(time) } by {
-    same_marks(strokes, @strokes, time, time)
+    same_marks_but([], @strokes, strokes, time, time)
   }
 
   proof board_stands_still(self, @length, at)

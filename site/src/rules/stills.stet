@@ -2,7 +2,7 @@
 import ./erasures { Erasure, erasures_of, goes_during, is_true_of }
 import ./lesson { Lesson, Question }
 import ./stroke { Mark, Stroke }
-import ./timing { Time, is_rising }
+import ./timing { Time, are_distinct, is_rising }
 
 part proofs/stills
 

@@ -26,6 +26,14 @@ pub fn is_rising(numbers: [Int]) -> Bool {
   true
 }
 
+pub spec fn are_distinct(numbers: [Int]) -> Bool {
+  every i, a in numbers {
+    every j, b in numbers {
+      if i < j { a != b }
+    }
+  }
+}
+
 pub spec fn are_apart(passages: [Passage]) -> Bool {
   every i, a in passages {
     every j, b in passages {

@@ -57,20 +57,3 @@ proof fn old_board_stays(
   prove marks_at(over, time).filter(mark => lesson.has_stroke(mark.id)) == marks_at(over, time)
   prove marks_at(between, time).filter(mark => lesson.has_stroke(mark.id)).is_empty()
 }
-
-spec fn shows_unless(hidden: [Int], a: Stroke, b: Stroke, a_time: Int, b_time: Int) -> Bool {
-  b.shows_at(b_time) == (a.shows_at(a_time) and not hidden.has(a.id))
-    and if b.shows_at(b_time) { identical(b.mark_at(b_time), a.mark_at(a_time)) }
-}
-
-proof fn same_marks_but(hidden: [Int], a: [Stroke], b: [Stroke], a_time: Int, b_time: Int) {
-  require a.size == b.size
-  require every i, stroke in a { shows_unless(hidden, stroke, b[i], a_time, b_time) }
-  claim identical(marks_at(b, b_time), apart_from(marks_at(a, a_time), hidden))
-  claim if hidden.is_empty() { identical(marks_at(b, b_time), marks_at(a, a_time)) }
-
-  if a.size > 0 {
-    same_marks_but(hidden, a[1..], b[1..], a_time, b_time)
-    boards_join([b[0]], b[1..], b_time)
-  }
-}

@@ -18,19 +18,20 @@ pub proof fn board_stands_still(lesson: Lesson, after: Int, until: Int) {
   }
 }
 
-proof fn same_marks(a: [Stroke], b: [Stroke], a_time: Int, b_time: Int) {
+// Two runs of strokes that look alike, one by one, make the same board but for the hidden ones.
+proof fn same_marks_but(hidden: [Int], a: [Stroke], b: [Stroke], a_time: Int, b_time: Int) {
   require a.size == b.size
-  require every i in 0..a.size {
-    a[i].shows_at(a_time) == b[i].shows_at(b_time)
-      and identical(a[i].mark_at(a_time), b[i].mark_at(b_time))
-  }
-
-  claim identical(marks_at(a, a_time), marks_at(b, b_time))
+  require every i, stroke in a { shows_unless(hidden, stroke, b[i], a_time, b_time) }
+  claim identical(marks_at(b, b_time), apart_from(marks_at(a, a_time), hidden))
+  claim if hidden.is_empty() { identical(marks_at(b, b_time), marks_at(a, a_time)) }
 
   if a.size > 0 {
-    same_marks(a[1..], b[1..], a_time, b_time)
-
-    // Each board is its first stroke's mark, if that shows, and then the board of the rest.
-    boards_join([a[0]], a[1..], a_time)
+    same_marks_but(hidden, a[1..], b[1..], a_time, b_time)
+    boards_join([b[0]], b[1..], b_time)
   }
+}
+
+spec fn shows_unless(hidden: [Int], a: Stroke, b: Stroke, a_time: Int, b_time: Int) -> Bool {
+  b.shows_at(b_time) == (a.shows_at(a_time) and not hidden.has(a.id))
+    and if b.shows_at(b_time) { identical(b.mark_at(b_time), a.mark_at(a_time)) }
 }

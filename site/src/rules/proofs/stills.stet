@@ -1,14 +1,6 @@
 // The steps by which stills.stet's claims are proved.
 part of stills
 
-spec fn are_distinct(times: [Time]) -> Bool {
-  every i, a in times {
-    every j, b in times {
-      if i < j { a != b }
-    }
-  }
-}
-
 spec fn is_first_from(moments: [Time], time: Int, at: Int) -> Bool {
   time <= at and every other in moments { not (time <= other < at) }
 }

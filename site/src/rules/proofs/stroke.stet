@@ -55,12 +55,6 @@ pub proof fn waits_out(stroke: Stroke, gap: Gap, delayed: Stroke, time: Time) {
   same_spots(stroke.points, delayed.points, gap.old_time(time), time)
 }
 
-pub proof fn stands_still(stroke: Stroke, after: Int, until: Int) {
-  require after <= until and not stroke.changes_between(after, until)
-  claim stroke.shows_at(until) == stroke.shows_at(after)
-  claim identical(stroke.mark_at(until), stroke.mark_at(after))
-}
-
 proof fn same_spots(a: [Point], b: [Point], a_time: Int, b_time: Int) {
   require a.size == b.size
   require every i in 0..a.size {
