@@ -15,6 +15,10 @@ pub fn Page.is_in(self) -> Bool { @number is not none }
 
 // All of the pages, in or out. Share, the printout and the replay are each made from this list.
 pub fn pages_of(lesson: Lesson) -> List<Page> {
+  // SPEC.md's rule: every stroke that stays through a question pause appears on a still page.
+  // Whatever she leaves out, pupils get each question, under exactly the board of its pause.
+  claim every question in lesson.questions { is_printed(lesson, result, question) }
+
   // Every still page is listed, in its place, with its questions.
   spec every_still = stills_of(lesson)
   claim result.size == every_still.size
@@ -29,9 +33,6 @@ pub fn pages_of(lesson: Lesson) -> List<Page> {
 
   // Those that are in are numbered from 1, with no gaps.
   claim are_numbered(result)
-
-  // Whatever she leaves out, pupils get each question, under exactly the board of its pause.
-  claim every question in lesson.questions { is_printed(lesson, result, question) }
 
   // Each is there for a question, a big erasure or the last board, and none of those lacks its
   // page.
@@ -103,6 +104,14 @@ pub fn with_same_pages_out(before: Lesson, take edited: Lesson) -> Lesson {
   edited
 }
 
+spec fn is_printed(lesson: Lesson, pages: [Page], question: Question) -> Bool {
+  any page in pages {
+    page.is_in()
+      and page.questions.has(question)
+      and page.still.marks == lesson.board_at(question.at)
+  }
+}
+
 spec fn are_numbered(pages: [Page]) -> Bool {
   every i, page in pages {
     if page.number is some(number) { number == pages[..i].count(earlier => earlier.is_in()) + 1 }
@@ -119,14 +128,6 @@ spec fn plays_the_same(a: Lesson, b: Lesson) -> Bool {
 
 spec fn was_left_out(lesson: Lesson, marks: [Mark]) -> Bool {
   any at in lesson.left_out { lesson.board_at(at) == marks }
-}
-
-spec fn is_printed(lesson: Lesson, pages: [Page], question: Question) -> Bool {
-  any page in pages {
-    page.is_in()
-      and page.questions.has(question)
-      and page.still.marks == lesson.board_at(question.at)
-  }
 }
 
 spec fn shows_its_questions(lesson: Lesson, page: Page) -> Bool {

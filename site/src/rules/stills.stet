@@ -1,4 +1,5 @@
-// Still pages are the lesson's notes, for a pupil to print or to look back at.
+// Still pages are the lesson's notes, for a pupil to print or to look back at. This finds them all.
+// pages.stet says which of them pupils get, and so has the claim for SPEC.md's rule on questions.
 import ./erasures { Erasure, erasures_of, goes_during, is_true_of }
 import ./lesson { Lesson, Question }
 import ./stroke { Mark, Stroke }
@@ -13,11 +14,6 @@ pub data Still { key at: Time, reason: Reason, marks: List<Mark> }
 // There's a page from just before each big erasure, and one of the last board. A question gets a
 // page of its own unless the next page is exactly its board.
 pub fn stills_of(lesson: Lesson) -> List<Still> {
-  // Every stroke that stays through a question pause is on a page, with all that was written of it.
-  claim every question in lesson.questions {
-    any still in result { is_within(lesson.board_at(question.at), still.marks) }
-  }
-
   // Each question has a page to be printed under, and that page is exactly the board of its pause.
   claim every question in lesson.questions { has_next_page(lesson, result, question) }
 
@@ -187,13 +183,6 @@ pub spec fn is_next_page(stills: [Still], index: Int, question: Question) -> Boo
   0 <= index < stills.size
     and question.at <= stills[index].at
     and every i in 0..index { stills[i].at < question.at }
-}
-
-// Whether each of these marks is on the page, with at least as much of it written.
-spec fn is_within(marks: [Mark], page: [Mark]) -> Bool {
-  every mark in marks {
-    any shown in page { shown.id == mark.id and shown.line.size >= mark.line.size }
-  }
 }
 
 spec fn is_shown(stroke: Stroke, still: Still) -> Bool {
