@@ -1,6 +1,7 @@
 // What a cut, a removal or a take will do, so that the teacher can see it before she commits to it.
 import ./lesson { Lesson }
-import ./pages { Page, own_moments, pages_of, with_same_pages_out }
+import ./pages { Page, pages_of, with_same_pages_out }
+import ./stills { own_moments }
 import ./stroke { Mark, Stroke }
 import ./timing { Passage, Time, are_distinct }
 

@@ -1,8 +1,6 @@
 // Which of the still pages pupils get. The teacher can leave one out, unless a question needs it.
 import ./lesson { Lesson, Question }
-import ./stills {
-  Still, before_big_erasures, has_next_page, is_next_page, questions_under, stills_of,
-}
+import ./stills { Still, has_next_page, is_next_page, own_moments, questions_under, stills_of }
 import ./stroke { Mark }
 import ./timing { Time }
 
@@ -44,7 +42,9 @@ pub fn pages_of(lesson: Lesson) -> List<Page> {
     not page.questions.is_empty() or own_moments(lesson).has(page.still.at)
   }
 
-  claim every at in own_moments(lesson) { has_page_at(lesson, result, at) }
+  claim every at in own_moments(lesson) {
+    any page in result { page.still.at == at }
+  }
 
   stills = stills_of(lesson)
   var pages = List<Page>(), pages_in = 0
@@ -67,9 +67,6 @@ pub fn pages_of(lesson: Lesson) -> List<Page> {
 
   pages
 }
-
-// The moments that have a page whether or not there's a question, unless the board is blank.
-pub fn own_moments(lesson: Lesson) -> List<Time> { before_big_erasures(lesson) + [lesson.length] }
 
 // Leaves out the page of this moment, or puts it back.
 pub fn with_page(lesson: Lesson, at: Time, is_in: Bool) -> Lesson {
@@ -133,8 +130,4 @@ spec fn was_left_out(lesson: Lesson, marks: [Mark]) -> Bool {
 spec fn shows_its_questions(lesson: Lesson, page: Page) -> Bool {
   page.questions.is_empty()
     or any question in lesson.questions { page.still.marks == lesson.board_at(question.at) }
-}
-
-spec fn has_page_at(lesson: Lesson, pages: [Page], at: Time) -> Bool {
-  lesson.board_at(at).is_empty() or any page in pages { page.still.at == at }
 }

@@ -21,17 +21,12 @@ pub fn stills_of(lesson: Lesson) -> List<Still> {
   claim every i, still in result {
     (any erasure in erasures_of(lesson) { erasure.is_big() and erasure.before == still.at })
       or (still.at == lesson.length and still.marks.size > 0)
-      or (is_asked_at(lesson, still.at)
-        and if i + 1 < result.size { result[i + 1].marks != still.marks })
+      or is_for_a_question(lesson, result, i)
   }
 
   // A big erasure has a page from just before it, with every stroke that it takes.
   claim every erasure in erasures_of(lesson) {
-    if erasure.is_big() {
-      any still in result {
-        still.at == erasure.before and has_all_taken(still, erasure, lesson)
-      }
-    }
+    if erasure.is_big() { has_page_before(lesson, result, erasure) }
   }
 
   // However erasures are grouped and judged, a lot of writing never vanishes without a page.
@@ -54,32 +49,18 @@ pub fn stills_of(lesson: Lesson) -> List<Still> {
   claim every still in result { still.marks == lesson.board_at(still.at) }
   claim are_in_order(result)
 
-  big = before_big_erasures(lesson)
-  ending: List<Time> = if lesson.board_at(lesson.length).is_empty() { [] } else { [lesson.length] }
-  moments = with_questions(lesson, big + ending).sorted()
+  own = own_moments(lesson)
+  var moments = with_questions(lesson, own)
+  spec unsorted = moments
+  moments.sort()
   stills =
-    moments.map(at => Still { at, reason: reason_for(at, big, ending), marks: lesson.board_at(at) })
+    moments.map(at => Still { at, reason: reason_for(lesson, own, at), marks: lesson.board_at(at) })
 
-  prove every at in moments {
-    any still in stills { still.at == at }
-  }
-
-  prove every at in big { moments.has(at) }
-
+  prove are_stills_at(lesson, moments, stills)
   prove every erasure in erasures_of(lesson) {
-    every still in stills {
-      if still.at == erasure.before { has_all_taken(still, erasure, lesson) }
-    }
+    if erasure.is_big() { has_page_before(lesson, stills, erasure) }
   } by {
-    shows_what_goes(lesson, erasure, still)
-  }
-
-  prove every erasure in erasures_of(lesson) {
-    if erasure.is_big() {
-      any still in stills {
-        still.at == erasure.before and has_all_taken(still, erasure, lesson)
-      }
-    }
+    shows_what_goes(lesson, moments, stills, erasure)
   }
 
   prove every time: Time {
@@ -96,24 +77,33 @@ pub fn stills_of(lesson: Lesson) -> List<Still> {
 
   prove every at in moments { at <= lesson.length }
   prove is_rising(moments)
+  prove are_in_order(stills)
 
   prove every question in lesson.questions { has_next_page(lesson, stills, question) } by {
+    sorting_keeps_next(lesson, unsorted, moments, question.at)
     next_page_will_do(lesson, moments, stills, question)
+  }
+
+  prove every i, still in stills { own.has(still.at) or is_for_a_question(lesson, stills, i) } by {
+    needed_page_differs(lesson, unsorted, moments, stills, i)
   }
 
   stills
 }
 
-pub fn before_big_erasures(lesson: Lesson) -> List<Time> {
+// The moments that have a page whether or not there's a question. Only these pages can be left out.
+pub fn own_moments(lesson: Lesson) -> List<Time> {
   claim every erasure in erasures_of(lesson) {
     if erasure.is_big() { result.has(erasure.before) }
   }
 
+  claim result.has(lesson.length) != lesson.board_at(lesson.length).is_empty()
   claim every at in result {
-    any erasure in erasures_of(lesson) { erasure.is_big() and erasure.before == at }
+    at == lesson.length
+      or any erasure in erasures_of(lesson) { erasure.is_big() and erasure.before == at }
   }
 
-  claim are_distinct(result) and every at in result { at < lesson.length }
+  claim are_distinct(result) and every at in result { at <= lesson.length }
 
   erasures = erasures_of(lesson)
   prove every i, a in erasures {
@@ -122,11 +112,15 @@ pub fn before_big_erasures(lesson: Lesson) -> List<Time> {
     }
   }
 
-  erasures.filter(erasure => erasure.is_big()).map(erasure => erasure.before)
+  var moments = erasures.filter(erasure => erasure.is_big()).map(erasure => erasure.before)
+
+  // This draws no board, since it runs after each stroke of a take.
+  if lesson.strokes.any(stroke => stroke.shows_at(lesson.length)) { moments.push(lesson.length) }
+  moments
 }
 
-fn reason_for(at: Time, big: [Time], ending: [Time]) -> Reason {
-  if big.has(at) { :big_erasure } else if ending.has(at) { :ending } else { :question }
+fn reason_for(lesson: Lesson, own: [Time], at: Time) -> Reason {
+  if not own.has(at) { :question } else if at == lesson.length { :ending } else { :big_erasure }
 }
 
 // The last question goes first, since its page may do for earlier ones too.
@@ -175,6 +169,13 @@ pub spec fn has_next_page(lesson: Lesson, stills: [Still], question: Question) -
   }
 }
 
+// A question is asked at this page's moment, and the next page wouldn't do for it.
+spec fn is_for_a_question(lesson: Lesson, stills: [Still], index: Int) -> Bool {
+  0 <= index < stills.size
+    and is_asked_at(lesson, stills[index].at)
+    and if index + 1 < stills.size { stills[index + 1].marks != stills[index].marks }
+}
+
 spec fn is_asked_at(lesson: Lesson, time: Int) -> Bool {
   any question in lesson.questions { question.at == time }
 }
@@ -187,6 +188,12 @@ pub spec fn is_next_page(stills: [Still], index: Int, question: Question) -> Boo
 
 spec fn is_shown(stroke: Stroke, still: Still) -> Bool {
   any mark in still.marks { mark.id == stroke.id }
+}
+
+spec fn has_page_before(lesson: Lesson, stills: [Still], erasure: Erasure) -> Bool {
+  any still in stills {
+    still.at == erasure.before and has_all_taken(still, erasure, lesson)
+  }
 }
 
 spec fn has_all_taken(still: Still, erasure: Erasure, lesson: Lesson) -> Bool {

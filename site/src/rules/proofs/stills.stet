@@ -18,10 +18,16 @@ spec fn is_needed(lesson: Lesson, moments: [Time], time: Time) -> Bool {
   }
 }
 
-proof fn shows_what_goes(lesson: Lesson, erasure: Erasure, still: Still) {
-  require is_true_of(erasure, lesson)
-  require still.at == erasure.before and still.marks == lesson.board_at(still.at)
-  claim has_all_taken(still, erasure, lesson)
+spec fn are_stills_at(lesson: Lesson, moments: [Time], stills: [Still]) -> Bool {
+  stills.size == moments.size and every i, still in stills {
+    still.at == moments[i] and still.marks == lesson.board_at(still.at)
+  }
+}
+
+proof fn shows_what_goes(lesson: Lesson, moments: [Time], stills: [Still], erasure: Erasure) {
+  require are_stills_at(lesson, moments, stills)
+  require is_true_of(erasure, lesson) and moments.has(erasure.before)
+  claim has_page_before(lesson, stills, erasure)
 }
 
 proof fn keeps_a_great_loss(lesson: Lesson, erasures: [Erasure], stills: [Still], time: Time) {
@@ -67,12 +73,27 @@ proof fn takes_as_much(strokes: [Stroke], erasure: Erasure, time: Time) {
   if strokes.size > 0 { takes_as_much(strokes[..strokes.size - 1], erasure, time) }
 }
 
-proof fn next_page_will_do(lesson: Lesson, moments: [Time], stills: [Still], question: Question) {
-  require are_in_order(stills) and stills.size == moments.size
-  require every i, still in stills {
-    still.at == moments[i] and still.marks == lesson.board_at(still.at)
-  }
+proof fn sorting_keeps_next(lesson: Lesson, unsorted: [Time], moments: [Time], time: Time) {
+  require is_permutation(moments, unsorted) and is_board_of_next(lesson, unsorted, time)
+  claim is_board_of_next(lesson, moments, time)
+}
 
+proof fn next_page_will_do(lesson: Lesson, moments: [Time], stills: [Still], question: Question) {
+  require are_in_order(stills) and are_stills_at(lesson, moments, stills)
   require is_board_of_next(lesson, moments, question.at)
   claim has_next_page(lesson, stills, question)
+}
+
+proof fn needed_page_differs(
+  lesson: Lesson,
+  unsorted: [Time],
+  moments: [Time],
+  stills: [Still],
+  index: Size,
+) {
+  require is_permutation(moments, unsorted) and index < stills.size
+  require are_in_order(stills) and are_stills_at(lesson, moments, stills)
+  claim if is_needed(lesson, unsorted, stills[index].at) {
+    is_for_a_question(lesson, stills, index)
+  }
 }
