@@ -1,4 +1,5 @@
-// Cutting time deletes no action. It only changes when the actions happen.
+// Cutting time deletes no action. It only changes when the actions happen. `left_out` isn't retimed
+// with them, so a lesson that's been cut has to go through `with_same_pages_out`.
 part of lesson
 
 // Takes a passage out, so that whatever it did to the board is done at once. A question inside it
@@ -38,6 +39,7 @@ pub fn Lesson.cut_all(self, passages: [Passage]) -> Lesson {
   proved require are_apart(passages)
   spec clock = @squeeze_of(passages)
   claim result.length == clock.new_time(@length) and result.title == @title
+  claim result.left_out == @left_out
   claim every time: Time {
     if clock.keeps(time) { result.board_at(clock.new_time(time)) == @board_at(time) }
   }
@@ -79,7 +81,7 @@ pub fn Lesson.cut_all(self, passages: [Passage]) -> Lesson {
   }
 
   Lesson {
-    title: @title,
+    ..self,
     length: squeeze.new_time(@length),
     strokes: squeezed(@strokes, squeeze),
     questions: @questions.map(question => Question {

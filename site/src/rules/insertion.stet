@@ -1,4 +1,5 @@
 // Putting new writing and questions into the middle of a lesson. What was there only waits for it.
+// `left_out` isn't delayed, so the longer lesson has to go through `with_same_pages_out`.
 part of lesson
 
 // The new strokes lie over those that were begun before the gap, and under the rest. The
@@ -19,6 +20,7 @@ pub fn Lesson.with_inserted(
   proved require every question in questions { gap.has(question.at) }
   proved require are_erased_next(self, cleared, gap.after)
   claim result.length == @length + gap.ticks and result.title == @title
+  claim result.left_out == @left_out
 
   // Apart from the new strokes, each moment has the board of the old moment that it stands for.
   claim every time: Time {
@@ -62,7 +64,7 @@ pub fn Lesson.with_inserted(
   }
 
   Lesson {
-    title: @title,
+    ..self,
     length: @length + gap.ticks,
     strokes: all_strokes,
     questions: earlier + questions + later,

@@ -15,7 +15,9 @@ pub type Lesson {
   pub readonly length: Time = 0,
   pub readonly strokes: List<Stroke> = [],
   pub readonly questions: List<Question> = [],
-  // The moments of the still pages that she has left out (pages.stet).
+  // The moments of the still pages that she has left out. Any edit can move or change a page, but
+  // each passes this list on untouched. So it's out of date in an edited lesson, until that has
+  // been through `with_same_pages_out` (pages.stet).
   pub left_out: List<Time> = [],
 }
   // An id names one stroke. It says nothing of its place, since writing can be put in the middle.

@@ -81,9 +81,9 @@ pub fn with_page(lesson: Lesson, at: Time, is_in: Bool) -> Lesson {
   chosen
 }
 
-// An edited lesson, with the pages that were out before the edit still out. A page is known by what
-// it shows, wherever that has moved in time. Only a question's page can show the same as another,
-// since what's erased never comes back.
+// The last step of every edit, which brings `left_out` up to date so that the pages that were out
+// are still out. A page is known by what it shows, wherever that has moved in time. Only a
+// question's page can show the same as another, since what's erased never comes back.
 pub fn with_same_pages_out(before: Lesson, take edited: Lesson) -> Lesson {
   claim plays_the_same(result, old edited)
 

@@ -1,6 +1,7 @@
 part of lesson
 
-// Adds a question pause. If its moment already has one, it takes the next tick that's free.
+// Adds a question pause. If its moment already has one, it takes the next tick that's free. That
+// can put the last page a tick later, so the result has to go through `with_same_pages_out`.
 pub fn Lesson.with_question(self, question: Question) -> Lesson {
   require question.at <= @length
   claim every other in @questions { result.questions.has(other) }
@@ -16,6 +17,7 @@ pub fn Lesson.with_question(self, question: Question) -> Lesson {
   }
 
   claim identical(result.strokes, @strokes) and result.title == @title
+  claim result.left_out == @left_out
   claim @length <= result.length <= @length + 1
 
   var at = question.at
