@@ -33,8 +33,8 @@ view Page() {
       <tabs.Panel id="stages" class="panel">
         match editor.stage {
           :record => <RecordPanel/>
-          :tidy => if document.open_take is some(open) {
-            <TakePanel open={open}/>
+          :tidy => if document.open_take is some(splice) {
+            <TakePanel splice={splice}/>
           } else {
             <TidyPanel/>
           }

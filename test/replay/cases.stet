@@ -6,7 +6,7 @@ import /site/src/rules/lesson { Lesson, Question }
 import /site/src/rules/outline { outline }
 import /site/src/rules/pages { pages_of, with_page }
 import /site/src/rules/suggestions { without_silences }
-import /site/src/rules/takes { Take }
+import /site/src/rules/takes { Splice }
 import /site/src/rules/timing { Passage }
 import /site/src/sample/sample { sample_lesson }
 import /site/src/saving/replay { Labels, replay_of }
@@ -75,12 +75,12 @@ fn case_of(lesson: Lesson) -> Case {
 }
 
 // Records a line that reaches nearly to the board's top, and a question.
-fn with_take(place: Take) -> Lesson {
-  var recording = place.blank()
+fn with_take(splice: Splice) -> Lesson {
+  var recording = splice.blank()
   spots = [Spot { x: 900, y: 20 }, Spot { x: 950, y: 300 }]
   start = recording.length
   recording.write(:green, spots.map(spot => Point { spot, at: start + spot.y }))
-  place.kept(place.with_question(recording, "And this?"))
+  splice.kept(splice.with_question(recording, "And this?"))
 }
 
 fn main() {
@@ -104,8 +104,8 @@ fn main() {
 
   // One take replaces strokes that are moved, and another goes in before it.
   moved = lesson.strokes.filter(stroke => not stroke.shifts.is_empty()).map(stroke => stroke.id)
-  rewritten = with_take(Take.rewriting(lesson, moved[..2]) else panic("the sample has a move"))
-  retaken = with_take(Take.here(rewritten, 1000))
+  rewritten = with_take(Splice.rewriting(lesson, moved[..2]) else panic("the sample has a move"))
+  retaken = with_take(Splice.here(rewritten, 1000))
 
   // One lesson has a page left out, and another has none left in.
   one_out = with_page(lesson, pages_of(lesson)[1].still.at, false)

@@ -2,7 +2,7 @@
 import ./geometry { Offset, Spot }
 import ./lesson { Lesson, Question }
 import ./stroke { Ink, Point, Shift, Stroke }
-import ./takes { Take }
+import ./takes { Splice }
 import ./timing { Passage, Time }
 
 // A short line that takes 10 ticks to write. Each id has a row of its own.
@@ -61,17 +61,17 @@ pub fn perform(edit lesson: Lesson, act: Act) {
       lesson = lesson.cut(Passage { from: start, to: min(start + length, lesson.length) })
     }
     :record_here(at, ticks) =>
-      lesson = with_a_dot(Take.here(lesson, lesson.length * Int(at) / 255), ticks)
-    :rewrite(ids, ticks) => if Take.rewriting(lesson, ids.map(id => Int(id))) is some(place) {
-      lesson = with_a_dot(place, ticks)
+      lesson = with_a_dot(Splice.here(lesson, lesson.length * Int(at) / 255), ticks)
+    :rewrite(ids, ticks) => if Splice.rewriting(lesson, ids.map(id => Int(id))) is some(splice) {
+      lesson = with_a_dot(splice, ticks)
     }
   }
 }
 
-fn with_a_dot(place: Take, ticks: u8) -> Lesson {
-  var recording = place.blank()
+fn with_a_dot(splice: Splice, ticks: u8) -> Lesson {
+  var recording = splice.blank()
   recording.write(:red, [Point { spot: Spot { x: 30, y: 40 }, at: recording.length + 1 + ticks }])
-  place.kept(recording)
+  splice.kept(recording)
 }
 
 // A line from x = 100 to 200 in one row, which takes a second to write.

@@ -2,14 +2,15 @@
 // `left_out` isn't delayed, so the longer lesson has to go through `with_same_pages_out`.
 part of lesson
 
-// The new strokes lie over those that were begun before the gap, and under the rest. The
-// `cleared` strokes don't wait, and so are still erased at what's now the gap's first tick.
+// The new strokes lie over those that were begun before the gap, and under the rest. `erased_first`
+// names old strokes that were erased on the very next tick. They alone don't wait for the gap, and
+// so go as it begins.
 pub fn Lesson.with_inserted(
   self,
   gap: Gap,
   strokes: [Stroke],
   questions: [Question],
-  cleared: [Int] = [],
+  erased_first: [Int] = [],
 ) -> Lesson {
   proved require gap.after <= @length <= Int.max_value() - gap.ticks and have_own_ids(strokes)
   proved require every stroke in strokes {
@@ -18,13 +19,18 @@ pub fn Lesson.with_inserted(
 
   proved require is_rising(questions.map(question => question.at))
   proved require every question in questions { gap.has(question.at) }
-  proved require are_erased_next(self, cleared, gap.after)
+  proved require are_erased_next(self, erased_first, gap.after)
   claim result.length == @length + gap.ticks and result.title == @title
   claim result.left_out == @left_out
 
   // Apart from the new strokes, each moment has the board of the old moment that it stands for.
   claim every time: Time {
-    @shows_around(gap, cleared, time, result.board_at(time).filter(mark => @has_stroke(mark.id)))
+    @shows_around(
+      gap,
+      erased_first,
+      time,
+      result.board_at(time).filter(mark => @has_stroke(mark.id)),
+    )
   }
 
   claim every stroke in strokes {
@@ -44,7 +50,7 @@ pub fn Lesson.with_inserted(
   }
 
   delayed =
-    @strokes.map(stroke => if cleared.has(stroke.id) { stroke } else { stroke.delayed(gap) })
+    @strokes.map(stroke => if erased_first.has(stroke.id) { stroke } else { stroke.delayed(gap) })
   under = @strokes.find_where(stroke => stroke.begun_at() > gap.after) else @strokes.size
   earlier = @questions.filter(question => question.at <= gap.after)
   later = @questions
@@ -55,12 +61,12 @@ pub fn Lesson.with_inserted(
   prove every time: Time {
     @shows_around(
       gap,
-      cleared,
+      erased_first,
       time,
       marks_at(all_strokes, time).filter(mark => @has_stroke(mark.id)),
     )
   } by {
-    old_board_stays(self, gap, cleared, delayed[..under], strokes, delayed[under..], time)
+    old_board_stays(self, gap, erased_first, delayed[..under], strokes, delayed[under..], time)
   }
 
   Lesson {
@@ -82,9 +88,15 @@ spec fn are_erased_next(lesson: Lesson, ids: [Int], moment: Int) -> Bool {
 }
 
 // These marks are the old writing that shows at a moment, once the gap is there.
-pub spec fn Lesson.shows_around(self, gap: Gap, cleared: [Int], time: Time, marks: [Mark]) -> Bool {
+pub spec fn Lesson.shows_around(
+  self,
+  gap: Gap,
+  erased_first: [Int],
+  time: Time,
+  marks: [Mark],
+) -> Bool {
   before = @board_at(gap.old_time(time))
-  if gap.has(time) { marks == apart_from(before, cleared) } else { marks == before }
+  if gap.has(time) { marks == apart_from(before, erased_first) } else { marks == before }
 }
 
 pub spec fn apart_from(marks: [Mark], ids: [Int]) -> [Mark] {

@@ -1,5 +1,13 @@
-// A take is a recording that goes into the middle of a lesson. What she records is a small lesson
-// of its own, on the same clock, so nothing that she does in it can touch the old writing.
+// A take is a recording that goes into the middle of a lesson. It has two parts: a Splice, which
+// says where and how it goes in, and what she records. That's a small Lesson of its own, on the
+// same clock, so nothing that she does in it can touch the old writing. A take goes like this:
+//
+// 1. `Splice.here` or `Splice.rewriting` makes the splice, which never changes afterward.
+// 2. `blank` gives the empty recording. She adds to it as she does to a lesson in Record, apart
+//    from questions, which go through `with_question`.
+// 3. Meanwhile, `board`, `upcoming` and `replaced` give the old writing to draw around hers.
+// 4. `kept` gives the lesson with the recording in it. It removes the rewritten strokes, opens a
+//    gap in the lesson's time, and puts her strokes there, with their later moves and erasure.
 import ./erasures { Erasure, erasures_of }
 import ./geometry { Area, Offset, Spot, board_height, board_width }
 import ./lesson { Lesson, Question, apart_from, are_layered, is_in_order }
@@ -11,15 +19,18 @@ part proofs/takes
 // What a take leaves on the board stays for at least this long after its last action.
 const reading_time = 2 * second
 
-// It goes into `lesson` just after `moment`, in place of the `rewritten` strokes. What it leaves on
-// the board follows `moves`, and is erased at `erased_at`, both by that lesson's clock. A cut
-// can make an erasure happen just as the first rewritten stroke appears. What that takes is
-// `cleared`, and goes as the take begins, while the rest of the lesson waits.
-pub type Take {
+// Where a take goes, and what becomes of the writing that it leaves on the board. All its times are
+// by the clock of `lesson`, which doesn't have the take.
+pub type Splice {
   pub readonly lesson: Lesson,
+  // The take begins just after this moment.
   pub readonly moment: Int,
+  // The old strokes that it replaces.
   pub readonly rewritten: List<Int> = [],
-  cleared: List<Int> = [],
+  // The old strokes that are erased just as the first rewritten one appears, as a cut can make
+  // happen. They go as the take begins, while the rest of the lesson waits for its end.
+  erased_first: List<Int> = [],
+  // The new writing follows these moves, and is erased at this time.
   moves: List<Shift> = [],
   erased_at: Time?,
 }
@@ -36,12 +47,12 @@ pub type Take {
   claim @rewritten.is_empty()
     or any first in @lesson.strokes { @rewritten.has(first.id) and first.begun_at() == @moment + 1 }
   claim every stroke in @lesson.strokes {
-    @cleared.has(stroke.id)
+    @erased_first.has(stroke.id)
       == (not @rewritten.is_empty() and stroke.erased_at is some(at) and at == @moment + 1)
   }
 
 // Record here. A cut can join one stroke to the next, so the pen may not lift until after several.
-pub fn Take.here(lesson: Lesson, playhead: Time) -> Take {
+pub fn Splice.here(lesson: Lesson, playhead: Time) -> Splice {
   require playhead <= lesson.length
   claim result.lesson == lesson and result.rewritten.is_empty() and result.moves.is_empty()
 
@@ -66,20 +77,20 @@ pub fn Take.here(lesson: Lesson, playhead: Time) -> Take {
   while lesson.pen_lift_from(moment) > moment { moment = lesson.pen_lift_from(moment) }
 
   wipes = erasures_of(lesson).filter(erasure => erasure.is_wipe() and erasure.ended_at > moment)
-  Take { lesson, moment, erased_at: wipes.map(wipe => wipe.ended_at).min() }
+  Splice { lesson, moment, erased_at: wipes.map(wipe => wipe.ended_at).min() }
 }
 
 // Rewrite. Returns none if the lesson has none of these strokes.
-pub fn Take.rewriting(lesson: Lesson, ids: [Int]) -> Take? {
+pub fn Splice.rewriting(lesson: Lesson, ids: [Int]) -> Splice? {
   spec named = lesson.strokes.filter(stroke => ids.has(stroke.id))
   claim (result is none) == named.is_empty()
-  claim if result is some(made) {
-    made.lesson == lesson
-      and made.rewritten == ids
-      and (any first in named { first.begun_at() == made.moment + 1 })
+  claim if result is some(splice) {
+    splice.lesson == lesson
+      and splice.rewritten == ids
+      and (any first in named { first.begun_at() == splice.moment + 1 })
       and any leader in named {
-        made.moves == leader.shifts
-          and made.erased_at == leader.erased_at
+        splice.moves == leader.shifts
+          and splice.erased_at == leader.erased_at
           and every other in named {
             if other.erased_at == leader.erased_at { leader.begun_at() <= other.begun_at() }
           }
@@ -90,40 +101,42 @@ pub fn Take.rewriting(lesson: Lesson, ids: [Int]) -> Take? {
   begun_at = try chosen.map(stroke => stroke.begun_at()).min()
   leader =
     try chosen.min_by(stroke => (-(stroke.erased_at else lesson.length + 1), stroke.begun_at()))
-  Take {
+  Splice {
     lesson,
     moment: begun_at - 1,
     rewritten: ids,
-    cleared: lesson.strokes.filter(stroke => stroke.erased_at == begun_at).map(stroke => stroke.id),
+    erased_first: lesson.strokes
+      .filter(stroke => stroke.erased_at == begun_at)
+      .map(stroke => stroke.id),
     moves: leader.shifts,
     erased_at: leader.erased_at,
   }
 }
 
 // The old writing that she records among.
-pub fn Take.board(self) -> List<Mark> {
+pub fn Splice.board(self) -> List<Mark> {
   claim every mark in result { not was_gone_first(self, mark.id) }
 
-  @lesson.board_at(@moment).filter(mark => not @cleared.has(mark.id))
+  @lesson.board_at(@moment).filter(mark => not @erased_first.has(mark.id))
 }
 
 // The old writing that's still to come while hers is there, so that she can leave room for it.
-pub fn Take.upcoming(self) -> List<Mark> {
+pub fn Splice.upcoming(self) -> List<Mark> {
   claim every mark in result { not was_gone_first(self, mark.id) }
 
   @lesson.strokes
     .filter(stroke => stroke.finished_at() > @moment and not @rewritten.has(stroke.id))
-    .filter(stroke => not stroke.is_erased_by(@moment) and not @cleared.has(stroke.id))
+    .filter(stroke => not stroke.is_erased_by(@moment) and not @erased_first.has(stroke.id))
     .filter(stroke => not (@erased_at is some(at) and at <= stroke.begun_at()))
     .map(stroke => stroke.as_written())
 }
 
-pub fn Take.replaced(self) -> List<Mark> {
+pub fn Splice.replaced(self) -> List<Mark> {
   @lesson.strokes.filter(stroke => @rewritten.has(stroke.id)).map(stroke => stroke.as_written())
 }
 
 // What she has recorded before her first action.
-pub fn Take.blank(self) -> Lesson {
+pub fn Splice.blank(self) -> Lesson {
   var recording = Lesson()
   recording.wait_until(max(@moment, 0))
   recording
@@ -131,13 +144,13 @@ pub fn Take.blank(self) -> Lesson {
 
 // A question follows the last action, as in Record. If it's the first, it takes a tick, since the
 // take's moment belongs to the old lesson.
-pub fn Take.with_question(self, take recording: Lesson, text: Str) -> Lesson {
+pub fn Splice.with_question(self, take recording: Lesson, text: Str) -> Lesson {
   recording.wait_until(@moment + 1)
   recording.with_question(Question { at: recording.length, text })
 }
 
 // Whether all of a recording comes after the take's moment.
-pub fn Take.admits(self, recording: Lesson) -> Bool {
+pub fn Splice.admits(self, recording: Lesson) -> Bool {
   @moment <= recording.length
     and recording.strokes.all(stroke => stroke.id > 0 and stroke.begun_at() > @moment)
     and recording.questions.all(question => question.at > @moment)
@@ -145,27 +158,28 @@ pub fn Take.admits(self, recording: Lesson) -> Bool {
 
 // A take lasts from its moment to its last action, and then stands still if its writing would be
 // erased before it could be read.
-fn Take.gap(self, recording: Lesson) -> Gap {
+fn Splice.gap(self, recording: Lesson) -> Gap {
   claim result.after == @moment and result.ticks == length_of(self, recording)
 
   if recording.is_empty() { return Gap { after: @moment, ticks: 0 } }
   var ticks = recording.length - @moment
-  if @erased_at is some(at)
-      and at - @moment < reading_time
-      and recording.strokes.any(stroke => stroke.shows_at(recording.length)) {
-    ticks += reading_time - (at - @moment)
+  if @erased_at is some(at) and recording.strokes.any(stroke => stroke.shows_at(recording.length)) {
+    // When the take ends, the old lesson goes on from its moment. So the finished writing is seen
+    // for as long as that lesson takes to get from there to the erasure.
+    seen_for = at - @moment
+    if seen_for < reading_time { ticks += reading_time - seen_for }
   }
 
   Gap { after: @moment, ticks }
 }
 
 // When the writing that's left on the board will be erased, once the take is in.
-pub fn Take.erasure_time(self, recording: Lesson) -> Time? {
+pub fn Splice.erasure_time(self, recording: Lesson) -> Time? {
   @erased_at.map(at => at + @gap(recording).ticks)
 }
 
 // The lesson with the recording in it.
-pub fn Take.kept(self, recording: Lesson) -> Lesson {
+pub fn Splice.kept(self, recording: Lesson) -> Lesson {
   require @admits(recording) and @lesson.length <= Int.max_value() - @gap(recording).ticks
   claim if recording.is_empty() { result == @lesson }
 
@@ -173,7 +187,7 @@ pub fn Take.kept(self, recording: Lesson) -> Lesson {
   claim result.length == @lesson.length + gap.ticks and result.title == @lesson.title
 
   // Every old moment's board is still shown, in order, but for the new and the rewritten strokes.
-  // During the take, the old writing that isn't cleared stands still.
+  // During the take, the old writing stands still, once what's erased first has gone.
   claim recording.is_empty() or keeps_old_boards(self, gap, result)
 
   // Every question keeps its words and its place among the old writing, and the take's are added.
@@ -208,7 +222,12 @@ pub fn Take.kept(self, recording: Lesson) -> Lesson {
   (top_id, moves) = (@lesson.top_id(), @fitted_moves(recording))
   strokes = recording.strokes.map(stroke => @placed(recording, stroke, moves, top_id + stroke.id))
   remaining = @lesson.without(@rewritten)
-  whole = remaining.with_inserted(@gap(recording), strokes, recording.questions, cleared: @cleared)
+  whole = remaining.with_inserted(
+    @gap(recording),
+    strokes,
+    recording.questions,
+    erased_first: @erased_first,
+  )
   proof same_old_strokes(@lesson, @rewritten, remaining, strokes, whole)
   proof same_old_boards(self, gap, remaining, whole)
   proof pupils_see_it(self, recording, whole)
@@ -220,7 +239,7 @@ pub fn Take.kept(self, recording: Lesson) -> Lesson {
 }
 
 // The moves that the new writing follows, once the take is in. It stops at the board's edge as one.
-fn Take.fitted_moves(self, recording: Lesson) -> List<Shift> {
+fn Splice.fitted_moves(self, recording: Lesson) -> List<Shift> {
   proved require @moment <= recording.length and not recording.is_empty()
   claim are_fitted(self, recording, result)
 
@@ -238,7 +257,7 @@ fn Take.fitted_moves(self, recording: Lesson) -> List<Shift> {
   fitted
 }
 
-fn Take.placed(self, recording: Lesson, stroke: Stroke, moves: [Shift], id: Int) -> Stroke {
+fn Splice.placed(self, recording: Lesson, stroke: Stroke, moves: [Shift], id: Int) -> Stroke {
   proved require @admits(recording)
     and recording.strokes.has(stroke)
     and are_fitted(self, recording, moves)
@@ -254,11 +273,11 @@ fn Take.placed(self, recording: Lesson, stroke: Stroke, moves: [Shift], id: Int)
 
 // It's the least that reaches the last action, and leaves two seconds from there until the writing
 // that's on the board then is erased.
-spec fn length_of(place: Take, recording: Lesson) -> Int {
+spec fn length_of(splice: Splice, recording: Lesson) -> Int {
   if recording.is_empty() { return 0 }
-  recorded = recording.length - place.moment
+  recorded = recording.length - splice.moment
   leaves_writing = any stroke in recording.strokes { stroke.is_on_board(recording.length) }
-  at = place.erased_at else return recorded
+  at = splice.erased_at else return recorded
   if leaves_writing { max(recorded, recording.length + 2 * second - at) } else { recorded }
 }
 
@@ -276,65 +295,65 @@ spec fn is_wipe_after(erasure: Erasure, moment: Int) -> Bool {
 }
 
 // This old stroke had been erased by the time that any of the rewritten ones appeared.
-spec fn was_gone_first(place: Take, id: Int) -> Bool {
-  not place.rewritten.is_empty() and any stroke in place.lesson.strokes {
-    stroke.id == id and every chosen in place.lesson.strokes {
-      if place.rewritten.has(chosen.id) { stroke.is_erased_by(chosen.begun_at()) }
+spec fn was_gone_first(splice: Splice, id: Int) -> Bool {
+  not splice.rewritten.is_empty() and any stroke in splice.lesson.strokes {
+    stroke.id == id and every chosen in splice.lesson.strokes {
+      if splice.rewritten.has(chosen.id) { stroke.is_erased_by(chosen.begun_at()) }
     }
   }
 }
 
-spec fn has_one_topic(place: Take, board: [Mark]) -> Bool {
-  if any mark in board { not place.lesson.has_stroke(mark.id) } {
-    every mark in board { not was_gone_first(place, mark.id) }
+spec fn has_one_topic(splice: Splice, board: [Mark]) -> Bool {
+  if any mark in board { not splice.lesson.has_stroke(mark.id) } {
+    every mark in board { not was_gone_first(splice, mark.id) }
   }
 }
 
-spec fn keeps_old_boards(place: Take, gap: Gap, kept: Lesson) -> Bool {
+spec fn keeps_old_boards(splice: Splice, gap: Gap, kept: Lesson) -> Bool {
   every time: Time {
     is_old_writing(
-      place,
+      splice,
       gap,
       time,
-      kept.board_at(time).filter(mark => place.lesson.has_stroke(mark.id)),
+      kept.board_at(time).filter(mark => splice.lesson.has_stroke(mark.id)),
     )
   }
 }
 
-spec fn is_old_writing(place: Take, gap: Gap, time: Time, marks: [Mark]) -> Bool {
+spec fn is_old_writing(splice: Splice, gap: Gap, time: Time, marks: [Mark]) -> Bool {
   before =
-    place.lesson.board_at(gap.old_time(time)).filter(mark => not place.rewritten.has(mark.id))
-  if gap.has(time) { marks == apart_from(before, place.cleared) } else { marks == before }
+    splice.lesson.board_at(gap.old_time(time)).filter(mark => not splice.rewritten.has(mark.id))
+  if gap.has(time) { marks == apart_from(before, splice.erased_first) } else { marks == before }
 }
 
-spec fn has_her_strokes(place: Take, recording: Lesson, kept: Lesson) -> Bool {
+spec fn has_her_strokes(splice: Splice, recording: Lesson, kept: Lesson) -> Bool {
   every stroke in recording.strokes {
     any made in kept.strokes {
-      not place.lesson.has_stroke(made.id) and is_made_of(place, recording, stroke, made)
+      not splice.lesson.has_stroke(made.id) and is_made_of(splice, recording, stroke, made)
     }
   }
 }
 
 // It's written just as she wrote it. If she left it on the board, it then follows the take's moves
 // from where she left it, and is erased when the take says.
-spec fn is_made_of(place: Take, recording: Lesson, stroke: Stroke, made: Stroke) -> Bool {
+spec fn is_made_of(splice: Splice, recording: Lesson, stroke: Stroke, made: Stroke) -> Bool {
   if made.ink != stroke.ink or made.points != stroke.points { return false }
   if not stroke.is_on_board(recording.length) {
     return made.shifts == stroke.shifts and made.erased_at == stroke.erased_at
   }
 
-  ticks = length_of(place, recording)
+  ticks = length_of(splice, recording)
   left = latest_offset(stroke.shifts, recording.length)
-  (if place.erased_at is some(at) {
+  (if splice.erased_at is some(at) {
     made.erased_at is some(later) and later == at + ticks
   } else {
     made.erased_at is none
   })
-    and every time in place.moment..=place.lesson.length {
+    and every time in splice.moment..=splice.lesson.length {
       now = latest_offset(made.shifts, time + ticks)
       is_as_far_as_fits(
         spots_left(recording),
-        latest_offset(place.moves, time),
+        latest_offset(splice.moves, time),
         now.dx - left.dx,
         now.dy - left.dy,
       )
@@ -358,16 +377,18 @@ spec fn goes_as_far(places: [Int], edge: Int, wanted: Int, went: Int) -> Bool {
       or (wanted < went <= 0 and any place in places { place + went == 0 }))
 }
 
-spec fn shows_rewritten(place: Take, time: Int) -> Bool {
-  any stroke in place.lesson.strokes { place.rewritten.has(stroke.id) and stroke.is_on_board(time) }
+spec fn shows_rewritten(splice: Splice, time: Int) -> Bool {
+  any stroke in splice.lesson.strokes {
+    splice.rewritten.has(stroke.id) and stroke.is_on_board(time)
+  }
 }
 
 // Each stroke that she left on the board is there, whole.
-spec fn shows_all_left(place: Take, recording: Lesson, kept: Lesson, time: Int) -> Bool {
+spec fn shows_all_left(splice: Splice, recording: Lesson, kept: Lesson, time: Int) -> Bool {
   every stroke in recording.strokes {
     if stroke.is_on_board(recording.length) {
       any made in kept.strokes {
-        not place.lesson.has_stroke(made.id)
+        not splice.lesson.has_stroke(made.id)
           and made.points == stroke.points
           and made.is_on_board(time)
           and every point in made.points { point.at <= time }

@@ -8,18 +8,18 @@ import ./stroke { Ink, Point }
 import ./timing { Passage }
 
 // Writes a line from x = 500 in the row at 800, which ends this many ticks into the take.
-fn write(edit recording: Lesson, place: Take, ticks: Int, right: Int = 600) {
-  end = place.moment + ticks
+fn write(edit recording: Lesson, splice: Splice, ticks: Int, right: Int = 600) {
+  end = splice.moment + ticks
   recording.write(:red, [
     Point { spot: Spot { x: 500, y: 800 }, at: end - 10 },
     Point { spot: Spot { x: right, y: 800 }, at: end },
   ])
 }
 
-fn with_a_line(place: Take, ticks: Int) -> Lesson {
-  var recording = place.blank()
-  write(edit recording, place, ticks)
-  place.kept(recording)
+fn with_a_line(splice: Splice, ticks: Int) -> Lesson {
+  var recording = splice.blank()
+  write(edit recording, splice, ticks)
+  splice.kept(recording)
 }
 
 fn starts_at(lesson: Lesson, time: Int) -> List<Int> {
@@ -41,7 +41,7 @@ fn page_summaries(lesson: Lesson) -> List<(Time, List<Int>, List<Time>)> {
 
 // In five_lines, A to E are 1 to 5, so a take's first stroke is 6.
 test "what Record here adds isn't moved with the old writing, but is wiped with it" {
-  kept = with_a_line(Take.here(five_lines(), 900), 300)
+  kept = with_a_line(Splice.here(five_lines(), 900), 300)
   expect kept.length == 2600
   expect [1499, 1500, 2299, 2300].map(time => starts_at(kept, time))
     == [[100, 100, 100, 100, 500], [200, 200, 200, 200, 500], [200, 200, 200, 200, 500], []]
@@ -50,51 +50,51 @@ test "what Record here adds isn't moved with the old writing, but is wiped with 
 }
 
 test "a take waits for the stroke that's being written, and can ask its own question" {
-  place = Take.here(five_lines(), 550)
-  expect place.moment == 600
-  var recording = place.blank()
-  write(edit recording, place, 200)
+  splice = Splice.here(five_lines(), 550)
+  expect splice.moment == 600
+  var recording = splice.blank()
+  write(edit recording, splice, 200)
   recording = recording.with_question(Question { at: 800, text: "And now?" })
   recording.erase([1], 900)
-  expect page_summaries(place.kept(recording))[..2]
+  expect page_summaries(splice.kept(recording))[..2]
     == [(800, [1, 2, 3, 6], [800]), (1300, [1, 2, 3, 4], [1300])]
 }
 
 test "a take doesn't split a stroke that a cut has joined to the one being written" {
-  expect Take.here(five_lines().cut(Passage { from: 150, to: 350 }), 120).moment == 200
+  expect Splice.here(five_lines().cut(Passage { from: 150, to: 350 }), 120).moment == 200
 }
 
 test "a question at the take's own moment stays before it" {
-  expect page_summaries(with_a_line(Take.here(five_lines(), 1000), 200))[0]
+  expect page_summaries(with_a_line(Splice.here(five_lines(), 1000), 200))[0]
     == (1000, [1, 2, 3, 4], [1000])
 }
 
 test "with no wipe to come, the new writing stays to the end" {
-  expect page_summaries(with_a_line(Take.here(five_lines(), 2100), 200)).last()
+  expect page_summaries(with_a_line(Splice.here(five_lines(), 2100), 200)).last()
     == (2500, [6, 5], [])
-  expect ids_at(with_a_line(Take.here(five_lines(), 2000), 200), 2500) == [6, 5]
-  expect ids_at(with_a_line(Take.here(five_lines(), 1999), 200), 2699) == [5]
+  expect ids_at(with_a_line(Splice.here(five_lines(), 2000), 200), 2500) == [6, 5]
+  expect ids_at(with_a_line(Splice.here(five_lines(), 1999), 200), 2699) == [5]
 }
 
 test "the new writing stays through a big erasure that isn't a wipe" {
-  kept = with_a_line(Take.here(thirty_dashes([(12, 4000), (18, 5000)]), 3500), 200)
+  kept = with_a_line(Splice.here(thirty_dashes([(12, 4000), (18, 5000)]), 3500), 200)
   expect [4200, 5199, 5200].map(time => ids_at(kept, time).has(31)) == [true, true, false]
   expect stills_of(kept).map(still => still.marks.size) == [31, 19]
 }
 
 test "a take inside a wipe goes with its last stroke, though what's left of it is small" {
   lesson = thirty_dashes([(14, 3000), (1, 3200)])
-  expect with_a_line(Take.here(lesson, 3100), 200).strokes[30].erased_at == 3500
+  expect with_a_line(Splice.here(lesson, 3100), 200).strokes[30].erased_at == 3500
 }
 
 test "clearing one or two strokes isn't a wipe" {
   lesson = lesson_of([dash(1, 100, erased_at: 500), dash(2, 200, erased_at: 500)])
-  expect ids_at(with_a_line(Take.here(lesson, 300), 200), 1200) == [3]
+  expect ids_at(with_a_line(Splice.here(lesson, 300), 200), 1200) == [3]
 }
 
 // In three_boards, A to H are 1 to 8, and the wipes are at 950 and 1950.
 test "what's added just before a wipe stands for two seconds" {
-  kept = with_a_line(Take.here(three_boards(), 1949), 100)
+  kept = with_a_line(Splice.here(three_boards(), 1949), 100)
   expect [2049, 2248, 2249].map(time => ids_at(kept, time))
     == [[4, 5, 6, 7, 9], [4, 5, 6, 7, 9], []]
   expect kept.board_at(2049) == kept.board_at(2248) and kept.length == 2599
@@ -103,7 +103,7 @@ test "what's added just before a wipe stands for two seconds" {
 
 // When a line that takes a second is erased, and how long the lesson then is.
 fn with_a_second_at(moment: Time) -> (Time?, Time) {
-  kept = with_a_line(Take.here(three_boards(), moment), 100)
+  kept = with_a_line(Splice.here(three_boards(), moment), 100)
   (kept.strokes.first_where(stroke => stroke.id == 9)?.erased_at, kept.length)
 }
 
@@ -113,21 +113,21 @@ test "the board stands for just as long as it takes to make two seconds" {
 }
 
 test "a take that leaves nothing on the board keeps its length" {
-  place = Take.here(three_boards(), 1900)
-  var recording = place.blank()
-  write(edit recording, place, 50)
+  splice = Splice.here(three_boards(), 1900)
+  var recording = splice.blank()
+  write(edit recording, splice, 50)
   recording.erase([1], 2000)
-  expect place.kept(recording).length == 2400 and place.erasure_time(recording) == 2050
-  expect place.kept(place.with_question(place.blank(), "Mine?")).length == 2301
+  expect splice.kept(recording).length == 2400 and splice.erasure_time(recording) == 2050
+  expect splice.kept(splice.with_question(splice.blank(), "Mine?")).length == 2301
 }
 
 test "a take with no action changes nothing" {
-  place = Take.here(five_lines(), 900)
-  expect place.kept(place.blank()) == five_lines()
+  splice = Splice.here(five_lines(), 900)
+  expect splice.kept(splice.blank()) == five_lines()
 }
 
-fn rewriting(lesson: Lesson, ids: [Int]) -> Take {
-  Take.rewriting(lesson, ids) else panic("the lesson has those strokes")
+fn rewriting(lesson: Lesson, ids: [Int]) -> Splice {
+  Splice.rewriting(lesson, ids) else panic("the lesson has those strokes")
 }
 
 test "a rewritten stroke's place, move and erasure go to the new writing" {
@@ -139,15 +139,15 @@ test "a rewritten stroke's place, move and erasure go to the new writing" {
 }
 
 test "the new writing goes only as far as all of it fits" {
-  place = rewriting(five_lines(), [2])
-  var recording = place.blank()
-  write(edit recording, place, 100)
-  write(edit recording, place, 200, right: 1570)
-  expect starts_at(place.kept(recording), 1400) == [200, 530, 530, 200, 200]
+  splice = rewriting(five_lines(), [2])
+  var recording = splice.blank()
+  write(edit recording, splice, 100)
+  write(edit recording, splice, 200, right: 1570)
+  expect starts_at(splice.kept(recording), 1400) == [200, 530, 530, 200, 200]
 
   // What she erased in the take holds nothing back.
   recording.erase([2], recording.length + 1)
-  expect starts_at(place.kept(recording), 1401) == [200, 600, 200, 200]
+  expect starts_at(splice.kept(recording), 1401) == [200, 600, 200, 200]
 }
 
 test "it's fitted across and down separately, from where she left it, and comes back" {
@@ -157,11 +157,11 @@ test "it's fitted across and down separately, from where she left it, and comes 
   })
 
   old_stroke = Stroke.of(1, :blue, dash(1, 100).points, shifts) else panic("it's on the board")
-  place = rewriting(lesson_of([old_stroke]), [1])
-  var recording = place.blank()
-  write(edit recording, place, 50)
-  recording.move([1], Offset { dx: 10, dy: 20 }, place.moment + 100)
-  expect [399, 400, 500, 600].map(time => place.kept(recording).board_at(time)[0].line[0])
+  splice = rewriting(lesson_of([old_stroke]), [1])
+  var recording = splice.blank()
+  write(edit recording, splice, 50)
+  recording.move([1], Offset { dx: 10, dy: 20 }, splice.moment + 100)
+  expect [399, 400, 500, 600].map(time => splice.kept(recording).board_at(time)[0].line[0])
     == [(510, 820), (1500, 870), (410, 900), (510, 820)].map(((x, y)) => Spot { x, y })
 }
 
@@ -199,9 +199,9 @@ test "a correction stands for two seconds too, and its moves and questions wait 
 
 // This cut puts the first wipe, D and E all at 8 s.
 test "a correction comes after a wipe that a cut has joined to the stroke that it replaces" {
-  place = rewriting(three_boards().cut(Passage { from: 800, to: 1450 }), [4])
-  expect place.board() == [] and place.upcoming().map(mark => mark.id) == [5, 6, 7]
-  kept = with_a_line(place, 100)
+  splice = rewriting(three_boards().cut(Passage { from: 800, to: 1450 }), [4])
+  expect splice.board() == [] and splice.upcoming().map(mark => mark.id) == [5, 6, 7]
+  kept = with_a_line(splice, 100)
   expect page_summaries(kept) == [(799, [1, 2, 3], []), (1399, [9, 5, 6, 7], []), (1750, [8], [])]
   expect [799, 800, 899, 900].map(time => ids_at(kept, time)) == [[1, 2, 3], [], [9], [9, 5]]
 }
@@ -213,14 +213,14 @@ test "a question at that very moment shows the correction, and one before the wi
 }
 
 test "the end of a wiped stroke, which that cut hid, isn't shown as still to come" {
-  place = rewriting(three_boards().cut(Passage { from: 550, to: 1450 }), [4])
-  expect place.board() == [] and place.upcoming().map(mark => mark.id) == [5, 6, 7]
-  expect with_a_line(place, 100).pen_lift_from(560) == 560
+  splice = rewriting(three_boards().cut(Passage { from: 550, to: 1450 }), [4])
+  expect splice.board() == [] and splice.upcoming().map(mark => mark.id) == [5, 6, 7]
+  expect with_a_line(splice, 100).pen_lift_from(560) == 560
 }
 
 test "Rewrite with no action removes nothing, and needs a stroke" {
-  place = rewriting(five_lines(), [2])
-  expect place.kept(place.blank()) == five_lines() and Take.rewriting(five_lines(), []) is none
+  splice = rewriting(five_lines(), [2])
+  expect splice.kept(splice.blank()) == five_lines() and Splice.rewriting(five_lines(), []) is none
 }
 
 // The rest is a slow model of README.md's rules for takes, which generated lessons are compared
@@ -233,12 +233,12 @@ type Look = (Ink, List<Spot>)
 
 fn looks(marks: [Mark]) -> List<Look> { marks.map(mark => (mark.ink, mark.line)) }
 
-fn recorded(place: Take, acts: [Act]) -> Lesson {
-  var recording = place.blank()
+fn recorded(splice: Splice, acts: [Act]) -> Lesson {
+  var recording = splice.blank()
   for act in acts {
     match act {
       :write(..) | :move(..) | :erase(..) | :wipe | :rest(..) => perform(edit recording, act)
-      :ask => recording = place.with_question(recording, "Mine?")
+      :ask => recording = splice.with_question(recording, "Mine?")
       :cut(..) | :record_here(..) | :rewrite(..) => {}
     }
   }
@@ -296,13 +296,13 @@ test "a kept take shows what the slow model does, at every tick" (
   dots = List.filled(3, Act.write(:blue, [(10, 250)]))
   lesson = acted_out(earlier + dots + [Act.move([1, 2, 3], -9, 7)] + later)
   ids: List<Int> = if start is :instead_of(picks) { picks.map(id => Int(id)) } else { [] }
-  place = match start {
-    :here(at) => Take.here(lesson, lesson.length * Int(at) / 255)
-    :instead_of(_) => Take.rewriting(lesson, ids) else return
+  splice = match start {
+    :here(at) => Splice.here(lesson, lesson.length * Int(at) / 255)
+    :instead_of(_) => Splice.rewriting(lesson, ids) else return
   }
 
-  recording = recorded(place, [Act.write(:red, [(3, 4)])] + acts)
-  (kept, moment) = (place.kept(recording), place.moment)
+  recording = recorded(splice, [Act.write(:red, [(3, 4)])] + acts)
+  (kept, moment) = (splice.kept(recording), splice.moment)
   leader = leader_of(lesson, ids)
   erased_at = if leader is some(stroke) { stroke.erased_at } else { next_wipe(lesson, moment) }
 
@@ -321,7 +321,7 @@ test "a kept take shows what the slow model does, at every tick" (
   gone_first = lesson.strokes
     .filter(stroke => appeared_at is some(at) and stroke.is_erased_by(at))
     .map(stroke => stroke.id)
-  expect place.board() == lesson.board_at(moment).filter(mark => not gone_first.has(mark.id))
+  expect splice.board() == lesson.board_at(moment).filter(mark => not gone_first.has(mark.id))
   expect kept.length == lesson.length + end - moment
   for time in 0..=kept.length {
     old_time = if time <= end { min(time, moment) } else { time - (end - moment) }

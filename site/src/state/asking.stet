@@ -26,8 +26,8 @@ pub fn cancel() { @draft = none }
 pub fn finish(text: Str) {
   question = @draft.take() else return
   wording = if text.is_blank() { say(:usual_question) } else { text.trim() }
-  if document.open_take is some(open) {
-    return document.change_recording(open.with_question(document.recording, wording))
+  if document.open_take is some(splice) {
+    return document.change_recording(splice.with_question(document.recording, wording))
   }
 
   // Only the question that the dialog showed is replaced. Another tab may have changed the

@@ -4,7 +4,7 @@ import storage
 import extra/undo
 import ../rules/lesson { Lesson }
 import ../rules/pages { with_same_pages_out }
-import ../rules/takes { Take }
+import ../rules/takes { Splice }
 import ../sample/sample { sample_lesson }
 import ../saving/packing { Packed, pack, unpack }
 import ../words { say }
@@ -24,7 +24,7 @@ var typed_title: Text? = none
 
 // A take stays apart from `lesson` until it's kept, so that writing in it redraws little. It's in
 // what's saved all along, which is how a reload keeps it.
-pub var open_take: Take? = none
+pub var open_take: Splice? = none
 var take_recording = Lesson()
 var take_history = undo.History<Lesson>.new(max_steps: most_undo_steps)
 
@@ -84,18 +84,20 @@ pub fn change_recording(take changed: Lesson) {
   save()
 }
 
-pub fn begin_take(take opened: Take) {
-  @take_recording = opened.blank()
+pub fn begin_take(take splice: Splice) {
+  @take_recording = splice.blank()
   @take_history.clear()
-  @open_take = opened
+  @open_take = splice
 }
 
-fn with_take(open: Take) -> Lesson { with_same_pages_out(open.lesson, open.kept(@take_recording)) }
+fn with_take(splice: Splice) -> Lesson {
+  with_same_pages_out(splice.lesson, splice.kept(@take_recording))
+}
 
 // The whole take becomes one step. It has been saved already.
 pub fn keep_take() {
-  if @has_take_actions and @open_take is some(open) {
-    var whole = with_take(open)
+  if @has_take_actions and @open_take is some(splice) {
+    var whole = with_take(splice)
     whole.title = @lesson.title
     step_to(whole)
   }
@@ -171,7 +173,7 @@ fn save() { save_as(@lesson.title) }
 
 fn save_as(title: Str) {
   // The title is all that can change beside an open take.
-  packed = if @open_take is some(open) { pack(with_take(open)) } else { @packed_lesson }
+  packed = if @open_take is some(splice) { pack(with_take(splice)) } else { @packed_lesson }
   @saved.set(Packed { ..packed, title })
   @is_only_copy = @saved.has_failed
 }

@@ -3,7 +3,7 @@ import router
 import storage
 import widgets/toasts
 import ../rules/lesson { Lesson }
-import ../rules/takes { Take }
+import ../rules/takes { Splice }
 import ../words { say }
 import ./asking
 import ./document
@@ -39,19 +39,22 @@ pub fn go_to(next: Stage) {
   @stage = next
 }
 
-pub fn record_here() { begin_take(Take.here(document.lesson, playback.playhead)) }
+pub fn record_here() { begin_take(Splice.here(document.lesson, playback.playhead)) }
 
 pub fn rewrite() {
-  if Take.rewriting(document.lesson, tidying.strokes) is some(opened) { begin_take(opened) }
+  if Splice.rewriting(document.lesson, tidying.strokes) is some(splice) { begin_take(splice) }
 }
 
-fn begin_take(opened: Take) {
+fn begin_take(splice: Splice) {
   settle()
-  document.begin_take(opened)
+  document.begin_take(splice)
 }
 
 fn keep_take() {
-  if document.has_take_actions and document.open_take is some(open) { playback.seek(open.moment) }
+  if document.has_take_actions and document.open_take is some(splice) {
+    playback.seek(splice.moment)
+  }
+
   document.keep_take()
 }
 

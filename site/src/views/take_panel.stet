@@ -1,7 +1,7 @@
 // The side panel while a take is being recorded.
 import icons { Icon }
 import ../rules/forecast { page_changes }
-import ../rules/takes { Take }
+import ../rules/takes { Splice }
 import ../rules/timing { clock_text }
 import ../state/document
 import ../state/editor
@@ -9,8 +9,8 @@ import ../words { say }
 import ./tidy_panel { PageWarnings }
 import ./toolbox { PalmProofButton }
 
-pub view TakePanel(open: Take) {
-  title = say(:take_at(clock_text(max(open.moment, 0))))
+pub view TakePanel(splice: Splice) {
+  title = say(:take_at(clock_text(max(splice.moment, 0))))
 
   <section class="take" aria-label={title}>
     <h2>{title}</h2>
@@ -21,16 +21,16 @@ pub view TakePanel(open: Take) {
       <PalmProofButton on.press={editor.discard_take()}>{say(:discard_take)}</PalmProofButton>
     </div>
     <ul>
-      if open.erasure_time(document.recording) is some(at) {
+      if splice.erasure_time(document.recording) is some(at) {
         <li>{say(:take_is_erased(clock_text(at)))}</li>
       } else {
         <li>{say(:take_stays)}</li>
       }
-      if not open.rewritten.is_empty() { <li>{say(:rewritten_hint(open.rewritten.size))}</li> }
+      if not splice.rewritten.is_empty() { <li>{say(:rewritten_hint(splice.rewritten.size))}</li> }
       for question in document.recording.questions {
         <li>"{say(:question_at(clock_text(question.at)))}: {question.text}"</li>
       }
-      <PageWarnings changes={page_changes(open.lesson, open.kept(document.recording))}/>
+      <PageWarnings changes={page_changes(splice.lesson, splice.kept(document.recording))}/>
     </ul>
   </section>
   <ul class="hints">

@@ -35,8 +35,8 @@ pub view Timeline(stage: Stage) {
     <Flags/>
     <Strip can_choose={stage == :tidy}/>
     <Ruler/>
-    if document.open_take is some(open) {
-      <div class="needle" style.left="{percent(open.moment)}%"></div>
+    if document.open_take is some(splice) {
+      <div class="needle" style.left="{percent(splice.moment)}%"></div>
     } else if stage != :record {
       <div class="needle" style.left="{percent(playback.playhead)}%"></div>
     }

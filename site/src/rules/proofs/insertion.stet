@@ -4,7 +4,7 @@ part of lesson
 proof fn old_board_stays(
   lesson: Lesson,
   gap: Gap,
-  cleared: [Int],
+  erased_first: [Int],
   under: [Stroke],
   between: [Stroke],
   over: [Stroke],
@@ -12,9 +12,9 @@ proof fn old_board_stays(
 ) {
   require under.size + over.size == lesson.strokes.size
   require under.size + between.size + over.size <= Size.max_items()
-  require are_erased_next(lesson, cleared, gap.after)
+  require are_erased_next(lesson, erased_first, gap.after)
   require every i, stroke in lesson.strokes {
-    if cleared.has(stroke.id) {
+    if erased_first.has(stroke.id) {
       identical((under + over)[i], stroke)
     } else {
       is_delayed(stroke, gap, (under + over)[i])
@@ -24,25 +24,25 @@ proof fn old_board_stays(
   require every stroke in between { not lesson.has_stroke(stroke.id) }
   claim lesson.shows_around(
     gap,
-    cleared,
+    erased_first,
     time,
     marks_at(under + between + over, time).filter(mark => lesson.has_stroke(mark.id)),
   )
 
   delayed = under + over
-  hidden: [Int] = if gap.has(time) { cleared } else { [] }
+  hidden: [Int] = if gap.has(time) { erased_first } else { [] }
   prove every i, stroke in lesson.strokes {
     shows_unless(hidden, stroke, delayed[i], gap.old_time(time), time)
   } by {
-    if not cleared.has(stroke.id) { waits_out(stroke, gap, delayed[i], time) }
+    if not erased_first.has(stroke.id) { waits_out(stroke, gap, delayed[i], time) }
   }
 
-  prove lesson.shows_around(gap, cleared, time, marks_at(delayed, time)) by {
+  prove lesson.shows_around(gap, erased_first, time, marks_at(delayed, time)) by {
     if gap.has(time) {
-      same_marks_but(cleared, lesson.strokes, delayed, gap.old_time(time), time)
+      same_marks_but(erased_first, lesson.strokes, delayed, gap.old_time(time), time)
       prove identical(
         marks_at(delayed, time),
-        apart_from(lesson.board_at(gap.old_time(time)), cleared),
+        apart_from(lesson.board_at(gap.old_time(time)), erased_first),
       )
     } else {
       same_marks_but([], lesson.strokes, delayed, gap.old_time(time), time)

@@ -1,14 +1,14 @@
 // The steps by which takes.stet's claims are proved.
 part of takes
 
-spec fn are_fitted(place: Take, recording: Lesson, fitted: [Shift]) -> Bool {
-  (spots, ticks) = (spots_left(recording), length_of(place, recording))
+spec fn are_fitted(splice: Splice, recording: Lesson, fitted: [Shift]) -> Bool {
+  (spots, ticks) = (spots_left(recording), length_of(splice, recording))
   (every move in fitted {
-    move.at <= place.lesson.length + ticks and every spot in spots { spot.can_shift(move.offset) }
+    move.at <= splice.lesson.length + ticks and every spot in spots { spot.can_shift(move.offset) }
   })
     and if not spots.is_empty() {
-      every time in place.moment..=place.lesson.length {
-        follows_at(spots, place.moves, fitted, ticks, time)
+      every time in splice.moment..=splice.lesson.length {
+        follows_at(spots, splice.moves, fitted, ticks, time)
       }
     }
 }
@@ -53,29 +53,29 @@ proof fn same_old_strokes(
   claim if is_in_order(lesson.strokes) { is_in_order(remaining.strokes) }
 }
 
-proof fn same_old_boards(place: Take, gap: Gap, remaining: Lesson, whole: Lesson) {
-  require identical(remaining, place.lesson.without(place.rewritten))
-    and agree_on_old(place.lesson, remaining, whole)
+proof fn same_old_boards(splice: Splice, gap: Gap, remaining: Lesson, whole: Lesson) {
+  require identical(remaining, splice.lesson.without(splice.rewritten))
+    and agree_on_old(splice.lesson, remaining, whole)
   require every time: Time {
     remaining.shows_around(
       gap,
-      place.cleared,
+      splice.erased_first,
       time,
       whole.board_at(time).filter(mark => remaining.has_stroke(mark.id)),
     )
   }
 
-  claim keeps_old_boards(place, gap, whole)
+  claim keeps_old_boards(splice, gap, whole)
 
   prove every time: Time {
     is_old_writing(
-      place,
+      splice,
       gap,
       time,
-      whole.board_at(time).filter(mark => place.lesson.has_stroke(mark.id)),
+      whole.board_at(time).filter(mark => splice.lesson.has_stroke(mark.id)),
     )
   } by {
-    same_old_marks(whole.board_at(time), place.lesson, remaining, whole)
+    same_old_marks(whole.board_at(time), splice.lesson, remaining, whole)
   }
 }
 
@@ -88,43 +88,43 @@ proof fn same_old_marks(marks: [Mark], lesson: Lesson, remaining: Lesson, whole:
   if marks.size > 0 { same_old_marks(marks[1..], lesson, remaining, whole) }
 }
 
-proof fn keeps_topics_apart(place: Take, gap: Gap, whole: Lesson, time: Time) {
-  require gap.after == place.moment and keeps_old_boards(place, gap, whole)
+proof fn keeps_topics_apart(splice: Splice, gap: Gap, whole: Lesson, time: Time) {
+  require gap.after == splice.moment and keeps_old_boards(splice, gap, whole)
   require every stroke in whole.strokes {
-    place.lesson.has_stroke(stroke.id) or stroke.begun_at() > place.moment
+    splice.lesson.has_stroke(stroke.id) or stroke.begun_at() > splice.moment
   }
 
-  claim has_one_topic(place, whole.board_at(time))
+  claim has_one_topic(splice, whole.board_at(time))
 
   // Until the take begins, there's no new writing.
-  if time > place.moment {
-    shown = whole.board_at(time).filter(mark => place.lesson.has_stroke(mark.id))
-    none_gone_first(place, gap, time, shown)
+  if time > splice.moment {
+    shown = whole.board_at(time).filter(mark => splice.lesson.has_stroke(mark.id))
+    none_gone_first(splice, gap, time, shown)
   }
 }
 
-proof fn none_gone_first(place: Take, gap: Gap, time: Time, marks: [Mark]) {
-  require gap.after == place.moment
-    and time > place.moment
-    and is_old_writing(place, gap, time, marks)
-  claim every mark in marks { not was_gone_first(place, mark.id) }
+proof fn none_gone_first(splice: Splice, gap: Gap, time: Time, marks: [Mark]) {
+  require gap.after == splice.moment
+    and time > splice.moment
+    and is_old_writing(splice, gap, time, marks)
+  claim every mark in marks { not was_gone_first(splice, mark.id) }
 
-  board = place.lesson.board_at(gap.old_time(time))
-  before = board.filter(mark => not place.rewritten.has(mark.id))
+  board = splice.lesson.board_at(gap.old_time(time))
+  before = board.filter(mark => not splice.rewritten.has(mark.id))
   prove every mark in before {
-    (gap.has(time) and place.cleared.has(mark.id)) or not was_gone_first(place, mark.id)
+    (gap.has(time) and splice.erased_first.has(mark.id)) or not was_gone_first(splice, mark.id)
   }
 }
 
-proof fn pupils_see_it(place: Take, recording: Lesson, whole: Lesson) {
-  require has_her_strokes(place, recording, whole)
+proof fn pupils_see_it(splice: Splice, recording: Lesson, whole: Lesson) {
+  require has_her_strokes(splice, recording, whole)
   claim every time in recording.length..recording.length + 2 * second {
-    shows_all_left(place, recording, whole, time)
+    shows_all_left(splice, recording, whole, time)
   }
 
-  claim every question in place.lesson.questions {
-    if shows_rewritten(place, question.at) {
-      shows_all_left(place, recording, whole, question.at + length_of(place, recording))
+  claim every question in splice.lesson.questions {
+    if shows_rewritten(splice, question.at) {
+      shows_all_left(splice, recording, whole, question.at + length_of(splice, recording))
     }
   }
 }
