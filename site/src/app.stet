@@ -33,7 +33,7 @@ view Page() {
       <tabs.Panel id="stages" class="panel">
         match editor.stage {
           :record => <RecordPanel/>
-          :tidy => if document.open_take is some(splice) {
+          :tidy => if document.splice is some(splice) {
             <TakePanel splice={splice}/>
           } else {
             <TidyPanel/>

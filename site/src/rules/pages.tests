@@ -127,7 +127,7 @@ test "whatever she does, just the pages that she left out are out" (steps: List<
       expect page.is_in() == (not page.questions.is_empty() or not pictures.has(page.still.marks))
     }
 
-    // A change of title goes the same way as an edit.
+    // A gesture that does nothing goes the same way as an edit, and must make no step for Undo.
     expect with_same_pages_out(lesson, lesson) == lesson
   }
 }

@@ -1,44 +1,40 @@
-// The lesson that's open, with its undo history. Every change is saved in the browser at once.
+// The lesson that's open, and any take that's being made for it. Every change to either is saved in
+// the browser at once.
 import json
 import storage
-import extra/undo
 import ../rules/lesson { Lesson }
-import ../rules/pages { with_same_pages_out }
 import ../rules/takes { Splice }
 import ../sample/sample { sample_lesson }
 import ../saving/packing { Packed, pack, unpack }
 import ../words { say }
+import ./undoable { Direction, Undoable }
 
 pub const storage_key = "lesson"
-const most_undo_steps = 200
+
+// A take stays apart from the open lesson until it's kept, so that writing in it redraws little.
+data Take { splice: Splice, recording: Undoable }
 
 live saved = storage.slot(storage_key, pack(Lesson()), from_text: readable, area: :unsent)
 
-// A cut or a take retimes every later point and move, so the lessons before and after it share
-// almost nothing. The history has them in their saved form, which is far smaller.
-var packed_lesson = @saved.found else pack(sample())
-var history = undo.History<Packed>.new(max_steps: most_undo_steps)
-
-pub var lesson = lesson_from(@packed_lesson)
+// Others read `open.lesson` itself. A live value goes through all of each new lesson that it's
+// given, which doubles the time of a long lesson's cut.
+pub var open = Undoable(@saved.found else pack(sample()))
+var open_take: Take? = none
 var typed_title: Text? = none
-
-// A take stays apart from `lesson` until it's kept, so that writing in it redraws little. It's in
-// what's saved all along, which is how a reload keeps it.
-pub var open_take: Splice? = none
-var take_recording = Lesson()
-var take_history = undo.History<Lesson>.new(max_steps: most_undo_steps)
 
 // Whether the browser lacks the open lesson, since a save failed or what was saved has gone.
 pub var is_only_copy = false
 
-// What a new action is added to the end of.
-pub live recording = if @open_take is none { @lesson } else { @take_recording }
-
-pub live has_take_actions = @open_take is not none and not @take_recording.is_empty()
-pub live shown_title = @typed_title else @lesson.title
-pub live can_undo = if @open_take is none { @history.can_undo() } else { @take_history.can_undo() }
-pub live can_redo = if @open_take is none { @history.can_redo() } else { @take_history.can_redo() }
+pub live shown_title = @typed_title else @open.lesson.title
 pub live is_unreadable = @saved.is_unreadable and not @is_only_copy
+
+// What a new action is added to the end of.
+pub live recording = @open_take?.recording.lesson else @open.lesson
+
+// Where the open take goes, or none if there isn't one.
+pub live splice = @open_take?.splice
+pub live has_take = @splice is not none
+pub live has_take_actions = @has_take and not @recording.is_empty()
 
 // Refusing a damaged lesson here makes the slot keep a copy of it, and not just save over it.
 fn readable(text: Str) -> Packed? {
@@ -47,61 +43,51 @@ fn readable(text: Str) -> Packed? {
   packed
 }
 
-fn lesson_from(packed: Packed) -> Lesson {
-  unpack(packed) catch _ {
-    panic("only a lesson that can be read is taken from storage or the history")
-  }
-}
-
 pub fn sample() -> Lesson {
   sample_lesson(say(:sample_title), [say(:sample_first_question), say(:sample_second_question)])
 }
 
-// Makes an edit of the open lesson, as one step that Undo can take back.
-pub fn change(take changed: Lesson) { set_lesson(with_same_pages_out(@lesson, changed)) }
+// Takes `open.lesson` with an edit made to it. The title stays, and so do the pages that are out.
+pub fn edit_lesson(take edited: Lesson) { replace_lesson(@open.after_edit(edited)) }
 
-// Makes such a step to a lesson that already says which of its pages are out.
-pub fn set_lesson(take changed: Lesson) {
-  if changed == @lesson { return }
-  step_to(changed)
-  save()
+// Takes a lesson just as it is, with its own title and its own pages out.
+pub fn replace_lesson(take other: Lesson) {
+  if @open.add_step(other) { save() }
 }
 
-fn step_to(take changed: Lesson) {
-  // A browser keeps text in the tiny pieces that it was built from, so this reads it back in one.
-  packed =
-    json.try_decode<Packed>(json.encode(pack(changed))) else panic("it's proved to read back")
-  @history.record(replace(edit @packed_lesson, packed))
-  @lesson = changed
+// Takes `recording` with an action added to its end.
+pub fn extend_recording(take extended: Lesson) {
+  change_active(active => active.add_step(active.after_edit(extended)))
 }
 
-// Makes one step of the take if one is open, or else of the lesson.
-pub fn change_recording(take changed: Lesson) {
-  if @open_take is none { return change(changed) }
-  if changed == @take_recording { return }
-  @take_history.record(@take_recording)
-  @take_recording = changed
-  save()
+pub fn can_step(direction: Direction) -> Bool {
+  (@open_take?.recording else @open).can_step(direction)
+}
+
+pub fn step(direction: Direction) { change_active(active => active.step(direction)) }
+
+// Recording, Undo and Redo work on the take if one is open, and otherwise on the lesson.
+// `make_change` returns whether it changed anything.
+fn change_active(make_change: fn(edit Undoable) -> Bool) {
+  has_changed = if edit @open_take is some(open_take) {
+    make_change(edit open_take.recording)
+  } else {
+    make_change(edit @open)
+  }
+
+  if has_changed { save() }
 }
 
 pub fn begin_take(take splice: Splice) {
-  @take_recording = splice.blank()
-  @take_history.clear()
-  @open_take = splice
+  @open_take = Take { recording: Undoable(pack(splice.blank())), splice }
 }
 
-fn with_take(splice: Splice) -> Lesson {
-  with_same_pages_out(splice.lesson, splice.kept(@take_recording))
-}
+// The lesson as it would be if the open take were kept, or none if no take is open.
+fn with_take() -> Lesson? { @open.after_edit((try @splice).kept(@recording)) }
 
 // The whole take becomes one step. It has been saved already.
 pub fn keep_take() {
-  if @has_take_actions and @open_take is some(splice) {
-    var whole = with_take(splice)
-    whole.title = @lesson.title
-    step_to(whole)
-  }
-
+  if @has_take_actions and with_take() is some(whole) { _ = @open.add_step(whole) }
   @open_take = none
 }
 
@@ -114,47 +100,19 @@ pub fn discard_take() {
 // A title is saved as it's typed, though it only becomes a step for Undo when it's finished.
 pub fn type_title(title: Str) {
   @typed_title = title
-  save_as(title.trim())
+  store(Packed { ..saved_form(), title: title.trim() })
 }
 
 pub fn finish_title() {
-  if @typed_title.take() is some(title) { change(titled(title)) }
-}
-
-fn titled(title: Str) -> Lesson {
-  var renamed = @lesson
+  title = @typed_title.take() else return
+  var renamed = @open.lesson
   renamed.title = title.trim()
-  renamed
+  replace_lesson(renamed)
 }
 
-pub fn step_back() {
-  has_stepped = if @open_take is none {
-    @history.undo(edit @packed_lesson)
-  } else {
-    @take_history.undo(edit @take_recording)
-  }
-
-  if has_stepped { finish_step() }
-}
-
-pub fn step_forward() {
-  has_stepped = if @open_take is none {
-    @history.redo(edit @packed_lesson)
-  } else {
-    @take_history.redo(edit @take_recording)
-  }
-
-  if has_stepped { finish_step() }
-}
-
-fn finish_step() {
-  if @open_take is none { @lesson = lesson_from(@packed_lesson) }
-  save()
-}
-
-// Takes what another tab has saved. The history goes, or Undo would erase that tab's work. If the
+// Opens what another tab has saved. The history goes, or Undo would erase that tab's work. If the
 // lesson that this replaces was the only copy, it's returned.
-pub fn reload() -> Lesson? {
+pub fn adopt_other_tabs_save() -> Lesson? {
   // After a failed save the slot holds on to what it couldn't save, so this reads past it.
   packed = readable(Storage.get(:unsent, storage_key) else "") else {
     @is_only_copy = true
@@ -162,18 +120,17 @@ pub fn reload() -> Lesson? {
   }
 
   keep_take()
-  replaced = replace(edit @lesson, lesson_from(packed))
-  @packed_lesson = packed
-  @history.clear()
+  replaced = replace(edit @open, Undoable(packed))
   if @saved.has_failed { @saved.set(packed) }
-  if replace(edit @is_only_copy, false) { replaced } else { none }
+  if replace(edit @is_only_copy, false) { replaced.lesson } else { none }
 }
 
-fn save() { save_as(@lesson.title) }
+fn save() { store(saved_form()) }
 
-fn save_as(title: Str) {
-  // The title is all that can change beside an open take.
-  packed = if @open_take is some(splice) { pack(with_take(splice)) } else { @packed_lesson }
-  @saved.set(Packed { ..packed, title })
+// An open take is saved as if it were kept, which is how a reload keeps it.
+fn saved_form() -> Packed { with_take().map(whole => pack(whole)) else @open.packed }
+
+fn store(packed: Packed) {
+  @saved.set(packed)
   @is_only_copy = @saved.has_failed
 }

@@ -58,19 +58,19 @@ type Events = List<Event> where it.size <= 6
 // A lesson's title stands for all that's in it.
 test "whatever befalls the storage, the only copy of a lesson never goes unasked" (events: Events) {
   tab = open_with(Lesson("First"))
-  var open = "First", is_unsaved = false, offers = 0
+  var title = "First", is_unsaved = false, offers = 0
   for i, event in events {
     match event {
       :edits | :edits_with_no_room => {
-        (open, is_unsaved) = ("Mine {i}", event == :edits_with_no_room)
+        (title, is_unsaved) = ("Mine {i}", event == :edits_with_no_room)
         tab.set_storage_full(is_unsaved)
-        retitle(tab, open)
+        retitle(tab, title)
         tab.set_storage_full(false)
       }
       :other_tab_saves => {
         if is_unsaved { offers += 1 }
-        (open, is_unsaved) = ("Theirs {i}", false)
-        tab.store(:unsent, "lesson", json.encode(pack(Lesson(open))))
+        (title, is_unsaved) = ("Theirs {i}", false)
+        tab.store(:unsent, "lesson", json.encode(pack(Lesson(title))))
       }
       :cleared | :damaged => {
         is_unsaved = true
@@ -78,8 +78,8 @@ test "whatever befalls the storage, the only copy of a lesson never goes unasked
       }
     }
 
-    expect tab.value("Lesson title") == open and tab.count("Bring it back") == offers
-    expect is_unsaved or saved_lesson(tab).title == open
+    expect tab.value("Lesson title") == title and tab.count("Bring it back") == offers
+    expect is_unsaved or saved_lesson(tab).title == title
   }
 
   tab.reload()

@@ -15,12 +15,12 @@ import ./tidying
 pub var stage = first_stage()
 
 // The stage whose board, controls and keys are in use. A take is made under Tidy, with Record's.
-pub live desk: Stage = if document.open_take is none { @stage } else { :record }
+pub live desk: Stage = if document.has_take { :record } else { @stage }
 
 live other_tabs = storage.watch(document.storage_key, on.outside_change: follow_other_tab())
 
 fn first_stage() -> Stage {
-  if document.lesson.is_empty() { :record } else { :tidy }
+  if document.open.lesson.is_empty() { :record } else { :tidy }
 }
 
 // Ends whatever was under way, before the lesson changes beneath it.
@@ -31,18 +31,20 @@ fn settle() {
 }
 
 pub fn go_to(next: Stage) {
-  if next == @stage and document.open_take is none { return }
+  if next == @stage and not document.has_take { return }
   recorder.stop()
   settle()
   keep_take()
-  if @stage == :record { playback.seek(document.lesson.length) }
+  if @stage == :record { playback.seek(document.open.lesson.length) }
   @stage = next
 }
 
-pub fn record_here() { begin_take(Splice.here(document.lesson, playback.playhead)) }
+pub fn record_here() {
+  begin_take(Splice.here(document.open.lesson, playback.playhead))
+}
 
 pub fn rewrite() {
-  if Splice.rewriting(document.lesson, tidying.strokes) is some(splice) { begin_take(splice) }
+  if Splice.rewriting(document.open.lesson, tidying.strokes) is some(splice) { begin_take(splice) }
 }
 
 fn begin_take(splice: Splice) {
@@ -51,9 +53,7 @@ fn begin_take(splice: Splice) {
 }
 
 fn keep_take() {
-  if document.has_take_actions and document.open_take is some(splice) {
-    playback.seek(splice.moment)
-  }
+  if document.has_take_actions and document.splice is some(splice) { playback.seek(splice.moment) }
 
   document.keep_take()
 }
@@ -66,7 +66,7 @@ pub fn discard_take() {
 pub fn open(lesson: Lesson) {
   settle()
   keep_take()
-  document.set_lesson(lesson)
+  document.replace_lesson(lesson)
   playback.seek(playback.fullest_moment())
   @stage = first_stage()
 }
@@ -80,19 +80,19 @@ pub fn ask() {
 pub fn undo() {
   was_in_gesture = recorder.gesture is not none
   settle()
-  if not was_in_gesture { document.step_back() }
+  if not was_in_gesture { document.step(:back) }
 }
 
 // A gesture that's under way is a new step, so there's nothing after it to redo.
 pub fn redo() {
   if recorder.gesture is not none { return }
   settle()
-  document.step_forward()
+  document.step(:forward)
 }
 
 fn follow_other_tab() {
   settle()
-  if document.reload() is some(unsaved) { offer_back(unsaved) }
+  if document.adopt_other_tabs_save() is some(unsaved) { offer_back(unsaved) }
 }
 
 action offer_back(lesson: Lesson) {

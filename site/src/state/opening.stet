@@ -30,7 +30,7 @@ action replace_with(lesson: Lesson) {
 
   recorder.stop()
   has_work = document.has_take_actions
-    or (not document.lesson.is_empty() and document.lesson != document.sample())
+    or (not document.open.lesson.is_empty() and document.open.lesson != document.sample())
   if has_work and not await is_sure() { return }
   editor.open(lesson)
 }

@@ -12,27 +12,27 @@ pub var is_playing = false
 pub var speed = 1
 
 // An edit can shorten the lesson under the playhead.
-pub live playhead: Time = min(@position, document.lesson.length)
-pub live board = document.lesson.board_at(@playhead)
-pub live question = document.lesson.question_at(@playhead)
+pub live playhead: Time = min(@position, document.open.lesson.length)
+pub live board = document.open.lesson.board_at(@playhead)
+pub live question = document.open.lesson.question_at(@playhead)
 
 // A lesson opens on its fullest board, since its first is blank. If several pages have the same
 // strokes, the last has them as she left them.
 pub fn fullest_moment() -> Time {
-  pages = stills_of(document.lesson).map(still => (still.at, still.marks.map(mark => mark.id)))
+  pages = stills_of(document.open.lesson).map(still => (still.at, still.marks.map(mark => mark.id)))
   (_, fullest) = pages.max_by(((_, ids)) => ids.size) else return 0
   pages.last_where(((_, ids)) => ids == fullest)?.0 else 0
 }
 
 pub fn seek(time: Int) {
-  @position = time.clamp(0, document.lesson.length)
+  @position = time.clamp(0, document.open.lesson.length)
   @is_playing = false
 }
 
 pub fn pause() { @is_playing = false }
 
 pub fn play() {
-  if @playhead == document.lesson.length {
+  if @playhead == document.open.lesson.length {
     seek(0)
     if @question is not none { return }
   }
@@ -63,9 +63,9 @@ task run {
 }
 
 fn advance(time: Int) {
-  if document.lesson.question_between(@playhead, time) is some(question) {
+  if document.open.lesson.question_between(@playhead, time) is some(question) {
     seek(question.at)
-  } else if time >= document.lesson.length {
+  } else if time >= document.open.lesson.length {
     seek(time)
   } else {
     @position = time

@@ -93,11 +93,7 @@ pub fn drag(spot: Spot) {
 pub fn release() {
   finished = @gesture.take() else return
   @held = finished.chosen
-  var lesson = finished.finish(now())
-
-  // A press on the board takes the focus from the title, which may have changed it since.
-  lesson.title = document.recording.title
-  document.change_recording(lesson)
+  document.extend_recording(finished.finish(now()))
 }
 
 pub fn wipe() {
@@ -107,6 +103,6 @@ pub fn wipe() {
   at = max(now(), lesson.length + 1)
   lesson.erase(@board.map(mark => mark.id), max(at, earliest_erasing(lesson, @stopped_at)))
   @held = []
-  document.change_recording(lesson)
+  document.extend_recording(lesson)
   catch_up()
 }

@@ -7,14 +7,14 @@ import ../saving/replay { Labels, replay_of }
 import ../words { say }
 import ./document
 
-pub live title = if document.lesson.title.is_blank() {
+pub live title = if document.open.lesson.title.is_blank() {
   say(:untitled)
 } else {
-  document.lesson.title
+  document.open.lesson.title
 }
 
 pub fn set_page(at: Time, is_in: Bool) {
-  document.set_lesson(with_page(document.lesson, at, is_in))
+  document.replace_lesson(with_page(document.open.lesson, at, is_in))
 }
 
 pub fn replay() -> Text {
@@ -30,7 +30,7 @@ pub fn replay() -> Text {
     needs_browser: say(:needs_browser),
   }
 
-  replay_of(document.lesson, labels)
+  replay_of(document.open.lesson, labels)
 }
 
 pub fn save_replay() {

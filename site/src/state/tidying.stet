@@ -20,27 +20,27 @@ pub live passage: Passage? = if @choice is :dragging(chosen) | :passage(chosen) 
   none
 }
 
-pub live forecast = @passage.map(chosen => forecast_of(document.lesson, chosen))
+pub live forecast = @passage.map(chosen => forecast_of(document.open.lesson, chosen))
 
 pub live strokes: List<Int> = if @choice is :strokes(ids) { ids } else { [] }
-pub live biography = biography_of(document.lesson, @strokes)
+pub live biography = biography_of(document.open.lesson, @strokes)
 
 // What would happen to the still pages if what's chosen were taken out. That takes a trial of the
 // whole edit, so it waits until a drag ends.
 pub live changes_to_pages = match @choice {
-  :passage(chosen) => page_changes(document.lesson, document.lesson.cut(chosen))
-  :strokes(ids) => page_changes(document.lesson, document.lesson.without(ids))
+  :passage(chosen) => page_changes(document.open.lesson, document.open.lesson.cut(chosen))
+  :strokes(ids) => page_changes(document.open.lesson, document.open.lesson.without(ids))
   :nothing | :dragging(_) => PageChanges {}
 }
 
-pub live silences = silences_of(document.lesson)
-pub live slips = slips_of(document.lesson)
+pub live silences = silences_of(document.open.lesson)
+pub live slips = slips_of(document.open.lesson)
 
 pub fn clear() { @choice = :nothing }
 
 // The ends can come in either order.
 fn choose_passage(a: Time, b: Time) {
-  to = min(max(a, b), document.lesson.length)
+  to = min(max(a, b), document.open.lesson.length)
   from = min(min(a, b), to)
   @choice = if from < to { :passage(Passage { from, to }) } else { :nothing }
 }
@@ -80,9 +80,9 @@ pub fn take_out_chosen() {
 }
 
 pub fn cut(stretch: Passage) {
-  kept_ticks = forecast_of(document.lesson, stretch).questions
+  kept_ticks = forecast_of(document.open.lesson, stretch).questions
   clear()
-  document.change(document.lesson.cut(stretch))
+  document.edit_lesson(document.open.lesson.cut(stretch))
   playback.seek(stretch.from + kept_ticks)
   toasts.show(say(:time_was_cut(seconds_text(stretch.length()))), kind: :success)
 }
@@ -107,7 +107,7 @@ pub fn choose_next_stroke(is_forward: Bool) {
 
 pub fn remove(ids: [Int]) {
   clear()
-  document.change(document.lesson.without(ids))
+  document.edit_lesson(document.open.lesson.without(ids))
   toasts.show(say(:strokes_were_removed(ids.size)), kind: :success)
 }
 
@@ -123,10 +123,10 @@ pub fn show_slip(slip: Slip) {
 
 // The playhead stays on the same board, which is now earlier in the lesson.
 pub fn cut_silences() {
-  now = time_without(silences_of(document.lesson), playback.playhead)
+  now = time_without(silences_of(document.open.lesson), playback.playhead)
   cut_in_all = @silences.sum(silence => silence.length())
   clear()
-  document.change(without_silences(document.lesson))
+  document.edit_lesson(without_silences(document.open.lesson))
   playback.seek(now)
   toasts.show(say(:time_was_cut(seconds_text(cut_in_all))), kind: :success)
 }

@@ -15,9 +15,9 @@ pub view QuestionList() {
         <Icon name={icons.plus}/>{say(:add_question)}
       </button>
     </header>
-    if document.lesson.questions.is_empty() { <p class="muted">{say(:no_questions)}</p> }
+    if document.open.lesson.questions.is_empty() { <p class="muted">{say(:no_questions)}</p> }
     <ul class="rows">
-      for question in document.lesson.questions { <QuestionRow question={question}/> }
+      for question in document.open.lesson.questions { <QuestionRow question={question}/> }
     </ul>
   </section>
 }

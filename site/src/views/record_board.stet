@@ -10,9 +10,9 @@ import ./paper { Ghosts, Halos, Line, Marquee, Paper, spot_under }
 pub view RecordBoard() {
   var pointer = 0
   live marks = recorder.board
-  live older = document.open_take?.board() else []
-  live upcoming = document.open_take?.upcoming() else []
-  live replaced = document.open_take?.replaced() else []
+  live older = document.splice?.board() else []
+  live upcoming = document.splice?.upcoming() else []
+  live replaced = document.splice?.replaced() else []
 
   fn press(event: PointerEvent) {
     holder: Int? = if recorder.gesture is none { none } else { @pointer }
@@ -49,8 +49,8 @@ pub view RecordBoard() {
     }
     if recorder.gesture?.wet_ink() is some(mark) { <Line mark={mark}/> }
   </Paper>
-  if document.open_take is not none { <Ghosts upcoming={@upcoming} replaced={@replaced}/> }
-  if @marks.is_empty() and not recorder.is_running and document.open_take is none {
+  if document.has_take { <Ghosts upcoming={@upcoming} replaced={@replaced}/> }
+  if @marks.is_empty() and not recorder.is_running and not document.has_take {
     <p class="invitation">{say(:start_writing)}</p>
   }
 }

@@ -12,7 +12,7 @@ pub view RecordPanel() {
     <li><Icon name={icons.eraser}/>{say(:eraser_hint)}</li>
     <li><Icon name={icons.hourglass}/>{say(:hurry_hint)}</li>
   </ul>
-  if not document.lesson.is_empty() {
+  if not document.open.lesson.is_empty() {
     <button class="primary" on.click={editor.go_to(:tidy)}>{say(:go_tidy)}</button>
     <p class="muted">
       {say(:adds_to_end)} " "

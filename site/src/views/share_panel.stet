@@ -13,9 +13,9 @@ import ./paper { Paper }
 const slow_bytes_a_second = 6000
 
 pub view SharePanel() {
-  live pages = pages_of(document.lesson)
+  live pages = pages_of(document.open.lesson)
 
-  if document.lesson.is_empty() {
+  if document.open.lesson.is_empty() {
     <p class="muted">{say(:nothing_recorded)}</p>
   } else {
     <Parcel/>

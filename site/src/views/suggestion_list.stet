@@ -19,7 +19,7 @@ pub view SuggestionList() {
     </header>
     if tidying.silences.is_empty() and tidying.slips.is_empty() {
       <p class="muted">
-        {say(if document.lesson.is_empty() { :nothing_recorded } else { :nothing_to_tidy })}
+        {say(if document.open.lesson.is_empty() { :nothing_recorded } else { :nothing_to_tidy })}
       </p>
     }
     <ul class="rows">

@@ -31,7 +31,7 @@ view Hints() {
         {say(:cut_hint)} " "
         <button
           class="link"
-          disabled={document.lesson.length == 0}
+          disabled={document.open.lesson.length == 0}
           on.click={tidying.choose_passage_here()}
         >
           {say(:choose_passage)}

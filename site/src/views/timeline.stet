@@ -35,7 +35,7 @@ pub view Timeline(stage: Stage) {
     <Flags/>
     <Strip can_choose={stage == :tidy}/>
     <Ruler/>
-    if document.open_take is some(splice) {
+    if document.splice is some(splice) {
       <div class="needle" style.left="{percent(splice.moment)}%"></div>
     } else if stage != :record {
       <div class="needle" style.left="{percent(playback.playhead)}%"></div>
@@ -43,10 +43,10 @@ pub view Timeline(stage: Stage) {
   </div>
 }
 
-fn percent(time: Int) -> F64 { 100.0 * F64(time) / F64(max(document.lesson.length, 1)) }
+fn percent(time: Int) -> F64 { 100.0 * F64(time) / F64(max(document.open.lesson.length, 1)) }
 
 fn time_under(event: PointerEvent) -> Int {
-  length = document.lesson.length
+  length = document.open.lesson.length
   (event.x / event.width * F64(length)).round().to_int_clamped(0, length)
 }
 
@@ -112,7 +112,7 @@ view Span(passage: Passage, ...div) {
 
 view Flags() {
   <div class="flags">
-    for question in document.lesson.questions {
+    for question in document.open.lesson.questions {
       <button
         class="plain flag"
         style.left="{percent(question.at)}%"
@@ -128,7 +128,7 @@ view Flags() {
 
 // Writing is a bar in its own ink, a move is a dot, and an erasure hangs from the top.
 view Activity() {
-  live stretches = stretches_of(document.lesson, stretch_count)
+  live stretches = stretches_of(document.open.lesson, stretch_count)
   live most_points = @stretches.map(stretch => stretch.points).max() else 0
 
   <svg
@@ -168,7 +168,7 @@ view Activity() {
 
 view Ruler() {
   <div class="ruler">
-    for time in ruler_times(document.lesson.length) {
+    for time in ruler_times(document.open.lesson.length) {
       <span style.left="{percent(time)}%" class.is-last={percent(time) > 94.0} aria-hidden="true">
         {clock_text(time)}
       </span>
@@ -178,7 +178,7 @@ view Ruler() {
       aria-label={say(:playhead)}
       aria-valuetext={clock_text(playback.playhead)}
       min="0"
-      max={document.lesson.length}
+      max={document.open.lesson.length}
       value={playback.playhead}
       on.input={playback.seek(value)}
       on.pointerdown={pointers.move_focus(event)}

@@ -33,7 +33,7 @@ pub view TopBar() {
       class="stages"
       aria-label={say(:stages)}
       items={Stage.all.map(stage => some(stage))}
-      selected={if document.open_take is none { some(editor.stage) } else { none }}
+      selected={if document.has_take { none } else { some(editor.stage) }}
       on.select={if value is some(stage) { editor.go_to(stage) }}
     >
       view label(item) {
@@ -59,10 +59,14 @@ view Commands() {
     >
       <Icon name={icons.folder_open}/><span class="name">{say(:open_replay)}</span>
     </uploads.FileButton>
-    <IconButton label={say(:undo)} disabled={not document.can_undo} on.click={editor.undo()}>
+    <IconButton label={say(:undo)} disabled={not document.can_step(:back)} on.click={editor.undo()}>
       <Icon name={icons.undo_2}/>
     </IconButton>
-    <IconButton label={say(:redo)} disabled={not document.can_redo} on.click={editor.redo()}>
+    <IconButton
+      label={say(:redo)}
+      disabled={not document.can_step(:forward)}
+      on.click={editor.redo()}
+    >
       <Icon name={icons.redo_2}/>
     </IconButton>
     <menus.Menu class="ghost icon" aria-label={say(:more)}>

@@ -10,7 +10,7 @@ pub view Transport() {
   <div class="transport">
     <button
       class="primary play"
-      disabled={document.lesson.length == 0}
+      disabled={document.open.lesson.length == 0}
       on.click={playback.toggle()}
     >
       if playback.is_playing {
@@ -20,7 +20,7 @@ pub view Transport() {
       }
     </button>
     <span class="clock" role="timer">
-      <b>{clock_text(playback.playhead)}</b> " / {clock_text(document.lesson.length)}"
+      <b>{clock_text(playback.playhead)}</b> " / {clock_text(document.open.lesson.length)}"
     </span>
     <button
       class="ghost small"
@@ -33,7 +33,7 @@ pub view Transport() {
     if playback.question is some(question) {
       <div class="asking" role="status">
         <p>{question.text}</p>
-        if question.at < document.lesson.length {
+        if question.at < document.open.lesson.length {
           <button class="small" on.click={playback.play()}>{say(:go_on)}</button>
         }
       </div>
