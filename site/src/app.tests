@@ -1,6 +1,6 @@
 import test_tabs { css, open_tab, role, wait }
 import ./driving {
-  clock, drawn, long_lesson, open_with, open_with_text, saved_lesson, short_lesson,
+  clock, drawn, long_lesson, open_with, open_with_text, page_captions, saved_lesson, short_lesson,
 }
 import ./rules/examples { dash, lesson_of }
 import ./saving/replay { lesson_in }
@@ -10,6 +10,19 @@ with test_tabs
 test "a first visit shows the sample's fullest board" {
   tab = open_tab("/")
   expect drawn(tab).size == 75 and clock(tab) == "1:10 / 1:55"
+}
+
+test "README.md's example runs as shown" {
+  tab = open_tab("/")
+  expect tab.has_text(role(:timer), "/ 1:55")
+  for button in ["Quickly erased 0:47", "Remove everywhere", "Cut all 3 waits"] {
+    tab.click(button)
+  }
+
+  expect tab.has_text(role(:timer), "/ 1:21") and page_captions(tab).size == 4
+  tab.click("Save the replay")
+  [file] = tab.downloads() else panic("there should be one file")
+  expect file.name == "Pythagoras’ theorem.html" and 13_500 <= file.body.size < 14_500
 }
 
 test "a lesson doesn't open on a question if the same strokes have a later page" {
