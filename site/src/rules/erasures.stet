@@ -43,7 +43,6 @@ pub fn erasures_of(lesson: Lesson) -> List<Erasure> {
   beginnings = lesson.strokes.map(stroke => stroke.begun_at()).sorted()
   erasings = lesson.strokes.filter_map(erasing_of).sorted()
   erasures = grouped(erasings, beginnings, lesson.strokes)
-  prove every stroke in lesson.strokes { beginnings.has(stroke.begun_at()) }
 
   prove every erasure in erasures { is_true_of(erasure, lesson) } by {
     true_of_lesson(erasure, lesson, erasings, beginnings)

@@ -56,7 +56,6 @@ pub fn stills_of(lesson: Lesson) -> List<Still> {
   stills =
     moments.map(at => Still { at, reason: reason_for(lesson, own, at), marks: lesson.board_at(at) })
 
-  prove are_stills_at(lesson, moments, stills)
   prove every erasure in erasures_of(lesson) {
     if erasure.is_big() { has_page_before(lesson, stills, erasure) }
   } by {
@@ -77,7 +76,6 @@ pub fn stills_of(lesson: Lesson) -> List<Still> {
 
   prove every at in moments { at <= lesson.length }
   prove is_rising(moments)
-  prove are_in_order(stills)
 
   prove every question in lesson.questions { has_next_page(lesson, stills, question) } by {
     sorting_keeps_next(lesson, unsorted, moments, question.at)

@@ -16,10 +16,5 @@ proof fn same_board(strokes: [Stroke], squeeze: Squeeze, time: Time) {
       squeezed(strokes, squeeze),
       squeezed([strokes[0]], squeeze) + squeezed(strokes[1..], squeeze),
     )
-    boards_join(
-      squeezed([strokes[0]], squeeze),
-      squeezed(strokes[1..], squeeze),
-      squeeze.new_time(time),
-    )
   }
 }

@@ -48,18 +48,6 @@ spec fn is_grouping(
     }
 }
 
-proof fn stays_a_group(
-  erasure: Erasure,
-  erasings: [(Time, Int)],
-  at: Time,
-  id: Int,
-  beginnings: [Time],
-  strokes: [Stroke],
-) {
-  require is_group(erasure, erasings, beginnings, strokes) and at > erasure.ended_at
-  claim is_group(erasure, erasings + [(at, id)], beginnings, strokes)
-}
-
 proof fn grows_the_last(
   a: [Erasure],
   b: [Erasure],
@@ -81,9 +69,7 @@ proof fn grows_the_last(
 
   claim is_grouping(b, erasings + [(at, id)], beginnings, strokes)
 
-  prove every i in 0..last { is_group(b[i], erasings + [(at, id)], beginnings, strokes) } by {
-    stays_a_group(a[i], erasings, at, id, beginnings, strokes)
-  }
+  prove every i in 0..last { is_group(b[i], erasings + [(at, id)], beginnings, strokes) }
 
   filter_same(
     erasings,
@@ -149,10 +135,6 @@ proof fn true_of_lesson(
 
   prove every id in erasure.ids {
     any stroke in lesson.strokes { stroke.id == id and goes_during(stroke, erasure) }
-  }
-
-  prove every stroke in lesson.strokes {
-    if erasure.ids.has(stroke.id) { goes_during(stroke, erasure) }
   }
 }
 

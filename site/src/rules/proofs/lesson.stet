@@ -25,10 +25,7 @@ proof fn same_marks_but(hidden: [Int], a: [Stroke], b: [Stroke], a_time: Int, b_
   claim identical(marks_at(b, b_time), apart_from(marks_at(a, a_time), hidden))
   claim if hidden.is_empty() { identical(marks_at(b, b_time), marks_at(a, a_time)) }
 
-  if a.size > 0 {
-    same_marks_but(hidden, a[1..], b[1..], a_time, b_time)
-    boards_join([b[0]], b[1..], b_time)
-  }
+  if a.size > 0 { same_marks_but(hidden, a[1..], b[1..], a_time, b_time) }
 }
 
 spec fn shows_unless(hidden: [Int], a: Stroke, b: Stroke, a_time: Int, b_time: Int) -> Bool {

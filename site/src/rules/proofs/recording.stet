@@ -22,8 +22,5 @@ proof fn board_after_erasure(a: [Stroke], b: [Stroke], ids: [Int], at: Time) {
 
   claim identical(marks_at(b, at), marks_at(a, at).filter(mark => not ids.has(mark.id)))
 
-  if a.size > 0 {
-    board_after_erasure(a[1..], b[1..], ids, at)
-    boards_join([b[0]], b[1..], at)
-  }
+  if a.size > 0 { board_after_erasure(a[1..], b[1..], ids, at) }
 }

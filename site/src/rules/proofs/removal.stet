@@ -7,8 +7,5 @@ proof fn board_of_others(strokes: [Stroke], ids: [Int], time: Int) {
     marks_at(strokes, time).filter(mark => not ids.has(mark.id)),
   )
 
-  if strokes.size > 0 {
-    board_of_others(strokes[1..], ids, time)
-    boards_join(others([strokes[0]], ids), others(strokes[1..], ids), time)
-  }
+  if strokes.size > 0 { board_of_others(strokes[1..], ids, time) }
 }
